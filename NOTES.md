@@ -1,0 +1,25 @@
+# Notes
+
+## Open questions
+- **May authors read their own hidden posts?** The brief hides a post from anyone who hasn't finished its chapters, but only keeps *other people's* out of previews and counts. We follow the stricter sentence, so your own post is hidden like any other. "Yours" still lists its date and the chapters declared on it, so that you can delete it.
+- **Is a magazine issue a "volume"?** Here it is. "Unlocked" goes by the last issue or volume that you ticked, in any edition.
+- **What does a correction do to those who have already ticked a volume?** The brief doesn't say. A typo such as 1-80 for 1-8 would spoil everyone at once, so an added chapter only counts when the reader confirms it. A removed one stops counting straight away.
+
+## Rules that always hold
+A *release* is an issue or a volume. A *post* is a conversation's opening or a reply.
+
+1. I'm only shown a post when I've finished every chapter that it gives away, and every chapter that the posts above it do. That goes for editors, admins and its author too.
+2. A chapter counts as finished whichever edition I read it in.
+3. Nothing tells me about someone else's hidden post: no preview, count, search result, order, id or refusal. Its address gives the same answer as one that never existed.
+4. Only I can tick or untick my reading, and nobody else sees it. An editor's change never finishes a chapter that I haven't ticked.
+5. A post's chapters can be added to, but never taken away, and a reply never moves to another parent. Deleting a post doesn't free its replies.
+6. Nobody posts in my name or changes my words. Only I or an editor can delete my post or add to its chapters.
+7. Only editors change the comics, their editions and what each release contains.
+
+### Who may do what
+| Who | May |
+|-|-|
+| A visitor | Join and sign in. They see no comics and no talk |
+| A member | See every comic's releases, tick their own, and read, write and report within what they've finished |
+| An editor | Also keep the catalog, and deal with reports on posts that they can see |
+| An admin | Also see email addresses, give roles, invite people and disable them |
