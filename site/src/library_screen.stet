@@ -1,0 +1,70 @@
+// The first screen, which has every comic.
+import editing { Draft }
+import icons { Icon }
+import widgets/dialog
+import ../../src/account
+import ../../src/comics { Comic, ListedComic }
+import ./comic_fields { ComicFields }
+import ./layout { Shell }
+
+view LibraryScreen() at "/" in Shell {
+  live listed = await Server.comics.list()
+  live is_editor = await Server.account.is_editor()
+  var is_adding = false
+
+  <header>
+    <hgroup>
+      <h1>"Comics"</h1>
+      <p>"Pick one, tick off what you've read, and join the talk that's safe for you."</p>
+    </hgroup>
+    if @is_editor {
+      <button class="primary" on.click={@is_adding = true}>
+        <Icon name={icons.plus}/>
+        "Add a comic"
+      </button>
+    }
+  </header>
+  if @listed.is_empty() {
+    <div class="empty">
+      <strong>"No comics yet"</strong>
+      <p>"They'll be here once an editor has added one."</p>
+    </div>
+  }
+  <ul class="library">
+    for each_comic in @listed { <ComicCard listed={each_comic}/> }
+  </ul>
+  if @is_adding { <NewComicDialog on.close={@is_adding = false}/> }
+}
+
+view ComicCard(listed: ListedComic) {
+  <li class="panel">
+    <div class="cover halftone color-{listed.comic.color.name}">
+      <h2>{listed.comic.title}</h2>
+    </div>
+    <div class="about">
+      <p class="muted">{listed.comic.blurb}</p>
+    </div>
+  </li>
+}
+
+view NewComicDialog(on.close) {
+  var draft = Draft<Comic>.blank()
+
+  <dialog.Dialog aria-label="New comic" on.close={on.close()}>
+    <h2>"New comic"</h2>
+    <form
+      edits={edit @draft}
+      key={1}
+      on.submit={
+        _ = await Server.comics.add(form)
+        on.close()
+      }
+    >
+      <ComicFields comic={edit @draft}/>
+      <footer>
+        <button type="button" on.click={on.close()}>"Cancel"</button>
+        <button class="primary">"Add comic"</button>
+      </footer>
+    </form>
+  </dialog.Dialog>
+}

@@ -1,0 +1,41 @@
+import test_tabs { css }
+import server/scenarios { anonymous, becomes_true }
+import ./account { joined, signed_in }
+import ./main { play }
+
+test "an editor adds comics, and members see them by title" with scenarios, test_tabs {
+  play(() => {
+    reader = joined("ann").open_tab("/")
+    expect reader.is_visible("No comics yet") and not reader.is_visible("Add a comic")
+
+    editor = signed_in("admin").open_tab("/")
+    for title in ["Tidewalker", "a Quiet Kitchen"] {
+      editor.click("Add a comic")
+      editor.type("Title", title)
+      editor.click("Add comic")
+    }
+
+    expect becomes_true(5s, () => reader.texts(css("h2")) == ["a Quiet Kitchen", "Tidewalker"])
+  })
+}
+
+test "two comics can't share a title, however it's spelled" with scenarios {
+  play(() => {
+    editor = signed_in("admin")
+    (first, second) = (Comic { title: "Tidewalker" }, Comic { title: "Kitchen" })
+    (_, id) = (editor.send(Server.comics.add(first)), editor.send(Server.comics.add(second)))
+    expect editor.send(Server.comics.add(Comic { title: " TIDEWALKER" })) fails e
+      and e.message == "There's already a comic with that title."
+    expect editor.send(Server.comics.update(id, Edit.of(second, first))) fails e
+      and e.kind is :invalid
+    expect editor.send(Server.comics.update(id, Edit.of(second, second))) == second
+  })
+}
+
+test "a member can't add a comic, and a visitor can't list them" with scenarios {
+  play(() => {
+    expect joined("ann").send(Server.comics.add(Comic { title: "Mine" })) fails e
+      and e.message == "Only editors can do that."
+    expect anonymous().send(Server.comics.list()) fails e and e.kind is :signed_out
+  })
+}

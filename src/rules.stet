@@ -1,0 +1,25 @@
+// The rules that every change has to follow, whichever mutation or sign-up made it. If one is
+// broken, nothing is saved. `stet prove` shows that no mutation breaks one that says `keeps_rule`.
+part of state
+
+pub State is saved_state.Stored {
+  keeps_members = true
+  keeps_jobs = true
+  staff_role = Role.admin.rank()  // The lowest rank for an export that takes `Staff`.
+
+  fn rules(before: State, after: State, edit tx: saved_state.Tx) {
+    // A new table won't compile until it's listed here.
+    State { names, comics, last_catalog_id: _ } = after
+    is_editor = tx.role >= Role.editor.rank()
+
+    only_own_name = names.all_changes(before.names, (member_id, _, _) => member_id == tx.user_id)
+    tx.guard_rule(
+      "only an admin can set someone else's name",
+      only_own_name or tx.role >= Role.admin.rank(),
+    )
+
+    is_same_catalog = comics.all_changes(before.comics, (_, _, _) => false)
+    kept_catalog = tx.keeps_rule("only editors change the catalog", is_editor or is_same_catalog)
+    proved require kept_catalog
+  }
+}
