@@ -14,3 +14,11 @@ pub fn check_editor(rank: Int) {
 pub fn State.comic(self, id: Int) -> Comic {
   @comics.get(id) else fail calls.not_found("There's no such comic.")
 }
+
+pub fn State.edition(self, comic: Int, id: Int) -> Edition {
+  @editions.get((comic, id)) else fail calls.not_found("An editor has removed that edition.")
+}
+
+pub fn State.release(self, key: ReleaseKey) -> Release {
+  @releases.get(key) else fail calls.not_found("An editor has removed that issue or volume.")
+}

@@ -2,6 +2,7 @@ import server/access_test { Customer }
 import server/scenarios { anonymous }
 import server/two_worlds
 import ./account { joined, signed_in }
+import ./catalog { add_comic }
 import ./main { play }
 import ./people { invited }
 
@@ -13,6 +14,7 @@ test "each route keeps users apart" with scenarios {
     :shared("/_calls/account/join"),
     :shared("/_calls/reset/*"),
     :shared("/_calls/comics/list"),
+    :shared("/_calls/catalog/of_comic"),
   ])
 }
 
@@ -31,7 +33,11 @@ test "only admins can tell what a member's email address is" with scenarios {
   })
 }
 
-const only_for_editors = "/_calls/comics/* except /_calls/comics/list"
+// What a member may use is listed after `except`, so that a route that's added later is refused
+// too.
+const only_for_editors = """
+  /_calls/comics/* /_calls/catalog/* except /_calls/comics/list /_calls/catalog/of_comic
+  """
 
 // This is called for each of two users, on one server. If the test can't make an export work, it
 // prints a line to add here, and a release waits for that.
@@ -40,10 +46,21 @@ fn set_up_users(name: Str) -> Customer {
   expect signed_out.post("/_calls/sign_out", "").status() == 204
   ((editor, _), (leaver, leaver_id)) =
     (invited("editor-{name}", :editor), invited("left-{name}", :admin))
+  _ = add_comic(editor, "Tales of {name}")
   Customer {
     people: [copy user],
     staff: [copy admin, copy editor],
-    staff_only: ["/_calls/people/*", "/_calls/comics/add", "/_calls/comics/update"],
+    staff_only: [
+      "/_calls/people/*",
+      "/_calls/comics/add",
+      "/_calls/comics/update",
+      "/_calls/catalog/add_edition",
+      "/_calls/catalog/update_edition",
+      "/_calls/catalog/remove_edition",
+      "/_calls/catalog/add_releases",
+      "/_calls/catalog/correct_release",
+      "/_calls/catalog/remove_releases",
+    ],
     refused: [
       (signed_out, "/_calls/account/my_name"),
       (user, only_for_editors),

@@ -9,7 +9,7 @@ pub State is saved_state.Stored {
 
   fn rules(before: State, after: State, edit tx: saved_state.Tx) {
     // A new table won't compile until it's listed here.
-    State { names, comics, last_catalog_id: _ } = after
+    State { names, comics, editions, releases, last_catalog_id: _ } = after
     is_editor = tx.role >= Role.editor.rank()
 
     only_own_name = names.all_changes(before.names, (member_id, _, _) => member_id == tx.user_id)
@@ -19,6 +19,8 @@ pub State is saved_state.Stored {
     )
 
     is_same_catalog = comics.all_changes(before.comics, (_, _, _) => false)
+      and editions.all_changes(before.editions, (_, _, _) => false)
+      and releases.all_changes(before.releases, (_, _, _) => false)
     kept_catalog = tx.keeps_rule("only editors change the catalog", is_editor or is_same_catalog)
     proved require kept_catalog
   }

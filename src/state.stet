@@ -8,6 +8,7 @@ import server/backend { User }
 import server/members
 import server/saved_state
 import server/store
+import ../share/chapters { Chapters }
 import ./roles { Role }
 
 // A form shows the message that follows each `where`.
@@ -22,12 +23,30 @@ pub type Color = red | orange | green | teal | blue | violet
 
 pub data Comic { title: Name, blurb: Blurb, color: Color }
 
+pub table Format | label: Str        | unit: Str {
+  magazine       | "Magazine"        | "Issue"
+  books          | "Collected books" | "Volume"
+  translation    | "Translation"     | "Volume"
+}
+
+pub data Edition { name: Name, format: Format }
+
+pub type ReleaseNumber = Int where 0 <= it <= 999_999, "Enter a number from 0 to 999,999."
+
+// An issue or a volume.
+pub data Release { chapters: Chapters }
+
+// A release's comic, its edition, and its number there.
+pub type ReleaseKey = (Int, Int, Int)
+
 pub type State {
   // By user id. Show these to others, and not email addresses.
   pub names: store.Table<Text, UserName> = store.Table(),
 
   // The catalog, which every member may read.
   pub comics: store.Table<Int, Comic> = store.Table(),
+  pub editions: store.Table<(Int, Int), Edition> = store.Table(),  // by comic and id
+  pub releases: store.Table<ReleaseKey, Release> = store.Table(),
   last_catalog_id: Int = 0,
 }
 
@@ -50,4 +69,11 @@ pub const store_options: saved_state.Options = saved_state.Options {
 pub fn State.new_catalog_id(edit self) -> Int {
   @last_catalog_id += 1
   @last_catalog_id
+}
+
+pub fn Edition.name_of(self, number: Int) -> Text { "{@format.unit} {number}" }
+
+// Returns every chapter that's in one of the comic's releases.
+pub fn State.listed(self, comic: Int) -> Chapters {
+  chapters.joined(@releases.all().under(comic).values().flat_map(it => it.chapters.spans))
 }

@@ -1,5 +1,6 @@
 // These tests break each rule in rules.stet on purpose. The mutations never do, so nothing else
 // would notice if a rule were weakened or removed.
+import ../share/notation { ch }
 
 // Returns whether the rules let `user_id` make this edit.
 fn is_allowed(user_id: Str, role: Role = :member, make_edit: fn(edit State)) -> Bool {
@@ -29,4 +30,8 @@ test "only editors change the catalog" {
   is_editor = role is :editor
   expect is_allowed("ann", role, db => db.comics.put(each(1, 2), comic("X"))) == is_editor
   expect is_allowed("ann", role, db => db.comics.remove(1)) == is_editor
+  books = Edition { name: "Books", format: :books }
+  expect is_allowed("ann", role, db => db.editions.put((1, 2), books)) == is_editor
+  volume = Release { chapters: ch("1-80") }
+  expect is_allowed("ann", role, db => db.releases.put((1, 2, 1), volume)) == is_editor
 }

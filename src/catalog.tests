@@ -1,0 +1,106 @@
+import server/scenarios { TestClient }
+import ../share/notation { ch }
+import ./account { joined, signed_in }
+import ./main { play }
+
+// The ids of the comic that most scenes use, and of its editions.
+pub data Sample { id: Int, magazine: Int, books: Int, english: Int }
+
+// | Edition   | Releases                                                     |
+// | magazine  | Issues 1 to 12 have chapters 1 to 12, and Issue 13 has S1    |
+// | books     | Volume 1 has 1-4, and Volume 2 has 5-8 and S1                |
+// | english   | Volume 1 has 1-5, and Volume 2 has 6-10, with no side story  |
+pub fn add_comic(editor: TestClient, title: state.Name = "Tidewalker") -> Sample {
+  id = editor.send(Server.comics.add(Comic { title }))
+  magazine = editor.send(Server.catalog.add_edition(id, named("Weekly Comet", :magazine)))
+  books = editor.send(Server.catalog.add_edition(id, named("Comet Books", :books)))
+  english = editor.send(Server.catalog.add_edition(id, named("English", :translation)))
+  editor.send(Server.catalog.add_releases(id, magazine, 1, "1-12, S1", 1))
+  editor.send(Server.catalog.add_releases(id, books, 1, "1-4", none))
+  editor.send(Server.catalog.add_releases(id, books, 2, "5-8, S1", none))
+  editor.send(Server.catalog.add_releases(id, english, 1, "1-10", 5))
+  Sample { id, magazine, books, english }
+}
+
+fn named(name: state.Name, format: Format) -> EditionDetails { EditionDetails { name, format } }
+
+pub fn releases_in(member: TestClient, comic: Sample, edition: Int) -> List<Release> {
+  editions = member.send(Server.catalog.of_comic(comic.id)).editions
+  copy (editions.first_where(it => it.id == edition) else panic("it's listed")).releases
+}
+
+// Has the admin change what a volume of the collected books contains.
+pub fn correct_volume(comic: Sample, number: Int, was: Str, now: Str) {
+  change = Edit<Text>.of(was, now)
+  _ = signed_in("admin").send(Server.catalog.correct_release(comic.id, comic.books, number, change))
+}
+
+fn contents(member: TestClient, comic: Sample, edition: Int) -> List<Text> {
+  releases_in(member, comic, edition).map(it => "{it.name}: {notation.write(it.chapters)}")
+}
+
+test "chapters are dealt out over a run of releases" with scenarios {
+  play(() => {
+    (editor, ann) = (signed_in("admin"), joined("ann"))
+    comic = add_comic(editor)
+    editor.send(Server.catalog.add_releases(comic.id, comic.english, 10, "11-13, 20-21", 2))
+    expect contents(ann, comic, comic.english) == [
+      "Volume 1: 1–5", "Volume 2: 6–10", "Volume 10: 11–12", "Volume 11: 13, 20", "Volume 12: 21",
+    ]
+    expect ann.send(Server.catalog.of_comic(comic.id)).chapters == ch("1-13, 20-21, S1")
+  })
+}
+
+test "a run that meets a listed number, or the last one, adds nothing" with scenarios {
+  play(() => {
+    editor = signed_in("admin")
+    comic = add_comic(editor)
+    expect editor.send(Server.catalog.add_releases(comic.id, comic.books, 0, "1-8", 4)) fails e
+      and e.message == "Volume 1 is already listed."
+    expect editor.send(
+      Server.catalog.add_releases(comic.id, comic.books, 999_999, "1-8", 4)
+    ) fails e and e.message == "The numbers would go past 999,999."
+    expect contents(editor, comic, comic.books) == ["Volume 1: 1–4", "Volume 2: 5–8, S1"]
+  })
+}
+
+test "an editor whose screen is out of date can't undo another's correction" with scenarios {
+  play(() => {
+    editor = signed_in("admin")
+    comic = add_comic(editor)
+    seen = releases_in(editor, comic, comic.books)
+    correct_volume(comic, 1, "1–4", "1-4, S2")
+    expect correct_volume(comic, 1, "1–4", "1-3") fails _
+    expect editor.send(Server.catalog.remove_releases(comic.id, comic.books, Seen.of(seen))) fails e
+      and e.message.contains("changed since you saw it")
+    expect contents(editor, comic, comic.books) == ["Volume 1: 1–4, S2", "Volume 2: 5–8, S1"]
+  })
+}
+
+test "an edition can only be removed once it's empty" with scenarios {
+  play(() => {
+    editor = signed_in("admin")
+    comic = add_comic(editor)
+    expect editor.send(Server.catalog.remove_edition(comic.id, comic.books)) fails e
+      and e.message.contains("still has issues or volumes")
+    seen = Seen.of(releases_in(editor, comic, comic.books))
+    editor.send(Server.catalog.remove_releases(comic.id, comic.books, seen))
+    editor.send(Server.catalog.remove_edition(comic.id, comic.books))
+    left = editor.send(Server.catalog.of_comic(comic.id)).editions
+    expect left.map(it => it.id) == [comic.magazine, comic.english]
+    expect editor.send(Server.catalog.add_releases(comic.id, comic.books, 1, "1", none)) fails e
+      and e.message == "An editor has removed that edition."
+  })
+}
+
+test "a release needs chapters that can be read" with scenarios {
+  play(() => {
+    editor = signed_in("admin")
+    comic = add_comic(editor)
+    for text in ["", " , ", "12.5", "9-5"] {
+      expect editor.send(Server.catalog.add_releases(comic.id, comic.books, 3, text, none)) fails e
+        and e.message == notation.hint
+      expect correct_volume(comic, 1, "1–4", text) fails e and e.message == notation.hint
+    }
+  })
+}
