@@ -5,14 +5,14 @@
 
 :root {
   --radius: 6px;
+  --font-size: 15px;
   --ink: light-dark(#1c1917, #57534e);
   --outline: 2px solid var(--ink);
-  --paper: light-dark(#fbf7ee, #171412);
+  --background: light-dark(#fdfaf2, #171412);
   --highlight: #ffdf5e;
   --cover: #c9302c;
 }
 
-body { background: var(--paper) }
 h1, .brand, .cover h2 { font-weight: 900; font-style: italic; letter-spacing: -0.02em }
 h1, h2, h3 { overflow-wrap: anywhere }
 .shell > header { border-bottom: var(--outline) }
@@ -25,6 +25,12 @@ h1, h2, h3 { overflow-wrap: anywhere }
   background: var(--card);
   box-shadow: 3px 3px 0 var(--ink);
 }
+
+/* A link that covers the panel which it's in. */
+.whole-panel { color: inherit; text-decoration: none }
+.whole-panel::after { content: ""; position: absolute; inset: 0 }
+.panel:has(.whole-panel) { position: relative; transition: translate 0.1s, box-shadow 0.1s }
+.panel:has(.whole-panel:hover) { translate: -1px -1px; box-shadow: 5px 5px 0 var(--ink) }
 
 .halftone {
   background:

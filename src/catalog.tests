@@ -1,3 +1,4 @@
+import test_tabs { css }
 import server/scenarios { TestClient }
 import ../share/notation { ch }
 import ./account { joined, signed_in }
@@ -102,5 +103,46 @@ test "a release needs chapters that can be read" with scenarios {
         and e.message == notation.hint
       expect correct_volume(comic, 1, "1–4", text) fails e and e.message == notation.hint
     }
+  })
+}
+
+// ## Through the page
+
+test "an editor adds an edition and its volumes, corrects one and removes another"
+    with scenarios, test_tabs {
+  play(() => {
+    editor = signed_in("admin")
+    tab = editor.open_tab("/comics/{add_comic(editor).id}/catalog")
+    tab.click("Add an edition")
+    tab.type("Name", "Omnibus")
+    tab.type("Format", "books")
+    tab.click("Add edition")
+    tab.type("Chapters", "one to nine")
+    tab.click("Add")
+    expect tab.texts(css(".field-error")) == [notation.hint]
+    tab.type("Chapters", "1-9")
+    tab.type("Chapters in each", "4")
+    tab.click("Add")
+    expect tab.value("Volume number") == "4"
+
+    tab.click("Correct Volume 2")
+    tab.type("It contains", "5-8, s1")
+    tab.click("Save")
+    tab.click(test_tabs.in_row("Volume 1", css("input[type=checkbox]")))
+    tab.click("Remove selected")
+    tab.click("Remove")
+    cells = tab.texts(css("tbody td")).filter(it => not it.is_blank())
+    expect cells == ["Volume 3", "9", "1", "Correct", "Volume 2", "5–8, S1", "5", "Correct"]
+  })
+}
+
+test "a member gets no catalog forms, and the server refuses their changes"
+    with scenarios, test_tabs {
+  play(() => {
+    (comic, ann) = (add_comic(signed_in("admin")), joined("ann"))
+    tab = ann.open_tab("/comics/{comic.id}/catalog")
+    expect tab.is_visible("Only editors can change the catalog.") and tab.count(css("form")) == 0
+    expect ann.send(Server.catalog.add_releases(comic.id, comic.books, 3, "9", none)) fails e
+      and e.message == "Only editors can do that."
   })
 }

@@ -13,6 +13,8 @@ test "an editor adds comics, and members see them by title" with scenarios, test
       editor.click("Add a comic")
       editor.type("Title", title)
       editor.click("Add comic")
+      expect editor.is_visible("No editions yet")
+      editor.click("Comics")
     }
 
     expect becomes_true(5s, () => reader.texts(css("h2")) == ["a Quiet Kitchen", "Tidewalker"])

@@ -1,10 +1,8 @@
 // The first screen, which has every comic.
-import editing { Draft }
 import icons { Icon }
-import widgets/dialog
 import ../../src/account
-import ../../src/comics { Comic, ListedComic }
-import ./comic_fields { ComicFields }
+import ../../src/comics { ListedComic }
+import ./comic_forms { NewComicDialog }
 import ./layout { Shell }
 
 view LibraryScreen() at "/" in Shell {
@@ -39,32 +37,10 @@ view LibraryScreen() at "/" in Shell {
 view ComicCard(listed: ListedComic) {
   <li class="panel">
     <div class="cover halftone color-{listed.comic.color.name}">
-      <h2>{listed.comic.title}</h2>
+      <h2><a class="whole-panel" href="/comics/{listed.id}/catalog">{listed.comic.title}</a></h2>
     </div>
     <div class="about">
       <p class="muted">{listed.comic.blurb}</p>
     </div>
   </li>
-}
-
-view NewComicDialog(on.close) {
-  var draft = Draft<Comic>.blank()
-
-  <dialog.Dialog aria-label="New comic" on.close={on.close()}>
-    <h2>"New comic"</h2>
-    <form
-      edits={edit @draft}
-      key={1}
-      on.submit={
-        _ = await Server.comics.add(form)
-        on.close()
-      }
-    >
-      <ComicFields comic={edit @draft}/>
-      <footer>
-        <button type="button" on.click={on.close()}>"Cancel"</button>
-        <button class="primary">"Add comic"</button>
-      </footer>
-    </form>
-  </dialog.Dialog>
 }

@@ -1,0 +1,25 @@
+// The banner at the top of a comic's screens, with the links between them.
+import icons { Icon }
+import ../../src/account
+import ../../src/catalog { Catalog }
+
+pub type Section = catalog
+
+pub view ComicHeader(of: Catalog, section: Section) {
+  live is_editor = Server.account.is_editor()
+
+  <div class="banner panel">
+    <div class="halftone color-{of.comic.color.name}">
+      <h1>{of.comic.title}</h1>
+      if not of.comic.blurb.is_blank() { <p>{of.comic.blurb}</p> }
+    </div>
+    <nav aria-label="This comic">
+      if @is_editor == true {
+        <a href="/comics/{of.id}/catalog" aria-current={if section is :catalog { "page" }}>
+          <Icon name={icons.list_ordered}/>
+          "Catalog"
+        </a>
+      }
+    </nav>
+  </div>
+}
