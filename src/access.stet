@@ -22,3 +22,26 @@ pub fn State.edition(self, comic: Int, id: Int) -> Edition {
 pub fn State.release(self, key: ReleaseKey) -> Release {
   @releases.get(key) else fail calls.not_found("An editor has removed that issue or volume.")
 }
+
+// ## Readers
+
+// A caller, and how far they've got in one comic. Only this module can make one, so a query can't
+// ask as someone else, or as someone who has read more.
+pub check Reader { id: Text, pub readonly comic: Int, pub readonly finished: Chapters }
+
+pub fn State.reader(self, user: User, comic: Int) -> Reader {
+  claim if succeeds { result.id == user.id and result.comic == comic }
+  claim if succeeds {
+    every chapter: Chapter {
+      result.finished.has(chapter) == @has_finished(user.id, comic, chapter)
+    }
+  }
+
+  _ = @comic(comic)
+  Reader { id: user.id, comic, finished: chapters_in(@finished_releases(user.id, comic)) }
+}
+
+// Returns the releases that the reader has ticked, in the order in which they did so.
+pub fn State.history(self, reader: Reader) -> List<FinishedRelease> {
+  @finished_releases(reader.id, reader.comic).sorted_by(it => it.turn)
+}

@@ -5,6 +5,7 @@ import ./account { joined, signed_in }
 import ./catalog { add_comic }
 import ./main { play }
 import ./people { invited }
+import ./reading { finish }
 
 // This fails if a user can see or change what's another's, or use what's only for editors or
 // admins. It finds each export by itself. What's meant to be shared is listed here.
@@ -15,6 +16,10 @@ test "each route keeps users apart" with scenarios {
     :shared("/_calls/reset/*"),
     :shared("/_calls/comics/list"),
     :shared("/_calls/catalog/of_comic"),
+
+    // The catalog is common to all, so anyone may name a comic or an edition.
+    :shared_input("/_calls/reading/*", "comic"),
+    :shared_input("/_calls/reading/*", "edition"),
   ])
 }
 
@@ -46,7 +51,8 @@ fn set_up_users(name: Str) -> Customer {
   expect signed_out.post("/_calls/sign_out", "").status() == 204
   ((editor, _), (leaver, leaver_id)) =
     (invited("editor-{name}", :editor), invited("left-{name}", :admin))
-  _ = add_comic(editor, "Tales of {name}")
+  comic = add_comic(editor, "Tales of {name}")
+  finish(user, comic, comic.books, 1)
   Customer {
     people: [copy user],
     staff: [copy admin, copy editor],

@@ -37,7 +37,7 @@ fn releases_of(db: State, comic: Int, id: Int, edition: state.Edition) -> List<R
   db.releases.all().under((comic, id)).map(row => shown(edition, row.key().2, row.value()))
 }
 
-fn shown(edition: state.Edition, number: Int, saved: state.Release) -> Release {
+pub fn shown(edition: state.Edition, number: Int, saved: state.Release) -> Release {
   Release { number, name: edition.name_of(number), chapters: saved.chapters }
 }
 

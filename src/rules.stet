@@ -9,7 +9,7 @@ pub State is saved_state.Stored {
 
   fn rules(before: State, after: State, edit tx: saved_state.Tx) {
     // A new table won't compile until it's listed here.
-    State { names, comics, editions, releases, last_catalog_id: _ } = after
+    State { names, comics, editions, releases, last_catalog_id: _, ticks } = after
     is_editor = tx.role >= Role.editor.rank()
 
     only_own_name = names.all_changes(before.names, (member_id, _, _) => member_id == tx.user_id)
@@ -23,5 +23,9 @@ pub State is saved_state.Stored {
       and releases.all_changes(before.releases, (_, _, _) => false)
     kept_catalog = tx.keeps_rule("only editors change the catalog", is_editor or is_same_catalog)
     proved require kept_catalog
+
+    only_own_ticks = ticks.all_changes(before.ticks, (key, _, _) => key.0 == tx.user_id)
+    kept_ticks = tx.keeps_rule("only I can tick or untick my reading", only_own_ticks)
+    proved require kept_ticks
   }
 }

@@ -1,14 +1,14 @@
 // What the server saves. Rows are held in memory, and each change is synced to a log on disk before
 // the reply is sent. access.stet says who may see and do what, and rules.stet what no change may
 // do.
-part access, rules
+part access, rules, ticks
 
 import calls
 import server/backend { User }
 import server/members
 import server/saved_state
 import server/store
-import ../share/chapters { Chapters }
+import ../share/chapters { Chapter, Chapters }
 import ./roles { Role }
 
 // A form shows the message that follows each `where`.
@@ -39,6 +39,10 @@ pub data Release { chapters: Chapters }
 // A release's comic, its edition, and its number there.
 pub type ReleaseKey = (Int, Int, Int)
 
+// A reader's word that they've finished a release, with the chapters that it listed then. A later
+// tick of theirs has a higher `turn`.
+data Tick { chapters: Chapters, turn: Int }
+
 pub type State {
   // By user id. Show these to others, and not email addresses.
   pub names: store.Table<Text, UserName> = store.Table(),
@@ -48,6 +52,9 @@ pub type State {
   pub editions: store.Table<(Int, Int), Edition> = store.Table(),  // by comic and id
   pub releases: store.Table<ReleaseKey, Release> = store.Table(),
   last_catalog_id: Int = 0,
+
+  // The other tables are private to this module, so a query can't read or even count their rows.
+  ticks: store.Table<(Text, Int, Int, Int), Tick> = store.Table(),  // by reader and ReleaseKey
 }
 
 pub State is store.Tables

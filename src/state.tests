@@ -16,6 +16,7 @@ fn comic(title: Name) -> Comic { Comic { title, blurb: "", color: :red } }
 fn sample_state() -> State {
   var sample = State {}
   sample.comics.insert(1, comic("Tidewalker"))
+  sample.ticks.insert(("ann", 1, 2, 1), Tick { chapters: ch("1-4"), turn: 1 })
   sample
 }
 
@@ -34,4 +35,11 @@ test "only editors change the catalog" {
   expect is_allowed("ann", role, db => db.editions.put((1, 2), books)) == is_editor
   volume = Release { chapters: ch("1-80") }
   expect is_allowed("ann", role, db => db.releases.put((1, 2, 1), volume)) == is_editor
+}
+
+test "only I can tick or untick my reading" {
+  (who, tick) = (each("ann", "bo"), Tick { chapters: ch("5-8"), turn: 2 })
+  expect is_allowed(who, :admin, db => db.ticks.put(("ann", 1, 2, each(1, 2)), tick))
+    == (who == "ann")
+  expect is_allowed(who, :admin, db => db.ticks.remove(("ann", 1, 2, 1))) == (who == "ann")
 }

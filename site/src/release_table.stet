@@ -13,6 +13,7 @@ pub view NewReleaseForm(comic: Int, edition: Edition) {
   live unit = edition.details.format.unit
   live next_number = (edition.releases.last()?.number else 0) + 1
 
+  // allow(unchecked-edit): this only adds, and the next number is just a suggestion.
   <form
     class="panel"
     key={edition.id}
@@ -76,6 +77,7 @@ pub view ReleaseTable(comic: Int, edition: Edition) {
     selectable: true,
   )
   live selected = edition.releases.filter(it => @table.selected.has("{it.number}"))
+  live decision = calls.deciding_on(@selected)
 
   <DataTable table={@table} label="Releases" empty="Nothing is listed in this edition yet.">
     view buttons() {
@@ -83,9 +85,8 @@ pub view ReleaseTable(comic: Int, edition: Edition) {
         <button
           class="danger"
           on.click={
-            seen = calls.Seen.of(@selected)
-            if await confirm_removal(seen.value) {
-              await Server.catalog.remove_releases(comic, edition.id, seen)
+            if await confirm_removal(@selected) {
+              await Server.catalog.remove_releases(comic, edition.id, @decision.seen)
               @table.clear_selection()
             }
           }

@@ -1,0 +1,67 @@
+// What readers have finished.
+part of state
+
+spec fn State.has_finished(self, reader_id: Text, comic: Int, chapter: Chapter) -> Bool {
+  any edition: Int, number: Int { @has_read_in(reader_id, (comic, edition, number), chapter) }
+}
+
+// A chapter counts if it was in the release when the reader ticked that, and still is. So an
+// editor's correction can take a chapter away, but can't give one that the reader never saw listed.
+spec fn State.has_read_in(self, reader_id: Text, key: ReleaseKey, chapter: Chapter) -> Bool {
+  @ticks.row((reader_id, key.0, key.1, key.2)) is some(tick)
+    and @releases.row(key) is some(release)
+    and tick.chapters.has(chapter)
+    and release.chapters.has(chapter)
+}
+
+// A tick on a release that's still listed, with the chapters that it counts for.
+pub data FinishedRelease { key: ReleaseKey, chapters: Chapters, turn: Int }
+
+fn State.finished_releases(self, reader_id: Text, comic: Int) -> List<FinishedRelease> {
+  claim every found in result {
+    found.key.0 == comic and every chapter: Chapter {
+      found.chapters.has(chapter) == @has_read_in(reader_id, found.key, chapter)
+    }
+  }
+
+  claim every edition: Int, number: Int, chapter: Chapter {
+    if @has_read_in(reader_id, (comic, edition, number), chapter) {
+      result.any(found => found.key == (comic, edition, number))
+    }
+  }
+
+  ticked = @ticks.all().under((reader_id, comic)).keys()
+  ticked.filter_map(key => @finished_release(reader_id, (comic, key.2, key.3)))
+}
+
+fn State.finished_release(self, reader_id: Text, key: ReleaseKey) -> FinishedRelease? {
+  tick = try @ticks.get((reader_id, key.0, key.1, key.2))
+  release = try @releases.get(key)
+  FinishedRelease { key, chapters: tick.chapters.within(release.chapters), turn: tick.turn }
+}
+
+pub fn chapters_in(finished: [FinishedRelease]) -> Chapters {
+  claim every chapter: Chapter {
+    result.has(chapter) == finished.any(it => it.chapters.has(chapter))
+  }
+
+  chapters.joined(finished.flat_map(it => it.chapters.spans))
+}
+
+// Ticks each release in turn for the caller, with the chapters that they were shown in it.
+pub fn State.tick(edit self, tx: saved_state.Tx, comic: Int, shown: [(Int, Int, Chapters)]) {
+  var turn = @ticks.all().under((tx.user_id, comic)).values().map(it => it.turn).max() else 0
+  for (edition, number, seen) in shown {
+    key = (copy tx.user_id, comic, edition, number)
+    confirmed = @release((comic, edition, number)).chapters.within(seen)
+
+    // Repeating a tick, as from a second device, doesn't make it the last one.
+    if @ticks.get(key)?.chapters == confirmed { continue }
+    turn += 1
+    @ticks.put(key, Tick { chapters: confirmed, turn })
+  }
+}
+
+pub fn State.untick(edit self, tx: saved_state.Tx, comic: Int, edition: Int, number: Int) {
+  @ticks.remove((tx.user_id, comic, edition, number))
+}
