@@ -47,6 +47,13 @@ h1, h2, h3 { overflow-wrap: anywhere }
 .color-blue { --cover: #2657c4 }
 .color-violet { --cover: #7339b8 }
 
+.with-aside { display: grid; grid-template-columns: minmax(0, 1fr) 19rem; gap: 2rem; align-items: start }
+.with-aside > aside h2 { margin: 0 }
+
+@media (width < 56rem) {
+  .with-aside { grid-template-columns: minmax(0, 1fr); gap: 1.5rem }
+}
+
 .short-form { max-width: 28rem }
 
 .sign-in { width: 100%; max-width: 24rem; margin-inline: auto; border: var(--outline) }

@@ -1,4 +1,5 @@
 import calls { Seen }
+import test_tabs { css, wait }
 import server/scenarios { TestClient, kill, start }
 import ../share/notation { ch }
 import ./account { joined, signed_in }
@@ -96,5 +97,64 @@ test "the last release is the one that was ticked last, and the next skips ticke
     finish(ann, comic, comic.english, 2)
     now = progress_of(ann, comic)
     expect now.last?.release.name == "Issue 3" and now.next?.release.name == "Issue 5"
+  })
+}
+
+// ## Through the page
+
+test "the shelf ticks volumes, and maps the chapters that they add up to"
+    with scenarios, test_tabs {
+  play(() => {
+    comic = add_comic(signed_in("admin"))
+    tab = joined("ann").open_tab("/comics/{comic.id}/shelf")
+    expect tab.is_visible("0 of 13 chapters")
+    tab.click("English")
+    tab.click("Volume 1")
+    tab.click("Comet Books")
+    expect tab.texts(css(".shelf small"))
+      == ["Read elsewhere", "New to you: ch. 6–8 + side story 1"]
+    tab.click("Volume 2")
+    expect tab.is_visible("9 of 13 chapters") and tab.is_visible("ch. 1–8 + side story 1")
+    tab.click("English")
+    tab.click("Volume 1")
+    expect tab.texts(css(".chapter-map .done")) == ["5", "6", "7", "8", "S1"]
+  })
+}
+
+test "a reader catches up in one go, and can take that back" with scenarios, test_tabs {
+  play(() => {
+    comic = add_comic(signed_in("admin"))
+    tab = joined("ann").open_tab("/comics/{comic.id}/shelf")
+    tab.click("Issue 2")
+    tab.click("Tick all up to Issue 6")
+    tab.click("Tick all 5")
+    expect tab.is_visible("ch. 1–6") and tab.is_checked("Issue 6") and not tab.is_checked("Issue 7")
+    tab.click("Untick all")
+    tab.click("Untick")
+    expect tab.is_visible("0 of 13 chapters")
+  })
+}
+
+test "a long run opens at the page where the reader left off" with scenarios, test_tabs {
+  play(() => {
+    (editor, ann) = (signed_in("admin"), joined("ann"))
+    comic = add_comic(editor)
+    editor.send(Server.catalog.add_releases(comic.id, comic.magazine, 14, "13-99", 1))
+    catch_up(ann, comic, comic.magazine, 48)
+    names = ann.open_tab("/comics/{comic.id}/shelf").texts(css(".shelf strong"))
+    expect names.first() == "Issue 49" and names.last() == "Issue 96"
+  })
+}
+
+test "the shelf asks about a chapter that an editor has added" with scenarios, test_tabs {
+  play(() => {
+    (comic, ann) = (add_comic(signed_in("admin")), joined("ann"))
+    finish(ann, comic, comic.books, 1)
+    tab = ann.open_tab("/comics/{comic.id}/shelf")
+    correct_volume(comic, 1, "1–4", "1-4, S2")
+    wait(5s)
+    expect tab.is_checked("Volume 1") and tab.is_visible("4 of 14 chapters")
+    tab.click("I've read side story 2")
+    expect tab.is_visible("5 of 14 chapters") and tab.count(css(".correction")) == 0
   })
 }

@@ -8,6 +8,7 @@ import ./catalog_screen
 import ./library_screen
 import ./people_screen
 import ./reset_screens
+import ./shelf_screen
 import ./welcome { Welcome }
 
 // The page's settings.
