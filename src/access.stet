@@ -45,3 +45,44 @@ pub fn State.reader(self, user: User, comic: Int) -> Reader {
 pub fn State.history(self, reader: Reader) -> List<FinishedRelease> {
   @finished_releases(reader.id, reader.comic).sorted_by(it => it.turn)
 }
+
+// ## Posts
+// Whatever is shown about posts starts from one of these, so a hidden one can't get into a preview
+// or a count. Being an editor, or the author, makes no difference.
+
+// A post that a reader may see. `needs` is what it gives away, with all that it inherits.
+pub check VisiblePost { pub readonly id: Text, post: Post, pub readonly needs: Chapters }
+
+pub fn VisiblePost.conversation(self) -> Str { @post.conversation }
+pub fn VisiblePost.parent(self) -> Text? { @post.parent }
+pub fn VisiblePost.written_at(self) -> Moment { @post.written_at }
+pub fn VisiblePost.gives_away(self) -> Chapters { @post.gives_away }
+pub fn VisiblePost.is_by(self, reader: Reader) -> Bool { @post.author_id == reader.id }
+
+// Returns the comic's posts that the reader may see, oldest first.
+pub fn State.visible_posts(self, reader: Reader) -> List<VisiblePost> {
+  ids = @posts.all_by(it => it.comic).under(reader.comic).keys()
+  @visible_among(reader, ids).values()
+}
+
+// The same for one conversation. It's empty if that's hidden, just as if it didn't exist.
+pub fn State.visible_in(self, reader: Reader, conversation: Str) -> List<VisiblePost> {
+  ids = @posts.all_by(it => it.conversation).under(conversation).keys()
+  @visible_among(reader, ids).values()
+}
+
+pub fn State.visible_post(self, reader: Reader, id: Str) -> VisiblePost {
+  conversation = @posts.get(id)?.conversation else fail not_visible()
+  @visible_in(reader, conversation).first_where(it => it.id == id) else fail not_visible()
+}
+
+// This is the one answer for a post that's hidden and for one that doesn't exist.
+pub fn not_visible() -> calls.CallError {
+  calls.not_found("That post doesn't exist, or it needs chapters that you haven't ticked.")
+}
+
+pub fn State.words_of(self, visible: VisiblePost) -> Words? { @words.get(visible.id) }
+
+pub fn State.author_of(self, visible: VisiblePost) -> Text {
+  @names.get(visible.post.author_id) else ""
+}

@@ -5,6 +5,7 @@ import ./account { joined, signed_in }
 import ./catalog { add_comic }
 import ./main { play }
 import ./people { invited }
+import ./posts { begin_talk }
 import ./reading { finish }
 
 // This fails if a user can see or change what's another's, or use what's only for editors or
@@ -20,6 +21,11 @@ test "each route keeps users apart" with scenarios {
     // The catalog is common to all, so anyone may name a comic or an edition.
     :shared_input("/_calls/reading/*", "comic"),
     :shared_input("/_calls/reading/*", "edition"),
+
+    // Members share the talk that they've both read far enough for.
+    :shared("/_calls/conversations/*"),
+    :shared("/_calls/posts/begin"),
+    :shared("/_calls/posts/reply"),
   ])
 }
 
@@ -53,6 +59,7 @@ fn set_up_users(name: Str) -> Customer {
     (invited("editor-{name}", :editor), invited("left-{name}", :admin))
   comic = add_comic(editor, "Tales of {name}")
   finish(user, comic, comic.books, 1)
+  _ = begin_talk(user, comic, "By {name}", "1")
   Customer {
     people: [copy user],
     staff: [copy admin, copy editor],

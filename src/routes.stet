@@ -5,7 +5,9 @@ import ./account
 import ./account_mail
 import ./catalog
 import ./comics
+import ./conversations
 import ./people
+import ./posts
 import ./reading
 import ./reset
 import ./state { database }
@@ -22,7 +24,9 @@ pub fn add(edit router: backend.Router) {
   account.add_routes(edit router)
   catalog.add_routes(edit router)
   comics.add_routes(edit router)
+  conversations.add_routes(edit router)
   people.add_routes(edit router)
+  posts.add_routes(edit router)
   reading.add_routes(edit router)
   reset.add_routes(edit router)
   backend.add_sign_out(edit router, database)

@@ -9,7 +9,7 @@ pub State is saved_state.Stored {
 
   fn rules(before: State, after: State, edit tx: saved_state.Tx) {
     // A new table won't compile until it's listed here.
-    State { names, comics, editions, releases, last_catalog_id: _, ticks } = after
+    State { names, comics, editions, releases, last_catalog_id: _, ticks, posts, words } = after
     is_editor = tx.role >= Role.editor.rank()
 
     only_own_name = names.all_changes(before.names, (member_id, _, _) => member_id == tx.user_id)
@@ -27,5 +27,31 @@ pub State is saved_state.Stored {
     only_own_ticks = ticks.all_changes(before.ticks, (key, _, _) => key.0 == tx.user_id)
     kept_ticks = tx.keeps_rule("only I can tick or untick my reading", only_own_ticks)
     proved require kept_ticks
+
+    is_author = posts.all_new_values(before.posts, post => post.author_id, id => id == tx.user_id)
+    kept_authors = tx.keeps_rule("nobody posts in my name", is_author)
+    proved require kept_authors
+
+    only_own_words =
+      words.all_changes(before.words, (id, _, _) => { posts.get(id)?.author_id == tx.user_id })
+    kept_words = tx.keeps_rule("nobody changes my words", only_own_words)
+    proved require kept_words
+
+    stays_put = posts.all_old_rows(before.posts, _ => false)
+    kept_posts = tx.keeps_rule("a post stays where it is, and keeps its chapters", stays_put)
+    proved require kept_posts
+
+    follows_parent = posts.all_new_values(
+      before.posts,
+      post => (post.parent, post.comic, post.conversation),
+      ((parent_id, comic, conversation)) => {
+        id = parent_id else return true
+        before.posts.get(id) is some(parent)
+          and parent.comic == comic
+          and parent.conversation == conversation
+      },
+    )
+    kept_replies = tx.keeps_rule("a reply is in its parent's conversation", follows_parent)
+    proved require kept_replies
   }
 }

@@ -1,7 +1,7 @@
 // What the server saves. Rows are held in memory, and each change is synced to a log on disk before
 // the reply is sent. access.stet says who may see and do what, and rules.stet what no change may
 // do.
-part access, rules, ticks
+part access, rules, ticks, visibility, writing
 
 import calls
 import server/backend { User }
@@ -9,6 +9,7 @@ import server/members
 import server/saved_state
 import server/store
 import ../share/chapters { Chapter, Chapters }
+import ../share/notation
 import ./roles { Role }
 
 // A form shows the message that follows each `where`.
@@ -43,6 +44,38 @@ pub type ReleaseKey = (Int, Int, Int)
 // tick of theirs has a higher `turn`.
 data Tick { chapters: Chapters, turn: Int }
 
+// Where a post stands, and what it gives away. It also depends on all that the posts above it give
+// away. That isn't copied here, so a chapter which is added to a post covers its replies at once.
+data Post {
+  comic: Int,
+  conversation: Text,  // The id of the opening post.
+  parent: Text?,
+  number: Int,  // This counts all posts, hidden ones too, so it's never sent.
+  author_id: Text,
+  written_at: Moment,
+  gives_away: Chapters,
+}
+
+// Both go in the order of writing, which puts each post after its parent.
+data PostIndexes { comic: store.Index<(Int, Int)>, conversation: store.Index<(Text, Int)> }
+
+PostIndexes is store.Indexes<Text, Post> {
+  fn add_keys(edit self, _id: Text, post: Post) {
+    @comic.add((post.comic, post.number))
+    @conversation.add((post.conversation, post.number))
+  }
+}
+
+pub type Title = Text
+  where not it.is_blank() and it.char_count() <= 120, "Enter a title of up to 120 characters."
+
+pub type Body = Text
+  where not it.is_blank() and it.char_count() <= 5_000,
+    "Write something, in up to 5,000 characters."
+
+// What a post says. Only an opening post has a title.
+pub data Words { title: Title?, body: Body }
+
 pub type State {
   // By user id. Show these to others, and not email addresses.
   pub names: store.Table<Text, UserName> = store.Table(),
@@ -55,6 +88,8 @@ pub type State {
 
   // The other tables are private to this module, so a query can't read or even count their rows.
   ticks: store.Table<(Text, Int, Int, Int), Tick> = store.Table(),  // by reader and ReleaseKey
+  posts: store.Table<Text, Post, store.InMemory, PostIndexes> = store.Table(),  // by id
+  words: store.Table<Text, Words> = store.Table(),  // by post id
 }
 
 pub State is store.Tables

@@ -17,7 +17,21 @@ fn sample_state() -> State {
   var sample = State {}
   sample.comics.insert(1, comic("Tidewalker"))
   sample.ticks.insert(("ann", 1, 2, 1), Tick { chapters: ch("1-4"), turn: 1 })
+  sample.posts.insert("p", post_by("ann"))
+  sample.words.insert("p", Words { title: "Hello", body: "Hello" })
   sample
+}
+
+fn post_by(author_id: Str, parent: Text? = none) -> Post {
+  Post {
+    comic: 1,
+    conversation: "p",
+    parent,
+    number: 0,
+    author_id,
+    written_at: Moment.epoch(),
+    gives_away: ch("1-4"),
+  }
 }
 
 test "only an admin can set someone else's name" {
@@ -42,4 +56,26 @@ test "only I can tick or untick my reading" {
   expect is_allowed(who, :admin, db => db.ticks.put(("ann", 1, 2, each(1, 2)), tick))
     == (who == "ann")
   expect is_allowed(who, :admin, db => db.ticks.remove(("ann", 1, 2, 1))) == (who == "ann")
+}
+
+test "nobody posts in my name, or changes my words" {
+  (who, words) = (each("ann", "bo"), Words { title: none, body: "Changed" })
+  expect is_allowed(who, :admin, db => db.posts.put("q", post_by("ann", "p"))) == (who == "ann")
+  expect is_allowed(who, :admin, db => db.words.put("p", words)) == (who == "ann")
+}
+
+test "a post stays where it is, and keeps its chapters" {
+  post = post_by("ann")
+  expect not is_allowed("ann", :admin, db => db.posts.remove("p"))
+  expect not is_allowed("ann", :admin, db => db.posts.put("p", Post { ..post, comic: 2 }))
+  expect not is_allowed("ann", :admin, db => db.posts.put("p", Post { ..post, parent: "p" }))
+  narrowed = Post { ..post, gives_away: ch(each("1-3", "2-9")) }
+  expect not is_allowed("ann", :admin, db => db.posts.put("p", narrowed))
+}
+
+test "a reply is in its parent's conversation" {
+  reply = post_by("bo", "p")
+  expect is_allowed("bo", db => db.posts.put("q", reply))
+  stray = each(Post { ..reply, comic: 2 }, Post { ..reply, conversation: "q" }, post_by("bo", "x"))
+  expect not is_allowed("bo", db => db.posts.put("q", stray))
 }

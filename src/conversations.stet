@@ -1,0 +1,59 @@
+// One conversation, trimmed to what its reader has finished.
+import server/backend { User }
+import ../share/chapters { Chapters }
+import ./state { Reader, State, VisiblePost }
+
+pub data Words { title: state.Title?, body: state.Body }
+
+pub data Post {
+  key id: Text,
+  depth: Int,  // The opening post's is 0, and a reply's is one more than its parent's.
+  parent: Text?,
+  author: Text,
+  is_own: Bool,
+  written_at: Moment,
+  words: Words?,
+  gives_away: Chapters,
+  needs: Chapters,
+}
+
+// Returns the opening post, and then its replies. Each reply is followed by the replies to it.
+export query get(user: User, db: State, comic: Int, id: Text) -> List<Post> {
+  reader = db.reader(user, comic)
+  visible = db.visible_in(reader, id)
+  if visible.is_empty() { fail state.not_visible() }
+  in_thread_order(visible).map(((at, depth)) => shown(db, reader, visible[at], depth))
+}
+
+// Returns each post's position and depth. It doesn't recurse, since members decide how deep it
+// goes.
+fn in_thread_order(posts: [VisiblePost]) -> List<(Int, Int)> {
+  var replies = Map<Text, List<Int>>()
+  for at, post in posts {
+    if post.parent() is some(parent) { replies.get_or_insert(parent, []).push(at) }
+  }
+
+  var ordered = List<(Int, Int)>(), waiting: List<(Int, Int)> = [(0, 0)]
+  while waiting.pop() is some((at, depth)) {
+    ordered.push((at, depth))
+    if replies.get(posts[at].id) is some(own) {
+      for reply in own.reversed() { waiting.push((reply, depth + 1)) }
+    }
+  }
+
+  ordered
+}
+
+fn shown(db: State, reader: Reader, post: VisiblePost, depth: Int) -> Post {
+  Post {
+    id: post.id,
+    depth,
+    parent: post.parent(),
+    author: db.author_of(post),
+    is_own: post.is_by(reader),
+    written_at: post.written_at(),
+    words: db.words_of(post).map(it => Words { title: it.title, body: it.body }),
+    gives_away: post.gives_away(),
+    needs: post.needs,
+  }
+}

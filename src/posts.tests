@@ -1,0 +1,98 @@
+import server/scenarios { TestClient, kill, start }
+import ../share/notation { ch }
+import ./account { joined, signed_in }
+import ./catalog { add_comic, Sample }
+import ./conversations
+import ./main { play }
+import ./reading { catch_up, finish, untick }
+
+// Starts a conversation whose title and text are both `title`, and returns its id.
+pub fn begin_talk(member: TestClient, comic: Sample, title: Title, gives_away: Str) -> Text {
+  member.send(Server.posts.begin(comic.id, ch(gives_away), title, title))
+}
+
+pub fn answer(member: TestClient, comic: Sample, parent: Str, body: Body, gives_away: Str) -> Text {
+  member.send(Server.posts.reply(comic.id, parent, ch(gives_away), body))
+}
+
+// Returns a member who has finished all of the comic.
+pub fn up_to_date(name: Str, comic: Sample) -> TestClient {
+  member = joined(name)
+  catch_up(member, comic, comic.magazine, 13)
+  member
+}
+
+// Returns what the member is shown of a conversation, with a ">" for each level of reply.
+pub fn outline(member: TestClient, comic: Sample, id: Str) -> List<Text> {
+  shown = member.send(Server.conversations.get(comic.id, id))
+  shown.map(post => "{">".repeat(post.depth)}{post.words?.body else "(deleted)"}")
+}
+
+test "a reply is hidden with its parent, whatever it declares itself" with scenarios {
+  play(() => {
+    comic = add_comic(signed_in("admin"))
+    (ann, bo) = (up_to_date("ann", comic), joined("bo"))
+    id = begin_talk(ann, comic, "start", "2")
+    side = answer(ann, comic, id, "side story", "S1")
+    _ = answer(ann, comic, id, "early", "3")
+    _ = answer(ann, comic, answer(ann, comic, side, "yes", ""), "quite", "1")
+
+    // The translation gets further than the books do, but skips the side story.
+    catch_up(bo, comic, comic.english, 2)
+    expect outline(bo, comic, id) == ["start", ">early"]
+    finish(bo, comic, comic.books, 2)
+    expect outline(bo, comic, id) == ["start", ">side story", ">>yes", ">>>quite", ">early"]
+    expect bo.send(Server.conversations.get(comic.id, id))[3].needs == ch("1-2, S1")
+  })
+}
+
+test "a post needs all of its chapters, even for an admin or its author" with scenarios {
+  play(() => {
+    admin = signed_in("admin")
+    comic = add_comic(admin)
+    ann = up_to_date("ann", comic)
+    id = begin_talk(ann, comic, "the twist", "4-5")
+    finish(admin, comic, comic.books, 1)
+    untick(ann, comic, comic.magazine, 4)
+    for member in [copy admin, ann] {
+      expect outline(member, comic, id) fails e and e.kind is :not_found
+      expect answer(member, comic, id, "what?", "") fails e and e.kind is :not_found
+    }
+
+    finish(admin, comic, comic.magazine, 5)
+    expect outline(admin, comic, id) == ["the twist"]
+  })
+}
+
+test "reading one comic doesn't open another's posts" with scenarios {
+  play(() => {
+    editor = signed_in("admin")
+    (comic, other) = (add_comic(editor), add_comic(editor, "Other"))
+    id = begin_talk(up_to_date("ann", comic), comic, "the twist", "5")
+    bo = up_to_date("bo", other)
+    expect outline(bo, other, id) fails e and e.kind is :not_found
+    expect answer(bo, other, id, "what?", "") fails e and e.kind is :not_found
+  })
+}
+
+test "nobody writes about chapters that they haven't finished" with scenarios {
+  play(() => {
+    (comic, ann) = (add_comic(signed_in("admin")), joined("ann"))
+    finish(ann, comic, comic.books, 1)
+    expect begin_talk(ann, comic, "rumors", "3-6") fails e
+      and e.message == "You haven't finished ch. 5–6. Tick that on your shelf before you post."
+  })
+}
+
+test "a reply is saved once, even if it's sent again after the server is killed" with scenarios {
+  play(() => {
+    (comic, ann) = (add_comic(signed_in("admin")), joined("ann"))
+    id = begin_talk(ann, comic, "hello", "")
+    same_call = ann.with_header("idempotency-key", "k1")
+    first = answer(same_call, comic, id, "again", "")
+    kill()
+    start([])
+    expect answer(same_call, comic, id, "again", "") == first
+    expect outline(ann, comic, id) == ["hello", ">again"]
+  })
+}
