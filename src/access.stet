@@ -61,14 +61,16 @@ pub fn VisiblePost.is_by(self, reader: Reader) -> Bool { @post.author_id == read
 
 // Returns the comic's posts that the reader may see, oldest first.
 pub fn State.visible_posts(self, reader: Reader) -> List<VisiblePost> {
-  ids = @posts.all_by(it => it.comic).under(reader.comic).keys()
-  @visible_among(reader, ids).values()
+  claim @is_safe_for(reader, result)
+
+  @visible_among(reader, @posts.all_by(it => it.comic).under(reader.comic).keys())
 }
 
 // The same for one conversation. It's empty if that's hidden, just as if it didn't exist.
 pub fn State.visible_in(self, reader: Reader, conversation: Str) -> List<VisiblePost> {
-  ids = @posts.all_by(it => it.conversation).under(conversation).keys()
-  @visible_among(reader, ids).values()
+  claim @is_safe_for(reader, result)
+
+  @visible_among(reader, @posts.all_by(it => it.conversation).under(conversation).keys())
 }
 
 pub fn State.visible_post(self, reader: Reader, id: Str) -> VisiblePost {

@@ -120,7 +120,10 @@ view ReleaseTile(
         type="checkbox"
         aria-label={release.name}
         checked={@is_ticked}
-        on.change={Server.reading.set_ticked(id, if checked { release.chapters } else { none })}
+        on.change={Server.reading.set_ticked(
+          id,
+          if checked { copy release.chapters } else { none },
+        )}
       />
       <strong>{release.name}</strong>
       <span>{notation.describe(release.chapters)}</span>
@@ -156,7 +159,7 @@ view Correction(ticked: Ticked, editions: List<Edition>) {
     <p>
       "Since you ticked {release.name} of {edition.details.name}, an editor has added {added} to it."
     </p>
-    <button on.click={await Server.reading.set_ticked(ticked.id, release.chapters)}>
+    <button on.click={await Server.reading.set_ticked(ticked.id, copy release.chapters)}>
       "I've read {added}"
     </button>
   </div>
