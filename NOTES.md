@@ -29,3 +29,4 @@ A *release* is an issue or a volume. A *post* is a conversation's opening or a r
 - "Tick all up to here" ticks in order, so the furthest release becomes the last one finished. Ticking a release again doesn't make it the last, unless that confirms a chapter which an editor added.
 - Ticks on a removed release stop counting, and count again if one is added under the same number. An edition can only be removed when it's empty, and a comic can't be.
 - You can only declare chapters that you've finished, and only reply to a post that you can see.
+- Conversations are listed by the newest post that you can see in each.

@@ -9,6 +9,7 @@ import ./library_screen
 import ./people_screen
 import ./reset_screens
 import ./shelf_screen
+import ./talk_screen
 import ./welcome { Welcome }
 
 // The page's settings.

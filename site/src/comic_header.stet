@@ -3,7 +3,7 @@ import icons { Icon }
 import ../../src/account
 import ../../src/catalog { Catalog }
 
-pub type Section = shelf | catalog
+pub type Section = talk | shelf | catalog
 
 pub view ComicHeader(of: Catalog, section: Section) {
   live is_editor = Server.account.is_editor()
@@ -14,6 +14,10 @@ pub view ComicHeader(of: Catalog, section: Section) {
       if not of.comic.blurb.is_blank() { <p>{of.comic.blurb}</p> }
     </div>
     <nav aria-label="This comic">
+      <a href="/comics/{of.id}" aria-current={if section is :talk { "page" }}>
+        <Icon name={icons.messages_square}/>
+        "Talk"
+      </a>
       <a href="/comics/{of.id}/shelf" aria-current={if section is :shelf { "page" }}>
         <Icon name={icons.book_check}/>
         "My shelf"

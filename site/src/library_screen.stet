@@ -37,7 +37,7 @@ view LibraryScreen() at "/" in Shell {
 view ComicCard(listed: ListedComic) {
   <li class="panel">
     <div class="cover halftone color-{listed.comic.color.name}">
-      <h2><a class="whole-panel" href="/comics/{listed.id}/shelf">{listed.comic.title}</a></h2>
+      <h2><a class="whole-panel" href="/comics/{listed.id}">{listed.comic.title}</a></h2>
     </div>
     <div class="about">
       <p class="muted">{listed.comic.blurb}</p>

@@ -1,0 +1,31 @@
+// One conversation in a list, with a preview of its opening and of its latest reply.
+import avatar { Avatar }
+import icons { Icon }
+import widgets/relative_time { RelativeTime }
+import ../../src/talk { Summary }
+import ./needs_badge { NeedsBadge }
+
+pub view ConversationCard(comic: Int, summary: Summary) {
+  <article class="panel conversation">
+    <h3><a class="whole-panel" href="/comics/{comic}/talk/{summary.id}">{summary.title}</a></h3>
+    <p class="excerpt">{summary.opening.excerpt}</p>
+    <div class="row facts">
+      <NeedsBadge needs={summary.needs}/>
+      <span>
+        "{summary.opening.author}, "
+        <RelativeTime at={summary.opening.written_at} is_past={true}/>
+      </span>
+      <span class="replies end">
+        <Icon name={icons.message_circle}/>
+        {summary.reply_count.with_noun("reply", "replies")}
+      </span>
+    </div>
+    if summary.latest_reply is some(reply) {
+      <div class="latest">
+        <Avatar name={reply.author}/>
+        <p><strong>{reply.author}</strong> " {reply.excerpt}"</p>
+        <RelativeTime at={reply.written_at} is_past={true}/>
+      </div>
+    }
+  </article>
+}

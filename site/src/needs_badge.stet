@@ -1,0 +1,12 @@
+// The label that says which chapters a post depends on.
+import icons { Icon }
+import ../../share/chapters { Chapters }
+import ../../share/notation
+
+pub view NeedsBadge(needs: Chapters) {
+  if needs.is_empty() {
+    <span class="badge success needs">"No spoilers"</span>
+  } else {
+    <span class="badge needs"><Icon name={icons.book_open}/>{notation.describe(needs)}</span>
+  }
+}

@@ -1,0 +1,42 @@
+// How far the reader has got, with a button to tick the next issue or volume.
+import icons { Icon }
+import widgets/toasts
+import ../../share/notation
+import ../../src/catalog { Catalog }
+import ../../src/reading { NamedRelease, Progress }
+import ./chapter_map { ChapterMap }
+
+pub view ReadingPanel(of: Catalog, progress: Progress) {
+  <aside class="panel stack" aria-label="Your reading">
+    <h2>"Your reading"</h2>
+    <ChapterMap listed={of.chapters} finished={progress.finished}/>
+    if progress.ticked.any(it => not it.unconfirmed.is_empty()) {
+      <p class="alert warning">
+        "An editor has added to something that you ticked. Your shelf says what."
+      </p>
+    }
+    if progress.next is some(next) {
+      <p class="next-up">
+        "Next in {next.edition}: "
+        <strong>{next.release.name}</strong>
+        " ({notation.describe(next.release.chapters)})"
+      </p>
+      <button on.click={finish(next)}>
+        <Icon name={icons.check}/>
+        "I've finished {next.release.name}"
+      </button>
+    }
+    <a href="/comics/{of.id}/shelf">
+      if progress.last is none { "Tick off what you've read" } else { "Open my shelf" }
+    </a>
+  </aside>
+}
+
+action finish(next: NamedRelease) {
+  overlap if running
+
+  await Server.reading.set_ticked(next.id, copy next.release.chapters)
+  if await toasts.show_with_button("{next.release.name} is ticked.", "Undo") {
+    await Server.reading.set_ticked(next.id, none)
+  }
+}

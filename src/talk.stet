@@ -1,0 +1,59 @@
+// The list of a comic's conversations.
+import server/backend { User }
+import ../share/chapters { Chapters }
+import ./state { State, VisiblePost }
+import ./threads { Thread }
+
+pub data Preview { author: Text, written_at: Moment, excerpt: Text }
+
+pub data Summary {
+  key id: Text,
+  title: Text,
+  needs: Chapters,
+  opening: Preview,
+  reply_count: Int,
+  latest_reply: Preview?,
+}
+
+pub data TalkPage { conversations: List<Summary>, page: Size, page_count: Size }
+
+const page_size = 20
+const excerpt_chars = 160
+
+// A page that's out of range gives the nearest one, since unticking a volume can shorten the list.
+export query list(user: User, db: State, comic: Int, page: Int = 1) -> TalkPage {
+  found = threads.of_comic(db, db.reader(user, comic))
+  page_count = max(found.size.ceil_div(page_size), 1)
+  nearest = page.clamp(1, page_count)
+  on_page = found[(nearest - 1) * page_size..min(nearest * page_size, found.size)]
+  TalkPage { conversations: on_page.map(it => summary(db, it)), page: nearest, page_count }
+}
+
+fn summary(db: State, thread: Thread) -> Summary {
+  opening = thread.opening()
+  replies = thread.posts[1..]
+  Summary {
+    id: opening.id,
+    title: db.words_of(opening)?.title else "",
+    needs: opening.needs,
+    opening: preview(db, opening),
+    reply_count: replies.size,
+    latest_reply: replies.last().map(reply => preview(db, reply)),
+  }
+}
+
+fn preview(db: State, post: VisiblePost) -> Preview {
+  body = db.words_of(post)?.body else ""
+  Preview { author: db.author_of(post), written_at: post.written_at(), excerpt: excerpt(body) }
+}
+
+fn excerpt(body: Str) -> Text {
+  var start = "", count = 0
+  for char in body.trim().chars {
+    if count == excerpt_chars { return "{start.trim()}…" }
+    start.push_char(char)
+    count += 1
+  }
+
+  start
+}

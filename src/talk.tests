@@ -1,0 +1,79 @@
+import test_tabs { css }
+import server/scenarios { TestClient }
+import ./account { joined, signed_in }
+import ./catalog { add_comic, Sample }
+import ./main { play }
+import ./posts { answer, begin_talk, up_to_date }
+import ./reading { catch_up, finish }
+
+// Ann has read everything, and has written these. Returns the id of "Harbor".
+//
+//     Welcome (no spoilers)
+//     Harbor (2)
+//       Lovely art (3)
+//       It burns down (6)
+//         I cried
+//     The flood (7)
+//     Cat story (S1)
+//     Finale (12)
+pub fn fill_board(ann: TestClient, comic: Sample) -> Text {
+  harbor = begin_talk(ann, comic, "Harbor", "2")
+  _ = answer(ann, comic, harbor, "Lovely art", "3")
+  _ = begin_talk(ann, comic, "Welcome", "")
+  _ = begin_talk(ann, comic, "The flood", "7")
+  _ = begin_talk(ann, comic, "Cat story", "S1")
+  _ = begin_talk(ann, comic, "Finale", "12")
+  _ = answer(ann, comic, answer(ann, comic, harbor, "It burns down", "6"), "I cried", "")
+  harbor
+}
+
+test "the list's order, counts and previews come only from what the reader may see"
+    with scenarios, test_tabs {
+  play(() => {
+    (comic, bo) = (add_comic(signed_in("admin")), joined("bo"))
+    _ = fill_board(up_to_date("ann", comic), comic)
+    finish(bo, comic, comic.books, 1)
+    tab = bo.open_tab("/comics/{comic.id}")
+    expect tab.texts(css("h3")) == ["Welcome", "Harbor"]
+    expect tab.texts(css(".needs")) == ["No spoilers", "ch. 2"]
+    expect tab.texts(css(".replies")) == ["0 replies", "1 reply"]
+    expect tab.texts(css(".latest p")) == ["ann Lovely art"]
+
+    tab.click("I've finished Volume 2")
+    expect tab.texts(css("h3")) == ["Harbor", "Cat story", "The flood", "Welcome"]
+    expect tab.texts(css(".replies")) == ["3 replies", "0 replies", "0 replies", "0 replies"]
+    expect tab.texts(css(".latest p")) == ["ann I cried"]
+
+    tab.click("Undo")
+    expect tab.texts(css("h3")) == ["Welcome", "Harbor"]
+  })
+}
+
+test "a double click doesn't tick a second issue" with scenarios, test_tabs {
+  play(() => {
+    (comic, bo) = (add_comic(signed_in("admin")), joined("bo"))
+    catch_up(bo, comic, comic.magazine, 3)
+    tab = bo.open_tab("/comics/{comic.id}")
+    expect tab.is_visible("No conversations for you yet")
+    tab.double_click("I've finished Issue 4")
+    expect tab.is_visible("4 of 13 chapters")
+  })
+}
+
+test "pages are counted without the hidden conversations" with scenarios {
+  play(() => {
+    (comic, bo) = (add_comic(signed_in("admin")), joined("bo"))
+    ann = up_to_date("ann", comic)
+    for number in 1..=42 {
+      _ = begin_talk(ann, comic, "{number}", if number % 2 == 0 { "9" } else { "" })
+    }
+
+    expect bo.send(Server.talk.list(comic.id, page: 0)).conversations.last()?.title == "3"
+    last = bo.send(Server.talk.list(comic.id, page: 3))
+    expect (last.page, last.page_count) == (2, 2)
+      and last.conversations.map(it => it.title) == ["1"]
+  })
+}
+
+expect excerpt("é".repeat(160)) == "é".repeat(160)
+expect excerpt("é".repeat(161)) == "{"é".repeat(160)}…"
