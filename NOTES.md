@@ -30,3 +30,4 @@ A *release* is an issue or a volume. A *post* is a conversation's opening or a r
 - Ticks on a removed release stop counting, and count again if one is added under the same number. An edition can only be removed when it's empty, and a comic can't be.
 - You can only declare chapters that you've finished, and only reply to a post that you can see.
 - Conversations are listed by the newest post that you can see in each.
+- A new conversation has to declare its chapters, or say "Nothing". A reply may leave that blank.

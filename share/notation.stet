@@ -14,6 +14,14 @@ pub fn parse(text: Str) -> Chapters? {
   chapters.joined(spans)
 }
 
+// The word by which an author says that a post is safe for everyone.
+pub const nothing = "nothing"
+
+// Reads the chips of a chapter picker, each of which is some chapters or else `nothing`.
+pub fn parse_picked(picked: [Text]) -> Chapters? {
+  parse(picked.filter(it => not it.equals_no_case_ascii(nothing)).join(","))
+}
+
 fn parse_span(text: Str) -> Span? {
   (start, rest) = text.cut('-')
   first = try parse_chapter(start)

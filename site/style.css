@@ -56,6 +56,7 @@ h1, h2, h3 { overflow-wrap: anywhere }
   .with-aside { grid-template-columns: minmax(0, 1fr); gap: 1.5rem }
 }
 
+textarea.tall { min-height: 9rem }
 .short-form { max-width: 28rem }
 
 .sign-in { width: 100%; max-width: 24rem; margin-inline: auto; border: var(--outline) }

@@ -1,32 +1,41 @@
 // Writing posts and replies.
+import calls
 import codec
 import server/backend { After, Tx, User }
 import ../share/chapters { Chapters }
+import ../share/notation
 import ./state { State, Words }
 
 pub type Title = state.Title
 pub type Body = state.Body
 
+// `gives_away` has the chapters as they were picked, such as "1-4" and "S1".
+pub data Opening { title: Title, body: Body, gives_away: List<Text> = [] }
+
+// A reply only has to declare what its parent doesn't already depend on.
+pub data Reply { body: Body, gives_away: List<Text> = [] }
+
 // Starts a conversation, and returns its id.
-export mutation begin(
-  _user: User,
-  comic: Int,
-  gives_away: Chapters,
-  title: Title,
-  body: Body,
-) -> After<NewPost, Text> {
-  After(NewPost { id: new_id(), comic, parent: none, words: Words { title, body }, gives_away })
+export mutation begin(_user: User, comic: Int, post: Opening) -> After<NewPost, Text> {
+  // A field that was overlooked mustn't pass for "no spoilers".
+  if post.gives_away.all(it => it.is_blank()) {
+    fail calls.invalid(
+      "Say which chapters this gives away, or pick “Nothing”.",
+      field: "gives_away",
+    )
+  }
+
+  words = Words { title: post.title, body: post.body }
+  After(NewPost { id: new_id(), comic, parent: none, words, gives_away: declared(post.gives_away) })
 }
 
-// `gives_away` only needs the chapters that the parent doesn't already depend on.
-export mutation reply(
-  _user: User,
-  comic: Int,
-  parent: Text,
-  gives_away: Chapters,
-  body: Body,
-) -> After<NewPost, Text> {
-  After(NewPost { id: new_id(), comic, parent, words: Words { title: none, body }, gives_away })
+export mutation reply(_user: User, comic: Int, parent: Text, post: Reply) -> After<NewPost, Text> {
+  words = Words { title: none, body: post.body }
+  After(NewPost { id: new_id(), comic, parent, words, gives_away: declared(post.gives_away) })
+}
+
+pub fn declared(picked: [Text]) -> Chapters {
+  notation.parse_picked(picked) else fail calls.invalid(notation.hint, field: "gives_away")
 }
 
 // The store's own ids start with a counter, whose gaps would count the hidden posts.

@@ -1,3 +1,4 @@
+import test_tabs { BrowserTab, css }
 import server/scenarios { TestClient, kill, start }
 import ../share/notation { ch }
 import ./account { joined, signed_in }
@@ -8,11 +9,12 @@ import ./reading { catch_up, finish, untick }
 
 // Starts a conversation whose title and text are both `title`, and returns its id.
 pub fn begin_talk(member: TestClient, comic: Sample, title: Title, gives_away: Str) -> Text {
-  member.send(Server.posts.begin(comic.id, ch(gives_away), title, title))
+  picked: Text = if gives_away.is_empty() { notation.nothing } else { gives_away }
+  member.send(Server.posts.begin(comic.id, Opening { title, body: title, gives_away: [picked] }))
 }
 
 pub fn answer(member: TestClient, comic: Sample, parent: Str, body: Body, gives_away: Str) -> Text {
-  member.send(Server.posts.reply(comic.id, parent, ch(gives_away), body))
+  member.send(Server.posts.reply(comic.id, parent, Reply { body, gives_away: [gives_away] }))
 }
 
 // Returns a member who has finished all of the comic.
@@ -94,5 +96,49 @@ test "a reply is saved once, even if it's sent again after the server is killed"
     start([])
     expect answer(same_call, comic, id, "again", "") == first
     expect outline(ann, comic, id) == ["hello", ">again"]
+  })
+}
+
+// ## Through the page
+
+pub fn pick_chapters(tab: BrowserTab, field: Str, typed: Str) {
+  tab.type(field, typed)
+  tab.press_in(field, "enter")
+}
+
+test "a conversation can't be started until it says what it gives away" with scenarios, test_tabs {
+  play(() => {
+    (comic, ann) = (add_comic(signed_in("admin")), joined("ann"))
+    catch_up(ann, comic, comic.books, 2)
+    tab = ann.open_tab("/comics/{comic.id}")
+    tab.click("Start a conversation")
+    tab.type("Title", "The cat")
+    tab.type("Your post", "What a cat.")
+    tab.click("Post")
+    expect tab.screen().contains("Say which chapters this gives away")
+    pick_chapters(tab, "What it gives away", "the end")
+    tab.click("Post")
+    expect tab.screen().contains(notation.hint)
+
+    tab.click(css(".chip-remove"))
+    tab.type("What it gives away", "volume 2")
+    tab.click(css("[role=option]"))
+    tab.reload()
+    tab.click("Post")
+    expect tab.texts(css("h2.subject")) == ["The cat"]
+    expect tab.texts(css(".post .needs")) == ["ch. 5–8 + side story 1"]
+  })
+}
+
+test "the author is told when each edition's readers will see their post"
+    with scenarios, test_tabs {
+  play(() => {
+    comic = add_comic(signed_in("admin"))
+    tab = up_to_date("ann", comic).open_tab("/comics/{comic.id}/new")
+    pick_chapters(tab, "What it gives away", "5")
+    expect tab.texts(css(".audience dt")) == ["Weekly Comet", "Comet Books", "English"]
+    expect tab.texts(css(".audience dd")) == ["After Issue 5", "After Volume 2", "After Volume 1"]
+    pick_chapters(tab, "What it gives away", "9, S1,")
+    expect tab.texts(css(".audience dd")) == ["After Issue 13", "Lacks ch. 9", "Lacks side story 1"]
   })
 }

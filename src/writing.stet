@@ -24,7 +24,7 @@ pub fn State.add_post(
     number: @posts.size(),
     author_id: tx.user_id,
     written_at: tx.now,
-    gives_away: chapters.joined(gives_away.spans),
+    gives_away: gives_away,
   }
 
   @posts.insert(id, post)

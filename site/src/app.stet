@@ -5,7 +5,9 @@ import site
 import ./layout { Layout }
 import ./account_screen
 import ./catalog_screen
+import ./conversation_screen
 import ./library_screen
+import ./new_conversation_screen
 import ./people_screen
 import ./reset_screens
 import ./shelf_screen

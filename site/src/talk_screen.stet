@@ -1,4 +1,5 @@
 // A comic's conversations, beside the reading that decides which of them are shown.
+import icons { Icon }
 import extra/data_table/pagination { Pagination }
 import ../../src/catalog
 import ../../src/reading
@@ -17,6 +18,12 @@ view TalkScreen(comic: Int, edit page: Int = 1) at "/comics/{comic}" in Shell {
   <ComicHeader of={@listed} section={:talk}/>
   <div class="with-aside color-{@listed.comic.color.name}">
     <div class="stack">
+      <div class="row">
+        <a class="button primary end" href="/comics/{comic}/new">
+          <Icon name={icons.pen_line}/>
+          "Start a conversation"
+        </a>
+      </div>
       if @found.conversations.is_empty() {
         <div class="empty">
           <strong>"No conversations for you yet"</strong>

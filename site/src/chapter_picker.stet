@@ -1,0 +1,118 @@
+// The field in which an author says what a post gives away, and what that means for its readers.
+import editing { Draft }
+import text_search
+import widgets/combobox { MultiSelect, Option }
+import ../../share/chapters { Chapters }
+import ../../share/notation
+import ../../src/catalog { Catalog, Edition }
+
+const most_options = 8
+
+// It offers the releases whose chapters are all `allowed`. `inherited` is what the post already
+// depends on, which is none for a new conversation.
+pub view ChapterPicker(
+  label: Str,
+  edit picked: Draft<List<Text>>,
+  of: Catalog,
+  allowed: Chapters,
+  inherited: Chapters? = none,
+) {
+  var search = ""
+  live values = @picked.value() else []
+  live offers = offers_for(of, allowed, inherited)
+  live matches = matching(@offers, @search, @values)
+
+  <div class="picker">
+    <span class="name" aria-hidden="true">{label}</span>
+    <MultiSelect
+      aria-label={label}
+      form-part={edit @picked}
+      placeholder="Pick a volume, or type chapters like 5-8, S1"
+      allows_custom={true}
+      chosen={@values.map(value => Option { value, label: value })}
+      options={@matches}
+      on.search={@search = value}
+      on.change={@picked.set(value.map(option => option.value))}
+    >
+      view chip(option) { {chip_text(option.value)} }
+    </MultiSelect>
+    if not @values.is_empty() and notation.parse_picked(@values) is some(declared) {
+      <Audience editions={of.editions} needs={declared.plus(inherited else Chapters {})}/>
+    }
+  </div>
+}
+
+fn chip_text(picked: Text) -> Text {
+  set = notation.parse_picked([copy picked]) else return "{picked} (not a chapter)"
+  if set.is_empty() { "No spoilers" } else { notation.describe(set) }
+}
+
+// Enter picks the first option, so "5" has to mean chapter 5, and not some volume that has a 5 in
+// it.
+fn matching(offers: [Option], typed: Str, picked: [Text]) -> List<Option> {
+  var found = List<Option>()
+  if notation.parse(typed) is some(set)
+      and not set.is_empty()
+      and not picked.has(notation.write(set)) {
+    found.push(Option { value: notation.write(set), label: notation.describe(set) })
+  }
+
+  for option in offers {
+    if found.size == most_options { break }
+    is_repeat = picked.has(option.value) or found.any(it => it.value == option.value)
+    if not is_repeat and text_search.contains(option.label, typed) { found.push(option) }
+  }
+
+  found
+}
+
+// The later a release is, the likelier it is to be what they're writing about, so it comes sooner.
+fn offers_for(of: Catalog, allowed: Chapters, inherited: Chapters?) -> List<Option> {
+  var releases = List<(Chapters, Text)>()
+  for edition in of.editions {
+    for release in edition.releases {
+      if not allowed.covers(release.chapters) or inherited?.covers(release.chapters) == true {
+        continue
+      }
+
+      releases.push((release.chapters, "{release.name}, {edition.details.name}"))
+    }
+  }
+
+  releases.sort_by(((set, _)) => -(set.spans.first()?.last else 0))
+  var offers = releases.map(((set, name)) => offer(set, name))
+  if not allowed.is_empty() { offers.insert(0, offer(allowed, "All of it so far")) }
+  if inherited is none {
+    offers.insert(0, Option { value: notation.nothing, label: "Nothing (it's safe for everyone)" })
+  }
+
+  offers
+}
+
+fn offer(set: Chapters, name: Str) -> Option {
+  Option { value: notation.write(set), label: "{name} ({notation.describe(set)})" }
+}
+
+view Audience(editions: List<Edition>, needs: Chapters) {
+  if needs.is_empty() {
+    <small class="muted">"Everyone will see it, even if they haven't started reading."</small>
+    return
+  }
+  <small class="muted">"When each edition's readers will see it:"</small>
+  <dl class="audience">
+    for edition in editions {
+      <div><dt>{edition.details.name}</dt><dd>{opens_when(edition, needs)}</dd></div>
+    }
+  </dl>
+}
+
+// Says how far someone who reads only this edition, in order, has to get.
+fn opens_when(edition: Edition, needs: Chapters) -> Text {
+  var so_far = Chapters {}
+  for release in edition.releases {
+    so_far = so_far.plus(release.chapters)
+    if so_far.covers(needs) { return "After {release.name}" }
+  }
+
+  "Lacks {notation.describe(needs.minus(so_far))}"
+}

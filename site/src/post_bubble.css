@@ -1,0 +1,32 @@
+.post { display: grid; grid-template-columns: minmax(0, 1fr); gap: 0.35rem }
+.byline { --gap: 0.5rem; font-size: 0.9rem }
+
+.bubble {
+  position: relative;
+  justify-self: start;
+  min-width: 4rem;
+  max-width: 100%;
+  margin: 0.45rem 0 0;
+  padding: 0.75rem 1.1rem;
+  border: var(--outline);
+  border-radius: 0.6rem 1.1rem 1.1rem;
+  background: var(--card);
+  font-size: 1.03rem;
+  white-space: pre-wrap;
+  overflow-wrap: anywhere;
+}
+
+/* The tail, which points at the author. */
+.bubble::before {
+  content: "";
+  position: absolute;
+  inset: -8px auto auto 10px;
+  width: 13px;
+  height: 13px;
+  border: inherit;
+  border-width: 2px 0 0 2px;
+  background: inherit;
+  rotate: 45deg;
+}
+
+.own .bubble { background: color-mix(in srgb, var(--cover) 9%, var(--card)) }
