@@ -56,7 +56,6 @@ pub check VisiblePost { pub readonly id: Text, post: Post, pub readonly needs: C
 pub fn VisiblePost.conversation(self) -> Str { @post.conversation }
 pub fn VisiblePost.parent(self) -> Text? { @post.parent }
 pub fn VisiblePost.written_at(self) -> Moment { @post.written_at }
-pub fn VisiblePost.gives_away(self) -> Chapters { @post.gives_away }
 pub fn VisiblePost.is_by(self, reader: Reader) -> Bool { @post.author_id == reader.id }
 
 // Returns the comic's posts that the reader may see, oldest first.

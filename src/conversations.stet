@@ -5,15 +5,16 @@ import ./state { Reader, State, VisiblePost }
 
 pub data Words { title: state.Title?, body: state.Body }
 
+pub data Parent { author: Text, needs: Chapters }
+
 pub data Post {
   key id: Text,
   depth: Int,  // The opening post's is 0, and a reply's is one more than its parent's.
-  parent: Text?,
+  parent: Parent?,
   author: Text,
   is_own: Bool,
   written_at: Moment,
   words: Words?,
-  gives_away: Chapters,
   needs: Chapters,
 }
 
@@ -22,7 +23,11 @@ export query get(user: User, db: State, comic: Int, id: Text) -> List<Post> {
   reader = db.reader(user, comic)
   visible = db.visible_in(reader, id)
   if visible.is_empty() { fail state.not_visible() }
-  in_thread_order(visible).map(((at, depth)) => shown(db, reader, visible[at], depth))
+  as_parents = Map.of(visible, it => (it.id, Parent { author: db.author_of(it), needs: it.needs }))
+  in_thread_order(visible).map(((at, depth)) => {
+    parent = if visible[at].parent() is some(parent_id) { as_parents.get(parent_id) } else { none }
+    shown(db, reader, visible[at], parent, depth)
+  })
 }
 
 // Returns each post's position and depth. It doesn't recurse, since members decide how deep it
@@ -44,16 +49,15 @@ fn in_thread_order(posts: [VisiblePost]) -> List<(Int, Int)> {
   ordered
 }
 
-fn shown(db: State, reader: Reader, post: VisiblePost, depth: Int) -> Post {
+fn shown(db: State, reader: Reader, post: VisiblePost, parent: Parent?, depth: Int) -> Post {
   Post {
     id: post.id,
     depth,
-    parent: post.parent(),
+    parent,
     author: db.author_of(post),
     is_own: post.is_by(reader),
     written_at: post.written_at(),
     words: db.words_of(post).map(it => Words { title: it.title, body: it.body }),
-    gives_away: post.gives_away(),
     needs: post.needs,
   }
 }

@@ -20,7 +20,7 @@ view ConversationScreen(comic: Int, id: Text) at "/comics/{comic}/talk/{id}" in 
     <div class="stack">
       <a class="back" href="/comics/{comic}"><Icon name={icons.arrow_left}/>"All conversations"</a>
       <h2 class="subject">{@subject}</h2>
-      for post in @posts { <PostBubble post={post}/> }
+      for post in @posts { <PostBubble post={post} of={@listed} finished={@progress.finished}/> }
     </div>
     <ReadingPanel of={@listed} progress={@progress}/>
   </div>

@@ -30,3 +30,13 @@
 }
 
 .own .bubble { background: color-mix(in srgb, var(--cover) 9%, var(--card)) }
+
+.actions { --gap: 0.15rem; color: var(--muted-foreground) }
+
+/* A reply hangs from a line, one step in from its parent. */
+.post { --step: clamp(0.7rem, 3vw, 1.75rem); margin-inline-start: calc(var(--step) * var(--indent, 0)) }
+.post:not(.indent-0) { padding-inline-start: 0.75rem; border-inline-start: 2px solid var(--border) }
+.indent-1 { --indent: 0.5 }
+.indent-2 { --indent: 1.5 }
+.indent-3 { --indent: 2.5 }
+.indent-4 { --indent: 3.5 }

@@ -1,0 +1,74 @@
+import test_tabs { css, in_row, wait }
+import server/scenarios
+import ./account { joined, signed_in }
+import ./catalog { add_comic }
+import ./main { play }
+import ./posts { answer, begin_talk, outline, pick_chapters, up_to_date }
+import ./reading { catch_up, finish, untick }
+import ./talk { fill_board }
+
+test "a reply shows at once for those who may see it, and never for the rest"
+    with scenarios, test_tabs {
+  play(() => {
+    (comic, bo, cy) = (add_comic(signed_in("admin")), joined("bo"), joined("cy"))
+    ann = up_to_date("ann", comic)
+    address = "/comics/{comic.id}/talk/{fill_board(ann, comic)}"
+    finish(bo, comic, comic.books, 1)
+    catch_up(cy, comic, comic.books, 2)
+    (anns, bos, cys) = (ann.open_tab(address), bo.open_tab(address), cy.open_tab(address))
+
+    cys.click(in_row("Lovely art", "Reply"))
+    cys.type("Your reply", "Wait for the flood")
+    pick_chapters(cys, "What else it gives away", "7")
+    cys.click("Send reply")
+    wait(5s)
+    expect anns.texts(css(".bubble"))
+      == ["Harbor", "Lovely art", "Wait for the flood", "It burns down", "I cried"]
+    expect anns.texts(css(".post .needs")) == ["ch. 2", "ch. 2–3", "ch. 2–3, 7", "ch. 2, 6"]
+    expect bos.texts(css(".bubble")) == ["Harbor", "Lovely art"]
+    expect not bos.received_text().contains("flood") and not bos.received_text().contains("cried")
+  })
+}
+
+test "a reply whose answer is lost is saved once" with scenarios, test_tabs {
+  play(() => {
+    (comic, ann) = (add_comic(signed_in("admin")), joined("ann"))
+    id = begin_talk(ann, comic, "Hello", "")
+    tab = ann.open_tab("/comics/{comic.id}/talk/{id}")
+    tab.click("Reply")
+    tab.type("Your reply", "Hi")
+    tab.set_network(:lost_reply(1))
+    tab.click("Send reply")
+    wait(1m)
+    expect tab.texts(css(".bubble")) == ["Hello", "Hi"]
+  })
+}
+
+test "an unsent reply comes back after a reload, with its chapters" with scenarios, test_tabs {
+  play(() => {
+    comic = add_comic(signed_in("admin"))
+    (ann, bo) = (up_to_date("ann", comic), joined("bo"))
+    id = begin_talk(ann, comic, "Hello", "")
+    tab = ann.open_tab("/comics/{comic.id}/talk/{id}")
+    tab.click("Reply")
+    tab.type("Your reply", "The king dies")
+    pick_chapters(tab, "What else it gives away", "12")
+    tab.reload()
+    tab.click("Send reply")
+    expect outline(ann, comic, id) == ["Hello", ">The king dies"]
+    expect outline(bo, comic, id) == ["Hello"]
+  })
+}
+
+test "an open conversation closes when its chapter is unticked elsewhere"
+    with scenarios, test_tabs {
+  play(() => {
+    comic = add_comic(signed_in("admin"))
+    ann = up_to_date("ann", comic)
+    tab = ann.open_tab("/comics/{comic.id}/talk/{fill_board(ann, comic)}")
+    untick(ann, comic, comic.magazine, 2)
+    wait(5s)
+    expect tab.is_visible("That post doesn't exist, or it needs chapters that you haven't ticked.")
+    expect not tab.screen().contains("Harbor") and not tab.title().contains("Harbor")
+  })
+}
