@@ -31,3 +31,4 @@ A *release* is an issue or a volume. A *post* is a conversation's opening or a r
 - You can only declare chapters that you've finished, and only reply to a post that you can see.
 - Conversations are listed by the newest post that you can see in each.
 - A new conversation has to declare its chapters, or say "Nothing". A reply may leave that blank.
+- A deleted post loses its words and its author's name, and can't be replied to. It's only drawn if you can see a reply under it.

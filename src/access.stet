@@ -84,6 +84,27 @@ pub fn not_visible() -> calls.CallError {
 
 pub fn State.words_of(self, visible: VisiblePost) -> Words? { @words.get(visible.id) }
 
+pub fn State.is_deleted(self, visible: VisiblePost) -> Bool { not @words.has(visible.id) }
+
+// Returns the words of a post that someone wants to answer or act on.
+pub fn State.current_words(self, visible: VisiblePost) -> Words {
+  @words_of(visible) else fail calls.invalid("That post has been deleted.")
+}
+
+// A deleted post no longer says whose it was.
 pub fn State.author_of(self, visible: VisiblePost) -> Text {
+  if @is_deleted(visible) { return "a deleted post" }
   @names.get(visible.post.author_id) else ""
+}
+
+pub fn State.post_to_revise(self, reader: Reader, id: Str) -> VisiblePost {
+  visible = @visible_post(reader, id)
+  if not visible.is_by(reader) { fail calls.forbidden("Only its author can edit a post.") }
+  visible
+}
+
+// This finds a hidden post too, so the answer for someone else's is the same as for none at all.
+fn State.own_post(self, tx: saved_state.Tx, id: Str) -> Post {
+  if @posts.get(id) is some(post) and post.author_id == tx.user_id { return post }
+  fail calls.not_found("That isn't one of your posts.")
 }

@@ -1,3 +1,4 @@
+import calls { Edit }
 import server/access_test { Customer }
 import server/scenarios { anonymous }
 import server/two_worlds
@@ -5,7 +6,7 @@ import ./account { joined, signed_in }
 import ./catalog { add_comic }
 import ./main { play }
 import ./people { invited }
-import ./posts { begin_talk }
+import ./posts { answer, begin_talk, Revision }
 import ./reading { finish }
 
 // This fails if a user can see or change what's another's, or use what's only for editors or
@@ -60,7 +61,11 @@ fn set_up_users(name: Str) -> Customer {
     (invited("editor-{name}", :editor), invited("left-{name}", :admin))
   comic = add_comic(editor, "Tales of {name}")
   finish(user, comic, comic.books, 1)
-  _ = begin_talk(user, comic, "By {name}", "1")
+  id = begin_talk(user, comic, "By {name}", "1")
+  _ = answer(user, comic, id, "From {name}", "")
+  first = Revision { title: "By {name}", body: "By {name}" }
+  change = Edit.of(first, Revision { ..first, body: "Edited by {name}" })
+  _ = user.send(Server.posts.revise(comic.id, id, change))
   Customer {
     people: [copy user],
     staff: [copy admin, copy editor],

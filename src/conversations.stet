@@ -2,8 +2,9 @@
 import server/backend { User }
 import ../share/chapters { Chapters }
 import ./state { Reader, State, VisiblePost }
+import ./threads
 
-pub data Words { title: state.Title?, body: state.Body }
+pub data Words { title: state.Title?, body: state.Body, is_edited: Bool }
 
 pub data Parent { author: Text, needs: Chapters }
 
@@ -14,15 +15,14 @@ pub data Post {
   author: Text,
   is_own: Bool,
   written_at: Moment,
-  words: Words?,
+  words: Words?,  // This is none if the post has been deleted.
   needs: Chapters,
 }
 
 // Returns the opening post, and then its replies. Each reply is followed by the replies to it.
 export query get(user: User, db: State, comic: Int, id: Text) -> List<Post> {
   reader = db.reader(user, comic)
-  visible = db.visible_in(reader, id)
-  if visible.is_empty() { fail state.not_visible() }
+  visible = threads.one(db, reader, id).posts
   as_parents = Map.of(visible, it => (it.id, Parent { author: db.author_of(it), needs: it.needs }))
   in_thread_order(visible).map(((at, depth)) => {
     parent = if visible[at].parent() is some(parent_id) { as_parents.get(parent_id) } else { none }
@@ -57,7 +57,8 @@ fn shown(db: State, reader: Reader, post: VisiblePost, parent: Parent?, depth: I
     author: db.author_of(post),
     is_own: post.is_by(reader),
     written_at: post.written_at(),
-    words: db.words_of(post).map(it => Words { title: it.title, body: it.body }),
+    words: db.words_of(post)
+      .map(it => Words { title: it.title, body: it.body, is_edited: it.is_edited }),
     needs: post.needs,
   }
 }

@@ -72,3 +72,26 @@ test "an open conversation closes when its chapter is unticked elsewhere"
     expect not tab.screen().contains("Harbor") and not tab.title().contains("Harbor")
   })
 }
+
+test "an author edits a post to give more away, which hides its replies too, and deletes it"
+    with scenarios, test_tabs {
+  play(() => {
+    (comic, bo) = (add_comic(signed_in("admin")), joined("bo"))
+    ann = up_to_date("ann", comic)
+    id = begin_talk(bo, comic, "Hello", "")
+    _ = answer(bo, comic, answer(ann, comic, id, "Hi", ""), "Hi yourself", "")
+    tab = ann.open_tab("/comics/{comic.id}/talk/{id}")
+    expect tab.count("Edit") == 1 and tab.count("Delete") == 1
+    tab.click("Edit")
+    tab.type("Your post", "The king dies")
+    pick_chapters(tab, "What else it gives away", "12")
+    tab.click("Save")
+    expect tab.texts(css(".bubble")) == ["Hello", "The king dies", "Hi yourself"]
+    expect tab.is_visible("(edited)") and outline(bo, comic, id) == ["Hello"]
+
+    tab.click("Delete")
+    tab.click("Delete it")
+    expect tab.texts(css(".bubble")) == ["Hello", "Hi yourself"]
+    expect tab.is_visible("This post was deleted.") and outline(bo, comic, id) == ["Hello"]
+  })
+}

@@ -1,5 +1,5 @@
-// Writing posts and replies.
-import calls
+// Writing, editing and deleting one's own posts.
+import calls { Edit }
 import codec
 import server/backend { After, Tx, User }
 import ../share/chapters { Chapters }
@@ -33,6 +33,32 @@ export mutation reply(_user: User, comic: Int, parent: Text, post: Reply) -> Aft
   words = Words { title: none, body: post.body }
   After(NewPost { id: new_id(), comic, parent, words, gives_away: declared(post.gives_away) })
 }
+
+// `gives_away` has only the chapters to add, so it's always empty in what's saved.
+pub data Revision { title: Title?, body: Body, gives_away: List<Text> = [] }
+
+export mutation revise(
+  user: User,
+  edit db: State,
+  edit tx: Tx,
+  comic: Int,
+  id: Text,
+  change: Edit<Revision>,
+) -> Revision {
+  reader = db.reader(user, comic)
+  saved = db.current_words(db.post_to_revise(reader, id))
+  typed = change.over(Revision { title: saved.title, body: saved.body })
+  if (typed.title is none) != (saved.title is none) {
+    fail calls.invalid("A conversation needs a title, and a reply can't have one.", field: "title")
+  }
+
+  is_edited = saved.is_edited or typed.title != saved.title or typed.body != saved.body
+  words = Words { title: typed.title, body: typed.body, is_edited }
+  db.revise_post(tx, reader, id, words, declared(typed.gives_away))
+  Revision { title: typed.title, body: typed.body }
+}
+
+export mutation delete(edit db: State, edit tx: Tx, id: Text) { db.delete_own_post(tx, id) }
 
 pub fn declared(picked: [Text]) -> Chapters {
   notation.parse_picked(picked) else fail calls.invalid(notation.hint, field: "gives_away")

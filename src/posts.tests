@@ -6,6 +6,7 @@ import ./catalog { add_comic, Sample }
 import ./conversations
 import ./main { play }
 import ./reading { catch_up, finish, untick }
+import ./talk
 
 // Starts a conversation whose title and text are both `title`, and returns its id.
 pub fn begin_talk(member: TestClient, comic: Sample, title: Title, gives_away: Str) -> Text {
@@ -96,6 +97,61 @@ test "a reply is saved once, even if it's sent again after the server is killed"
     start([])
     expect answer(same_call, comic, id, "again", "") == first
     expect outline(ann, comic, id) == ["hello", ">again"]
+  })
+}
+
+test "only its author can edit or delete a post" with scenarios {
+  play(() => {
+    admin = signed_in("admin")
+    (comic, ann) = (add_comic(admin), joined("ann"))
+    id = begin_talk(ann, comic, "mine", "")
+    change = Edit.of(Revision { title: "mine", body: "mine" }, Revision { title: "x", body: "x" })
+    for other in [joined("bo"), admin] {
+      expect other.send(Server.posts.revise(comic.id, id, change)) fails e
+        and e.message == "Only its author can edit a post."
+      expect other.send(Server.posts.delete(id)) fails e
+        and e.message == "That isn't one of your posts."
+    }
+  })
+}
+
+test "an edit can't drop the title, add unread chapters or undo a later edit" with scenarios {
+  play(() => {
+    (comic, ann) = (add_comic(signed_in("admin")), joined("ann"))
+    id = begin_talk(ann, comic, "one", "")
+    first = Revision { title: "one", body: "one" }
+    second = Revision { ..first, body: "two" }
+    for refused in [Revision { ..second, title: none }, Revision { ..second, gives_away: ["9"] }] {
+      expect ann.send(Server.posts.revise(comic.id, id, Edit.of(first, refused))) fails e
+        and e.kind is :invalid
+    }
+
+    _ = ann.send(Server.posts.revise(comic.id, id, Edit.of(first, second)))
+    late = Edit.of(first, Revision { ..first, body: "three" })
+    expect ann.send(Server.posts.revise(comic.id, id, late)) fails _
+    expect outline(ann, comic, id) == ["two"]
+  })
+}
+
+test "a deleted post still hides its replies, and leaves no trace of hidden ones" with scenarios {
+  play(() => {
+    (comic, bo) = (add_comic(signed_in("admin")), joined("bo"))
+    ann = up_to_date("ann", comic)
+    id = begin_talk(ann, comic, "start", "")
+    (safe, late) = (answer(ann, comic, id, "safe", ""), answer(ann, comic, id, "late", "9"))
+    _ = (answer(ann, comic, safe, "under safe", "9"), answer(ann, comic, late, "under late", ""))
+    for doomed in [copy safe, late] { ann.send(Server.posts.delete(doomed)) }
+    expect outline(ann, comic, id)
+      == ["start", ">(deleted)", ">>under safe", ">(deleted)", ">>under late"]
+    expect outline(bo, comic, id) == ["start"]
+    expect answer(bo, comic, safe, "hello?", "") fails e
+      and e.message == "That post has been deleted."
+
+    ann.send(Server.posts.delete(id))
+    listed = ann.send(Server.talk.list(comic.id)).conversations
+    expect listed.map(it => (it.title, it.reply_count)) == [("Deleted post", 2)]
+    expect bo.send(Server.talk.list(comic.id)).conversations.is_empty()
+    expect outline(bo, comic, id) fails e and e.kind is :not_found
   })
 }
 

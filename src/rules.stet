@@ -37,9 +37,19 @@ pub State is saved_state.Stored {
     kept_words = tx.keeps_rule("nobody changes my words", only_own_words)
     proved require kept_words
 
-    stays_put = posts.all_old_rows(before.posts, _ => false)
-    kept_posts = tx.keeps_rule("a post stays where it is, and keeps its chapters", stays_put)
+    only_widened = posts.all_changes(before.posts, (_, old_post, new_post) => {
+      was = old_post else return true
+      new_post is some(now)
+        and now == Post { ..was, gives_away: now.gives_away }
+        and now.gives_away.covers(was.gives_away)
+    })
+
+    kept_posts = tx.keeps_rule("a post stays where it is, and keeps its chapters", only_widened)
     proved require kept_posts
+
+    only_own_posts = posts.all_old_rows(before.posts, post => post.author_id == tx.user_id)
+    kept_own_posts = tx.keeps_rule("only I can add to my post's chapters", only_own_posts)
+    proved require kept_own_posts
 
     follows_parent = posts.all_new_values(
       before.posts,

@@ -74,7 +74,7 @@ pub type Body = Text
     "Write something, in up to 5,000 characters."
 
 // What a post says. Only an opening post has a title.
-pub data Words { title: Title?, body: Body }
+pub data Words { title: Title?, body: Body, is_edited: Bool = false }
 
 pub type State {
   // By user id. Show these to others, and not email addresses.
@@ -89,7 +89,7 @@ pub type State {
   // The other tables are private to this module, so a query can't read or even count their rows.
   ticks: store.Table<(Text, Int, Int, Int), Tick> = store.Table(),  // by reader and ReleaseKey
   posts: store.Table<Text, Post, store.InMemory, PostIndexes> = store.Table(),  // by id
-  words: store.Table<Text, Words> = store.Table(),  // by post id
+  words: store.Table<Text, Words> = store.Table(),  // by post id, until it's deleted
 }
 
 pub State is store.Tables

@@ -69,6 +69,7 @@ test "a post stays where it is, and keeps its chapters" {
   expect not is_allowed("ann", :admin, db => db.posts.remove("p"))
   expect not is_allowed("ann", :admin, db => db.posts.put("p", Post { ..post, comic: 2 }))
   expect not is_allowed("ann", :admin, db => db.posts.put("p", Post { ..post, parent: "p" }))
+  expect is_allowed("ann", db => db.posts.put("p", Post { ..post, gives_away: ch("1-9") }))
   narrowed = Post { ..post, gives_away: ch(each("1-3", "2-9")) }
   expect not is_allowed("ann", :admin, db => db.posts.put("p", narrowed))
 }
@@ -78,4 +79,10 @@ test "a reply is in its parent's conversation" {
   expect is_allowed("bo", db => db.posts.put("q", reply))
   stray = each(Post { ..reply, comic: 2 }, Post { ..reply, conversation: "q" }, post_by("bo", "x"))
   expect not is_allowed("bo", db => db.posts.put("q", stray))
+}
+
+test "another member can't delete my post, or add to its chapters" {
+  (who, widened) = (each("ann", "bo"), Post { ..post_by("ann"), gives_away: ch("1-9") })
+  expect is_allowed(who, db => db.posts.put("p", widened)) == (who == "ann")
+  expect is_allowed(who, db => db.words.remove("p")) == (who == "ann")
 }

@@ -10,7 +10,7 @@ pub data Summary {
   key id: Text,
   title: Text,
   needs: Chapters,
-  opening: Preview,
+  opening: Preview?,  // This is none if it has been deleted.
   reply_count: Int,
   latest_reply: Preview?,
 }
@@ -31,19 +31,19 @@ export query list(user: User, db: State, comic: Int, page: Int = 1) -> TalkPage 
 
 fn summary(db: State, thread: Thread) -> Summary {
   opening = thread.opening()
-  replies = thread.posts[1..]
+  replies = thread.posts[1..].filter(post => not db.is_deleted(post))
   Summary {
     id: opening.id,
-    title: db.words_of(opening)?.title else "",
+    title: thread.title(db),
     needs: opening.needs,
     opening: preview(db, opening),
     reply_count: replies.size,
-    latest_reply: replies.last().map(reply => preview(db, reply)),
+    latest_reply: if replies.last() is some(reply) { preview(db, reply) } else { none },
   }
 }
 
-fn preview(db: State, post: VisiblePost) -> Preview {
-  body = db.words_of(post)?.body else ""
+fn preview(db: State, post: VisiblePost) -> Preview? {
+  body = try db.words_of(post)?.body
   Preview { author: db.author_of(post), written_at: post.written_at(), excerpt: excerpt(body) }
 }
 

@@ -7,12 +7,33 @@ pub data Thread { posts: List<VisiblePost> } where not posts.is_empty()
 
 pub fn Thread.opening(self) -> read VisiblePost { @posts[0] }
 
+pub fn Thread.title(self, db: State) -> Text { db.words_of(@opening())?.title else "Deleted post" }
+
 // Returns the comic's conversations, starting with the one that has the newest post.
 pub fn of_comic(db: State, reader: Reader) -> List<Thread> {
   var newest_first = Map<Text, List<VisiblePost>>()
-  for post in db.visible_posts(reader).reversed() {
+  for post in without_dead_ends(db, db.visible_posts(reader)).reversed() {
     newest_first.get_or_insert(post.conversation(), []).push(post)
   }
 
   newest_first.map((_, posts) => Thread { posts: posts.reversed() })
+}
+
+pub fn one(db: State, reader: Reader, id: Str) -> Thread {
+  posts = without_dead_ends(db, db.visible_in(reader, id))
+  if posts.is_empty() { fail state.not_visible() }
+  Thread { posts }
+}
+
+// A deleted post is kept only to hold up replies that this reader can see. If it were kept for
+// hidden ones too, it would show that there were some.
+fn without_dead_ends(db: State, posts: [VisiblePost]) -> List<VisiblePost> {
+  var needed = Set<Text>()
+  for post in posts.reversed() {
+    if db.is_deleted(post) and not needed.has(post.id) { continue }
+    needed.add(post.id)
+    if post.parent() is some(parent) { needed.add(parent) }
+  }
+
+  posts.filter(post => needed.has(post.id))
 }

@@ -12,7 +12,11 @@ pub fn State.add_post(
   gives_away: Chapters,
 ) {
   conversation = match parent_id {
-    some(parent) => @visible_post(reader, parent).post.conversation
+    some(parent) => {
+      visible = @visible_post(reader, parent)
+      _ = @current_words(visible)
+      visible.post.conversation
+    }
     none => id
   }
 
@@ -29,6 +33,27 @@ pub fn State.add_post(
 
   @posts.insert(id, post)
   @words.insert(id, words)
+}
+
+// The words and the chapters change together, so new words are never shown under the old chapters.
+pub fn State.revise_post(
+  edit self,
+  tx: saved_state.Tx,
+  reader: Reader,
+  id: Text,
+  words: Words,
+  more_chapters: Chapters,
+) {
+  post = @own_post(tx, id)
+  check_has_finished(reader, more_chapters)
+  @posts.put(id, Post { ..post, gives_away: post.gives_away.plus(more_chapters) })
+  @words.put(id, words)
+}
+
+// Only the words go. The post keeps its place and its chapters, since its replies inherit those.
+pub fn State.delete_own_post(edit self, tx: saved_state.Tx, id: Text) {
+  _ = @own_post(tx, id)
+  @words.remove(id)
 }
 
 // Otherwise a post would be hidden from its own author as soon as it was written.

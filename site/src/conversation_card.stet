@@ -8,13 +8,12 @@ import ./needs_badge { NeedsBadge }
 pub view ConversationCard(comic: Int, summary: Summary) {
   <article class="panel conversation">
     <h3><a class="whole-panel" href="/comics/{comic}/talk/{summary.id}">{summary.title}</a></h3>
-    <p class="excerpt">{summary.opening.excerpt}</p>
+    if summary.opening is some(opening) { <p class="excerpt">{opening.excerpt}</p> }
     <div class="row facts">
       <NeedsBadge needs={summary.needs}/>
-      <span>
-        "{summary.opening.author}, "
-        <RelativeTime at={summary.opening.written_at} is_past={true}/>
-      </span>
+      if summary.opening is some(opening) {
+        <span>"{opening.author}, " <RelativeTime at={opening.written_at} is_past={true}/></span>
+      }
       <span class="replies end">
         <Icon name={icons.message_circle}/>
         {summary.reply_count.with_noun("reply", "replies")}

@@ -12,7 +12,7 @@ view ConversationScreen(comic: Int, id: Text) at "/comics/{comic}/talk/{id}" in 
   live listed = await Server.catalog.of_comic(comic)
   live progress = await Server.reading.progress(comic)
   live posts = await Server.conversations.get(comic, id)
-  live subject = @posts.first()?.words?.title else ""
+  live subject = @posts.first()?.words?.title else "Deleted post"
 
   <title>"{@subject} · {@listed.comic.title}"</title>
   <ComicHeader of={@listed} section={:talk}/>
@@ -20,7 +20,9 @@ view ConversationScreen(comic: Int, id: Text) at "/comics/{comic}/talk/{id}" in 
     <div class="stack">
       <a class="back" href="/comics/{comic}"><Icon name={icons.arrow_left}/>"All conversations"</a>
       <h2 class="subject">{@subject}</h2>
-      for post in @posts { <PostBubble post={post} of={@listed} finished={@progress.finished}/> }
+      for post in @posts {
+        <PostBubble post={post} of={@listed} finished={@progress.finished}/>
+      }
     </div>
     <ReadingPanel of={@listed} progress={@progress}/>
   </div>
