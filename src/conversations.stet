@@ -1,8 +1,9 @@
 // One conversation, trimmed to what its reader has finished.
 import server/backend { User }
 import ../share/chapters { Chapters }
-import ./state { Reader, State, VisiblePost }
+import ./state { State, VisiblePost }
 import ./threads
+import ./unlocked
 
 pub data Words { title: state.Title?, body: state.Body, is_edited: Bool }
 
@@ -17,17 +18,33 @@ pub data Post {
   written_at: Moment,
   words: Words?,  // This is none if the post has been deleted.
   needs: Chapters,
+  is_unlocked: Bool,  // It was hidden until the reader finished their last release.
 }
 
 // Returns the opening post, and then its replies. Each reply is followed by the replies to it.
 export query get(user: User, db: State, comic: Int, id: Text) -> List<Post> {
   reader = db.reader(user, comic)
   visible = threads.one(db, reader, id).posts
-  as_parents = Map.of(visible, it => (it.id, Parent { author: db.author_of(it), needs: it.needs }))
+  before = unlocked.before_last(db, reader)
+  parents = Map.of(visible, it => (it.id, Parent { author: db.author_of(it), needs: it.needs }))
   in_thread_order(visible).map(((at, depth)) => {
-    parent = if visible[at].parent() is some(parent_id) { as_parents.get(parent_id) } else { none }
-    shown(db, reader, visible[at], parent, depth)
+    post = visible[at]
+    Post {
+      id: post.id,
+      depth,
+      parent: if post.parent() is some(parent_id) { parents.get(parent_id) } else { none },
+      author: db.author_of(post),
+      is_own: post.is_by(reader),
+      written_at: post.written_at(),
+      words: db.words_of(post).map(shown),
+      needs: post.needs,
+      is_unlocked: before.hid(post),
+    }
   })
+}
+
+pub fn shown(saved: state.Words) -> Words {
+  Words { title: saved.title, body: saved.body, is_edited: saved.is_edited }
 }
 
 // Returns each post's position and depth. It doesn't recurse, since members decide how deep it
@@ -47,18 +64,4 @@ fn in_thread_order(posts: [VisiblePost]) -> List<(Int, Int)> {
   }
 
   ordered
-}
-
-fn shown(db: State, reader: Reader, post: VisiblePost, parent: Parent?, depth: Int) -> Post {
-  Post {
-    id: post.id,
-    depth,
-    parent,
-    author: db.author_of(post),
-    is_own: post.is_by(reader),
-    written_at: post.written_at(),
-    words: db.words_of(post)
-      .map(it => Words { title: it.title, body: it.body, is_edited: it.is_edited }),
-    needs: post.needs,
-  }
 }

@@ -1,8 +1,9 @@
 // The list of a comic's conversations.
 import server/backend { User }
 import ../share/chapters { Chapters }
-import ./state { State, VisiblePost }
+import ./state { Reader, State, VisiblePost }
 import ./threads { Thread }
+import ./unlocked { Gain }
 
 pub data Preview { author: Text, written_at: Moment, excerpt: Text }
 
@@ -13,23 +14,63 @@ pub data Summary {
   opening: Preview?,  // This is none if it has been deleted.
   reply_count: Int,
   latest_reply: Preview?,
+  gain: Gain,
 }
 
-pub data TalkPage { conversations: List<Summary>, page: Size, page_count: Size }
+pub table Filter | label: Str {
+  everything     | "All"
+  unlocked       | "Unlocked"
+}
+
+// How many conversations a filter lets through.
+pub data Count { key filter: Filter, count: Int }
+
+pub data TalkPage {
+  conversations: List<Summary>,
+  counts: List<Count>,
+  page: Size,
+  page_count: Size,
+}
 
 const page_size = 20
 const excerpt_chars = 160
 
+// A conversation, with what the filters ask about it.
+data Entry { thread: Thread, gain: Gain }
+
+fn Entry.passes(self, filter: Filter) -> Bool {
+  match filter {
+    :everything => true
+    :unlocked => @gain is not :nothing
+  }
+}
+
 // A page that's out of range gives the nearest one, since unticking a volume can shorten the list.
-export query list(user: User, db: State, comic: Int, page: Int = 1) -> TalkPage {
-  found = threads.of_comic(db, db.reader(user, comic))
+export query list(
+  user: User,
+  db: State,
+  comic: Int,
+  show: Filter = :everything,
+  page: Int = 1,
+) -> TalkPage {
+  var found = entries(db, db.reader(user, comic))
+  counts = Filter.all.map(filter => Count { filter, count: found.count(it => it.passes(filter)) })
+  found.retain(it => it.passes(show))
+
   page_count = max(found.size.ceil_div(page_size), 1)
   nearest = page.clamp(1, page_count)
   on_page = found[(nearest - 1) * page_size..min(nearest * page_size, found.size)]
-  TalkPage { conversations: on_page.map(it => summary(db, it)), page: nearest, page_count }
+  TalkPage { conversations: on_page.map(it => summary(db, it)), counts, page: nearest, page_count }
 }
 
-fn summary(db: State, thread: Thread) -> Summary {
+fn entries(db: State, reader: Reader) -> List<Entry> {
+  before = unlocked.before_last(db, reader)
+  threads.of_comic(db, reader)
+    .map(thread => Entry { gain: unlocked.gain_in(db, before, thread), thread })
+}
+
+fn summary(db: State, entry: Entry) -> Summary {
+  thread = entry.thread
   opening = thread.opening()
   replies = thread.posts[1..].filter(post => not db.is_deleted(post))
   Summary {
@@ -39,6 +80,7 @@ fn summary(db: State, thread: Thread) -> Summary {
     opening: preview(db, opening),
     reply_count: replies.size,
     latest_reply: if replies.last() is some(reply) { preview(db, reply) } else { none },
+    gain: entry.gain,
   }
 }
 

@@ -3,7 +3,7 @@ import avatar { Avatar }
 import icons { Icon }
 import widgets/relative_time { RelativeTime }
 import ../../src/talk { Summary }
-import ./needs_badge { NeedsBadge }
+import ./badges { NeedsBadge, UnlockedBadge }
 
 pub view ConversationCard(comic: Int, summary: Summary) {
   <article class="panel conversation">
@@ -11,6 +11,11 @@ pub view ConversationCard(comic: Int, summary: Summary) {
     if summary.opening is some(opening) { <p class="excerpt">{opening.excerpt}</p> }
     <div class="row facts">
       <NeedsBadge needs={summary.needs}/>
+      match summary.gain {
+        :conversation => <UnlockedBadge/>
+        :replies(count) => <UnlockedBadge text="{count.with_noun("reply", "replies")} unlocked"/>
+        :nothing => {}
+      }
       if summary.opening is some(opening) {
         <span>"{opening.author}, " <RelativeTime at={opening.written_at} is_past={true}/></span>
       }

@@ -8,7 +8,7 @@ import ../../share/chapters { Chapters }
 import ../../src/catalog { Catalog }
 import ../../src/conversations { Post }
 import ../../src/posts
-import ./needs_badge { NeedsBadge }
+import ./badges { NeedsBadge, UnlockedBadge }
 import ./reply_form { ReplyForm }
 import ./revision_form { RevisionForm }
 
@@ -96,5 +96,6 @@ view Byline(post: Post) {
     <RelativeTime at={post.written_at} is_past={true} class="muted"/>
     if post.words?.is_edited == true { <span class="muted">"(edited)"</span> }
     if post.parent?.needs != post.needs { <NeedsBadge needs={post.needs}/> }
+    if post.is_unlocked and not post.is_own { <UnlockedBadge/> }
   </div>
 }

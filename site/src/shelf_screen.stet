@@ -5,16 +5,19 @@ import ../../share/chapters { Chapters }
 import ../../share/notation
 import ../../src/catalog { Edition, Release }
 import ../../src/reading { Progress, ReleaseId, Ticked }
+import ../../src/unlocked
 import ./chapter_map { ChapterMap }
 import ./comic_header { ComicHeader }
 import ./edition_tabs { EditionTabs }
 import ./layout { Shell }
+import ./unlocked_caption { UnlockedCaption }
 
 const page_size = 48
 
 view ShelfScreen(comic: Int, edit edition: Int? = none) at "/comics/{comic}/shelf" in Shell {
   live listed = await Server.catalog.of_comic(comic)
   live progress = await Server.reading.progress(comic)
+  live tally = await Server.unlocked.tally(comic)
 
   // The shelf opens at the edition that they read last, and stays there whatever they untick.
   var usual_edition = @progress.last?.id.edition
@@ -43,6 +46,7 @@ view ShelfScreen(comic: Int, edit edition: Int? = none) at "/comics/{comic}/shel
     <aside class="panel stack" aria-label="Your reading">
       <h2>"Your reading"</h2>
       <ChapterMap listed={@listed.chapters} finished={@progress.finished}/>
+      if @progress.last is some(last) { <UnlockedCaption last={last} tally={@tally}/> }
       for ticked in @progress.ticked if not ticked.unconfirmed.is_empty() key ticked.id {
         <Correction ticked={ticked} editions={@listed.editions}/>
       }

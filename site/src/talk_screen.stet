@@ -1,40 +1,79 @@
 // A comic's conversations, beside the reading that decides which of them are shown.
 import icons { Icon }
 import extra/data_table/pagination { Pagination }
+import widgets/tabs
 import ../../src/catalog
 import ../../src/reading
-import ../../src/talk
+import ../../src/talk { Count, Filter }
+import ../../src/unlocked
 import ./comic_header { ComicHeader }
 import ./conversation_card { ConversationCard }
 import ./layout { Shell }
 import ./reading_panel { ReadingPanel }
+import ./unlocked_caption { UnlockedCaption }
 
-view TalkScreen(comic: Int, edit page: Int = 1) at "/comics/{comic}" in Shell {
+view TalkScreen(
+  comic: Int,
+  edit show: Filter = :everything,
+  edit page: Int = 1,
+) at "/comics/{comic}" in Shell {
   live listed = await Server.catalog.of_comic(comic)
   live progress = await Server.reading.progress(comic)
-  live found = await Server.talk.list(comic, @page)
+  live tally = await Server.unlocked.tally(comic)
+  live found = await Server.talk.list(comic, @show, @page)
 
   <title>{@listed.comic.title}</title>
   <ComicHeader of={@listed} section={:talk}/>
   <div class="with-aside color-{@listed.comic.color.name}">
     <div class="stack">
+      if @progress.last is some(last) {
+        <UnlockedCaption last={last} tally={@tally} has_link={@show is not :unlocked}/>
+      }
       <div class="row">
         <a class="button primary end" href="/comics/{comic}/new">
           <Icon name={icons.pen_line}/>
           "Start a conversation"
         </a>
       </div>
-      if @found.conversations.is_empty() {
-        <div class="empty">
-          <strong>"No conversations for you yet"</strong>
-          <p>"Tick off what you've read to see what it opens, or start one yourself."</p>
-        </div>
-      }
-      for summary in @found.conversations { <ConversationCard comic={comic} summary={summary}/> }
+      <FilterTabs counts={@found.counts} selected={@show} on.select={(@show, @page) = (value, 1)}/>
+      <tabs.Panel id="filters" class="stack">
+        if @found.conversations.is_empty() { <NothingToShow show={@show}/> }
+        for summary in @found.conversations { <ConversationCard comic={comic} summary={summary}/> }
+      </tabs.Panel>
       if @found.page_count > 1 {
         <Pagination page={@found.page} page_count={@found.page_count} on.change={@page = value}/>
       }
     </div>
     <ReadingPanel of={@listed} progress={@progress}/>
+  </div>
+}
+
+view FilterTabs(counts: List<Count>, selected: Filter, on.select: Filter) {
+  <tabs.Tabs
+    id="filters"
+    aria-label="Which conversations"
+    items={counts.map(it => it.filter)}
+    selected={selected}
+    on.select={on.select(value)}
+  >
+    view label(filter) {
+      "{filter.label} "
+      <span class="badge">{counts.first_where(it => it.filter == filter)?.count else 0}</span>
+    }
+  </tabs.Tabs>
+}
+
+view NothingToShow(show: Filter) {
+  <div class="empty">
+    match show {
+      :everything => {
+        <strong>"No conversations for you yet"</strong>
+        <p>"Tick off what you've read to see what it opens, or start one yourself."</p>
+      }
+      :unlocked => {
+        <strong>"Nothing unlocked"</strong>
+        <p>"When you tick an issue or a volume, the talk that it opens is gathered here."</p>
+      }
+    }
   </div>
 }

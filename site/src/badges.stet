@@ -1,4 +1,4 @@
-// The label that says which chapters a post depends on.
+// The labels on posts and conversations.
 import icons { Icon }
 import ../../share/chapters { Chapters }
 import ../../share/notation
@@ -9,4 +9,8 @@ pub view NeedsBadge(needs: Chapters) {
   } else {
     <span class="badge needs"><Icon name={icons.book_open}/>{notation.describe(needs)}</span>
   }
+}
+
+pub view UnlockedBadge(text: Str = "Unlocked") {
+  <span class="badge unlocked"><Icon name={icons.lock_open}/>{text}</span>
 }

@@ -1,0 +1,62 @@
+import test_tabs { css }
+import server/scenarios { TestClient }
+import ./account { joined, signed_in }
+import ./catalog { add_comic, Sample }
+import ./main { play }
+import ./posts { up_to_date }
+import ./reading { catch_up, finish, untick }
+import ./talk { fill_board }
+
+fn unlocked_for(member: TestClient, comic: Sample) -> List<(Text, Gain)> {
+  listed = member.send(Server.talk.list(comic.id, show: :unlocked))
+  listed.conversations.map(it => (it.title, it.gain))
+}
+
+test "a volume unlocks only what the reader's other releases hadn't" with scenarios {
+  play(() => {
+    (comic, bo) = (add_comic(signed_in("admin")), joined("bo"))
+    _ = fill_board(up_to_date("ann", comic), comic)
+    expect unlocked_for(bo, comic).is_empty()
+    catch_up(bo, comic, comic.english, 2)
+    expect unlocked_for(bo, comic) == [("Harbor", :replies(2)), ("The flood", :conversation)]
+    finish(bo, comic, comic.books, 2)
+    expect unlocked_for(bo, comic) == [("Cat story", :conversation)]
+    finish(bo, comic, comic.books, 1)
+    expect unlocked_for(bo, comic).is_empty()
+
+    // Unticking the last release goes back to the one before it.
+    untick(bo, comic, comic.books, 1)
+    expect unlocked_for(bo, comic) == [("Cat story", :conversation)]
+  })
+}
+
+test "a volume that fills a gap unlocks the replies that were waiting on it" with scenarios {
+  play(() => {
+    (comic, bo) = (add_comic(signed_in("admin")), joined("bo"))
+    _ = fill_board(up_to_date("ann", comic), comic)
+    finish(bo, comic, comic.books, 2)
+    expect unlocked_for(bo, comic) == [("Cat story", :conversation), ("The flood", :conversation)]
+    finish(bo, comic, comic.books, 1)
+    expect unlocked_for(bo, comic) == [("Harbor", :conversation)]
+  })
+}
+
+test "ticking a volume says what it unlocked, and leads to those posts" with scenarios, test_tabs {
+  play(() => {
+    (comic, bo) = (add_comic(signed_in("admin")), joined("bo"))
+    _ = fill_board(up_to_date("ann", comic), comic)
+    finish(bo, comic, comic.books, 1)
+    tab = bo.open_tab("/comics/{comic.id}/shelf")
+    expect tab.texts(css(".caption p")) == ["Volume 1 of Comet Books unlocked 1 conversation."]
+    tab.click("Volume 2")
+    expect tab.texts(css(".caption p"))
+      == ["Volume 2 of Comet Books unlocked 2 conversations, and 2 replies elsewhere."]
+
+    tab.click("See what's new")
+    expect tab.texts(css("h3")) == ["Harbor", "Cat story", "The flood"]
+    expect tab.texts(css(".unlocked")) == ["2 replies unlocked", "Unlocked", "Unlocked"]
+    expect tab.texts(css("[role=tab]")) == ["All 4", "Unlocked 3"]
+    tab.click("Harbor")
+    expect tab.texts(css(".post:has(.unlocked) .bubble")) == ["It burns down", "I cried"]
+  })
+}
