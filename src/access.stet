@@ -103,6 +103,19 @@ pub fn State.post_to_revise(self, reader: Reader, id: Str) -> VisiblePost {
   visible
 }
 
+// What an author may know of a post that's hidden from them: enough to pick it out and delete it.
+// It leaves out what the post inherits, since that comes from other people's.
+pub data OwnHiddenPost { id: Text, written_at: Moment, gives_away: Chapters }
+
+pub fn State.own_hidden_posts(self, reader: Reader) -> List<OwnHiddenPost> {
+  shown = Set.of(@visible_posts(reader).map(it => it.id))
+  all = @posts.all_by(it => it.comic).under(reader.comic).to_list()
+  all.filter_map(((id, post)) => {
+    if post.author_id != reader.id or shown.has(id) or not @words.has(id) { return none }
+    OwnHiddenPost { id, written_at: post.written_at, gives_away: post.gives_away }
+  })
+}
+
 // This finds a hidden post too, so the answer for someone else's is the same as for none at all.
 fn State.own_post(self, tx: saved_state.Tx, id: Str) -> Post {
   if @posts.get(id) is some(post) and post.author_id == tx.user_id { return post }

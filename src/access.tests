@@ -7,7 +7,7 @@ import ./catalog { add_comic }
 import ./main { play }
 import ./people { invited }
 import ./posts { answer, begin_talk, Revision }
-import ./reading { finish }
+import ./reading { finish, untick }
 
 // This fails if a user can see or change what's another's, or use what's only for editors or
 // admins. It finds each export by itself. What's meant to be shared is listed here.
@@ -20,7 +20,7 @@ test "each route keeps users apart" with scenarios {
     :shared("/_calls/catalog/of_comic"),
 
     // The catalog is common to all, so anyone may name a comic or an edition.
-    :shared_input("/_calls/reading/*", "comic"),
+    :shared_input("/*", "comic"),
     :shared_input("/_calls/reading/*", "edition"),
 
     // Members share the talk that they've both read far enough for.
@@ -67,6 +67,9 @@ fn set_up_users(name: Str) -> Customer {
   first = Revision { title: "By {name}", body: "By {name}" }
   change = Edit.of(first, Revision { ..first, body: "Edited by {name}" })
   _ = user.send(Server.posts.revise(comic.id, id, change))
+  finish(user, comic, comic.english, 2)
+  _ = begin_talk(user, comic, "Hidden from {name}", "9")
+  untick(user, comic, comic.english, 2)
   Customer {
     people: [copy user],
     staff: [copy admin, copy editor],

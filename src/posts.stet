@@ -60,6 +60,15 @@ export mutation revise(
 
 export mutation delete(edit db: State, edit tx: Tx, id: Text) { db.delete_own_post(tx, id) }
 
+pub data HiddenPost { key id: Text, written_at: Moment, gives_away: Chapters }
+
+// A member's own post is hidden if they untick a release, or if chapters are added to it or above
+// it.
+export query own_hidden(user: User, db: State, comic: Int) -> List<HiddenPost> {
+  hidden = db.own_hidden_posts(db.reader(user, comic))
+  hidden.map(it => HiddenPost { id: it.id, written_at: it.written_at, gives_away: it.gives_away })
+}
+
 pub fn declared(picked: [Text]) -> Chapters {
   notation.parse_picked(picked) else fail calls.invalid(notation.hint, field: "gives_away")
 }

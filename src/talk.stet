@@ -20,6 +20,7 @@ pub data Summary {
 pub table Filter | label: Str {
   everything     | "All"
   unlocked       | "Unlocked"
+  own            | "Yours"
 }
 
 // How many conversations a filter lets through.
@@ -36,12 +37,13 @@ const page_size = 20
 const excerpt_chars = 160
 
 // A conversation, with what the filters ask about it.
-data Entry { thread: Thread, gain: Gain }
+data Entry { thread: Thread, gain: Gain, has_own_post: Bool }
 
 fn Entry.passes(self, filter: Filter) -> Bool {
   match filter {
     :everything => true
     :unlocked => @gain is not :nothing
+    :own => @has_own_post
   }
 }
 
@@ -51,9 +53,11 @@ export query list(
   db: State,
   comic: Int,
   show: Filter = :everything,
+  search: Text = "",
   page: Int = 1,
 ) -> TalkPage {
   var found = entries(db, db.reader(user, comic))
+  if not search.is_blank() { found.retain(it => it.thread.mentions(db, search)) }
   counts = Filter.all.map(filter => Count { filter, count: found.count(it => it.passes(filter)) })
   found.retain(it => it.passes(show))
 
@@ -65,8 +69,11 @@ export query list(
 
 fn entries(db: State, reader: Reader) -> List<Entry> {
   before = unlocked.before_last(db, reader)
-  threads.of_comic(db, reader)
-    .map(thread => Entry { gain: unlocked.gain_in(db, before, thread), thread })
+  threads.of_comic(db, reader).map(thread => Entry {
+    gain: unlocked.gain_in(db, before, thread),
+    has_own_post: thread.posts.any(post => post.is_by(reader) and not db.is_deleted(post)),
+    thread,
+  })
 }
 
 fn summary(db: State, entry: Entry) -> Summary {

@@ -1,10 +1,10 @@
-import test_tabs { css }
+import test_tabs { becomes_true, css }
 import server/scenarios { TestClient }
 import ./account { joined, signed_in }
 import ./catalog { add_comic, Sample }
 import ./main { play }
 import ./posts { answer, begin_talk, up_to_date }
-import ./reading { catch_up, finish }
+import ./reading { catch_up, finish, untick }
 
 // Ann has read everything, and has written these. Returns the id of "Harbor".
 //
@@ -72,6 +72,41 @@ test "pages are counted without the hidden conversations" with scenarios {
     last = bo.send(Server.talk.list(comic.id, page: 3))
     expect (last.page, last.page_count) == (2, 2)
       and last.conversations.map(it => it.title) == ["1"]
+  })
+}
+
+test "a search finds titles and replies, but none that are hidden" with scenarios, test_tabs {
+  play(() => {
+    (comic, bo) = (add_comic(signed_in("admin")), joined("bo"))
+    _ = fill_board(up_to_date("ann", comic), comic)
+    finish(bo, comic, comic.books, 1)
+    tab = bo.open_tab("/comics/{comic.id}")
+    tab.type("Search", "ART lövely")
+    expect becomes_true(2s, () => tab.texts(css("h3")) == ["Harbor"])
+    tab.type("Search", "burns")
+    expect becomes_true(2s, () => tab.is_visible("No matches"))
+    expect tab.texts(css("[role=tab]")).all(it => it.ends_with(" 0"))
+    tab.click("I've finished Volume 2")
+    expect tab.texts(css("h3")) == ["Harbor"]
+  })
+}
+
+test "an author can find and delete their hidden post, without being shown its words"
+    with scenarios, test_tabs {
+  play(() => {
+    (comic, bo) = (add_comic(signed_in("admin")), joined("bo"))
+    harbor = fill_board(up_to_date("ann", comic), comic)
+    catch_up(bo, comic, comic.books, 2)
+    _ = (answer(bo, comic, harbor, "Boats!", ""), begin_talk(bo, comic, "My theory", "8"))
+    untick(bo, comic, comic.books, 2)
+    tab = bo.open_tab("/comics/{comic.id}")
+    tab.click("Yours 1")
+    expect tab.texts(css("h3")) == ["Harbor"]
+    expect tab.texts(css(".own-hidden small")) == ["Gives away ch. 8"]
+    expect not tab.received_text().contains("My theory")
+    tab.click("Delete")
+    tab.click("Delete it")
+    expect tab.count(css(".own-hidden")) == 0
   })
 }
 

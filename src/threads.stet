@@ -1,5 +1,6 @@
 // Conversations as one reader sees them. They're made only from visible posts, so whatever is
 // worked out from them, even their order, owes nothing to a hidden one.
+import text_search
 import ./state { Reader, State, VisiblePost }
 
 // `posts` has the oldest first, so it begins with the opening post.
@@ -8,6 +9,16 @@ pub data Thread { posts: List<VisiblePost> } where not posts.is_empty()
 pub fn Thread.opening(self) -> read VisiblePost { @posts[0] }
 
 pub fn Thread.title(self, db: State) -> Text { db.words_of(@opening())?.title else "Deleted post" }
+
+// Returns whether one of its posts has all of the words that were typed.
+pub fn Thread.mentions(self, db: State, typed: Str) -> Bool {
+  wanted = text_search.fold(typed)
+  @posts.any(post => {
+    words = db.words_of(post) else return false
+    text = text_search.fold("{words.title else ""} {words.body}")
+    wanted.words().list().all(word => text.contains(word))
+  })
+}
 
 // Returns the comic's conversations, starting with the one that has the newest post.
 pub fn of_comic(db: State, reader: Reader) -> List<Thread> {

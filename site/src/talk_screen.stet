@@ -9,18 +9,20 @@ import ../../src/unlocked
 import ./comic_header { ComicHeader }
 import ./conversation_card { ConversationCard }
 import ./layout { Shell }
+import ./own_hidden_posts { OwnHiddenPosts }
 import ./reading_panel { ReadingPanel }
 import ./unlocked_caption { UnlockedCaption }
 
 view TalkScreen(
   comic: Int,
   edit show: Filter = :everything,
+  edit search: Text = "",
   edit page: Int = 1,
 ) at "/comics/{comic}" in Shell {
   live listed = await Server.catalog.of_comic(comic)
   live progress = await Server.reading.progress(comic)
   live tally = await Server.unlocked.tally(comic)
-  live found = await Server.talk.list(comic, @show, @page)
+  live found = await Server.talk.list(comic, @show, @search, @page)
 
   <title>{@listed.comic.title}</title>
   <ComicHeader of={@listed} section={:talk}/>
@@ -29,16 +31,24 @@ view TalkScreen(
       if @progress.last is some(last) {
         <UnlockedCaption last={last} tally={@tally} has_link={@show is not :unlocked}/>
       }
-      <div class="row">
-        <a class="button primary end" href="/comics/{comic}/new">
+      <div class="row toolbar">
+        <input
+          type="search"
+          aria-label="Search"
+          placeholder="Search the talk"
+          value={edit @search}
+          on.input={@page = 1}
+        />
+        <a class="button primary" href="/comics/{comic}/new">
           <Icon name={icons.pen_line}/>
           "Start a conversation"
         </a>
       </div>
       <FilterTabs counts={@found.counts} selected={@show} on.select={(@show, @page) = (value, 1)}/>
       <tabs.Panel id="filters" class="stack">
-        if @found.conversations.is_empty() { <NothingToShow show={@show}/> }
+        if @found.conversations.is_empty() { <NothingToShow show={@show} search={@search}/> }
         for summary in @found.conversations { <ConversationCard comic={comic} summary={summary}/> }
+        if @show is :own { <OwnHiddenPosts comic={comic}/> }
       </tabs.Panel>
       if @found.page_count > 1 {
         <Pagination page={@found.page} page_count={@found.page_count} on.change={@page = value}/>
@@ -63,9 +73,13 @@ view FilterTabs(counts: List<Count>, selected: Filter, on.select: Filter) {
   </tabs.Tabs>
 }
 
-view NothingToShow(show: Filter) {
+view NothingToShow(show: Filter, search: Str) {
   <div class="empty">
     match show {
+      _ if not search.is_blank() => {
+        <strong>"No matches"</strong>
+        <p>"Only the posts that your reading allows are searched."</p>
+      }
       :everything => {
         <strong>"No conversations for you yet"</strong>
         <p>"Tick off what you've read to see what it opens, or start one yourself."</p>
@@ -73,6 +87,10 @@ view NothingToShow(show: Filter) {
       :unlocked => {
         <strong>"Nothing unlocked"</strong>
         <p>"When you tick an issue or a volume, the talk that it opens is gathered here."</p>
+      }
+      :own => {
+        <strong>"Nothing of yours to show"</strong>
+        <p>"The conversations that you start or reply to are gathered here."</p>
       }
     }
   </div>
