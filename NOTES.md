@@ -34,3 +34,4 @@ A *release* is an issue or a volume. A *post* is a conversation's opening or a r
 - A deleted post loses its words and its author's name, and can't be replied to. It's only drawn if you can see a reply under it.
 - A post is "unlocked" if you can see it, and couldn't without your last release, whenever it was written. So is a conversation that has such a post.
 - A search finds the conversations in which one visible post has all of the words.
+- A post is unread until its conversation has been open with that post in it. Your own are never unread.

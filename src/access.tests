@@ -16,7 +16,7 @@ test "each route keeps users apart" with scenarios {
   access_test.run(play, set_up_users, [
     :shared("/_calls/account/join"),
     :shared("/_calls/reset/*"),
-    :shared("/_calls/comics/list"),
+    :shared("/_calls/library/list"),
     :shared("/_calls/catalog/of_comic"),
 
     // The catalog is common to all, so anyone may name a comic or an edition.
@@ -50,7 +50,7 @@ test "only admins can tell what a member's email address is" with scenarios {
 // What a member may use is listed after `except`, so that a route that's added later is refused
 // too.
 const only_for_editors = """
-  /_calls/comics/* /_calls/catalog/* except /_calls/comics/list /_calls/catalog/of_comic
+  /_calls/comics/* /_calls/catalog/* except /_calls/catalog/of_comic
   """
 
 // This is called for each of two users, on one server. If the test can't make an export work, it

@@ -1,7 +1,7 @@
 // The comics that the board is about.
 import calls { Edit }
 import unicode
-import server/backend { Tx, User }
+import server/backend { Tx }
 import ./state { check_editor, State }
 
 pub type Name = state.Name
@@ -9,15 +9,9 @@ pub type Blurb = state.Blurb
 pub type Color = state.Color
 
 pub data Comic { title: Name, blurb: Blurb = "", color: Color = :red }
-pub data ListedComic { key id: Int, comic: Comic }
 
 pub fn shown(saved: state.Comic) -> Comic {
   Comic { title: saved.title, blurb: saved.blurb, color: saved.color }
-}
-
-export query list(_user: User, db: State) -> List<ListedComic> {
-  listed = db.comics.all().map(row => ListedComic { id: row.key(), comic: shown(row.value()) })
-  listed.sorted_by(it => unicode.name_key(it.comic.title))
 }
 
 export mutation add(edit db: State, edit tx: Tx, comic: Comic) -> Int {

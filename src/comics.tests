@@ -1,6 +1,7 @@
 import test_tabs { css }
 import server/scenarios { anonymous, becomes_true }
 import ./account { joined, signed_in }
+import ./library
 import ./main { play }
 
 test "an editor adds comics, and members see them by title" with scenarios, test_tabs {
@@ -38,6 +39,6 @@ test "a member can't add a comic, and a visitor can't list them" with scenarios 
   play(() => {
     expect joined("ann").send(Server.comics.add(Comic { title: "Mine" })) fails e
       and e.message == "Only editors can do that."
-    expect anonymous().send(Server.comics.list()) fails e and e.kind is :signed_out
+    expect anonymous().send(Server.library.list()) fails e and e.kind is :signed_out
   })
 }

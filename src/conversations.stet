@@ -1,5 +1,5 @@
 // One conversation, trimmed to what its reader has finished.
-import server/backend { User }
+import server/backend { Tx, User }
 import ../share/chapters { Chapters }
 import ./state { State, VisiblePost }
 import ./threads
@@ -19,12 +19,15 @@ pub data Post {
   words: Words?,  // This is none if the post has been deleted.
   needs: Chapters,
   is_unlocked: Bool,  // It was hidden until the reader finished their last release.
+  is_unread: Bool,
 }
 
 // Returns the opening post, and then its replies. Each reply is followed by the replies to it.
 export query get(user: User, db: State, comic: Int, id: Text) -> List<Post> {
   reader = db.reader(user, comic)
-  visible = threads.one(db, reader, id).posts
+  thread = threads.one(db, reader, id)
+  visible = thread.posts
+  unread = Set.of(thread.unread(db, reader))
   before = unlocked.before_last(db, reader)
   parents = Map.of(visible, it => (it.id, Parent { author: db.author_of(it), needs: it.needs }))
   in_thread_order(visible).map(((at, depth)) => {
@@ -39,8 +42,21 @@ export query get(user: User, db: State, comic: Int, id: Text) -> List<Post> {
       words: db.words_of(post).map(shown),
       needs: post.needs,
       is_unlocked: before.hid(post),
+      is_unread: unread.has(post.id),
     }
   })
+}
+
+// The page names the posts that it drew, so that one which arrives meanwhile stays unread.
+export mutation mark_read(
+  user: User,
+  edit db: State,
+  edit tx: Tx,
+  comic: Int,
+  id: Text,
+  posts: List<Text>,
+) {
+  db.mark_read(tx, db.reader(user, comic), id, posts)
 }
 
 pub fn shown(saved: state.Words) -> Words {

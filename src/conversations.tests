@@ -95,3 +95,26 @@ test "an author edits a post to give more away, which hides its replies too, and
     expect tab.is_visible("This post was deleted.") and outline(bo, comic, id) == ["Hello"]
   })
 }
+
+test "a reply that's unlocked after a visit is unread, though it's older than the visit"
+    with scenarios, test_tabs {
+  play(() => {
+    (comic, bo) = (add_comic(signed_in("admin")), joined("bo"))
+    _ = fill_board(up_to_date("ann", comic), comic)
+    finish(bo, comic, comic.books, 1)
+    tab = bo.open_tab("/comics/{comic.id}")
+    expect tab.texts(css(".unread")) == ["1 unread", "2 unread"]
+    tab.click("Harbor")
+    tab.click("All conversations")
+    tab.click("Unread 1")
+    expect tab.texts(css("h3")) == ["Welcome"]
+
+    tab.click("I've finished Volume 2")
+    expect tab.texts(css(".unread")) == ["2 unread", "1 unread", "1 unread", "1 unread"]
+    tab.click("Harbor")
+    wait(5s)
+    expect tab.texts(css(".post:has(.unread) .bubble")) == ["It burns down", "I cried"]
+    tab.reload()
+    expect tab.count(css(".unread")) == 0
+  })
+}

@@ -6,6 +6,7 @@ import ./account_mail
 import ./catalog
 import ./comics
 import ./conversations
+import ./library
 import ./people
 import ./posts
 import ./reading
@@ -27,6 +28,7 @@ pub fn add(edit router: backend.Router) {
   catalog.add_routes(edit router)
   comics.add_routes(edit router)
   conversations.add_routes(edit router)
+  library.add_routes(edit router)
   people.add_routes(edit router)
   posts.add_routes(edit router)
   reading.add_routes(edit router)

@@ -9,7 +9,8 @@ pub State is saved_state.Stored {
 
   fn rules(before: State, after: State, edit tx: saved_state.Tx) {
     // A new table won't compile until it's listed here.
-    State { names, comics, editions, releases, last_catalog_id: _, ticks, posts, words } = after
+    State { names, comics, editions, releases, last_catalog_id: _, ticks, posts, words, visits } =
+      after
     is_editor = tx.role >= Role.editor.rank()
 
     only_own_name = names.all_changes(before.names, (member_id, _, _) => member_id == tx.user_id)
@@ -27,6 +28,10 @@ pub State is saved_state.Stored {
     only_own_ticks = ticks.all_changes(before.ticks, (key, _, _) => key.0 == tx.user_id)
     kept_ticks = tx.keeps_rule("only I can tick or untick my reading", only_own_ticks)
     proved require kept_ticks
+
+    only_own_visits = visits.all_changes(before.visits, (key, _, _) => key.0 == tx.user_id)
+    kept_visits = tx.keeps_rule("only I can mark a post as read by me", only_own_visits)
+    proved require kept_visits
 
     is_author = posts.all_new_values(before.posts, post => post.author_id, id => id == tx.user_id)
     kept_authors = tx.keeps_rule("nobody posts in my name", is_author)

@@ -1,7 +1,7 @@
 // What the server saves. Rows are held in memory, and each change is synced to a log on disk before
 // the reply is sent. access.stet says who may see and do what, and rules.stet what no change may
 // do.
-part access, rules, ticks, visibility, writing
+part access, rules, ticks, visibility, visits, writing
 
 import calls
 import server/backend { User }
@@ -76,6 +76,10 @@ pub type Body = Text
 // What a post says. Only an opening post has a title.
 pub data Words { title: Title?, body: Body, is_edited: Bool = false }
 
+// The numbers of the posts that a reader has had on their screen. A time wouldn't do, since a reply
+// that has just been unlocked may be years old.
+data Visit { seen: Set<Int> = Set() }
+
 pub type State {
   // By user id. Show these to others, and not email addresses.
   pub names: store.Table<Text, UserName> = store.Table(),
@@ -90,6 +94,7 @@ pub type State {
   ticks: store.Table<(Text, Int, Int, Int), Tick> = store.Table(),  // by reader and ReleaseKey
   posts: store.Table<Text, Post, store.InMemory, PostIndexes> = store.Table(),  // by id
   words: store.Table<Text, Words> = store.Table(),  // by post id, until it's deleted
+  visits: store.Table<(Text, Text), Visit> = store.Table(),  // by reader and conversation
 }
 
 pub State is store.Tables

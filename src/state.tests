@@ -86,3 +86,8 @@ test "another member can't delete my post, or add to its chapters" {
   expect is_allowed(who, db => db.posts.put("p", widened)) == (who == "ann")
   expect is_allowed(who, db => db.words.remove("p")) == (who == "ann")
 }
+
+test "only I can mark a post as read by me" {
+  who = each("ann", "bo")
+  expect is_allowed(who, :admin, db => db.visits.put(("ann", "p"), Visit {})) == (who == "ann")
+}

@@ -15,11 +15,13 @@ pub data Summary {
   reply_count: Int,
   latest_reply: Preview?,
   gain: Gain,
+  unread_count: Int,
 }
 
 pub table Filter | label: Str {
   everything     | "All"
   unlocked       | "Unlocked"
+  unread         | "Unread"
   own            | "Yours"
 }
 
@@ -37,12 +39,13 @@ const page_size = 20
 const excerpt_chars = 160
 
 // A conversation, with what the filters ask about it.
-data Entry { thread: Thread, gain: Gain, has_own_post: Bool }
+data Entry { thread: Thread, gain: Gain, unread_count: Int, has_own_post: Bool }
 
 fn Entry.passes(self, filter: Filter) -> Bool {
   match filter {
     :everything => true
     :unlocked => @gain is not :nothing
+    :unread => @unread_count > 0
     :own => @has_own_post
   }
 }
@@ -71,6 +74,7 @@ fn entries(db: State, reader: Reader) -> List<Entry> {
   before = unlocked.before_last(db, reader)
   threads.of_comic(db, reader).map(thread => Entry {
     gain: unlocked.gain_in(db, before, thread),
+    unread_count: thread.unread(db, reader).size,
     has_own_post: thread.posts.any(post => post.is_by(reader) and not db.is_deleted(post)),
     thread,
   })
@@ -88,6 +92,7 @@ fn summary(db: State, entry: Entry) -> Summary {
     reply_count: replies.size,
     latest_reply: if replies.last() is some(reply) { preview(db, reply) } else { none },
     gain: entry.gain,
+    unread_count: entry.unread_count,
   }
 }
 

@@ -10,6 +10,10 @@ pub fn Thread.opening(self) -> read VisiblePost { @posts[0] }
 
 pub fn Thread.title(self, db: State) -> Text { db.words_of(@opening())?.title else "Deleted post" }
 
+pub fn Thread.unread(self, db: State, reader: Reader) -> List<Text> {
+  db.unread_among(reader, @opening().id, @posts)
+}
+
 // Returns whether one of its posts has all of the words that were typed.
 pub fn Thread.mentions(self, db: State, typed: Str) -> Bool {
   wanted = text_search.fold(typed)

@@ -55,7 +55,7 @@ test "ticking a volume says what it unlocked, and leads to those posts" with sce
     tab.click("See what's new")
     expect tab.texts(css("h3")) == ["Harbor", "Cat story", "The flood"]
     expect tab.texts(css(".unlocked")) == ["2 replies unlocked", "Unlocked", "Unlocked"]
-    expect tab.texts(css("[role=tab]")) == ["All 4", "Unlocked 3", "Yours 0"]
+    expect tab.texts(css("[role=tab]")) == ["All 4", "Unlocked 3", "Unread 4", "Yours 0"]
     tab.click("Harbor")
     expect tab.texts(css(".post:has(.unlocked) .bubble")) == ["It burns down", "I cried"]
   })

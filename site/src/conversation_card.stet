@@ -19,7 +19,12 @@ pub view ConversationCard(comic: Int, summary: Summary) {
       if summary.opening is some(opening) {
         <span>"{opening.author}, " <RelativeTime at={opening.written_at} is_past={true}/></span>
       }
-      <span class="replies end">
+      <span class="end">
+        if summary.unread_count > 0 {
+          <span class="badge primary unread">"{summary.unread_count} unread"</span>
+        }
+      </span>
+      <span class="replies">
         <Icon name={icons.message_circle}/>
         {summary.reply_count.with_noun("reply", "replies")}
       </span>

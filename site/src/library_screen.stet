@@ -1,12 +1,12 @@
 // The first screen, which has every comic.
 import icons { Icon }
 import ../../src/account
-import ../../src/comics { ListedComic }
+import ../../src/library { ListedComic }
 import ./comic_forms { NewComicDialog }
 import ./layout { Shell }
 
 view LibraryScreen() at "/" in Shell {
-  live listed = await Server.comics.list()
+  live listed = await Server.library.list()
   live is_editor = await Server.account.is_editor()
   var is_adding = false
 
@@ -35,12 +35,26 @@ view LibraryScreen() at "/" in Shell {
 }
 
 view ComicCard(listed: ListedComic) {
-  <li class="panel">
-    <div class="cover halftone color-{listed.comic.color.name}">
+  <li class="panel color-{listed.comic.color.name}">
+    <div class="cover halftone">
       <h2><a class="whole-panel" href="/comics/{listed.id}">{listed.comic.title}</a></h2>
     </div>
     <div class="about">
       <p class="muted">{listed.comic.blurb}</p>
+      <div class="standing">
+        <progress
+          aria-label="Chapters finished"
+          value={listed.finished}
+          max={max(listed.chapters, 1)}
+        ></progress>
+        <small>
+          "You've finished {listed.finished} of {listed.chapters.with_noun("chapter", "chapters")}"
+        </small>
+        <div class="row">
+          <strong>{listed.conversations.with_noun("conversation", "conversations")}</strong>
+          if listed.unread > 0 { <span class="badge primary">"{listed.unread} unread"</span> }
+        </div>
+      </div>
     </div>
   </li>
 }

@@ -17,12 +17,12 @@ const deepest_indent = 4
 
 type Mode = reading | replying | editing
 
-pub view PostBubble(post: Post, of: Catalog, finished: Chapters) {
+pub view PostBubble(post: Post, is_new: Bool, of: Catalog, finished: Chapters) {
   var mode = if drafts.exists("reply to {post.id}") { Mode.replying } else { Mode.reading }
 
   <article class="post indent-{min(post.depth, deepest_indent)}" class.own={post.is_own}>
     if post.words is some(words) {
-      <Byline post={post}/>
+      <Byline post={post} is_new={is_new}/>
       if @mode is not :editing { <p class="bubble">{words.body.trim()}</p> }
       match @mode {
         :reading => <Actions post={post} on.choose={@mode = value}/>
@@ -86,7 +86,7 @@ pub view DeleteButton(id: Text) {
 }
 
 // A reply's chapters are only shown where they go beyond its parent's.
-view Byline(post: Post) {
+view Byline(post: Post, is_new: Bool) {
   <div class="row byline">
     <Avatar name={post.author}/>
     <strong>{post.author}</strong>
@@ -97,5 +97,6 @@ view Byline(post: Post) {
     if post.words?.is_edited == true { <span class="muted">"(edited)"</span> }
     if post.parent?.needs != post.needs { <NeedsBadge needs={post.needs}/> }
     if post.is_unlocked and not post.is_own { <UnlockedBadge/> }
+    if is_new { <span class="badge primary unread">"New"</span> }
   </div>
 }

@@ -88,6 +88,10 @@ view NothingToShow(show: Filter, search: Str) {
         <strong>"Nothing unlocked"</strong>
         <p>"When you tick an issue or a volume, the talk that it opens is gathered here."</p>
       }
+      :unread => {
+        <strong>"You're all caught up"</strong>
+        <p>"You've read all the talk that your reading allows."</p>
+      }
       :own => {
         <strong>"Nothing of yours to show"</strong>
         <p>"The conversations that you start or reply to are gathered here."</p>

@@ -1,0 +1,32 @@
+// Which posts each reader has already had on their screen.
+part of state
+
+// Returns the ids of those of a conversation's posts that are new to the reader.
+pub fn State.unread_among(
+  self,
+  reader: Reader,
+  conversation: Str,
+  posts: [VisiblePost],
+) -> List<Text> {
+  visit = @visits.get((reader.id, conversation)) else Visit {}
+  posts.filter_map(it => {
+    if visit.seen.has(it.post.number) or it.is_by(reader) or @is_deleted(it) { return none }
+    it.id
+  })
+}
+
+// An id that's hidden is ignored, just as one that doesn't exist is.
+pub fn State.mark_read(
+  edit self,
+  tx: saved_state.Tx,
+  reader: Reader,
+  conversation: Str,
+  ids: [Text],
+) {
+  named = Set.of(ids)
+  drawn = @visible_in(reader, conversation).filter(it => named.has(it.id))
+  if drawn.is_empty() { return }
+  var visit = @visits.get((tx.user_id, conversation)) else Visit {}
+  for visible in drawn { visit.seen.add(visible.post.number) }
+  @visits.put((tx.user_id, conversation), visit)
+}
