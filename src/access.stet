@@ -97,6 +97,23 @@ pub fn State.author_of(self, visible: VisiblePost) -> Text {
   @names.get(visible.post.author_id) else ""
 }
 
+// Returns what the post stands reported for. It doesn't say by whom, or by how many.
+pub fn State.reported_for(self, visible: VisiblePost) -> List<Reason> {
+  if @reports.count_under(visible.id) == 0 or @is_deleted(visible) { return [] }
+  given = @reports.all().under(visible.id).values()
+  Reason.all.filter(reason => given.any(it => it.reason == reason))
+}
+
+pub fn State.has_reported(self, reader: Reader, visible: VisiblePost) -> Bool {
+  @reports.has((visible.id, reader.id))
+}
+
+// Editors have no way round the rule, so they only deal with posts that they can see.
+pub fn State.post_to_moderate(self, user: User, comic: Int, id: Str) -> VisiblePost {
+  check_editor(user.role)
+  @visible_post(@reader(user, comic), id)
+}
+
 pub fn State.post_to_revise(self, reader: Reader, id: Str) -> VisiblePost {
   visible = @visible_post(reader, id)
   if not visible.is_by(reader) { fail calls.forbidden("Only its author can edit a post.") }

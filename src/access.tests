@@ -1,6 +1,6 @@
 import calls { Edit }
 import server/access_test { Customer }
-import server/scenarios { anonymous }
+import server/scenarios { TestClient, anonymous }
 import server/two_worlds
 import ./account { joined, signed_in }
 import ./catalog { add_comic }
@@ -8,6 +8,7 @@ import ./main { play }
 import ./people { invited }
 import ./posts { answer, begin_talk, Revision }
 import ./reading { finish, untick }
+import ./reports { case_of }
 
 // This fails if a user can see or change what's another's, or use what's only for editors or
 // admins. It finds each export by itself. What's meant to be shared is listed here.
@@ -29,6 +30,7 @@ test "each route keeps users apart" with scenarios {
     :shared("/_calls/unlocked/*"),
     :shared("/_calls/posts/begin"),
     :shared("/_calls/posts/reply"),
+    :shared("/_calls/reports/set"),
   ])
 }
 
@@ -50,7 +52,8 @@ test "only admins can tell what a member's email address is" with scenarios {
 // What a member may use is listed after `except`, so that a route that's added later is refused
 // too.
 const only_for_editors = """
-  /_calls/comics/* /_calls/catalog/* except /_calls/catalog/of_comic
+  /_calls/comics/* /_calls/catalog/* /_calls/reports/*
+  except /_calls/reports/set /_calls/catalog/of_comic
   """
 
 // This is called for each of two users, on one server. If the test can't make an export work, it
@@ -60,16 +63,7 @@ fn set_up_users(name: Str) -> Customer {
   expect signed_out.post("/_calls/sign_out", "").status() == 204
   ((editor, _), (leaver, leaver_id)) =
     (invited("editor-{name}", :editor), invited("left-{name}", :admin))
-  comic = add_comic(editor, "Tales of {name}")
-  finish(user, comic, comic.books, 1)
-  id = begin_talk(user, comic, "By {name}", "1")
-  _ = answer(user, comic, id, "From {name}", "")
-  first = Revision { title: "By {name}", body: "By {name}" }
-  change = Edit.of(first, Revision { ..first, body: "Edited by {name}" })
-  _ = user.send(Server.posts.revise(comic.id, id, change))
-  finish(user, comic, comic.english, 2)
-  _ = begin_talk(user, comic, "Hidden from {name}", "9")
-  untick(user, comic, comic.english, 2)
+  use_the_board(name, user, editor)
   Customer {
     people: [copy user],
     staff: [copy admin, copy editor],
@@ -83,6 +77,9 @@ fn set_up_users(name: Str) -> Customer {
       "/_calls/catalog/add_releases",
       "/_calls/catalog/correct_release",
       "/_calls/catalog/remove_releases",
+      "/_calls/reports/dismiss",
+      "/_calls/reports/add_chapters",
+      "/_calls/reports/remove_post",
     ],
     refused: [
       (signed_out, "/_calls/account/my_name"),
@@ -91,4 +88,24 @@ fn set_up_users(name: Str) -> Customer {
     ],
     leavers: [(leaver, admin.new_call(Server.people.set_disabled(leaver_id, true)))],
   }
+}
+
+// Sends the calls whose arguments the test couldn't make up.
+fn use_the_board(name: Str, user: TestClient, editor: TestClient) {
+  comic = add_comic(editor, "Tales of {name}")
+  for member in [copy user, copy editor] { finish(member, comic, comic.books, 1) }
+  id = begin_talk(user, comic, "By {name}", "1")
+  reply = answer(user, comic, id, "From {name}", "")
+  first = Revision { title: "By {name}", body: "By {name}" }
+  change = Edit.of(first, Revision { ..first, body: "Edited by {name}" })
+  _ = user.send(Server.posts.revise(comic.id, id, change))
+
+  editor.send(Server.reports.set(comic.id, id, :spoiler))
+  editor.send(Server.reports.dismiss(comic.id, case_of(editor, comic, id, id)))
+  editor.send(Server.reports.add_chapters(comic.id, case_of(editor, comic, id, id), ["2"]))
+  editor.send(Server.reports.remove_post(comic.id, case_of(editor, comic, id, reply)))
+
+  finish(user, comic, comic.english, 2)
+  _ = begin_talk(user, comic, "Hidden from {name}", "9")
+  untick(user, comic, comic.english, 2)
 }

@@ -20,6 +20,8 @@ pub data Post {
   needs: Chapters,
   is_unlocked: Bool,  // It was hidden until the reader finished their last release.
   is_unread: Bool,
+  reported_for: List<state.Reason>,
+  has_own_report: Bool,
 }
 
 // Returns the opening post, and then its replies. Each reply is followed by the replies to it.
@@ -43,6 +45,8 @@ export query get(user: User, db: State, comic: Int, id: Text) -> List<Post> {
       needs: post.needs,
       is_unlocked: before.hid(post),
       is_unread: unread.has(post.id),
+      reported_for: db.reported_for(post),
+      has_own_report: db.has_reported(reader, post),
     }
   })
 }

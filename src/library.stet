@@ -5,7 +5,7 @@ import ./comics { Comic }
 import ./state { State }
 import ./threads
 
-// `unread` counts conversations, and not posts.
+// `unread` and `reported` count conversations, and not posts.
 pub data ListedComic {
   key id: Int,
   comic: Comic,
@@ -13,6 +13,7 @@ pub data ListedComic {
   finished: Int,
   conversations: Int,
   unread: Int,
+  reported: Int,  // This is 0 unless the member is an editor.
 }
 
 export query list(user: User, db: State) -> List<ListedComic> {
@@ -27,6 +28,7 @@ export query list(user: User, db: State) -> List<ListedComic> {
       finished: reader.finished.count(),
       conversations: visible.size,
       unread: visible.count(thread => not thread.unread(db, reader).is_empty()),
+      reported: if state.is_editor(user) { visible.count(it => it.has_reports(db)) } else { 0 },
     })
   }
 

@@ -10,6 +10,7 @@ import ./library
 import ./people
 import ./posts
 import ./reading
+import ./reports
 import ./reset
 import ./state { database }
 import ./talk
@@ -32,6 +33,7 @@ pub fn add(edit router: backend.Router) {
   people.add_routes(edit router)
   posts.add_routes(edit router)
   reading.add_routes(edit router)
+  reports.add_routes(edit router)
   reset.add_routes(edit router)
   talk.add_routes(edit router)
   unlocked.add_routes(edit router)

@@ -9,8 +9,19 @@ pub State is saved_state.Stored {
 
   fn rules(before: State, after: State, edit tx: saved_state.Tx) {
     // A new table won't compile until it's listed here.
-    State { names, comics, editions, releases, last_catalog_id: _, ticks, posts, words, visits } =
-      after
+    State {
+      names,
+      comics,
+      editions,
+      releases,
+      last_catalog_id: _,
+      ticks,
+      posts,
+      words,
+      visits,
+      reports,
+    } = after
+
     is_editor = tx.role >= Role.editor.rank()
 
     only_own_name = names.all_changes(before.names, (member_id, _, _) => member_id == tx.user_id)
@@ -37,36 +48,50 @@ pub State is saved_state.Stored {
     kept_authors = tx.keeps_rule("nobody posts in my name", is_author)
     proved require kept_authors
 
-    only_own_words =
-      words.all_changes(before.words, (id, _, _) => { posts.get(id)?.author_id == tx.user_id })
-    kept_words = tx.keeps_rule("nobody changes my words", only_own_words)
-    proved require kept_words
-
-    only_widened = posts.all_changes(before.posts, (_, old_post, new_post) => {
-      was = old_post else return true
-      new_post is some(now)
-        and now == Post { ..was, gives_away: now.gives_away }
-        and now.gives_away.covers(was.gives_away)
+    only_own_words = words.all_changes(before.words, (id, _, new_words) => {
+      posts.get(id)?.author_id == tx.user_id or (is_editor and new_words is none)
     })
 
+    kept_words =
+      tx.keeps_rule("only I can change my words, though an editor can delete them", only_own_words)
+    proved require kept_words
+
+    only_widened = posts.all_changes(before.posts, (_, was, now) => is_only_widened(was, now))
     kept_posts = tx.keeps_rule("a post stays where it is, and keeps its chapters", only_widened)
     proved require kept_posts
 
     only_own_posts = posts.all_old_rows(before.posts, post => post.author_id == tx.user_id)
-    kept_own_posts = tx.keeps_rule("only I can add to my post's chapters", only_own_posts)
+    kept_own_posts = tx.keeps_rule(
+      "only I or an editor can add to my post's chapters",
+      is_editor or only_own_posts,
+    )
     proved require kept_own_posts
 
     follows_parent = posts.all_new_values(
       before.posts,
       post => (post.parent, post.comic, post.conversation),
-      ((parent_id, comic, conversation)) => {
-        id = parent_id else return true
-        before.posts.get(id) is some(parent)
-          and parent.comic == comic
-          and parent.conversation == conversation
-      },
+      ((parent, comic, conversation)) => before.has_place_under(parent, comic, conversation),
     )
     kept_replies = tx.keeps_rule("a reply is in its parent's conversation", follows_parent)
     proved require kept_replies
+
+    only_own_reports = reports.all_changes(before.reports, (key, _, new_report) => {
+      key.1 == tx.user_id or (is_editor and new_report is none)
+    })
+
+    kept_reports =
+      tx.keeps_rule("only I can make my report, though an editor can end it", only_own_reports)
+    proved require kept_reports
   }
+}
+
+fn is_only_widened(old_post: Post?, new_post: Post?) -> Bool {
+  was = old_post else return true
+  now = new_post else return false
+  now == Post { ..was, gives_away: now.gives_away } and now.gives_away.covers(was.gives_away)
+}
+
+fn State.has_place_under(self, parent_id: Text?, comic: Int, conversation: Text) -> Bool {
+  id = parent_id else return true
+  @posts.get(id) is some(parent) and parent.comic == comic and parent.conversation == conversation
 }

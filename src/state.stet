@@ -1,7 +1,7 @@
 // What the server saves. Rows are held in memory, and each change is synced to a log on disk before
 // the reply is sent. access.stet says who may see and do what, and rules.stet what no change may
 // do.
-part access, rules, ticks, visibility, visits, writing
+part access, moderating, rules, ticks, visibility, visits, writing
 
 import calls
 import server/backend { User }
@@ -80,6 +80,11 @@ pub data Words { title: Title?, body: Body, is_edited: Bool = false }
 // that has just been unlocked may be years old.
 data Visit { seen: Set<Int> = Set() }
 
+pub type Reason = spoiler | abuse
+
+// A report has no text, which could spoil the editor who read it.
+data Report { reason: Reason }
+
 pub type State {
   // By user id. Show these to others, and not email addresses.
   pub names: store.Table<Text, UserName> = store.Table(),
@@ -95,6 +100,7 @@ pub type State {
   posts: store.Table<Text, Post, store.InMemory, PostIndexes> = store.Table(),  // by id
   words: store.Table<Text, Words> = store.Table(),  // by post id, until it's deleted
   visits: store.Table<(Text, Text), Visit> = store.Table(),  // by reader and conversation
+  reports: store.Table<(Text, Text), Report> = store.Table(),  // by post id and reporter
 }
 
 pub State is store.Tables

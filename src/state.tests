@@ -19,6 +19,7 @@ fn sample_state() -> State {
   sample.ticks.insert(("ann", 1, 2, 1), Tick { chapters: ch("1-4"), turn: 1 })
   sample.posts.insert("p", post_by("ann"))
   sample.words.insert("p", Words { title: "Hello", body: "Hello" })
+  sample.reports.insert(("p", "bo"), Report { reason: :spoiler })
   sample
 }
 
@@ -90,4 +91,19 @@ test "another member can't delete my post, or add to its chapters" {
 test "only I can mark a post as read by me" {
   who = each("ann", "bo")
   expect is_allowed(who, :admin, db => db.visits.put(("ann", "p"), Visit {})) == (who == "ann")
+}
+
+test "an editor can delete my post or add to its chapters, but not take it over" {
+  widened = Post { ..post_by("ann"), gives_away: ch("1-9") }
+  expect is_allowed("ed", :editor, db => db.posts.put("p", widened))
+  expect is_allowed("ed", :editor, db => db.words.remove("p"))
+  expect not is_allowed("ed", :editor, db => db.posts.put("p", post_by("ed")))
+}
+
+test "nobody reports in my name, and only I or an editor can end my report" {
+  report = Report { reason: :abuse }
+  expect is_allowed("cy", db => db.reports.put(("p", "cy"), report))
+  expect not is_allowed("ed", :editor, db => db.reports.put(("p", "cy"), report))
+  (who, role) = each(("bo", Role.member), ("ed", Role.editor), ("ann", Role.member))
+  expect is_allowed(who, role, db => db.reports.remove(("p", "bo"))) == (who != "ann")
 }

@@ -11,7 +11,7 @@ pub data Summary {
   key id: Text,
   title: Text,
   needs: Chapters,
-  opening: Preview?,  // This is none if it has been deleted.
+  opening: Preview?,  // This is none if it has been deleted or reported.
   reply_count: Int,
   latest_reply: Preview?,
   gain: Gain,
@@ -23,6 +23,7 @@ pub table Filter | label: Str {
   unlocked       | "Unlocked"
   unread         | "Unread"
   own            | "Yours"
+  reported       | "Reported"
 }
 
 // How many conversations a filter lets through.
@@ -39,7 +40,7 @@ const page_size = 20
 const excerpt_chars = 160
 
 // A conversation, with what the filters ask about it.
-data Entry { thread: Thread, gain: Gain, unread_count: Int, has_own_post: Bool }
+data Entry { thread: Thread, gain: Gain, unread_count: Int, has_own_post: Bool, has_reports: Bool }
 
 fn Entry.passes(self, filter: Filter) -> Bool {
   match filter {
@@ -47,6 +48,7 @@ fn Entry.passes(self, filter: Filter) -> Bool {
     :unlocked => @gain is not :nothing
     :unread => @unread_count > 0
     :own => @has_own_post
+    :reported => @has_reports
   }
 }
 
@@ -61,7 +63,8 @@ export query list(
 ) -> TalkPage {
   var found = entries(db, db.reader(user, comic))
   if not search.is_blank() { found.retain(it => it.thread.mentions(db, search)) }
-  counts = Filter.all.map(filter => Count { filter, count: found.count(it => it.passes(filter)) })
+  offered = Filter.all.filter(it => it is not :reported or state.is_editor(user))
+  counts = offered.map(filter => Count { filter, count: found.count(it => it.passes(filter)) })
   found.retain(it => it.passes(show))
 
   page_count = max(found.size.ceil_div(page_size), 1)
@@ -75,6 +78,7 @@ fn entries(db: State, reader: Reader) -> List<Entry> {
   threads.of_comic(db, reader).map(thread => Entry {
     gain: unlocked.gain_in(db, before, thread),
     unread_count: thread.unread(db, reader).size,
+    has_reports: thread.has_reports(db),
     has_own_post: thread.posts.any(post => post.is_by(reader) and not db.is_deleted(post)),
     thread,
   })
@@ -84,13 +88,14 @@ fn summary(db: State, entry: Entry) -> Summary {
   thread = entry.thread
   opening = thread.opening()
   replies = thread.posts[1..].filter(post => not db.is_deleted(post))
+  latest = replies.last_where(post => db.reported_for(post).is_empty())
   Summary {
     id: opening.id,
     title: thread.title(db),
     needs: opening.needs,
     opening: preview(db, opening),
     reply_count: replies.size,
-    latest_reply: if replies.last() is some(reply) { preview(db, reply) } else { none },
+    latest_reply: if latest is some(reply) { preview(db, reply) } else { none },
     gain: entry.gain,
     unread_count: entry.unread_count,
   }
@@ -98,6 +103,7 @@ fn summary(db: State, entry: Entry) -> Summary {
 
 fn preview(db: State, post: VisiblePost) -> Preview? {
   body = try db.words_of(post)?.body
+  if not db.reported_for(post).is_empty() { return none }
   Preview { author: db.author_of(post), written_at: post.written_at(), excerpt: excerpt(body) }
 }
 

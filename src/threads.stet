@@ -8,7 +8,15 @@ pub data Thread { posts: List<VisiblePost> } where not posts.is_empty()
 
 pub fn Thread.opening(self) -> read VisiblePost { @posts[0] }
 
-pub fn Thread.title(self, db: State) -> Text { db.words_of(@opening())?.title else "Deleted post" }
+// A title may be the very thing that was reported.
+pub fn Thread.title(self, db: State) -> Text {
+  if not db.reported_for(@opening()).is_empty() { return "Reported post" }
+  db.words_of(@opening())?.title else "Deleted post"
+}
+
+pub fn Thread.has_reports(self, db: State) -> Bool {
+  @posts.any(post => not db.reported_for(post).is_empty())
+}
 
 pub fn Thread.unread(self, db: State, reader: Reader) -> List<Text> {
   db.unread_among(reader, @opening().id, @posts)

@@ -52,6 +52,9 @@ view ComicCard(listed: ListedComic) {
         </small>
         <div class="row">
           <strong>{listed.conversations.with_noun("conversation", "conversations")}</strong>
+          if listed.reported > 0 {
+            <span class="badge warning">"{listed.reported} reported"</span>
+          }
           if listed.unread > 0 { <span class="badge primary">"{listed.unread} unread"</span> }
         </div>
       </div>

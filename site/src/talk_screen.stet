@@ -92,6 +92,10 @@ view NothingToShow(show: Filter, search: Str) {
         <strong>"You're all caught up"</strong>
         <p>"You've read all the talk that your reading allows."</p>
       }
+      :reported => {
+        <strong>"No reports"</strong>
+        <p>"Reports on posts that you haven't read far enough for wait for another editor."</p>
+      }
       :own => {
         <strong>"Nothing of yours to show"</strong>
         <p>"The conversations that you start or reply to are gathered here."</p>

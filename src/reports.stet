@@ -1,0 +1,61 @@
+// Members report posts that give away more than they declare, or are abusive, and editors decide.
+import calls { Seen }
+import server/backend { Tx, User }
+import ./conversations { Words }
+import ./posts
+import ./state { State, VisiblePost }
+
+pub type Reason = state.Reason
+
+// What an editor's decision rests on. It's refused if any of this has changed since they saw it.
+pub data Case { id: Text, words: Words, reported_for: List<Reason> }
+
+// With no `reason`, this takes the member's report back.
+export mutation set(
+  user: User,
+  edit db: State,
+  edit tx: Tx,
+  comic: Int,
+  id: Text,
+  reason: Reason?,
+) {
+  post = db.visible_post(db.reader(user, comic), id)
+  _ = db.current_words(post)
+  db.set_report(tx, post, reason)
+}
+
+export mutation dismiss(user: User, edit db: State, edit tx: Tx, comic: Int, seen: Seen<Case>) {
+  post = post_as_seen(db, user, comic, seen)
+  db.end_reports(tx, post, Reason.all)
+}
+
+export mutation add_chapters(
+  user: User,
+  edit db: State,
+  edit tx: Tx,
+  comic: Int,
+  seen: Seen<Case>,
+  gives_away: List<Text>,
+) {
+  post = post_as_seen(db, user, comic, seen)
+  more = posts.declared(gives_away)
+  if post.needs.covers(more) {
+    fail calls.invalid("Pick a chapter that it doesn't need already.")
+  }
+
+  db.widen_post(tx, post, more)
+  db.end_reports(tx, post, [:spoiler])
+}
+
+export mutation remove_post(user: User, edit db: State, edit tx: Tx, comic: Int, seen: Seen<Case>) {
+  post = post_as_seen(db, user, comic, seen)
+  db.remove_words(tx, post)
+  db.end_reports(tx, post, Reason.all)
+}
+
+fn post_as_seen(db: State, user: User, comic: Int, seen: Seen<Case>) -> VisiblePost {
+  post = db.post_to_moderate(user, comic, seen.value.id)
+  words = conversations.shown(db.current_words(post))
+  seen.check_unchanged(Case { id: post.id, words, reported_for: db.reported_for(post) })
+  post
+}

@@ -1,0 +1,100 @@
+import calls { Edit }
+import server/scenarios { TestClient }
+import ./account { joined, signed_in }
+import ./catalog { add_comic, Sample }
+import ./main { play }
+import ./people { invited }
+import ./posts { answer, begin_talk, outline, Revision, up_to_date }
+import ./talk
+
+// Returns a post as this member's screen has it now.
+pub fn case_of(member: TestClient, comic: Sample, conversation: Str, id: Str) -> Seen<Case> {
+  shown = member.send(Server.conversations.get(comic.id, conversation))
+  post = shown.first_where(it => it.id == id) else panic("it's shown")
+  Seen.of(Case {
+    id,
+    words: post.words else panic("it isn't deleted"),
+    reported_for: post.reported_for,
+  })
+}
+
+test "a reported post is kept out of previews until the report is taken back" with scenarios {
+  play(() => {
+    (comic, ann, bo) = (add_comic(signed_in("admin")), joined("ann"), joined("bo"))
+    id = begin_talk(ann, comic, "The king dies", "")
+    _ = answer(ann, comic, id, "Oh no", "")
+    last = answer(ann, comic, id, "So does the queen", "")
+    for post in [copy id, last] { bo.send(Server.reports.set(comic.id, post, :spoiler)) }
+    listed = joined("cy").post_call(Server.talk.list(comic.id))
+    expect not listed.contains("king") and not listed.contains("queen") and listed.contains("Oh no")
+
+    ann.send(Server.reports.set(comic.id, id, none))
+    expect bo.send(Server.talk.list(comic.id)).conversations[0].title == "Reported post"
+    bo.send(Server.reports.set(comic.id, id, none))
+    expect bo.send(Server.talk.list(comic.id)).conversations[0].title == "The king dies"
+  })
+}
+
+test "chapters that an editor adds hide a post and its replies, and end only spoiler reports"
+    with scenarios {
+  play(() => {
+    (comic, (ed, _), bo) = (add_comic(signed_in("admin")), invited("ed", :editor), joined("bo"))
+    ann = up_to_date("ann", comic)
+    id = begin_talk(ann, comic, "start", "")
+    careless = answer(ann, comic, id, "careless", "")
+    _ = answer(bo, comic, careless, "hey!", "")
+    bo.send(Server.reports.set(comic.id, careless, :spoiler))
+    ed.send(Server.reports.set(comic.id, careless, :abuse))
+
+    seen = case_of(ed, comic, id, careless)
+    expect ed.send(Server.reports.add_chapters(comic.id, seen, ["120"])) fails e
+      and e.message == "No issue or volume contains ch. 120."
+    expect ed.send(Server.reports.add_chapters(comic.id, seen, [])) fails e and e.kind is :invalid
+    ed.send(Server.reports.add_chapters(comic.id, seen, ["12"]))
+    expect outline(bo, comic, id) == ["start"] and outline(ed, comic, id) == ["start"]
+    expect outline(ann, comic, id) == ["start", ">careless", ">>hey!"]
+    expect case_of(ann, comic, id, careless).value.reported_for == [:abuse]
+  })
+}
+
+test "a member can't decide a report, and nor can an editor who hasn't read far enough"
+    with scenarios {
+  play(() => {
+    (comic, (ed, _)) = (add_comic(signed_in("admin")), invited("ed", :editor))
+    ann = up_to_date("ann", comic)
+    id = begin_talk(ann, comic, "late", "9")
+    seen = case_of(ann, comic, id, id)
+    for (member, kind) in [
+      (ann, calls.CallErrorKind.forbidden),
+      (copy ed, calls.CallErrorKind.not_found),
+    ] {
+      expect member.send(Server.reports.dismiss(comic.id, seen)) fails e and e.kind == kind
+      expect member.send(Server.reports.remove_post(comic.id, seen)) fails e and e.kind == kind
+      expect member.send(Server.reports.add_chapters(comic.id, seen, ["1"])) fails e
+        and e.kind == kind
+    }
+
+    expect ed.send(Server.reports.set(comic.id, id, :abuse)) fails e and e.kind is :not_found
+  })
+}
+
+test "a report isn't dismissed if the post has been edited since the editor read it"
+    with scenarios {
+  play(() => {
+    (editor, ann) = (signed_in("admin"), joined("ann"))
+    comic = add_comic(editor)
+    id = begin_talk(ann, comic, "mild", "")
+    editor.send(Server.reports.set(comic.id, id, :spoiler))
+    seen = case_of(editor, comic, id, id)
+    mild = Revision { title: "mild", body: "mild" }
+    _ = ann.send(Server.posts.revise(comic.id, id, Edit.of(mild, Revision {
+      ..mild,
+      body: "wild",
+    })))
+
+    expect editor.send(Server.reports.dismiss(comic.id, seen)) fails e
+      and e.message.contains("changed since you saw it")
+    editor.send(Server.reports.dismiss(comic.id, case_of(editor, comic, id, id)))
+    expect case_of(ann, comic, id, id).value.reported_for.is_empty()
+  })
+}
