@@ -1,10 +1,12 @@
 import calls { Edit }
+import test_tabs { css, in_row, wait }
 import server/scenarios { TestClient }
 import ./account { joined, signed_in }
 import ./catalog { add_comic, Sample }
 import ./main { play }
 import ./people { invited }
-import ./posts { answer, begin_talk, outline, Revision, up_to_date }
+import ./posts { answer, begin_talk, outline, pick_chapters, Revision, up_to_date }
+import ./reading { finish }
 import ./talk
 
 // Returns a post as this member's screen has it now.
@@ -96,5 +98,59 @@ test "a report isn't dismissed if the post has been edited since the editor read
       and e.message.contains("changed since you saw it")
     editor.send(Server.reports.dismiss(comic.id, case_of(editor, comic, id, id)))
     expect case_of(ann, comic, id, id).value.reported_for.is_empty()
+  })
+}
+
+// ## Through the page
+
+test "a reader reports a spoiler, which is folded for the others until an editor labels it"
+    with scenarios, test_tabs {
+  play(() => {
+    (comic, bo, cy) = (add_comic(signed_in("admin")), joined("bo"), joined("cy"))
+    (ed, _) = invited("ed", :editor)
+    id = begin_talk(up_to_date("ann", comic), comic, "The ship sinks", "")
+    address = "/comics/{comic.id}/talk/{id}"
+    reporter = bo.open_tab(address)
+    reporter.click("Report")
+    reporter.click("It gives away more than it says")
+    expect reporter.is_visible("Take back my report") and not reporter.is_visible("Moderate")
+
+    other = cy.open_tab(address)
+    expect not other.screen().contains("sinks") and not other.title().contains("sinks")
+    other.click("Show it anyway")
+    expect other.texts(css(".subject, .bubble")) == ["The ship sinks", "The ship sinks"]
+
+    finish(ed, comic, comic.books, 1)
+    editor = ed.open_tab("/")
+    expect editor.is_visible("1 reported")
+    editor.click("Tidewalker")
+    editor.click("Reported 1")
+    editor.click("Reported post")
+    editor.click("Moderate")
+    editor.click("Add chapters to it")
+    pick_chapters(editor, "What else it gives away", "4")
+    editor.click("Add chapters")
+    expect editor.texts(css(".post .needs")) == ["ch. 4"] and not editor.is_visible("Reported")
+    wait(5s)
+    expect not other.screen().contains("sinks")
+  })
+}
+
+test "an editor dismisses one report, and removes another's post" with scenarios, test_tabs {
+  play(() => {
+    (editor, ann, bo) = (signed_in("admin"), joined("ann"), joined("bo"))
+    comic = add_comic(editor)
+    id = begin_talk(ann, comic, "Hello", "")
+    spam = answer(bo, comic, id, "Buy gold", "")
+    ann.send(Server.reports.set(comic.id, spam, :abuse))
+    bo.send(Server.reports.set(comic.id, id, :abuse))
+    tab = editor.open_tab("/comics/{comic.id}/talk/{id}")
+    tab.click(in_row("ann", "Moderate"))
+    tab.click("Dismiss the report")
+    expect tab.texts(css(".bubble")) == ["Hello"] and tab.count(css(".fold")) == 1
+    tab.click(in_row("bo", "Moderate"))
+    tab.click("Remove the post")
+    tab.click("Remove it")
+    expect outline(bo, comic, id) == ["Hello"]
   })
 }

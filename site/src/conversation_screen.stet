@@ -1,7 +1,8 @@
 // One conversation, with the replies that the reader has read far enough for.
 import icons { Icon }
+import ../../src/account
 import ../../src/catalog
-import ../../src/conversations
+import ../../src/conversations { Post }
 import ../../src/reading
 import ./comic_header { ComicHeader }
 import ./layout { Shell }
@@ -11,8 +12,10 @@ import ./reading_panel { ReadingPanel }
 view ConversationScreen(comic: Int, id: Text) at "/comics/{comic}/talk/{id}" in Shell {
   live listed = await Server.catalog.of_comic(comic)
   live progress = await Server.reading.progress(comic)
+  live is_editor = await Server.account.is_editor()
   live posts = await Server.conversations.get(comic, id)
-  live subject = @posts.first()?.words?.title else "Deleted post"
+  var unfolded = Set<Text>()
+  live subject = subject_of(@posts, @unfolded)
   live unread = @posts.filter(post => post.is_unread).map(post => post.id)
 
   // These keep their label for the rest of the visit, though the server now counts them as read.
@@ -35,12 +38,25 @@ view ConversationScreen(comic: Int, id: Text) at "/comics/{comic}/talk/{id}" in 
       for post in @posts {
         <PostBubble
           post={post}
-          is_new={@arrived.has(post.id)}
           of={@listed}
           finished={@progress.finished}
+          is_editor={@is_editor}
+          is_new={@arrived.has(post.id)}
+          is_folded={is_folded(post, @unfolded)}
+          on.unfold={@unfolded.add(post.id)}
         />
       }
     </div>
     <ReadingPanel of={@listed} progress={@progress}/>
   </div>
+}
+
+fn is_folded(post: Post, unfolded: Set<Text>) -> Bool {
+  not post.reported_for.is_empty() and not post.is_own and not unfolded.has(post.id)
+}
+
+fn subject_of(posts: [Post], unfolded: Set<Text>) -> Text {
+  opening = posts.first() else return ""
+  if is_folded(opening, unfolded) { return "Reported post" }
+  opening.words?.title else "Deleted post"
 }

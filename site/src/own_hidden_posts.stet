@@ -2,7 +2,7 @@
 import widgets/relative_time { RelativeTime }
 import ../../share/notation
 import ../../src/posts
-import ./post_bubble { DeleteButton }
+import ./delete_button { DeleteButton }
 
 pub view OwnHiddenPosts(comic: Int) {
   live hidden = Server.posts.own_hidden(comic)

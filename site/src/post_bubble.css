@@ -40,3 +40,11 @@
 .indent-2 { --indent: 1.5 }
 .indent-3 { --indent: 2.5 }
 .indent-4 { --indent: 3.5 }
+
+.fold {
+  justify-self: start;
+  margin-top: 0.45rem;
+  padding: 0.6rem 1rem;
+  border: 2px dashed var(--muted-foreground);
+  border-radius: 1.1rem;
+}

@@ -2,14 +2,15 @@
 import avatar { Avatar }
 import drafts
 import icons { Icon }
-import widgets/dialog
 import widgets/relative_time { RelativeTime }
 import ../../share/chapters { Chapters }
 import ../../src/catalog { Catalog }
-import ../../src/conversations { Post }
-import ../../src/posts
+import ../../src/conversations { Post, Words }
 import ./badges { NeedsBadge, UnlockedBadge }
+import ./delete_button { DeleteButton }
+import ./editor_tools { EditorTools }
 import ./reply_form { ReplyForm }
+import ./report_menu { ReportMenu }
 import ./revision_form { RevisionForm }
 
 // Deeper replies aren't indented any further, or a phone would have no room for them.
@@ -17,15 +18,36 @@ const deepest_indent = 4
 
 type Mode = reading | replying | editing
 
-pub view PostBubble(post: Post, is_new: Bool, of: Catalog, finished: Chapters) {
+// A reported post `is_folded` until the reader chooses to `unfold` it.
+pub view PostBubble(
+  post: Post,
+  of: Catalog,
+  finished: Chapters,
+  is_editor: Bool,
+  is_new: Bool,
+  is_folded: Bool,
+  on.unfold,
+) {
   var mode = if drafts.exists("reply to {post.id}") { Mode.replying } else { Mode.reading }
 
   <article class="post indent-{min(post.depth, deepest_indent)}" class.own={post.is_own}>
     if post.words is some(words) {
       <Byline post={post} is_new={is_new}/>
-      if @mode is not :editing { <p class="bubble">{words.body.trim()}</p> }
+      if is_folded {
+        <Fold post={post} on.unfold={on.unfold()}/>
+      } else if @mode is not :editing {
+        <p class="bubble">{words.body.trim()}</p>
+      }
       match @mode {
-        :reading => <Actions post={post} on.choose={@mode = value}/>
+        :reading => {
+          <Actions
+            post={post}
+            words={words}
+            of={of}
+            is_editor={is_editor}
+            on.choose={@mode = value}
+          />
+        }
         :replying => <ReplyForm
           parent={post}
           of={of}
@@ -51,40 +73,6 @@ pub view PostBubble(post: Post, is_new: Bool, of: Catalog, finished: Chapters) {
   </article>
 }
 
-view Actions(post: Post, on.choose: Mode) {
-  <div class="row actions">
-    <button class="ghost small" on.click={on.choose(:replying)}>
-      <Icon name={icons.reply}/>"Reply"
-    </button>
-    if post.is_own {
-      <button class="ghost small" on.click={on.choose(:editing)}>
-        <Icon name={icons.pencil}/>"Edit"
-      </button>
-      <DeleteButton id={post.id}/>
-    }
-  </div>
-}
-
-pub view DeleteButton(id: Text) {
-  <button
-    class="ghost small"
-    on.click={
-      detail = "Its words will be gone for good. Any replies to it will stay."
-      if await dialog.confirm(
-        "Delete your post?",
-        detail,
-        accept: "Delete it",
-        is_destructive: true,
-      ) {
-        await Server.posts.delete(id)
-      }
-    }
-  >
-    <Icon name={icons.trash}/>
-    "Delete"
-  </button>
-}
-
 // A reply's chapters are only shown where they go beyond its parent's.
 view Byline(post: Post, is_new: Bool) {
   <div class="row byline">
@@ -97,6 +85,37 @@ view Byline(post: Post, is_new: Bool) {
     if post.words?.is_edited == true { <span class="muted">"(edited)"</span> }
     if post.parent?.needs != post.needs { <NeedsBadge needs={post.needs}/> }
     if post.is_unlocked and not post.is_own { <UnlockedBadge/> }
+    if not post.reported_for.is_empty() { <span class="badge warning">"Reported"</span> }
     if is_new { <span class="badge primary unread">"New"</span> }
+  </div>
+}
+
+view Fold(post: Post, on.unfold) {
+  <div class="row fold">
+    <span>
+      if post.reported_for.has(:spoiler) {
+        "A reader says that this gives away more than it declares."
+      } else {
+        "A reader says that this is abusive or spam."
+      }
+    </span>
+    <button class="small" on.click={on.unfold()}>"Show it anyway"</button>
+  </div>
+}
+
+view Actions(post: Post, words: Words, of: Catalog, is_editor: Bool, on.choose: Mode) {
+  <div class="row actions">
+    <button class="ghost small" on.click={on.choose(:replying)}>
+      <Icon name={icons.reply}/>"Reply"
+    </button>
+    if post.is_own {
+      <button class="ghost small" on.click={on.choose(:editing)}>
+        <Icon name={icons.pencil}/>"Edit"
+      </button>
+      <DeleteButton id={post.id}/>
+    } else {
+      <ReportMenu comic={of.id} post={post}/>
+    }
+    if is_editor { <EditorTools post={post} words={words} of={of}/> }
   </div>
 }

@@ -1,0 +1,24 @@
+// The menu with which a member reports a post, or takes that back.
+import icons { Icon }
+import widgets/menus
+import ../../src/conversations { Post }
+import ../../src/reports
+
+pub view ReportMenu(comic: Int, post: Post) {
+  if post.has_own_report {
+    <button class="ghost small" on.click={await Server.reports.set(comic, post.id, none)}>
+      <Icon name={icons.flag_off}/>
+      "Take back my report"
+    </button>
+  } else {
+    <menus.Menu class="ghost small" popup_label="Report">
+      view label() { <Icon name={icons.flag}/>"Report" }
+      <menus.MenuItem on.click={await Server.reports.set(comic, post.id, :spoiler)}>
+        "It gives away more than it says"
+      </menus.MenuItem>
+      <menus.MenuItem on.click={await Server.reports.set(comic, post.id, :abuse)}>
+        "It's abusive or spam"
+      </menus.MenuItem>
+    </menus.Menu>
+  }
+}
