@@ -49,6 +49,7 @@ h1, h2, h3 { overflow-wrap: anywhere }
 
 .needs { max-width: 100%; height: auto; white-space: normal }
 .unlocked { background: var(--highlight); color: #1c1917 }
+[role=tablist] { flex-wrap: wrap; row-gap: 0 }
 
 .with-aside { display: grid; grid-template-columns: minmax(0, 1fr) 19rem; gap: 2rem; align-items: start }
 .with-aside > aside h2 { margin: 0 }

@@ -194,7 +194,24 @@ test "the author is told when each edition's readers will see their post"
     pick_chapters(tab, "What it gives away", "5")
     expect tab.texts(css(".audience dt")) == ["Weekly Comet", "Comet Books", "English"]
     expect tab.texts(css(".audience dd")) == ["After Issue 5", "After Volume 2", "After Volume 1"]
-    pick_chapters(tab, "What it gives away", "9, S1,")
+    tab.type("What it gives away", "9, S1,")
     expect tab.texts(css(".audience dd")) == ["After Issue 13", "Lacks ch. 9", "Lacks side story 1"]
+  })
+}
+
+test "a stray Enter never says “No spoilers”, and picking a chapter takes that back"
+    with scenarios, test_tabs {
+  play(() => {
+    comic = add_comic(signed_in("admin"))
+    tab = up_to_date("ann", comic).open_tab("/comics/{comic.id}/new")
+    tab.type("What it gives away", "x")
+    pick_chapters(tab, "What it gives away", "")
+    expect not tab.screen().contains("Everyone will see it")
+    expect tab.has_text(css(".chip"), "ch. 1–12 + side story 1")
+    tab.click(css(".chip-remove"))
+    pick_chapters(tab, "What it gives away", "nothing")
+    expect tab.screen().contains("Everyone will see it")
+    pick_chapters(tab, "What it gives away", "7")
+    expect tab.count(css(".chip")) == 1 and tab.has_text(css(".chip"), "ch. 7")
   })
 }

@@ -135,12 +135,15 @@ test "a reader catches up in one go, and can take that back" with scenarios, tes
   })
 }
 
-test "a long run opens at the page where the reader left off" with scenarios, test_tabs {
+test "a long run opens where the reader left off, though they began it in another edition"
+    with scenarios, test_tabs {
   play(() => {
     (editor, ann) = (signed_in("admin"), joined("ann"))
     comic = add_comic(editor)
     editor.send(Server.catalog.add_releases(comic.id, comic.magazine, 14, "13-99", 1))
-    catch_up(ann, comic, comic.magazine, 48)
+    catch_up(ann, comic, comic.books, 2)
+    run = releases_in(ann, comic, comic.magazine)[8..48]
+    ann.send(Server.reading.tick_all(comic.id, comic.magazine, run))
     names = ann.open_tab("/comics/{comic.id}/shelf").texts(css(".shelf strong"))
     expect names.first() == "Issue 49" and names.last() == "Issue 96"
   })

@@ -10,7 +10,9 @@ pub view ChapterMap(listed: Chapters, finished: Chapters) {
   live is_dense = @all.size > most_numbered
 
   <p class="tally">
-    <strong>"{finished.count()} of {@all.size.with_noun("chapter", "chapters")}"</strong>
+    <strong>
+      "{finished.count().with_commas()} of {@all.size.with_noun("chapter", "chapters")}"
+    </strong>
     if not finished.is_empty() { <small class="muted">{notation.describe(finished)}</small> }
   </p>
   <ol class="chapter-map" class.dense={@is_dense} aria-hidden="true">

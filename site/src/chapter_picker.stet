@@ -27,12 +27,12 @@ pub view ChapterPicker(
     <MultiSelect
       aria-label={label}
       form-part={edit @picked}
-      placeholder="Pick a volume, or type chapters like 5-8, S1"
+      placeholder={if @values.is_empty() { "Pick a volume, or type 5-8, S1" }}
       allows_custom={true}
       chosen={@values.map(value => Option { value, label: value })}
       options={@matches}
       on.search={@search = value}
-      on.change={@picked.set(value.map(option => option.value))}
+      on.change={@picked.set(without_contradiction(value.map(option => option.value)))}
     >
       view chip(option) { {chip_text(option.value)} }
     </MultiSelect>
@@ -40,6 +40,11 @@ pub view ChapterPicker(
       <Audience editions={of.editions} needs={declared.plus(inherited else Chapters {})}/>
     }
   </div>
+}
+
+// "Nothing" is only kept while it's the one chip.
+fn without_contradiction(picked: [Text]) -> List<Text> {
+  picked.filter(it => picked.size == 1 or it != notation.nothing)
 }
 
 fn chip_text(picked: Text) -> Text {
@@ -81,11 +86,12 @@ fn offers_for(of: Catalog, allowed: Chapters, inherited: Chapters?) -> List<Opti
 
   releases.sort_by(((set, _)) => -(set.spans.first()?.last else 0))
   var offers = releases.map(((set, name)) => offer(set, name))
-  if not allowed.is_empty() { offers.insert(0, offer(allowed, "All of it so far")) }
   if inherited is none {
     offers.insert(0, Option { value: notation.nothing, label: "Nothing (it's safe for everyone)" })
   }
 
+  // A stray Enter picks the first option, so that's the one which can't spoil anybody.
+  if not allowed.is_empty() { offers.insert(0, offer(allowed, "All of it so far")) }
   offers
 }
 
@@ -110,7 +116,7 @@ view Audience(editions: List<Edition>, needs: Chapters) {
 fn opens_when(edition: Edition, needs: Chapters) -> Text {
   var so_far = Chapters {}
   for release in edition.releases {
-    so_far = so_far.plus(release.chapters)
+    so_far = release.chapters.plus(so_far)
     if so_far.covers(needs) { return "After {release.name}" }
   }
 

@@ -1,5 +1,6 @@
 .conversation { display: grid; grid-template-columns: minmax(0, 1fr); gap: 0.55rem }
-h3 { margin: 0; font-size: 1.2rem; font-weight: 800 }
+.conversation > * { margin: 0 }
+h3 { font-size: 1.2rem; font-weight: 800 }
 p { margin: 0; overflow-wrap: anywhere }
 .facts, .latest { color: var(--muted-foreground); font-size: 0.875rem }
 .replies { display: flex; gap: 0.3rem; align-items: center }
@@ -13,5 +14,5 @@ p { margin: 0; overflow-wrap: anywhere }
   white-space: nowrap;
 }
 
-.latest p { flex: 1; overflow: hidden; text-overflow: ellipsis; white-space: nowrap }
+.latest p { flex: 1; max-width: none; overflow: hidden; text-overflow: ellipsis; white-space: nowrap }
 .latest strong { color: var(--foreground) }

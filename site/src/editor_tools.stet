@@ -48,7 +48,7 @@ pub view EditorTools(post: Post, words: Words, of: Catalog) {
           picked={edit @draft}
           of={of}
           allowed={of.chapters}
-          inherited={post.needs}
+          inherited={copy post.needs}
         />
         <p class="muted">
           "It will be hidden, with its replies, from anyone who hasn't finished them, even you. This can't be undone."

@@ -48,7 +48,11 @@ view ComicCard(listed: ListedComic) {
           max={max(listed.chapters, 1)}
         ></progress>
         <small>
-          "You've finished {listed.finished} of {listed.chapters.with_noun("chapter", "chapters")}"
+          if listed.chapters == 0 {
+            "No chapters are listed yet"
+          } else {
+            "You've finished {listed.finished.with_commas()} of {listed.chapters.with_noun("chapter", "chapters")}"
+          }
         </small>
         <div class="row">
           <strong>{listed.conversations.with_noun("conversation", "conversations")}</strong>

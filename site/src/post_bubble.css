@@ -1,7 +1,8 @@
 .post { display: grid; grid-template-columns: minmax(0, 1fr); gap: 0.35rem }
+.post > * { margin: 0 }
 .byline { --gap: 0.5rem; font-size: 0.9rem }
 
-.bubble {
+.post > .bubble {
   position: relative;
   justify-self: start;
   min-width: 4rem;
@@ -29,7 +30,7 @@
   rotate: 45deg;
 }
 
-.own .bubble { background: color-mix(in srgb, var(--cover) 9%, var(--card)) }
+.own > .bubble { background: color-mix(in srgb, var(--cover) 9%, var(--card)) }
 
 .actions { --gap: 0.15rem; color: var(--muted-foreground) }
 
@@ -41,10 +42,12 @@
 .indent-3 { --indent: 2.5 }
 .indent-4 { --indent: 3.5 }
 
-.fold {
+.post > .fold {
   justify-self: start;
   margin-top: 0.45rem;
   padding: 0.6rem 1rem;
   border: 2px dashed var(--muted-foreground);
   border-radius: 1.1rem;
 }
+
+.post > :global(form) { max-width: none; margin-top: 0.35rem }

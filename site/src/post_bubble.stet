@@ -30,7 +30,11 @@ pub view PostBubble(
 ) {
   var mode = if drafts.exists("reply to {post.id}") { Mode.replying } else { Mode.reading }
 
-  <article class="post indent-{min(post.depth, deepest_indent)}" class.own={post.is_own}>
+  <article
+    class="post indent-{min(post.depth, deepest_indent)}"
+    class.own={post.is_own}
+    tabindex="-1"
+  >
     if post.words is some(words) {
       <Byline post={post} is_new={is_new}/>
       if is_folded {

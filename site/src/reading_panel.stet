@@ -17,18 +17,17 @@ pub view ReadingPanel(of: Catalog, progress: Progress) {
     }
     if progress.next is some(next) {
       <p class="next-up">
-        "Next in {next.edition}: "
+        <small class="muted">"Next in {next.edition}"</small>
+        <br/>
         <strong>{next.release.name}</strong>
-        " ({notation.describe(next.release.chapters)})"
+        ", {notation.describe(next.release.chapters)}"
       </p>
       <button on.click={finish(next)}>
         <Icon name={icons.check}/>
         "I've finished {next.release.name}"
       </button>
     }
-    <a href="/comics/{of.id}/shelf">
-      if progress.last is none { "Tick off what you've read" } else { "Open my shelf" }
-    </a>
+    <a href="/comics/{of.id}/shelf">"Open my shelf"</a>
   </aside>
 }
 

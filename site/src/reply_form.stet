@@ -39,7 +39,7 @@ pub view ReplyForm(parent: Post, of: Catalog, finished: Chapters, on.close) {
       picked={edit @draft.gives_away}
       of={of}
       allowed={finished}
-      inherited={parent.needs}
+      inherited={copy parent.needs}
     />
     <drafts.Autosave name="reply to {parent.id}"/>
     <footer>

@@ -29,7 +29,7 @@ pub view RevisionForm(post: Post, words: Words, of: Catalog, finished: Chapters,
       picked={edit @draft.gives_away}
       of={of}
       allowed={finished}
-      inherited={post.needs}
+      inherited={copy post.needs}
     />
     <small class="muted">
       "Chapters that you add hide its replies too, and can't be taken away."

@@ -32,10 +32,10 @@ label {
   cursor: pointer;
 }
 
-label > input { grid-area: 1 / 2; accent-color: var(--cover) }
+label > input { grid-area: 1 / 2 }
+label > input:checked { border-color: var(--cover); background-color: var(--cover) }
 label > strong { grid-area: 1 / 1 }
 label > span, label > small { grid-column: 1 / -1; font-size: 0.85rem; font-weight: 400 }
 .link { justify-self: start; margin: 0 0 0.5rem 1.1rem; color: var(--muted-foreground); font-size: 0.8rem }
 
-.correction { --gap: 0.5rem; padding-top: 1rem; border-top: 1px solid var(--border) }
-.correction > button { height: auto; padding-block: 0.4rem; white-space: normal }
+.correction p { flex: 1 1 16rem; margin: 0 }

@@ -30,6 +30,9 @@ view ShelfScreen(comic: Int, edit edition: Int? = none) at "/comics/{comic}/shel
         <h2>"Tick off what you've finished"</h2>
         <p>"Mix editions as you like. Nobody else can see your shelf."</p>
       </hgroup>
+      for ticked in @progress.ticked if not ticked.unconfirmed.is_empty() key ticked.id {
+        <Correction ticked={ticked} editions={@listed.editions}/>
+      }
       if @listed.editions.is_empty() {
         <p class="empty">"The editors haven't listed any editions yet."</p>
       }
@@ -47,9 +50,6 @@ view ShelfScreen(comic: Int, edit edition: Int? = none) at "/comics/{comic}/shel
       <h2>"Your reading"</h2>
       <ChapterMap listed={@listed.chapters} finished={@progress.finished}/>
       if @progress.last is some(last) { <UnlockedCaption last={last} tally={@tally}/> }
-      for ticked in @progress.ticked if not ticked.unconfirmed.is_empty() key ticked.id {
-        <Correction ticked={ticked} editions={@listed.editions}/>
-      }
     </aside>
   </div>
 }
@@ -59,7 +59,8 @@ view Shelf(comic: Int, edition: Edition, progress: Progress) {
     Set.of(progress.ticked.filter(it => it.id.edition == edition.id).map(it => it.id.number))
   live first_unticked = edition.releases.find_where(it => not @ticked.has(it.number))
   live page_count = max(edition.releases.size.ceil_div(page_size), 1)
-  var page = (@first_unticked else max(edition.releases.size - 1, 0)) / page_size + 1
+  live first_unread = edition.releases.find_where(it => not progress.finished.covers(it.chapters))
+  var page = (@first_unread else max(edition.releases.size - 1, 0)) / page_size + 1
   live shown_page = @page.clamp(1, @page_count)
   live start = (@shown_page - 1) * page_size
 
@@ -159,7 +160,7 @@ view Correction(ticked: Ticked, editions: List<Edition>) {
   release = edition.releases.first_where(it => it.number == ticked.id.number) else return
   added = notation.describe(ticked.unconfirmed)
 
-  <div class="correction stack">
+  <div class="correction panel row">
     <p>
       "Since you ticked {release.name} of {edition.details.name}, an editor has added {added} to it."
     </p>

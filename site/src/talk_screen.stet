@@ -11,7 +11,7 @@ import ./conversation_card { ConversationCard }
 import ./layout { Shell }
 import ./own_hidden_posts { OwnHiddenPosts }
 import ./reading_panel { ReadingPanel }
-import ./unlocked_caption { UnlockedCaption }
+import ./unlocked_caption { NothingTickedCaption, UnlockedCaption }
 
 view TalkScreen(
   comic: Int,
@@ -30,6 +30,8 @@ view TalkScreen(
     <div class="stack">
       if @progress.last is some(last) {
         <UnlockedCaption last={last} tally={@tally} has_link={@show is not :unlocked}/>
+      } else {
+        <NothingTickedCaption comic={comic}/>
       }
       <div class="row toolbar">
         <input

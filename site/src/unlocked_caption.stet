@@ -14,6 +14,15 @@ pub view UnlockedCaption(last: NamedRelease, tally: Tally, has_link: Bool = true
   </div>
 }
 
+// This takes its place until the reader has ticked something.
+pub view NothingTickedCaption(comic: Int) {
+  <div class="caption">
+    <Icon name={icons.lock}/>
+    <p>"You haven't ticked anything yet, so you only see talk that has no spoilers."</p>
+    <a href="/comics/{comic}/shelf">"Tick off what you've read"</a>
+  </div>
+}
+
 fn gains(tally: Tally) -> Text {
   conversations = tally.conversations.with_noun("conversation", "conversations")
   replies = tally.replies.with_noun("reply", "replies")
