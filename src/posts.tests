@@ -1,3 +1,4 @@
+import tasks
 import test_tabs { BrowserTab, css }
 import server/scenarios { TestClient, kill, start }
 import ../share/notation { ch }
@@ -152,6 +153,30 @@ test "a deleted post still hides its replies, and leaves no trace of hidden ones
     expect listed.map(it => (it.title, it.reply_count)) == [("Deleted post", 2)]
     expect bo.send(Server.talk.list(comic.id)).conversations.is_empty()
     expect outline(bo, comic, id) fails e and e.kind is :not_found
+  })
+}
+
+test "replies that race with an edit are all hidden by the chapters that it adds" with scenarios {
+  play(() => {
+    comic = add_comic(signed_in("admin"))
+    (ann, others) = (up_to_date("ann", comic), [joined("bo"), joined("cy")])
+    id = begin_talk(ann, comic, "start", "")
+    parent = answer(ann, comic, id, "mild", "")
+    mild = Revision { title: none, body: "mild" }
+    change = Edit.of(mild, Revision { ..mild, body: "wild", gives_away: ["12"] })
+    simulate(only: [], () => {
+      (_, saved) = tasks.all(
+        () => ann.send(Server.posts.revise(comic.id, parent, change)),
+        () => tasks.map_index(2, i => {
+          others[i].post_call(Server.posts.reply(comic.id, parent, Reply { body: "me too" }))
+            .status()
+        }),
+      )
+
+      expect saved.all(status => status == 200 or status == 404)
+      expect outline(ann, comic, id).count(it => it == ">>me too") == saved.count(it => it == 200)
+      for other in others { expect outline(other, comic, id) == ["start"] }
+    })
   })
 }
 

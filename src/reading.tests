@@ -1,4 +1,5 @@
 import calls { Seen }
+import tasks
 import test_tabs { css, wait }
 import server/scenarios { TestClient, kill, start }
 import ../share/notation { ch }
@@ -97,6 +98,22 @@ test "the last release is the one that was ticked last, and the next skips ticke
     finish(ann, comic, comic.english, 2)
     now = progress_of(ann, comic)
     expect now.last?.release.name == "Issue 3" and now.next?.release.name == "Issue 5"
+  })
+}
+
+test "a tick that races with a correction never finishes the added chapters" with scenarios {
+  play(() => {
+    (comic, ann) = (add_comic(signed_in("admin")), joined("ann"))
+    shown = releases_in(ann, comic, comic.books)[..1]
+    simulate(only: [], () => {
+      _ = tasks.all(
+        () => ann.send(Server.reading.tick_all(comic.id, comic.books, shown)),
+        () => correct_volume(comic, 1, "1–4", "1-40"),
+        () => finish(ann, comic, comic.magazine, 9),
+      )
+
+      expect progress_of(ann, comic).finished == ch("1-4, 9")
+    })
   })
 }
 

@@ -13,6 +13,8 @@ fn is_allowed(user_id: Str, role: Role = :member, make_edit: fn(edit State)) -> 
 
 fn comic(title: Name) -> Comic { Comic { title, blurb: "", color: :red } }
 
+pub fn empty_state() -> State { State {} }
+
 fn sample_state() -> State {
   var sample = State {}
   sample.comics.insert(1, comic("Tidewalker"))

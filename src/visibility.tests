@@ -1,0 +1,79 @@
+// Each scene here is played twice, with a secret and without it. The test fails if any route then
+// sends an outsider something different, whether that's a count, an order, an id or a refusal.
+import calls { Edit, Seen }
+import server/scenarios { TestClient, anonymous }
+import server/two_worlds
+import ../share/notation { ch }
+import ./account { joined, signed_in }
+import ./catalog { add_comic, Sample }
+import ./conversations
+import ./main { play }
+import ./posts { answer, begin_talk, Opening, Revision, up_to_date }
+import ./reading { catch_up, ReleaseId }
+import ./reports { Case }
+
+test "nothing gives away a hidden post, even to an admin" with scenarios {
+  set_time_limit(15m)
+
+  // Finishing a post's chapters is meant to reveal it.
+  ticking: [Str] = ["POST /_calls/reading/set_ticked", "POST /_calls/reading/tick_all"]
+  two_worlds.run(play, except: ticking, worlds => {
+    (admin, bo) = (signed_in("admin"), joined("bo"))
+    comic = add_comic(admin)
+    ann = up_to_date("ann", comic)
+    for member in [copy admin, copy bo] { catch_up(member, comic, comic.english, 2) }
+    open = begin_talk(bo, comic, "Harbor", "2")
+    doomed = answer(ann, comic, open, "Oops", "")
+    (cat, dog) = (answer(ann, comic, open, "Cat", "S1"), answer(ann, comic, open, "Dog", "S1"))
+    _ = begin_talk(bo, comic, "Newer", "7")
+
+    made = worlds.secretly(owner: ann, outsiders: [copy bo, copy admin, anonymous()], () => {
+      _ = answer(ann, comic, cat, "This one only inherits", "")
+      _ = answer(ann, comic, doomed, "This one's parent will be deleted", "12")
+      ann.send(Server.posts.delete(dog))
+      ann.send(Server.reports.set(comic.id, cat, :spoiler))
+      opening = Opening { title: "King", body: "The king dies", gives_away: ["12"] }
+      ann.post_call(Server.posts.begin(comic.id, opening))
+    })
+
+    ann.send(Server.posts.delete(doomed))
+    for target in [made.body.replace("\"", ""), dog] {
+      for outsider in [copy bo, copy admin] { try_every_write(outsider, comic, open, target) }
+    }
+  })
+}
+
+test "nobody can tell what I've ticked" with scenarios {
+  set_time_limit(15m)
+  two_worlds.run(play, worlds => {
+    (admin, ann, bo) = (signed_in("admin"), joined("ann"), joined("bo"))
+    comic = add_comic(admin)
+    open = begin_talk(ann, comic, "Hello", "")
+    volume = ReleaseId { comic: comic.id, edition: comic.books, number: 1 }
+    _ = worlds.secretly(
+      owner: ann,
+      outsiders: [copy bo, copy admin],
+      () => ann.post_call(Server.reading.set_ticked(volume, ch("1-4"))),
+    )
+    for outsider in [bo, admin] { try_every_write(outsider, comic, open, open) }
+  })
+}
+
+// These writes have inputs that must agree with each other, so the test can't make them up.
+fn try_every_write(member: TestClient, comic: Sample, open: Str, target: Str) {
+  words = conversations.Words { title: none, body: "Cat", is_edited: false }
+  seen = Seen.of(Case { id: target, words, reported_for: [] })
+  change = Edit.of(Revision { title: none, body: "Cat" }, Revision { title: none, body: "Dog" })
+  opening = Opening { title: "Mine", body: "Mine", gives_away: ["nothing"] }
+  _ = member.post_call(Server.posts.begin(comic.id, opening))
+  _ = member.post_call(Server.posts.reply(comic.id, target, posts.Reply { body: "What?" }))
+  _ = member.post_call(Server.posts.revise(comic.id, target, change))
+  _ = member.post_call(Server.posts.delete(target))
+  _ = member.post_call(Server.conversations.mark_read(comic.id, open, [target]))
+  _ = member.post_call(Server.reports.set(comic.id, target, :abuse))
+  _ = member.post_call(Server.reports.dismiss(comic.id, seen))
+  _ = member.post_call(Server.reports.add_chapters(comic.id, seen, ["3"]))
+  _ = member.post_call(Server.reports.remove_post(comic.id, seen))
+  correction = Edit<Text>.of("1–4", "1-3")
+  _ = member.post_call(Server.catalog.correct_release(comic.id, comic.books, 1, correction))
+}
