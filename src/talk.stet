@@ -1,4 +1,5 @@
 // The list of a comic's conversations.
+import text_search
 import server/backend { User }
 import ../share/chapters { Chapters }
 import ./state { Reader, State, VisiblePost }
@@ -62,7 +63,9 @@ export query list(
   page: Int = 1,
 ) -> TalkPage {
   var found = entries(db, db.reader(user, comic))
-  if not search.is_blank() { found.retain(it => it.thread.mentions(db, search)) }
+  folded = text_search.fold(search)
+  wanted = folded.words().list()
+  if not wanted.is_empty() { found.retain(it => it.thread.mentions(db, wanted)) }
   offered = Filter.all.filter(it => it is not :reported or state.is_editor(user))
   counts = offered.map(filter => Count { filter, count: found.count(it => it.passes(filter)) })
   found.retain(it => it.passes(show))

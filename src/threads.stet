@@ -22,13 +22,12 @@ pub fn Thread.unread(self, db: State, reader: Reader) -> List<Text> {
   db.unread_among(reader, @opening().id, @posts)
 }
 
-// Returns whether one of its posts has all of the words that were typed.
-pub fn Thread.mentions(self, db: State, typed: Str) -> Bool {
-  wanted = text_search.fold(typed)
+// Returns whether one of its posts has all of the `wanted` words, which are already folded.
+pub fn Thread.mentions(self, db: State, wanted: [Str]) -> Bool {
   @posts.any(post => {
     words = db.words_of(post) else return false
     text = text_search.fold("{words.title else ""} {words.body}")
-    wanted.words().list().all(word => text.contains(word))
+    wanted.all(word => text.contains(word))
   })
 }
 

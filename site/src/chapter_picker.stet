@@ -116,7 +116,7 @@ view Audience(editions: List<Edition>, needs: Chapters) {
 fn opens_when(edition: Edition, needs: Chapters) -> Text {
   var so_far = Chapters {}
   for release in edition.releases {
-    so_far = release.chapters.plus(so_far)
+    so_far = chapters.joined(so_far.spans + release.chapters.spans)
     if so_far.covers(needs) { return "After {release.name}" }
   }
 

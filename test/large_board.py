@@ -1,0 +1,97 @@
+#!/usr/bin/env python3
+"""Runs the built server with a long comic and a busy board, and checks what it sends back.
+
+To try a larger board by hand, set CONVERSATIONS.
+"""
+import concurrent.futures
+import json
+import os
+import subprocess
+import time
+import urllib.error
+import urllib.request
+import uuid
+
+CHAPTERS = 1_100
+CONVERSATIONS = int(os.environ.get("CONVERSATIONS", CHAPTERS))
+DEPTH = 500
+URL = os.environ["URL"]
+ADMIN = {"email": "admin@example.com", "password": "a-long-password"}
+cookie = ""
+
+
+def call(export, **arguments):
+    global cookie
+    headers = {
+        "content-type": "application/json",
+        "origin": URL,
+        "cookie": cookie,
+        "idempotency-key": str(uuid.uuid4()),
+    }
+    request = urllib.request.Request(f"{URL}/_calls/{export}", json.dumps(arguments).encode(), headers)
+    with urllib.request.urlopen(request, timeout=60) as reply:
+        cookie = reply.headers.get("set-cookie", cookie).split(";")[0]
+        return json.loads(reply.read() or "null")
+
+
+def timed(export, **arguments):
+    start = time.monotonic()
+    result = call(export, **arguments)
+    print(f"{export}: {(time.monotonic() - start) * 1000:.0f} ms")
+    return result
+
+
+def wait_until_serving():
+    for _ in range(300):
+        try:
+            return urllib.request.urlopen(f"{URL}/healthz", timeout=5).close()
+        except urllib.error.URLError:
+            time.sleep(0.1)
+    raise SystemExit("the server didn't start")
+
+
+def chapter_of(conversation):
+    return conversation % CHAPTERS + 1
+
+
+def check_board():
+    call("account/sign_in", **ADMIN)
+    comic = call("comics/add", comic={"title": "Iron Orchard"})
+    edition = call("catalog/add_edition", comic=comic, details={"name": "Weekly"})
+    run = {"number": 1, "contents": f"1-{CHAPTERS}", "per_release": 1}
+    timed("catalog/add_releases", comic=comic, edition_id=edition, **run)
+    issues = timed("catalog/of_comic", comic=comic)["editions"][0]["releases"]
+    timed("reading/tick_all", comic=comic, edition=edition, shown=issues)
+
+    def begin(number):
+        post = {"title": f"Talk {number}", "body": "word " * 100, "gives_away": [str(chapter_of(number))]}
+        return call("posts/begin", comic=comic, post=post)
+
+    with concurrent.futures.ThreadPoolExecutor(8) as pool:
+        first = list(pool.map(begin, range(CONVERSATIONS)))[0]
+
+    # Each reply answers the one before it, and only the one halfway down gives anything away.
+    parent = first
+    for depth in range(1, DEPTH + 1):
+        post = {"body": "é" * 5_000, "gives_away": ["1000"] if depth == DEPTH // 2 else []}
+        parent = call("posts/reply", comic=comic, parent=parent, post=post)
+    assert len(timed("conversations/get", comic=comic, id=first)) == DEPTH + 1
+
+    call("reading/untick_all", comic=comic, edition=edition, numbers=list(range(601, CHAPTERS + 1)))
+    chapters = [chapter_of(number) for number in range(CONVERSATIONS)]
+    shown = sum(chapter <= 600 for chapter in chapters)
+    assert len(timed("conversations/get", comic=comic, id=first)) == DEPTH // 2
+    assert timed("library/list")[0]["conversations"] == shown
+    assert timed("talk/list", comic=comic)["counts"][0]["count"] == shown
+    assert timed("talk/list", comic=comic, search="word talk")["counts"][0]["count"] == shown
+    assert timed("unlocked/tally", comic=comic)["conversations"] == chapters.count(600)
+
+
+settings = {"ADMIN_EMAIL": ADMIN["email"], "ADMIN_PASSWORD": ADMIN["password"]}
+server = subprocess.Popen([os.environ["PROGRAM"]], env={**os.environ, **settings}, stderr=subprocess.DEVNULL)
+try:
+    wait_until_serving()
+    check_board()
+finally:
+    server.terminate()
+    server.wait()
