@@ -135,6 +135,9 @@ test "the shelf ticks volumes, and maps the chapters that they add up to"
     tab.click("English")
     tab.click("Volume 1")
     expect tab.texts(css(".chapter-map .done")) == ["5", "6", "7", "8", "S1"]
+    tab.hover(css(".chapter-map .side-story"))
+    wait(1s)
+    expect tab.texts(css("[role=tooltip]")) == ["side story 1"]
   })
 }
 

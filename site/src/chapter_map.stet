@@ -1,4 +1,5 @@
 // A square for each of a comic's chapters, which is filled in once the reader has finished it.
+import markup
 import ../../share/chapters { Chapters }
 import ../../share/notation
 
@@ -17,13 +18,13 @@ pub view ChapterMap(listed: Chapters, finished: Chapters) {
   </p>
   <ol class="chapter-map" class.dense={@is_dense} aria-hidden="true">
     for i, chapter in @all key i {
-      name = notation.write(Chapters { spans: [chapter.span()] })
+      alone = Chapters { spans: [chapter.span()] }
       <li
         class.done={finished.has(chapter)}
         class.side-story={chapter.strand is :side}
-        title={name}
+        data-tip={markup.attribute_text(notation.describe(alone))}
       >
-        if not @is_dense { {name} }
+        if not @is_dense { {notation.write(alone)} }
       </li>
     }
   </ol>
