@@ -20,6 +20,7 @@ test "a reply shows at once for those who may see it, and never for the rest"
     cys.click(in_row("Lovely art", "Reply"))
     cys.type("Your reply", "Wait for the flood")
     pick_chapters(cys, "What else it gives away", "7")
+    expect cys.texts(css(".audience dd")) == ["After Issue 7", "After Volume 2", "After Volume 2"]
     cys.click("Send reply")
     wait(5s)
     expect anns.texts(css(".bubble"))
@@ -116,5 +117,18 @@ test "a reply that's unlocked after a visit is unread, though it's older than th
     expect tab.texts(css(".post:has(.unread) .bubble")) == ["It burns down", "I cried"]
     tab.reload()
     expect tab.count(css(".unread")) == 0
+  })
+}
+
+test "the readers of a reply are worked out with what it inherits" with scenarios, test_tabs {
+  play(() => {
+    comic = add_comic(signed_in("admin"))
+    ann = up_to_date("ann", comic)
+    tab = ann.open_tab("/comics/{comic.id}/talk/{begin_talk(ann, comic, "Cat", "S1")}")
+    tab.click("Reply")
+    expect tab.is_visible("It's already hidden from anyone who hasn't finished side story 1.")
+    pick_chapters(tab, "What else it gives away", "2")
+    expect tab.texts(css(".audience dd"))
+      == ["After Issue 13", "After Volume 2", "Lacks side story 1"]
   })
 }

@@ -108,12 +108,16 @@ test "a reader reports a spoiler, which is folded for the others until an editor
   play(() => {
     (comic, bo, cy) = (add_comic(signed_in("admin")), joined("bo"), joined("cy"))
     (ed, _) = invited("ed", :editor)
-    id = begin_talk(up_to_date("ann", comic), comic, "The ship sinks", "")
+    ann = up_to_date("ann", comic)
+    id = begin_talk(ann, comic, "The ship sinks", "")
     address = "/comics/{comic.id}/talk/{id}"
     reporter = bo.open_tab(address)
     reporter.click("Report")
     reporter.click("It gives away more than it says")
     expect reporter.is_visible("Take back my report") and not reporter.is_visible("Moderate")
+
+    expect ann.open_tab(address).texts(css(".bubble")) == ["The ship sinks"]
+    expect not cy.open_tab("/").is_visible("1 reported")
 
     other = cy.open_tab(address)
     expect not other.screen().contains("sinks") and not other.title().contains("sinks")

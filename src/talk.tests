@@ -2,6 +2,7 @@ import test_tabs { becomes_true, css }
 import server/scenarios { TestClient }
 import ./account { joined, signed_in }
 import ./catalog { add_comic, Sample }
+import ./conversations
 import ./main { play }
 import ./posts { answer, begin_talk, up_to_date }
 import ./reading { catch_up, finish, untick }
@@ -107,6 +108,34 @@ test "an author can find and delete their hidden post, without being shown its w
     tab.click("Delete")
     tab.click("Delete it")
     expect tab.count(css(".own-hidden")) == 0
+  })
+}
+
+test "a deleted post that holds up a reply has no author, and is in no count" with scenarios {
+  play(() => {
+    (comic, bo) = (add_comic(signed_in("admin")), joined("bo"))
+    (ann, cy) = (up_to_date("ann", comic), up_to_date("cy", comic))
+    id = begin_talk(ann, comic, "Hello", "")
+    gone = answer(cy, comic, id, "Gone", "4")
+    _ = answer(ann, comic, gone, "Still here", "")
+    cy.send(Server.posts.delete(gone))
+    finish(bo, comic, comic.books, 1)
+
+    summary = copy bo.send(Server.talk.list(comic.id)).conversations[0]
+    expect summary.reply_count == 1 and summary.unread_count == 2 and summary.gain == :replies(1)
+    expect cy.send(Server.talk.list(comic.id, show: :own)).conversations.is_empty()
+    expect not bo.post_call(Server.conversations.get(comic.id, id)).contains("\"cy\"")
+  })
+}
+
+test "a reply that arrives while a conversation is being marked as read stays unread"
+    with scenarios {
+  play(() => {
+    (comic, ann, bo) = (add_comic(signed_in("admin")), joined("ann"), joined("bo"))
+    id = begin_talk(ann, comic, "Hello", "")
+    _ = answer(ann, comic, id, "One more thing", "")
+    bo.send(Server.conversations.mark_read(comic.id, id, [copy id]))
+    expect bo.send(Server.talk.list(comic.id)).conversations[0].unread_count == 1
   })
 }
 
