@@ -13,7 +13,7 @@ A *release* is an issue or a volume. A *post* is a conversation's opening or a r
 3. Nothing tells me about someone else's hidden post: no preview, count, search result, order, id or refusal. Its address gives the same answer as one that never existed.
 4. Only I can tick or untick my reading, and nobody else sees it. An editor's change never finishes a chapter that I haven't ticked.
 5. A post's chapters can be added to, but never taken away, and a reply never moves to another parent. Deleting a post doesn't free its replies.
-6. Nobody posts in my name or changes my words. Only I or an editor can delete my post or add to its chapters.
+6. Nobody posts from my account or changes my words. Only I or an editor can delete my post or add to its chapters.
 7. Only editors change the comics, their editions and what each release contains.
 
 ### Who may do what
@@ -33,6 +33,7 @@ A *release* is an issue or a volume. A *post* is a conversation's opening or a r
 - A new conversation has to declare its chapters, or say "Nothing". A reply may leave that blank.
 - A deleted post loses its words and its author's name, and can't be replied to. It's only drawn if you can see a reply under it.
 - A post is "unlocked" if you can see it, and couldn't without your last release, whenever it was written. So is a conversation that has such a post.
+- Two members can choose the same name.
 - A search finds the conversations in which one visible post has all of the words.
 - A post is unread until its conversation has been open with that post in it. Your own are never unread.
 - One report folds a post away for everyone, and takes its title and text out of previews, until an editor decides or the reporter takes it back. Anyone who could see the post can still unfold it. Nobody is told who reported it.

@@ -45,7 +45,7 @@ pub State is saved_state.Stored {
     proved require kept_visits
 
     is_author = posts.all_new_values(before.posts, post => post.author_id, id => id == tx.user_id)
-    kept_authors = tx.keeps_rule("nobody posts in my name", is_author)
+    kept_authors = tx.keeps_rule("nobody posts from my account", is_author)
     proved require kept_authors
 
     only_own_words = words.all_changes(before.words, (id, _, new_words) => {

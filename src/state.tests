@@ -61,7 +61,7 @@ test "only I can tick or untick my reading" {
   expect is_allowed(who, :admin, db => db.ticks.remove(("ann", 1, 2, 1))) == (who == "ann")
 }
 
-test "nobody posts in my name, or changes my words" {
+test "nobody posts from my account, or changes my words" {
   (who, words) = (each("ann", "bo"), Words { title: none, body: "Changed" })
   expect is_allowed(who, :admin, db => db.posts.put("q", post_by("ann", "p"))) == (who == "ann")
   expect is_allowed(who, :admin, db => db.words.put("p", words)) == (who == "ann")
@@ -102,7 +102,7 @@ test "an editor can delete my post or add to its chapters, but not take it over"
   expect not is_allowed("ed", :editor, db => db.posts.put("p", post_by("ed")))
 }
 
-test "nobody reports in my name, and only I or an editor can end my report" {
+test "nobody reports from my account, and only I or an editor can end my report" {
   report = Report { reason: :abuse }
   expect is_allowed("cy", db => db.reports.put(("p", "cy"), report))
   expect not is_allowed("ed", :editor, db => db.reports.put(("p", "cy"), report))
