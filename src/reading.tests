@@ -101,6 +101,21 @@ test "the last release is the one that was ticked last, and the next skips ticke
   })
 }
 
+test "ticking a release again only makes it the last if that confirms an added chapter"
+    with scenarios {
+  play(() => {
+    (comic, ann) = (add_comic(signed_in("admin")), joined("ann"))
+    catch_up(ann, comic, comic.books, 2)
+    correct_volume(comic, 1, "1–4", "1-3")
+    finish(ann, comic, comic.books, 1)
+    expect progress_of(ann, comic).last?.release.name == "Volume 2"
+
+    correct_volume(comic, 1, "1–3", "1-3, 9")
+    finish(ann, comic, comic.books, 1)
+    expect progress_of(ann, comic).last?.release.name == "Volume 1"
+  })
+}
+
 test "a tick that races with a correction never finishes the added chapters" with scenarios {
   play(() => {
     (comic, ann) = (add_comic(signed_in("admin")), joined("ann"))

@@ -56,9 +56,12 @@ pub fn State.tick(edit self, tx: saved_state.Tx, comic: Int, shown: [(Int, Int, 
     confirmed = @release((comic, edition, number)).chapters.within(seen)
 
     // Repeating a tick, as from a second device, doesn't make it the last one.
-    if @ticks.get(key)?.chapters == confirmed { continue }
-    turn += 1
-    @ticks.put(key, Tick { chapters: confirmed, turn })
+    if @ticks.get(key) is some(earlier) and earlier.chapters.covers(confirmed) {
+      @ticks.put(key, Tick { chapters: confirmed, turn: earlier.turn })
+    } else {
+      turn += 1
+      @ticks.put(key, Tick { chapters: confirmed, turn })
+    }
   }
 }
 
