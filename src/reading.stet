@@ -53,6 +53,10 @@ fn named(db: State, key: ReleaseKey) -> NamedRelease {
 // `shown` is what the reader's screen said that the release contains, or none to untick it. If an
 // editor has added a chapter since, that one isn't finished.
 export mutation set_ticked(edit db: State, edit tx: Tx, id: ReleaseId, shown: Chapters?) {
+  claim if succeeds and shown is some(seen) {
+    db.has_ticked_just(old db, tx.user_id, id.comic, [(id.edition, id.number, seen)])
+  }
+
   match shown {
     some(seen) => db.tick(tx, id.comic, [(id.edition, id.number, seen)])
     none => db.untick(tx, id.comic, id.edition, id.number)
@@ -66,6 +70,10 @@ export mutation tick_all(
   edition: Int,
   shown: List<Release>,
 ) {
+  claim if succeeds {
+    db.has_ticked_just(old db, tx.user_id, comic, shown.map(it => (edition, it.number, it.chapters)))
+  }
+
   db.tick(tx, comic, shown.map(release => (edition, release.number, release.chapters)))
 }
 

@@ -40,6 +40,15 @@ pub State is saved_state.Stored {
     kept_ticks = tx.keeps_rule("only I can tick or untick my reading", only_own_ticks)
     proved require kept_ticks
 
+    // Otherwise a chapter that an editor added later would be finished without being confirmed.
+    only_listed = ticks.all_changes(before.ticks, (key, _, new_tick) => {
+      tick = new_tick else return true
+      before.releases.get((key.1, key.2, key.3)) is some(it) and it.chapters.covers(tick.chapters)
+    })
+
+    kept_listed = tx.keeps_rule("a tick holds only chapters that its release lists", only_listed)
+    proved require kept_listed
+
     only_own_visits = visits.all_changes(before.visits, (key, _, _) => key.0 == tx.user_id)
     kept_visits = tx.keeps_rule("only I can mark a post as read by me", only_own_visits)
     proved require kept_visits

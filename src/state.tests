@@ -18,6 +18,8 @@ pub fn empty_state() -> State { State {} }
 fn sample_state() -> State {
   var sample = State {}
   sample.comics.insert(1, comic("Tidewalker"))
+  sample.releases.insert((1, 2, 1), Release { chapters: ch("1-8") })
+  sample.releases.insert((1, 2, 2), Release { chapters: ch("5-12") })
   sample.ticks.insert(("ann", 1, 2, 1), Tick { chapters: ch("1-4"), turn: 1 })
   sample.posts.insert("p", post_by("ann"))
   sample.words.insert("p", Words { title: "Hello", body: "Hello" })
@@ -59,6 +61,14 @@ test "only I can tick or untick my reading" {
   expect is_allowed(who, :admin, db => db.ticks.put(("ann", 1, 2, each(1, 2)), tick))
     == (who == "ann")
   expect is_allowed(who, :admin, db => db.ticks.remove(("ann", 1, 2, 1))) == (who == "ann")
+}
+
+test "a tick holds only chapters that its release lists" {
+  listed = Tick { chapters: ch(each("1-8", "2-3", "")), turn: 2 }
+  expect is_allowed("ann", db => db.ticks.put(("ann", 1, 2, 1), listed))
+  expect not is_allowed("ann", :admin, db => db.ticks.put(("ann", 1, 2, 3), listed))
+  unlisted = Tick { chapters: ch(each("1-9", "S1")), turn: 2 }
+  expect not is_allowed("ann", :admin, db => db.ticks.put(("ann", 1, 2, 1), unlisted))
 }
 
 test "nobody posts from my account, or changes my words" {

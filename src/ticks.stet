@@ -50,6 +50,9 @@ pub fn chapters_in(finished: [FinishedRelease]) -> Chapters {
 
 // Ticks each release in turn for the caller, with the chapters that they were shown in it.
 pub fn State.tick(edit self, tx: saved_state.Tx, comic: Int, shown: [(Int, Int, Chapters)]) {
+  claim succeeds == shown.all(it => old @releases.has((comic, it.0, it.1)))
+  claim if succeeds { @has_ticked_just(old self, tx.user_id, comic, shown) }
+
   var turn = @ticks.all().under((tx.user_id, comic)).values().map(it => it.turn).max() else 0
   for (edition, number, seen) in shown {
     key = (copy tx.user_id, comic, edition, number)
@@ -62,6 +65,32 @@ pub fn State.tick(edit self, tx: saved_state.Tx, comic: Int, shown: [(Int, Int, 
       turn += 1
       @ticks.put(key, Tick { chapters: confirmed, turn })
     }
+  }
+}
+
+// Each release in `shown` is ticked, with exactly the chapters that were both shown and listed. No
+// other tick has changed since `was`. If a release is named twice, one of the two counts.
+pub spec fn State.has_ticked_just(
+  self,
+  was: State,
+  reader_id: Text,
+  comic: Int,
+  shown: [(Int, Int, Chapters)],
+) -> Bool {
+  every key: (Text, Int, Int, Int) {
+    if key.0 == reader_id and key.1 == comic and shown.any(it => it.0 == key.2 and it.1 == key.3) {
+      @ticks.row(key) is some(tick)
+        and was.releases.row((comic, key.2, key.3)) is some(release)
+        and shown.any(it => it.0 == key.2 and it.1 == key.3 and tick.holds_just(it.2, release))
+    } else {
+      @ticks.row(key) == was.ticks.row(key)
+    }
+  }
+}
+
+spec fn Tick.holds_just(self, seen: Chapters, release: Release) -> Bool {
+  every chapter: Chapter {
+    @chapters.has(chapter) == (seen.has(chapter) and release.chapters.has(chapter))
   }
 }
 
