@@ -71,7 +71,12 @@ export mutation tick_all(
   shown: List<Release>,
 ) {
   claim if succeeds {
-    db.has_ticked_just(old db, tx.user_id, comic, shown.map(it => (edition, it.number, it.chapters)))
+    db.has_ticked_just(
+      old db,
+      tx.user_id,
+      comic,
+      shown.map(it => (edition, it.number, it.chapters)),
+    )
   }
 
   db.tick(tx, comic, shown.map(release => (edition, release.number, release.chapters)))

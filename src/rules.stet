@@ -84,6 +84,12 @@ pub State is saved_state.Stored {
     kept_replies = tx.keeps_rule("a reply is in its parent's conversation", follows_parent)
     proved require kept_replies
 
+    // Lists go by number, and have to be in the order of writing.
+    is_newest =
+      posts.all_new_values(before.posts, post => post.number, it => it >= before.posts.size())
+    kept_numbers = tx.keeps_rule("a new post is numbered after the earlier ones", is_newest)
+    proved require kept_numbers
+
     only_own_reports = reports.all_changes(before.reports, (key, _, new_report) => {
       key.1 == tx.user_id or (is_editor and new_report is none)
     })
@@ -91,6 +97,26 @@ pub State is saved_state.Stored {
     kept_reports =
       tx.keeps_rule("only I can make my report, though an editor can end it", only_own_reports)
     proved require kept_reports
+
+    // Only the tests that break a rule on purpose may skip a proof, as package.stet says.
+    if not tx.skips_proof {
+      proved require if before.is_valid() { after.is_valid() }
+    }
+  }
+
+  // A start runs this on all of the rows too, so it covers those that another release saved.
+  fn invariants(before: State, after: State, edit checks: saved_state.Checks) {
+    are_in_place = if before.posts.size() == 0 {
+      after.are_all_in_place()
+    } else {
+      after.posts.all_changes(
+        before.posts,
+        (id, _, now) => after.is_in_place(id, now else return false),
+      )
+    }
+
+    checks.guard_rule("a post has its own number, and comes after its parent", are_in_place)
+    proved require if before.is_valid() and checks.have_passed() { after.is_valid() }
   }
 }
 

@@ -32,7 +32,7 @@ fn post_by(author_id: Str, parent: Text? = none) -> Post {
     comic: 1,
     conversation: "p",
     parent,
-    number: 0,
+    number: if parent is none { 0 } else { 1 },
     author_id,
     written_at: Moment.epoch(),
     gives_away: ch("1-4"),
@@ -94,6 +94,13 @@ test "a reply is in its parent's conversation" {
   expect not is_allowed("bo", db => db.posts.put("q", stray))
 }
 
+test "a new post takes the next number, and an opening post names its own conversation" {
+  opening = Post { ..post_by("bo"), conversation: "q", number: 1 }
+  expect is_allowed("bo", db => db.posts.put("q", opening))
+  expect not is_allowed("bo", db => db.posts.put("q", Post { ..opening, conversation: "p" }))
+  expect not is_allowed("bo", db => db.posts.put("q", Post { ..opening, number: each(-1, 0, 2) }))
+}
+
 test "another member can't delete my post, or add to its chapters" {
   (who, widened) = (each("ann", "bo"), Post { ..post_by("ann"), gives_away: ch("1-9") })
   expect is_allowed(who, db => db.posts.put("p", widened)) == (who == "ann")
@@ -118,4 +125,29 @@ test "nobody reports from my account, and only I or an editor can end my report"
   expect not is_allowed("ed", :editor, db => db.reports.put(("p", "cy"), report))
   (who, role) = each(("bo", Role.member), ("ed", Role.editor), ("ann", Role.member))
   expect is_allowed(who, role, db => db.reports.remove(("p", "bo"))) == (who != "ann")
+}
+
+// The rules for a change refuse these first, but a start has only `are_all_in_place`.
+test "a saved reply is out of place unless it comes after its parent, in the same conversation" {
+  var db = sample_state()
+  reply = post_by("bo", "p")
+  db.posts.insert("q", reply)
+  expect db.are_all_in_place()
+  stray = each(
+    Post { ..reply, number: 0 },
+    Post { ..reply, comic: 2 },
+    Post { ..reply, conversation: "q" },
+    post_by("bo", "q"),
+    post_by("bo", "x"),
+  )
+  db.posts.put("q", stray)
+  expect not db.are_all_in_place()
+}
+
+test "a saved post can't share its number with another in its comic" {
+  var db = sample_state()
+  (comic_id, number) = (each(1, 2), each(0, 1))
+  opening = Post { ..post_by("bo"), comic: comic_id, conversation: "q", number }
+  db.posts.insert("q", opening)
+  expect db.are_all_in_place() == ((comic_id, number) != (1, 0))
 }

@@ -1,0 +1,53 @@
+// How the saved posts fit together. The lists of posts go by the indexes and make one pass, so a
+// post that was out of place would be hidden from those who may see it.
+part of state
+
+// Every post is in its place. A start checks this, and no mutation can make it false.
+pub spec fn State.is_valid(self) -> Bool {
+  every id: Text {
+    if @posts.row(id) is some(post) { @follows_parent(id, post) and @has_own_number(id, post) }
+  }
+}
+
+spec fn State.follows_parent(self, id: Text, post: Post) -> Bool {
+  if not (0 <= post.number < @posts.size()) { return false }
+  parent_id = post.parent else return post.conversation == id
+  @posts.row(parent_id) is some(parent)
+    and parent.number < post.number
+    and parent.comic == post.comic
+    and parent.conversation == post.conversation
+}
+
+spec fn State.has_own_number(self, id: Text, post: Post) -> Bool {
+  every other_id: Text {
+    if other_id != id and @posts.row(other_id) is some(other) {
+      post.comic != other.comic or post.number != other.number
+    }
+  }
+}
+
+pub proof fn new_state_is_valid() { claim State {}.is_valid() }
+
+fn State.are_all_in_place(self) -> Bool {
+  claim if result { @is_valid() }
+
+  for (id, post) in @posts.all().to_list() {
+    if not @is_in_place(id, post) { return false }
+  }
+
+  true
+}
+
+fn State.is_in_place(self, id: Text, post: Post) -> Bool {
+  claim if result and @posts.row(id) == post {
+    @follows_parent(id, post) and @has_own_number(id, post)
+  }
+
+  if not (0 <= post.number < @posts.size()) { return false }
+  if @posts.count_by(it => it.comic, (post.comic, post.number)) != 1 { return false }
+  parent_id = post.parent else return post.conversation == id
+  parent = @posts.get(parent_id) else return false
+  parent.number < post.number
+    and parent.comic == post.comic
+    and parent.conversation == post.conversation
+}
