@@ -50,29 +50,53 @@ pub fn State.history(self, reader: Reader) -> List<FinishedRelease> {
 // Whatever is shown about posts starts from one of these, so a hidden one can't get into a preview
 // or a count. Being an editor, or the author, makes no difference.
 
-// A post that a reader may see. `needs` is what it gives away, with all that it inherits.
-pub check VisiblePost { pub readonly id: Text, post: Post, pub readonly needs: Chapters }
+// A post that a reader may see. `needs` is what it gives away, with all that it inherits. This has
+// no `number`, since that counts the hidden posts too.
+pub check VisiblePost {
+  pub readonly id: Text,
+  pub readonly conversation: Text,
+  pub readonly parent: Text?,
+  author_id: Text,
+  pub readonly written_at: Moment,
+  pub readonly needs: Chapters,
+}
 
-pub fn VisiblePost.conversation(self) -> Str { @post.conversation }
-pub fn VisiblePost.parent(self) -> Text? { @post.parent }
-pub fn VisiblePost.written_at(self) -> Moment { @post.written_at }
-pub fn VisiblePost.is_by(self, reader: Reader) -> Bool { @post.author_id == reader.id }
+pub fn VisiblePost.is_by(self, reader: Reader) -> Bool { @author_id == reader.id }
 
 // Returns the comic's posts that the reader may see, oldest first.
 pub fn State.visible_posts(self, reader: Reader) -> List<VisiblePost> {
   claim @is_safe_for(reader, result)
+  claim if @is_valid() { @has_true_needs(result) and @is_oldest_first(result) }
+  claim if @is_valid() {
+    every id: Text { has_post(result, id) == @may_see(reader, id) }
+  }
 
-  @visible_among(reader, @posts.all_by(it => it.comic).under(reader.comic).keys())
+  @visible_among(reader, @ids_in_comic(reader.comic))
 }
 
 // The same for one conversation. It's empty if that's hidden, just as if it didn't exist.
 pub fn State.visible_in(self, reader: Reader, conversation: Str) -> List<VisiblePost> {
   claim @is_safe_for(reader, result)
+  claim if @is_valid() { @has_true_needs(result) and @is_oldest_first(result) }
+  claim if @is_valid() {
+    every id: Text {
+      has_post(result, id)
+        == (@may_see(reader, id) and @posts.row(id)?.conversation == conversation)
+    }
+  }
 
-  @visible_among(reader, @posts.all_by(it => it.conversation).under(conversation).keys())
+  @visible_among(reader, @ids_in_conversation(conversation))
 }
 
+// Replies, edits and reports all find their post here.
 pub fn State.visible_post(self, reader: Reader, id: Str) -> VisiblePost {
+  claim if @is_valid() { succeeds == @may_see(reader, id) }
+  claim if succeeds {
+    result.id == id and @posts.row(id) is some(post) and result.is_of(post)
+  }
+
+  claim if succeeds and @is_valid() { @has_true_needs([result]) }
+
   conversation = @posts.get(id)?.conversation else fail not_visible()
   @visible_in(reader, conversation).first_where(it => it.id == id) else fail not_visible()
 }
@@ -94,7 +118,7 @@ pub fn State.current_words(self, visible: VisiblePost) -> Words {
 // A deleted post no longer says whose it was.
 pub fn State.author_of(self, visible: VisiblePost) -> Text {
   if @is_deleted(visible) { return "a deleted post" }
-  @names.get(visible.post.author_id) else ""
+  @names.get(visible.author_id) else ""
 }
 
 // Returns what the post stands reported for. It doesn't say by whom, or by how many.

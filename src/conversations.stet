@@ -37,10 +37,10 @@ export query get(user: User, db: State, comic: Int, id: Text) -> List<Post> {
     Post {
       id: post.id,
       depth,
-      parent: if post.parent() is some(parent_id) { parents.get(parent_id) } else { none },
+      parent: if post.parent is some(parent_id) { parents.get(parent_id) } else { none },
       author: db.author_of(post),
       is_own: post.is_by(reader),
-      written_at: post.written_at(),
+      written_at: post.written_at,
       words: db.words_of(post).map(shown),
       needs: post.needs,
       is_unlocked: before.hid(post),
@@ -72,7 +72,7 @@ pub fn shown(saved: state.Words) -> Words {
 fn in_thread_order(posts: [VisiblePost]) -> List<(Int, Int)> {
   var replies = Map<Text, List<Int>>()
   for at, post in posts {
-    if post.parent() is some(parent) { replies.get_or_insert(parent, []).push(at) }
+    if post.parent is some(parent) { replies.get_or_insert(parent, []).push(at) }
   }
 
   var ordered = List<(Int, Int)>(), waiting: List<(Int, Int)> = [(0, 0)]

@@ -51,3 +51,30 @@ fn State.is_in_place(self, id: Text, post: Post) -> Bool {
     and parent.comic == post.comic
     and parent.conversation == post.conversation
 }
+
+// ## Finding posts
+
+fn State.ids_in_comic(self, comic: Int) -> List<Text> {
+  claim every id: Text { result.has(id) == (@posts.row(id)?.comic == comic) }
+  claim @are_in_order(result)
+
+  @posts.all_by(it => it.comic).under(comic).keys()
+}
+
+fn State.ids_in_conversation(self, conversation: Str) -> List<Text> {
+  claim every id: Text {
+    result.has(id) == (@posts.row(id)?.conversation == conversation)
+  }
+
+  claim @are_in_order(result)
+
+  @posts.all_by(it => it.conversation).under(conversation).keys()
+}
+
+spec fn State.number_of(self, id: Text) -> Int { @posts.row(id)?.number else 0 }
+
+spec fn State.are_in_order(self, ids: [Text]) -> Bool {
+  every later in 0..ids.size {
+    every earlier in 0..later { @number_of(ids[earlier]) <= @number_of(ids[later]) }
+  }
+}

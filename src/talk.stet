@@ -107,7 +107,7 @@ fn summary(db: State, entry: Entry) -> Summary {
 fn preview(db: State, post: VisiblePost) -> Preview? {
   body = try db.words_of(post)?.body
   if not db.reported_for(post).is_empty() { return none }
-  Preview { author: db.author_of(post), written_at: post.written_at(), excerpt: excerpt(body) }
+  Preview { author: db.author_of(post), written_at: post.written_at, excerpt: excerpt(body) }
 }
 
 fn excerpt(body: Str) -> Text {

@@ -35,7 +35,7 @@ pub fn Thread.mentions(self, db: State, wanted: [Str]) -> Bool {
 pub fn of_comic(db: State, reader: Reader) -> List<Thread> {
   var newest_first = Map<Text, List<VisiblePost>>()
   for post in without_dead_ends(db, db.visible_posts(reader)).reversed() {
-    newest_first.get_or_insert(post.conversation(), []).push(post)
+    newest_first.get_or_insert(post.conversation, []).push(post)
   }
 
   newest_first.map((_, posts) => Thread { posts: posts.reversed() })
@@ -54,7 +54,7 @@ fn without_dead_ends(db: State, posts: [VisiblePost]) -> List<VisiblePost> {
   for post in posts.reversed() {
     if db.is_deleted(post) and not needed.has(post.id) { continue }
     needed.add(post.id)
-    if post.parent() is some(parent) { needed.add(parent) }
+    if post.parent is some(parent) { needed.add(parent) }
   }
 
   posts.filter(post => needed.has(post.id))

@@ -1,6 +1,26 @@
 // The board's main rule, and its proof.
 part of state
 
+// The rule itself: a reader may see a post once they've finished every chapter that it depends on.
+pub spec fn State.may_see(self, reader: Reader, id: Text) -> Bool {
+  @posts.row(id)?.comic == reader.comic
+    and (every chapter: Chapter {
+      if @depends_on(id, chapter) { reader.finished.has(chapter) }
+    })
+}
+
+// Whether the post gives the chapter away, or any post above it does. In a valid state, a parent
+// always has the lower number.
+pub spec fn State.depends_on(self, id: Text, chapter: Chapter) -> Bool {
+  decreases @posts.row(id)?.number else 0
+
+  post = @posts.row(id) else return false
+  if post.gives_away.has(chapter) { return true }
+  parent_id = post.parent else return false
+  parent = @posts.row(parent_id) else return false
+  0 <= parent.number < post.number and @depends_on(parent_id, chapter)
+}
+
 // Returns those of `ids` that the reader may see, in the same order. A reply is left out unless it
 // comes after its parent.
 fn State.visible_among(self, reader: Reader, ids: [Text]) -> List<VisiblePost> {
@@ -17,15 +37,35 @@ fn State.visible_among(self, reader: Reader, ids: [Text]) -> List<VisiblePost> {
     }
   }
 
+  claim if @is_valid() { @has_true_needs(result) }
+  claim every visible in result { ids.has(visible.id) }
+  claim if @is_valid() and @are_in_order(ids) { @is_oldest_first(result) }
+  claim if @is_valid() and @are_in_order(ids) and @has_every_parent(ids) {
+    every id in ids { has_post(result, id) == @may_see(reader, id) }
+  }
+
   var shown = Map<Text, VisiblePost>()
   for done, id in ids {
     invariant every key, visible in shown {
       visible.id == key
         and ids[..done].has(key)
-        and @posts.row(key) == visible.post
-        and reader.has_finished(visible.post)
-        and (if visible.post.parent is some(parent) { shown.has(parent) })
+        and @posts.row(key) is some(post)
+        and visible.is_of(post)
+        and reader.has_finished(post)
+        and (if post.parent is some(parent) { shown.has(parent) })
     }
+
+    invariant if @is_valid() {
+      every key, visible in shown {
+        every chapter: Chapter { visible.needs.has(chapter) == @depends_on(key, chapter) }
+      }
+    }
+
+    invariant if @is_valid() and @are_in_order(ids) and @has_every_parent(ids) {
+      every at in 0..done { shown.has(ids[at]) == @may_see(reader, ids[at]) }
+    }
+
+    invariant if @is_valid() and @are_in_order(ids) { @is_oldest_first(shown.values()) }
 
     invariant every at in 0..done {
       if @posts.row(ids[at]) is some(post)
@@ -43,7 +83,8 @@ fn State.visible_among(self, reader: Reader, ids: [Text]) -> List<VisiblePost> {
     }
 
     needs = inherited.plus(post.gives_away)
-    shown[id] = VisiblePost { id, post, needs }
+    Post { conversation, parent, author_id, written_at, .. } = take post
+    shown[id] = VisiblePost { id, conversation, parent, author_id, written_at, needs }
   }
 
   shown.values()
@@ -52,9 +93,38 @@ fn State.visible_among(self, reader: Reader, ids: [Text]) -> List<VisiblePost> {
 // Each post is a saved one, whose own chapters the reader has finished, and whose parent is shown.
 spec fn State.is_safe_for(self, reader: Reader, shown: [VisiblePost]) -> Bool {
   every visible in shown {
-    @posts.row(visible.id) == visible.post
-      and reader.has_finished(visible.post)
-      and (if visible.post.parent is some(parent) { has_post(shown, parent) })
+    @posts.row(visible.id) is some(post)
+      and visible.is_of(post)
+      and reader.has_finished(post)
+      and (if post.parent is some(parent) { has_post(shown, parent) })
+  }
+}
+
+spec fn VisiblePost.is_of(self, post: Post) -> Bool {
+  @conversation == post.conversation
+    and @parent == post.parent
+    and @author_id == post.author_id
+    and @written_at == post.written_at
+}
+
+// Each post's `needs` is exactly its own chapters, with those of every post above it.
+spec fn State.has_true_needs(self, shown: [VisiblePost]) -> Bool {
+  every visible in shown {
+    every chapter: Chapter {
+      visible.needs.has(chapter) == @depends_on(visible.id, chapter)
+    }
+  }
+}
+
+spec fn State.has_every_parent(self, ids: [Text]) -> Bool {
+  every id in ids {
+    if @posts.row(id)?.parent is some(parent) { ids.has(parent) }
+  }
+}
+
+spec fn State.is_oldest_first(self, shown: [VisiblePost]) -> Bool {
+  every later in 0..shown.size {
+    every earlier in 0..later { @number_of(shown[earlier].id) < @number_of(shown[later].id) }
   }
 }
 

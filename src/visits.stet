@@ -10,7 +10,7 @@ pub fn State.unread_among(
 ) -> List<Text> {
   visit = @visits.get((reader.id, conversation)) else Visit {}
   posts.filter_map(it => {
-    if visit.seen.has(it.post.number) or it.is_by(reader) or @is_deleted(it) { return none }
+    if it.is_by(reader) or visit.seen.has(@saved_number(it)) or @is_deleted(it) { return none }
     it.id
   })
 }
@@ -27,6 +27,10 @@ pub fn State.mark_read(
   drawn = @visible_in(reader, conversation).filter(it => named.has(it.id))
   if drawn.is_empty() { return }
   var visit = @visits.get((tx.user_id, conversation)) else Visit {}
-  for visible in drawn { visit.seen.add(visible.post.number) }
+  for visible in drawn { visit.seen.add(@saved_number(visible)) }
   @visits.put((tx.user_id, conversation), visit)
+}
+
+fn State.saved_number(self, visible: VisiblePost) -> Int {
+  @posts.read(visible.id, post => post.number) else panic("a post is never removed")
 }

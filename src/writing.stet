@@ -15,7 +15,7 @@ pub fn State.add_post(
     some(parent) => {
       visible = @visible_post(reader, parent)
       _ = @current_words(visible)
-      visible.post.conversation
+      visible.conversation
     }
     none => id
   }
