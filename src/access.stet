@@ -30,15 +30,31 @@ pub fn State.release(self, key: ReleaseKey) -> Release {
 pub check Reader { id: Text, pub readonly comic: Int, pub readonly finished: Chapters }
 
 pub fn State.reader(self, user: User, comic: Int) -> Reader {
-  claim if succeeds { result.id == user.id and result.comic == comic }
-  claim if succeeds {
-    every chapter: Chapter {
-      result.finished.has(chapter) == @has_finished(user.id, comic, chapter)
-    }
-  }
+  claim succeeds == @comics.has(comic)
+  claim if succeeds { @is_reader(result, user.id, comic) }
 
+  @reader_with_id(user.id, comic)
+}
+
+// A mutation uses this in place of `reader`, since the rules know their caller only by `tx`.
+pub fn State.writer(self, tx: saved_state.Tx, comic: Int) -> Reader {
+  claim succeeds == @comics.has(comic)
+  claim if succeeds { @is_reader(result, tx.user_id, comic) }
+
+  @reader_with_id(tx.user_id, comic)
+}
+
+fn State.reader_with_id(self, id: Text, comic: Int) -> Reader {
   _ = @comic(comic)
-  Reader { id: user.id, comic, finished: chapters_in(@finished_releases(user.id, comic)) }
+  Reader { id, comic, finished: chapters_in(@finished_releases(id, comic)) }
+}
+
+spec fn State.is_reader(self, reader: Reader, id: Text, comic: Int) -> Bool {
+  reader.id == id
+    and reader.comic == comic
+    and (every chapter: Chapter {
+      reader.finished.has(chapter) == @has_finished(id, comic, chapter)
+    })
 }
 
 // Returns the releases that the reader has ticked, in the order in which they did so.
@@ -133,9 +149,9 @@ pub fn State.has_reported(self, reader: Reader, visible: VisiblePost) -> Bool {
 }
 
 // Editors have no way round the rule, so they only deal with posts that they can see.
-pub fn State.post_to_moderate(self, user: User, comic: Int, id: Str) -> VisiblePost {
-  check_editor(user.role)
-  @visible_post(@reader(user, comic), id)
+pub fn State.post_to_moderate(self, tx: saved_state.Tx, comic: Int, id: Str) -> VisiblePost {
+  check_editor(tx.role)
+  @visible_post(@writer(tx, comic), id)
 }
 
 pub fn State.post_to_revise(self, reader: Reader, id: Str) -> VisiblePost {

@@ -52,15 +52,8 @@ export query get(user: User, db: State, comic: Int, id: Text) -> List<Post> {
 }
 
 // The page names the posts that it drew, so that one which arrives meanwhile stays unread.
-export mutation mark_read(
-  user: User,
-  edit db: State,
-  edit tx: Tx,
-  comic: Int,
-  id: Text,
-  posts: List<Text>,
-) {
-  db.mark_read(tx, db.reader(user, comic), id, posts)
+export mutation mark_read(edit db: State, edit tx: Tx, comic: Int, id: Text, posts: List<Text>) {
+  db.mark_read(tx, db.writer(tx, comic), id, posts)
 }
 
 pub fn shown(saved: state.Words) -> Words {

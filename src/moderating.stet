@@ -12,6 +12,10 @@ pub fn State.set_report(edit self, tx: saved_state.Tx, visible: VisiblePost, rea
 pub fn State.end_reports(edit self, tx: saved_state.Tx, visible: VisiblePost, reasons: [Reason]) {
   check_editor(tx.role)
   for (key, report) in @reports.all().under(visible.id).to_list() {
+    invariant every other: (Text, Text) {
+      other.0 == visible.id or identical(@reports.row(other), (old @reports).row(other))
+    }
+
     if reasons.has(report.reason) { @reports.remove(key) }
   }
 }

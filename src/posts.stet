@@ -38,14 +38,13 @@ export mutation reply(_user: User, comic: Int, parent: Text, post: Reply) -> Aft
 pub data Revision { title: Title?, body: Body, gives_away: List<Text> = [] }
 
 export mutation revise(
-  user: User,
   edit db: State,
   edit tx: Tx,
   comic: Int,
   id: Text,
   change: Edit<Revision>,
 ) -> Revision {
-  reader = db.reader(user, comic)
+  reader = db.writer(tx, comic)
   saved = db.current_words(db.post_to_revise(reader, id))
   typed = change.over(Revision { title: saved.title, body: saved.body })
   if (typed.title is none) != (saved.title is none) {
@@ -79,8 +78,8 @@ fn new_id() -> Text { codec.hex(Random.bytes(12)) }
 data NewPost { id: Text, comic: Int, parent: Text?, words: Words, gives_away: Chapters }
 
 NewPost is backend.Change {
-  fn save(self, user: User, edit db: State, edit tx: Tx) -> Text {
-    db.add_post(tx, db.reader(user, @comic), @id, @parent, @words, @gives_away)
+  fn save(self, _user: User, edit db: State, edit tx: Tx) -> Text {
+    db.add_post(tx, db.writer(tx, @comic), @id, @parent, @words, @gives_away)
     @id
   }
 }

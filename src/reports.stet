@@ -1,6 +1,6 @@
 // Members report posts that give away more than they declare, or are abusive, and editors decide.
 import calls { Seen }
-import server/backend { Tx, User }
+import server/backend { Tx }
 import ./conversations { Words }
 import ./posts
 import ./state { State, VisiblePost }
@@ -11,33 +11,25 @@ pub type Reason = state.Reason
 pub data Case { id: Text, words: Words, reported_for: List<Reason> }
 
 // With no `reason`, this takes the member's report back.
-export mutation set(
-  user: User,
-  edit db: State,
-  edit tx: Tx,
-  comic: Int,
-  id: Text,
-  reason: Reason?,
-) {
-  post = db.visible_post(db.reader(user, comic), id)
+export mutation set(edit db: State, edit tx: Tx, comic: Int, id: Text, reason: Reason?) {
+  post = db.visible_post(db.writer(tx, comic), id)
   _ = db.current_words(post)
   db.set_report(tx, post, reason)
 }
 
-export mutation dismiss(user: User, edit db: State, edit tx: Tx, comic: Int, seen: Seen<Case>) {
-  post = post_as_seen(db, user, comic, seen)
+export mutation dismiss(edit db: State, edit tx: Tx, comic: Int, seen: Seen<Case>) {
+  post = post_as_seen(db, tx, comic, seen)
   db.end_reports(tx, post, Reason.all)
 }
 
 export mutation add_chapters(
-  user: User,
   edit db: State,
   edit tx: Tx,
   comic: Int,
   seen: Seen<Case>,
   gives_away: List<Text>,
 ) {
-  post = post_as_seen(db, user, comic, seen)
+  post = post_as_seen(db, tx, comic, seen)
   more = posts.declared(gives_away)
   if post.needs.covers(more) {
     fail calls.invalid("Pick a chapter that it doesn't need already.")
@@ -47,14 +39,14 @@ export mutation add_chapters(
   db.end_reports(tx, post, [:spoiler])
 }
 
-export mutation remove_post(user: User, edit db: State, edit tx: Tx, comic: Int, seen: Seen<Case>) {
-  post = post_as_seen(db, user, comic, seen)
+export mutation remove_post(edit db: State, edit tx: Tx, comic: Int, seen: Seen<Case>) {
+  post = post_as_seen(db, tx, comic, seen)
   db.remove_words(tx, post)
   db.end_reports(tx, post, Reason.all)
 }
 
-fn post_as_seen(db: State, user: User, comic: Int, seen: Seen<Case>) -> VisiblePost {
-  post = db.post_to_moderate(user, comic, seen.value.id)
+fn post_as_seen(db: State, tx: Tx, comic: Int, seen: Seen<Case>) -> VisiblePost {
+  post = db.post_to_moderate(tx, comic, seen.value.id)
   words = conversations.shown(db.current_words(post))
   seen.check_unchanged(Case { id: post.id, words, reported_for: db.reported_for(post) })
   post

@@ -65,6 +65,22 @@ pub State is saved_state.Stored {
       tx.keeps_rule("only I can change my words, though an editor can delete them", only_own_words)
     proved require kept_words
 
+    // A post's words are first saved along with it, and never after they've been removed.
+    stay_deleted = words.all_changes(before.words, (id, old_words, _) => {
+      old_words is not none or not before.posts.has(id)
+    })
+
+    kept_deleted = tx.keeps_rule("deleted words aren't put back", stay_deleted)
+    proved require kept_deleted
+
+    has_live_parent = posts.all_new_values(
+      before.posts,
+      post => post.parent,
+      parent => before.words.has(parent else return true),
+    )
+    kept_parents = tx.keeps_rule("a deleted post isn't replied to", has_live_parent)
+    proved require kept_parents
+
     only_widened = posts.all_changes(before.posts, (_, was, now) => is_only_widened(was, now))
     kept_posts = tx.keeps_rule("a post stays where it is, and keeps its chapters", only_widened)
     proved require kept_posts
@@ -98,9 +114,34 @@ pub State is saved_state.Stored {
       tx.keeps_rule("only I can make my report, though an editor can end it", only_own_reports)
     proved require kept_reports
 
+    // An editor may add a chapter that they haven't read, so they only have to see the old post.
+    posts_are_seen = posts.all_changes(before.posts, (_, was, now) => {
+      post = (if is_editor and was is not none { was } else { now }) else return false
+      before.has_read_enough(tx.user_id, post)
+    })
+
+    tx.guard_rule("I only write a post or a reply that I can see", posts_are_seen)
+
+    words_are_seen = words.all_changes(before.words, (id, _, new_words) => {
+      post = before.posts.get(id) else return true
+      (new_words is none and post.author_id == tx.user_id)
+        or before.has_read_enough(tx.user_id, post)
+    })
+
+    tx.guard_rule("I can't touch a hidden post's words, except to delete my own", words_are_seen)
+
+    reports_are_seen = reports.all_changes(before.reports, (key, _, _) => {
+      before.posts.get(key.0) is some(post) and before.has_read_enough(tx.user_id, post)
+    })
+
+    tx.guard_rule("I only make or end a report on a post that I can see", reports_are_seen)
+
     // Only the tests that break a rule on purpose may skip a proof, as package.stet says.
     if not tx.skips_proof {
       proved require if before.is_valid() { after.is_valid() }
+      proved require if before.is_valid() { posts_are_seen }
+      proved require if before.is_valid() { words_are_seen }
+      proved require if before.is_valid() { reports_are_seen }
     }
   }
 
@@ -117,6 +158,38 @@ pub State is saved_state.Stored {
 
     checks.guard_rule("a post has its own number, and comes after its parent", are_in_place)
     proved require if before.is_valid() and checks.have_passed() { after.is_valid() }
+  }
+}
+
+// Walks up from `post`, which needn't have been saved yet. The mutations walk down, in
+// `visible_among`, so that one slip can't fool both.
+fn State.has_read_enough(self, reader_id: Text, post: Post) -> Bool {
+  claim if @is_valid() and @has_place_under(post.parent, post.comic, post.conversation) {
+    result == @has_finished_all(reader_id, post)
+  }
+
+  finished = chapters_in(@finished_releases(reader_id, post.comic))
+  if not finished.covers(post.gives_away) { return false }
+  var id = post.parent else return true
+  loop {
+    invariant if @is_valid() and @has_place_under(post.parent, post.comic, post.conversation) {
+      @posts.row(id) is not none
+        and @has_finished_all(reader_id, post) == (every chapter: Chapter {
+          if @depends_on(id, chapter) { finished.has(chapter) }
+        })
+    }
+
+    above = @posts.get(id) else return false
+    if not finished.covers(above.gives_away) { return false }
+    id = above.parent else return true
+  }
+}
+
+spec fn State.has_finished_all(self, reader_id: Text, post: Post) -> Bool {
+  every chapter: Chapter {
+    if post.gives_away.has(chapter) or (post.parent is some(id) and @depends_on(id, chapter)) {
+      @has_finished(reader_id, post.comic, chapter)
+    }
   }
 }
 

@@ -4,7 +4,10 @@ import ../share/notation { ch }
 
 // Returns whether the rules let `user_id` make this edit.
 fn is_allowed(user_id: Str, role: Role = :member, make_edit: fn(edit State)) -> Bool {
-  before = sample_state()
+  is_allowed_in(sample_state(), user_id, role, make_edit)
+}
+
+fn is_allowed_in(before: State, user_id: Str, role: Role, make_edit: fn(edit State)) -> Bool {
   var after = copy before, tx = saved_state.fake_tx(user_id, Moment.epoch(), role.rank())
   make_edit(edit after)
   saved_state.run_rules(before, after, edit tx)
@@ -15,12 +18,18 @@ fn comic(title: Name) -> Comic { Comic { title, blurb: "", color: :red } }
 
 pub fn empty_state() -> State { State {} }
 
+// Everyone has finished chapters 1 to 12, so that no edit is refused just because a post is hidden.
 fn sample_state() -> State {
   var sample = State {}
   sample.comics.insert(1, comic("Tidewalker"))
   sample.releases.insert((1, 2, 1), Release { chapters: ch("1-8") })
   sample.releases.insert((1, 2, 2), Release { chapters: ch("5-12") })
   sample.ticks.insert(("ann", 1, 2, 1), Tick { chapters: ch("1-4"), turn: 1 })
+  sample.releases.insert((1, 3, 1), Release { chapters: ch("1-12") })
+  for reader in ["ann", "bo", "cy", "ed"] {
+    sample.ticks.insert((reader, 1, 3, 1), Tick { chapters: ch("1-12"), turn: 0 })
+  }
+
   sample.posts.insert("p", post_by("ann"))
   sample.words.insert("p", Words { title: "Hello", body: "Hello" })
   sample.reports.insert(("p", "bo"), Report { reason: :spoiler })
@@ -150,4 +159,71 @@ test "a saved post can't share its number with another in its comic" {
   opening = Post { ..post_by("bo"), comic: comic_id, conversation: "q", number }
   db.posts.insert("q", opening)
   expect db.are_all_in_place() == ((comic_id, number) != (1, 0))
+}
+
+test "deleted words aren't put back, and a deleted post isn't replied to" {
+  var removed = sample_state()
+  removed.words.remove("p")
+  words = Words { title: "Hello", body: "Hello" }
+  role = each(Role.member, Role.admin)
+  expect not is_allowed_in(removed, "ann", role, db => db.words.put("p", words))
+  expect not is_allowed_in(removed, "ann", role, db => db.posts.put("q", post_by("ann", "p")))
+  expect is_allowed("ann", role, db => {
+    db.posts.put("q", post_by("ann", "p"))
+    db.words.put("q", words)
+  })
+}
+
+// Di has finished `finished`. Under "p" is "twist", which gives away chapter 9, under that is
+// "agreed", and under that is Di's "late". Those two give away nothing more than "p" does.
+fn with_twist(finished: Str) -> State {
+  var sample = sample_state()
+  sample.ticks.insert(("di", 1, 3, 1), Tick { chapters: ch(finished), turn: 1 })
+  sample.posts.insert("twist", Post { ..post_by("ann", "p"), gives_away: ch("9") })
+  sample.posts.insert("agreed", Post { ..post_by("ann", "twist"), number: 2 })
+  sample.posts.insert("late", Post { ..post_by("di", "agreed"), number: 3 })
+  for id in ["twist", "agreed", "late"] {
+    sample.words.insert(id, Words { title: none, body: "Hello" })
+    sample.reports.insert((id, "bo"), Report { reason: :spoiler })
+  }
+
+  sample
+}
+
+test "I only write a post or a reply that I can see" {
+  (finished, role) = (each("1-8", "1-9"), each(Role.member, Role.admin))
+  post = each(
+    Post { ..post_by("di", each("twist", "late")), number: 4 },
+    Post { ..post_by("di", "p"), number: 4, gives_away: ch("9") },
+    Post { ..post_by("di"), number: 4, conversation: "q", gives_away: ch("9") },
+  )
+  expect is_allowed_in(with_twist(finished), "di", role, db => db.posts.put("q", post))
+    == (finished == "1-9")
+}
+
+test "I can delete my hidden post, but not edit it, report it or add unread chapters to it" {
+  finished = each("1-8", "1-9")
+  (before, is_shown) = (with_twist(finished), finished == "1-9")
+  expect is_allowed_in(before, "di", :member, db => db.words.remove("late"))
+
+  words = Words { title: none, body: "Changed" }
+  expect is_allowed_in(before, "di", :member, db => db.words.put("late", words)) == is_shown
+  report = Report { reason: :abuse }
+  expect is_allowed_in(before, "di", :member, db => db.reports.put(("late", "di"), report))
+    == is_shown
+  expect is_allowed_in(before, "di", :member, db => widen(edit db, "late", "5")) == is_shown
+  expect not is_allowed_in(before, "di", :member, db => widen(edit db, "late", "10"))
+}
+
+test "an editor only deals with a post that they can see, but may add a chapter they haven't read" {
+  finished = each("1-8", "1-9")
+  (before, is_shown) = (with_twist(finished), finished == "1-9")
+  id = each("twist", "agreed")
+  expect is_allowed_in(before, "di", :editor, db => db.words.remove(id)) == is_shown
+  expect is_allowed_in(before, "di", :editor, db => db.reports.remove((id, "bo"))) == is_shown
+  expect is_allowed_in(before, "di", :editor, db => widen(edit db, id, "10")) == is_shown
+}
+
+fn widen(edit db: State, id: Str, more: Str) {
+  _ = db.posts.update(id, post => { post.gives_away = post.gives_away.plus(ch(more)) })
 }

@@ -1,6 +1,9 @@
 // What readers have finished.
 part of state
 
+// A reader's id, and then a ReleaseKey.
+type TickKey = (Text, Int, Int, Int)
+
 spec fn State.has_finished(self, reader_id: Text, comic: Int, chapter: Chapter) -> Bool {
   any edition: Int, number: Int { @has_read_in(reader_id, (comic, edition, number), chapter) }
 }
@@ -30,12 +33,25 @@ fn State.finished_releases(self, reader_id: Text, comic: Int) -> List<FinishedRe
     }
   }
 
-  ticked = @ticks.all().under((reader_id, comic)).keys()
-  ticked.filter_map(key => @finished_release(reader_id, (comic, key.2, key.3)))
+  ticked = @ticks_of(reader_id, comic)
+  ticked.filter_map(((key, tick)) => @finished_release((comic, key.2, key.3), tick))
 }
 
-fn State.finished_release(self, reader_id: Text, key: ReleaseKey) -> FinishedRelease? {
-  tick = try @ticks.get((reader_id, key.0, key.1, key.2))
+fn State.ticks_of(self, reader_id: Text, comic: Int) -> List<(TickKey, Tick)> {
+  claim every (key, tick) in result {
+    key.0 == reader_id and key.1 == comic and @ticks.row(key) == tick
+  }
+
+  claim every edition: Int, number: Int {
+    if @ticks.row((reader_id, comic, edition, number)) is some(tick) {
+      result.has(((reader_id, comic, edition, number), tick))
+    }
+  }
+
+  @ticks.all().under((reader_id, comic)).to_list()
+}
+
+fn State.finished_release(self, key: ReleaseKey, tick: Tick) -> FinishedRelease? {
   release = try @releases.get(key)
   FinishedRelease { key, chapters: tick.chapters.within(release.chapters), turn: tick.turn }
 }
@@ -77,7 +93,7 @@ pub spec fn State.has_ticked_just(
   comic: Int,
   shown: [(Int, Int, Chapters)],
 ) -> Bool {
-  every key: (Text, Int, Int, Int) {
+  every key: TickKey {
     if key.0 == reader_id and key.1 == comic and shown.any(it => it.0 == key.2 and it.1 == key.3) {
       @ticks.row(key) is some(tick)
         and was.releases.row((comic, key.2, key.3)) is some(release)
