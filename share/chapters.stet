@@ -22,15 +22,37 @@ pub fn Chapters.has(self, chapter: Chapter) -> Bool { @spans.any(span => span.ha
 
 pub fn Chapters.is_empty(self) -> Bool { @spans.is_empty() }
 
+// Its spans are in order and don't touch.
+pub spec fn Chapters.is_tidy(self) -> Bool { are_apart(@spans) }
+
+spec fn are_apart(spans: [Span]) -> Bool {
+  every later in 0..spans.size {
+    every earlier in 0..later { spans[earlier].is_before(spans[later]) }
+  }
+}
+
+fn Span.is_before(self, other: Span) -> Bool {
+  Int(@strand) < Int(other.strand) or (@strand == other.strand and @last + 1 < other.first)
+}
+
 // Sorts the spans, and joins those that overlap or touch.
 pub fn joined(spans: [Span]) -> Chapters {
   claim every chapter: Chapter { result.has(chapter) == spans.any(span => span.has(chapter)) }
+  claim result.is_tidy()
 
   sorted = spans.sorted_by(span => (Int(span.strand), span.first))
   var runs = List<Span>()
   for at, span in sorted {
     invariant every chapter: Chapter {
       runs.any(it => it.has(chapter)) == sorted[..at].any(it => it.has(chapter))
+    }
+
+    invariant are_apart(runs)
+    invariant every run in runs {
+      every later in sorted[at..] {
+        Int(run.strand) < Int(later.strand)
+          or (run.strand == later.strand and run.first <= later.first)
+      }
     }
 
     if runs.last() is some(run)
@@ -48,6 +70,7 @@ pub fn joined(spans: [Span]) -> Chapters {
 // Returns the chapters that are in either set.
 pub fn Chapters.plus(self, other: Chapters) -> Chapters {
   claim every chapter: Chapter { result.has(chapter) == (@has(chapter) or other.has(chapter)) }
+  claim result.is_tidy()
 
   joined(@spans + other.spans)
 }
@@ -109,3 +132,42 @@ pub fn Chapters.list(self) -> List<Chapter> {
 }
 
 pub fn Chapters.count(self) -> Int { joined(@spans).spans.sum(span => span.last - span.first + 1) }
+
+// ## Proofs
+
+// So the way in which a set is written says nothing about how it was put together.
+pub proof fn tidy_sets_have_one_form(a: Chapters, b: Chapters) {
+  require a.is_tidy() and b.is_tidy()
+  require every chapter: Chapter { a.has(chapter) == b.has(chapter) }
+  claim identical(a, b)
+
+  prove every span in a.spans { b.spans.has(span) } by { has_same_span(a, b, span) }
+  prove every span in b.spans { a.spans.has(span) } by { has_same_span(b, a, span) }
+
+  same_members_sorted(a.spans, b.spans, (x, y) => x.is_before(y))
+}
+
+proof fn has_same_span(a: Chapters, b: Chapters, span: Span) {
+  require a.is_tidy() and b.is_tidy() and a.spans.has(span)
+  require every chapter: Chapter { a.has(chapter) == b.has(chapter) }
+  claim b.spans.has(span)
+
+  start = Chapter { strand: span.strand, number: span.first }
+  prove b.has(start)
+  if b.spans.first_where(it => it.has(start)) is some(other) {
+    ends_are_gaps(a, span)
+    ends_are_gaps(b, other)
+    prove other == span
+  }
+}
+
+proof fn ends_are_gaps(set: Chapters, span: Span) {
+  require set.is_tidy() and set.spans.has(span)
+  claim if span.first > 0 {
+    not set.has(Chapter { strand: span.strand, number: span.first - 1 })
+  }
+
+  claim if span.last < 9_999 {
+    not set.has(Chapter { strand: span.strand, number: span.last + 1 })
+  }
+}
