@@ -52,6 +52,7 @@ fn State.reader_with_id(self, id: Text, comic: Int) -> Reader {
 spec fn State.is_reader(self, reader: Reader, id: Text, comic: Int) -> Bool {
   reader.id == id
     and reader.comic == comic
+    and reader.finished.is_tidy()
     and (every chapter: Chapter {
       reader.finished.has(chapter) == @has_finished(id, comic, chapter)
     })
@@ -111,7 +112,7 @@ pub fn State.visible_post(self, reader: Reader, id: Str) -> VisiblePost {
     result.id == id and @posts.row(id) is some(post) and result.is_of(post)
   }
 
-  claim if succeeds and @is_valid() { @has_true_needs([result]) }
+  claim if succeeds and @is_valid() { @is_all_that_it_needs(result) }
 
   conversation = @posts.get(id)?.conversation else fail not_visible()
   @visible_in(reader, conversation).first_where(it => it.id == id) else fail not_visible()
@@ -139,9 +140,20 @@ pub fn State.author_of(self, visible: VisiblePost) -> Text {
 
 // Returns what the post stands reported for. It doesn't say by whom, or by how many.
 pub fn State.reported_for(self, visible: VisiblePost) -> List<Reason> {
+  claim identical(result, Reason.all.filter(reason => @is_reported_for(visible.id, reason)))
+
   if @reports.count_under(visible.id) == 0 or @is_deleted(visible) { return [] }
   given = @reports.all().under(visible.id).values()
+  prove every reason: Reason {
+    given.any(it => it.reason == reason) == @is_reported_for(visible.id, reason)
+  }
+
   Reason.all.filter(reason => given.any(it => it.reason == reason))
+}
+
+pub spec fn State.is_reported_for(self, id: Text, reason: Reason) -> Bool {
+  @words.row(id) is not none
+    and (any key: (Text, Text) { key.0 == id and @reports.row(key)?.reason == reason })
 }
 
 pub fn State.has_reported(self, reader: Reader, visible: VisiblePost) -> Bool {
@@ -165,6 +177,13 @@ pub fn State.post_to_revise(self, reader: Reader, id: Str) -> VisiblePost {
 pub data OwnHiddenPost { id: Text, written_at: Moment, gives_away: Chapters }
 
 pub fn State.own_hidden_posts(self, reader: Reader) -> List<OwnHiddenPost> {
+  claim every own in result {
+    @posts.row(own.id) is some(post)
+      and post.author_id == reader.id
+      and own.written_at == post.written_at
+      and own.gives_away == post.gives_away
+  }
+
   shown = Set.of(@visible_posts(reader).map(it => it.id))
   all = @posts.all_by(it => it.comic).under(reader.comic).to_list()
   all.filter_map(((id, post)) => {

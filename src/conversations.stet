@@ -1,9 +1,11 @@
 // One conversation, trimmed to what its reader has finished.
+part proofs/conversations
+
 import server/backend { Tx, User }
 import ../share/chapters { Chapters }
-import ./state { State, VisiblePost }
-import ./threads
-import ./unlocked
+import ./state { Reader, State, VisiblePost }
+import ./threads { Thread }
+import ./unlocked { Before }
 
 pub data Words { title: state.Title?, body: state.Body, is_edited: Bool }
 
@@ -27,11 +29,13 @@ pub data Post {
 // Returns the opening post, and then its replies. Each reply is followed by the replies to it.
 export query get(user: User, db: State, comic: Int, id: Text) -> List<Post> {
   reader = db.reader(user, comic)
-  thread = threads.one(db, reader, id)
+  laid_out(db, reader, unlocked.before_last(db, reader), threads.one(db, reader, id))
+}
+
+fn laid_out(db: State, reader: Reader, before: Before, thread: Thread) -> List<Post> {
   visible = thread.posts
   unread = Set.of(thread.unread(db, reader))
-  before = unlocked.before_last(db, reader)
-  parents = Map.of(visible, it => (it.id, Parent { author: db.author_of(it), needs: it.needs }))
+  parents = parents_in(db, visible)
   in_thread_order(visible).map(((at, depth)) => {
     post = visible[at]
     Post {
@@ -49,6 +53,15 @@ export query get(user: User, db: State, comic: Int, id: Text) -> List<Post> {
       has_own_report: db.has_reported(reader, post),
     }
   })
+}
+
+fn parents_in(db: State, visible: [VisiblePost]) -> Map<Text, Parent> {
+  var parents = Map<Text, Parent>()
+  for post in visible {
+    parents[post.id] = Parent { author: db.author_of(post), needs: post.needs }
+  }
+
+  parents
 }
 
 // The page names the posts that it drew, so that one which arrives meanwhile stays unread.

@@ -1,4 +1,6 @@
 // Every comic, with where the member stands in each.
+part proofs/library
+
 import unicode
 import server/backend { User }
 import ./comics { Comic }
@@ -17,20 +19,24 @@ pub data ListedComic {
 }
 
 export query list(user: User, db: State) -> List<ListedComic> {
-  var listed = List<ListedComic>()
-  for row in db.comics.all() {
-    reader = db.reader(user, row.key())
-    visible = threads.of_comic(db, reader)
-    listed.push(ListedComic {
-      id: row.key(),
-      comic: comics.shown(row.value()),
-      chapters: db.listed(row.key()).count(),
-      finished: reader.finished.count(),
-      conversations: visible.size,
-      unread: visible.count(thread => not thread.unread(db, reader).is_empty()),
-      reported: if state.is_editor(user) { visible.count(it => it.has_reports(db)) } else { 0 },
-    })
-  }
-
+  listed = db.comics.all().to_list().map(((id, comic)) => card(db, user, id, comic))
   listed.sorted_by(it => unicode.name_key(it.comic.title))
+}
+
+fn card(db: State, user: User, id: Int, comic: state.Comic) -> ListedComic {
+  reader = db.reader(user, id) catch _ { panic("the comic is in the catalog") }
+  visible = threads.of_comic(db, reader)
+  ListedComic {
+    id,
+    comic: comics.shown(comic),
+    chapters: db.listed(id).count(),
+    finished: reader.finished.count(),
+    conversations: visible.size,
+    unread: visible.map(it => it.unread(db, reader)).count(ids => not ids.is_empty()),
+    reported: if state.is_editor(user) {
+      visible.map(it => it.has_reports(db)).count(it => it)
+    } else {
+      0
+    },
+  }
 }

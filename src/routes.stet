@@ -9,6 +9,7 @@ import ./conversations
 import ./library
 import ./people
 import ./posts
+import ./privacy  // so that it's proved
 import ./reading
 import ./reports
 import ./reset

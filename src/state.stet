@@ -1,7 +1,16 @@
 // What the server saves. Rows are held in memory, and each change is synced to a log on disk before
 // the reply is sent. access.stet says who may see and do what, and rules.stet what no change may
 // do.
-part access, moderating, rules, structure, ticks, visibility, visits, writing
+part access
+part lookalikes
+part moderating
+part proofs/state
+part rules
+part structure
+part ticks
+part visibility
+part visits
+part writing
 
 import calls
 import server/backend { User }

@@ -1,10 +1,12 @@
 // The list of a comic's conversations.
+part proofs/talk
+
 import text_search
 import server/backend { User }
 import ../share/chapters { Chapters }
 import ./state { Reader, State, VisiblePost }
 import ./threads { Thread }
-import ./unlocked { Gain }
+import ./unlocked { Before, Gain }
 
 pub data Preview { author: Text, written_at: Moment, excerpt: Text }
 
@@ -62,10 +64,21 @@ export query list(
   search: Text = "",
   page: Int = 1,
 ) -> TalkPage {
-  var found = entries(db, db.reader(user, comic))
+  reader = db.reader(user, comic)
+  before = unlocked.before_last(db, reader)
   folded = text_search.fold(search)
-  wanted = folded.words().list()
-  if not wanted.is_empty() { found.retain(it => it.thread.mentions(db, wanted)) }
+  matches = matching(db, threads.of_comic(db, reader), folded.words().list())
+  page_of(db, user, entries(db, reader, before, matches), show, page)
+}
+
+fn matching(db: State, take visible: List<Thread>, wanted: [Str]) -> List<Thread> {
+  claim every thread in result { (old visible).has(thread) }
+
+  if not wanted.is_empty() { visible.retain(it => it.mentions(db, wanted)) }
+  visible
+}
+
+fn page_of(db: State, user: User, take found: List<Entry>, show: Filter, page: Int) -> TalkPage {
   offered = Filter.all.filter(it => it is not :reported or state.is_editor(user))
   counts = offered.map(filter => Count { filter, count: found.count(it => it.passes(filter)) })
   found.retain(it => it.passes(show))
@@ -76,15 +89,20 @@ export query list(
   TalkPage { conversations: on_page.map(it => summary(db, it)), counts, page: nearest, page_count }
 }
 
-fn entries(db: State, reader: Reader) -> List<Entry> {
-  before = unlocked.before_last(db, reader)
-  threads.of_comic(db, reader).map(thread => Entry {
+fn entries(db: State, reader: Reader, before: Before, visible: [Thread]) -> List<Entry> {
+  claim every entry in result { visible.has(entry.thread) }
+
+  visible.map(thread => entry_for(db, reader, before, thread))
+}
+
+fn entry_for(db: State, reader: Reader, before: Before, thread: Thread) -> Entry {
+  Entry {
     gain: unlocked.gain_in(db, before, thread),
     unread_count: thread.unread(db, reader).size,
     has_reports: thread.has_reports(db),
     has_own_post: thread.posts.any(post => post.is_by(reader) and not db.is_deleted(post)),
     thread,
-  })
+  }
 }
 
 fn summary(db: State, entry: Entry) -> Summary {

@@ -1,5 +1,7 @@
 // Conversations as one reader sees them. They're made only from visible posts, so whatever is
 // worked out from them, even their order, owes nothing to a hidden one.
+part proofs/threads
+
 import text_search
 import ./state { Reader, State, VisiblePost }
 
@@ -19,7 +21,7 @@ pub fn Thread.has_reports(self, db: State) -> Bool {
 }
 
 pub fn Thread.unread(self, db: State, reader: Reader) -> List<Text> {
-  db.unread_among(reader, @opening().id, @posts)
+  db.unread_among(reader, @opening().conversation, @posts)
 }
 
 // Returns whether one of its posts has all of the `wanted` words, which are already folded.
@@ -33,12 +35,26 @@ pub fn Thread.mentions(self, db: State, wanted: [Str]) -> Bool {
 
 // Returns the comic's conversations, starting with the one that has the newest post.
 pub fn of_comic(db: State, reader: Reader) -> List<Thread> {
+  grouped(without_dead_ends(db, db.visible_posts(reader)))
+}
+
+fn grouped(posts: [VisiblePost]) -> List<Thread> {
+  claim every thread in result {
+    every post in thread.posts {
+      posts.has(post) and post.conversation == thread.posts[0].conversation
+    }
+  }
+
   var newest_first = Map<Text, List<VisiblePost>>()
-  for post in without_dead_ends(db, db.visible_posts(reader)).reversed() {
+  for post in posts.reversed() {
+    invariant every conversation, group in newest_first {
+      every it in group { posts.has(it) and it.conversation == conversation }
+    }
+
     newest_first.get_or_insert(post.conversation, []).push(post)
   }
 
-  newest_first.map((_, posts) => Thread { posts: posts.reversed() })
+  newest_first.map((_, group) => Thread { posts: group.reversed() })
 }
 
 pub fn one(db: State, reader: Reader, id: Str) -> Thread {
@@ -50,6 +66,8 @@ pub fn one(db: State, reader: Reader, id: Str) -> Thread {
 // A deleted post is kept only to hold up replies that this reader can see. If it were kept for
 // hidden ones too, it would show that there were some.
 fn without_dead_ends(db: State, posts: [VisiblePost]) -> List<VisiblePost> {
+  claim every post in result { posts.has(post) }
+
   var needed = Set<Text>()
   for post in posts.reversed() {
     if db.is_deleted(post) and not needed.has(post.id) { continue }

@@ -33,8 +33,7 @@ fn State.finished_releases(self, reader_id: Text, comic: Int) -> List<FinishedRe
     }
   }
 
-  ticked = @ticks_of(reader_id, comic)
-  ticked.filter_map(((key, tick)) => @finished_release((comic, key.2, key.3), tick))
+  @still_listed(@ticks_of(reader_id, comic))
 }
 
 fn State.ticks_of(self, reader_id: Text, comic: Int) -> List<(TickKey, Tick)> {
@@ -48,18 +47,25 @@ fn State.ticks_of(self, reader_id: Text, comic: Int) -> List<(TickKey, Tick)> {
     }
   }
 
+  claim result.strictly_sorted((a, b) => a.0 < b.0)
+
   @ticks.all().under((reader_id, comic)).to_list()
 }
 
-fn State.finished_release(self, key: ReleaseKey, tick: Tick) -> FinishedRelease? {
-  release = try @releases.get(key)
-  FinishedRelease { key, chapters: tick.chapters.within(release.chapters), turn: tick.turn }
+fn State.still_listed(self, ticked: [(TickKey, Tick)]) -> List<FinishedRelease> {
+  ticked.filter_map((((_, comic, edition, number), tick)) => {
+    key = (comic, edition, number)
+    release = try @releases.get(key)
+    FinishedRelease { key, chapters: tick.chapters.within(release.chapters), turn: tick.turn }
+  })
 }
 
 pub fn chapters_in(finished: [FinishedRelease]) -> Chapters {
   claim every chapter: Chapter {
     result.has(chapter) == finished.any(it => it.chapters.has(chapter))
   }
+
+  claim result.is_tidy()
 
   chapters.joined(finished.flat_map(it => it.chapters.spans))
 }

@@ -1,4 +1,6 @@
 // What the last issue or volume that a reader finished has opened up for them.
+part proofs/unlocked
+
 import server/backend { User }
 import ../share/chapters { Chapters }
 import ./state { Reader, State, VisiblePost }
@@ -29,9 +31,12 @@ pub data Tally { conversations: Int = 0, replies: Int = 0 }
 
 export query tally(user: User, db: State, comic: Int) -> Tally {
   reader = db.reader(user, comic)
-  before = before_last(db, reader)
+  tally_of(db, before_last(db, reader), threads.of_comic(db, reader))
+}
+
+fn tally_of(db: State, before: Before, visible: [Thread]) -> Tally {
   var total = Tally {}
-  for thread in threads.of_comic(db, reader) {
+  for thread in visible {
     match gain_in(db, before, thread) {
       :conversation => total.conversations += 1
       :replies(count) => total.replies += count

@@ -56,9 +56,7 @@ fn State.visible_among(self, reader: Reader, ids: [Text]) -> List<VisiblePost> {
     }
 
     invariant if @is_valid() {
-      every key, visible in shown {
-        every chapter: Chapter { visible.needs.has(chapter) == @depends_on(key, chapter) }
-      }
+      every _, visible in shown { @is_all_that_it_needs(visible) }
     }
 
     invariant if @is_valid() and @are_in_order(ids) and @has_every_parent(ids) {
@@ -109,11 +107,14 @@ spec fn VisiblePost.is_of(self, post: Post) -> Bool {
 
 // Each post's `needs` is exactly its own chapters, with those of every post above it.
 spec fn State.has_true_needs(self, shown: [VisiblePost]) -> Bool {
-  every visible in shown {
-    every chapter: Chapter {
+  every visible in shown { @is_all_that_it_needs(visible) }
+}
+
+spec fn State.is_all_that_it_needs(self, visible: VisiblePost) -> Bool {
+  visible.needs.is_tidy()
+    and (every chapter: Chapter {
       visible.needs.has(chapter) == @depends_on(visible.id, chapter)
-    }
-  }
+    })
 }
 
 spec fn State.has_every_parent(self, ids: [Text]) -> Bool {

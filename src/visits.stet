@@ -8,11 +8,22 @@ pub fn State.unread_among(
   conversation: Str,
   posts: [VisiblePost],
 ) -> List<Text> {
+  claim if every post in posts { post.conversation == conversation } {
+    identical(result, posts.filter(it => @is_unread(reader, it)).map(it => it.id))
+  }
+
   visit = @visits.get((reader.id, conversation)) else Visit {}
   posts.filter_map(it => {
     if it.is_by(reader) or visit.seen.has(@saved_number(it)) or @is_deleted(it) { return none }
     it.id
   })
+}
+
+pub spec fn State.is_unread(self, reader: Reader, post: VisiblePost) -> Bool {
+  not post.is_by(reader)
+    and @words.row(post.id) is not none
+    and not (@visits.row((reader.id, post.conversation)) is some(visit)
+      and visit.seen.has(@number_of(post.id)))
 }
 
 // An id that's hidden is ignored, just as one that doesn't exist is.

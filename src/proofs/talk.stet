@@ -1,0 +1,115 @@
+// The steps by which privacy.stet shows that hidden posts make no difference to the list of
+// conversations.
+part of talk
+
+pub proof fn same_list(
+  a: State,
+  b: State,
+  user: User,
+  comic: Int,
+  show: Filter,
+  search: Text,
+  page: Int,
+) {
+  require a.looks_like(b, user.id)
+  claim if list(user, a, comic, show, search, page) returns x
+      and list(user, b, comic, show, search, page) returns y {
+    identical(x, y)
+  }
+
+  state.same_reader(a, b, user, comic)
+  if not a.comics.has(comic) { return }
+  reader = a.reader(user, comic)
+  before = unlocked.before_last(a, reader)
+  wanted = text_search.fold(search).words().list()
+  threads.same_threads(a, b, reader)
+  if threads.of_comic(a, reader) returns visible and threads.of_comic(b, reader) returns _ {
+    same_matches(a, b, reader, visible, wanted)
+    if matching(a, visible, wanted) returns matches {
+      same_entries(a, b, reader, before, matches)
+      if entries(a, reader, before, matches) returns found {
+        same_page(a, b, user, reader, found, show, page)
+      }
+    }
+  }
+}
+
+proof fn same_matches(a: State, b: State, reader: Reader, visible: List<Thread>, wanted: [Str]) {
+  require every thread in visible { thread.is_alike_in(a, b, reader) }
+  claim if matching(a, visible, wanted) returns x and matching(b, visible, wanted) returns y {
+    identical(x, y)
+  }
+
+  prove every thread in visible { thread.mentions(a, wanted) == thread.mentions(b, wanted) } by {
+    threads.same_answers(a, b, reader, thread, wanted)
+  }
+
+  filter_same(visible, it => it.mentions(a, wanted), it => it.mentions(b, wanted))
+}
+
+proof fn same_entries(a: State, b: State, reader: Reader, before: Before, visible: [Thread]) {
+  require every thread in visible { thread.is_alike_in(a, b, reader) }
+  claim if entries(a, reader, before, visible) returns x
+      and entries(b, reader, before, visible) returns y {
+    identical(x, y)
+  }
+
+  prove every thread in visible {
+    if entry_for(a, reader, before, thread) returns x
+        and entry_for(b, reader, before, thread) returns y {
+      identical(x, y)
+    }
+  } by {
+    threads.same_answers(a, b, reader, thread, [])
+    unlocked.same_gain(a, b, reader, before, thread)
+  }
+}
+
+proof fn same_summary(a: State, b: State, reader: Reader, entry: Entry) {
+  require entry.thread.is_alike_in(a, b, reader)
+  claim if summary(a, entry) returns x and summary(b, entry) returns y { identical(x, y) }
+
+  threads.same_answers(a, b, reader, entry.thread, [])
+  prove every post in entry.thread.posts {
+    if preview(a, post) returns x and preview(b, post) returns y { identical(x, y) }
+  } by {
+    same_preview(a, b, reader, post)
+  }
+
+  prove every post in entry.thread.posts {
+    if a.reported_for(post) returns x and b.reported_for(post) returns y { identical(x, y) }
+  }
+
+  filter_same(
+    entry.thread.posts[1..],
+    post => not a.is_deleted(post),
+    post => not b.is_deleted(post),
+  )
+}
+
+proof fn same_page(
+  a: State,
+  b: State,
+  user: User,
+  reader: Reader,
+  found: List<Entry>,
+  show: Filter,
+  page: Int,
+) {
+  require every entry in found { entry.thread.is_alike_in(a, b, reader) }
+  claim if page_of(a, user, found, show, page) returns x
+      and page_of(b, user, found, show, page) returns y {
+    identical(x, y)
+  }
+
+  prove every entry in found {
+    if summary(a, entry) returns x and summary(b, entry) returns y { identical(x, y) }
+  } by {
+    same_summary(a, b, reader, entry)
+  }
+}
+
+proof fn same_preview(a: State, b: State, reader: Reader, post: VisiblePost) {
+  require a.says_the_same(b, reader, [post])
+  claim if preview(a, post) returns x and preview(b, post) returns y { identical(x, y) }
+}
