@@ -47,3 +47,39 @@ spec fn State.has_same_post(self, other: State, member: Text, id: Text) -> Bool 
 spec fn State.has_seen(self, member: Text, post: Post) -> Bool {
   @visits.row((member, post.conversation)) is some(visit) and visit.seen.has(post.number)
 }
+
+// ## Writes
+// Each write on a post claims this, so it can't leave a mark on a parent, a count or anything else
+// that others see.
+pub spec fn State.differs_only_in_post(self, was: State, id: Text) -> Bool {
+  identical(self, State { ..was, posts: @posts, words: @words, reports: @reports })
+    and (every other: Text {
+      if other != id {
+        identical(@posts.row(other), was.posts.row(other))
+          and identical(@words.row(other), was.words.row(other))
+      }
+    })
+    and (every key: (Text, Text) {
+      if key.0 != id { @reports.row(key) == was.reports.row(key) }
+    })
+}
+
+// Writing, editing, deleting, reporting or moderating a post that's hidden from a member leaves a
+// state that looks the same to them. A post that doesn't exist yet isn't shown to anyone.
+pub proof fn hidden_write_leaves_no_trace(before: State, after: State, member: Text, id: Text) {
+  require before.is_valid() and after.is_valid() and after.differs_only_in_post(before, id)
+  require not before.is_shown_to(member, id) and not after.is_shown_to(member, id)
+  claim before.looks_like(after, member)
+
+  prove every other: Text {
+    if before.is_shown_to(member, other) { after.is_shown_to(member, other) }
+  } by {
+    stays_shown(before, after, member, id, other)
+  }
+
+  prove every other: Text {
+    if after.is_shown_to(member, other) { before.is_shown_to(member, other) }
+  } by {
+    stays_shown(after, before, member, id, other)
+  }
+}

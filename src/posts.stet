@@ -44,6 +44,8 @@ export mutation revise(
   id: Text,
   change: Edit<Revision>,
 ) -> Revision {
+  claim db.differs_only_in_post(old db, id)
+
   reader = db.writer(tx, comic)
   saved = db.current_words(db.post_to_revise(reader, id))
   typed = change.over(Revision { title: saved.title, body: saved.body })
@@ -57,7 +59,11 @@ export mutation revise(
   Revision { title: typed.title, body: typed.body }
 }
 
-export mutation delete(edit db: State, edit tx: Tx, id: Text) { db.delete_own_post(tx, id) }
+export mutation delete(edit db: State, edit tx: Tx, id: Text) {
+  claim db.differs_only_in_post(old db, id)
+
+  db.delete_own_post(tx, id)
+}
 
 pub data HiddenPost { key id: Text, written_at: Moment, gives_away: Chapters }
 
@@ -79,6 +85,8 @@ data NewPost { id: Text, comic: Int, parent: Text?, words: Words, gives_away: Ch
 
 NewPost is backend.Change {
   fn save(self, _user: User, edit db: State, edit tx: Tx) -> Text {
+    claim db.differs_only_in_post(old db, @id)
+
     db.add_post(tx, db.writer(tx, @comic), @id, @parent, @words, @gives_away)
     @id
   }

@@ -12,12 +12,16 @@ pub data Case { id: Text, words: Words, reported_for: List<Reason> }
 
 // With no `reason`, this takes the member's report back.
 export mutation set(edit db: State, edit tx: Tx, comic: Int, id: Text, reason: Reason?) {
+  claim db.differs_only_in_post(old db, id)
+
   post = db.visible_post(db.writer(tx, comic), id)
   _ = db.current_words(post)
   db.set_report(tx, post, reason)
 }
 
 export mutation dismiss(edit db: State, edit tx: Tx, comic: Int, seen: Seen<Case>) {
+  claim db.differs_only_in_post(old db, seen.value.id)
+
   post = post_as_seen(db, tx, comic, seen)
   db.end_reports(tx, post, Reason.all)
 }
@@ -29,6 +33,8 @@ export mutation add_chapters(
   seen: Seen<Case>,
   gives_away: List<Text>,
 ) {
+  claim db.differs_only_in_post(old db, seen.value.id)
+
   post = post_as_seen(db, tx, comic, seen)
   more = posts.declared(gives_away)
   if post.needs.covers(more) {
@@ -40,6 +46,8 @@ export mutation add_chapters(
 }
 
 export mutation remove_post(edit db: State, edit tx: Tx, comic: Int, seen: Seen<Case>) {
+  claim db.differs_only_in_post(old db, seen.value.id)
+
   post = post_as_seen(db, tx, comic, seen)
   db.remove_words(tx, post)
   db.end_reports(tx, post, Reason.all)

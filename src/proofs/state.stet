@@ -112,3 +112,18 @@ proof fn same_details(a: State, b: State, reader: Reader, posts: [VisiblePost]) 
   require every post in posts { a.is_shown_to(reader.id, post.id) }
   claim a.says_the_same(b, reader, posts)
 }
+
+// No post that's shown can be under the hidden one.
+proof fn stays_shown(a: State, b: State, member: Text, hidden: Text, id: Text) {
+  require a.is_valid() and identical(a.ticks, b.ticks) and identical(a.releases, b.releases)
+  require every other: Text {
+    if other != hidden { identical(a.posts.row(other), b.posts.row(other)) }
+  }
+
+  require not a.is_shown_to(member, hidden) and a.is_shown_to(member, id)
+  claim b.is_shown_to(member, id)
+  claim every chapter: Chapter { a.depends_on(id, chapter) == b.depends_on(id, chapter) }
+  decreases a.number_of(id)
+
+  if a.posts.row(id)?.parent is some(parent) { stays_shown(a, b, member, hidden, parent) }
+}
