@@ -21,6 +21,8 @@ pub fn State.end_reports(edit self, tx: saved_state.Tx, visible: VisiblePost, re
 }
 
 pub fn State.widen_post(edit self, tx: saved_state.Tx, visible: VisiblePost, more: Chapters) {
+  claim if succeeds { @has_added(old self, visible.id, more) }
+
   check_editor(tx.role)
   post = @posts.get(visible.id) else panic("a post is never removed")
 

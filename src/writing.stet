@@ -11,6 +11,23 @@ pub fn State.add_post(
   words: Words,
   gives_away: Chapters,
 ) {
+  // Refusing everything would keep the rules too, so this says when a post is taken.
+  claim if (old self).is_valid() {
+    succeeds
+      == (reader.finished.covers(gives_away)
+        and (if parent_id is some(parent) {
+          (old self).may_see(reader, parent) and old @words.has(parent)
+        }))
+  }
+
+  claim if succeeds {
+    @posts.row(id) is some(post)
+      and post.comic == reader.comic
+      and post.parent == parent_id
+      and post.gives_away == gives_away
+      and @words.row(id) == words
+  }
+
   conversation = match parent_id {
     some(parent) => {
       visible = @visible_post(reader, parent)
@@ -44,10 +61,23 @@ pub fn State.revise_post(
   words: Words,
   more_chapters: Chapters,
 ) {
+  claim if succeeds {
+    @has_added(old self, id, more_chapters) and @words.row(id) == words
+  }
+
   post = @own_post(tx, id)
   check_has_finished(reader, more_chapters)
   @posts.put(id, Post { ..post, gives_away: post.gives_away.plus(more_chapters) })
   @words.put(id, words)
+}
+
+// The post gives away just what it did in `was`, and `more`.
+spec fn State.has_added(self, was: State, id: Text, more: Chapters) -> Bool {
+  @posts.row(id) is some(post)
+    and was.posts.row(id) is some(earlier)
+    and (every chapter: Chapter {
+      post.gives_away.has(chapter) == (earlier.gives_away.has(chapter) or more.has(chapter))
+    })
 }
 
 // Only the words go. The post keeps its place and its chapters, since its replies inherit those.
