@@ -19,6 +19,17 @@ pub fn answer(member: TestClient, comic: Sample, parent: Str, body: Body, gives_
   member.send(Server.posts.reply(comic.id, parent, Reply { body, gives_away: [gives_away] }))
 }
 
+// These two call an export with no server, and then make its change as the server would.
+pub fn begin_directly(edit db: State, edit tx: Tx, comic: Int, post: Opening) -> Text {
+  user = backend.fake_user(tx.user_id)
+  begin(user, comic, post).value.save(user, edit db, edit tx)
+}
+
+pub fn reply_directly(edit db: State, edit tx: Tx, comic: Int, parent: Text, post: Reply) -> Text {
+  user = backend.fake_user(tx.user_id)
+  reply(user, comic, parent, post).value.save(user, edit db, edit tx)
+}
+
 // Returns a member who has finished all of the comic.
 pub fn up_to_date(name: Str, comic: Sample) -> TestClient {
   member = joined(name)

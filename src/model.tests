@@ -1,0 +1,290 @@
+// A slow, plain model of the whole board, written from SPEC.md and NOTES.md. It shares no logic
+// with the server. routes.tests takes generated steps in both, and compares what each member is
+// sent.
+import ../share/chapters { Chapters }
+import ../share/notation { ch }
+import ./conversations { Parent }
+import ./posts { HiddenPost }
+import ./state { Reason }
+import ./talk { Filter, Preview, Summary }
+import ./unlocked { Gain }
+
+// Everything is drawn from a few values, so that steps often meet. Only Ed is an editor.
+pub type Who = ann | bo | ed
+pub type Word = cat | dog | owl
+pub type Shelf = Int where 0 <= it <= 3  // One of four releases.
+
+// A set of chapters, with a bit for each of these.
+pub type Mask = u8 where it <= 15
+const chapter_names: List<Text> = ["1", "2", "3", "S1"]
+
+pub fn picked(mask: Mask) -> List<Text> {
+  [0, 1, 2, 3].filter(bit => ((mask >> bit) & 1) == 1).map(bit => chapter_names[bit])
+}
+
+pub fn chapters_of(mask: Mask) -> Chapters { ch(picked(mask).join(",")) }
+
+fn includes(set: Mask, part: Mask) -> Bool { (set & part) == part }
+
+pub type Action =
+  | tick(Shelf, shown: Mask?)  // With none, the reader's screen is up to date.
+  | untick(Shelf)
+  | correct(Shelf, Mask)  // With no chapters, this removes the release.
+  | begin(Word, Mask)
+  | reply(Word, Mask)
+  | revise(Word, Mask)
+  | delete
+  | open
+  | report(Reason?)
+  | dismiss
+  | add_chapters(Mask)
+  | remove
+
+data Tick { who: Who, shelf: Shelf, chapters: Mask }
+
+pub data Post {
+  id: Text,
+  parent: Int?,
+  author: Who,
+  chapters: Mask,
+  title: Word?,
+  body: Word?,  // This is none once it's deleted.
+  is_edited: Bool = false,
+  reports: Map<Who, Reason> = Map(),
+  seen_by: Set<Who> = Set(),
+}
+
+// Posts and ticks are oldest first, and a post is known by its position.
+pub data Model { releases: List<Mask>, ticks: List<Tick> = [], posts: List<Post> = [] }
+
+pub fn written_at(at: Int) -> Moment { Moment.epoch() + 1s * at }
+
+// ## Who sees what
+
+fn Model.counted_ticks(self, who: Who) -> List<Tick> {
+  @ticks.filter(it => it.who == who and @releases[it.shelf] != 0)
+}
+
+fn Model.read_in(self, ticks: [Tick]) -> Mask {
+  var all: Mask = 0
+  for tick in ticks { all = all | (tick.chapters & @releases[tick.shelf]) }
+  all
+}
+
+pub fn Model.finished(self, who: Who) -> Mask { @read_in(@counted_ticks(who)) }
+
+pub fn Model.last_release(self, who: Who) -> Shelf? { @counted_ticks(who).last()?.shelf }
+
+pub fn Model.listed(self) -> Mask { @releases[0] | @releases[1] | @releases[2] | @releases[3] }
+
+fn Model.needs(self, at: Int) -> Mask {
+  @posts[at].chapters | @needs(@posts[at].parent else return @posts[at].chapters)
+}
+
+pub fn Model.opening_of(self, at: Int) -> Int { @opening_of(@posts[at].parent else return at) }
+
+fn Model.may_see(self, who: Who, at: Int) -> Bool { includes(@finished(who), @needs(at)) }
+
+fn Model.can_read(self, who: Who, at: Int) -> Bool {
+  @may_see(who, at) and @posts[at].body is not none
+}
+
+fn Model.is_unlocked(self, who: Who, at: Int) -> Bool {
+  var ticks = @counted_ticks(who)
+  _ = ticks.pop()
+  not includes(@read_in(ticks), @needs(at))
+}
+
+fn Model.is_unread(self, who: Who, at: Int) -> Bool {
+  @can_read(who, at) and @posts[at].author != who and not @posts[at].seen_by.has(who)
+}
+
+pub fn Model.reported_for(self, at: Int) -> List<Reason> {
+  if @posts[at].body is none { return [] }
+  Reason.all.filter(reason => @posts[at].reports.any((_, given) => given == reason))
+}
+
+fn Model.positions(self) -> List<Int> { List.filled_by(@posts.size, at => at) }
+
+// ## Steps
+
+// Returns whether the action is allowed. It's on the post `at`, and a new post gets `new_id`.
+pub fn Model.apply(edit self, who: Who, action: Action, at: Int, new_id: Text) -> Bool {
+  may_moderate = who is :ed and at < @posts.size and @can_read(who, at)
+  match action {
+    :tick(shelf, shown) => {
+      if @releases[shelf] == 0 { return false }
+      @tick(Tick { who, shelf, chapters: @releases[shelf] & (shown else 15) })
+    }
+    :untick(shelf) => @ticks.retain(it => it.who != who or it.shelf != shelf)
+    :correct(shelf, chapters) => {
+      if who is not :ed or (chapters == 0 and @releases[shelf] == 0) { return false }
+      @releases[shelf] = chapters
+    }
+    :begin(word, chapters) => {
+      if not includes(@finished(who), chapters) { return false }
+      @posts.push(Post { id: new_id, parent: none, author: who, chapters, title: word, body: word })
+    }
+    :reply(word, chapters) => {
+      if not @can_read(who, at) or not includes(@finished(who), chapters) { return false }
+      @posts.push(Post { id: new_id, parent: at, author: who, chapters, title: none, body: word })
+    }
+    :revise(word, more) => {
+      if @posts[at].author != who or not @can_read(who, at) { return false }
+      if not includes(@finished(who), more) { return false }
+      edit post = @posts[at]
+      post.is_edited = post.is_edited or post.body != word
+      (post.body, post.chapters) = (word, post.chapters | more)
+    }
+    :delete => {
+      if @posts[at].author != who { return false }
+      @posts[at].body = none
+    }
+    :open => for other in @positions() {
+      if @opening_of(other) == @opening_of(at) and @may_see(who, other) {
+        @posts[other].seen_by.add(who)
+      }
+    }
+    :report(reason) => {
+      if not @can_read(who, at) { return false }
+      @posts[at].reports.retain((reporter, _) => reporter != who)
+      if reason is some(given) { @posts[at].reports[who] = given }
+    }
+    :dismiss | :remove => {
+      if not may_moderate { return false }
+      @posts[at].reports = Map()
+      if action is :remove { @posts[at].body = none }
+    }
+    :add_chapters(more) => {
+      if not may_moderate or includes(@needs(at), more) or not includes(@listed(), more) {
+        return false
+      }
+
+      @posts[at].chapters = @posts[at].chapters | more
+      @posts[at].reports.retain((_, reason) => reason is not :spoiler)
+    }
+  }
+
+  true
+}
+
+// Ticking a release again only makes it the last if that confirms a chapter.
+fn Model.tick(edit self, tick: Tick) {
+  if @ticks.find_where(it => it.who == tick.who and it.shelf == tick.shelf) is some(at) {
+    if includes(@ticks[at].chapters, tick.chapters) {
+      @ticks[at] = tick
+      return
+    }
+
+    @ticks.remove(at)
+  }
+
+  @ticks.push(tick)
+}
+
+// ## What a member is sent
+
+fn Model.readable_in(self, who: Who, opening: Int) -> List<Int> {
+  @positions().filter(at => @opening_of(at) == opening and @can_read(who, at))
+}
+
+// Returns the conversations' opening posts, starting with the one that has the newest post.
+pub fn Model.openings(self, who: Who, filter: Filter, search: [Word]) -> List<Int> {
+  found = @positions().filter(opening => {
+    own = @readable_in(who, opening)
+    own.any(at => search.all(word => @posts[at].title == word or @posts[at].body == word))
+      and own.any(at => @passes(who, at, filter))
+  })
+
+  found.sorted_by(opening => 0 - (@readable_in(who, opening).last() else 0))
+}
+
+fn Model.passes(self, who: Who, at: Int, filter: Filter) -> Bool {
+  match filter {
+    :everything => true
+    :unlocked => @is_unlocked(who, at)
+    :unread => @is_unread(who, at)
+    :own => @posts[at].author == who
+    :reported => not @reported_for(at).is_empty()
+  }
+}
+
+pub fn Model.summary(self, who: Who, opening: Int) -> Summary {
+  post = @posts[opening]
+  own = @readable_in(who, opening)
+  replies = own.filter(at => at != opening)
+  title: Text = if not @reported_for(opening).is_empty() {
+    "Reported post"
+  } else {
+    @words(opening)?.title else "Deleted post"
+  }
+
+  Summary {
+    id: post.id,
+    title,
+    needs: chapters_of(post.chapters),
+    opening: @preview(opening),
+    reply_count: replies.size,
+    latest_reply: replies.filter_map(at => @preview(at)).last(),
+    gain: @gain(who, opening),
+    unread_count: own.count(at => @is_unread(who, at)),
+  }
+}
+
+pub fn Model.gain(self, who: Who, opening: Int) -> Gain {
+  count = @readable_in(who, opening).count(at => @is_unlocked(who, at))
+  if count == 0 { return :nothing }
+  if @is_unlocked(who, opening) { :conversation } else { :replies(count) }
+}
+
+fn Model.preview(self, at: Int) -> Preview? {
+  body = try @posts[at].body
+  if not @reported_for(at).is_empty() { return none }
+  Preview { author: @author(at), written_at: written_at(at), excerpt: body.name }
+}
+
+fn Model.author(self, at: Int) -> Text {
+  if @posts[at].body is none { "a deleted post" } else { @posts[at].author.name }
+}
+
+pub fn Model.words(self, at: Int) -> conversations.Words? {
+  post = @posts[at]
+  body = try post.body
+  conversations.Words {
+    title: post.title.map(it => Text(it.name)),
+    body: Text(body.name),
+    is_edited: post.is_edited,
+  }
+}
+
+// Returns the post and all that's drawn under it, or nothing if it isn't drawn.
+pub fn Model.drawn(self, who: Who, at: Int, depth: Int = 0) -> List<conversations.Post> {
+  post = @posts[at]
+  replies = @positions().filter(it => @posts[it].parent == at)
+  below = replies.flat_map(it => @drawn(who, it, depth: depth + 1))
+  if not @can_read(who, at) and below.is_empty() { return [] }
+  own = conversations.Post {
+    id: post.id,
+    depth,
+    parent: post.parent.map(it => Parent { author: @author(it), needs: chapters_of(@needs(it)) }),
+    author: @author(at),
+    is_own: post.author == who,
+    written_at: written_at(at),
+    words: @words(at),
+    needs: chapters_of(@needs(at)),
+    is_unlocked: @is_unlocked(who, at),
+    is_unread: @is_unread(who, at),
+    reported_for: @reported_for(at),
+    has_own_report: post.reports.has(who),
+  }
+
+  [own] + below
+}
+
+pub fn Model.own_hidden(self, who: Who) -> List<HiddenPost> {
+  @positions().filter_map(at => {
+    post = @posts[at]
+    if post.author != who or post.body is none or @may_see(who, at) { return none }
+    HiddenPost { id: post.id, written_at: written_at(at), gives_away: chapters_of(post.chapters) }
+  })
+}
