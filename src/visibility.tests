@@ -5,18 +5,19 @@ import server/scenarios { TestClient, anonymous }
 import server/two_worlds
 import ../share/notation { ch }
 import ./account { joined, signed_in }
-import ./catalog { add_comic, Sample }
+import ./catalog { add_comic, releases_in, Sample }
 import ./conversations
 import ./main { play }
+import ./people { invited }
 import ./posts { answer, begin_talk, Opening, Revision, up_to_date }
-import ./reading { catch_up, ReleaseId }
-import ./reports { Case }
+import ./reading { catch_up, ReleaseId, untick }
+import ./reports { Case, case_of }
+
+// Finishing a post's chapters is meant to reveal it.
+const ticking: [Str] = ["POST /_calls/reading/set_ticked", "POST /_calls/reading/tick_all"]
 
 test "nothing gives away a hidden post, even to an admin" with scenarios {
   set_time_limit(15m)
-
-  // Finishing a post's chapters is meant to reveal it.
-  ticking: [Str] = ["POST /_calls/reading/set_ticked", "POST /_calls/reading/tick_all"]
   two_worlds.run(play, except: ticking, worlds => {
     (admin, bo) = (signed_in("admin"), joined("bo"))
     comic = add_comic(admin)
@@ -43,6 +44,51 @@ test "nothing gives away a hidden post, even to an admin" with scenarios {
   })
 }
 
+// Bo's own reply is hidden from him too, and he's told that much. He mustn't learn what goes on
+// above it or under it.
+test "nothing gives away that a hidden post was edited, reported or moderated" with scenarios {
+  set_time_limit(15m)
+  two_worlds.run(play, except: ticking, worlds => {
+    (admin, (ed, _)) = (signed_in("admin"), invited("ed", :editor))
+    comic = add_comic(admin)
+    (ann, bo) = (up_to_date("ann", comic), joined("bo"))
+    catch_up(ed, comic, comic.magazine, 13)
+    catch_up(admin, comic, comic.books, 1)
+    catch_up(bo, comic, comic.books, 2)
+    open = begin_talk(bo, comic, "Harbor", "2")
+    (cat, dog) = (answer(ann, comic, open, "Cat", "6"), answer(ann, comic, open, "Dog", "7"))
+    own = answer(bo, comic, cat, "Me too", "")
+    finale = begin_talk(ann, comic, "Finale", "12")
+    _ = begin_talk(bo, comic, "Newer", "3")
+    untick(bo, comic, comic.books, 2)
+
+    _ = worlds.secretly(owner: ann, outsiders: [copy bo, copy admin, anonymous()], () => {
+      was = Revision { title: none, body: "Cat" }
+      change = Edit.of(was, Revision { ..was, body: "The cat is the king", gives_away: ["9"] })
+      _ = ann.send(Server.posts.revise(comic.id, cat, change))
+      _ = answer(ann, comic, own, "This answers Bo", "")
+      for id in [copy cat, copy dog, copy own] {
+        ann.send(Server.reports.set(comic.id, id, :spoiler))
+      }
+
+      ed.send(Server.reports.add_chapters(comic.id, case_of(ed, comic, open, cat), ["11"]))
+      ed.send(Server.reports.dismiss(comic.id, case_of(ed, comic, open, own)))
+      ed.send(Server.reports.remove_post(comic.id, case_of(ed, comic, open, dog)))
+      ann.send(Server.conversations.mark_read(comic.id, open, [copy open, copy own]))
+
+      title = Revision { title: "Finale", body: "Finale" }
+      ann.post_call(Server.posts.revise(comic.id, finale, Edit.of(title, Revision {
+        ..title,
+        title: "King",
+      })))
+    })
+
+    for target in [cat, dog, finale, own] {
+      for outsider in [copy bo, copy admin] { try_every_write(outsider, comic, open, target) }
+    }
+  })
+}
+
 test "nobody can tell what I've ticked" with scenarios {
   set_time_limit(15m)
   two_worlds.run(play, worlds => {
@@ -55,6 +101,11 @@ test "nobody can tell what I've ticked" with scenarios {
       outsiders: [copy bo, copy admin],
       () => ann.post_call(Server.reading.set_ticked(volume, ch("1-4"))),
     )
+    admin.send(Server.reports.dismiss(comic.id, case_of(admin, comic, open, open)))
+    other = begin_talk(ann, comic, "Other", "")
+    admin.send(Server.reports.remove_post(comic.id, case_of(admin, comic, other, other)))
+    third = begin_talk(ann, comic, "Third", "")
+    admin.send(Server.reports.add_chapters(comic.id, case_of(admin, comic, third, third), ["2"]))
     for outsider in [bo, admin] { try_every_write(outsider, comic, open, open) }
   })
 }
@@ -76,4 +127,9 @@ fn try_every_write(member: TestClient, comic: Sample, open: Str, target: Str) {
   _ = member.post_call(Server.reports.remove_post(comic.id, seen))
   correction = Edit<Text>.of("1–4", "1-3")
   _ = member.post_call(Server.catalog.correct_release(comic.id, comic.books, 1, correction))
+
+  // This has chapter 12, which a hidden post may be the only one to give away.
+  issue = Seen.of(releases_in(member, comic, comic.magazine).filter(it => it.number == 12))
+  _ = member.post_call(Server.catalog.remove_releases(comic.id, comic.magazine, issue))
+  _ = member.post_call(Server.catalog.add_releases(comic.id, comic.magazine, 12, "12", none))
 }
