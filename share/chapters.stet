@@ -47,7 +47,6 @@ pub fn joined(spans: [Span]) -> Chapters {
       runs.any(it => it.has(chapter)) == sorted[..at].any(it => it.has(chapter))
     }
 
-    invariant are_apart(runs)
     invariant every run in runs {
       every later in sorted[at..] {
         Int(run.strand) < Int(later.strand)
@@ -144,6 +143,7 @@ pub proof fn tidy_sets_have_one_form(a: Chapters, b: Chapters) {
   prove every span in a.spans { b.spans.has(span) } by { has_same_span(a, b, span) }
   prove every span in b.spans { a.spans.has(span) } by { has_same_span(b, a, span) }
 
+  // Both lists are in order, so having the same spans makes them equal.
   same_members_sorted(a.spans, b.spans, (x, y) => x.is_before(y))
 }
 
@@ -153,11 +153,9 @@ proof fn has_same_span(a: Chapters, b: Chapters, span: Span) {
   claim b.spans.has(span)
 
   start = Chapter { strand: span.strand, number: span.first }
-  prove b.has(start)
   if b.spans.first_where(it => it.has(start)) is some(other) {
     ends_are_gaps(a, span)
     ends_are_gaps(b, other)
-    prove other == span
   }
 }
 

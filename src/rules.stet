@@ -1,5 +1,6 @@
 // The rules that every change has to follow, whichever mutation or sign-up made it. If one is
-// broken, nothing is saved. `stet prove` shows that no mutation breaks one that says `keeps_rule`.
+// broken, nothing is saved. `stet prove` shows that no mutation breaks one that has a
+// `proved require`.
 part of state
 
 pub State is saved_state.Stored {

@@ -8,7 +8,7 @@ pub proof fn same_layout(a: State, b: State, reader: Reader, before: Before, thr
     identical(x, y)
   }
 
-  threads.same_answers(a, b, reader, thread, [])
+  threads.same_answers(a, b, reader, thread)
   same_parents(a, b, thread.posts)
 }
 

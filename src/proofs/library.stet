@@ -27,7 +27,7 @@ proof fn same_card(a: State, b: State, user: User, id: Int, comic: state.Comic) 
         identical(x, y)
       }) and (if thread.has_reports(a) returns x and thread.has_reports(b) returns y { x == y })
     } by {
-      threads.same_answers(a, b, reader, thread, [])
+      threads.same_answers(a, b, reader, thread)
     }
   }
 }

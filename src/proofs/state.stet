@@ -98,11 +98,6 @@ proof fn same_lists(a: State, b: State, reader: Reader, xs: [VisiblePost], ys: [
 
   prove every x in xs { has_post(ys, x.id) }
   prove every y in ys { has_post(xs, y.id) }
-  prove every x in xs { ys.has(x) }
-  prove every y in ys { xs.has(y) }
-  prove xs.strictly_sorted((x, y) => a.number_of(x.id) < a.number_of(y.id))
-  prove every y in ys { a.is_shown_to(reader.id, y.id) }
-  prove ys.strictly_sorted((x, y) => a.number_of(x.id) < a.number_of(y.id))
 
   same_members_sorted(xs, ys, (x, y) => a.number_of(x.id) < a.number_of(y.id))
 }

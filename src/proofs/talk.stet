@@ -40,10 +40,6 @@ proof fn same_matches(a: State, b: State, reader: Reader, visible: List<Thread>,
     identical(x, y)
   }
 
-  prove every thread in visible { thread.mentions(a, wanted) == thread.mentions(b, wanted) } by {
-    threads.same_answers(a, b, reader, thread, wanted)
-  }
-
   filter_same(visible, it => it.mentions(a, wanted), it => it.mentions(b, wanted))
 }
 
@@ -60,8 +56,7 @@ proof fn same_entries(a: State, b: State, reader: Reader, before: Before, visibl
       identical(x, y)
     }
   } by {
-    threads.same_answers(a, b, reader, thread, [])
-    unlocked.same_gain(a, b, reader, before, thread)
+    threads.same_answers(a, b, reader, thread)
   }
 }
 
@@ -69,7 +64,7 @@ proof fn same_summary(a: State, b: State, reader: Reader, entry: Entry) {
   require entry.thread.is_alike_in(a, b, reader)
   claim if summary(a, entry) returns x and summary(b, entry) returns y { identical(x, y) }
 
-  threads.same_answers(a, b, reader, entry.thread, [])
+  threads.same_answers(a, b, reader, entry.thread)
   prove every post in entry.thread.posts {
     if preview(a, post) returns x and preview(b, post) returns y { identical(x, y) }
   } by {

@@ -22,15 +22,13 @@ pub proof fn same_threads(a: State, b: State, reader: Reader) {
   same_without_dead_ends(a, b, a.visible_posts(reader))
 }
 
-pub proof fn same_answers(a: State, b: State, reader: Reader, thread: Thread, wanted: [Str]) {
+pub proof fn same_answers(a: State, b: State, reader: Reader, thread: Thread) {
   require thread.is_alike_in(a, b, reader)
   claim if thread.title(a) returns x and thread.title(b) returns y { identical(x, y) }
   claim if thread.has_reports(a) returns x and thread.has_reports(b) returns y { x == y }
   claim if thread.unread(a, reader) returns x and thread.unread(b, reader) returns y {
     identical(x, y)
   }
-
-  claim if thread.mentions(a, wanted) returns x and thread.mentions(b, wanted) returns y { x == y }
 }
 
 pub proof fn same_thread(a: State, b: State, reader: Reader, id: Str) {

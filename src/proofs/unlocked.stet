@@ -1,11 +1,6 @@
 // The steps by which privacy.stet shows that hidden posts make no difference to what was unlocked.
 part of unlocked
 
-pub proof fn same_gain(a: State, b: State, reader: Reader, before: Before, thread: Thread) {
-  require thread.is_alike_in(a, b, reader)
-  claim identical(gain_in(a, before, thread), gain_in(b, before, thread))
-}
-
 pub proof fn same_tally(a: State, b: State, reader: Reader, before: Before, visible: [Thread]) {
   require every thread in visible { thread.is_alike_in(a, b, reader) }
   claim if tally_of(a, before, visible) returns x and tally_of(b, before, visible) returns y {
