@@ -1,6 +1,5 @@
 // The rules that every change has to follow, whichever mutation or sign-up made it. If one is
-// broken, nothing is saved. `stet prove` shows that no mutation breaks one that has a
-// `proved require`.
+// broken, nothing is saved. `stet prove` shows that no mutation breaks any of them.
 part of state
 
 pub State is saved_state.Stored {
@@ -26,10 +25,11 @@ pub State is saved_state.Stored {
     is_editor = tx.role >= Role.editor.rank()
 
     only_own_name = names.all_changes(before.names, (member_id, _, _) => member_id == tx.user_id)
-    tx.guard_rule(
+    kept_names = tx.keeps_rule(
       "only an admin can set someone else's name",
       only_own_name or tx.role >= Role.admin.rank(),
     )
+    proved require kept_names
 
     is_same_catalog = comics.all_changes(before.comics, (_, _, _) => false)
       and editions.all_changes(before.editions, (_, _, _) => false)
