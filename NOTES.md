@@ -12,7 +12,7 @@ A *release* is an issue or a volume. A *post* is a conversation's opening or a r
 2. A chapter counts as finished whichever edition I read it in.
 3. Nothing tells me about someone else's hidden post: no preview, count, search result, order, id or refusal. Its address gives the same answer as one that never existed.
 4. Only I can tick or untick my reading, and nobody else sees it. An editor's change never finishes a chapter that I haven't ticked.
-5. A post's chapters can be added to, but never taken away, and a reply never moves to another parent. Deleting a post doesn't free its replies.
+5. A post's chapters can be added to, but never taken away, and a reply never moves to another parent. Deleting a post doesn't free its replies, and deleted words never come back.
 6. Nobody posts from my account or changes my words. Only I or an editor can delete my post or add to its chapters.
 7. Only editors change the comics, their editions and what each release contains.
 

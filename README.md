@@ -17,21 +17,27 @@ Open http://127.0.0.1:8081, sign in as that admin, and add a comic, an edition a
 
 ## What's proved, and what's tested
 Proved, for every input:
-- A reader's finished chapters are exactly those that were in a release when they ticked it, and still are, in any edition.
-- The two functions that list posts for a reader never give one unless the reader has finished its chapters and those of every post above it. The filter that they share drops no post which the reader may see, if it's given parents first. That they give it all of the posts, in that order, is only tested.
-- No mutation lets a member change the catalog, or lets anyone tick, mark as read, post or report from another's account. Only its author changes a post's words, and only they or an editor can delete them or add chapters. Only its reporter or an editor ends a report.
-- No mutation takes a chapter off a post, or moves a post, and a reply is always in its parent's conversation.
+- **Ticks.** Ticking a release saves exactly the chapters that were both on the reader's screen and listed, and changes no other tick. No mutation saves a tick with a chapter that its release doesn't list. A reader's finished chapters are exactly those of their ticks that are still in the release, in any edition. The server takes the page's word for what was on the screen.
+- **Who sees a post.** The three functions that fetch posts for a reader give one if, and only if, the reader has finished its chapters and those of every post above it. The lists are oldest first, and each post comes with exactly those chapters. That the queries then draw and count all of them is only tested.
+- **Previews and counts.** Take two boards that differ only in the posts that are hidden from a member, with their words and reports, and in other people's ticks and read marks. The member gets the same reply or refusal from both, for the list of conversations with any search, filter and page, a conversation, the library, what was unlocked, their progress and the catalog. Writing, editing, deleting, reporting or moderating a post that's hidden from them before and after only makes a difference of that kind. The proof is in src/privacy.stet, and covers just the queries that it names.
+- **Writing.** Once its form has been read, a post is accepted exactly when its author has finished the chapters that it declares, and can see its parent, which isn't deleted. It's saved with those chapters, and adding more adds just those. Reading the chapters from what was typed is only tested.
+- **Hidden posts can't be touched.** No mutation lets anyone reply to, edit, report or moderate a post that they can't see, though an author can delete their own. The function that looks a post up gives the same refusal for a hidden one as for a missing one.
+- **Who may change what.** No mutation lets a member change the catalog, lets anyone but an admin set another's name, or lets anyone tick, mark as read, post or report from another's account. Only its author changes a post's words, and only they or an editor can delete them or add chapters. Only its reporter or an editor ends a report.
+- **What stays.** No mutation takes a chapter off a post, moves a post or puts back deleted words. Every reply is in its parent's conversation and comes after it, and an opening post starts its own.
+
+The proofs about who sees a post rest on that last sentence, so a new release also checks it on all of the saved posts, and won't start if it's false. The rules in src/rules.stet are checked at each save as well. The proofs take the store's word for its tables and indexes, trust sign-in to say who is calling, and say nothing of a call that panics.
 
 Only tested:
-- That previews, counts, order, search, ids and refusals give away nothing about a hidden post, and that nobody sees another's ticks. Those tables are private to one module, and src/visibility.tests compares the server's replies with a secret and without it.
-- What the last volume unlocked, the chapters shown on a reply, and the counts. src/threads.tests compares conversations, reply counts and unlocked posts with a plain model.
-- Reading typed chapters, unread marks, the steps of a report, accounts, and everything in the page.
+- That what a member is sent is right and complete: previews, counts, order, search, filters, unread marks, which release was last and what it unlocked, and the steps of a report. src/routes.tests takes generated steps both in the real exports and in a plain model, and compares the replies and what's refused. That has one comic and three members, and leaves out paging and the editors' count of reports, which have scenes.
+- That the replies to writes, new posts' ids, the list of one's own hidden posts and the account routes give away nothing about a hidden post or another's ticks. src/visibility.tests plays three scenes with a secret and without it, and compares all that the server sends. Of that list, it's proved only that it has the member's own posts, with their own dates and chapters.
+- That an editor can only add a listed chapter to a post, reading typed chapters, accounts, and everything in the page.
 
-Neither: someone who times the server's replies, or watches their page refresh after each save, can tell that there's activity which they aren't shown. Each list walks all of a comic's posts, which took about 50 ms with 20,000 of them.
+Neither: someone who times the server's replies, or watches their page refresh after each save, can tell that there's activity which they aren't shown. Each list walks all of a comic's posts, which took under 50 ms with 20,000 of them.
 
 ## Reading the code
 - share/chapters.stet has sets of chapters, which everything else is compared by.
-- src/state.stet has the saved data, src/rules.stet what no change may do, and src/access.stet who may see what. The main rule is in src/visibility.stet.
+- src/state.stet has the saved data, src/rules.stet what no change may do, and src/access.stet who may see what. The main rule is in src/visibility.stet, and src/structure.stet says how saved posts fit together.
+- src/lookalikes.stet says what a member is meant to know, and src/privacy.stet proves that the queries tell them no more. The steps of that proof are in src/proofs/.
 - src/routes.stet lists the files that export queries and mutations, and site/src/app.stet lists the screens.
 
 The page uses Stet's look, data table, pagination, tabs, dialogs, menus, toasts, tooltips and MultiSelect. It leaves out tree_view, since a reply is a whole post with forms in it and not a row to select; sortable, since releases go by their numbers; and range_slider, since a post's chapters can have gaps and side stories.
