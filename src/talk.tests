@@ -1,4 +1,4 @@
-import test_tabs { becomes_true, css }
+import test_tabs { becomes_true, css, wait }
 import server/scenarios { TestClient }
 import ./account { joined, signed_in }
 import ./catalog { add_comic, Sample }
@@ -141,3 +141,21 @@ test "a reply that arrives while a conversation is being marked as read stays un
 
 expect excerpt("é".repeat(160)) == "é".repeat(160)
 expect excerpt("é".repeat(161)) == "{"é".repeat(160)}…"
+
+// The server also sends a sign of life now and then, so this looks between two of those.
+test "an open page is sent nothing when a hidden post is saved" with scenarios, test_tabs {
+  play(() => {
+    comic = add_comic(signed_in("admin"))
+    ann = up_to_date("ann", comic)
+    id = begin_talk(ann, comic, "Hello", "")
+    tab = joined("bo").open_tab("/comics/{comic.id}")
+    wait(5s)
+    received = tab.received_text()
+    _ = (answer(ann, comic, id, "The king dies", "12"), begin_talk(ann, comic, "Finale", "12"))
+    wait(5s)
+    expect tab.received_text() == received
+
+    _ = answer(ann, comic, id, "Welcome", "")
+    expect becomes_true(1s, () => tab.is_visible("1 reply"))
+  })
+}
