@@ -15,6 +15,7 @@ import uuid
 CHAPTERS = 1_100
 CONVERSATIONS = int(os.environ.get("CONVERSATIONS", CHAPTERS))
 DEPTH = 500
+REPLIES = 1_200
 URL = os.environ["URL"]
 ADMIN = {"email": "admin@example.com", "password": "a-long-password"}
 cookie = ""
@@ -87,11 +88,30 @@ def check_board():
     assert timed("unlocked/tally", comic=comic)["conversations"] == chapters.count(600)
 
 
+# Each short reply here inherits 5,000 separate chapters, and adds one of its own.
+def check_scattered_chapters():
+    comic = call("comics/add", comic={"title": "Scattered"})
+    edition = call("catalog/add_edition", comic=comic, details={"name": "Omnibus"})
+    call("catalog/add_releases", comic=comic, edition_id=edition, number=1, contents="0-9999")
+    volumes = call("catalog/of_comic", comic=comic)["editions"][0]["releases"]
+    call("reading/tick_all", comic=comic, edition=edition, shown=volumes)
+    odd = [str(chapter) for chapter in range(1, 10_000, 2)]
+    first = call("posts/begin", comic=comic, post={"title": "Odd", "body": "x", "gives_away": odd})
+    for number in range(REPLIES):
+        call("posts/reply", comic=comic, parent=first, post={"body": "x", "gives_away": [str(number * 2)]})
+
+    assert timed("library/list")[1]["conversations"] == 1
+    assert timed("talk/list", comic=comic)["conversations"][0]["reply_count"] == REPLIES
+    assert timed("unlocked/tally", comic=comic)["conversations"] == 1
+    assert len(timed("conversations/get", comic=comic, id=first)) == REPLIES + 1
+
+
 settings = {"ADMIN_EMAIL": ADMIN["email"], "ADMIN_PASSWORD": ADMIN["password"]}
 server = subprocess.Popen([os.environ["PROGRAM"]], env={**os.environ, **settings}, stderr=subprocess.DEVNULL)
 try:
     wait_until_serving()
     check_board()
+    check_scattered_chapters()
 finally:
     server.terminate()
     server.wait()
