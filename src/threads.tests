@@ -1,9 +1,14 @@
 // The real queries are compared with a slow, plain model of the brief, on generated boards.
+import tasks
 import server/backend { fake_user }
 import server/saved_state { fake_tx }
 import ../share/chapters { Chapter, Chapters, Strand }
+import ../share/notation { ch }
 import ./conversations
+import ./library
+import ./posts
 import ./talk
+import ./unlocked
 
 // There are few chapters and releases, so that they often overlap.
 type Few = Int where 0 <= it <= 2
@@ -110,4 +115,34 @@ test "lists, counts, conversations and what's unlocked agree with the model" (mo
 
 fn positions(posts: [conversations.Post]) -> List<Int> {
   posts.map(post => post.id.to_int() else panic("an id here is a position")).sorted()
+}
+
+// `parent` picks one of the earlier posts.
+data Branch { parent: u8, adds_chapter: Bool }
+
+// Otherwise a few bytes from one member would cost every reader thousands.
+test "a query's memory goes by what was written, and not by how many replies inherit it" (
+  branches: [Branch; 60],
+  scattered_at: Few,
+) {
+  var db = state.empty_state()
+  (ann, tx) = (fake_user("ann"), fake_tx("ann", Moment.epoch()))
+  db.comics.put(1, state.Comic { title: "Comic", blurb: "", color: :red })
+  db.releases.put((1, 1, 1), state.Release { chapters: ch("0-9999") })
+  db.tick(tx, 1, [(1, 1, ch("0-9999"))])
+
+  scattered = ch(List.filled_by(1_000, at => "{at * 2 + 1}").join(","))  // This takes about 24 KB.
+  for at, branch in branches {
+    parent: Text? = if at == 0 { none } else { "{Int(branch.parent) % at}" }
+    own = if branch.adds_chapter { ch("{at * 2}") } else { Chapters {} }
+    declared = if at == scattered_at { copy scattered } else { own }
+    words = state.Words { title: "Title", body: "Body" }
+    db.add_post(tx, db.reader(ann, 1), "{at}", parent, words, declared)
+  }
+
+  tasks.isolated(limits: tasks.Limits { memory: 1 << 20 }, () => {
+    _ = (library.list(ann, db), talk.list(ann, db, 1, :everything, "body", 1))
+    _ = (unlocked.tally(ann, db, 1), posts.own_hidden(ann, db, 1))
+    _ = conversations.get(ann, db, 1, "0")
+  })
 }
