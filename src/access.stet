@@ -27,7 +27,12 @@ pub fn State.release(self, key: ReleaseKey) -> Release {
 
 // A caller, and how far they've got in one comic. Only this module can make one, so a query can't
 // ask as someone else, or as someone who has read more.
-pub check Reader { id: Text, pub readonly comic: Int, pub readonly finished: Chapters }
+pub check Reader {
+  id: Text,
+  pub readonly comic: Int,
+  pub readonly finished: Chapters,
+  finished_before: Chapters,  // What they'd have finished without their last release.
+}
 
 pub fn State.reader(self, user: User, comic: Int) -> Reader {
   claim succeeds == @comics.has(comic)
@@ -46,7 +51,15 @@ pub fn State.writer(self, tx: saved_state.Tx, comic: Int) -> Reader {
 
 fn State.reader_with_id(self, id: Text, comic: Int) -> Reader {
   _ = @comic(comic)
-  Reader { id, comic, finished: chapters_in(@finished_releases(id, comic)) }
+  ticked = @finished_releases(id, comic)
+  Reader { id, comic, finished: chapters_in(ticked), finished_before: before_last(ticked) }
+}
+
+// A release that only repeats chapters from another edition unlocks nothing.
+fn before_last(ticked: [FinishedRelease]) -> Chapters {
+  var earlier = ticked.sorted_by(it => it.turn)
+  _ = earlier.pop()
+  chapters_in(earlier)
 }
 
 spec fn State.is_reader(self, reader: Reader, id: Text, comic: Int) -> Bool {
@@ -67,15 +80,15 @@ pub fn State.history(self, reader: Reader) -> List<FinishedRelease> {
 // Whatever is shown about posts starts from one of these, so a hidden one can't get into a preview
 // or a count. Being an editor, or the author, makes no difference.
 
-// A post that a reader may see. `needs` is what it gives away, with all that it inherits. This has
-// no `number`, since that counts the hidden posts too.
+// A post that a reader may see. This has no `number`, since that counts the hidden posts too. Nor
+// does it have any chapters, since a list holds all of a comic's posts, and a set can be large.
 pub check VisiblePost {
   pub readonly id: Text,
   pub readonly conversation: Text,
   pub readonly parent: Text?,
   author_id: Text,
   pub readonly written_at: Moment,
-  pub readonly needs: Chapters,
+  pub readonly is_unlocked: Bool,  // It would be hidden without the reader's last release.
 }
 
 pub fn VisiblePost.is_by(self, reader: Reader) -> Bool { @author_id == reader.id }
@@ -83,7 +96,7 @@ pub fn VisiblePost.is_by(self, reader: Reader) -> Bool { @author_id == reader.id
 // Returns the comic's posts that the reader may see, oldest first.
 pub fn State.visible_posts(self, reader: Reader) -> List<VisiblePost> {
   claim @is_safe_for(reader, result)
-  claim if @is_valid() { @has_true_needs(result) and @is_oldest_first(result) }
+  claim if @is_valid() { @have_true_marks(reader, result) and @is_oldest_first(result) }
   claim if @is_valid() {
     every id: Text { has_post(result, id) == @may_see(reader, id) }
   }
@@ -94,7 +107,7 @@ pub fn State.visible_posts(self, reader: Reader) -> List<VisiblePost> {
 // The same for one conversation. It's empty if that's hidden, just as if it didn't exist.
 pub fn State.visible_in(self, reader: Reader, conversation: Str) -> List<VisiblePost> {
   claim @is_safe_for(reader, result)
-  claim if @is_valid() { @has_true_needs(result) and @is_oldest_first(result) }
+  claim if @is_valid() { @have_true_marks(reader, result) and @is_oldest_first(result) }
   claim if @is_valid() {
     every id: Text {
       has_post(result, id)
@@ -112,7 +125,7 @@ pub fn State.visible_post(self, reader: Reader, id: Str) -> VisiblePost {
     result.id == id and @posts.row(id) is some(post) and result.is_of(post)
   }
 
-  claim if succeeds and @is_valid() { @is_all_that_it_needs(result) }
+  claim if succeeds and @is_valid() { @has_true_mark(reader, result) }
 
   conversation = @posts.get(id)?.conversation else fail not_visible()
   @visible_in(reader, conversation).first_where(it => it.id == id) else fail not_visible()
@@ -121,6 +134,34 @@ pub fn State.visible_post(self, reader: Reader, id: Str) -> VisiblePost {
 // This is the one answer for a post that's hidden and for one that doesn't exist.
 pub fn not_visible() -> calls.CallError {
   calls.not_found("That post doesn't exist, or it needs chapters that you haven't ticked.")
+}
+
+// Returns the chapters that were declared on the post itself.
+pub fn State.given_away_by(self, visible: VisiblePost) -> Chapters {
+  @posts.get(visible.id)?.gives_away else panic("a post is never removed")
+}
+
+// Returns what the post gives away, with all that it inherits.
+pub fn State.needs_of(self, visible: VisiblePost) -> Chapters {
+  claim if @is_valid() {
+    every chapter: Chapter { result.has(chapter) == @depends_on(visible.id, chapter) }
+  }
+
+  var spans = List<chapters.Span>(), next: Text? = visible.id
+  while next is some(id) {
+    invariant if @is_valid() {
+      every chapter: Chapter {
+        @depends_on(visible.id, chapter)
+          == (spans.any(it => it.has(chapter)) or (next is some(rest) and @depends_on(rest, chapter)))
+      }
+    }
+
+    post = @posts.get(id) else panic("a post is never removed")
+    spans.extend(post.gives_away.spans)
+    next = post.parent
+  }
+
+  chapters.joined(spans)
 }
 
 pub fn State.words_of(self, visible: VisiblePost) -> Words? { @words.get(visible.id) }
@@ -185,8 +226,8 @@ pub fn State.own_hidden_posts(self, reader: Reader) -> List<OwnHiddenPost> {
   }
 
   shown = Set.of(@visible_posts(reader).map(it => it.id))
-  all = @posts.all_by(it => it.comic).under(reader.comic).to_list()
-  all.filter_map(((id, post)) => {
+  @ids_in_comic(reader.comic).filter_map(id => {
+    post = @posts.get(id) else panic("a post is never removed")
     if post.author_id != reader.id or shown.has(id) or not @words.has(id) { return none }
     OwnHiddenPost { id, written_at: post.written_at, gives_away: post.gives_away }
   })

@@ -5,22 +5,19 @@ import server/backend { Tx, User }
 import ../share/chapters { Chapters }
 import ./state { Reader, State, VisiblePost }
 import ./threads { Thread }
-import ./unlocked { Before }
 
 pub data Words { title: state.Title?, body: state.Body, is_edited: Bool }
-
-pub data Parent { author: Text, needs: Chapters }
 
 pub data Post {
   key id: Text,
   depth: Int,  // The opening post's is 0, and a reply's is one more than its parent's.
-  parent: Parent?,
+  parent_author: Text?,
   author: Text,
   is_own: Bool,
   written_at: Moment,
-  words: Words?,  // This is none if the post has been deleted.
-  needs: Chapters,
-  is_unlocked: Bool,  // It was hidden until the reader finished their last release.
+  words: Words?,         // This is none if the post has been deleted.
+  gives_away: Chapters,  // The page adds what it inherits, by share/needs.stet.
+  is_unlocked: Bool,     // It was hidden until the reader finished their last release.
   is_unread: Bool,
   reported_for: List<state.Reason>,
   has_own_report: Bool,
@@ -29,25 +26,25 @@ pub data Post {
 // Returns the opening post, and then its replies. Each reply is followed by the replies to it.
 export query get(user: User, db: State, comic: Int, id: Text) -> List<Post> {
   reader = db.reader(user, comic)
-  laid_out(db, reader, unlocked.before_last(db, reader), threads.one(db, reader, id))
+  laid_out(db, reader, threads.one(db, reader, id))
 }
 
-fn laid_out(db: State, reader: Reader, before: Before, thread: Thread) -> List<Post> {
+fn laid_out(db: State, reader: Reader, thread: Thread) -> List<Post> {
   visible = thread.posts
   unread = Set.of(thread.unread(db, reader))
-  parents = parents_in(db, visible)
+  authors = authors_of(db, visible)
   in_thread_order(visible).map(((at, depth)) => {
     post = visible[at]
     Post {
       id: post.id,
       depth,
-      parent: if post.parent is some(parent_id) { parents.get(parent_id) } else { none },
+      parent_author: if post.parent is some(parent_id) { authors.get(parent_id) } else { none },
       author: db.author_of(post),
       is_own: post.is_by(reader),
       written_at: post.written_at,
       words: db.words_of(post).map(shown),
-      needs: post.needs,
-      is_unlocked: before.hid(post),
+      gives_away: db.given_away_by(post),
+      is_unlocked: post.is_unlocked,
       is_unread: unread.has(post.id),
       reported_for: db.reported_for(post),
       has_own_report: db.has_reported(reader, post),
@@ -55,13 +52,10 @@ fn laid_out(db: State, reader: Reader, before: Before, thread: Thread) -> List<P
   })
 }
 
-fn parents_in(db: State, visible: [VisiblePost]) -> Map<Text, Parent> {
-  var parents = Map<Text, Parent>()
-  for post in visible {
-    parents[post.id] = Parent { author: db.author_of(post), needs: post.needs }
-  }
-
-  parents
+fn authors_of(db: State, visible: [VisiblePost]) -> Map<Text, Text> {
+  var authors = Map<Text, Text>()
+  for post in visible { authors[post.id] = db.author_of(post) }
+  authors
 }
 
 // The page names the posts that it drew, so that one which arrives meanwhile stays unread.

@@ -2,8 +2,9 @@
 // with the server. routes.tests takes generated steps in both, and compares what each member is
 // sent.
 import ../share/chapters { Chapters }
+import ../share/needs { Needs }
 import ../share/notation { ch }
-import ./conversations { Parent }
+import ./conversations
 import ./posts { HiddenPost }
 import ./state { Reason }
 import ./talk { Filter, Preview, Summary }
@@ -266,12 +267,12 @@ pub fn Model.drawn(self, who: Who, at: Int, depth: Int = 0) -> List<conversation
   own = conversations.Post {
     id: post.id,
     depth,
-    parent: post.parent.map(it => Parent { author: @author(it), needs: chapters_of(@needs(it)) }),
+    parent_author: post.parent.map(it => @author(it)),
     author: @author(at),
     is_own: post.author == who,
     written_at: written_at(at),
     words: @words(at),
-    needs: chapters_of(@needs(at)),
+    gives_away: chapters_of(post.chapters),
     is_unlocked: @is_unlocked(who, at),
     is_unread: @is_unread(who, at),
     reported_for: @reported_for(at),
@@ -279,6 +280,13 @@ pub fn Model.drawn(self, who: Who, at: Int, depth: Int = 0) -> List<conversation
   }
 
   [own] + below
+}
+
+// Returns what the page should say that the post needs.
+pub fn Model.needs_of(self, id: Str) -> Needs {
+  at = @posts.find_where(it => it.id == id) else panic("it's been written")
+  is_inherited = @posts[at].parent is some(parent) and @needs(parent) == @needs(at)
+  Needs { chapters: chapters_of(@needs(at)), is_inherited }
 }
 
 pub fn Model.own_hidden(self, who: Who) -> List<HiddenPost> {

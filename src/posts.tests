@@ -1,7 +1,6 @@
 import tasks
 import test_tabs { BrowserTab, css }
 import server/scenarios { TestClient, kill, start }
-import ../share/notation { ch }
 import ./account { joined, signed_in }
 import ./catalog { add_comic, Sample }
 import ./conversations
@@ -43,7 +42,7 @@ pub fn outline(member: TestClient, comic: Sample, id: Str) -> List<Text> {
   shown.map(post => "{">".repeat(post.depth)}{post.words?.body else "(deleted)"}")
 }
 
-test "a reply is hidden with its parent, whatever it declares itself" with scenarios {
+test "a reply is hidden with its parent, whatever it declares itself" with scenarios, test_tabs {
   play(() => {
     comic = add_comic(signed_in("admin"))
     (ann, bo) = (up_to_date("ann", comic), joined("bo"))
@@ -57,7 +56,8 @@ test "a reply is hidden with its parent, whatever it declares itself" with scena
     expect outline(bo, comic, id) == ["start", ">early"]
     finish(bo, comic, comic.books, 2)
     expect outline(bo, comic, id) == ["start", ">side story", ">>yes", ">>>quite", ">early"]
-    expect bo.send(Server.conversations.get(comic.id, id))[3].needs == ch("1-2, S1")
+    expect bo.open_tab("/comics/{comic.id}/talk/{id}").texts(css(".post .needs"))
+      == ["ch. 2", "ch. 2 + side story 1", "ch. 1–2 + side story 1", "ch. 2–3"]
   })
 }
 

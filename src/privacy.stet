@@ -49,7 +49,7 @@ pub fn same_conversation(a: State, b: State, user: User, comic: Int, id: Text) -
   reader = a.reader(user, comic) catch _ { return proof_only(is_same) }
   proof threads.same_thread(a, b, reader, id)
   thread = threads.one(a, reader, id) catch _ { return proof_only(is_same) }
-  proof conversations.same_layout(a, b, reader, unlocked.before_last(a, reader), thread)
+  proof conversations.same_layout(a, b, reader, thread)
   proof_only(is_same)
 }
 
@@ -64,13 +64,7 @@ pub fn same_unlocked(a: State, b: State, user: User, comic: Int) -> ProofOnly<Bo
   proof state.same_reader(a, b, user, comic)
   reader = a.reader(user, comic) catch _ { return proof_only(is_same) }
   proof threads.same_threads(a, b, reader)
-  proof unlocked.same_tally(
-    a,
-    b,
-    reader,
-    unlocked.before_last(a, reader),
-    threads.of_comic(a, reader),
-  )
+  proof unlocked.same_tally(a, b, reader, threads.of_comic(a, reader))
   proof_only(is_same)
 }
 

@@ -37,7 +37,7 @@ export mutation add_chapters(
 
   post = post_as_seen(db, tx, comic, seen)
   more = posts.declared(gives_away)
-  if post.needs.covers(more) {
+  if db.needs_of(post).covers(more) {
     fail calls.invalid("Pick a chapter that it doesn't need already.")
   }
 

@@ -2,6 +2,7 @@
 import calls { Edit, Seen }
 import server/backend { fake_user, Tx }
 import server/saved_state { fake_tx }
+import ../share/needs
 import ../share/notation
 import ./model { Action, chapters_of, Mask, Model, picked, Shelf, Who, Word }
 import ./posts { Opening, Reply, Revision }
@@ -145,6 +146,8 @@ fn Boards.compare_the_rest(self, who: Who) {
     }
 
     expect shown == if post.parent is none { @model.drawn(who, at) } else { [] }
+    expect needs.of_each(shown.map(it => (it.depth, it.gives_away)))
+      == shown.map(it => @model.needs_of(it.id))
   }
 
   expect posts.own_hidden(user, @real, comic) == @model.own_hidden(who)

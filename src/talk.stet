@@ -6,7 +6,7 @@ import server/backend { User }
 import ../share/chapters { Chapters }
 import ./state { Reader, State, VisiblePost }
 import ./threads { Thread }
-import ./unlocked { Before, Gain }
+import ./unlocked { Gain }
 
 pub data Preview { author: Text, written_at: Moment, excerpt: Text }
 
@@ -65,10 +65,9 @@ export query list(
   page: Int = 1,
 ) -> TalkPage {
   reader = db.reader(user, comic)
-  before = unlocked.before_last(db, reader)
   folded = text_search.fold(search)
   matches = matching(db, threads.of_comic(db, reader), folded.words().list())
-  page_of(db, user, entries(db, reader, before, matches), show, page)
+  page_of(db, user, entries(db, reader, matches), show, page)
 }
 
 fn matching(db: State, take visible: List<Thread>, wanted: [Str]) -> List<Thread> {
@@ -89,15 +88,15 @@ fn page_of(db: State, user: User, take found: List<Entry>, show: Filter, page: I
   TalkPage { conversations: on_page.map(it => summary(db, it)), counts, page: nearest, page_count }
 }
 
-fn entries(db: State, reader: Reader, before: Before, visible: [Thread]) -> List<Entry> {
+fn entries(db: State, reader: Reader, visible: [Thread]) -> List<Entry> {
   claim every entry in result { visible.has(entry.thread) }
 
-  visible.map(thread => entry_for(db, reader, before, thread))
+  visible.map(thread => entry_for(db, reader, thread))
 }
 
-fn entry_for(db: State, reader: Reader, before: Before, thread: Thread) -> Entry {
+fn entry_for(db: State, reader: Reader, thread: Thread) -> Entry {
   Entry {
-    gain: unlocked.gain_in(db, before, thread),
+    gain: unlocked.gain_in(db, thread),
     unread_count: thread.unread(db, reader).size,
     has_reports: thread.has_reports(db),
     has_own_post: thread.posts.any(post => post.is_by(reader) and not db.is_deleted(post)),
@@ -113,7 +112,7 @@ fn summary(db: State, entry: Entry) -> Summary {
   Summary {
     id: opening.id,
     title: thread.title(db),
-    needs: opening.needs,
+    needs: db.given_away_by(opening),
     opening: preview(db, opening),
     reply_count: replies.size,
     latest_reply: if latest is some(reply) { preview(db, reply) } else { none },

@@ -2,27 +2,14 @@
 part proofs/unlocked
 
 import server/backend { User }
-import ../share/chapters { Chapters }
-import ./state { Reader, State, VisiblePost }
+import ./state { Reader, State }
 import ./threads { Thread }
-
-// The chapters that a reader would have finished without their last release.
-pub data Before { finished: Chapters }
-
-pub fn before_last(db: State, reader: Reader) -> Before {
-  var history = db.history(reader)
-  _ = history.pop()
-  Before { finished: state.chapters_in(history) }
-}
-
-// A release that only repeats chapters from another edition unlocks nothing.
-pub fn Before.hid(self, post: VisiblePost) -> Bool { not @finished.covers(post.needs) }
 
 pub type Gain = nothing | conversation | replies(count: Int)
 
-pub fn gain_in(db: State, before: Before, thread: Thread) -> Gain {
-  if before.hid(thread.opening()) { return :conversation }
-  count = thread.posts.count(post => before.hid(post) and not db.is_deleted(post))
+pub fn gain_in(db: State, thread: Thread) -> Gain {
+  if thread.opening().is_unlocked { return :conversation }
+  count = thread.posts.count(post => post.is_unlocked and not db.is_deleted(post))
   if count == 0 { :nothing } else { :replies(count) }
 }
 
@@ -30,14 +17,13 @@ pub fn gain_in(db: State, before: Before, thread: Thread) -> Gain {
 pub data Tally { conversations: Int = 0, replies: Int = 0 }
 
 export query tally(user: User, db: State, comic: Int) -> Tally {
-  reader = db.reader(user, comic)
-  tally_of(db, before_last(db, reader), threads.of_comic(db, reader))
+  tally_of(db, threads.of_comic(db, db.reader(user, comic)))
 }
 
-fn tally_of(db: State, before: Before, visible: [Thread]) -> Tally {
+fn tally_of(db: State, visible: [Thread]) -> Tally {
   var total = Tally {}
   for thread in visible {
-    match gain_in(db, before, thread) {
+    match gain_in(db, thread) {
       :conversation => total.conversations += 1
       :replies(count) => total.replies += count
       :nothing => {}

@@ -37,7 +37,7 @@ fn State.visible_among(self, reader: Reader, ids: [Text]) -> List<VisiblePost> {
     }
   }
 
-  claim if @is_valid() { @has_true_needs(result) }
+  claim if @is_valid() { @have_true_marks(reader, result) }
   claim every visible in result { ids.has(visible.id) }
   claim if @is_valid() and @are_in_order(ids) { @is_oldest_first(result) }
   claim if @is_valid() and @are_in_order(ids) and @has_every_parent(ids) {
@@ -56,7 +56,7 @@ fn State.visible_among(self, reader: Reader, ids: [Text]) -> List<VisiblePost> {
     }
 
     invariant if @is_valid() {
-      every _, visible in shown { @is_all_that_it_needs(visible) }
+      every _, visible in shown { @has_true_mark(reader, visible) }
     }
 
     invariant if @is_valid() and @are_in_order(ids) and @has_every_parent(ids) {
@@ -75,14 +75,14 @@ fn State.visible_among(self, reader: Reader, ids: [Text]) -> List<VisiblePost> {
 
     post = @posts.get(id) else continue
     if post.comic != reader.comic or not reader.finished.covers(post.gives_away) { continue }
-    inherited = match post.parent {
-      some(parent) => shown.get(parent)?.needs else continue
-      none => Chapters {}
+    is_parent_unlocked = match post.parent {
+      some(parent) => shown.get(parent)?.is_unlocked else continue
+      none => false
     }
 
-    needs = inherited.plus(post.gives_away)
+    is_unlocked = is_parent_unlocked or not reader.finished_before.covers(post.gives_away)
     Post { conversation, parent, author_id, written_at, .. } = take post
-    shown[id] = VisiblePost { id, conversation, parent, author_id, written_at, needs }
+    shown[id] = VisiblePost { id, conversation, parent, author_id, written_at, is_unlocked }
   }
 
   shown.values()
@@ -105,16 +105,16 @@ spec fn VisiblePost.is_of(self, post: Post) -> Bool {
     and @written_at == post.written_at
 }
 
-// Each post's `needs` is exactly its own chapters, with those of every post above it.
-spec fn State.has_true_needs(self, shown: [VisiblePost]) -> Bool {
-  every visible in shown { @is_all_that_it_needs(visible) }
+spec fn State.have_true_marks(self, reader: Reader, shown: [VisiblePost]) -> Bool {
+  every visible in shown { @has_true_mark(reader, visible) }
 }
 
-spec fn State.is_all_that_it_needs(self, visible: VisiblePost) -> Bool {
-  visible.needs.is_tidy()
-    and (every chapter: Chapter {
-      visible.needs.has(chapter) == @depends_on(visible.id, chapter)
-    })
+// The post is marked as unlocked if, and only if, it depends on a chapter that the reader only has
+// from their last release.
+spec fn State.has_true_mark(self, reader: Reader, visible: VisiblePost) -> Bool {
+  visible.is_unlocked == (any chapter: Chapter {
+    @depends_on(visible.id, chapter) and not reader.finished_before.has(chapter)
+  })
 }
 
 spec fn State.has_every_parent(self, ids: [Text]) -> Bool {

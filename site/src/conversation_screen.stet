@@ -1,5 +1,6 @@
 // One conversation, with the replies that the reader has read far enough for.
 import icons { Icon }
+import ../../share/needs
 import ../../src/account
 import ../../src/catalog
 import ../../src/conversations { Post }
@@ -14,6 +15,7 @@ view ConversationScreen(comic: Int, id: Text) at "/comics/{comic}/talk/{id}" in 
   live progress = await Server.reading.progress(comic)
   live is_editor = await Server.account.is_editor()
   live posts = await Server.conversations.get(comic, id)
+  live needs_of_posts = needs.of_each(@posts.map(post => (post.depth, post.gives_away)))
   var unfolded = Set<Text>()
   live subject = subject_of(@posts, @unfolded)
   live unread = @posts.filter(post => post.is_unread).map(post => post.id)
@@ -35,9 +37,10 @@ view ConversationScreen(comic: Int, id: Text) at "/comics/{comic}/talk/{id}" in 
     <div class="stack">
       <a class="back" href="/comics/{comic}"><Icon name={icons.arrow_left}/>"All conversations"</a>
       <h2 class="subject">{@subject}</h2>
-      for post in @posts {
+      for at, post in @posts {
         <PostBubble
           post={post}
+          needs={@needs_of_posts[at]}
           of={@listed}
           finished={@progress.finished}
           is_editor={@is_editor}

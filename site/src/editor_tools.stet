@@ -9,8 +9,9 @@ import ../../src/conversations { Post, Words }
 import ../../src/reports { Case }
 import ./chapter_picker { ChapterPicker }
 import ./form_dialog { FormButtons, FormDialog }
+import ../../share/chapters { Chapters }
 
-pub view EditorTools(post: Post, words: Words, of: Catalog) {
+pub view EditorTools(post: Post, words: Words, needs: Chapters, of: Catalog) {
   live decision = calls.deciding_on(Case { id: post.id, words, reported_for: post.reported_for })
   var is_adding = false
   var draft = Draft<List<Text>>.blank()
@@ -48,7 +49,7 @@ pub view EditorTools(post: Post, words: Words, of: Catalog) {
           picked={edit @draft}
           of={of}
           allowed={of.chapters}
-          inherited={copy post.needs}
+          inherited={copy needs}
         />
         <p class="muted">
           "It will be hidden, with its replies, from anyone who hasn't finished them, even you. This can't be undone."

@@ -4,6 +4,7 @@ import drafts
 import icons { Icon }
 import widgets/relative_time { RelativeTime }
 import ../../share/chapters { Chapters }
+import ../../share/needs { Needs }
 import ../../src/catalog { Catalog }
 import ../../src/conversations { Post, Words }
 import ./badges { NeedsBadge, UnlockedBadge }
@@ -21,6 +22,7 @@ type Mode = reading | replying | editing
 // A reported post `is_folded` until the reader chooses to `unfold` it.
 pub view PostBubble(
   post: Post,
+  needs: Needs,
   of: Catalog,
   finished: Chapters,
   is_editor: Bool,
@@ -36,7 +38,7 @@ pub view PostBubble(
     tabindex="-1"
   >
     if post.words is some(words) {
-      <Byline post={post} is_new={is_new}/>
+      <Byline post={post} needs={needs} is_new={is_new}/>
       if is_folded {
         <Fold post={post} on.unfold={on.unfold()}/>
       } else if @mode is not :editing {
@@ -47,6 +49,7 @@ pub view PostBubble(
           <Actions
             post={post}
             words={words}
+            needs={needs.chapters}
             of={of}
             is_editor={is_editor}
             on.choose={@mode = value}
@@ -54,6 +57,7 @@ pub view PostBubble(
         }
         :replying => <ReplyForm
           parent={post}
+          inherited={needs.chapters}
           of={of}
           finished={finished}
           on.close={@mode = :reading}
@@ -62,6 +66,7 @@ pub view PostBubble(
           <RevisionForm
             post={post}
             words={words}
+            needs={needs.chapters}
             of={of}
             finished={finished}
             on.close={@mode = :reading}
@@ -71,23 +76,23 @@ pub view PostBubble(
     } else {
       <div class="row byline">
         <em class="muted">"This post was deleted."</em>
-        if post.parent?.needs != post.needs { <NeedsBadge needs={post.needs}/> }
+        if not needs.is_inherited { <NeedsBadge needs={needs.chapters}/> }
       </div>
     }
   </article>
 }
 
 // A reply's chapters are only shown where they go beyond its parent's.
-view Byline(post: Post, is_new: Bool) {
+view Byline(post: Post, needs: Needs, is_new: Bool) {
   <div class="row byline">
     <Avatar name={post.author}/>
     <strong>{post.author}</strong>
-    if post.depth > 1 and post.parent is some(parent) {
-      <span class="muted">"to {parent.author}"</span>
+    if post.depth > 1 and post.parent_author is some(parent_author) {
+      <span class="muted">"to {parent_author}"</span>
     }
     <RelativeTime at={post.written_at} is_past={true} class="muted"/>
     if post.words?.is_edited == true { <span class="muted">"(edited)"</span> }
-    if post.parent?.needs != post.needs { <NeedsBadge needs={post.needs}/> }
+    if not needs.is_inherited { <NeedsBadge needs={needs.chapters}/> }
     if post.is_unlocked and not post.is_own { <UnlockedBadge/> }
     if not post.reported_for.is_empty() { <span class="badge warning">"Reported"</span> }
     if is_new { <span class="badge primary unread">"New"</span> }
@@ -107,7 +112,7 @@ view Fold(post: Post, on.unfold) {
   </div>
 }
 
-view Actions(post: Post, words: Words, of: Catalog, is_editor: Bool, on.choose: Mode) {
+view Actions(post: Post, words: Words, needs: Chapters, of: Catalog, is_editor: Bool, on.choose: Mode) {
   <div class="row actions">
     <button class="ghost small" on.click={on.choose(:replying)}>
       <Icon name={icons.reply}/>"Reply"
@@ -120,6 +125,6 @@ view Actions(post: Post, words: Words, of: Catalog, is_editor: Bool, on.choose: 
     } else {
       <ReportMenu comic={of.id} post={post}/>
     }
-    if is_editor { <EditorTools post={post} words={words} of={of}/> }
+    if is_editor { <EditorTools post={post} words={words} needs={needs} of={of}/> }
   </div>
 }

@@ -8,7 +8,7 @@ import ../../src/conversations { Post }
 import ../../src/posts { Reply }
 import ./chapter_picker { ChapterPicker }
 
-pub view ReplyForm(parent: Post, of: Catalog, finished: Chapters, on.close) {
+pub view ReplyForm(parent: Post, inherited: Chapters, of: Catalog, finished: Chapters, on.close) {
   var draft = Draft<Reply>.blank()
 
   <form
@@ -27,10 +27,10 @@ pub view ReplyForm(parent: Post, of: Catalog, finished: Chapters, on.close) {
         <textarea value={edit @draft.body} required autofocus></textarea>
       </label>
       <small class="muted">
-        if parent.needs.is_empty() {
+        if inherited.is_empty() {
           "Anyone can read it, unless you add chapters below."
         } else {
-          "It's already hidden from anyone who hasn't finished {notation.describe(parent.needs)}."
+          "It's already hidden from anyone who hasn't finished {notation.describe(inherited)}."
         }
       </small>
     </div>
@@ -39,7 +39,7 @@ pub view ReplyForm(parent: Post, of: Catalog, finished: Chapters, on.close) {
       picked={edit @draft.gives_away}
       of={of}
       allowed={finished}
-      inherited={copy parent.needs}
+      inherited={copy inherited}
     />
     <drafts.Autosave name="reply to {parent.id}"/>
     <footer>

@@ -8,7 +8,7 @@ import ./chapter_picker { ChapterPicker }
 import ./form_dialog { FormButtons }
 import ./layout { Field }
 
-pub view RevisionForm(post: Post, words: Words, of: Catalog, finished: Chapters, on.close) {
+pub view RevisionForm(post: Post, words: Words, needs: Chapters, of: Catalog, finished: Chapters, on.close) {
   var draft = Draft.of(Revision { title: words.title, body: words.body })
 
   <form
@@ -29,7 +29,7 @@ pub view RevisionForm(post: Post, words: Words, of: Catalog, finished: Chapters,
       picked={edit @draft.gives_away}
       of={of}
       allowed={finished}
-      inherited={copy post.needs}
+      inherited={copy needs}
     />
     <small class="muted">
       "Chapters that you add hide its replies too, and can't be taken away."

@@ -1,18 +1,17 @@
 // The steps by which privacy.stet shows that hidden posts make no difference to one conversation.
 part of conversations
 
-pub proof fn same_layout(a: State, b: State, reader: Reader, before: Before, thread: Thread) {
+pub proof fn same_layout(a: State, b: State, reader: Reader, thread: Thread) {
   require thread.is_alike_in(a, b, reader)
-  claim if laid_out(a, reader, before, thread) returns x
-      and laid_out(b, reader, before, thread) returns y {
+  claim if laid_out(a, reader, thread) returns x and laid_out(b, reader, thread) returns y {
     identical(x, y)
   }
 
   threads.same_answers(a, b, reader, thread)
-  same_parents(a, b, thread.posts)
+  same_authors(a, b, thread.posts)
 }
 
-proof fn same_parents(a: State, b: State, visible: [VisiblePost]) {
+proof fn same_authors(a: State, b: State, visible: [VisiblePost]) {
   require every post in visible { identical(a.author_of(post), b.author_of(post)) }
-  claim if parents_in(a, visible) returns x and parents_in(b, visible) returns y { identical(x, y) }
+  claim if authors_of(a, visible) returns x and authors_of(b, visible) returns y { identical(x, y) }
 }

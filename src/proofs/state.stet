@@ -10,6 +10,7 @@ pub spec fn Reader.cannot_tell(self, a: State, b: State) -> Bool {
 pub spec fn State.says_the_same(self, other: State, reader: Reader, posts: [VisiblePost]) -> Bool {
   every post in posts {
     identical(@words_of(post), other.words_of(post))
+      and identical(@posts.row(post.id)?.gives_away, other.posts.row(post.id)?.gives_away)
       and @is_deleted(post) == other.is_deleted(post)
       and identical(@author_of(post), other.author_of(post))
       and (every reason: Reason {
@@ -80,8 +81,8 @@ pub proof fn same_conversation(a: State, b: State, reader: Reader, id: Str) {
 
 proof fn same_lists(a: State, b: State, reader: Reader, xs: [VisiblePost], ys: [VisiblePost]) {
   require a.looks_like(b, reader.id)
-  require a.is_safe_for(reader, xs) and a.has_true_needs(xs) and a.is_oldest_first(xs)
-  require b.is_safe_for(reader, ys) and b.has_true_needs(ys) and b.is_oldest_first(ys)
+  require a.is_safe_for(reader, xs) and a.have_true_marks(reader, xs) and a.is_oldest_first(xs)
+  require b.is_safe_for(reader, ys) and b.have_true_marks(reader, ys) and b.is_oldest_first(ys)
   require every id: Text { has_post(xs, id) == has_post(ys, id) }
   require every x in xs { a.is_shown_to(reader.id, x.id) }
   claim identical(xs, ys) and a.says_the_same(b, reader, xs)
@@ -93,7 +94,6 @@ proof fn same_lists(a: State, b: State, reader: Reader, xs: [VisiblePost], ys: [
     }
   } by {
     same_dependencies(a, b, reader.id, x.id)
-    if x.id == y.id { chapters.tidy_sets_have_one_form(x.needs, y.needs) }
   }
 
   prove every x in xs { has_post(ys, x.id) }

@@ -20,14 +20,13 @@ pub proof fn same_list(
   state.same_reader(a, b, user, comic)
   if not a.comics.has(comic) { return }
   reader = a.reader(user, comic)
-  before = unlocked.before_last(a, reader)
   wanted = text_search.fold(search).words().list()
   threads.same_threads(a, b, reader)
   if threads.of_comic(a, reader) returns visible and threads.of_comic(b, reader) returns _ {
     same_matches(a, b, reader, visible, wanted)
     if matching(a, visible, wanted) returns matches {
-      same_entries(a, b, reader, before, matches)
-      if entries(a, reader, before, matches) returns found {
+      same_entries(a, b, reader, matches)
+      if entries(a, reader, matches) returns found {
         same_page(a, b, user, reader, found, show, page)
       }
     }
@@ -43,16 +42,14 @@ proof fn same_matches(a: State, b: State, reader: Reader, visible: List<Thread>,
   filter_same(visible, it => it.mentions(a, wanted), it => it.mentions(b, wanted))
 }
 
-proof fn same_entries(a: State, b: State, reader: Reader, before: Before, visible: [Thread]) {
+proof fn same_entries(a: State, b: State, reader: Reader, visible: [Thread]) {
   require every thread in visible { thread.is_alike_in(a, b, reader) }
-  claim if entries(a, reader, before, visible) returns x
-      and entries(b, reader, before, visible) returns y {
+  claim if entries(a, reader, visible) returns x and entries(b, reader, visible) returns y {
     identical(x, y)
   }
 
   prove every thread in visible {
-    if entry_for(a, reader, before, thread) returns x
-        and entry_for(b, reader, before, thread) returns y {
+    if entry_for(a, reader, thread) returns x and entry_for(b, reader, thread) returns y {
       identical(x, y)
     }
   } by {
