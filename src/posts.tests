@@ -1,5 +1,5 @@
 import tasks
-import test_tabs { BrowserTab, css }
+import test_tabs { BrowserTab, css, wait }
 import server/scenarios { TestClient, kill, start }
 import ./account { joined, signed_in }
 import ./catalog { add_comic, Sample }
@@ -188,6 +188,30 @@ test "replies that race with an edit are all hidden by the chapters that it adds
       expect outline(ann, comic, id).count(it => it == ">>me too") == saved.count(it => it == 200)
       for other in others { expect outline(other, comic, id) == ["start"] }
     })
+  })
+}
+
+test "a member can write 500 posts in a day, and then only has to wait to post"
+    with scenarios, test_tabs {
+  set_time_limit(120s)
+  play(() => {
+    (comic, ann) = (add_comic(signed_in("admin")), joined("ann"))
+    id = begin_talk(ann, comic, "first", "")
+    for _ in 1..500 { _ = begin_talk(ann, comic, "more", "") }
+    expect answer(ann, comic, id, "too many", "") fails e
+      and e.message == "You can write up to 500 posts in 24 hours. Try again later."
+
+    _ = answer(joined("bo"), comic, id, "slow down", "")
+    finish(ann, comic, comic.books, 1)
+    first = Revision { title: "first", body: "first" }
+    _ = ann.send(Server.posts.revise(comic.id, id, Edit.of(first, Revision {
+      ..first,
+      body: "1st",
+    })))
+
+    wait(25h)
+    _ = answer(ann, comic, id, "sorry", "")
+    expect outline(ann, comic, id) == ["1st", ">slow down", ">sorry"]
   })
 }
 
