@@ -1,5 +1,6 @@
 import tasks
 import test_tabs { BrowserTab, css, wait }
+import server/saved_state { fake_tx }
 import server/scenarios { TestClient, kill, start }
 import ./account { joined, signed_in }
 import ./catalog { add_comic, Sample }
@@ -213,6 +214,40 @@ test "a member can write 500 posts in a day, and then only has to wait to post"
     _ = answer(ann, comic, id, "sorry", "")
     expect outline(ann, comic, id) == ["1st", ">slow down", ">sorry"]
   })
+}
+
+data Attempt { is_reply: Bool, is_in_first_comic: Bool, is_then_deleted: Bool }
+
+test "no mix of conversations, replies, comics and deletions saves more than 500 posts" (
+  pattern: [Attempt; 4],
+) {
+  set_time_limit(120s)
+  var db = state.empty_state()
+  var ann = fake_tx("ann", Moment.epoch()), bo = fake_tx("bo", Moment.epoch())
+  opening = Opening { title: "Hi", body: "Hi", gives_away: [notation.nothing] }
+  var parents = List<Text>()
+  for comic in 0..2 {
+    db.comics.put(comic, state.Comic { title: "Comic", blurb: "", color: :red })
+    parents.push(begin_directly(edit db, edit bo, comic, opening))
+  }
+
+  var saved = 0
+  for at in 0..510 {
+    attempt = pattern[at % pattern.size]
+    comic = if attempt.is_in_first_comic { 0 } else { 1 }
+    id = (if attempt.is_reply {
+      reply_directly(edit db, edit ann, comic, parents[comic], Reply { body: "Hi" })
+    } else {
+      begin_directly(edit db, edit ann, comic, opening)
+    }) catch _ {
+      continue
+    }
+
+    saved += 1
+    if attempt.is_then_deleted { delete(edit db, edit ann, id) }
+  }
+
+  expect saved == 500
 }
 
 // ## Through the page
