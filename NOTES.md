@@ -29,6 +29,7 @@ A *release* is an issue or a volume. A *post* is a conversation's opening or a r
 - "Tick all up to here" ticks in order, so the furthest release becomes the last one finished. Ticking a release again doesn't make it the last, unless that confirms a chapter which an editor added.
 - Ticks on a removed release stop counting, and count again if one is added under the same number. An edition can only be removed when it's empty, and a comic can't be.
 - You can only declare chapters that you've finished, and only reply to a post that you can see.
+- A member can send 500 new posts in 24 hours, counting any that are refused for what they haven't read. Editors have no limit, and a restart clears the counts.
 - Conversations are listed by the newest post that you can see in each.
 - A new conversation has to declare its chapters, or say "Nothing". A reply may leave that blank.
 - A deleted post loses its words and its author's name, and can't be replied to. It's only drawn if you can see a reply under it.

@@ -20,7 +20,7 @@ Proved, for every input:
 - **Ticks.** Ticking a release saves exactly the chapters that were both on the reader's screen and listed, and changes no other tick. No mutation saves a tick with a chapter that its release doesn't list. A reader's finished chapters are exactly those of their ticks that are still in the release, in any edition. The server takes the page's word for what was on the screen.
 - **Who sees a post.** The three functions that fetch posts for a reader give one if, and only if, the reader has finished its chapters and those of every post above it. The lists are oldest first. A post is marked as unlocked exactly when one of those chapters isn't among the ones that the reader had before their last release. Working out what they had before is only tested. So are the chapters on a post's label, and that the queries draw and count all of the posts.
 - **Previews and counts.** Take two boards that differ only in the posts that are hidden from a member, with their words and reports, and in other people's ticks and read marks. The member gets the same reply or refusal from both, for the list of conversations with any search, filter and page, a conversation, the library, what was unlocked, their progress and the catalog. Writing, editing, deleting, reporting or moderating a post that's hidden from them before and after only makes a difference of that kind. The proof is in src/privacy.stet, and covers just the queries that it names.
-- **Writing.** Once its form has been read, a post is accepted exactly when its author has finished the chapters that it declares, and can see its parent, which isn't deleted. It's saved with those chapters, and adding more adds just those. Reading the chapters from what was typed is only tested.
+- **Writing.** Once its form has been read and it's within the daily limit, a post is accepted exactly when its author has finished the chapters that it declares, and can see its parent, which isn't deleted. It's saved with those chapters, and adding more adds just those. Reading the chapters from what was typed, and the limit, are only tested.
 - **Hidden posts can't be touched.** No mutation lets anyone reply to, edit, report or moderate a post that they can't see, though an author can delete their own. The function that looks a post up gives the same refusal for a hidden one as for a missing one.
 - **Who may change what.** No mutation lets a member change the catalog, lets anyone but an admin set another's name, or lets anyone tick, mark as read, post or report from another's account. Only its author changes a post's words, and only they or an editor can delete them or add chapters. Only its reporter or an editor ends a report.
 - **What stays.** No mutation takes a chapter off a post, moves a post or puts back deleted words. Every reply is in its parent's conversation and comes after it, and an opening post starts its own.

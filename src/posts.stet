@@ -2,6 +2,7 @@
 import calls { Edit }
 import codec
 import server/backend { After, Tx, User }
+import server/rate
 import ../share/chapters { Chapters }
 import ../share/notation
 import ./state { State, Words }
@@ -16,7 +17,7 @@ pub data Opening { title: Title, body: Body, gives_away: List<Text> = [] }
 pub data Reply { body: Body, gives_away: List<Text> = [] }
 
 // Starts a conversation, and returns its id.
-export mutation begin(_user: User, comic: Int, post: Opening) -> After<NewPost, Text> {
+export mutation begin(user: User, comic: Int, post: Opening) -> After<NewPost, Text> {
   // A field that was overlooked mustn't pass for "no spoilers".
   if post.gives_away.all(it => it.is_blank()) {
     fail calls.invalid(
@@ -26,12 +27,12 @@ export mutation begin(_user: User, comic: Int, post: Opening) -> After<NewPost, 
   }
 
   words = Words { title: post.title, body: post.body }
-  After(NewPost { id: new_id(), comic, parent: none, words, gives_away: declared(post.gives_away) })
+  After(NewPost(user, comic, none, words, declared(post.gives_away)))
 }
 
-export mutation reply(_user: User, comic: Int, parent: Text, post: Reply) -> After<NewPost, Text> {
+export mutation reply(user: User, comic: Int, parent: Text, post: Reply) -> After<NewPost, Text> {
   words = Words { title: none, body: post.body }
-  After(NewPost { id: new_id(), comic, parent, words, gives_away: declared(post.gives_away) })
+  After(NewPost(user, comic, parent, words, declared(post.gives_away)))
 }
 
 // `gives_away` has only the chapters to add, so it's always empty in what's saved.
@@ -78,10 +79,25 @@ pub fn declared(picked: [Text]) -> Chapters {
   notation.parse_picked(picked) else fail calls.invalid(notation.hint, field: "gives_away")
 }
 
-// The store's own ids start with a counter, whose gaps would count the hidden posts.
-fn new_id() -> Text { codec.hex(Random.bytes(12)) }
+// Every post stays in memory and slows its comic's lists for good, even once it's deleted.
+const daily_posts = rate.Rate { name: "posts", n: 500, per: 24h }
 
 data NewPost { id: Text, comic: Int, parent: Text?, words: Words, gives_away: Chapters }
+
+fn NewPost.new(
+  user: User,
+  comic: Int,
+  parent: Text?,
+  words: Words,
+  gives_away: Chapters,
+) -> NewPost {
+  if not state.is_editor(user) and not rate.spend(daily_posts, user.id, 1) {
+    fail calls.invalid("You can write up to {daily_posts.n} posts in 24 hours. Try again later.")
+  }
+
+  // The store's own ids start with a counter, whose gaps would count the hidden posts.
+  NewPost { id: codec.hex(Random.bytes(12)), comic, parent, words, gives_away }
+}
 
 NewPost is backend.Change {
   fn save(self, _user: User, edit db: State, edit tx: Tx) -> Text {
