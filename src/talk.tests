@@ -92,6 +92,20 @@ test "a search finds titles and replies, but none that are hidden" with scenario
   })
 }
 
+test "a search can have 200 characters, and a longer one is refused" with scenarios {
+  play(() => {
+    (comic, ann) = (add_comic(signed_in("admin")), joined("ann"))
+    _ = begin_talk(ann, comic, "Café", "")
+    longest = "é ".repeat(100)
+    expect ann.post("/_calls/talk/list", search_call(comic, longest)).contains("Café")
+    expect ann.post("/_calls/talk/list", search_call(comic, "{longest}é")).status() == 400
+  })
+}
+
+fn search_call(comic: Sample, search: Str) -> Text {
+  "\{\"comic\": {comic.id}, \"search\": \"{search}\"}"
+}
+
 test "an author can find and delete their hidden post, without being shown its words"
     with scenarios, test_tabs {
   play(() => {
