@@ -29,6 +29,9 @@ pub table Filter | label: Str {
   reported       | "Reported"
 }
 
+// Each of its words is looked for in every post, so it has to be short.
+pub type Search = Text where it.char_count() <= 200, "Keep the search to 200 characters."
+
 // How many conversations a filter lets through.
 pub data Count { key filter: Filter, count: Int }
 
@@ -65,14 +68,15 @@ export query list(
   page: Int = 1,
 ) -> TalkPage {
   reader = db.reader(user, comic)
-  folded = text_search.fold(search)
-  matches = matching(db, threads.of_comic(db, reader), folded.words().list())
+  matches = matching(db, threads.of_comic(db, reader), search)
   page_of(db, user, entries(db, reader, matches), show, page)
 }
 
-fn matching(db: State, take visible: List<Thread>, wanted: [Str]) -> List<Thread> {
+fn matching(db: State, take visible: List<Thread>, search: Search) -> List<Thread> {
   claim every thread in result { (old visible).has(thread) }
 
+  folded = text_search.fold(search)
+  wanted = folded.words().list()
   if not wanted.is_empty() { visible.retain(it => it.mentions(db, wanted)) }
   visible
 }

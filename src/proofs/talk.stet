@@ -20,11 +20,10 @@ pub proof fn same_list(
   state.same_reader(a, b, user, comic)
   if not a.comics.has(comic) { return }
   reader = a.reader(user, comic)
-  wanted = text_search.fold(search).words().list()
   threads.same_threads(a, b, reader)
   if threads.of_comic(a, reader) returns visible and threads.of_comic(b, reader) returns _ {
-    same_matches(a, b, reader, visible, wanted)
-    if matching(a, visible, wanted) returns matches {
+    same_matches(a, b, reader, visible, search)
+    if matching(a, visible, search) returns matches {
       same_entries(a, b, reader, matches)
       if entries(a, reader, matches) returns found {
         same_page(a, b, user, reader, found, show, page)
@@ -33,12 +32,13 @@ pub proof fn same_list(
   }
 }
 
-proof fn same_matches(a: State, b: State, reader: Reader, visible: List<Thread>, wanted: [Str]) {
+proof fn same_matches(a: State, b: State, reader: Reader, visible: List<Thread>, search: Search) {
   require every thread in visible { thread.is_alike_in(a, b, reader) }
-  claim if matching(a, visible, wanted) returns x and matching(b, visible, wanted) returns y {
+  claim if matching(a, visible, search) returns x and matching(b, visible, search) returns y {
     identical(x, y)
   }
 
+  wanted = text_search.fold(search).words().list()
   filter_same(visible, it => it.mentions(a, wanted), it => it.mentions(b, wanted))
 }
 
