@@ -35,7 +35,7 @@ A *release* is an issue or a volume. A *post* is a conversation's opening or a r
 - A deleted post loses its words and its author's name, and can't be replied to. It's only drawn if you can see a reply under it.
 - A post is "unlocked" if you can see it, and couldn't without your last release, whenever it was written. So is a conversation that has such a post.
 - Two members can choose the same name.
-- A search finds the conversations in which one visible post has all of the words.
+- A search has up to 200 characters, and finds the conversations in which one visible post has all of its words.
 - A post is unread until its conversation has been open with that post in it. Your own are never unread.
 - One report folds a post away for everyone, and takes its title and text out of previews, until an editor decides or the reporter takes it back. Anyone who could see the post can still unfold it. Nobody is told who reported it.
 - An editor may add any listed chapter to a post, even one that they haven't read. That ends its reports as a spoiler. A report waits until some editor has read far enough to see the post.

@@ -8,7 +8,7 @@ import ./conversations
 import ./library
 import ./reading
 import ./state { Reader, State }
-import ./talk { Filter }
+import ./talk { Filter, Search }
 import ./threads
 import ./unlocked
 
@@ -24,7 +24,7 @@ pub fn same_talk(
   user: User,
   comic: Int,
   show: Filter,
-  search: Text,
+  search: Search,
   page: Int,
 ) -> ProofOnly<Bool> fails nothing {
   proved require a.looks_like(b, user.id)

@@ -64,7 +64,7 @@ export query list(
   db: State,
   comic: Int,
   show: Filter = :everything,
-  search: Text = "",
+  search: Search = "",
   page: Int = 1,
 ) -> TalkPage {
   reader = db.reader(user, comic)

@@ -92,13 +92,17 @@ test "a search finds titles and replies, but none that are hidden" with scenario
   })
 }
 
-test "a search can have 200 characters, and a longer one is refused" with scenarios {
+test "a search can have 200 characters, and a longer one is refused" with scenarios, test_tabs {
   play(() => {
     (comic, ann) = (add_comic(signed_in("admin")), joined("ann"))
     _ = begin_talk(ann, comic, "Café", "")
     longest = "é ".repeat(100)
     expect ann.post("/_calls/talk/list", search_call(comic, longest)).contains("Café")
     expect ann.post("/_calls/talk/list", search_call(comic, "{longest}é")).status() == 400
+
+    // A link with such a search opens the list without it.
+    tab = ann.open_tab("/comics/{comic.id}?search={"z".repeat(201)}")
+    expect tab.texts(css("h3")) == ["Café"] and tab.value("Search") == ""
   })
 }
 

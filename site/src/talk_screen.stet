@@ -4,7 +4,7 @@ import extra/data_table/pagination { Pagination }
 import widgets/tabs
 import ../../src/catalog
 import ../../src/reading
-import ../../src/talk { Count, Filter }
+import ../../src/talk { Count, Filter, Search }
 import ../../src/unlocked
 import ./comic_header { ComicHeader }
 import ./conversation_card { ConversationCard }
@@ -16,7 +16,7 @@ import ./unlocked_caption { NothingTickedCaption, UnlockedCaption }
 view TalkScreen(
   comic: Int,
   edit show: Filter = :everything,
-  edit search: Text = "",
+  edit search: Search = "",
   edit page: Int = 1,
 ) at "/comics/{comic}" in Shell {
   live listed = await Server.catalog.of_comic(comic)
@@ -38,6 +38,7 @@ view TalkScreen(
           type="search"
           aria-label="Search"
           placeholder="Search the talk"
+          maxlength="200"
           value={edit @search}
           on.input={@page = 1}
         />

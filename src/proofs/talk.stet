@@ -8,7 +8,7 @@ pub proof fn same_list(
   user: User,
   comic: Int,
   show: Filter,
-  search: Text,
+  search: Search,
   page: Int,
 ) {
   require a.looks_like(b, user.id)
