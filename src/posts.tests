@@ -310,3 +310,16 @@ test "a stray Enter never says “No spoilers”, and picking a chapter takes th
     expect tab.count(css(".chip")) == 1 and tab.has_text(css(".chip"), "ch. 7")
   })
 }
+
+test "Enter picks the issue or the chapter that was typed, and not a longer number"
+    with scenarios, test_tabs {
+  play(() => {
+    comic = add_comic(signed_in("admin"))
+    tab = up_to_date("ann", comic).open_tab("/comics/{comic.id}/new")
+    for typed in ["issue 1", "ch. 5", "side story 1"] {
+      pick_chapters(tab, "What it gives away", typed)
+    }
+
+    expect tab.texts(css(".chip")) == ["ch. 1 ×", "ch. 5 ×", "side story 1 ×"]
+  })
+}
