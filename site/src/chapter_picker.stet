@@ -19,7 +19,7 @@ pub view ChapterPicker(
 ) {
   var search = ""
   live values = @picked.value() else []
-  live offers = offers_for(of, allowed, inherited)
+  live offers = offers_for(of.editions, allowed, inherited)
   live matches = matching(@offers, @search, @values)
 
   <div class="picker">
@@ -72,9 +72,9 @@ fn matching(offers: [Option], typed: Str, picked: [Text]) -> List<Option> {
 }
 
 // The later a release is, the likelier it is to be what they're writing about, so it comes sooner.
-fn offers_for(of: Catalog, allowed: Chapters, inherited: Chapters?) -> List<Option> {
+fn offers_for(editions: [Edition], allowed: Chapters, inherited: Chapters?) -> List<Option> {
   var releases = List<(Chapters, Text)>()
-  for edition in of.editions {
+  for edition in editions {
     for release in edition.releases {
       if not allowed.covers(release.chapters) or inherited?.covers(release.chapters) == true {
         continue
