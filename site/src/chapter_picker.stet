@@ -52,27 +52,42 @@ fn chip_text(picked: Text) -> Text {
   if set.is_empty() { "No spoilers" } else { notation.describe(set) }
 }
 
+// An offer is found by its name. Its label also has its chapters, which would match other numbers.
+data Offer { name: Text, option: Option }
+
 // Enter picks the first option, so "5" has to mean chapter 5, and not some volume that has a 5 in
 // it.
-fn matching(offers: [Option], typed: Str, picked: [Text]) -> List<Option> {
-  var found = List<Option>()
-  if notation.parse(typed) is some(set)
-      and not set.is_empty()
-      and not picked.has(notation.write(set)) {
-    found.push(Option { value: notation.write(set), label: notation.describe(set) })
+fn matching(offers: [Offer], typed: Str, picked: [Text]) -> List<Option> {
+  if chapters_typed(typed) is some(set) and not set.is_empty() {
+    if picked.has(notation.write(set)) { return [] }
+    return [Option { value: notation.write(set), label: notation.describe(set) }]
   }
 
-  for option in offers {
+  var found = List<Option>()
+  for offered in offers {
     if found.size == most_options { break }
+    option = offered.option
     is_repeat = picked.has(option.value) or found.any(it => it.value == option.value)
-    if not is_repeat and text_search.contains(option.label, typed) { found.push(option) }
+    if not is_repeat and is_named(offered, typed) { found.push(option) }
   }
 
   found
 }
 
+// This also reads "ch. 5" and "side story 1", since the page shows chapters that way.
+fn chapters_typed(typed: Str) -> Chapters? {
+  short = typed.lower_ascii().replace("side stories ", "S").replace("side story ", "S")
+  notation.parse(short.replace("ch.", ""))
+}
+
+// A number has to match to its end, so that "issue 1" doesn't find Issue 12.
+fn is_named(offered: Offer, typed: Str) -> Bool {
+  end = if typed.bytes.last()?.is_digit() == true { " " } else { "" }
+  text_search.contains("{offered.name.replace(",", "")} ", "{typed}{end}")
+}
+
 // The later a release is, the likelier it is to be what they're writing about, so it comes sooner.
-fn offers_for(editions: [Edition], allowed: Chapters, inherited: Chapters?) -> List<Option> {
+fn offers_for(editions: [Edition], allowed: Chapters, inherited: Chapters?) -> List<Offer> {
   var releases = List<(Chapters, Text)>()
   for edition in editions {
     for release in edition.releases {
@@ -87,16 +102,18 @@ fn offers_for(editions: [Edition], allowed: Chapters, inherited: Chapters?) -> L
   releases.sort_by(((set, _)) => -(set.spans.first()?.last else 0))
   var offers = releases.map(((set, name)) => offer(set, name))
   if inherited is none {
-    offers.insert(0, Option { value: notation.nothing, label: "Nothing (it's safe for everyone)" })
+    option = Option { value: notation.nothing, label: "Nothing (it's safe for everyone)" }
+    offers.insert(0, Offer { name: "Nothing", option })
   }
 
-  // A stray Enter picks the first option, so that's the one which can't spoil anybody.
+  // A stray Enter picks the first option, so that's the most that they can declare.
   if not allowed.is_empty() { offers.insert(0, offer(allowed, "All of it so far")) }
   offers
 }
 
-fn offer(set: Chapters, name: Str) -> Option {
-  Option { value: notation.write(set), label: "{name} ({notation.describe(set)})" }
+fn offer(set: Chapters, name: Str) -> Offer {
+  option = Option { value: notation.write(set), label: "{name} ({notation.describe(set)})" }
+  Offer { name, option }
 }
 
 view Audience(editions: List<Edition>, needs: Chapters) {
