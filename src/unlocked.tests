@@ -3,7 +3,7 @@ import server/scenarios { TestClient }
 import ./account { joined, signed_in }
 import ./catalog { add_comic, Sample }
 import ./main { play }
-import ./posts { up_to_date }
+import ./posts { answer, begin_talk, up_to_date }
 import ./reading { catch_up, finish, untick }
 import ./talk { fill_board }
 
@@ -38,6 +38,20 @@ test "a volume that fills a gap unlocks the replies that were waiting on it" wit
     expect unlocked_for(bo, comic) == [("Cat story", :conversation), ("The flood", :conversation)]
     finish(bo, comic, comic.books, 1)
     expect unlocked_for(bo, comic) == [("Harbor", :conversation)]
+  })
+}
+
+test "a conversation that only now appears is unlocked, though its opening was deleted"
+    with scenarios {
+  play(() => {
+    (comic, bo) = (add_comic(signed_in("admin")), joined("bo"))
+    ann = up_to_date("ann", comic)
+    id = begin_talk(ann, comic, "Hello", "")
+    _ = answer(ann, comic, id, "Lovely art", "3")
+    ann.send(Server.posts.delete(id))
+    expect bo.send(Server.talk.list(comic.id)).conversations.is_empty()
+    finish(bo, comic, comic.books, 1)
+    expect bo.send(Server.unlocked.tally(comic.id)) == Tally { conversations: 1 }
   })
 }
 
