@@ -113,6 +113,29 @@ test "lists, counts, conversations and what's unlocked agree with the model" (mo
   }
 }
 
+test "the unlocked conversations are just those that the last release brought into the list" (
+  model: Model,
+) {
+  // Drawn releases seldom have a post's chapter, so this one has them all.
+  var after = Model { ..model, ticks: model.ticks.filter(it => it != 0) }
+  after.releases[0] = model.posts.filter_map(it => it.gives_away)
+  earlier = listed_in(after.build()).map(it => it.id)
+  after.ticks.push(0)
+
+  db = after.build()
+  for summary in listed_in(db) {
+    expect (summary.gain is :conversation) == not earlier.has(summary.id)
+  }
+
+  expect unlocked.tally(fake_user("bo"), db, 1).conversations == listed_in(db).size - earlier.size
+}
+
+fn listed_in(db: State) -> List<talk.Summary> {
+  bo = fake_user("bo")
+  pages = List.filled_by(talk.list(bo, db, 1, :everything, "", 1).page_count, at => at + 1)
+  pages.flat_map(page => talk.list(bo, db, 1, :everything, "", page).conversations)
+}
+
 fn positions(posts: [conversations.Post]) -> List<Int> {
   posts.map(post => post.id.to_int() else panic("an id here is a position")).sorted()
 }
