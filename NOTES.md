@@ -33,7 +33,7 @@ A *release* is an issue or a volume. A *post* is a conversation's opening or a r
 - Conversations are listed by the newest post that you can see in each.
 - A new conversation has to declare its chapters, or say "Nothing". A reply may leave that blank.
 - A deleted post loses its words and its author's name, and can't be replied to. It's only drawn if you can see a reply under it.
-- A post is "unlocked" if you can see it, and couldn't without your last release, whenever it was written. So is a conversation that has such a post.
+- A post is "unlocked" if you can see it, and couldn't without your last release, whenever it was written. A conversation is unlocked if it wouldn't have been in your list, and the Unlocked tab also has those that gained replies.
 - Two members can choose the same name.
 - A search has up to 200 characters, and finds the conversations in which one visible post has all of its words.
 - A post is unread until its conversation has been open with that post in it. Your own are never unread.

@@ -235,7 +235,7 @@ pub fn Model.summary(self, who: Who, opening: Int) -> Summary {
 pub fn Model.gain(self, who: Who, opening: Int) -> Gain {
   count = @readable_in(who, opening).count(at => @is_unlocked(who, at))
   if count == 0 { return :nothing }
-  if @is_unlocked(who, opening) { :conversation } else { :replies(count) }
+  if count == @readable_in(who, opening).size { :conversation } else { :replies(count) }
 }
 
 fn Model.preview(self, at: Int) -> Preview? {

@@ -8,7 +8,8 @@ import ./threads { Thread }
 pub type Gain = nothing | conversation | replies(count: Int)
 
 pub fn gain_in(db: State, thread: Thread) -> Gain {
-  if thread.opening().is_unlocked { return :conversation }
+  // Deleted posts alone wouldn't have got it into the list.
+  if thread.posts.all(post => post.is_unlocked or db.is_deleted(post)) { return :conversation }
   count = thread.posts.count(post => post.is_unlocked and not db.is_deleted(post))
   if count == 0 { :nothing } else { :replies(count) }
 }
