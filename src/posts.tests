@@ -100,6 +100,14 @@ test "nobody writes about chapters that they haven't finished" with scenarios {
   })
 }
 
+test "a conversation that declares only a comma isn't taken to be free of spoilers" with scenarios {
+  play(() => {
+    (comic, ann) = (add_comic(signed_in("admin")), joined("ann"))
+    expect begin_talk(ann, comic, "The king dies", ",") fails e
+      and e.message == "Say which chapters this gives away, or pick “Nothing”."
+  })
+}
+
 test "a reply is saved once, even if it's sent again after the server is killed" with scenarios {
   play(() => {
     (comic, ann) = (add_comic(signed_in("admin")), joined("ann"))
