@@ -19,6 +19,10 @@ pub data Reply { body: Body, gives_away: List<Text> = [] }
 // Starts a conversation, and returns its id.
 export mutation begin(user: User, comic: Int, post: Opening) -> After<NewPost, Text> {
   // A field that was overlooked mustn't pass for "no spoilers".
+  claim if succeeds and result.value.gives_away.is_empty() {
+    post.gives_away.any(it => it.equals_no_case_ascii(notation.nothing))
+  }
+
   if post.gives_away.all(it => it.is_blank()) {
     fail calls.invalid(
       "Say which chapters this gives away, or pick “Nothing”.",
