@@ -17,9 +17,11 @@ pub fn parse(text: Str) -> Chapters? {
 // The word by which an author says that a post is safe for everyone.
 pub const nothing = "nothing"
 
+pub fn is_nothing(chip: Str) -> Bool { chip.equals_no_case_ascii(nothing) }
+
 // Reads the chips of a chapter picker, each of which is some chapters or else `nothing`.
 pub fn parse_picked(picked: [Text]) -> Chapters? {
-  parse(picked.filter(it => not it.equals_no_case_ascii(nothing)).join(","))
+  parse(picked.filter(it => not is_nothing(it)).join(","))
 }
 
 fn parse_span(text: Str) -> Span? {

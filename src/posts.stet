@@ -23,7 +23,8 @@ export mutation begin(user: User, comic: Int, post: Opening) -> After<NewPost, T
     post.gives_away.any(it => it.equals_no_case_ascii(notation.nothing))
   }
 
-  if post.gives_away.all(it => it.is_blank()) {
+  gives_away = declared(post.gives_away)
+  if gives_away.is_empty() and not post.gives_away.any(it => notation.is_nothing(it)) {
     fail calls.invalid(
       "Say which chapters this gives away, or pick “Nothing”.",
       field: "gives_away",
@@ -31,7 +32,7 @@ export mutation begin(user: User, comic: Int, post: Opening) -> After<NewPost, T
   }
 
   words = Words { title: post.title, body: post.body }
-  After(NewPost(user, comic, none, words, declared(post.gives_away)))
+  After(NewPost(user, comic, none, words, gives_away))
 }
 
 export mutation reply(user: User, comic: Int, parent: Text, post: Reply) -> After<NewPost, Text> {
