@@ -96,7 +96,10 @@ pub fn VisiblePost.is_by(self, reader: Reader) -> Bool { @author_id == reader.id
 // Returns the comic's posts that the reader may see, oldest first.
 pub fn State.visible_posts(self, reader: Reader) -> List<VisiblePost> {
   claim @is_safe_for(reader, result)
-  claim if @is_valid() { @have_true_marks(reader, result) and @is_oldest_first(result) }
+  claim if @is_valid() {
+    @have_true_marks(reader, result) and @is_oldest_first(result)
+  }
+
   claim if @is_valid() {
     every id: Text { has_post(result, id) == @may_see(reader, id) }
   }
@@ -107,7 +110,10 @@ pub fn State.visible_posts(self, reader: Reader) -> List<VisiblePost> {
 // The same for one conversation. It's empty if that's hidden, just as if it didn't exist.
 pub fn State.visible_in(self, reader: Reader, conversation: Str) -> List<VisiblePost> {
   claim @is_safe_for(reader, result)
-  claim if @is_valid() { @have_true_marks(reader, result) and @is_oldest_first(result) }
+  claim if @is_valid() {
+    @have_true_marks(reader, result) and @is_oldest_first(result)
+  }
+
   claim if @is_valid() {
     every id: Text {
       has_post(result, id)
@@ -152,7 +158,8 @@ pub fn State.needs_of(self, visible: VisiblePost) -> Chapters {
     invariant if @is_valid() {
       every chapter: Chapter {
         @depends_on(visible.id, chapter)
-          == (spans.any(it => it.has(chapter)) or (next is some(rest) and @depends_on(rest, chapter)))
+          == (spans.any(it => it.has(chapter))
+            or (next is some(rest) and @depends_on(rest, chapter)))
       }
     }
 

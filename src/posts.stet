@@ -18,6 +18,8 @@ pub data Reply { body: Body, gives_away: List<Text> = [] }
 
 // Starts a conversation, and returns its id.
 export mutation begin(user: User, comic: Int, post: Opening) -> After<NewPost, Text> {
+  claim if succeeds { result.value.is_as_sent(comic, none, post.gives_away) }
+
   // A field that was overlooked mustn't pass for "no spoilers".
   claim if succeeds and result.value.gives_away.is_empty() {
     post.gives_away.any(it => it.equals_no_case_ascii(notation.nothing))
@@ -36,6 +38,8 @@ export mutation begin(user: User, comic: Int, post: Opening) -> After<NewPost, T
 }
 
 export mutation reply(user: User, comic: Int, parent: Text, post: Reply) -> After<NewPost, Text> {
+  claim if succeeds { result.value.is_as_sent(comic, parent, post.gives_away) }
+
   words = Words { title: none, body: post.body }
   After(NewPost(user, comic, parent, words, declared(post.gives_away)))
 }
@@ -67,6 +71,7 @@ export mutation revise(
 
 export mutation delete(edit db: State, edit tx: Tx, id: Text) {
   claim db.differs_only_in_post(old db, id)
+  claim if succeeds { not db.has_words(id) }
 
   db.delete_own_post(tx, id)
 }
@@ -104,9 +109,14 @@ fn NewPost.new(
   NewPost { id: codec.hex(Random.bytes(12)), comic, parent, words, gives_away }
 }
 
+spec fn NewPost.is_as_sent(self, comic: Int, parent: Text?, picked: [Text]) -> Bool {
+  @comic == comic and @parent == parent and notation.parse_picked(picked) == @gives_away
+}
+
 NewPost is backend.Change {
   fn save(self, _user: User, edit db: State, edit tx: Tx) -> Text {
     claim db.differs_only_in_post(old db, @id)
+    claim if succeeds { db.has_saved(@id, @comic, @parent, @words, @gives_away) }
 
     db.add_post(tx, db.writer(tx, @comic), @id, @parent, @words, @gives_away)
     @id

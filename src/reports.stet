@@ -1,6 +1,7 @@
 // Members report posts that give away more than they declare, or are abusive, and editors decide.
 import calls { Seen }
 import server/backend { Tx }
+import ../share/notation
 import ./conversations { Words }
 import ./posts
 import ./state { State, VisiblePost }
@@ -34,6 +35,9 @@ export mutation add_chapters(
   gives_away: List<Text>,
 ) {
   claim db.differs_only_in_post(old db, seen.value.id)
+  claim if succeeds {
+    notation.parse_picked(gives_away) is some(more) and db.has_added(old db, seen.value.id, more)
+  }
 
   post = post_as_seen(db, tx, comic, seen)
   more = posts.declared(gives_away)
@@ -47,6 +51,7 @@ export mutation add_chapters(
 
 export mutation remove_post(edit db: State, edit tx: Tx, comic: Int, seen: Seen<Case>) {
   claim db.differs_only_in_post(old db, seen.value.id)
+  claim if succeeds { not db.has_words(seen.value.id) }
 
   post = post_as_seen(db, tx, comic, seen)
   db.remove_words(tx, post)

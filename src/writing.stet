@@ -20,13 +20,7 @@ pub fn State.add_post(
         }))
   }
 
-  claim if succeeds {
-    @posts.row(id) is some(post)
-      and post.comic == reader.comic
-      and post.parent == parent_id
-      and post.gives_away == gives_away
-      and @words.row(id) == words
-  }
+  claim if succeeds { @has_saved(id, reader.comic, parent_id, words, gives_away) }
 
   conversation = match parent_id {
     some(parent) => {
@@ -52,6 +46,23 @@ pub fn State.add_post(
   @words.insert(id, words)
 }
 
+pub spec fn State.has_saved(
+  self,
+  id: Text,
+  comic: Int,
+  parent_id: Text?,
+  words: Words,
+  gives_away: Chapters,
+) -> Bool {
+  @posts.row(id) is some(post)
+    and post.comic == comic
+    and post.parent == parent_id
+    and post.gives_away == gives_away
+    and @words.row(id) == words
+}
+
+pub spec fn State.has_words(self, id: Text) -> Bool { @words.row(id) is not none }
+
 // The words and the chapters change together, so new words are never shown under the old chapters.
 pub fn State.revise_post(
   edit self,
@@ -72,7 +83,7 @@ pub fn State.revise_post(
 }
 
 // The post gives away just what it did in `was`, and `more`.
-spec fn State.has_added(self, was: State, id: Text, more: Chapters) -> Bool {
+pub spec fn State.has_added(self, was: State, id: Text, more: Chapters) -> Bool {
   @posts.row(id) is some(post)
     and was.posts.row(id) is some(earlier)
     and (every chapter: Chapter {

@@ -112,7 +112,14 @@ view Fold(post: Post, on.unfold) {
   </div>
 }
 
-view Actions(post: Post, words: Words, needs: Chapters, of: Catalog, is_editor: Bool, on.choose: Mode) {
+view Actions(
+  post: Post,
+  words: Words,
+  needs: Chapters,
+  of: Catalog,
+  is_editor: Bool,
+  on.choose: Mode,
+) {
   <div class="row actions">
     <button class="ghost small" on.click={on.choose(:replying)}>
       <Icon name={icons.reply}/>"Reply"
@@ -125,6 +132,8 @@ view Actions(post: Post, words: Words, needs: Chapters, of: Catalog, is_editor: 
     } else {
       <ReportMenu comic={of.id} post={post}/>
     }
-    if is_editor { <EditorTools post={post} words={words} needs={needs} of={of}/> }
+    if is_editor {
+      <EditorTools post={post} words={words} needs={needs} of={of}/>
+    }
   </div>
 }

@@ -8,7 +8,14 @@ import ./chapter_picker { ChapterPicker }
 import ./form_dialog { FormButtons }
 import ./layout { Field }
 
-pub view RevisionForm(post: Post, words: Words, needs: Chapters, of: Catalog, finished: Chapters, on.close) {
+pub view RevisionForm(
+  post: Post,
+  words: Words,
+  needs: Chapters,
+  of: Catalog,
+  finished: Chapters,
+  on.close,
+) {
   var draft = Draft.of(Revision { title: words.title, body: words.body })
 
   <form
