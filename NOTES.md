@@ -3,7 +3,14 @@
 ## Open questions
 - **May authors read their own hidden posts?** The brief hides a post from anyone who hasn't finished its chapters, but only keeps *other people's* out of previews and counts. We follow the stricter sentence, so your own post is hidden like any other. "Yours" still lists its date and the chapters declared on it, so that you can delete it.
 - **Is a magazine issue a "volume"?** Here it is. "Unlocked" goes by the last issue or volume that you ticked, in any edition.
-- **What does a correction do to those who have already ticked a volume?** The brief doesn't say. A typo such as 1-80 for 1-8 would spoil everyone at once, so an added chapter only counts when the reader confirms it. A removed one stops counting straight away.
+- **What does a correction do to those who have already ticked a volume?** The brief doesn't say. A typo such as 1-80 for 1-8 would spoil everyone at once, so an added chapter only counts when the reader confirms it. A removed one stops counting straight away. That doesn't protect someone who ticks *during* the typo: they're spoiled until it's fixed, and if chapter 9 is later added for real, it counts without their being asked. The alternative is to ask again about any chapter that was ever removed.
+- **Should a tick from an out-of-date screen take a chapter back?** It does, since it saves just what that screen listed, and the shelf then asks about the chapter again. It could keep both instead.
+- **Should anyone be able to take chapters off a post?** Nobody can. So a wrong chapter hides a post and everyone's replies for good, and if that chapter leaves the catalog, no editor can reach them. An editor's undo would mend that, but could expose replies that relied on the chapter.
+- **Is "1,105" one chapter or two?** It's read as 1 and 105, as its chips show, so an author who meant 1105 spoils everyone past 105. Refusing it would also refuse some honest lists.
+- **Should one report be enough to fold a post?** One member can fold all that they can see, and again after each dismissal, and no editor is told who. A search still matches a folded post's words. A dismissal could be final until the post is edited, or admins could see reporters.
+- **Should names be unique?** They aren't, so anyone can appear as another member, or as "Admin".
+- **Is 500 posts a day the right limit, and should joining stay open?** The brief has no limits. Someone with many email addresses can still fill the server, or make one conversation too long to load, since it's sent whole. Nothing limits how often a member reads.
+- **Does it matter that timing shows roughly how many posts are hidden?** Rule 3 says that nothing does, but a list takes longer when there are more. Hiding that would mean slowing every reply to the worst case.
 
 ## Rules that always hold
 A *release* is an issue or a volume. A *post* is a conversation's opening or a reply.
@@ -34,7 +41,6 @@ A *release* is an issue or a volume. A *post* is a conversation's opening or a r
 - A new conversation has to declare its chapters, or say "Nothing". A reply may leave that blank.
 - A deleted post loses its words and its author's name, and can't be replied to. It's only drawn if you can see a reply under it.
 - A post is "unlocked" if you can see it, and couldn't without your last release, whenever it was written. A conversation is unlocked if it wouldn't have been in your list, and the Unlocked tab also has those that gained replies.
-- Two members can choose the same name.
 - A search has up to 200 characters, and finds the conversations in which one visible post has all of its words.
 - A post is unread until its conversation has been open with that post in it. Your own are never unread.
 - One report folds a post away for everyone, and takes its title and text out of previews, until an editor decides or the reporter takes it back. Anyone who could see the post can still unfold it. Nobody is told who reported it.

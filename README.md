@@ -20,7 +20,7 @@ Proved, for every input:
 - **Ticks.** Ticking a release saves exactly the chapters that were both on the reader's screen and listed, and changes no other tick. No mutation saves a tick with a chapter that its release doesn't list. A reader's finished chapters are exactly those of their ticks that are still in the release, in any edition. The server takes the page's word for what was on the screen.
 - **Who sees a post.** The three functions that fetch posts for a reader give one if, and only if, the reader has finished its chapters and those of every post above it. The lists are oldest first. A post is marked as unlocked exactly when one of those chapters isn't among the ones that the reader had before their last release. Working out what they had before is only tested. So are the chapters on a post's label, and that the queries draw and count all of the posts.
 - **Previews and counts.** Take two boards that differ only in the posts that are hidden from a member, with their words and reports, and in other people's ticks and read marks. The member gets the same reply or refusal from both, for the list of conversations with any search, filter and page, a conversation, the library, what was unlocked, their progress and the catalog. Writing, editing, deleting, reporting or moderating a post that's hidden from them before and after only makes a difference of that kind. The proof is in src/privacy.stet, and covers just the queries that it names.
-- **Writing.** Once its form has been read and it's within the daily limit, a post is accepted exactly when its author has finished the chapters that it declares, and can see its parent, which isn't deleted. It's saved with those chapters, and adding more adds just those. Reading the chapters from what was typed, and the limit, are only tested.
+- **Writing.** Once its form has been read and it's within the daily limit, a post is accepted exactly when its author has finished the chapters that it declares, and can see its parent, which isn't deleted. It's saved with those chapters and that parent, and a conversation only has no chapters if its author said "Nothing". An editor who adds more adds just those, and deleting a post removes its words. Reading the chapters from what was typed, the limit, and passing on an author's edit are only tested.
 - **Hidden posts can't be touched.** No mutation lets anyone reply to, edit, report or moderate a post that they can't see, though an author can delete their own. The function that looks a post up gives the same refusal for a hidden one as for a missing one.
 - **Who may change what.** No mutation lets a member change the catalog, lets anyone but an admin set another's name, or lets anyone tick, mark as read, post or report from another's account. Only its author changes a post's words, and only they or an editor can delete them or add chapters. Only its reporter or an editor ends a report.
 - **What stays.** No mutation takes a chapter off a post, moves a post or puts back deleted words. Every reply is in its parent's conversation and comes after it, and an opening post starts its own.
@@ -30,9 +30,10 @@ The proofs about who sees a post rest on that last sentence, so a new release al
 Only tested:
 - That what a member is sent is right and complete: previews, counts, order, search, filters, unread marks, which release was last and what it unlocked, and the steps of a report. src/routes.tests takes generated steps both in the real exports and in a plain model, and compares the replies and what's refused. That has one comic and three members, and leaves out paging and the editors' count of reports, which have scenes.
 - That the replies to writes, new posts' ids, the list of one's own hidden posts and the account routes give away nothing about a hidden post or another's ticks. src/visibility.tests plays three scenes with a secret and without it, and compares all that the server sends. Of that list, it's proved only that it has the member's own posts, with their own dates and chapters.
+- That an open page is sent nothing when a hidden post is saved, and that the lists' memory doesn't grow with the chapters that posts declare or inherit.
 - That an editor can only add a listed chapter to a post, reading typed chapters, accounts, and everything in the page.
 
-Neither: someone who times the server's replies, or watches their page refresh after each save, can tell that there's activity which they aren't shown. Each list walks all of a comic's posts, which took under 50 ms with 20,000 of them.
+Neither: someone who times the server's replies can tell roughly how many posts they aren't shown, since 20,000 hidden ones add about 9 ms. Each list walks all of a comic's posts, which took about 50 ms with 20,000 visible ones, and 330 ms with 100,000.
 
 ## Reading the code
 - share/chapters.stet has sets of chapters, which everything else is compared by.

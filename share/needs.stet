@@ -1,5 +1,5 @@
 // What each post of a conversation needs. The server sends only each post's own chapters, since a
-// copy of all that it inherits could be thousands of times as large.
+// copy of all that it inherits could be far larger than the post.
 import ./chapters { Chapters }
 
 // `is_inherited` says that the post is a reply, and needs no more than its parent does.
