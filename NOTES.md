@@ -1,25 +1,19 @@
 # Notes
 
 ## Open questions
-- **May authors read their own hidden posts?** The brief hides a post from anyone who hasn't finished its chapters, but only keeps *other people's* out of previews and counts. We follow the stricter sentence, so your own post is hidden like any other. "Yours" still lists its date and the chapters declared on it, so that you can delete it.
-- **Is a magazine issue a "volume"?** Here it is. "Unlocked" goes by the last issue or volume that you ticked, in any edition.
 - **What does a correction do to those who have already ticked a volume?** The brief doesn't say. A typo such as 1-80 for 1-8 would spoil everyone at once, so an added chapter only counts when the reader confirms it. A removed one stops counting straight away. That doesn't protect someone who ticks *during* the typo: they're spoiled until it's fixed, and if chapter 9 is later added for real, it counts without their being asked. The alternative is to ask again about any chapter that was ever removed.
 - **Should a tick from an out-of-date screen take a chapter back?** It does, since it saves just what that screen listed, and the shelf then asks about the chapter again. It could keep both instead.
-- **Should anyone be able to take chapters off a post?** Nobody can. So a wrong chapter hides a post and everyone's replies for good, and if that chapter leaves the catalog, no editor can reach them. An editor's undo would mend that, but could expose replies that relied on the chapter.
-- **Is "1,105" one chapter or two?** It's read as 1 and 105, as its chips show, so an author who meant 1105 spoils everyone past 105. Refusing it would also refuse some honest lists.
 - **Should one report be enough to fold a post?** One member can fold all that they can see, and again after each dismissal, and no editor is told who. A search still matches a folded post's words. A dismissal could be final until the post is edited, or admins could see reporters.
 - **Should names be unique?** They aren't, so anyone can appear as another member, or as "Admin".
-- **Is 500 posts a day the right limit, and should joining stay open?** The brief has no limits. Someone with many email addresses can still fill the server, or make one conversation too long to load, since it's sent whole. Nothing limits how often a member reads.
-- **Does it matter that timing shows roughly how many posts are hidden?** Rule 3 says that nothing does, but a list takes longer when there are more. Hiding that would mean slowing every reply to the worst case.
 
 ## Rules that always hold
 A *release* is an issue or a volume. A *post* is a conversation's opening or a reply.
 
 1. I'm only shown a post when I've finished every chapter that it gives away, and every chapter that the posts above it do. That goes for editors, admins and its author too.
 2. A chapter counts as finished whichever edition I read it in.
-3. Nothing tells me about someone else's hidden post: no preview, count, search result, order, id or refusal. Its address gives the same answer as one that never existed.
+3. Nothing tells me about someone else's hidden post: no preview, count, search result, order, id or refusal. Its address gives the same answer as one that never existed. Only the time that a reply takes may show roughly how many posts are hidden.
 4. Only I can tick or untick my reading, and nobody else sees it. An editor's change never finishes a chapter that I haven't ticked.
-5. A post's chapters can be added to, but never taken away, and a reply never moves to another parent. Deleting a post doesn't free its replies, and deleted words never come back.
+5. A post's chapters can be added to, but nobody takes one away, even if it was a mistake, and a reply never moves to another parent. Deleting a post doesn't free its replies, and deleted words never come back.
 6. Nobody posts from my account or changes my words. Only I or an editor can delete my post or add to its chapters.
 7. Only editors change the comics, their editions and what each release contains.
 
@@ -33,10 +27,15 @@ A *release* is an issue or a volume. A *post* is a conversation's opening or a r
 
 ## Other rules
 - A chapter is a number from 0 to 9,999, or a side story such as S1. Chapters and releases have no titles, since those can spoil.
+- A comma always separates chapters, so "1,105" is chapters 1 and 105.
+- An issue counts as a volume, so "unlocked" goes by the last release that you ticked, in any edition.
+- A chapter that an editor adds to a release only counts when the reader confirms it. One that's taken out stops counting straight away.
 - "Tick all up to here" ticks in order, so the furthest release becomes the last one finished. Ticking a release again doesn't make it the last, unless that confirms a chapter which an editor added.
 - Ticks on a removed release stop counting, and count again if one is added under the same number. An edition can only be removed when it's empty, and a comic can't be.
 - You can only declare chapters that you've finished, and only reply to a post that you can see.
 - A member can send 500 new posts in 24 hours, counting any that are refused for what they haven't read. Editors have no limit, and a restart clears the counts.
+- Anyone with an email address may join. Nothing limits how often a member reads, and a conversation is sent whole.
+- Your own hidden post stays hidden. "Yours" still lists its date and the chapters declared on it, so that you can delete it.
 - Conversations are listed by the newest post that you can see in each.
 - A new conversation has to declare its chapters, or say "Nothing". A reply may leave that blank.
 - A deleted post loses its words and its author's name, and can't be replied to. It's only drawn if you can see a reply under it.

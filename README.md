@@ -4,6 +4,15 @@ A discussion board that shows each reader only the talk that their own reading a
 
 NOTES.md has the rules, who may do what, and the open questions.
 
+## Limits
+- A member can write 500 posts in 24 hours. Anyone may join, so someone with many email addresses can still fill the server.
+- Nothing limits how often a member reads. A conversation is sent whole, so a very long one is slow to load.
+- Nobody can take a chapter off a post. A wrong one hides the post and its replies from everyone who hasn't finished it, and if it leaves the catalog, no editor can reach them.
+- An author can't read their own post while it's hidden from them, but can delete it.
+- A comma always separates chapters, so an author who types "1,105" for 1105 declares chapters 1 and 105.
+- An issue counts as a volume when the board says what was unlocked, and a chapter that's added to either has to be confirmed by each reader.
+- Someone who times the server's replies can tell roughly how many posts they aren't shown, since 20,000 hidden ones add about 9 ms. Each list walks all of a comic's posts, which took about 50 ms with 20,000 visible ones, and 330 ms with 100,000.
+
 ## Starting it
 It's written in Stet, and its tests and `stet run --watch` need Node 22.15 or later.
 
@@ -32,8 +41,6 @@ Only tested:
 - That the replies to writes, new posts' ids, the list of one's own hidden posts and the account routes give away nothing about a hidden post or another's ticks. src/visibility.tests plays three scenes with a secret and without it, and compares all that the server sends. Of that list, it's proved only that it has the member's own posts, with their own dates and chapters.
 - That an open page is sent nothing when a hidden post is saved, and that the lists' memory doesn't grow with the chapters that posts declare or inherit.
 - That an editor can only add a listed chapter to a post, reading typed chapters, accounts, and everything in the page.
-
-Neither: someone who times the server's replies can tell roughly how many posts they aren't shown, since 20,000 hidden ones add about 9 ms. Each list walks all of a comic's posts, which took about 50 ms with 20,000 visible ones, and 330 ms with 100,000.
 
 ## Reading the code
 - share/chapters.stet has sets of chapters, which everything else is compared by.
