@@ -2,10 +2,12 @@ import calls { Seen }
 import tasks
 import test_tabs { css, wait }
 import server/scenarios { TestClient, kill, start }
+import ../share/chapters
 import ../share/notation { ch }
 import ./account { joined, signed_in }
 import ./catalog { add_comic, correct_volume, releases_in, Sample }
 import ./main { play }
+import ./posts { begin_talk, outline, up_to_date }
 
 // Ticks a release, as it's listed now.
 pub fn finish(member: TestClient, comic: Sample, edition: Int, number: Int) {
@@ -84,6 +86,55 @@ test "a removed release stops counting, and counts again when it's put back" wit
       and e.message == "An editor has removed that issue or volume."
     editor.send(Server.catalog.add_releases(comic.id, comic.books, 2, "5-9", none))
     expect progress_of(ann, comic).finished == ch("1-8")
+  })
+}
+
+// Returns the chapters that the member has finished, and those that their shelf asks about.
+fn standing(member: TestClient, comic: Sample) -> (Chapters, Chapters) {
+  now = progress_of(member, comic)
+  (now.finished, chapters.joined(now.ticked.flat_map(it => it.unconfirmed.spans)))
+}
+
+test "a tick that was made during a typo doesn't count for a chapter that's listed again"
+    with scenarios {
+  play(() => {
+    (comic, bo) = (add_comic(signed_in("admin")), joined("bo"))
+    id = begin_talk(up_to_date("ann", comic), comic, "the twist", "9")
+    correct_volume(comic, 1, "1–4", "1-80")
+    finish(bo, comic, comic.books, 1)
+    correct_volume(comic, 1, "1–80", "1-8")
+    correct_volume(comic, 1, "1–8", "1-9")
+    for _ in 0..2 {
+      expect standing(bo, comic) == (ch("1-8"), ch("9"))
+      expect outline(bo, comic, id) fails e and e.kind is :not_found
+      kill()
+      start([])
+    }
+
+    finish(bo, comic, comic.books, 1)
+    expect standing(bo, comic) == (ch("1-9"), ch("")) and outline(bo, comic, id) == ["the twist"]
+  })
+}
+
+// Has the admin remove Volume 1 of the collected books, and add it again with these chapters.
+fn replace_first_volume(comic: Sample, contents: Text) {
+  editor = signed_in("admin")
+  seen = Seen.of(releases_in(editor, comic, comic.books).filter(it => it.number == 1))
+  editor.send(Server.catalog.remove_releases(comic.id, comic.books, seen))
+  editor.send(Server.catalog.add_releases(comic.id, comic.books, 1, contents, none))
+}
+
+test "a release that's put back only restores the chapters that counted when it was removed"
+    with scenarios {
+  play(() => {
+    (comic, bo) = (add_comic(signed_in("admin")), joined("bo"))
+    correct_volume(comic, 1, "1–4", "1-9")
+    finish(bo, comic, comic.books, 1)
+    replace_first_volume(comic, "1-9")
+    expect standing(bo, comic) == (ch("1-9"), ch(""))
+    replace_first_volume(comic, "1-8")
+    replace_first_volume(comic, "1-9")
+    expect standing(bo, comic) == (ch("1-8"), ch("9"))
   })
 }
 
