@@ -76,6 +76,11 @@ pub fn Model.finished(self, who: Who) -> Mask { @read_in(@counted_ticks(who)) }
 
 pub fn Model.last_release(self, who: Who) -> Shelf? { @counted_ticks(who).last()?.shelf }
 
+// Returns what the shelf asks about for each ticked release.
+pub fn Model.unconfirmed(self, who: Who) -> List<Mask> {
+  @counted_ticks(who).map(it => @releases[it.shelf] & ~it.chapters)
+}
+
 pub fn Model.listed(self) -> Mask { @releases[0] | @releases[1] | @releases[2] | @releases[3] }
 
 fn Model.needs(self, at: Int) -> Mask {
@@ -121,6 +126,9 @@ pub fn Model.apply(edit self, who: Who, action: Action, at: Int, new_id: Text) -
     :correct(shelf, chapters) => {
       if who is not :ed or (chapters == 0 and @releases[shelf] == 0) { return false }
       @releases[shelf] = chapters
+      for edit tick in @ticks {
+        if tick.shelf == shelf and chapters != 0 { tick.chapters = tick.chapters & chapters }
+      }
     }
     :begin(word, chapters) => {
       if not includes(@finished(who), chapters) { return false }

@@ -137,6 +137,13 @@ fn Boards.compare_lists(self, who: Who, show: Filter, search: [Word]) {
   }
 }
 
+fn Boards.compare_progress(self, who: Who) {
+  progress = reading.progress(fake_user(who.name), @real, comic)
+  expect progress.finished == chapters_of(@model.finished(who))
+  expect progress.last?.id == @model.last_release(who).map(release_id)
+  expect progress.ticked.map(it => it.unconfirmed) == @model.unconfirmed(who).map(chapters_of)
+}
+
 fn Boards.compare_the_rest(self, who: Who) {
   user = fake_user(who.name)
   for at, post in @model.posts {
@@ -159,9 +166,7 @@ fn Boards.compare_the_rest(self, who: Who) {
     replies: gains.sum(it => if it is :replies(count) { count } else { 0 }),
   }
 
-  progress = reading.progress(user, @real, comic)
-  expect progress.finished == chapters_of(@model.finished(who))
-  expect progress.last?.id == @model.last_release(who).map(release_id)
+  @compare_progress(who)
 
   card = copy library.list(user, @real)[0]
   expect card.chapters == picked(@model.listed()).size
@@ -186,5 +191,28 @@ test "every reply and refusal agrees with the model, after each step" (steps: [S
     boards.compare_lists(step.viewer, :everything, [])
     boards.compare_lists(step.viewer, step.show, step.search[..step.back % 3])
     boards.compare_the_rest(step.viewer)
+  }
+}
+
+// The steps above seldom come back to one release, so these are all on the same one.
+type ShelfStep = tick(shown: Mask?) | tick_another | untick | list(Mask) | remove
+
+test "what a reader has finished agrees with the model, whatever becomes of a release" (
+  steps: [ShelfStep; 20],
+) {
+  var boards = Boards()
+  boards.take_step(:ann, :begin(:cat, 0))
+  boards.take_step(:ed, :correct(0, 0b1111))
+  boards.take_step(:ed, :correct(1, 0b0001))
+  for step in steps {
+    match step {
+      :tick(shown) => boards.take_step(:bo, :tick(0, shown))
+      :tick_another => boards.take_step(:bo, :tick(1, none))
+      :untick => boards.take_step(:bo, :untick(0))
+      :list(mask) => boards.take_step(:ed, :correct(0, mask))
+      :remove => boards.take_step(:ed, :correct(0, 0))
+    }
+
+    boards.compare_progress(:bo)
   }
 }

@@ -143,6 +143,7 @@ pub State is saved_state.Stored {
       proved require if before.is_valid() { posts_are_seen }
       proved require if before.is_valid() { words_are_seen }
       proved require if before.is_valid() { reports_are_seen }
+      proved require after.finishes_nothing_unasked(before)
     }
   }
 

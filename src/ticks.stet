@@ -17,6 +17,21 @@ spec fn State.has_read_in(self, reader_id: Text, key: ReleaseKey, chapter: Chapt
     and release.chapters.has(chapter)
 }
 
+// Unless its reader has ticked it again, a release that was listed counts for no more than it did.
+spec fn State.finishes_nothing_unasked(self, was: State) -> Bool {
+  every reader_id: Text, key: ReleaseKey, chapter: Chapter {
+    if identical(@tick_on(reader_id, key), was.tick_on(reader_id, key))
+        and was.releases.row(key) is not none
+        and @has_read_in(reader_id, key, chapter) {
+      was.has_read_in(reader_id, key, chapter)
+    }
+  }
+}
+
+spec fn State.tick_on(self, reader_id: Text, key: ReleaseKey) -> Tick? {
+  @ticks.row((reader_id, key.0, key.1, key.2))
+}
+
 // A tick on a release that's still listed, with the chapters that it counts for.
 pub data FinishedRelease { key: ReleaseKey, chapters: Chapters, turn: Int }
 
