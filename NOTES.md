@@ -1,7 +1,7 @@
 # Notes
 
 ## Open questions
-- **What does a correction do to those who have already ticked a volume?** The brief doesn't say. A typo such as 1-80 for 1-8 would spoil everyone at once, so an added chapter only counts when the reader confirms it. A removed one stops counting straight away. That doesn't protect someone who ticks *during* the typo: they're spoiled until it's fixed, and if chapter 9 is later added for real, it counts without their being asked. The alternative is to ask again about any chapter that was ever removed.
+- **Should a release that was removed before listings were kept restore its ticks?** Nothing says which chapters counted when it was removed, so it can't be told from one that was corrected first. Rule 4 outranks restoring them: if it's added again, its ticks come back, and each reader is asked about its chapters.
 - **Should a tick from an out-of-date screen take a chapter back?** It does, since it saves just what that screen listed, and the shelf then asks about the chapter again. It could keep both instead.
 - **Should one report be enough to fold a post?** One member can fold all that they can see, and again after each dismissal, and no editor is told who. A search still matches a folded post's words. A dismissal could be final until the post is edited, or admins could see reporters.
 - **Should names be unique?** They aren't, so anyone can appear as another member, or as "Admin".
@@ -12,7 +12,7 @@ A *release* is an issue or a volume. A *post* is a conversation's opening or a r
 1. I'm only shown a post when I've finished every chapter that it gives away, and every chapter that the posts above it do. That goes for editors, admins and its author too.
 2. A chapter counts as finished whichever edition I read it in.
 3. Nothing tells me about someone else's hidden post: no preview, count, search result, order, id or refusal. Its address gives the same answer as one that never existed. Only the time that a reply takes may show roughly how many posts are hidden.
-4. Only I can tick or untick my reading, and nobody else sees it. An editor's change never finishes a chapter that I haven't ticked.
+4. Only I can tick or untick my reading, and nobody else sees it. No change to the catalog finishes a chapter for me, except by putting back a removed release with chapters that counted when it was removed.
 5. A post's chapters can be added to, but nobody takes one away, even if it was a mistake, and a reply never moves to another parent. Deleting a post doesn't free its replies, and deleted words never come back.
 6. Nobody posts from my account or changes my words. Only I or an editor can delete my post or add to its chapters.
 7. Only editors change the comics, their editions and what each release contains.
@@ -29,9 +29,9 @@ A *release* is an issue or a volume. A *post* is a conversation's opening or a r
 - A chapter is a number from 0 to 9,999, or a side story such as S1. Chapters and releases have no titles, since those can spoil.
 - A comma always separates chapters, so "1,105" is chapters 1 and 105.
 - An issue counts as a volume, so "unlocked" goes by the last release that you ticked, in any edition.
-- A chapter that an editor adds to a release only counts when the reader confirms it. One that's taken out stops counting straight away.
+- A chapter that an editor adds to a release only counts when the reader confirms it. One that's taken out stops counting straight away, and has to be confirmed if it's listed again.
 - "Tick all up to here" ticks in order, so the furthest release becomes the last one finished. Ticking a release again doesn't make it the last, unless that confirms a chapter which an editor added.
-- Ticks on a removed release stop counting, and count again if one is added under the same number. An edition can only be removed when it's empty, and a comic can't be.
+- Ticks on a removed release stop counting, and count again if one is added under the same number, for the chapters that it has kept. An edition can only be removed when it's empty, and a comic can't be.
 - You can only declare chapters that you've finished, and only reply to a post that you can see.
 - A member can send 500 new posts in 24 hours, counting any that are refused for what they haven't read. Editors have no limit, and a restart clears the counts.
 - Anyone with an email address may join. Nothing limits how often a member reads, and a conversation is sent whole.

@@ -116,7 +116,7 @@ export mutation add_releases(
     }
 
     set = chapters.joined(batch.map(chapter => chapter.span()))
-    db.releases.insert((comic, edition_id, next), state.Release { chapters: set })
+    db.set_release((comic, edition_id, next), state.Release { chapters: set })
     next += 1
   }
 }
@@ -133,7 +133,7 @@ export mutation correct_release(
   key = (comic, edition_id, number)
   typed = change.over(notation.write(db.release(key).chapters))
   corrected = read_chapters(typed)
-  db.releases.put(key, state.Release { chapters: copy corrected })
+  db.set_release(key, state.Release { chapters: copy corrected })
   notation.write(corrected)
 }
 
@@ -149,7 +149,7 @@ export mutation remove_releases(
   edition = db.edition(comic, edition_id)
   keys = seen.value.map(release => (comic, edition_id, release.number))
   seen.check_unchanged(keys.map(key => shown(edition, key.2, db.release(key))))
-  for key in keys { db.releases.remove(key) }
+  for key in keys { db.set_release(key, none) }
 }
 
 fn read_chapters(text: Str, field: Str? = none) -> Chapters {

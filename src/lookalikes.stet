@@ -12,6 +12,7 @@ pub spec fn State.looks_like(self, other: State, member: Text) -> Bool {
     and identical(@comics, other.comics)
     and identical(@editions, other.editions)
     and identical(@releases, other.releases)
+    and identical(@histories, other.histories)
     and (every key: TickKey {
       if key.0 == member { identical(@ticks.row(key), other.ticks.row(key)) }
     })

@@ -14,6 +14,7 @@ pub State is saved_state.Stored {
       comics,
       editions,
       releases,
+      histories,
       last_catalog_id: _,
       ticks,
       posts,
@@ -34,6 +35,7 @@ pub State is saved_state.Stored {
     is_same_catalog = comics.all_changes(before.comics, (_, _, _) => false)
       and editions.all_changes(before.editions, (_, _, _) => false)
       and releases.all_changes(before.releases, (_, _, _) => false)
+      and histories.all_changes(before.histories, (_, _, _) => false)
     kept_catalog = tx.keeps_rule("only editors change the catalog", is_editor or is_same_catalog)
     proved require kept_catalog
 
@@ -143,7 +145,9 @@ pub State is saved_state.Stored {
       proved require if before.is_valid() { posts_are_seen }
       proved require if before.is_valid() { words_are_seen }
       proved require if before.is_valid() { reports_are_seen }
-      proved require after.finishes_nothing_unasked(before)
+      proved require if before.has_timely_ticks() {
+        after.has_timely_ticks() and after.finishes_nothing_unasked(before)
+      }
     }
   }
 

@@ -2,6 +2,7 @@
 // the reply is sent. access.stet says who may see and do what, and rules.stet what no change may
 // do.
 part access
+part listings
 part lookalikes
 part moderating
 part proofs/state
@@ -46,12 +47,15 @@ pub type ReleaseNumber = Int where 0 <= it <= 999_999, "Enter a number from 0 to
 // An issue or a volume.
 pub data Release { chapters: Chapters }
 
+// What a release listed before each correction or removal, oldest first.
+data History { listings: List<Chapters> }
+
 // A release's comic, its edition, and its number there.
 pub type ReleaseKey = (Int, Int, Int)
 
 // A reader's word that they've finished a release, with the chapters that it listed then. A later
-// tick of theirs has a higher `turn`.
-data Tick { chapters: Chapters, turn: Int }
+// tick of theirs has a higher `turn`. `listing` is how many earlier listings the release had.
+data Tick { chapters: Chapters, turn: Int, listing: Size = 0 }
 
 // Where a post stands, and what it gives away. It also depends on all that the posts above it give
 // away. That isn't copied here, so a chapter which is added to a post covers its replies at once.
@@ -102,6 +106,7 @@ pub type State {
   pub comics: store.Table<Int, Comic> = store.Table(),
   pub editions: store.Table<(Int, Int), Edition> = store.Table(),  // by comic and id
   pub releases: store.Table<ReleaseKey, Release> = store.Table(),
+  histories: store.Table<ReleaseKey, History> = store.Table(),
   last_catalog_id: Int = 0,
 
   // The other tables are private to this module, so a query can't read or even count their rows.

@@ -63,6 +63,8 @@ test "only editors change the catalog" {
   expect is_allowed("ann", role, db => db.editions.put((1, 2), books)) == is_editor
   volume = Release { chapters: ch("1-80") }
   expect is_allowed("ann", role, db => db.releases.put((1, 2, 1), volume)) == is_editor
+  expect is_allowed("ann", role, db => db.histories.put((1, 2, 1), History { listings: [] }))
+    == is_editor
 }
 
 test "only I can tick or untick my reading" {

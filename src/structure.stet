@@ -26,7 +26,7 @@ spec fn State.has_own_number(self, id: Text, post: Post) -> Bool {
   }
 }
 
-pub proof fn new_state_is_valid() { claim State {}.is_valid() }
+pub proof fn new_state_is_valid() { claim State {}.is_valid() and State {}.has_timely_ticks() }
 
 fn State.are_all_in_place(self) -> Bool {
   claim if result { @is_valid() }

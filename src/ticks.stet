@@ -8,22 +8,41 @@ spec fn State.has_finished(self, reader_id: Text, comic: Int, chapter: Chapter) 
   any edition: Int, number: Int { @has_read_in(reader_id, (comic, edition, number), chapter) }
 }
 
-// A chapter counts if it was in the release when the reader ticked that, and still is. So an
-// editor's correction can take a chapter away, but can't give one that the reader never saw listed.
+// A chapter counts if it was in the release when the reader ticked that, and has been ever since.
+// So an editor can take a chapter away, but only the reader can give it back.
 spec fn State.has_read_in(self, reader_id: Text, key: ReleaseKey, chapter: Chapter) -> Bool {
-  @ticks.row((reader_id, key.0, key.1, key.2)) is some(tick)
+  @tick_on(reader_id, key) is some(tick)
     and @releases.row(key) is some(release)
-    and tick.chapters.has(chapter)
     and release.chapters.has(chapter)
+    and tick.has_kept(chapter, @listings_before(key))
 }
 
-// Unless its reader has ticked it again, a release that was listed counts for no more than it did.
+spec fn Tick.has_kept(self, chapter: Chapter, earlier: [Chapters]) -> Bool {
+  @chapters.has(chapter) and (every at in @listing..earlier.size { earlier[at].has(chapter) })
+}
+
+// The chapter counts, or it did when the release was removed.
+spec fn State.holds(self, reader_id: Text, key: ReleaseKey, chapter: Chapter) -> Bool {
+  if @releases.row(key) is not none { return @has_read_in(reader_id, key, chapter) }
+  earlier = @listings_before(key)
+  earlier.size > 0 and @tick_on(reader_id, key) is some(tick) and tick.has_kept(chapter, earlier)
+}
+
+// Unless its reader has changed it, no tick holds a chapter that it didn't in `was`.
 spec fn State.finishes_nothing_unasked(self, was: State) -> Bool {
   every reader_id: Text, key: ReleaseKey, chapter: Chapter {
     if identical(@tick_on(reader_id, key), was.tick_on(reader_id, key))
-        and was.releases.row(key) is not none
-        and @has_read_in(reader_id, key, chapter) {
-      was.has_read_in(reader_id, key, chapter)
+        and @holds(reader_id, key, chapter) {
+      was.holds(reader_id, key, chapter)
+    }
+  }
+}
+
+// No tick is of a listing that's still to come.
+spec fn State.has_timely_ticks(self) -> Bool {
+  every key: TickKey {
+    if @ticks.row(key) is some(tick) {
+      tick.listing <= @listings_before((key.1, key.2, key.3)).size
     }
   }
 }
@@ -70,9 +89,19 @@ fn State.ticks_of(self, reader_id: Text, comic: Int) -> List<(TickKey, Tick)> {
 fn State.still_listed(self, ticked: [(TickKey, Tick)]) -> List<FinishedRelease> {
   ticked.filter_map((((_, comic, edition, number), tick)) => {
     key = (comic, edition, number)
-    release = try @releases.get(key)
-    FinishedRelease { key, chapters: tick.chapters.within(release.chapters), turn: tick.turn }
+    counted = tick.counted_in(try @releases.get(key), @listings_before(key))
+    FinishedRelease { key, chapters: counted, turn: tick.turn }
   })
+}
+
+fn Tick.counted_in(self, release: Release, earlier: [Chapters]) -> Chapters {
+  claim every chapter: Chapter {
+    result.has(chapter) == (release.chapters.has(chapter) and @has_kept(chapter, earlier))
+  }
+
+  var counted = @chapters.within(release.chapters)
+  for at in @listing..earlier.size { counted = counted.within(earlier[at]) }
+  counted
 }
 
 pub fn chapters_in(finished: [FinishedRelease]) -> Chapters {
@@ -93,14 +122,16 @@ pub fn State.tick(edit self, tx: saved_state.Tx, comic: Int, shown: [(Int, Int, 
   var turn = @ticks.all().under((tx.user_id, comic)).values().map(it => it.turn).max() else 0
   for (edition, number, seen) in shown {
     key = (copy tx.user_id, comic, edition, number)
-    confirmed = @release((comic, edition, number)).chapters.within(seen)
+    release = @release((comic, edition, number))
+    earlier = @listings_before((comic, edition, number))
+    confirmed = release.chapters.within(seen)
 
     // Repeating a tick, as from a second device, doesn't make it the last one.
-    if @ticks.get(key) is some(earlier) and earlier.chapters.covers(confirmed) {
-      @ticks.put(key, Tick { chapters: confirmed, turn: earlier.turn })
+    if @ticks.get(key) is some(was) and was.counted_in(release, earlier).covers(confirmed) {
+      @ticks.put(key, Tick { chapters: confirmed, turn: was.turn, listing: earlier.size })
     } else {
       turn += 1
-      @ticks.put(key, Tick { chapters: confirmed, turn })
+      @ticks.put(key, Tick { chapters: confirmed, turn, listing: earlier.size })
     }
   }
 }

@@ -111,6 +111,7 @@ proof fn same_details(a: State, b: State, reader: Reader, posts: [VisiblePost]) 
 // No post that's shown can be under the hidden one.
 proof fn stays_shown(a: State, b: State, member: Text, hidden: Text, id: Text) {
   require a.is_valid() and identical(a.ticks, b.ticks) and identical(a.releases, b.releases)
+  require identical(a.histories, b.histories)
   require every other: Text {
     if other != hidden { identical(a.posts.row(other), b.posts.row(other)) }
   }
