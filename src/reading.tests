@@ -138,6 +138,22 @@ test "a release that's put back only restores the chapters that counted when it 
   })
 }
 
+test "a tick from an out-of-date screen takes no chapter back" with scenarios {
+  play(() => {
+    (comic, bo) = (add_comic(signed_in("admin")), joined("bo"))
+    correct_volume(comic, 1, "1–4", "1-8")
+    correct_volume(comic, 2, "5–8, S1", "10-16")
+    finish(bo, comic, comic.books, 1)
+    correct_volume(comic, 1, "1–8", "1-9")
+    finish(bo, comic, comic.books, 1)
+    finish(bo, comic, comic.books, 2)
+    id = ReleaseId { comic: comic.id, edition: comic.books, number: 1 }
+    bo.send(Server.reading.set_ticked(id, ch("1-8")))
+    expect standing(bo, comic) == (ch("1-16"), ch(""))
+    expect progress_of(bo, comic).last?.release.name == "Volume 2"
+  })
+}
+
 test "the last release is the one that was ticked last, and the next skips ticked ones"
     with scenarios {
   play(() => {
