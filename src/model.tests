@@ -177,14 +177,11 @@ pub fn Model.apply(edit self, who: Who, action: Action, at: Int, new_id: Text) -
   true
 }
 
-// Ticking a release again only makes it the last if that confirms a chapter.
-fn Model.tick(edit self, tick: Tick) {
+// Ticking a release again only adds to its chapters, and only makes it the last if it adds any.
+fn Model.tick(edit self, take tick: Tick) {
   if @ticks.find_where(it => it.who == tick.who and it.shelf == tick.shelf) is some(at) {
-    if includes(@ticks[at].chapters, tick.chapters) {
-      @ticks[at] = tick
-      return
-    }
-
+    if includes(@ticks[at].chapters, tick.chapters) { return }
+    tick.chapters = tick.chapters | @ticks[at].chapters
     @ticks.remove(at)
   }
 

@@ -136,8 +136,8 @@ pub fn State.tick(edit self, tx: saved_state.Tx, comic: Int, shown: [(Int, Int, 
   }
 }
 
-// Each release in `shown` is ticked, with exactly the chapters that were both shown and listed. No
-// other tick has changed since `was`. If a release is named twice, one of the two counts.
+// Each release in `shown` is ticked, and counts for just what it did in `was` and the chapters that
+// were both shown and listed. No other tick has changed.
 pub spec fn State.has_ticked_just(
   self,
   was: State,
@@ -146,19 +146,19 @@ pub spec fn State.has_ticked_just(
   shown: [(Int, Int, Chapters)],
 ) -> Bool {
   every key: TickKey {
+    release_key = (key.1, key.2, key.3)
     if key.0 == reader_id and key.1 == comic and shown.any(it => it.0 == key.2 and it.1 == key.3) {
-      @ticks.row(key) is some(tick)
-        and was.releases.row((comic, key.2, key.3)) is some(release)
-        and shown.any(it => it.0 == key.2 and it.1 == key.3 and tick.holds_just(it.2, release))
+      @ticks.row(key) is not none
+        and was.releases.row(release_key) is some(release)
+        and (every chapter: Chapter {
+          @has_read_in(reader_id, release_key, chapter)
+            == (was.has_read_in(reader_id, release_key, chapter)
+              or (release.chapters.has(chapter)
+                and shown.any(it => it.0 == key.2 and it.1 == key.3 and it.2.has(chapter))))
+        })
     } else {
       @ticks.row(key) == was.ticks.row(key)
     }
-  }
-}
-
-spec fn Tick.holds_just(self, seen: Chapters, release: Release) -> Bool {
-  every chapter: Chapter {
-    @chapters.has(chapter) == (seen.has(chapter) and release.chapters.has(chapter))
   }
 }
 
