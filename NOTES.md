@@ -2,7 +2,6 @@
 
 ## Open questions
 - **Should a release that was removed before listings were kept restore its ticks?** Nothing says which chapters counted when it was removed, so it can't be told from one that was corrected first. Rule 4 outranks restoring them: if it's added again, its ticks come back, and each reader is asked about its chapters.
-- **Should a tick from an out-of-date screen take a chapter back?** It does, since it saves just what that screen listed, and the shelf then asks about the chapter again. It could keep both instead.
 - **Should one report be enough to fold a post?** One member can fold all that they can see, and again after each dismissal, and no editor is told who. A search still matches a folded post's words. A dismissal could be final until the post is edited, or admins could see reporters.
 - **Should names be unique?** They aren't, so anyone can appear as another member, or as "Admin".
 
@@ -30,7 +29,7 @@ A *release* is an issue or a volume. A *post* is a conversation's opening or a r
 - A comma always separates chapters, so "1,105" is chapters 1 and 105.
 - An issue counts as a volume, so "unlocked" goes by the last release that you ticked, in any edition.
 - A chapter that an editor adds to a release only counts when the reader confirms it. One that's taken out stops counting straight away, and has to be confirmed if it's listed again.
-- "Tick all up to here" ticks in order, so the furthest release becomes the last one finished. Ticking a release again doesn't make it the last, unless that confirms a chapter which an editor added.
+- "Tick all up to here" ticks in order, so the furthest release becomes the last one finished. A tick only adds to the chapters that count, even from an out-of-date screen. Ticking a release again doesn't make it the last, unless that confirms a chapter which an editor added.
 - Ticks on a removed release stop counting, and count again if one is added under the same number, for the chapters that it has kept. An edition can only be removed when it's empty, and a comic can't be.
 - You can only declare chapters that you've finished, and only reply to a post that you can see.
 - A member can send 500 new posts in 24 hours, counting any that are refused for what they haven't read. Editors have no limit, and a restart clears the counts.

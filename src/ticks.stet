@@ -125,14 +125,13 @@ pub fn State.tick(edit self, tx: saved_state.Tx, comic: Int, shown: [(Int, Int, 
     release = @release((comic, edition, number))
     earlier = @listings_before((comic, edition, number))
     confirmed = release.chapters.within(seen)
+    counted = @ticks.get(key).map(it => it.counted_in(release, earlier))
 
     // Repeating a tick, as from a second device, doesn't make it the last one.
-    if @ticks.get(key) is some(was) and was.counted_in(release, earlier).covers(confirmed) {
-      @ticks.put(key, Tick { chapters: confirmed, turn: was.turn, listing: earlier.size })
-    } else {
-      turn += 1
-      @ticks.put(key, Tick { chapters: confirmed, turn, listing: earlier.size })
-    }
+    if counted is some(already) and already.covers(confirmed) { continue }
+    turn += 1
+    all = confirmed.plus(counted else Chapters {})
+    @ticks.put(key, Tick { chapters: all, turn, listing: earlier.size })
   }
 }
 
