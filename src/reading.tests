@@ -263,3 +263,20 @@ test "the shelf asks about a chapter that an editor has added" with scenarios, t
     expect tab.is_visible("5 of 14 chapters") and tab.count(css(".correction")) == 0
   })
 }
+
+test "a late answer to the shelf's question confirms only what it asked about"
+    with scenarios, test_tabs {
+  play(() => {
+    (comic, ann) = (add_comic(signed_in("admin")), joined("ann"))
+    correct_volume(comic, 1, "1–4", "1-80")
+    finish(ann, comic, comic.books, 1)
+    correct_volume(comic, 1, "1–80", "1-80, S2")
+    tab = ann.open_tab("/comics/{comic.id}/shelf")
+    tab.set_network(:late_request(5s))
+    tab.click("I've read side story 2")
+    correct_volume(comic, 1, "1–80, S2", "1-8, S2")
+    correct_volume(comic, 1, "1–8, S2", "1-9, S2")
+    wait(1m)
+    expect standing(ann, comic) == (ch("1-8, S2"), ch("9"))
+  })
+}
