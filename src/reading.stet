@@ -50,8 +50,8 @@ fn named(db: State, key: ReleaseKey) -> NamedRelease {
   NamedRelease { id: id_of(key), edition: edition.name, release }
 }
 
-// `shown` is what the reader's screen said that the release contains, or none to untick it. If an
-// editor has added a chapter since, that one isn't finished.
+// `shown` has the chapters that the reader's screen asked about, or is none to untick the release.
+// If an editor has added a chapter since, that one isn't finished.
 export mutation set_ticked(edit db: State, edit tx: Tx, id: ReleaseId, shown: Chapters?) {
   claim if succeeds and shown is some(seen) {
     db.has_ticked_just(old db, tx.user_id, id.comic, [(id.edition, id.number, seen)])

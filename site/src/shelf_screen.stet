@@ -164,7 +164,7 @@ view Correction(ticked: Ticked, editions: List<Edition>) {
     <p>
       "Since you ticked {release.name} of {edition.details.name}, an editor has added {added} to it."
     </p>
-    <button on.click={await Server.reading.set_ticked(ticked.id, copy release.chapters)}>
+    <button on.click={await Server.reading.set_ticked(ticked.id, copy ticked.unconfirmed)}>
       "I've read {added}"
     </button>
   </div>
