@@ -1,6 +1,6 @@
 import calls { Edit }
 import test_tabs { css, in_row, wait }
-import server/scenarios { TestClient }
+import server/scenarios { TestClient, kill, start }
 import ./account { joined, signed_in }
 import ./catalog { add_comic, Sample }
 import ./main { play }
@@ -98,6 +98,42 @@ test "a report isn't dismissed if the post has been edited since the editor read
       and e.message.contains("changed since you saw it")
     editor.send(Server.reports.dismiss(comic.id, case_of(editor, comic, id, id)))
     expect case_of(ann, comic, id, id).value.reported_for.is_empty()
+  })
+}
+
+fn expect_barred(member: TestClient, comic: Sample, id: Str) {
+  for reason in Reason.all {
+    expect member.send(Server.reports.set(comic.id, id, reason)) fails e
+      and e.message
+        == "Your report was dismissed. You can report this again if its author changes it."
+  }
+}
+
+test "a dismissed report can't be made again until the post's words change" with scenarios {
+  play(() => {
+    (comic, (ed, _)) = (add_comic(signed_in("admin")), invited("ed", :editor))
+    (ann, bo, cy) = (up_to_date("ann", comic), joined("bo"), joined("cy"))
+    for member in [copy ed, copy bo, copy cy] { finish(member, comic, comic.books, 1) }
+    id = begin_talk(ann, comic, "Harbor", "")
+    bo.send(Server.reports.set(comic.id, id, :spoiler))
+    ed.send(Server.reports.dismiss(comic.id, case_of(ed, comic, id, id)))
+    expect_barred(bo, comic, id)
+    bo.send(Server.reports.set(comic.id, id, none))
+    kill()
+    start([])
+    expect_barred(bo, comic, id)
+
+    was = Revision { title: "Harbor", body: "Harbor" }
+    widened = Revision { ..was, gives_away: ["1"] }
+    _ = ann.send(Server.posts.revise(comic.id, id, Edit.of(was, widened)))
+    expect_barred(bo, comic, id)
+    expect case_of(ann, comic, id, id).value.reported_for.is_empty()
+    cy.send(Server.reports.set(comic.id, id, :spoiler))
+
+    reworded = each(Revision { ..was, body: "the king dies" }, Revision { ..was, title: "King" })
+    _ = ann.send(Server.posts.revise(comic.id, id, Edit.of(was, reworded)))
+    bo.send(Server.reports.set(comic.id, id, :abuse))
+    expect case_of(ann, comic, id, id).value.reported_for == [:spoiler, :abuse]
   })
 }
 
