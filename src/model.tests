@@ -52,6 +52,7 @@ pub data Post {
   body: Word?,  // This is none once it's deleted.
   is_edited: Bool = false,
   reports: Map<Who, Reason> = Map(),
+  dismissed: Set<Who> = Set(),  // Whose reports were dismissed since its words last changed.
   seen_by: Set<Who> = Set(),
 }
 
@@ -142,7 +143,7 @@ pub fn Model.apply(edit self, who: Who, action: Action, at: Int, new_id: Text) -
       if @posts[at].author != who or not @can_read(who, at) { return false }
       if not includes(@finished(who), more) { return false }
       edit post = @posts[at]
-      post.is_edited = post.is_edited or post.body != word
+      if post.body != word { (post.is_edited, post.dismissed) = (true, Set()) }
       (post.body, post.chapters) = (word, post.chapters | more)
     }
     :delete => {
@@ -156,13 +157,19 @@ pub fn Model.apply(edit self, who: Who, action: Action, at: Int, new_id: Text) -
     }
     :report(reason) => {
       if not @can_read(who, at) { return false }
+      if reason is not none and @posts[at].dismissed.has(who) { return false }
       @posts[at].reports.retain((reporter, _) => reporter != who)
       if reason is some(given) { @posts[at].reports[who] = given }
     }
     :dismiss | :remove => {
       if not may_moderate { return false }
+      if action is :remove {
+        @posts[at].body = none
+      } else {
+        for reporter in @posts[at].reports.keys() { @posts[at].dismissed.add(reporter) }
+      }
+
       @posts[at].reports = Map()
-      if action is :remove { @posts[at].body = none }
     }
     :add_chapters(more) => {
       if not may_moderate or includes(@needs(at), more) or not includes(@listed(), more) {

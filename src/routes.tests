@@ -216,3 +216,30 @@ test "what a reader has finished agrees with the model, whatever becomes of a re
     boards.compare_progress(:bo)
   }
 }
+
+// These are all on one of two posts, whose author is Ann. Her edit may leave its words as they are.
+type ReportStep = report(Who, state.Reason?) | dismiss | revise(Word, Mask) | add_chapters(Mask)
+
+test "reports agree with the model, whatever is done about them" (
+  steps: [(ReportStep, Bool); 24],
+  word: Word,
+) {
+  set_time_limit(5m)
+  var boards = Boards()
+  boards.take_step(:ann, :begin(:cat, 0))
+  boards.take_step(:ann, :reply(:dog, 0))
+  boards.take_step(:ed, :correct(0, 0b1111))
+  for who in Who.all { boards.take_step(who, :tick(0, none)) }
+  for (step, is_on_opening) in steps {
+    back = if is_on_opening { 1 } else { 0 }
+    match step {
+      :report(who, reason) => boards.take_step(who, :report(reason), back: back)
+      :dismiss => boards.take_step(:ed, :dismiss, back: back)
+      :revise(body, more) => boards.take_step(:ann, :revise(body, more), back: back)
+      :add_chapters(more) => boards.take_step(:ed, :add_chapters(more), back: back)
+    }
+
+    for who in Who.all { boards.compare_the_rest(who) }
+    boards.compare_lists(:bo, :everything, [word])
+  }
+}
