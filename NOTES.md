@@ -42,4 +42,5 @@ A *release* is an issue or a volume. A *post* is a conversation's opening or a r
 - A search has up to 200 characters, and finds the conversations in which one visible post has all of its words.
 - A post is unread until its conversation has been open with that post in it. Your own are never unread.
 - One report folds a post away for everyone, and takes its title and text out of previews, until an editor decides or the reporter takes it back. Anyone who could see the post can still unfold it. Nobody is told who reported it.
+- Dismissing ends all of a post's open reports. None of those reporters, even an editor, can report it again until its author changes its title or text, and the page tells them so. Adding chapters doesn't lift that, and isn't a dismissal itself.
 - An editor may add any listed chapter to a post, even one that they haven't read. That ends its reports as a spoiler. A report waits until some editor has read far enough to see the post.

@@ -208,6 +208,10 @@ pub fn State.has_reported(self, reader: Reader, visible: VisiblePost) -> Bool {
   @reports.has((visible.id, reader.id))
 }
 
+pub fn State.is_report_dismissed(self, reader: Reader, visible: VisiblePost) -> Bool {
+  @dismissed.has((visible.id, reader.id))
+}
+
 // Editors have no way round the rule, so they only deal with posts that they can see.
 pub fn State.post_to_moderate(self, tx: saved_state.Tx, comic: Int, id: Str) -> VisiblePost {
   check_editor(tx.role)

@@ -21,6 +21,7 @@ pub data Post {
   is_unread: Bool,
   reported_for: List<state.Reason>,
   has_own_report: Bool,
+  is_own_report_dismissed: Bool,
 }
 
 // Returns the opening post, and then its replies. Each reply is followed by the replies to it.
@@ -48,6 +49,7 @@ fn laid_out(db: State, reader: Reader, thread: Thread) -> List<Post> {
       is_unread: unread.has(post.id),
       reported_for: db.reported_for(post),
       has_own_report: db.has_reported(reader, post),
+      is_own_report_dismissed: db.is_report_dismissed(reader, post),
     }
   })
 }

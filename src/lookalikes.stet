@@ -42,6 +42,7 @@ spec fn State.has_same_post(self, other: State, member: Text, id: Text) -> Bool 
     and (every key: (Text, Text) {
       if key.0 == id { @reports.row(key) == other.reports.row(key) }
     })
+    and @dismissed.row((id, member)) == other.dismissed.row((id, member))
     and @has_seen(member, post) == other.has_seen(member, twin)
 }
 
@@ -53,7 +54,13 @@ spec fn State.has_seen(self, member: Text, post: Post) -> Bool {
 // Each write on a post claims this, so it can't leave a mark on a parent, a count or anything else
 // that others see.
 pub spec fn State.differs_only_in_post(self, was: State, id: Text) -> Bool {
-  identical(self, State { ..was, posts: @posts, words: @words, reports: @reports })
+  identical(self, State {
+    ..was,
+    posts: @posts,
+    words: @words,
+    reports: @reports,
+    dismissed: @dismissed,
+  })
     and (every other: Text {
       if other != id {
         identical(@posts.row(other), was.posts.row(other))
@@ -61,7 +68,9 @@ pub spec fn State.differs_only_in_post(self, was: State, id: Text) -> Bool {
       }
     })
     and (every key: (Text, Text) {
-      if key.0 != id { @reports.row(key) == was.reports.row(key) }
+      if key.0 != id {
+        @reports.row(key) == was.reports.row(key) and @dismissed.row(key) == was.dismissed.row(key)
+      }
     })
 }
 

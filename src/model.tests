@@ -289,6 +289,7 @@ pub fn Model.drawn(self, who: Who, at: Int, depth: Int = 0) -> List<conversation
     is_unread: @is_unread(who, at),
     reported_for: @reported_for(at),
     has_own_report: post.reports.has(who),
+    is_own_report_dismissed: post.dismissed.has(who),
   }
 
   [own] + below

@@ -3,9 +3,40 @@ part of state
 
 // With no `reason`, this takes the caller's report back.
 pub fn State.set_report(edit self, tx: saved_state.Tx, visible: VisiblePost, reason: Reason?) {
-  match reason {
-    some(given) => @reports.put((visible.id, tx.user_id), Report { reason: given })
-    none => @reports.remove((visible.id, tx.user_id))
+  key = (copy visible.id, copy tx.user_id)
+  given = reason else return @reports.remove(key)
+  if @dismissed.has(key) { fail calls.invalid(reporting.dismissed) }
+  @reports.put(key, Report { reason: given })
+}
+
+pub fn State.dismiss_reports(edit self, tx: saved_state.Tx, visible: VisiblePost) {
+  claim if succeeds { @has_dismissed_just(old self, visible.id) }
+
+  check_editor(tx.role)
+  open = @reports.all().under(visible.id).to_list()
+  for done, (key, report) in open {
+    invariant every other: (Text, Text) {
+      if open[..done].any(it => it.0 == other) {
+        @reports.row(other) is none and @dismissed.row(other) is not none
+      } else {
+        @reports.row(other) == (old @reports).row(other)
+          and @dismissed.row(other) == (old @dismissed).row(other)
+      }
+    }
+
+    @reports.remove(key)
+    @dismissed.put(key, report)
+  }
+}
+
+// Each report that was open on the post in `was` has been dismissed, and no other has.
+pub spec fn State.has_dismissed_just(self, was: State, id: Text) -> Bool {
+  every key: (Text, Text) {
+    if key.0 == id and was.reports.row(key) is not none {
+      @reports.row(key) is none and @dismissed.row(key) is not none
+    } else {
+      @reports.row(key) == was.reports.row(key) and @dismissed.row(key) == was.dismissed.row(key)
+    }
   }
 }
 

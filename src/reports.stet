@@ -22,9 +22,10 @@ export mutation set(edit db: State, edit tx: Tx, comic: Int, id: Text, reason: R
 
 export mutation dismiss(edit db: State, edit tx: Tx, comic: Int, seen: Seen<Case>) {
   claim db.differs_only_in_post(old db, seen.value.id)
+  claim if succeeds { db.has_dismissed_just(old db, seen.value.id) }
 
   post = post_as_seen(db, tx, comic, seen)
-  db.end_reports(tx, post, Reason.all)
+  db.dismiss_reports(tx, post)
 }
 
 export mutation add_chapters(

@@ -1,6 +1,7 @@
 import calls { Edit }
 import test_tabs { css, in_row, wait }
 import server/scenarios { TestClient, kill, start }
+import ../share/reporting
 import ./account { joined, signed_in }
 import ./catalog { add_comic, Sample }
 import ./main { play }
@@ -192,5 +193,25 @@ test "an editor dismisses one report, and removes another's post" with scenarios
     tab.click("Remove the post")
     tab.click("Remove it")
     expect outline(bo, comic, id) == ["Hello"]
+  })
+}
+
+test "a member is told that their report was dismissed, until the author changes the post"
+    with scenarios, test_tabs {
+  play(() => {
+    (editor, ann, bo) = (signed_in("admin"), joined("ann"), joined("bo"))
+    comic = add_comic(editor)
+    id = begin_talk(ann, comic, "Hello", "")
+    bo.send(Server.reports.set(comic.id, id, :abuse))
+    editor.send(Server.reports.dismiss(comic.id, case_of(editor, comic, id, id)))
+    address = "/comics/{comic.id}/talk/{id}"
+    (tab, other) = (bo.open_tab(address), joined("cy").open_tab(address))
+    expect tab.is_visible(reporting.dismissed) and not tab.is_visible("Report")
+    expect other.is_visible("Report") and not other.screen().contains("dismissed")
+
+    was = Revision { title: "Hello", body: "Hello" }
+    _ = ann.send(Server.posts.revise(comic.id, id, Edit.of(was, Revision { ..was, body: "Bye" })))
+    wait(5s)
+    expect tab.is_visible("Report") and not tab.is_visible(reporting.dismissed)
   })
 }

@@ -21,6 +21,7 @@ pub State is saved_state.Stored {
       words,
       visits,
       reports,
+      dismissed,
     } = after
 
     is_editor = tx.role >= Role.editor.rank()
@@ -116,6 +117,28 @@ pub State is saved_state.Stored {
     kept_reports =
       tx.keeps_rule("only I can make my report, though an editor can end it", only_own_reports)
     proved require kept_reports
+
+    none_repeated = reports.all_changes(before.reports, (key, _, new_report) => {
+      new_report is none or not before.dismissed.has(key)
+    })
+
+    kept_dismissed = tx.keeps_rule("a dismissed report isn't made again", none_repeated)
+    proved require kept_dismissed
+
+    dismissals_stand = dismissed.all_changes(before.dismissed, (key, _, now) => {
+      if now is not none {
+        return is_editor and before.reports.has(key) and not reports.has(key)
+      }
+
+      was = before.words.get(key.0) else return false
+      words.get(key.0) is some(it) and (it.title != was.title or it.body != was.body)
+    })
+
+    kept_dismissals = tx.keeps_rule(
+      "only an editor dismisses a report, and only a new title or text undoes that",
+      dismissals_stand,
+    )
+    proved require kept_dismissals
 
     // An editor may add a chapter that they haven't read, so they only have to see the old post.
     posts_are_seen = posts.all_changes(before.posts, (_, was, now) => {

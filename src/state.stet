@@ -20,6 +20,7 @@ import server/saved_state
 import server/store
 import ../share/chapters { Chapter, Chapters }
 import ../share/notation
+import ../share/reporting
 import ./roles { Role }
 
 // A form shows the message that follows each `where`.
@@ -115,6 +116,9 @@ pub type State {
   words: store.Table<Text, Words> = store.Table(),  // by post id, until it's deleted
   visits: store.Table<(Text, Text), Visit> = store.Table(),  // by reader and conversation
   reports: store.Table<(Text, Text), Report> = store.Table(),  // by post id and reporter
+
+  // The reports that editors have dismissed since each post's title or text last changed.
+  dismissed: store.Table<(Text, Text), Report> = store.Table(),
 }
 
 pub State is store.Tables

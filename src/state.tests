@@ -138,6 +138,36 @@ test "nobody reports from my account, and only I or an editor can end my report"
   expect is_allowed(who, role, db => db.reports.remove(("p", "bo"))) == (who != "ann")
 }
 
+test "only an editor dismisses a report, and it has to be an open one" {
+  (role, reporter) = (each(Role.member, Role.editor), each("bo", "cy"))
+  expect is_allowed("bo", role, db => dismiss(edit db, reporter))
+    == (role is :editor and reporter == "bo")
+  expect not is_allowed("ed", :editor, db => db.dismissed.put(("p", "bo"), Report {
+    reason: :spoiler,
+  }))
+}
+
+test "a dismissed report isn't made again, until the post has a new title or text" {
+  var before = sample_state()
+  dismiss(edit before, "bo")
+  (who, report) = (each("bo", "cy"), Report { reason: :abuse })
+  expect is_allowed_in(before, who, :admin, db => db.reports.put(("p", who), report))
+    == (who == "cy")
+
+  (title, body) = (each<Title>("Hello", "New"), each<Body>("Hello", "New"))
+  is_lifted = is_allowed_in(before, "ann", :admin, db => {
+    db.words.put("p", Words { title, body, is_edited: true })
+    db.dismissed.remove(("p", "bo"))
+  })
+
+  expect is_lifted == (title == "New" or body == "New")
+}
+
+fn dismiss(edit db: State, reporter: Str) {
+  db.reports.remove(("p", reporter))
+  db.dismissed.put(("p", reporter), Report { reason: :spoiler })
+}
+
 // The rules for a change refuse these first, but a start has only `are_all_in_place`.
 test "a saved reply is out of place unless it comes after its parent, in the same conversation" {
   var db = sample_state()

@@ -79,6 +79,10 @@ pub fn State.revise_post(
   post = @own_post(tx, id)
   check_has_finished(reader, more_chapters)
   @posts.put(id, Post { ..post, gives_away: post.gives_away.plus(more_chapters) })
+  if @words.get(id) is some(was) and (words.title != was.title or words.body != was.body) {
+    _ = @dismissed.remove_range(:under(id))
+  }
+
   @words.put(id, words)
 }
 

@@ -1,6 +1,7 @@
 // The menu with which a member reports a post, or takes that back.
 import icons { Icon }
 import widgets/menus
+import ../../share/reporting
 import ../../src/conversations { Post }
 import ../../src/reports
 
@@ -10,6 +11,8 @@ pub view ReportMenu(comic: Int, post: Post) {
       <Icon name={icons.flag_off}/>
       "Take back my report"
     </button>
+  } else if post.is_own_report_dismissed {
+    <small class="report-note">{reporting.dismissed}</small>
   } else {
     <menus.Menu class="ghost small" popup_label="Report">
       view label() { <Icon name={icons.flag}/>"Report" }

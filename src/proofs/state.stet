@@ -17,6 +17,7 @@ pub spec fn State.says_the_same(self, other: State, reader: Reader, posts: [Visi
         @is_reported_for(post.id, reason) == other.is_reported_for(post.id, reason)
       })
       and @has_reported(reader, post) == other.has_reported(reader, post)
+      and @is_report_dismissed(reader, post) == other.is_report_dismissed(reader, post)
       and @is_unread(reader, post) == other.is_unread(reader, post)
   }
 }

@@ -1,0 +1,1 @@
+.report-note { padding: 0.25rem 0.6rem; color: var(--muted-foreground) }
