@@ -138,6 +138,29 @@ test "a dismissed report can't be made again until the post's words change" with
   })
 }
 
+fn found_by(member: TestClient, comic: Sample, search: talk.Search) -> List<Text> {
+  member.send(Server.talk.list(comic.id, search: search)).conversations.map(it => it.id)
+}
+
+test "a search doesn't match a folded post's title or text" with scenarios {
+  play(() => {
+    (editor, ann, bo, cy) = (signed_in("admin"), joined("ann"), joined("bo"), joined("cy"))
+    comic = add_comic(editor)
+    opening = posts.Opening { title: "Harbor", body: "the king dies", gives_away: ["nothing"] }
+    id = ann.send(Server.posts.begin(comic.id, opening))
+    _ = answer(cy, comic, id, "Oh no", "")
+    bo.send(Server.reports.set(comic.id, id, :spoiler))
+    for member in [copy cy, ann, copy editor] {
+      expect found_by(member, comic, "king dies").is_empty()
+      expect found_by(member, comic, "harbor").is_empty()
+      expect found_by(member, comic, "oh no") == [copy id]
+    }
+
+    editor.send(Server.reports.dismiss(comic.id, case_of(editor, comic, id, id)))
+    expect found_by(cy, comic, "king dies") == [id]
+  })
+}
+
 // ## Through the page
 
 test "a reader reports a spoiler, which is folded for the others until an editor labels it"
