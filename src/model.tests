@@ -205,11 +205,15 @@ fn Model.readable_in(self, who: Who, opening: Int) -> List<Int> {
 pub fn Model.openings(self, who: Who, filter: Filter, search: [Word]) -> List<Int> {
   found = @positions().filter(opening => {
     own = @readable_in(who, opening)
-    own.any(at => search.all(word => @posts[at].title == word or @posts[at].body == word))
+    own.any(at => search.all(word => @is_found_by(at, word)))
       and own.any(at => @passes(who, at, filter))
   })
 
   found.sorted_by(opening => 0 - (@readable_in(who, opening).last() else 0))
+}
+
+fn Model.is_found_by(self, at: Int, word: Word) -> Bool {
+  @reported_for(at).is_empty() and (@posts[at].title == word or @posts[at].body == word)
 }
 
 fn Model.passes(self, who: Who, at: Int, filter: Filter) -> Bool {
