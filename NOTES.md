@@ -39,7 +39,7 @@ A *release* is an issue or a volume. A *post* is a conversation's opening or a r
 - A new conversation has to declare its chapters, or say "Nothing". A reply may leave that blank.
 - A deleted post loses its words and its author's name, and can't be replied to. It's only drawn if you can see a reply under it.
 - A post is "unlocked" if you can see it, and couldn't without your last release, whenever it was written. A conversation is unlocked if it wouldn't have been in your list, and the Unlocked tab also has those that gained replies.
-- A search has up to 200 characters, and finds the conversations in which one visible post has all of its words.
+- A search has up to 200 characters, and finds the conversations in which one visible post has all of its words. It matches no folded post, even for its author or an editor.
 - A post is unread until its conversation has been open with that post in it. Your own are never unread.
 - One report folds a post away for everyone, and takes its title and text out of previews, until an editor decides or the reporter takes it back. Anyone who could see the post can still unfold it. Nobody is told who reported it.
 - Dismissing ends all of a post's open reports. None of those reporters, even an editor, can report it again until its author changes its title or text, and the page tells them so. Adding chapters doesn't lift that, and isn't a dismissal itself.

@@ -77,8 +77,10 @@ fn matching(db: State, take visible: List<Thread>, search: Search) -> List<Threa
 
   folded = text_search.fold(search)
   wanted = folded.words().list()
-  if not wanted.is_empty() { visible.retain(it => it.mentions(db, wanted)) }
-  visible
+  if wanted.is_empty() { return visible }
+
+  // The proof in privacy.stet can follow `map` through a table's reads, but not `filter`.
+  visible.map(it => if it.mentions(db, wanted) { some(it) } else { none }).filter_map(it => it)
 }
 
 fn page_of(db: State, user: User, take found: List<Entry>, show: Filter, page: Int) -> TalkPage {

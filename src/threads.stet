@@ -24,9 +24,11 @@ pub fn Thread.unread(self, db: State, reader: Reader) -> List<Text> {
   db.unread_among(reader, @opening().conversation, @posts)
 }
 
-// Returns whether one of its posts has all of the `wanted` words, which are already folded.
+// Returns whether one of its posts has all of the `wanted` words, which `text_search.fold` has been
+// through. A reported post doesn't count, since a match would confirm what it gives away.
 pub fn Thread.mentions(self, db: State, wanted: [Str]) -> Bool {
   @posts.any(post => {
+    if not db.reported_for(post).is_empty() { return false }
     words = db.words_of(post) else return false
     text = text_search.fold("{words.title else ""} {words.body}")
     wanted.all(word => text.contains(word))

@@ -39,7 +39,9 @@ proof fn same_matches(a: State, b: State, reader: Reader, visible: List<Thread>,
   }
 
   wanted = text_search.fold(search).words().list()
-  filter_same(visible, it => it.mentions(a, wanted), it => it.mentions(b, wanted))
+  prove every thread in visible {
+    if thread.mentions(a, wanted) returns x and thread.mentions(b, wanted) returns y { x == y }
+  }
 }
 
 proof fn same_entries(a: State, b: State, reader: Reader, visible: [Thread]) {
