@@ -161,6 +161,32 @@ test "a search doesn't match a folded post's title or text" with scenarios {
   })
 }
 
+test "a member can send 30 reports in a day and take any back, and an editor has no limit"
+    with scenarios, test_tabs {
+  play(() => {
+    (comic, (ed, _)) = (add_comic(signed_in("admin")), invited("ed", :editor))
+    (ann, bo) = (joined("ann"), joined("bo"))
+    ids = List.filled_by(31, at => begin_talk(ann, comic, "Post {at}", ""))
+    for id in ids[..30] { bo.send(Server.reports.set(comic.id, id, :abuse)) }
+    tab = bo.open_tab("/comics/{comic.id}/talk/{ids[30]}")
+    tab.click("Report")
+    tab.click("It's abusive or spam")
+    expect tab.screen().contains("You can send up to 30 reports in 24 hours. Try again later.")
+    expect case_of(ann, comic, ids[30], ids[30]).value.reported_for.is_empty()
+    tab.close()
+
+    for id in ids[..30] { bo.send(Server.reports.set(comic.id, id, none)) }
+    expect ed.send(Server.talk.list(comic.id, show: :reported)).conversations.is_empty()
+    for id in ids { ed.send(Server.reports.set(comic.id, id, :spoiler)) }
+    _ = answer(bo, comic, ids[0], "I can still post", "")
+
+    wait(23h)
+    expect bo.send(Server.reports.set(comic.id, ids[30], :abuse)) fails e and e.kind is :invalid
+    wait(2h)
+    bo.send(Server.reports.set(comic.id, ids[30], :abuse))
+  })
+}
+
 // ## Through the page
 
 test "a reader reports a spoiler, which is folded for the others until an editor labels it"
