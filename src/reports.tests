@@ -1,4 +1,5 @@
 import calls { Edit }
+import tasks
 import test_tabs { css, in_row, wait }
 import server/scenarios { TestClient, kill, start }
 import ../share/reporting
@@ -184,6 +185,36 @@ test "a member can send 30 reports in a day and take any back, and an editor has
     expect bo.send(Server.reports.set(comic.id, ids[30], :abuse)) fails e and e.kind is :invalid
     wait(2h)
     bo.send(Server.reports.set(comic.id, ids[30], :abuse))
+  })
+}
+
+data Attempt { reason: Reason, is_in_first_comic: Bool, is_then_taken_back: Bool }
+
+test "no mix of reasons, comics, taking back and sending at once gets past 30 reports" (
+  pattern: [Attempt; 4],
+) with scenarios {
+  set_time_limit(120s)
+  play(() => {
+    (editor, bo) = (signed_in("admin"), joined("bo"))
+    comics = [add_comic(editor), add_comic(editor, "Other")]
+    ids = comics.map(it => begin_talk(editor, it, "Hello", ""))
+    accepted = tasks.map_index(pattern.size, at => {
+      attempt = pattern[at]
+      which = if attempt.is_in_first_comic { 0 } else { 1 }
+      (comic, id) = (comics[which].id, ids[which])
+      var count = 0
+      for _ in 0..9 {
+        if bo.post_call(Server.reports.set(comic, id, attempt.reason)).status() == 200 {
+          count += 1
+        }
+
+        if attempt.is_then_taken_back { bo.send(Server.reports.set(comic, id, none)) }
+      }
+
+      count
+    })
+
+    expect accepted.sum() == 30
   })
 }
 
