@@ -33,6 +33,7 @@ A *release* is an issue or a volume. A *post* is a conversation's opening or a r
 - Ticks on a removed release stop counting, and count again if one is added under the same number, for the chapters that it has kept. An edition can only be removed when it's empty, and a comic can't be.
 - You can only declare chapters that you've finished, and only reply to a post that you can see.
 - A member can send 500 new posts in 24 hours, counting any that are refused for what they haven't read. Editors have no limit, and a restart clears the counts.
+- A member can send 30 reports in 24 hours, which are counted in the same way, so a refused one or a change of reason counts too. Taking one back is never limited, and doesn't give it back.
 - Anyone with an email address may join. Nothing limits how often a member reads, and a conversation is sent whole.
 - Your own hidden post stays hidden. "Yours" still lists its date and the chapters declared on it, so that you can delete it.
 - Conversations are listed by the newest post that you can see in each.

@@ -5,7 +5,7 @@ A discussion board that shows each reader only the talk that their own reading a
 NOTES.md has the rules, who may do what, and the open questions.
 
 ## Limits
-- A member can write 500 posts in 24 hours. Anyone may join, so someone with many email addresses can still fill the server.
+- A member can write 500 posts and send 30 reports in 24 hours. Editors have neither limit, and a restart clears the counts. Anyone may join, so someone with many email addresses can still fill the server, or fold many posts.
 - Nothing limits how often a member reads. A conversation is sent whole, so a very long one is slow to load.
 - Nobody can take a chapter off a post. A wrong one hides the post and its replies from everyone who hasn't finished it, and if it leaves the catalog, no editor can reach them.
 - An author can't read their own post while it's hidden from them, but can delete it.

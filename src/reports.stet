@@ -1,6 +1,7 @@
 // Members report posts that give away more than they declare, or are abusive, and editors decide.
 import calls { Seen }
-import server/backend { Tx }
+import server/backend { After, Tx, User }
+import server/rate
 import ../share/notation
 import ./conversations { Words }
 import ./posts
@@ -11,13 +12,32 @@ pub type Reason = state.Reason
 // What an editor's decision rests on. It's refused if any of this has changed since they saw it.
 pub data Case { id: Text, words: Words, reported_for: List<Reason> }
 
-// With no `reason`, this takes the member's report back.
-export mutation set(edit db: State, edit tx: Tx, comic: Int, id: Text, reason: Reason?) {
-  claim db.differs_only_in_post(old db, id)
+// Each report folds a post for everyone.
+const daily_reports = rate.Rate { name: "reports", n: 30, per: 24h }
 
-  post = db.visible_post(db.writer(tx, comic), id)
-  _ = db.current_words(post)
-  db.set_report(tx, post, reason)
+// With no `reason`, this takes the member's report back, which is never limited.
+export mutation set(user: User, comic: Int, id: Text, reason: Reason?) -> After<Report, ()> {
+  claim if succeeds { result.value == Report { comic, id, reason } }
+
+  if reason is not none
+      and not state.is_editor(user)
+      and not rate.spend(daily_reports, user.id, 1) {
+    fail calls.invalid("You can send up to {daily_reports.n} reports in 24 hours. Try again later.")
+  }
+
+  After(Report { comic, id, reason })
+}
+
+data Report { comic: Int, id: Text, reason: Reason? }
+
+Report is backend.Change {
+  fn save(self, _user: User, edit db: State, edit tx: Tx) {
+    claim db.differs_only_in_post(old db, @id)
+
+    post = db.visible_post(db.writer(tx, @comic), @id)
+    _ = db.current_words(post)
+    db.set_report(tx, post, @reason)
+  }
 }
 
 export mutation dismiss(edit db: State, edit tx: Tx, comic: Int, seen: Seen<Case>) {

@@ -22,6 +22,12 @@ pub fn case_of(member: TestClient, comic: Sample, conversation: Str, id: Str) ->
   })
 }
 
+// Calls the export with no server, and then makes its change as the server would.
+pub fn set_directly(edit db: State, edit tx: Tx, comic: Int, id: Text, reason: Reason?) {
+  user = backend.fake_user(tx.user_id)
+  set(user, comic, id, reason).value.save(user, edit db, edit tx)
+}
+
 test "a reported post is kept out of previews until the report is taken back" with scenarios {
   play(() => {
     (comic, ann, bo) = (add_comic(signed_in("admin")), joined("ann"), joined("bo"))

@@ -1,5 +1,6 @@
 // Generated steps are taken both in model.tests and through the real exports.
 import calls { Edit, Seen }
+import tasks
 import server/backend { fake_user, Tx }
 import server/saved_state { fake_tx }
 import ../share/needs
@@ -38,6 +39,7 @@ fn Boards.new() -> Boards {
 
 // Takes the step in both, and expects both to allow it or both to refuse it.
 fn Boards.take_step(edit self, who: Who, action: Action, back: Int = 0) {
+  _ = tasks.sleep(1h)  // The model has no daily limits, and at this pace nobody meets one.
   at = max(@model.posts.size - 1 - back, 0)
   role = if who is :ed { Role.editor } else { Role.member }
   var tx = fake_tx(who.name, model.written_at(@model.posts.size), role.rank())
@@ -90,7 +92,7 @@ fn send(edit db: State, edit tx: Tx, board: Model, action: Action, at: Int) -> T
       opening = board.posts[board.opening_of(at)]
       conversations.mark_read(edit db, edit tx, comic, opening.id, board.posts.map(it => it.id))
     }
-    :report(reason) => reports.set(edit db, edit tx, comic, id, reason)
+    :report(reason) => reports.set_directly(edit db, edit tx, comic, id, reason)
     :dismiss => reports.dismiss(edit db, edit tx, comic, case_at(board, at))
     :add_chapters(mask) => {
       reports.add_chapters(edit db, edit tx, comic, case_at(board, at), picked(mask))
