@@ -301,3 +301,38 @@ test "a member is told that their report was dismissed, until the author changes
     expect tab.is_visible("Report") and not tab.is_visible(reporting.dismissed)
   })
 }
+
+test "editors and admins see who reported a post, as the menu says, and members don't"
+    with scenarios, test_tabs {
+  play(() => {
+    (admin, (ed, _)) = (signed_in("admin"), invited("ed", :editor))
+    (comic, ann, (bo, bo_id), di) =
+      (add_comic(admin), joined("ann"), invited("bosun"), joined("di"))
+    id = begin_talk(ann, comic, "Harbor", "")
+    address = "/comics/{comic.id}/talk/{id}"
+    reporter = bo.open_tab(address)
+    reporter.click("Report")
+    expect reporter.is_visible("Editors and admins will see your name. Other members won't.")
+    reporter.click("It gives away more than it says")
+    di.send(Server.reports.set(comic.id, id, :abuse))
+
+    editors = [ed.open_tab(address), admin.open_tab(address)]
+    for tab in editors {
+      expect tab.texts(css(".reporters li")).sorted()
+        == ["Reported by bosun as a spoiler", "Reported by di as abuse or spam"]
+    }
+
+    for member in [ann, joined("cy"), copy di] {
+      tab = member.open_tab(address)
+      expect tab.is_visible("Reported") and tab.count(css(".reporters")) == 0
+      expect not tab.received_text().contains("bosun") and not tab.received_text().contains(bo_id)
+    }
+
+    di.send(Server.reports.set(comic.id, id, none))
+    wait(5s)
+    expect editors[0].texts(css(".reporters li")) == ["Reported by bosun as a spoiler"]
+    editors[0].click("Moderate")
+    editors[0].click("Dismiss the report")
+    expect editors[0].count(css(".reporters")) == 0
+  })
+}
