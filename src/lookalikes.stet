@@ -4,7 +4,8 @@ part of state
 
 // The two agree on all that this member is meant to know. They may differ in any way in the posts
 // that are hidden from the member, and in those posts' words and reports, in other people's ticks
-// and read marks, and in the numbers that the posts were given.
+// and read marks, in who else has reported a post or had a report dismissed, and in the numbers
+// that the posts were given.
 pub spec fn State.looks_like(self, other: State, member: Text) -> Bool {
   @is_valid()
     and other.is_valid()
@@ -39,11 +40,19 @@ spec fn State.has_same_post(self, other: State, member: Text, id: Text) -> Bool 
     and other.posts.row(id) is some(twin)
     and identical(twin, Post { ..post, number: twin.number })
     and identical(@words.row(id), other.words.row(id))
-    and (every key: (Text, Text) {
-      if key.0 == id { @reports.row(key) == other.reports.row(key) }
+    and (every reason: Reason {
+      @is_reported_for(id, reason) == other.is_reported_for(id, reason)
     })
+    and @reports.row((id, member)) == other.reports.row((id, member))
     and @dismissed.row((id, member)) == other.dismissed.row((id, member))
     and @has_seen(member, post) == other.has_seen(member, twin)
+}
+
+// An editor is also meant to know who has reported the posts that they can see.
+pub spec fn State.has_same_reporters(self, other: State, member: Text) -> Bool {
+  every key: (Text, Text) {
+    if @is_shown_to(member, key.0) { @reports.row(key) == other.reports.row(key) }
+  }
 }
 
 spec fn State.has_seen(self, member: Text, post: Post) -> Bool {
@@ -79,7 +88,7 @@ pub spec fn State.differs_only_in_post(self, was: State, id: Text) -> Bool {
 pub proof fn hidden_write_leaves_no_trace(before: State, after: State, member: Text, id: Text) {
   require before.is_valid() and after.is_valid() and after.differs_only_in_post(before, id)
   require not before.is_shown_to(member, id) and not after.is_shown_to(member, id)
-  claim before.looks_like(after, member)
+  claim before.looks_like(after, member) and before.has_same_reporters(after, member)
 
   prove every other: Text {
     if before.is_shown_to(member, other) { after.is_shown_to(member, other) }

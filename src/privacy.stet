@@ -1,5 +1,5 @@
-// Proves that previews, counts, order and refusals owe nothing to a hidden post, or to anyone
-// else's ticks or read marks. Each function calls one query on two saved states that differ only in
+// Proves that previews, counts, order and refusals owe nothing to a hidden post, to anyone
+// else's ticks or read marks, or to who else made a report. Each function calls one query on two saved states that differ only in
 // those, as `looks_like` in lookalikes.stet says, and gets the same outcome from both. Nothing
 // calls them. Add one for each new query that reads posts or ticks.
 import server/backend { User }
@@ -39,6 +39,7 @@ pub fn same_talk(
 pub fn same_conversation(a: State, b: State, user: User, comic: Int, id: Text) -> ProofOnly<Bool>
     fails nothing {
   proved require a.looks_like(b, user.id)
+  proved require if state.is_editor(user) { a.has_same_reporters(b, user.id) }
   claim result
 
   in_a = outcome(() => conversations.get(user, a, comic, id))

@@ -1,7 +1,7 @@
 // Each scene here is played twice, with a secret and without it. The test fails if any route then
 // sends an outsider something different, whether that's a count, an order, an id or a refusal.
 import calls { Edit, Seen }
-import server/scenarios { TestClient, anonymous }
+import server/scenarios { Reply, TestClient, anonymous }
 import server/two_worlds
 import ../share/notation { ch }
 import ./account { joined, signed_in }
@@ -108,6 +108,29 @@ test "nobody can tell what I've ticked" with scenarios {
     admin.send(Server.reports.add_chapters(comic.id, case_of(admin, comic, third, third), ["2"]))
     for outsider in [bo, admin] { try_every_write(outsider, comic, open, open) }
   })
+}
+
+test "only editors can tell who reported a post, or whose report was dismissed" with scenarios {
+  set_time_limit(15m)
+  two_worlds.run(play, worlds => {
+    (admin, ann, bo, cy, di) =
+      (signed_in("admin"), joined("ann"), joined("bo"), joined("cy"), joined("di"))
+    comic = add_comic(admin)
+    (open, settled) = (begin_talk(ann, comic, "Harbor", ""), begin_talk(ann, comic, "Flood", ""))
+    _ = worlds.secretly_either(
+      owner: admin,
+      outsiders: [copy ann, copy cy],
+      () => report_both(bo, comic, open, settled),
+      () => report_both(di, comic, open, settled),
+    )
+    admin.send(Server.reports.dismiss(comic.id, case_of(admin, comic, settled, settled)))
+    for outsider in [cy, ann] { try_every_write(outsider, comic, settled, settled) }
+  })
+}
+
+fn report_both(member: TestClient, comic: Sample, first: Str, second: Str) -> Reply {
+  member.send(Server.reports.set(comic.id, first, :spoiler))
+  member.post_call(Server.reports.set(comic.id, second, :abuse))
 }
 
 // These writes have inputs that must agree with each other, so the test can't make them up.
