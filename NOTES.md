@@ -2,7 +2,6 @@
 
 ## Open questions
 - **Should a release that was removed before listings were kept restore its ticks?** Nothing says which chapters counted when it was removed, so it can't be told from one that was corrected first. Rule 4 outranks restoring them: if it's added again, its ticks come back, and each reader is asked about its chapters.
-- **Should one report be enough to fold a post?** One member can fold all that they can see, and again after each dismissal, and no editor is told who. A search still matches a folded post's words. A dismissal could be final until the post is edited, or admins could see reporters.
 - **Should names be unique?** They aren't, so anyone can appear as another member, or as "Admin".
 
 ## Rules that always hold
@@ -15,13 +14,14 @@ A *release* is an issue or a volume. A *post* is a conversation's opening or a r
 5. A post's chapters can be added to, but nobody takes one away, even if it was a mistake, and a reply never moves to another parent. Deleting a post doesn't free its replies, and deleted words never come back.
 6. Nobody posts from my account or changes my words. Only I or an editor can delete my post or add to its chapters.
 7. Only editors change the comics, their editions and what each release contains.
+8. Only editors and admins are told who reported a post, and reports give away nothing about a hidden one.
 
 ### Who may do what
 | Who | May |
 |-|-|
 | A visitor | Join and sign in. They see no comics and no talk |
 | A member | See every comic's releases, tick their own, and read, write and report within what they've finished |
-| An editor | Also keep the catalog, and deal with reports on posts that they can see |
+| An editor | Also keep the catalog, and on posts that they can see, see who made each open report and deal with it |
 | An admin | Also see email addresses, give roles, invite people and disable them |
 
 ## Other rules
@@ -42,6 +42,6 @@ A *release* is an issue or a volume. A *post* is a conversation's opening or a r
 - A post is "unlocked" if you can see it, and couldn't without your last release, whenever it was written. A conversation is unlocked if it wouldn't have been in your list, and the Unlocked tab also has those that gained replies.
 - A search has up to 200 characters, and finds the conversations in which one visible post has all of its words. It matches no folded post, even for its author or an editor.
 - A post is unread until its conversation has been open with that post in it. Your own are never unread.
-- One report folds a post away for everyone, and takes its title and text out of previews, until an editor decides or the reporter takes it back. Anyone who could see the post can still unfold it. Nobody is told who reported it.
+- One report folds a post away for everyone, and takes its title and text out of previews, until an editor decides or the reporter takes it back. Anyone who could see the post can still unfold it.
 - Dismissing ends all of a post's open reports. None of those reporters, even an editor, can report it again until its author changes its title or text, and the page tells them so. Adding chapters doesn't lift that, and isn't a dismissal itself.
 - An editor may add any listed chapter to a post, even one that they haven't read. That ends its reports as a spoiler. A report waits until some editor has read far enough to see the post.

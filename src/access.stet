@@ -204,6 +204,26 @@ pub spec fn State.is_reported_for(self, id: Text, reason: Reason) -> Bool {
     and (any key: (Text, Text) { key.0 == id and @reports.row(key)?.reason == reason })
 }
 
+pub data Reporter { name: Text, reason: Reason }
+
+// Returns who made each open report on the post, or nobody unless `user` is an editor.
+pub fn State.reporters_of(self, user: User, visible: VisiblePost) -> List<Reporter> {
+  if not is_editor(user) or @is_deleted(visible) { return [] }
+  @reports_on(visible.id)
+    .map(((key, report)) => Reporter { name: @names.get(key.1) else "", reason: report.reason })
+}
+
+fn State.reports_on(self, id: Text) -> List<((Text, Text), Report)> {
+  claim every (key, report) in result { key.0 == id and @reports.row(key) == report }
+  claim every reporter: Text {
+    if @reports.row((id, reporter)) is some(report) { result.has(((id, reporter), report)) }
+  }
+
+  claim result.strictly_sorted((a, b) => a.0 < b.0)
+
+  @reports.all().under(id).to_list()
+}
+
 pub fn State.has_reported(self, reader: Reader, visible: VisiblePost) -> Bool {
   @reports.has((visible.id, reader.id))
 }

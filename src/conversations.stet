@@ -20,6 +20,7 @@ pub data Post {
   is_unlocked: Bool,     // It was hidden until the reader finished their last release.
   is_unread: Bool,
   reported_for: List<state.Reason>,
+  reporters: List<state.Reporter>,  // This is empty unless the reader is an editor.
   has_own_report: Bool,
   is_own_report_dismissed: Bool,
 }
@@ -27,13 +28,14 @@ pub data Post {
 // Returns the opening post, and then its replies. Each reply is followed by the replies to it.
 export query get(user: User, db: State, comic: Int, id: Text) -> List<Post> {
   reader = db.reader(user, comic)
-  laid_out(db, reader, threads.one(db, reader, id))
+  laid_out(db, user, reader, threads.one(db, reader, id))
 }
 
-fn laid_out(db: State, reader: Reader, thread: Thread) -> List<Post> {
+fn laid_out(db: State, user: User, reader: Reader, thread: Thread) -> List<Post> {
   visible = thread.posts
   unread = Set.of(thread.unread(db, reader))
   authors = authors_of(db, visible)
+  reporters = visible.map(post => db.reporters_of(user, post))
   in_thread_order(visible).map(((at, depth)) => {
     post = visible[at]
     Post {
@@ -48,6 +50,7 @@ fn laid_out(db: State, reader: Reader, thread: Thread) -> List<Post> {
       is_unlocked: post.is_unlocked,
       is_unread: unread.has(post.id),
       reported_for: db.reported_for(post),
+      reporters: reporters[at],
       has_own_report: db.has_reported(reader, post),
       is_own_report_dismissed: db.is_report_dismissed(reader, post),
     }

@@ -292,6 +292,7 @@ pub fn Model.drawn(self, who: Who, at: Int, depth: Int = 0) -> List<conversation
     is_unlocked: @is_unlocked(who, at),
     is_unread: @is_unread(who, at),
     reported_for: @reported_for(at),
+    reporters: [],  // To a query that a test calls directly, nobody is an editor.
     has_own_report: post.reports.has(who),
     is_own_report_dismissed: post.dismissed.has(who),
   }

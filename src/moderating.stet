@@ -13,7 +13,7 @@ pub fn State.dismiss_reports(edit self, tx: saved_state.Tx, visible: VisiblePost
   claim if succeeds { @has_dismissed_just(old self, visible.id) }
 
   check_editor(tx.role)
-  open = @reports.all().under(visible.id).to_list()
+  open = @reports_on(visible.id)
   for done, (key, report) in open {
     invariant every other: (Text, Text) {
       if open[..done].any(it => it.0 == other) {

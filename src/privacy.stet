@@ -1,7 +1,7 @@
 // Proves that previews, counts, order and refusals owe nothing to a hidden post, to anyone
-// else's ticks or read marks, or to who else made a report. Each function calls one query on two saved states that differ only in
-// those, as `looks_like` in lookalikes.stet says, and gets the same outcome from both. Nothing
-// calls them. Add one for each new query that reads posts or ticks.
+// else's ticks or read marks, or to who else made a report. Each function calls one query on two
+// saved states that differ only in those, as `looks_like` in lookalikes.stet says, and gets the
+// same outcome from both. Nothing calls them. Add one for each new query that reads posts or ticks.
 import server/backend { User }
 import ./catalog
 import ./conversations
@@ -50,7 +50,15 @@ pub fn same_conversation(a: State, b: State, user: User, comic: Int, id: Text) -
   reader = a.reader(user, comic) catch _ { return proof_only(is_same) }
   proof threads.same_thread(a, b, reader, id)
   thread = threads.one(a, reader, id) catch _ { return proof_only(is_same) }
-  proof conversations.same_layout(a, b, reader, thread)
+  prove every post in thread.posts {
+    if a.reporters_of(user, post) returns x and b.reporters_of(user, post) returns y {
+      identical(x, y)
+    }
+  } by {
+    state.same_reporters(a, b, user, post)
+  }
+
+  proof conversations.same_layout(a, b, user, reader, thread)
   proof_only(is_same)
 }
 

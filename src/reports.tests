@@ -272,7 +272,7 @@ test "an editor dismisses one report, and removes another's post" with scenarios
     ann.send(Server.reports.set(comic.id, spam, :abuse))
     bo.send(Server.reports.set(comic.id, id, :abuse))
     tab = editor.open_tab("/comics/{comic.id}/talk/{id}")
-    tab.click(in_row("ann", "Moderate"))
+    tab.click(in_row("Reported by bo as abuse or spam", "Moderate"))
     tab.click("Dismiss the report")
     expect tab.texts(css(".bubble")) == ["Hello"] and tab.count(css(".fold")) == 1
     tab.click(in_row("bo", "Moderate"))
@@ -331,6 +331,7 @@ test "editors and admins see who reported a post, as the menu says, and members 
     di.send(Server.reports.set(comic.id, id, none))
     wait(5s)
     expect editors[0].texts(css(".reporters li")) == ["Reported by bosun as a spoiler"]
+    editors[0].reload()
     editors[0].click("Moderate")
     editors[0].click("Dismiss the report")
     expect editors[0].count(css(".reporters")) == 0

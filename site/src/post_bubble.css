@@ -32,6 +32,7 @@
 
 .own > .bubble { background: color-mix(in srgb, var(--cover) 9%, var(--card)) }
 
+.reporters { padding: 0; list-style: none; font-size: 0.9rem; overflow-wrap: anywhere }
 .actions { --gap: 0.15rem; color: var(--muted-foreground) }
 
 /* A reply hangs from a line, one step in from its parent. */

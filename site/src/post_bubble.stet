@@ -44,6 +44,7 @@ pub view PostBubble(
       } else if @mode is not :editing {
         <p class="bubble">{words.body.trim()}</p>
       }
+      if not post.reporters.is_empty() { <Reporters post={post}/> }
       match @mode {
         :reading => {
           <Actions
@@ -110,6 +111,18 @@ view Fold(post: Post, on.unfold) {
     </span>
     <button class="small" on.click={on.unfold()}>"Show it anyway"</button>
   </div>
+}
+
+view Reporters(post: Post) {
+  <ul class="reporters muted">
+    for at, reporter in post.reporters key at {
+      reason = match reporter.reason {
+        :spoiler => "a spoiler"
+        :abuse => "abuse or spam"
+      }
+      <li>"Reported by " <strong>{reporter.name}</strong> " as {reason}"</li>
+    }
+  </ul>
 }
 
 view Actions(

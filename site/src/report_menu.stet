@@ -22,6 +22,9 @@ pub view ReportMenu(comic: Int, post: Post) {
       <menus.MenuItem on.click={await Server.reports.set(comic, post.id, :abuse)}>
         "It's abusive or spam"
       </menus.MenuItem>
+      <small class="report-note in-menu">
+        "Editors and admins will see your name. Other members won't."
+      </small>
     </menus.Menu>
   }
 }

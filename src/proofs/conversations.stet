@@ -1,9 +1,16 @@
 // The steps by which privacy.stet shows that hidden posts make no difference to one conversation.
 part of conversations
 
-pub proof fn same_layout(a: State, b: State, reader: Reader, thread: Thread) {
+pub proof fn same_layout(a: State, b: State, user: User, reader: Reader, thread: Thread) {
   require thread.is_alike_in(a, b, reader)
-  claim if laid_out(a, reader, thread) returns x and laid_out(b, reader, thread) returns y {
+  require every post in thread.posts {
+    if a.reporters_of(user, post) returns x and b.reporters_of(user, post) returns y {
+      identical(x, y)
+    }
+  }
+
+  claim if laid_out(a, user, reader, thread) returns x
+      and laid_out(b, user, reader, thread) returns y {
     identical(x, y)
   }
 

@@ -109,6 +109,18 @@ proof fn same_details(a: State, b: State, reader: Reader, posts: [VisiblePost]) 
   claim a.says_the_same(b, reader, posts)
 }
 
+pub proof fn same_reporters(a: State, b: State, user: User, post: VisiblePost) {
+  require a.looks_like(b, user.id) and a.is_shown_to(user.id, post.id)
+  require if is_editor(user) { a.has_same_reporters(b, user.id) }
+  claim if a.reporters_of(user, post) returns x and b.reporters_of(user, post) returns y {
+    identical(x, y)
+  }
+
+  if is_editor(user) and a.reports_on(post.id) returns xs and b.reports_on(post.id) returns ys {
+    same_members_sorted(xs, ys, (x, y) => x.0 < y.0)
+  }
+}
+
 // No post that's shown can be under the hidden one.
 proof fn stays_shown(a: State, b: State, member: Text, hidden: Text, id: Text) {
   require a.is_valid() and identical(a.ticks, b.ticks) and identical(a.releases, b.releases)
