@@ -1,6 +1,6 @@
-import test_tabs { open_tab }
+import test_tabs { css, open_tab }
 import server/scenarios { TestClient, anonymous, checkpoint }
-import ./account { mailed_code, signed_in }
+import ./account { is_taken_name, join_as, mailed_code, signed_in }
 import ./main { play }
 import ./people
 import ./reset
@@ -56,5 +56,26 @@ test "an admin can disable another, even the first, but not themselves" with sce
     ann.send(Server.people.set_disabled(id_of(ann, "admin"), true))
     expect first.send(Server.people.list()) fails e and e.kind is :signed_out
     expect ann.send(Server.people.set_disabled(ann_id, true)) fails e and e.kind is :forbidden
+  })
+}
+
+test "an invitation holds its name until it's withdrawn" with scenarios, test_tabs {
+  play(() => {
+    admin = signed_in("admin")
+    for _ in 0..2 {
+      admin.send(Server.people.invite("Di", "di@example.com", :member))
+    }
+
+    expect join_as("di", "bo") fails e and is_taken_name(e)
+    office = admin.open_tab("/people")
+    office.type("Their name", "di")
+    office.type("Their email", "cy@example.com")
+    office.click("Invite")
+    expect office.texts(css(".field-error")) == ["That name is taken. Choose another."]
+    expect admin.send(Server.people.list()).size == 2
+
+    admin.send(Server.people.withdraw(id_of(admin, "di")))
+    if each(true, false) { join_as("di", "cy") } else { office.click("Invite") }
+    expect admin.send(Server.people.list()).map(it => it.name).sorted() == ["Admin", "di"]
   })
 }
