@@ -22,7 +22,11 @@ pub fn add_first_admin() {
     "ADMIN_PASSWORD",
     database,
     Role.admin.rank(),
-    (draft, admin) => { draft.state.names.insert(admin.id, "Admin") },
+    (draft, admin) => {
+      // The rule on names needs this, and a proof isn't told which role was passed above.
+      if draft.tx.role < Role.admin.rank() { panic("this change is the new admin's own") }
+      draft.state.names.insert(admin.id, state.admin_name)
+    },
   )
 }
 

@@ -33,6 +33,21 @@ pub State is saved_state.Stored {
     )
     proved require kept_names
 
+    only_free_names = names.all_changes(before.names, (member_id, was, now) => {
+      key = unicode.name_key(now else return true)
+      if was is some(earlier) and unicode.name_key(earlier) == key { return true }
+
+      // Only at startup is an account added by an admin who is that account.
+      if key == unicode.name_key(admin_name) {
+        return was is none and member_id == tx.user_id and tx.role >= Role.admin.rank()
+      }
+
+      names.count_by(it => it.name, key) == 1
+    })
+
+    kept_free_names = tx.keeps_rule("nobody new gets another's name", only_free_names)
+    proved require kept_free_names
+
     is_same_catalog = comics.all_changes(before.comics, (_, _, _) => false)
       and editions.all_changes(before.editions, (_, _, _) => false)
       and releases.all_changes(before.releases, (_, _, _) => false)

@@ -14,6 +14,7 @@ part visits
 part writing
 
 import calls
+import unicode
 import server/backend { User }
 import server/members
 import server/saved_state
@@ -26,6 +27,16 @@ import ./roles { Role }
 // A form shows the message that follows each `where`.
 pub type UserName = Text
   where not it.is_blank() and it.char_count() <= 100, "Enter a name of up to 100 characters."
+
+// Each admin who is added at startup has this name, and nobody else gets it.
+pub const admin_name: UserName = "Admin"
+
+// This isn't unique, since those admins share a name, and so may accounts from before the rule.
+pub data NameIndexes { name: store.Index<Text> }
+
+pub NameIndexes is store.Indexes<Text, UserName> {
+  fn add_keys(edit self, _id: Text, name: UserName) { @name.add(unicode.name_key(name)) }
+}
 
 pub type Name = Text
   where not it.is_blank() and it.char_count() <= 80, "Enter a name of up to 80 characters."
@@ -101,7 +112,7 @@ data Report { reason: Reason }
 
 pub type State {
   // By user id. Show these to others, and not email addresses.
-  pub names: store.Table<Text, UserName> = store.Table(),
+  pub names: store.Table<Text, UserName, store.InMemory, NameIndexes> = store.Table(),
 
   // The catalog, which every member may read.
   pub comics: store.Table<Int, Comic> = store.Table(),

@@ -54,6 +54,23 @@ test "only an admin can set someone else's name" {
   expect is_allowed("bo", :admin, db => db.names.put("ann", "Ann"))
 }
 
+test "nobody new gets another's name, apart from the admins who are added at startup" {
+  var before = State {}
+  for id in ["ann", "twin"] { before.names.insert(id, "Ann") }
+  taken = each<UserName>("Ann", " ann ", "ADMIN")
+  expect not is_allowed_in(before, "bo", :member, db => db.names.put("bo", taken))
+  expect not is_allowed_in(before, "ann", :admin, db => db.names.put("bo", taken))
+  expect not is_allowed_in(before, "ann", :admin, db => db.names.put("ann", "Admin"))
+  expect not is_allowed_in(before, "ann", :admin, db => {
+    for id in ["bo", "cy"] { db.names.put(id, "Bo") }
+  })
+
+  expect is_allowed_in(before, "bo", :member, db => db.names.put("bo", "Anna"))
+  expect is_allowed_in(before, "ann", :admin, db => db.names.put("twin", "ann"))
+  before.names.insert("first", "Admin")
+  expect is_allowed_in(before, "second", :admin, db => db.names.put("second", "Admin"))
+}
+
 test "only editors change the catalog" {
   role = each(Role.member, Role.editor)
   is_editor = role is :editor
