@@ -2,7 +2,6 @@
 
 ## Open questions
 - **Should a release that was removed before listings were kept restore its ticks?** Nothing says which chapters counted when it was removed, so it can't be told from one that was corrected first. Rule 4 outranks restoring them: if it's added again, its ticks come back, and each reader is asked about its chapters.
-- **Should names be unique?** They aren't, so anyone can appear as another member, or as "Admin".
 
 ## Rules that always hold
 A *release* is an issue or a volume. A *post* is a conversation's opening or a reply.
@@ -15,6 +14,7 @@ A *release* is an issue or a volume. A *post* is a conversation's opening or a r
 6. Nobody posts from my account or changes my words. Only I or an editor can delete my post or add to its chapters.
 7. Only editors change the comics, their editions and what each release contains.
 8. Only editors and admins are told who reported a post, and reports give away nothing about a hidden one.
+9. Nobody new gets a name that another account has, apart from the admins added at startup.
 
 ### Who may do what
 | Who | May |
@@ -34,6 +34,8 @@ A *release* is an issue or a volume. A *post* is a conversation's opening or a r
 - You can only declare chapters that you've finished, and only reply to a post that you can see.
 - A member can send 500 new posts in 24 hours, counting any that are refused for what they haven't read. Editors have no limit, and a restart clears the counts.
 - A member can send 30 reports in 24 hours, which are counted in the same way, so a refused one or a change of reason counts too. Taking one back is never limited, and doesn't give it back.
+- Names are compared as editions' are, ignoring case and the spaces around them. One that's taken is refused at the name field, which for someone joining is once they've entered their code. "Admin" is always taken.
+- A disabled account keeps its name, and an invitation holds one until it's withdrawn. Inviting the same address again may keep its name. Accounts that already share a name go on working.
 - Anyone with an email address may join. Nothing limits how often a member reads, and a conversation is sent whole.
 - Your own hidden post stays hidden. "Yours" still lists its date and the chapters declared on it, so that you can delete it.
 - Conversations are listed by the newest post that you can see in each.

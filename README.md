@@ -33,6 +33,7 @@ Proved, for every input:
 - **Hidden posts can't be touched.** No mutation lets anyone reply to, edit, report or moderate a post that they can't see, though an author can delete their own. The function that looks a post up gives the same refusal for a hidden one as for a missing one.
 - **Who may change what.** No mutation lets a member change the catalog, lets anyone but an admin set another's name, or lets anyone tick, mark as read, post or report from another's account. Only its author changes a post's words, and only they or an editor can delete them or add chapters. Only its reporter or an editor ends a report.
 - **Reports.** Dismissing ends just that post's open reports. No mutation saves a report from a member whose report on that post stands dismissed, and none lifts a dismissal unless the post's title or text changes. That a change does lift it is only tested.
+- **Names.** No mutation or sign-up gives an account a new name that another has, or "Admin", apart from an admin who is added at startup. Names are compared by the library's `unicode.name_key`, so ones that only look alike still differ. That a free name is accepted is only tested.
 - **What stays.** No mutation takes a chapter off a post, moves a post or puts back deleted words. Every reply is in its parent's conversation and comes after it, and an opening post starts its own.
 
 The proofs about who sees a post rest on that last sentence, so a new release also checks it on all of the saved posts, and won't start if it's false. The rules in src/rules.stet are checked at each save as well. The proofs take the store's word for its tables and indexes, trust sign-in to say who is calling, and say nothing of a call that panics.

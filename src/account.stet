@@ -1,5 +1,7 @@
 // Joining, signing in, and a user's own account.
 import calls
+import error
+import unicode
 import server/backend { Password, Session, User }
 import ../share/joining { anyone_may_join }
 import ./account_mail
@@ -9,6 +11,18 @@ import ./state { database, State }
 pub type UserName = state.UserName
 
 pub fn name_of(db: State, user_id: Str) -> Text { db.names.get(user_id) else "" }
+
+// An account may keep the name that it has, even if it shares that from before names were compared.
+pub fn give_name(edit db: State, user_id: Text, name: UserName) {
+  key = unicode.name_key(name)
+  is_own = db.names.get(user_id) is some(own) and unicode.name_key(own) == key
+  is_taken = key == unicode.name_key(state.admin_name) or db.names.count_by(it => it.name, key) > 0
+  if is_taken and not is_own {
+    fail error.with_field(error.bad_request("That name is taken. Choose another."), "name")
+  }
+
+  db.names.put(user_id, name)
+}
 
 export query my_name(user: User, db: State) -> Text { name_of(db, user.id) }
 
@@ -31,7 +45,7 @@ export mutation join(
   if not anyone_may_join { fail calls.forbidden("You need an invitation to join.") }
   account_mail.check_can_send()
   backend.sign_up_with_code(edit session, email, password, code, database, (draft, user) => {
-    draft.state.names.insert(user.id, name)
+    give_name(edit draft.state, user.id, name)
   })
 }
 

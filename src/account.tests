@@ -1,4 +1,5 @@
 // Scenes get their users from `joined`, `signed_in` and `join_by_form`, and from people.tests.
+import tasks
 import test_tabs { BrowserTab, css, open_tab }
 import server/scenarios {
   Checkpoint, Reply, TestClient, anonymous, as_user, becomes_true, checkpoint, last_as_reply,
@@ -113,5 +114,44 @@ test "someone whose name is taken is told at that field, and goes on with the sa
     tab.type("Name", "Anna")
     tab.click("Join")
     expect tab.is_visible("Anna") and tab.is_visible("Sign out")
+  })
+}
+
+test "of those who join or are invited under one name at once, only one gets it" with scenarios {
+  play(() => {
+    (admin, since, mailboxes) = (signed_in("admin"), checkpoint(), ["bo", "cy"])
+    for mailbox in mailboxes { _ = post_join(mailbox, none) }
+    codes = mailboxes.map(it => mailed_code(it, since))
+    simulate(only: [], () => {
+      (joins, invitation) = tasks.all(
+        () => tasks.map_index(2, at => {
+          joining =
+            Server.account.join("di", "{mailboxes[at]}@example.com", "a-password", codes[at])
+          anonymous().post_call(joining)
+        }),
+        () => admin.post_call(Server.people.invite("Di", "di@example.com", :member)),
+      )
+
+      expect (joins + [invitation]).count(it => it.contains("That name is taken.")) == 2
+      expect admin.send(Server.people.list()).size == 2
+    })
+  })
+}
+
+test "an account keeps a name that it shares, and Admin is refused even if nobody has it" {
+  var db = state.empty_state()
+  for id in ["first", "second"] { db.names.put(id, "Zoë") }
+  give_name(edit db, "second", "zoë")
+  expect name_of(db, "first") == "Zoë" and name_of(db, "second") == "zoë"
+  expect give_name(edit db, "third", each<UserName>("ZOE\u{308}", "admin")) fails e
+    and error.field_of(e) == "name"
+}
+
+// Comparing splits each of these characters into three.
+test "the longest name can be taken once" with scenarios {
+  play(() => {
+    name = UserName.of("\u{1d160}".repeat(100)) else panic("that's short enough")
+    join_as(name, "ann")
+    expect join_as(name, "bo") fails e and is_taken_name(e)
   })
 }
