@@ -1,7 +1,8 @@
 // Proves that previews, counts, order and refusals owe nothing to a hidden post, to anyone
 // else's ticks or read marks, or to who else made a report. Each function calls one query on two
 // saved states that differ only in those, as `looks_like` in lookalikes.stet says, and gets the
-// same outcome from both. Nothing calls them. Add one for each new query that reads posts or ticks.
+// same outcome from both. Nothing calls them. Add one for each new query, or
+// test/queries_are_private.py will fail.
 import server/backend { User }
 import ./catalog
 import ./conversations
