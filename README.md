@@ -27,7 +27,8 @@ Open http://127.0.0.1:8081, sign in as that admin, and add a comic, an edition a
 ## What's proved, and what's tested
 Proved, for every input:
 - **Ticks.** Ticking a release adds exactly the chapters that were both on the reader's screen and listed, takes none back, and changes no other tick. No mutation saves a tick with a chapter that its release doesn't list. A reader's finished chapters are exactly those of their ticks that have been in every saved listing of the release since, in any edition. No change to the catalog finishes a chapter for anyone, except by putting back a removed release with chapters that counted when it was removed. That putting one back does restore them is only tested. The server takes the page's word for what was on the screen.
-- **Who sees a post.** The three functions that fetch posts for a reader give one if, and only if, the reader has finished its chapters and those of every post above it. The lists are oldest first. A post is marked as unlocked exactly when one of those chapters isn't among the ones that the reader had before their last release. Working out what they had before is only tested. So are the chapters on a post's label, and that the queries draw and count all of the posts.
+- **Who sees a post.** The three functions that fetch posts for a reader give one if, and only if, the reader has finished its chapters and those of every post above it. The lists are oldest first. A post is marked as unlocked exactly when one of those chapters isn't among the ones that the reader had before their last release. Working out what they had before is only tested. So is that the queries draw and count all of the posts.
+- **Labels.** Given a conversation's posts in the order in which they're drawn, the function that the page calls gives each one its own chapters and those of every post above it, at any depth. It leaves a reply's label off exactly when that adds nothing to its parent's. That the server sends the posts in that order, with their own chapters, is only tested.
 - **Previews and counts.** Take two boards that differ only in the posts that are hidden from a member, with their words and reports, in other people's ticks and read marks, in whose reports were dismissed apart from their own, and, unless they're an editor or admin, in who else made each report. The member gets the same reply or refusal from both, for the list of conversations with any search, filter and page, a conversation, the library, what was unlocked, their progress and the catalog. Writing, editing, deleting, reporting or moderating a post that's hidden from them before and after only makes a difference of that kind. The proof is in src/privacy.stet. test/queries_are_private.py fails for an exported query that's neither covered there nor among its five exceptions, each of which has a reason.
 - **Writing.** Once its form has been read and it's within the daily limit, a post is accepted exactly when its author has finished the chapters that it declares, and can see its parent, which isn't deleted. It's saved with those chapters and that parent, and a conversation only has no chapters if its author said "Nothing". An editor who adds more adds just those, and deleting a post removes its words. Reading the chapters from what was typed, the limit, and passing on an author's edit are only tested.
 - **Hidden posts can't be touched.** No mutation lets anyone reply to, edit, report or moderate a post that they can't see, though an author can delete their own. The function that looks a post up gives the same refusal for a hidden one as for a missing one.

@@ -132,3 +132,16 @@ test "the readers of a reply are worked out with what it inherits" with scenario
       == ["After Issue 13", "After Volume 2", "Lacks side story 1"]
   })
 }
+
+test "a post's label has its own chapters and those of every post above it"
+    with scenarios, test_tabs {
+  play(() => {
+    comic = add_comic(signed_in("admin"))
+    ann = up_to_date("ann", comic)
+    id = begin_talk(ann, comic, "Opening", "1")
+    _ = answer(ann, comic, answer(ann, comic, id, "A", "5"), "Under A", "7")
+    _ = answer(ann, comic, id, "Later", "3")
+    expect ann.open_tab("/comics/{comic.id}/talk/{id}").texts(css(".post .needs"))
+      == ["ch. 1", "ch. 1, 5", "ch. 1, 5, 7", "ch. 1, 3"]
+  })
+}
