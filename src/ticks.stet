@@ -120,7 +120,10 @@ pub fn State.tick(edit self, tx: saved_state.Tx, comic: Int, shown: [(Int, Int, 
   claim if succeeds { @has_ticked_just(old self, tx.user_id, comic, shown) }
 
   var turn = @ticks.all().under((tx.user_id, comic)).values().map(it => it.turn).max() else 0
-  for (edition, number, seen) in shown {
+  releases = merged(shown)
+  for done, (edition, number, seen) in releases {
+    invariant @has_ticked_just(old self, tx.user_id, comic, releases[..done])
+
     key = (copy tx.user_id, comic, edition, number)
     release = @release((comic, edition, number))
     earlier = @listings_before((comic, edition, number))
@@ -133,6 +136,34 @@ pub fn State.tick(edit self, tx: saved_state.Tx, comic: Int, shown: [(Int, Int, 
     all = confirmed.plus(counted else Chapters {})
     @ticks.put(key, Tick { chapters: all, turn, listing: earlier.size })
   }
+}
+
+// Names each release once. Otherwise a request could have a large tick worked over again for each
+// few bytes that it sent.
+fn merged(shown: [(Int, Int, Chapters)]) -> List<(Int, Int, Chapters)> {
+  claim every one in shown { result.any(it => it.0 == one.0 and it.1 == one.1) }
+  claim every one in result { shown.any(it => it.0 == one.0 and it.1 == one.1) }
+
+  claim every edition: Int, number: Int, chapter: Chapter {
+    result.any(it => it.0 == edition and it.1 == number and it.2.has(chapter))
+      == shown.any(it => it.0 == edition and it.1 == number and it.2.has(chapter))
+  }
+
+  var by_release = Map<(Int, Int), Chapters>()
+  for done, (edition, number, seen) in shown {
+    invariant every key: (Int, Int) {
+      by_release.has(key) == shown[..done].any(it => it.0 == key.0 and it.1 == key.1)
+    }
+
+    invariant every key: (Int, Int), chapter: Chapter {
+      (by_release.get(key) is some(set) and set.has(chapter))
+        == shown[..done].any(it => it.0 == key.0 and it.1 == key.1 and it.2.has(chapter))
+    }
+
+    by_release.get_or_insert((edition, number), Chapters {}).spans.extend(seen.spans)
+  }
+
+  by_release.map((key, set) => (key.0, key.1, set))
 }
 
 // Each release in `shown` is ticked, and counts for just what it did in `was` and the chapters that

@@ -87,6 +87,14 @@ def check_board():
     assert timed("talk/list", comic=comic, search="word talk")["counts"][0]["count"] == shown
     assert timed("unlocked/tally", comic=comic)["conversations"] == chapters.count(600)
 
+    # Every reply that's left is reported, and then can't be found.
+    assert call("talk/list", comic=comic, search="é" * 200)["counts"][0]["count"] == 1
+    for post in call("conversations/get", comic=comic, id=first)[1:]:
+        call("reports/set", comic=comic, id=post["id"], reason="abuse")
+    replies = timed("conversations/get", comic=comic, id=first)[1:]
+    assert all(it["reporters"] == [{"name": "Admin", "reason": "abuse"}] for it in replies)
+    assert timed("talk/list", comic=comic, search="é" * 200)["counts"][0]["count"] == 0
+
 
 # Each short reply here inherits 5,000 separate chapters, and adds one of its own.
 def check_scattered_chapters():
@@ -104,6 +112,13 @@ def check_scattered_chapters():
     assert timed("talk/list", comic=comic)["conversations"][0]["reply_count"] == REPLIES
     assert timed("unlocked/tally", comic=comic)["conversations"] == 1
     assert len(timed("conversations/get", comic=comic, id=first)) == REPLIES + 1
+
+    # One request ticks the volume for those chapters, and then 25,000 more times for none.
+    spans = [{"strand": "main", "first": int(it), "last": int(it)} for it in odd]
+    ticks = [{"number": 1, "name": "", "chapters": {"spans": it}} for it in [spans] + [[]] * 25_000]
+    call("reading/untick_all", comic=comic, edition=edition, numbers=[1])
+    timed("reading/tick_all", comic=comic, edition=edition, shown=ticks)
+    assert timed("reading/progress", comic=comic)["finished"]["spans"] == spans
 
 
 settings = {"ADMIN_EMAIL": ADMIN["email"], "ADMIN_PASSWORD": ADMIN["password"]}
