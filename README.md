@@ -6,6 +6,7 @@ NOTES.md has the rules, who may do what, and the open questions.
 
 ## Limits
 - A member can write 500 posts and send 30 reports in 24 hours. Editors have neither limit, and a restart clears the counts. Anyone may join, so someone with many email addresses can still fill the server, or fold many posts.
+- Names that only look alike, as with letters from two alphabets, still count as different.
 - Nothing limits how often a member reads. A conversation is sent whole, so a very long one is slow to load.
 - Nobody can take a chapter off a post. A wrong one hides the post and its replies from everyone who hasn't finished it, and if it leaves the catalog, no editor can reach them.
 - An author can't read their own post while it's hidden from them, but can delete it.
@@ -26,28 +27,28 @@ Open http://127.0.0.1:8081, sign in as that admin, and add a comic, an edition a
 
 ## What's proved, and what's tested
 Proved, for every input:
-- **Ticks.** Ticking a release adds exactly the chapters that were both on the reader's screen and listed, takes none back, and changes no other tick. No mutation saves a tick with a chapter that its release doesn't list. A reader's finished chapters are exactly those of their ticks that have been in every saved listing of the release since, in any edition. No change to the catalog finishes a chapter for anyone, except by putting back a removed release with chapters that counted when it was removed. That putting one back does restore them is only tested. The server takes the page's word for what was on the screen.
+- **Ticks.** Ticking a release adds exactly the chapters that were both on the reader's screen and listed, takes none back, and changes no other tick. No mutation saves a tick with a chapter that its release doesn't list. A reader's finished chapters are exactly those of their ticks that have been in every saved listing of the release since, in any edition. No change to the catalog finishes a chapter for anyone, except by putting back a removed release with chapters that counted when it was removed. That a correction, or putting a release back, keeps the chapters that it should is only tested. The server takes the page's word for what was on the screen.
 - **Who sees a post.** The three functions that fetch posts for a reader give one if, and only if, the reader has finished its chapters and those of every post above it. The lists are oldest first. A post is marked as unlocked exactly when one of those chapters isn't among the ones that the reader had before their last release. Working out what they had before is only tested. So is that the queries draw and count all of the posts.
 - **Labels.** Given a conversation's posts in the order in which they're drawn, the function that the page calls gives each one its own chapters and those of every post above it, at any depth. It leaves a reply's label off exactly when that adds nothing to its parent's. That the server sends the posts in that order, with their own chapters, is only tested.
 - **Previews and counts.** Take two boards that differ only in the posts that are hidden from a member, with their words and reports, in other people's ticks and read marks, in whose reports were dismissed apart from their own, and, unless they're an editor or admin, in who else made each report. The member gets the same reply or refusal from both, for the list of conversations with any search, filter and page, a conversation, the library, what was unlocked, their progress and the catalog. Writing, editing, deleting, reporting or moderating a post that's hidden from them before and after only makes a difference of that kind. The proof is in src/privacy.stet. test/queries_are_private.py fails for an exported query that's neither covered there nor among its five exceptions, each of which has a reason.
 - **Writing.** Once its form has been read and it's within the daily limit, a post is accepted exactly when its author has finished the chapters that it declares, and can see its parent, which isn't deleted. It's saved with those chapters and that parent, and a conversation only has no chapters if its author said "Nothing". An editor who adds more adds just those, and deleting a post removes its words. Reading the chapters from what was typed, the limit, and passing on an author's edit are only tested.
 - **Hidden posts can't be touched.** No mutation lets anyone reply to, edit, report or moderate a post that they can't see, though an author can delete their own. The function that looks a post up gives the same refusal for a hidden one as for a missing one.
 - **Who may change what.** No mutation lets a member change the catalog, lets anyone but an admin set another's name, or lets anyone tick, mark as read, post or report from another's account. Only its author changes a post's words, and only they or an editor can delete them or add chapters. Only its reporter or an editor ends a report.
-- **Reports.** Dismissing ends just that post's open reports. No mutation saves a report from a member whose report on that post stands dismissed, and none lifts a dismissal unless the post's title or text changes. That a change does lift it is only tested.
-- **Names.** No mutation or sign-up gives an account a new name that another has, or "Admin", apart from an admin who is added at startup. Names are compared by the library's `unicode.name_key`, so ones that only look alike still differ. That a free name is accepted is only tested.
+- **Reports.** Dismissing ends just that post's open reports. No mutation saves a report from a member whose report on that post stands dismissed, and none lifts a dismissal unless the post's title or text changes. That a change does lift it, and that a report is saved or taken back, are only tested.
+- **Names.** No mutation or sign-up gives an account a new name that another has, or "Admin", apart from an admin who is added at startup. Names are compared by the library's `unicode.name_key`, as editions' are. That a free name is accepted is only tested.
 - **What stays.** No mutation takes a chapter off a post, moves a post or puts back deleted words. Every reply is in its parent's conversation and comes after it, and an opening post starts its own.
 
 The proofs about who sees a post rest on that last sentence, so a new release also checks it on all of the saved posts, and won't start if it's false. The rules in src/rules.stet are checked at each save as well. The proofs take the store's word for its tables and indexes, trust sign-in to say who is calling, and say nothing of a call that panics.
 
 Only tested:
-- That what a member is sent is right and complete: previews, counts, order, search, filters, unread marks, which release was last and what it unlocked, and the steps of a report. src/routes.tests takes generated steps both in the real exports and in a plain model, and compares the replies and what's refused. That has one comic and three members, and leaves out paging and the editors' count of reports, which have scenes.
-- That the replies to writes, new posts' ids, the list of one's own hidden posts and the account routes give away nothing about a hidden post or another's ticks. src/visibility.tests plays three scenes with a secret and without it, and compares all that the server sends. Of that list, it's proved only that it has the member's own posts, with their own dates and chapters.
+- That what a member is sent is right and complete: previews, counts, order, search, filters, unread marks, which release was last and what it unlocked, and the steps of a report. src/routes.tests takes generated steps both in the real exports and in a plain model, and compares the replies and what's refused. That has one comic and three members, and leaves out paging, the daily limits, the editors' count of reports and the names that they're shown with each, which have scenes.
+- That the replies to writes, new posts' ids, the list of one's own hidden posts and the account routes give away nothing about a hidden post, another's ticks or who made a report. src/visibility.tests plays four scenes with a secret and without it, and compares all that the server sends. Of that list, it's proved only that it has the member's own posts, with their own dates and chapters.
 - That an open page is sent nothing when a hidden post is saved, and that the lists' memory doesn't grow with the chapters that posts declare or inherit.
 - That an editor can only add a listed chapter to a post, reading typed chapters, accounts, and everything in the page.
 
 ## Reading the code
 - share/chapters.stet has sets of chapters, which everything else is compared by.
-- src/state.stet has the saved data, src/rules.stet what no change may do, and src/access.stet who may see what. The main rule is in src/visibility.stet, and src/structure.stet says how saved posts fit together.
+- src/state.stet has the saved data, src/rules.stet what no change may do, and src/access.stet who may see what. The main rule is in src/visibility.stet, and src/structure.stet says how saved posts fit together. src/ticks.stet and src/listings.stet say which chapters a reader has finished.
 - src/lookalikes.stet says what a member is meant to know, and src/privacy.stet proves that the queries tell them no more. The steps of that proof are in src/proofs/.
 - src/routes.stet lists the files that export queries and mutations, and site/src/app.stet lists the screens.
 
