@@ -38,13 +38,13 @@ Proved, for every input:
 - **Names.** No mutation or sign-up gives an account a new name that another has, or "Admin", apart from an admin who is added at startup. Names are compared by the library's `unicode.name_key`, as editions' are. That a free name is accepted is only tested.
 - **What stays.** No mutation takes a chapter off a post, moves a post or puts back deleted words. Every reply is in its parent's conversation and comes after it, and an opening post starts its own.
 
-The proofs about who sees a post rest on that last sentence, so a new release also checks it on all of the saved posts, and won't start if it's false. The rules in src/rules.stet are checked at each save as well. The proofs take the store's word for its tables and indexes, trust sign-in to say who is calling, and say nothing of a call that panics.
+The proofs about who sees a post rest on that last sentence, so a new release also checks it on all of the saved posts, and won't start if it's false. The rules in src/rules.stet are checked at each save as well, apart from the one that the catalog finishes no chapter, which is only proved. The proofs take the store's word for its tables and indexes, trust sign-in to say who is calling, and say nothing of a call that panics.
 
 Only tested:
 - That what a member is sent is right and complete: previews, counts, order, search, filters, unread marks, which release was last and what it unlocked, and the steps of a report. src/routes.tests takes generated steps both in the real exports and in a plain model, and compares the replies and what's refused. That has one comic and three members, and leaves out paging, the daily limits, the editors' count of reports and the names that they're shown with each, which have scenes.
 - That the replies to writes, new posts' ids, the list of one's own hidden posts and the account routes give away nothing about a hidden post, another's ticks or who made a report. src/visibility.tests plays four scenes with a secret and without it, and compares all that the server sends. Of that list, it's proved only that it has the member's own posts, with their own dates and chapters.
 - That an open page is sent nothing when a hidden post is saved, and that the lists' memory doesn't grow with the chapters that posts declare or inherit.
-- That an editor can only add a listed chapter to a post, reading typed chapters, accounts, and everything in the page.
+- That an editor can only add a listed chapter to a post, reading typed chapters, accounts, and the rest of the page.
 
 ## Reading the code
 - share/chapters.stet has sets of chapters, which everything else is compared by.
