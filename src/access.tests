@@ -27,6 +27,7 @@ test "each route keeps users apart" with scenarios {
     // Members share the talk that they've both read far enough for.
     :shared("/_calls/conversations/*"),
     :shared("/_calls/talk/*"),
+    :shared("/_calls/sections/*"),
     :shared("/_calls/unlocked/*"),
     :shared("/_calls/posts/begin"),
     :shared("/_calls/posts/reply"),

@@ -4,8 +4,10 @@
 import ../share/chapters { Chapters }
 import ../share/needs { Needs }
 import ../share/notation { ch }
+import ../share/placing { Section }
 import ./conversations
 import ./posts { HiddenPost }
+import ./sections { Row }
 import ./state { Reason }
 import ./talk { Filter, Preview, Summary }
 import ./unlocked { Gain }
@@ -112,6 +114,36 @@ pub fn Model.reported_for(self, at: Int) -> List<Reason> {
 }
 
 fn Model.positions(self) -> List<Int> { List.filled_by(@posts.size, at => at) }
+
+// ## Sections
+
+// An edition has two of the four releases, which are numbered 0 and 1.
+pub type Edition = Int where 0 <= it <= 1
+pub const every_section: List<Section> = [:no_spoilers, :release(0), :release(1), :not_in_edition]
+
+fn Model.section_of(self, edition: Edition, at: Int) -> Section {
+  (first, second) = (@releases[edition * 2], @releases[edition * 2 + 1])
+  if @needs(at) == 0 { return :no_spoilers }
+  if includes(first, @needs(at)) { return :release(0) }
+  if includes(first | second, @needs(at)) { :release(1) } else { :not_in_edition }
+}
+
+fn Model.posts_in(self, who: Who, edition: Edition, section: Section) -> List<Int> {
+  @positions().filter(at => @can_read(who, at) and @section_of(edition, at) == section)
+}
+
+pub fn Model.rows(self, who: Who, edition: Edition) -> List<Row> {
+  every_section.filter_map(section => {
+    own = @posts_in(who, edition, section)
+    if own.is_empty() { return none }
+    Row {
+      section,
+      conversations: @positions().count(opening => own.any(at => @opening_of(at) == opening)),
+      posts: own.size,
+      unread: own.count(at => @is_unread(who, at)),
+    }
+  })
+}
 
 // ## Steps
 

@@ -13,6 +13,7 @@ import ./privacy  // so that it's proved
 import ./reading
 import ./reports
 import ./reset
+import ./sections
 import ./state { database }
 import ./talk
 import ./unlocked
@@ -36,6 +37,7 @@ pub fn add(edit router: backend.Router) {
   reading.add_routes(edit router)
   reports.add_routes(edit router)
   reset.add_routes(edit router)
+  sections.add_routes(edit router)
   talk.add_routes(edit router)
   unlocked.add_routes(edit router)
   backend.add_sign_out(edit router, database)

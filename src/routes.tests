@@ -139,6 +139,15 @@ fn Boards.compare_lists(self, who: Who, show: Filter, search: [Word]) {
   }
 }
 
+fn Boards.compare_sections(self, who: Who) {
+  user = fake_user(who.name)
+  for edition in [model.Edition(0), 1] {
+    expect sections.list(user, @real, comic, edition).rows == @model.rows(who, edition)
+  }
+
+  expect sections.list(user, @real, comic, none).edition == (@model.last_release(who) else 0) / 2
+}
+
 fn Boards.compare_progress(self, who: Who) {
   progress = reading.progress(fake_user(who.name), @real, comic)
   expect progress.finished == chapters_of(@model.finished(who))
@@ -193,6 +202,7 @@ test "every reply and refusal agrees with the model, after each step" (steps: [S
     boards.compare_lists(step.viewer, :everything, [])
     boards.compare_lists(step.viewer, step.show, step.search[..step.back % 3])
     boards.compare_the_rest(step.viewer)
+    boards.compare_sections(step.viewer)
   }
 }
 

@@ -59,6 +59,12 @@ fn grouped(posts: [VisiblePost]) -> List<Thread> {
   newest_first.map((_, group) => Thread { posts: group.reversed() })
 }
 
+// Returns the ids of those of the posts that are new to the reader. It goes by conversation, since
+// each one's read marks are fetched whole.
+pub fn unread_among(db: State, reader: Reader, posts: [VisiblePost]) -> List<Text> {
+  grouped(posts).map(thread => thread.unread(db, reader)).flat_map(ids => ids)
+}
+
 pub fn one(db: State, reader: Reader, id: Str) -> Thread {
   posts = without_dead_ends(db, db.visible_in(reader, id))
   if posts.is_empty() { fail state.not_visible() }

@@ -1,0 +1,40 @@
+// The talk volume by volume: an edition's sections, and what a reader has to read in each.
+import server/backend { User }
+import ../share/placing { Section }
+import ./places { Place }
+import ./state { Reader, State }
+import ./threads
+
+// `unread` counts posts.
+pub data Row { key section: Section, conversations: Int, posts: Int, unread: Int }
+
+// `edition` is only none if the comic has no editions.
+pub data Contents { edition: Int?, rows: List<Row> }
+
+// Lists the sections that have posts, in order. Unless `edition` is one of the comic's, it uses
+// that of the reader's last release, or else the first.
+export query list(user: User, db: State, comic: Int, edition: Int? = none) -> Contents {
+  reader = db.reader(user, comic)
+  chosen = chosen_edition(db, reader, edition) else return Contents { edition: none, rows: [] }
+  placed = places.in_edition(db, reader, chosen)
+  unread = threads.unread_among(db, reader, placed.map(it => it.post))
+  Contents { edition: chosen, rows: rows_for(placed, Set.of(unread)) }
+}
+
+fn chosen_edition(db: State, reader: Reader, asked: Int?) -> Int? {
+  if asked is some(id) and db.editions.has((reader.comic, id)) { return id }
+  if db.history(reader).last() is some(last) { return last.key.1 }
+  db.editions.all().under(reader.comic).keys().first()?.1
+}
+
+fn rows_for(placed: [Place], unread: Set<Text>) -> List<Row> {
+  var rows = places.by_section(placed).map((section, posts) => Row {
+    section,
+    conversations: Set.of(posts.map(it => it.conversation)).size,
+    posts: posts.size,
+    unread: posts.count(it => unread.has(it.id)),
+  })
+
+  rows.sort_with((a, b) => a.section.is_before(b.section))
+  rows
+}
