@@ -23,6 +23,17 @@ pub fn State.release(self, key: ReleaseKey) -> Release {
   @releases.get(key) else fail calls.not_found("An editor has removed that issue or volume.")
 }
 
+// This looks only at the catalog, so a section whose posts are all hidden is like one with none.
+pub fn State.check_section(self, comic: Int, edition: Int, section: Section) {
+  if not @editions.has((comic, edition)) {
+    fail calls.not_found("That edition isn't in the catalog.")
+  }
+
+  if section is :release(number) and not @releases.has((comic, edition, number)) {
+    fail calls.not_found("That issue or volume isn't in the catalog.")
+  }
+}
+
 // ## Readers
 
 // A caller, and how far they've got in one comic. Only this module can make one, so a query can't

@@ -145,6 +145,29 @@ pub fn Model.rows(self, who: Who, edition: Edition) -> List<Row> {
   })
 }
 
+pub fn Model.has_section(self, edition: Edition, section: Section) -> Bool {
+  if section is :release(number) { @releases[edition * 2 + number] != 0 } else { true }
+}
+
+// Returns a card for each conversation, at the first of its posts that's in the section.
+pub fn Model.cards(
+  self,
+  who: Who,
+  edition: Edition,
+  section: Section,
+  filter: Filter,
+  search: [Word],
+) -> List<Summary> {
+  all = @posts_in(who, edition, section)
+  all.filter_map(first => {
+    own = all.filter(at => @opening_of(at) == @opening_of(first))
+    is_listed = own[0] == first
+      and own.any(at => search.all(word => @is_found_by(at, word)))
+      and own.any(at => @passes(who, at, filter))
+    if is_listed { @card(who, @opening_of(first), own) } else { none }
+  })
+}
+
 // ## Steps
 
 // Returns whether the action is allowed. It's on the post `at`, and a new post gets `new_id`.
@@ -259,8 +282,12 @@ fn Model.passes(self, who: Who, at: Int, filter: Filter) -> Bool {
 }
 
 pub fn Model.summary(self, who: Who, opening: Int) -> Summary {
+  @card(who, opening, @readable_in(who, opening))
+}
+
+// `own` has the posts that the card goes by.
+fn Model.card(self, who: Who, opening: Int, own: [Int]) -> Summary {
   post = @posts[opening]
-  own = @readable_in(who, opening)
   replies = own.filter(at => at != opening)
   title: Text = if not @reported_for(opening).is_empty() {
     "Reported post"
@@ -275,15 +302,21 @@ pub fn Model.summary(self, who: Who, opening: Int) -> Summary {
     opening: @preview(opening),
     reply_count: replies.size,
     latest_reply: replies.filter_map(at => @preview(at)).last(),
-    gain: @gain(who, opening),
+    gain: @gain_among(who, own),
     unread_count: own.count(at => @is_unread(who, at)),
+    post_count: own.size,
+    unlocked_count: own.count(at => @is_unlocked(who, at)),
   }
 }
 
 pub fn Model.gain(self, who: Who, opening: Int) -> Gain {
-  count = @readable_in(who, opening).count(at => @is_unlocked(who, at))
+  @gain_among(who, @readable_in(who, opening))
+}
+
+fn Model.gain_among(self, who: Who, own: [Int]) -> Gain {
+  count = own.count(at => @is_unlocked(who, at))
   if count == 0 { return :nothing }
-  if count == @readable_in(who, opening).size { :conversation } else { :replies(count) }
+  if count == own.size { :conversation } else { :replies(count) }
 }
 
 fn Model.preview(self, at: Int) -> Preview? {

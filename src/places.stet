@@ -40,6 +40,11 @@ fn moved_after_parents(take places: List<Place>) -> List<Place> {
   places
 }
 
+// Returns the section's posts, oldest first.
+pub fn posts_in(places: [Place], section: Section) -> List<VisiblePost> {
+  places.filter(it => it.section == section and not it.is_deleted).map(it => it.post)
+}
+
 // Returns the posts of each section that has any, oldest first.
 pub fn by_section(places: [Place]) -> Map<Section, List<VisiblePost>> {
   var posts = Map<Section, List<VisiblePost>>()

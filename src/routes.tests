@@ -5,7 +5,9 @@ import server/backend { fake_user, Tx }
 import server/saved_state { fake_tx }
 import ../share/needs
 import ../share/notation
-import ./model { Action, chapters_of, Mask, Model, picked, Shelf, Who, Word }
+import ./model {
+  Action, chapters_of, Edition, every_section, Mask, Model, picked, Shelf, Who, Word,
+}
 import ./posts { Opening, Reply, Revision }
 import ./reading { ReleaseId }
 import ./reports { Case }
@@ -139,10 +141,27 @@ fn Boards.compare_lists(self, who: Who, show: Filter, search: [Word]) {
   }
 }
 
-fn Boards.compare_sections(self, who: Who) {
-  user = fake_user(who.name)
-  for edition in [model.Edition(0), 1] {
-    expect sections.list(user, @real, comic, edition).rows == @model.rows(who, edition)
+fn Boards.compare_sections(self, who: Who, edition: Edition, show: Filter, search: [Word]) {
+  (user, words) = (fake_user(who.name), search.map(it => it.name).join(" "))
+  rows = @model.rows(who, edition)
+  expect sections.list(user, @real, comic, edition).rows == rows
+
+  for at, section in every_section {
+    found = sections.get(user, @real, comic, edition, section, show, words, 1) catch _ {
+      expect not @model.has_section(edition, section)
+      continue
+    }
+
+    expect @model.has_section(edition, section)
+    expected = @model.cards(who, edition, section, show, search)
+    expect found.talk.conversations == expected[..min(expected.size, 20)]
+    for counted in found.talk.counts {
+      expect counted.count == @model.cards(who, edition, section, counted.filter, search).size
+    }
+
+    expect found.unread == (rows.first_where(it => it.section == section)?.unread else 0)
+    expect found.previous == rows.last_where(it => every_section[..at].has(it.section))?.section
+    expect found.next == rows.first_where(it => every_section[at + 1..].has(it.section))?.section
   }
 
   expect sections.list(user, @real, comic, none).edition == (@model.last_release(who) else 0) / 2
@@ -202,7 +221,10 @@ test "every reply and refusal agrees with the model, after each step" (steps: [S
     boards.compare_lists(step.viewer, :everything, [])
     boards.compare_lists(step.viewer, step.show, step.search[..step.back % 3])
     boards.compare_the_rest(step.viewer)
-    boards.compare_sections(step.viewer)
+    for edition in [Edition(0), 1] {
+      boards.compare_sections(step.viewer, edition, :everything, [])
+      boards.compare_sections(step.viewer, edition, step.show, step.search[..step.back % 3])
+    }
   }
 }
 

@@ -3,6 +3,7 @@ import server/backend { User }
 import ../share/placing { Section }
 import ./places { Place }
 import ./state { Reader, State }
+import ./talk { Filter, Search, TalkPage }
 import ./threads
 
 // `unread` counts posts.
@@ -37,4 +38,44 @@ fn rows_for(placed: [Place], unread: Set<Text>) -> List<Row> {
 
   rows.sort_with((a, b) => a.section.is_before(b.section))
   rows
+}
+
+// `unread` counts all of the section's unread posts, whichever of them `talk` has. `previous` and
+// `next` are the nearest sections that have posts.
+pub data SectionPage { talk: TalkPage, unread: Int, previous: Section?, next: Section? }
+
+export query get(
+  user: User,
+  db: State,
+  comic: Int,
+  edition: Int,
+  section: Section,
+  show: Filter = :everything,
+  search: Search = "",
+  page: Int = 1,
+) -> SectionPage {
+  reader = db.reader(user, comic)
+  db.check_section(comic, edition, section)
+  placed = places.in_edition(db, reader, edition)
+  posts = places.posts_in(placed, section)
+  conversations = threads.cut_down_to(posts, placed.map(it => it.post))
+  (previous, next) = neighbors(placed, section)
+  SectionPage {
+    talk: talk.list_of(db, user, reader, conversations, show, search, page),
+    unread: threads.unread_among(db, reader, posts).size,
+    previous,
+    next,
+  }
+}
+
+fn neighbors(placed: [Place], section: Section) -> (Section?, Section?) {
+  var previous: Section? = none, next: Section? = none
+  for place in placed {
+    if place.is_deleted { continue }
+    other = place.section
+    if other.is_before(section) { previous = placing.later_of(previous else other, other) }
+    if section.is_before(other) { next = placing.earlier_of(next else other, other) }
+  }
+
+  (previous, next)
 }

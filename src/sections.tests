@@ -1,11 +1,13 @@
+import calls { Seen }
 import server/scenarios { TestClient }
 import ./account { joined, signed_in }
-import ./catalog { EditionDetails, Sample }
+import ./catalog { EditionDetails, releases_in, Sample }
 import ./comics { Comic }
 import ./main { play }
 import ./people { invited }
 import ./posts { answer, begin_talk }
 import ./reading { catch_up }
+import ./reports { case_of }
 
 // | Edition | Releases                                      |
 // | books   | Volume 1 has 1-4, and Volume 2 has 5-8 and S1 |
@@ -84,6 +86,11 @@ fn Board.counts(self, member: TestClient, edition: Int) -> List<(Section, Int, I
   rows.map(it => (it.section, it.conversations, it.posts, it.unread))
 }
 
+fn Board.titles(self, member: TestClient, edition: Int, section: Section) -> List<Text> {
+  member.send(Server.sections.get(@comic.id, edition, section)).talk.conversations
+    .map(it => it.title)
+}
+
 test "each edition divides the same posts in its own way, and my own are never unread"
     with scenarios {
   play(() => {
@@ -96,6 +103,14 @@ test "each edition divides the same posts in its own way, and my own are never u
       (:no_spoilers, 1, 1, 1), (:release(1), 1, 2, 2), (:release(2), 2, 2, 2),
       (:not_in_edition, 2, 3, 3),
     ]
+
+    expect board.titles(bo, books, :no_spoilers) == ["Welcome"]
+    expect board.titles(bo, books, :release(1)) == ["Harbor", "Welcome"]
+    expect board.titles(bo, books, :release(2)) == ["Flood", "Cat", "Harbor"]
+    expect board.titles(bo, english, :no_spoilers) == ["Welcome"]
+    expect board.titles(bo, english, :release(1)) == ["Harbor"]
+    expect board.titles(bo, english, :release(2)) == ["Flood", "Welcome"]
+    expect board.titles(bo, english, :not_in_edition) == ["Cat", "Harbor"]
 
     for edition in [books, english] {
       expect board.counts(board.ann, edition)
@@ -113,7 +128,83 @@ test "a section that has only hidden posts isn't listed" with scenarios {
       == [(:no_spoilers, 1, 1, 1), (:release(1), 1, 2, 2), (:release(2), 2, 2, 2)]
     expect board.counts(bo, books)
       == [(:no_spoilers, 1, 1, 1), (:release(1), 2, 3, 3), (:release(2), 1, 1, 1)]
+    expect board.titles(bo, books, :release(2)) == ["Flood"]
+    last = bo.send(Server.sections.get(board.comic.id, english, :release(2)))
+    expect last.previous == :release(1) and last.next is none
     expect board.counts(joined("cy"), books) == [(:no_spoilers, 1, 1, 1)]
+  })
+}
+
+test "a section whose posts are all hidden is sent just as one with none" with scenarios {
+  play(() => {
+    var board = Board.with_no_posts()
+    board.begin("Welcome", "")
+    (cy, comic) = (joined("cy"), board.comic)
+    empty = cy.send(Server.sections.get(comic.id, comic.books, :release(2)))
+    expect empty.talk.conversations.is_empty() and empty.previous == :no_spoilers
+
+    board.begin("Flood", "6")
+    board.reply("Welcome", "the map", "4")
+    expect cy.send(Server.sections.get(comic.id, comic.books, :release(2))) == empty
+  })
+}
+
+test "sections follow the catalog" with scenarios {
+  play(() => {
+    board = Board()
+    Sample { id, books, english, .. } = board.comic
+    bo = board.reader_of(books)
+    in_books = board.counts(bo, books)
+    board.ed.send(Server.catalog.add_releases(id, english, 3, "7-8", none))
+    expect board.counts(bo, english)[3..] == [(:release(3), 1, 2, 2), (:not_in_edition, 1, 1, 1)]
+    expect board.titles(bo, english, :release(3)) == ["Harbor"]
+    expect board.titles(bo, english, :not_in_edition) == ["Cat"]
+
+    first = releases_in(bo, board.comic, english).filter(it => it.number == 1)
+    board.ed.send(Server.catalog.remove_releases(id, english, Seen.of(first)))
+    expect board.titles(bo, english, :release(1)) fails e
+      and e.message == "That issue or volume isn't in the catalog."
+    expect board.counts(bo, english)
+      == [(:no_spoilers, 1, 1, 1), (:release(2), 2, 2, 2), (:not_in_edition, 2, 5, 5)]
+    expect board.titles(bo, english, :release(2)) == ["Flood", "Welcome"]
+    expect board.titles(bo, english, :not_in_edition) == ["Harbor", "Cat"]
+    expect board.counts(bo, books) == in_books
+
+    // "Next" passes over Volume 3, which is now empty.
+    expect bo.send(Server.sections.get(id, english, :release(2))).next == :not_in_edition
+  })
+}
+
+test "sections follow the posts, and a deleted one still holds its replies back" with scenarios {
+  play(() => {
+    board = Board()
+    Sample { id, books, .. } = board.comic
+    (bo, harbor) = (board.reader_of(books), board.id_of("Harbor"))
+    board.ann.send(Server.posts.delete(board.id_of("it burns")))
+    expect board.counts(bo, books)[1..] == [(:release(1), 2, 3, 3), (:release(2), 3, 3, 3)]
+    expect board.titles(bo, books, :release(2)) == ["Flood", "Cat", "Harbor"]
+
+    seen = case_of(board.ed, board.comic, harbor, harbor)
+    board.ed.send(Server.reports.add_chapters(id, seen, ["5"]))
+    expect board.counts(bo, books)[1..] == [(:release(1), 1, 1, 1), (:release(2), 3, 5, 5)]
+    expect board.titles(bo, books, :release(1)) == ["Welcome"]
+    expect board.titles(bo, books, :release(2)) == ["Harbor", "Flood", "Cat"]
+  })
+}
+
+test "sections go by the releases' numbers, whatever their chapters" with scenarios {
+  play(() => {
+    board = Board()
+    bo = board.reader_of(board.comic.books)
+    omnibus = add_edition(board.ed, board.comic.id, "Omnibus", [(2, "1-6"), (1, "5-8")])
+    expect board.counts(bo, omnibus) == [
+      (:no_spoilers, 1, 1, 1), (:release(1), 1, 1, 1), (:release(2), 2, 5, 5),
+      (:not_in_edition, 1, 1, 1),
+    ]
+    expect board.titles(bo, omnibus, :no_spoilers) == ["Welcome"]
+    expect board.titles(bo, omnibus, :release(1)) == ["Flood"]
+    expect board.titles(bo, omnibus, :release(2)) == ["Harbor", "Welcome"]
+    expect board.titles(bo, omnibus, :not_in_edition) == ["Cat"]
   })
 }
 

@@ -21,6 +21,7 @@ import server/saved_state
 import server/store
 import ../share/chapters { Chapter, Chapters }
 import ../share/notation
+import ../share/placing { Section }
 import ../share/reporting
 import ./roles { Role }
 

@@ -1,4 +1,4 @@
-// The list of a comic's conversations.
+// The list of a comic's conversations. A section's list is made in the same way.
 part proofs/talk
 
 import text_search
@@ -10,6 +10,8 @@ import ./unlocked { Gain }
 
 pub data Preview { author: Text, written_at: Moment, excerpt: Text }
 
+// In a section, all that comes after `opening` goes by that section's posts. Its cards give the
+// last two counts in place of `reply_count` and `gain`.
 pub data Summary {
   key id: Text,
   title: Text,
@@ -19,6 +21,8 @@ pub data Summary {
   latest_reply: Preview?,
   gain: Gain,
   unread_count: Int,
+  post_count: Int,
+  unlocked_count: Int,
 }
 
 pub table Filter | label: Str {
@@ -68,8 +72,19 @@ export query list(
   page: Int = 1,
 ) -> TalkPage {
   reader = db.reader(user, comic)
-  matches = matching(db, threads.of_comic(db, reader), search)
-  page_of(db, user, entries(db, reader, matches), show, page)
+  list_of(db, user, reader, threads.of_comic(db, reader), show, search, page)
+}
+
+pub fn list_of(
+  db: State,
+  user: User,
+  reader: Reader,
+  take visible: List<Thread>,
+  show: Filter,
+  search: Search,
+  page: Int,
+) -> TalkPage {
+  page_of(db, user, entries(db, reader, matching(db, visible, search)), show, page)
 }
 
 fn matching(db: State, take visible: List<Thread>, search: Search) -> List<Thread> {
@@ -113,7 +128,8 @@ fn entry_for(db: State, reader: Reader, thread: Thread) -> Entry {
 fn summary(db: State, entry: Entry) -> Summary {
   thread = entry.thread
   opening = thread.opening()
-  replies = thread.posts[1..].filter(post => not db.is_deleted(post))
+  posts = thread.posts.filter(post => not db.is_deleted(post))
+  replies = posts.filter(post => post.parent is not none)
   latest = replies.last_where(post => db.reported_for(post).is_empty())
   Summary {
     id: opening.id,
@@ -124,6 +140,8 @@ fn summary(db: State, entry: Entry) -> Summary {
     latest_reply: if latest is some(reply) { preview(db, reply) } else { none },
     gain: entry.gain,
     unread_count: entry.unread_count,
+    post_count: posts.size,
+    unlocked_count: posts.count(post => post.is_unlocked),
   }
 }
 

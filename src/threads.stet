@@ -5,10 +5,13 @@ part proofs/threads
 import text_search
 import ./state { Reader, State, VisiblePost }
 
-// `posts` has the oldest first, so it begins with the opening post.
-pub data Thread { posts: List<VisiblePost> } where not posts.is_empty()
+// `posts` has the oldest first, so a whole conversation's begins with the opening post. In a
+// section it has only that section's posts, and if the opening isn't one of those, it's kept beside
+// them.
+pub data Thread { posts: List<VisiblePost>, opening_elsewhere: VisiblePost? = none }
+  where not posts.is_empty()
 
-pub fn Thread.opening(self) -> read VisiblePost { @posts[0] }
+pub fn Thread.opening(self) -> read VisiblePost { @opening_elsewhere else @posts[0] }
 
 // A title may be the very thing that was reported.
 pub fn Thread.title(self, db: State) -> Text {
@@ -21,7 +24,7 @@ pub fn Thread.has_reports(self, db: State) -> Bool {
 }
 
 pub fn Thread.unread(self, db: State, reader: Reader) -> List<Text> {
-  db.unread_among(reader, @opening().conversation, @posts)
+  db.unread_among(reader, @posts[0].conversation, @posts)
 }
 
 // Returns whether one of its posts has all of the `wanted` words, which `text_search.fold` has been
@@ -57,6 +60,19 @@ fn grouped(posts: [VisiblePost]) -> List<Thread> {
   }
 
   newest_first.map((_, group) => Thread { posts: group.reversed() })
+}
+
+// Returns the conversations that `chosen` are in, with only those posts, by the first in each.
+// Their openings are among `visible`.
+pub fn cut_down_to(chosen: [VisiblePost], visible: [VisiblePost]) -> List<Thread> {
+  openings = Map.of(visible.filter(it => it.parent is none), it => (copy it.id, copy it))
+  var oldest_first = Map<Text, List<VisiblePost>>()
+  for post in chosen { oldest_first.get_or_insert(post.conversation, []).push(post) }
+  oldest_first.map((id, posts) => {
+    if posts[0].parent is none { return Thread { posts } }
+    opening = openings.get(id) else panic("a reply is only visible with its opening")
+    Thread { posts, opening_elsewhere: opening }
+  })
 }
 
 // Returns the ids of those of the posts that are new to the reader. It goes by conversation, since
