@@ -1,13 +1,12 @@
 // A comic's conversations, beside the reading that decides which of them are shown.
 import icons { Icon }
-import extra/data_table/pagination { Pagination }
-import widgets/tabs
 import ../../src/catalog
 import ../../src/reading
-import ../../src/talk { Count, Filter, Search }
+import ../../src/talk { Filter, Search }
 import ../../src/unlocked
 import ./comic_header { ComicHeader }
 import ./conversation_card { ConversationCard }
+import ./conversation_list { ConversationList }
 import ./layout { Shell }
 import ./own_hidden_posts { OwnHiddenPosts }
 import ./reading_panel { ReadingPanel }
@@ -33,47 +32,22 @@ view TalkScreen(
       } else {
         <NothingTickedCaption comic={comic}/>
       }
-      <div class="row toolbar">
-        <input
-          type="search"
-          aria-label="Search"
-          placeholder="Search the talk"
-          maxlength="200"
-          value={edit @search}
-          on.input={@page = 1}
-        />
-        <a class="button primary" href="/comics/{comic}/new">
-          <Icon name={icons.pen_line}/>
-          "Start a conversation"
-        </a>
-      </div>
-      <FilterTabs counts={@found.counts} selected={@show} on.select={(@show, @page) = (value, 1)}/>
-      <tabs.Panel id="filters" class="stack">
-        if @found.conversations.is_empty() { <NothingToShow show={@show} search={@search}/> }
-        for summary in @found.conversations { <ConversationCard comic={comic} summary={summary}/> }
-        if @show is :own { <OwnHiddenPosts comic={comic}/> }
-      </tabs.Panel>
-      if @found.page_count > 1 {
-        <Pagination page={@found.page} page_count={@found.page_count} on.change={@page = value}/>
-      }
+      <ConversationList found={@found} show={edit @show} search={edit @search} page={edit @page}>
+        view button() {
+          <a class="button primary" href="/comics/{comic}/new">
+            <Icon name={icons.pen_line}/>
+            "Start a conversation"
+          </a>
+        }
+        view cards() {
+          if @found.conversations.is_empty() { <NothingToShow show={@show} search={@search}/> }
+          for summary in @found.conversations { <ConversationCard comic={comic} summary={summary}/> }
+          if @show is :own { <OwnHiddenPosts comic={comic}/> }
+        }
+      </ConversationList>
     </div>
     <ReadingPanel of={@listed} progress={@progress}/>
   </div>
-}
-
-view FilterTabs(counts: List<Count>, selected: Filter, on.select: Filter) {
-  <tabs.Tabs
-    id="filters"
-    aria-label="Which conversations"
-    items={counts.map(it => it.filter)}
-    selected={selected}
-    on.select={on.select(value)}
-  >
-    view label(filter) {
-      "{filter.label} "
-      <span class="badge">{counts.first_where(it => it.filter == filter)?.count else 0}</span>
-    }
-  </tabs.Tabs>
 }
 
 view NothingToShow(show: Filter, search: Str) {
