@@ -13,7 +13,10 @@ pub fn Section.is_before(self, other: Section) -> Bool {
   }
 }
 
-pub fn earlier_of(a: Section, b: Section) -> Section { if a.is_before(b) { a } else { b } }
+pub fn earlier_of(a: Section, b: Section) -> Section {
+  if a.is_before(b) { a } else { b }
+}
+
 pub fn later_of(a: Section, b: Section) -> Section {
   if a.is_before(b) { b } else { a }
 }

@@ -1,4 +1,5 @@
 import calls { Seen }
+import test_tabs { becomes_true, BrowserTab, css }
 import server/scenarios { TestClient }
 import ./account { joined, signed_in }
 import ./catalog { EditionDetails, releases_in, Sample }
@@ -89,6 +90,10 @@ fn Board.counts(self, member: TestClient, edition: Int) -> List<(Section, Int, I
 fn Board.titles(self, member: TestClient, edition: Int, section: Section) -> List<Text> {
   member.send(Server.sections.get(@comic.id, edition, section)).talk.conversations
     .map(it => it.title)
+}
+
+fn Board.open(self, member: TestClient, edition: Int, slug: Str) -> BrowserTab {
+  member.open_tab("/comics/{@comic.id}/sections/{edition}/{slug}")
 }
 
 test "each edition divides the same posts in its own way, and my own are never unread"
@@ -220,5 +225,97 @@ test "the list starts at the edition of my last release, or else the first" with
 
     bare = board.ed.send(Server.comics.add(Comic { title: "Bare" }))
     expect bo.send(Server.sections.list(bare, books)) == Contents { edition: none, rows: [] }
+  })
+}
+
+// ## A section's screen
+
+test "a card goes by the section's posts, apart from its title and opening"
+    with scenarios, test_tabs {
+  play(() => {
+    board = Board()
+    tab = board.open(board.reader_of(board.comic.books), board.comic.books, "1")
+    expect tab.texts(css("hgroup > *")) == ["Volume 1", "Books, ch. 1–4"]
+    expect tab.texts(css("[role=tab]")) == ["All 2", "Unlocked 0", "Unread 2", "Yours 0"]
+    expect tab.texts(css("h3")) == ["Harbor", "Welcome"]
+    expect tab.texts(css(".replies")) == ["2 posts", "1 post"]
+    expect tab.texts(css(".unread")) == ["2 unread", "1 unread"]
+    expect tab.count(css(".unlocked")) == 0
+    expect tab.texts(css(".latest p")) == ["ann lovely art", "ann the map"]
+
+    tab.click("Next: Volume 2")
+    expect tab.texts(css("[role=tab]")) == ["All 3", "Unlocked 3", "Unread 3", "Yours 0"]
+    expect tab.texts(css("h3")) == ["Flood", "Cat", "Harbor"]
+    expect tab.texts(css(".excerpt")) == ["Flood", "Cat", "Harbor"]
+    expect tab.texts(css(".needs")) == ["ch. 6", "side story 1", "ch. 2"]
+    expect tab.texts(css(".replies")) == ["1 post", "1 post", "2 posts"]
+    expect tab.texts(css(".unlocked")) == ["1 post unlocked", "1 post unlocked", "2 posts unlocked"]
+    expect tab.texts(css(".latest p")) == ["ann I cried"]
+  })
+}
+
+test "a search and the Reported tab go by the section's posts, and a folded one still counts"
+    with scenarios, test_tabs {
+  play(() => {
+    board = Board()
+    Sample { id, books, .. } = board.comic
+    bo = board.reader_of(books)
+    (first, second) = (board.open(bo, books, "1"), board.open(bo, books, "2"))
+    for tab in [first, second] { tab.type("Search", "burns") }
+    expect becomes_true(2s, () => first.is_visible("No matches in this section"))
+    expect becomes_true(2s, () => second.texts(css("h3")) == ["Harbor"])
+
+    board.ed.send(Server.reports.set(id, board.id_of("I cried"), :spoiler))
+    expect becomes_true(2s, () => second.texts(css(".latest p")) == ["ann it burns"])
+    expect second.texts(css(".replies")) == ["2 posts"]
+    second.type("Search", "cried")
+    expect becomes_true(2s, () => second.is_visible("No matches in this section"))
+
+    // The title is its opening post's.
+    expect bo.send(
+      Server.sections.get(id, books, :release(2), search: "harbor")
+    ).talk.counts[0].count == 0
+
+    editors = board.open(board.ed, books, "2")
+    editors.click("Reported 1")
+    expect editors.texts(css("h3")) == ["Harbor"]
+    editors.click("Previous: Volume 1")
+    editors.click("Reported 0")
+    expect editors.is_visible("No reports in this section")
+  })
+}
+
+test "Previous and Next only lead to sections in which I have posts" with scenarios, test_tabs {
+  play(() => {
+    board = Board()
+    Sample { books, english, .. } = board.comic
+    tab = board.open(board.reader_of(english), english, "no-spoilers")
+    expect tab.texts(css(".neighbors a")) == ["Next: Volume 1"]
+    tab.click("Next: Volume 1")
+    expect tab.texts(css(".neighbors a")) == ["Previous: No spoilers", "Next: Volume 2"]
+    tab.click("Next: Volume 2")
+    expect tab.texts(css(".neighbors a")) == ["Previous: Volume 1"]
+
+    anns = board.open(board.ann, english, "2")
+    anns.click("Next: Not in this edition")
+    expect anns.texts(css("h3")) == ["Cat", "Harbor"]
+
+    cys = board.open(joined("cy"), books, "2")
+    expect cys.is_visible("No conversations for you in this section")
+    expect cys.texts(css(".neighbors a")) == ["Previous: No spoilers"]
+  })
+}
+
+test "a section's address says when its edition or release isn't in the catalog"
+    with scenarios, test_tabs {
+  play(() => {
+    board = Board()
+    Sample { id, english, .. } = board.comic
+    tab = board.open(board.ann, english, "1")
+    first = releases_in(board.ed, board.comic, english).filter(it => it.number == 1)
+    board.ed.send(Server.catalog.remove_releases(id, english, Seen.of(first)))
+    expect becomes_true(2s, () => tab.is_visible("That issue or volume isn't in the catalog."))
+    expect board.open(board.ann, 99, "no-spoilers").is_visible("That edition isn't in the catalog.")
+    expect board.open(board.ann, english, "junk").is_visible("Back to the comics")
   })
 }

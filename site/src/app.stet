@@ -10,6 +10,7 @@ import ./library_screen
 import ./new_conversation_screen
 import ./people_screen
 import ./reset_screens
+import ./section_screen
 import ./shelf_screen
 import ./talk_screen
 import ./welcome { Welcome }

@@ -5,16 +5,19 @@ import widgets/relative_time { RelativeTime }
 import ../../src/talk { Summary }
 import ./badges { NeedsBadge, UnlockedBadge }
 
-pub view ConversationCard(comic: Int, summary: Summary) {
+// A section may not have the opening, so its cards count posts and not replies.
+pub view ConversationCard(comic: Int, summary: Summary, is_in_section: Bool = false) {
   <article class="panel conversation">
     <h3><a class="whole-panel" href="/comics/{comic}/talk/{summary.id}">{summary.title}</a></h3>
     if summary.opening is some(opening) { <p class="excerpt">{opening.excerpt}</p> }
     <div class="row facts">
       <NeedsBadge needs={summary.needs}/>
       match summary.gain {
+        :nothing => {}
+        _
+          if is_in_section => <UnlockedBadge text="{summary.unlocked_count.with_noun("post", "posts")} unlocked"/>
         :conversation => <UnlockedBadge/>
         :replies(count) => <UnlockedBadge text="{count.with_noun("reply", "replies")} unlocked"/>
-        :nothing => {}
       }
       if summary.opening is some(opening) {
         <span>"{opening.author}, " <RelativeTime at={opening.written_at} is_past={true}/></span>
@@ -26,7 +29,11 @@ pub view ConversationCard(comic: Int, summary: Summary) {
       </span>
       <span class="replies">
         <Icon name={icons.message_circle}/>
-        {summary.reply_count.with_noun("reply", "replies")}
+        if is_in_section {
+          {summary.post_count.with_noun("post", "posts")}
+        } else {
+          {summary.reply_count.with_noun("reply", "replies")}
+        }
       </span>
     </div>
     if summary.latest_reply is some(reply) {

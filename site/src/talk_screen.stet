@@ -41,7 +41,9 @@ view TalkScreen(
         }
         view cards() {
           if @found.conversations.is_empty() { <NothingToShow show={@show} search={@search}/> }
-          for summary in @found.conversations { <ConversationCard comic={comic} summary={summary}/> }
+          for summary in @found.conversations {
+            <ConversationCard comic={comic} summary={summary}/>
+          }
           if @show is :own { <OwnHiddenPosts comic={comic}/> }
         }
       </ConversationList>
