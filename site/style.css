@@ -47,6 +47,7 @@ h1, h2, h3 { overflow-wrap: anywhere }
 .color-blue { --cover: #2657c4 }
 .color-violet { --cover: #7339b8 }
 
+.back { display: flex; gap: 0.35rem; align-items: center; width: fit-content; font-size: 0.9rem; text-decoration: none }
 .subject { margin: 0; font-size: 1.7rem; font-weight: 900; line-height: 1.15 }
 .needs { max-width: 100%; height: auto; white-space: normal }
 .unlocked { background: var(--highlight); color: #1c1917 }

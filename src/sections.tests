@@ -9,6 +9,7 @@ import ./people { invited }
 import ./posts { answer, begin_talk }
 import ./reading { catch_up }
 import ./reports { case_of }
+import ./conversations
 
 // | Edition | Releases                                      |
 // | books   | Volume 1 has 1-4, and Volume 2 has 5-8 and S1 |
@@ -317,5 +318,48 @@ test "a section's address says when its edition or release isn't in the catalog"
     expect becomes_true(2s, () => tab.is_visible("That issue or volume isn't in the catalog."))
     expect board.open(board.ann, 99, "no-spoilers").is_visible("That edition isn't in the catalog.")
     expect board.open(board.ann, english, "junk").is_visible("Back to the comics")
+  })
+}
+
+// ## Finding a section
+
+test "By volume has a row for each section with posts, in the edition that I read last"
+    with scenarios, test_tabs {
+  play(() => {
+    board = Board()
+    bo = board.reader_of(board.comic.english)
+    bo.send(
+      Server.conversations.mark_read(board.comic.id, board.id_of("Harbor"), board.ids.values())
+    )
+    tab = bo.open_tab("/comics/{board.comic.id}")
+    tab.click("By volume")
+    expect tab.texts(css("[role=tab][aria-selected=true]")) == ["English"]
+    expect rows_in(tab)
+      == ["No spoilers||1|1|1", "Volume 1|ch. 1–3|1|2|0", "Volume 2|ch. 4–6|2|2|2"]
+
+    tab.click("Books")
+    expect rows_in(tab)
+      == ["No spoilers||1|1|1", "Volume 1|ch. 1–4|2|3|1", "Volume 2|ch. 5–8 + side story 1|1|1|1"]
+    tab.click("Volume 2")
+    expect tab.texts(css("h3")) == ["Flood"]
+    tab.click("All sections")
+    expect tab.texts(css("[role=tab][aria-selected=true]")) == ["Books"]
+
+    anns = board.ann.open_tab("/comics/{board.comic.id}/sections?edition={board.comic.english}")
+    expect rows_in(anns).last() == "Not in this edition||2|3|0"
+  })
+}
+
+fn rows_in(tab: BrowserTab) -> List<Text> {
+  tab.texts(css("tbody td, tbody th")).chunks(5).map(cells => cells.join("|"))
+}
+
+test "By volume says when there's no talk, or no edition" with scenarios, test_tabs {
+  play(() => {
+    board = Board.with_no_posts()
+    tab = board.ann.open_tab("/comics/{board.comic.id}/sections")
+    expect tab.is_visible("There's no talk for you yet.")
+    tab.visit("/comics/{board.ed.send(Server.comics.add(Comic { title: "Bare" }))}/sections")
+    expect tab.is_visible("The editors haven't listed any editions yet.")
   })
 }

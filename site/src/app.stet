@@ -4,6 +4,7 @@ import calls { CallError }
 import site
 import ./layout { Layout }
 import ./account_screen
+import ./by_volume_screen
 import ./catalog_screen
 import ./conversation_screen
 import ./library_screen

@@ -3,7 +3,7 @@ import icons { Icon }
 import ../../src/account
 import ../../src/catalog { Catalog }
 
-pub type Section = talk | shelf | catalog
+pub type Section = talk | by_volume | shelf | catalog
 
 pub view ComicHeader(of: Catalog, section: Section) {
   live is_editor = Server.account.is_editor()
@@ -17,6 +17,10 @@ pub view ComicHeader(of: Catalog, section: Section) {
       <a href="/comics/{of.id}" aria-current={if section is :talk { "page" }}>
         <Icon name={icons.messages_square}/>
         "Talk"
+      </a>
+      <a href="/comics/{of.id}/sections" aria-current={if section is :by_volume { "page" }}>
+        <Icon name={icons.library}/>
+        "By volume"
       </a>
       <a href="/comics/{of.id}/shelf" aria-current={if section is :shelf { "page" }}>
         <Icon name={icons.book_check}/>

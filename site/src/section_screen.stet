@@ -30,9 +30,13 @@ view SectionScreen(
   name = section_names.name(shown, @section)
 
   <title>"{name} · {shown.details.name} · {@listed.comic.title}"</title>
-  <ComicHeader of={@listed} section={:talk}/>
+  <ComicHeader of={@listed} section={:by_volume}/>
   <div class="with-aside color-{@listed.comic.color.name}">
     <div class="stack">
+      <a class="back" href="/comics/{comic}/sections?edition={edition}">
+        <Icon name={icons.arrow_left}/>
+        "All sections"
+      </a>
       <hgroup>
         <h2 class="subject">{name}</h2>
         <p>

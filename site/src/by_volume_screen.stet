@@ -1,0 +1,100 @@
+// An edition's sections, with how much there is to read in each.
+import fields
+import extra/data_table { DataTable, Query }
+import ../../src/catalog { Edition }
+import ../../src/reading
+import ../../src/sections { Row }
+import ./comic_header { ComicHeader }
+import ./edition_tabs { EditionTabs }
+import ./layout { Shell }
+import ./reading_panel { ReadingPanel }
+import ./section_names
+
+view ByVolumeScreen(
+  comic: Int,
+  edit edition: Int? = none,
+  edit search: Text = "",
+  edit page: Int = 1,
+  edit page_size: Int = 50,
+) at "/comics/{comic}/sections" in Shell {
+  live listed = await Server.catalog.of_comic(comic)
+  live progress = await Server.reading.progress(comic)
+  live found = await Server.sections.list(comic, @edition)
+
+  <title>"By volume · {@listed.comic.title}"</title>
+  <ComicHeader of={@listed} section={:by_volume}/>
+  <div class="with-aside color-{@listed.comic.color.name}">
+    <div class="stack">
+      <hgroup>
+        <h2>"The talk, volume by volume"</h2>
+        <p>"Each post is under the first issue or volume that takes you far enough to read it."</p>
+      </hgroup>
+      if @listed.editions.is_empty() {
+        <p class="empty">"The editors haven't listed any editions yet."</p>
+      }
+      <EditionTabs
+        editions={@listed.editions}
+        chosen={@found.edition}
+        on.choose={(@edition, @search, @page) = (value, "", 1)}
+      >
+        view panel(shown) {
+          <SectionTable
+            comic={comic}
+            edition={shown}
+            rows={@found.rows}
+            query={Query { search: @search, page: @page, page_size: @page_size }}
+            on.query={(@search, @page, @page_size) = (value.search, value.page, value.page_size)}
+          />
+        }
+      </EditionTabs>
+    </div>
+    <ReadingPanel of={@listed} progress={@progress}/>
+  </div>
+}
+
+data Line { slug: Text, name: Text, contents: Text, conversations: Int, posts: Int, unread: Int }
+
+Line is fields.Fields
+
+fn line_for(edition: Edition, row: Row) -> Line {
+  Line {
+    slug: section_names.slug(row.section),
+    name: section_names.name(edition, row.section),
+    contents: section_names.contents(edition, row.section) else "",
+    conversations: row.conversations,
+    posts: row.posts,
+    unread: row.unread,
+  }
+}
+
+// The rows stay in the order of reading, so no column sorts.
+view SectionTable(comic: Int, edition: Edition, rows: List<Row>, query: Query, on.query: Query) {
+  live columns = [
+    data_table.column("name", "Section", sortable: false),
+    data_table.column("contents", "Chapters", sortable: false),
+    count_column("conversations", "Conversations"),
+    count_column("posts", "Posts"),
+    count_column("unread", "Unread"),
+  ]
+  live lines = rows.map(row => line_for(edition, row))
+  live table =
+    data_table.table(@lines, line => line.slug, @columns, query, on.query: on.query(value))
+
+  <DataTable table={@table} label="Sections" empty="There's no talk for you yet.">
+    view cell(line, field) {
+      match field {
+        "name" => <a class="row-link" href="/comics/{comic}/sections/{edition.id}/{line.slug}">
+          {line.name}
+        </a>
+        "unread" if line.unread > 0 => <span class="badge primary">
+          {@table.cell_text(line, field)}
+        </span>
+        else => "{@table.cell_text(line, field)}"
+      }
+    }
+  </DataTable>
+}
+
+fn count_column(field: Str, label: Str) -> data_table.Column {
+  data_table.column(field, label, sortable: false, numeric: true, searchable: false)
+}
