@@ -363,3 +363,30 @@ test "By volume says when there's no talk, or no edition" with scenarios, test_t
     expect tab.is_visible("The editors haven't listed any editions yet.")
   })
 }
+
+test "my shelf links each release whose section has posts, and following one ticks nothing"
+    with scenarios, test_tabs {
+  play(() => {
+    board = Board()
+    Sample { id, books, english, .. } = board.comic
+    bo = board.reader_of(english)
+    progress = bo.send(Server.reading.progress(id))
+    tab = bo.open_tab("/comics/{id}/shelf")
+    expect tab.texts(css(".talk .badge")) == ["2 unread", "2 unread"]
+    tab.click("Volume 2 talk, 2 unread")
+    expect tab.texts(css("h3")) == ["Flood", "Welcome"]
+
+    tab.visit("/comics/{id}/shelf?edition={books}")
+    expect tab.texts(css(".talk .badge")) == ["3 unread", "1 unread"]
+    expect not tab.is_checked("Volume 2")
+    tab.click("Volume 2 talk, 1 unread")
+    expect tab.texts(css("h3")) == ["Flood"]
+    expect bo.send(Server.reading.progress(id)) == progress
+
+    expect board.ann.open_tab("/comics/{id}/shelf").is_visible("Volume 1 talk, 0 unread")
+    cys = joined("cy").open_tab("/comics/{id}/shelf")
+    expect cys.count(css(".talk a")) == 0
+    cys.click("Volume 1")
+    expect cys.texts(css(".talk .badge")) == ["3 unread"]
+  })
+}

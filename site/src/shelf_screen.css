@@ -38,4 +38,8 @@ label > strong { grid-area: 1 / 1 }
 label > span, label > small { grid-column: 1 / -1; font-size: 0.85rem; font-weight: 400 }
 .link { justify-self: start; margin: 0 0 0.5rem 1.1rem; color: var(--muted-foreground); font-size: 0.8rem }
 
+/* This keeps its room while it's empty, so that a link which comes later moves no checkbox. */
+.talk { min-height: 2rem }
+.talk > a { display: flex; gap: 0.4rem; align-items: center; min-height: 2rem; padding: 0 0.65rem 0.3rem 1.1rem; font-size: 0.85rem; font-weight: 700; text-decoration: none }
+
 .correction p { flex: 1 1 16rem; margin: 0 }

@@ -5,11 +5,13 @@ import ../../share/chapters { Chapters }
 import ../../share/notation
 import ../../src/catalog { Edition, Release }
 import ../../src/reading { Progress, ReleaseId, Ticked }
+import ../../src/sections
 import ../../src/unlocked
 import ./chapter_map { ChapterMap }
 import ./comic_header { ComicHeader }
 import ./edition_tabs { EditionTabs }
 import ./layout { Shell }
+import ./section_names
 import ./unlocked_caption { UnlockedCaption }
 
 const page_size = 48
@@ -63,6 +65,7 @@ view Shelf(comic: Int, edition: Edition, progress: Progress) {
   var page = (@first_unread else max(edition.releases.size - 1, 0)) / page_size + 1
   live shown_page = @page.clamp(1, @page_count)
   live start = (@shown_page - 1) * page_size
+  live talk = Server.sections.list(comic, edition.id)
 
   fn tick_up_to(last: Release) {
     unticked =
@@ -89,6 +92,7 @@ view Shelf(comic: Int, edition: Edition, progress: Progress) {
         release={release}
         is_saved={@ticked.has(release.number)}
         finished={progress.finished}
+        unread_posts={@talk?.rows.first_where(it => it.section == :release(release.number))?.unread}
         has_gap_before={
           @first_unticked is some(at) and edition.releases[at].number < release.number
         }
@@ -106,11 +110,13 @@ view Shelf(comic: Int, edition: Edition, progress: Progress) {
   </div>
 }
 
+// `unread_posts` is none if the release's section has no posts.
 view ReleaseTile(
   id: ReleaseId,
   release: Release,
   is_saved: Bool,
   finished: Chapters,
+  unread_posts: Int?,
   has_gap_before: Bool,
   on.catch_up,
 ) {
@@ -151,6 +157,17 @@ view ReleaseTile(
         "Tick all up to here"
       </button>
     }
+    <div class="talk">
+      if unread_posts is some(count) {
+        <a
+          href={section_names.address(id.comic, id.edition, :release(id.number))}
+          aria-label="{release.name} talk, {count} unread"
+        >
+          "Talk"
+          <span class="badge" class.primary={count > 0}>"{count} unread"</span>
+        </a>
+      }
+    </div>
   </li>
 }
 
