@@ -1,5 +1,5 @@
 import calls { Seen }
-import test_tabs { becomes_true, BrowserTab, css }
+import test_tabs { becomes_true, BrowserTab, css, wait }
 import server/scenarios { TestClient }
 import ./account { joined, signed_in }
 import ./catalog { EditionDetails, releases_in, Sample }
@@ -388,5 +388,87 @@ test "my shelf links each release whose section has posts, and following one tic
     expect cys.count(css(".talk a")) == 0
     cys.click("Volume 1")
     expect cys.texts(css(".talk .badge")) == ["3 unread"]
+  })
+}
+
+// ## A conversation that's opened from a section
+
+test "it's shown and read whole, with the section's posts highlighted" with scenarios, test_tabs {
+  play(() => {
+    board = Board()
+    books = board.comic.books
+    bo = board.reader_of(books)
+    tab = board.open(bo, books, "2")
+    tab.click("Unread 3")
+    tab.click("Harbor")
+    expect tab.texts(css(".bubble")) == ["Harbor", "lovely art", "it burns", "I cried"]
+    expect tab.texts(css(".highlighted .bubble")) == ["it burns", "I cried"]
+
+    tab.click("Back to Volume 2")
+    expect tab.texts(css("[role=tab][aria-selected=true]")) == ["Unread 2"]
+    expect tab.texts(css("h3")) == ["Flood", "Cat"]
+    expect board.counts(bo, books)[1] == (:release(1), 2, 3, 1)
+
+    tab.click("Previous: Volume 1")
+    tab.click("Unread 1")
+    expect tab.texts(css(".latest p")) == ["ann the map"]
+    tab.click("Welcome")
+    expect tab.texts(css(".highlighted .bubble")) == ["the map"]
+
+    tab.click("Talk")
+    tab.click("Harbor")
+    expect tab.count(css(".highlighted")) == 0 and tab.is_visible("All conversations")
+  })
+}
+
+test "a deleted post isn't highlighted, but its replies and a folded one are"
+    with scenarios, test_tabs {
+  play(() => {
+    board = Board()
+    Sample { id, english, .. } = board.comic
+    board.ann.send(Server.posts.delete(board.id_of("it burns")))
+    board.ed.send(Server.reports.set(id, board.id_of("I cried"), :abuse))
+    tab = board.open(board.ed, english, "not-in-edition")
+    tab.click("Harbor")
+    expect tab.count(css(".highlighted")) == 1 and tab.count(css(".highlighted .fold")) == 1
+  })
+}
+
+test "its way back keeps the tab, the search and the page, even after a reload"
+    with scenarios, test_tabs {
+  play(() => {
+    var board = Board.with_no_posts()
+    for number in 1..=22 { board.begin("Q&A #{number} = 50%?", "5") }
+    tab = board.open(board.ann, board.comic.books, "2")
+    tab.click("Yours 22")
+    tab.type("Search", "q&a # 50%?")
+    wait(2s)
+    tab.click("Page 2")
+    tab.click("Q&A #22 = 50%?")
+    tab.reload()
+    tab.click("Back to Volume 2")
+    expect tab.texts(css("[role=tab][aria-selected=true]")) == ["Yours 22"]
+    expect tab.value("Search") == "q&a # 50%?"
+    expect tab.texts(css("h3")) == ["Q&A #21 = 50%?", "Q&A #22 = 50%?"]
+  })
+}
+
+test "the page starts at the first of the section's posts, and a new one doesn't move it"
+    with scenarios, test_tabs {
+  play(() => {
+    var board = Board()
+    for number in 1..=12 { board.reply("lovely art", "Above {number}", "") }
+    for number in 1..=12 { board.reply("I cried", "Below {number}", "") }
+    tab = board.open(board.reader_of(board.comic.books), board.comic.books, "2")
+    tab.resize(390, 700)
+    tab.click("Harbor")
+    wait(1s)
+    first = css(".bubble", text: "it burns")
+    start = tab.bounding_box(first).y
+    expect 0.0 < start < 350.0
+
+    board.reply("Harbor", "Later", "8")
+    expect becomes_true(2s, () => tab.is_visible("Later"))
+    expect tab.bounding_box(first).y == start
   })
 }

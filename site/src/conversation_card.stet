@@ -4,11 +4,15 @@ import icons { Icon }
 import widgets/relative_time { RelativeTime }
 import ../../src/talk { Summary }
 import ./badges { NeedsBadge, UnlockedBadge }
+import ./section_names { Origin }
 
 // A section may not have the opening, so its cards count posts and not replies.
-pub view ConversationCard(comic: Int, summary: Summary, is_in_section: Bool = false) {
+pub view ConversationCard(comic: Int, summary: Summary, origin: Origin? = none) {
+  is_in_section = origin is not none
+  to: Href = origin?.way_to(comic, summary.id) else "/comics/{comic}/talk/{summary.id}"
+
   <article class="panel conversation">
-    <h3><a class="whole-panel" href="/comics/{comic}/talk/{summary.id}">{summary.title}</a></h3>
+    <h3><a class="whole-panel" href={to}>{summary.title}</a></h3>
     if summary.opening is some(opening) { <p class="excerpt">{opening.excerpt}</p> }
     <div class="row facts">
       <NeedsBadge needs={summary.needs}/>

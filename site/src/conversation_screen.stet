@@ -1,16 +1,30 @@
 // One conversation, with the replies that the reader has read far enough for.
 import icons { Icon }
-import ../../share/needs
+import page { Window }
+import router
+import ../../share/needs { Needs }
+import ../../share/placing { Placer, Section }
 import ../../src/account
-import ../../src/catalog
+import ../../src/catalog { Edition }
 import ../../src/conversations { Post }
 import ../../src/reading
+import ../../src/talk { Filter, Search }
 import ./comic_header { ComicHeader }
 import ./layout { Shell }
 import ./post_bubble { PostBubble }
 import ./reading_panel { ReadingPanel }
+import ./section_names { Origin, Slug }
 
-view ConversationScreen(comic: Int, id: Text) at "/comics/{comic}/talk/{id}" in Shell {
+// The parameters after `id` make up an Origin, if it was opened from a section.
+view ConversationScreen(
+  comic: Int,
+  id: Text,
+  edition: Int? = none,
+  section: Slug? = none,
+  show: Filter = :everything,
+  search: Search = "",
+  page: Int = 1,
+) at "/comics/{comic}/talk/{id}" in Shell {
   live listed = await Server.catalog.of_comic(comic)
   live progress = await Server.reading.progress(comic)
   live is_editor = await Server.account.is_editor()
@@ -19,6 +33,18 @@ view ConversationScreen(comic: Int, id: Text) at "/comics/{comic}/talk/{id}" in 
   var unfolded = Set<Text>()
   live subject = subject_of(@posts, @unfolded)
   live unread = @posts.filter(post => post.is_unread).map(post => post.id)
+  live origin: Origin? = if edition is some(edition_id) and section is some(slug) {
+    Origin { edition: edition_id, section: section_names.named_by(slug), show, search, page }
+  } else {
+    none
+  }
+
+  live origin_edition = @listed.editions.first_where(it => it.id == @origin?.edition)
+  live highlighted = if @origin is some(origin) and @origin_edition is some(in_edition) {
+    posts_in(in_edition, origin.section, @posts, @needs_of_posts)
+  } else {
+    Set<Text>()
+  }
 
   // These keep their label for the rest of the visit, though the server now counts them as read.
   var arrived = Set<Text>()
@@ -31,11 +57,26 @@ view ConversationScreen(comic: Int, id: Text) at "/comics/{comic}/talk/{id}" in 
     await Server.conversations.mark_read(comic, id, @unread)
   }
 
+  // Back and Forward return to where the reader was.
+  task start_at_section {
+    first = @posts.first_where(post => @highlighted.has(post.id)) else return
+    if router.arrival is not :back_forward { Window.scroll_to("post-{first.id}") }
+  }
+
   <title>"{@subject} · {@listed.comic.title}"</title>
-  <ComicHeader of={@listed} section={:talk}/>
+  <ComicHeader of={@listed} section={if @origin is none { :talk } else { :by_volume }}/>
   <div class="with-aside color-{@listed.comic.color.name}">
     <div class="stack">
-      <a class="back" href="/comics/{comic}"><Icon name={icons.arrow_left}/>"All conversations"</a>
+      if @origin is some(origin) {
+        name = @origin_edition.map(it => section_names.name(it, origin.section)) else "the section"
+        <a class="back" href={origin.way_back(comic)}>
+          <Icon name={icons.arrow_left}/>"Back to {name}"
+        </a>
+      } else {
+        <a class="back" href="/comics/{comic}">
+          <Icon name={icons.arrow_left}/>"All conversations"
+        </a>
+      }
       <h2 class="subject">{@subject}</h2>
       for at, post in @posts {
         <PostBubble
@@ -45,6 +86,7 @@ view ConversationScreen(comic: Int, id: Text) at "/comics/{comic}/talk/{id}" in 
           finished={@progress.finished}
           is_editor={@is_editor}
           is_new={@arrived.has(post.id)}
+          is_highlighted={@highlighted.has(post.id)}
           is_folded={is_folded(post, @unfolded)}
           on.unfold={@unfolded.add(post.id)}
         />
@@ -52,6 +94,23 @@ view ConversationScreen(comic: Int, id: Text) at "/comics/{comic}/talk/{id}" in 
     </div>
     <ReadingPanel of={@listed} progress={@progress}/>
   </div>
+}
+
+fn posts_in(
+  edition: Edition,
+  section: Section,
+  posts: [Post],
+  needs_of_posts: [Needs],
+) -> Set<Text> {
+  placer = Placer(edition.releases.map(it => (it.number, copy it.chapters)))
+  var ids = Set<Text>()
+  for at, post in posts {
+    if post.words is not none and placer.section_for(needs_of_posts[at].chapters) == section {
+      ids.add(post.id)
+    }
+  }
+
+  ids
 }
 
 fn is_folded(post: Post, unfolded: Set<Text>) -> Bool {

@@ -32,6 +32,14 @@
 
 .own > .bubble { background: color-mix(in srgb, var(--cover) 9%, var(--card)) }
 
+/* The margin leaves room for the title above an opening post, or for some of what a reply answers. */
+.highlighted { scroll-margin-top: 7rem }
+
+.post.highlighted > :is(.bubble, .fold) {
+  background: color-mix(in srgb, var(--highlight) 22%, var(--card));
+  box-shadow: 0 0 0 4px var(--highlight);
+}
+
 .reporters { padding: 0; list-style: none; font-size: 0.9rem; overflow-wrap: anywhere }
 .actions { --gap: 0.15rem; color: var(--muted-foreground) }
 

@@ -19,7 +19,8 @@ const deepest_indent = 4
 
 type Mode = reading | replying | editing
 
-// A reported post `is_folded` until the reader chooses to `unfold` it.
+// A reported post `is_folded` until the reader chooses to `unfold` it. A post `is_highlighted` if
+// it's in the section from which its conversation was opened.
 pub view PostBubble(
   post: Post,
   needs: Needs,
@@ -27,16 +28,20 @@ pub view PostBubble(
   finished: Chapters,
   is_editor: Bool,
   is_new: Bool,
+  is_highlighted: Bool,
   is_folded: Bool,
   on.unfold,
 ) {
   var mode = if drafts.exists("reply to {post.id}") { Mode.replying } else { Mode.reading }
 
   <article
+    id="post-{post.id}"
     class="post indent-{min(post.depth, deepest_indent)}"
     class.own={post.is_own}
+    class.highlighted={is_highlighted}
     tabindex="-1"
   >
+    if is_highlighted { <span class="sr-only">"In this section"</span> }
     if post.words is some(words) {
       <Byline post={post} needs={needs} is_new={is_new}/>
       if is_folded {

@@ -2,6 +2,7 @@
 import ../../share/notation
 import ../../share/placing { Section }
 import ../../src/catalog { Edition }
+import ../../src/talk { Filter, Search }
 
 pub fn name(edition: Edition, section: Section) -> Text {
   match section {
@@ -19,6 +20,18 @@ pub fn contents(edition: Edition, section: Section) -> Text? {
 
 pub fn address(comic: Int, edition: Int, section: Section) -> Href {
   "/comics/{comic}/sections/{edition}/{slug(section)}"
+}
+
+// The list from which a conversation is opened. The conversation's address keeps this, for its way
+// back.
+pub data Origin { edition: Int, section: Section, show: Filter, search: Search, page: Int }
+
+pub fn Origin.way_back(self, comic: Int) -> Href {
+  "/comics/{comic}/sections/{@edition}/{slug(@section)}?show={@show.name}&search={@search}&page={@page}"
+}
+
+pub fn Origin.way_to(self, comic: Int, conversation: Str) -> Href {
+  "/comics/{comic}/talk/{conversation}?edition={@edition}&section={slug(@section)}&show={@show.name}&search={@search}&page={@page}"
 }
 
 // The part of an address that names a section.

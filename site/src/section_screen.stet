@@ -10,7 +10,7 @@ import ./conversation_card { ConversationCard }
 import ./conversation_list { ConversationList }
 import ./layout { Shell }
 import ./reading_panel { ReadingPanel }
-import ./section_names { Slug }
+import ./section_names { Origin, Slug }
 
 view SectionScreen(
   comic: Int,
@@ -25,6 +25,13 @@ view SectionScreen(
   live found =
     await Server.sections.get(comic, edition, section_names.named_by(slug), @show, @search, @page)
   live section = section_names.named_by(slug)
+  live origin = Origin {
+    edition,
+    section: @section,
+    show: @show,
+    search: @search,
+    page: @found.talk.page,
+  }
 
   shown = @listed.editions.first_where(it => it.id == edition) else return
   name = section_names.name(shown, @section)
@@ -55,7 +62,7 @@ view SectionScreen(
         view cards() {
           if @found.talk.conversations.is_empty() { <NothingToShow show={@show} search={@search}/> }
           for summary in @found.talk.conversations {
-            <ConversationCard comic={comic} summary={summary} is_in_section={true}/>
+            <ConversationCard comic={comic} summary={summary} origin={@origin}/>
           }
         }
       </ConversationList>
