@@ -38,6 +38,7 @@ pub type Action =
   | revise(Word, Mask)
   | delete
   | open
+  | mark_section(Edition, SectionAt)
   | report(Reason?)
   | dismiss
   | add_chapters(Mask)
@@ -119,6 +120,7 @@ fn Model.positions(self) -> List<Int> { List.filled_by(@posts.size, at => at) }
 
 // An edition has two of the four releases, which are numbered 0 and 1.
 pub type Edition = Int where 0 <= it <= 1
+pub type SectionAt = Int where 0 <= it <= 3
 pub const every_section: List<Section> = [:no_spoilers, :release(0), :release(1), :not_in_edition]
 
 fn Model.section_of(self, edition: Edition, at: Int) -> Section {
@@ -209,6 +211,11 @@ pub fn Model.apply(edit self, who: Who, action: Action, at: Int, new_id: Text) -
       if @opening_of(other) == @opening_of(at) and @may_see(who, other) {
         @posts[other].seen_by.add(who)
       }
+    }
+    :mark_section(edition, section_at) => {
+      section = every_section[section_at]
+      if not @has_section(edition, section) { return false }
+      for other in @posts_in(who, edition, section) { @posts[other].seen_by.add(who) }
     }
     :report(reason) => {
       if not @can_read(who, at) { return false }

@@ -94,6 +94,9 @@ fn send(edit db: State, edit tx: Tx, board: Model, action: Action, at: Int) -> T
       opening = board.posts[board.opening_of(at)]
       conversations.mark_read(edit db, edit tx, comic, opening.id, board.posts.map(it => it.id))
     }
+    :mark_section(edition, section_at) => {
+      sections.mark_read(edit db, edit tx, comic, edition, every_section[section_at])
+    }
     :report(reason) => reports.set_directly(edit db, edit tx, comic, id, reason)
     :dismiss => reports.dismiss(edit db, edit tx, comic, case_at(board, at))
     :add_chapters(mask) => {

@@ -1,5 +1,5 @@
 // The talk volume by volume: an edition's sections, and what a reader has to read in each.
-import server/backend { User }
+import server/backend { Tx, User }
 import ../share/placing { Section }
 import ./places { Place }
 import ./state { Reader, State }
@@ -78,4 +78,10 @@ fn neighbors(placed: [Place], section: Section) -> (Section?, Section?) {
   }
 
   (previous, next)
+}
+
+export mutation mark_read(edit db: State, edit tx: Tx, comic: Int, edition: Int, section: Section) {
+  reader = db.writer(tx, comic)
+  db.check_section(comic, edition, section)
+  db.mark_seen(tx, places.posts_in(places.in_edition(db, reader, edition), section))
 }

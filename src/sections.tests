@@ -1,13 +1,14 @@
 import calls { Seen }
+import tasks
 import test_tabs { becomes_true, BrowserTab, css, wait }
-import server/scenarios { TestClient }
+import server/scenarios { TestClient, kill, start }
 import ./account { joined, signed_in }
 import ./catalog { EditionDetails, releases_in, Sample }
 import ./comics { Comic }
 import ./main { play }
 import ./people { invited }
 import ./posts { answer, begin_talk }
-import ./reading { catch_up }
+import ./reading { catch_up, finish }
 import ./reports { case_of }
 import ./conversations
 
@@ -470,5 +471,97 @@ test "the page starts at the first of the section's posts, and a new one doesn't
     board.reply("Harbor", "Later", "8")
     expect becomes_true(2s, () => tab.is_visible("Later"))
     expect tab.bounding_box(first).y == start
+  })
+}
+
+// ## Marking a section as read
+
+test "marking a section asks first, and marks only its visible posts, for me and for good"
+    with scenarios, test_tabs {
+  play(() => {
+    board = Board()
+    Sample { id, books, english, .. } = board.comic
+    bo = board.reader_of(english)
+    tab = board.open(bo, books, "2")
+    tab.click("Mark section as read")
+    expect tab.is_visible("Mark 1 post as read?")
+    tab.click("Cancel")
+    expect board.counts(bo, books)[2] == (:release(2), 1, 1, 1)
+
+    tab.click("Mark section as read")
+    tab.click("Mark as read")
+    expect tab.count(css(".unread")) == 0 and tab.is_disabled("Mark section as read")
+    unread = bo.send(Server.talk.list(id, show: :unread)).conversations
+    expect unread.map(it => it.title) == ["Welcome", "Harbor"]
+    expect board.counts(bo, english)[2] == (:release(2), 2, 2, 1)
+    expect board.counts(bo, books)[1] == (:release(1), 2, 3, 3)
+
+    finish(bo, board.comic, books, 2)
+    expect board.counts(bo, books)[2] == (:release(2), 3, 4, 3)
+    kill()
+    start([])
+    expect board.counts(bo, books)[2] == (:release(2), 3, 4, 3)
+    expect board.counts(board.ed, books)[2] == (:release(2), 3, 4, 4)
+  })
+}
+
+test "a section has 20 conversations to a page, and is marked whole from any page or search"
+    with scenarios, test_tabs {
+  play(() => {
+    var board = Board()
+    bo = board.reader_of(board.comic.books)
+    omnibus = add_edition(board.ed, board.comic.id, "Omnibus", [(2, "1-6"), (1, "5-8")])
+    for number in 1..=44 { board.begin("Talk {number}", "5") }
+    titles = List.filled_by(45, at => if at == 0 { "Flood" } else { "Talk {at}" })
+    tab = board.open(bo, omnibus, "1")
+    expect tab.texts(css("h3")) == titles[..20]
+    tab.click("Page 3")
+    expect tab.texts(css("h3")) == titles[40..]
+    tab.click("Page 2")
+    expect tab.texts(css("h3")) == titles[20..40]
+
+    tab.click("Mark section as read")
+    expect tab.is_visible("Mark 45 posts as read?")
+    tab.click("Mark as read")
+    expect board.counts(bo, omnibus).map(it => it.3) == [1, 0, 5, 1]
+
+    tab.click("Next: Volume 2")
+    tab.type("Search", "map")
+    expect becomes_true(2s, () => tab.texts(css("h3")) == ["Welcome"])
+    tab.click("Mark section as read")
+    expect tab.is_visible("Mark 5 posts as read?")
+    tab.click("Mark as read")
+    expect board.counts(bo, omnibus).map(it => it.3) == [1, 0, 0, 1]
+  })
+}
+
+test "a section that isn't in the catalog can't be marked" with scenarios {
+  play(() => {
+    board = Board()
+    Sample { id, books, .. } = board.comic
+    expect board.ed.send(Server.sections.mark_read(id, books, :release(3))) fails e
+      and e.message == "That issue or volume isn't in the catalog."
+    expect board.ed.send(Server.sections.mark_read(id, 99, :not_in_edition)) fails e
+      and e.message == "That edition isn't in the catalog."
+    expect board.counts(board.ed, books).all(it => it.2 == it.3)
+  })
+}
+
+test "marks that are made at once on the same conversations are all kept, each for its reader"
+    with scenarios {
+  play(() => {
+    board = Board()
+    Sample { id, books, .. } = board.comic
+    bo = board.reader_of(books)
+    simulate(only: [], () => {
+      _ = tasks.all(
+        () => bo.send(Server.sections.mark_read(id, books, :release(1))),
+        () => bo.send(Server.sections.mark_read(id, books, :release(2))),
+        () => board.ed.send(Server.sections.mark_read(id, books, :release(1))),
+      )
+
+      expect board.counts(bo, books).map(it => it.3) == [1, 0, 0]
+      expect board.counts(board.ed, books).map(it => it.3) == [1, 0, 4]
+    })
   })
 }

@@ -102,8 +102,8 @@ pub type Body = Text
 // What a post says. Only an opening post has a title.
 pub data Words { title: Title?, body: Body, is_edited: Bool = false }
 
-// The numbers of the posts that a reader has had on their screen. A time wouldn't do, since a reply
-// that has just been unlocked may be years old.
+// The numbers of the posts that a reader has had on their screen, or marked as read. A time
+// wouldn't do, since a reply that has just been unlocked may be years old.
 data Visit { seen: Set<Int> = Set() }
 
 pub type Reason = spoiler | abuse

@@ -4,6 +4,7 @@ import calls { Edit, Seen }
 import server/scenarios { Reply, TestClient, anonymous }
 import server/two_worlds
 import ../share/notation { ch }
+import ../share/placing { Section }
 import ./account { joined, signed_in }
 import ./catalog { add_comic, releases_in, Sample }
 import ./conversations
@@ -12,6 +13,7 @@ import ./people { invited }
 import ./posts { answer, begin_talk, Opening, Revision, up_to_date }
 import ./reading { catch_up, ReleaseId, untick }
 import ./reports { Case, case_of }
+import ./sections
 
 // Finishing a post's chapters is meant to reveal it.
 const ticking: [Str] = ["POST /_calls/reading/set_ticked", "POST /_calls/reading/tick_all"]
@@ -75,6 +77,7 @@ test "nothing gives away that a hidden post was edited, reported or moderated" w
       ed.send(Server.reports.dismiss(comic.id, case_of(ed, comic, open, own)))
       ed.send(Server.reports.remove_post(comic.id, case_of(ed, comic, open, dog)))
       ann.send(Server.conversations.mark_read(comic.id, open, [copy open, copy own]))
+      ann.send(Server.sections.mark_read(comic.id, comic.books, :release(1)))
 
       title = Revision { title: "Finale", body: "Finale" }
       ann.post_call(Server.posts.revise(comic.id, finale, Edit.of(title, Revision {
@@ -144,6 +147,11 @@ fn try_every_write(member: TestClient, comic: Sample, open: Str, target: Str) {
   _ = member.post_call(Server.posts.revise(comic.id, target, change))
   _ = member.post_call(Server.posts.delete(target))
   _ = member.post_call(Server.conversations.mark_read(comic.id, open, [target]))
+  for section in [Section.no_spoilers, :release(2), :not_in_edition] {
+    _ = member.post_call(Server.sections.get(comic.id, comic.books, section))
+    _ = member.post_call(Server.sections.mark_read(comic.id, comic.books, section))
+  }
+
   _ = member.post_call(Server.reports.set(comic.id, target, :abuse))
   _ = member.post_call(Server.reports.dismiss(comic.id, seen))
   _ = member.post_call(Server.reports.add_chapters(comic.id, seen, ["3"]))

@@ -1,4 +1,4 @@
-// Which posts each reader has already had on their screen.
+// Which posts each reader has already had on their screen, or marked as read with their section.
 part of state
 
 // Returns the ids of those of a conversation's posts that are new to the reader.
@@ -35,11 +35,26 @@ pub fn State.mark_read(
   ids: [Text],
 ) {
   named = Set.of(ids)
-  drawn = @visible_in(reader, conversation).filter(it => named.has(it.id))
-  if drawn.is_empty() { return }
-  var visit = @visits.get((tx.user_id, conversation)) else Visit {}
-  for visible in drawn { visit.seen.add(@saved_number(visible)) }
-  @visits.put((tx.user_id, conversation), visit)
+  @mark_seen(tx, @visible_in(reader, conversation).filter(it => named.has(it.id)))
+}
+
+// Marks the posts as read by the caller. It saves each conversation's marks once, if any is new.
+pub fn State.mark_seen(edit self, tx: saved_state.Tx, posts: [VisiblePost]) {
+  for conversation, numbers in @numbers_by_conversation(posts) {
+    var visit = @visits.get((tx.user_id, conversation)) else Visit {}
+    if numbers.all(it => visit.seen.has(it)) { continue }
+    for number in numbers { visit.seen.add(number) }
+    @visits.put((tx.user_id, conversation), visit)
+  }
+}
+
+fn State.numbers_by_conversation(self, posts: [VisiblePost]) -> Map<Text, List<Int>> {
+  var numbers = Map<Text, List<Int>>()
+  for post in posts {
+    numbers.get_or_insert(post.conversation, []).push(@saved_number(post))
+  }
+
+  numbers
 }
 
 fn State.saved_number(self, visible: VisiblePost) -> Int {

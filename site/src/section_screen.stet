@@ -1,5 +1,6 @@
 // The conversations that have a post in one section of an edition.
 import icons { Icon }
+import widgets/dialog
 import ../../share/placing { Section }
 import ../../src/catalog { Edition }
 import ../../src/reading
@@ -33,6 +34,14 @@ view SectionScreen(
     page: @found.talk.page,
   }
 
+  fn mark_read() {
+    question = "Mark {@found.unread.with_noun("post", "posts")} as read?"
+    detail = "That's all that is unread in this section, whatever the tab, search or page."
+    if await dialog.confirm(question, detail, accept: "Mark as read") {
+      await Server.sections.mark_read(comic, edition, @section)
+    }
+  }
+
   shown = @listed.editions.first_where(it => it.id == edition) else return
   name = section_names.name(shown, @section)
 
@@ -59,6 +68,12 @@ view SectionScreen(
         page={edit @page}
         search_hint="Search this section"
       >
+        view button() {
+          <button disabled={@found.unread == 0} on.click={await mark_read()}>
+            <Icon name={icons.check_check}/>
+            "Mark section as read"
+          </button>
+        }
         view cards() {
           if @found.talk.conversations.is_empty() { <NothingToShow show={@show} search={@search}/> }
           for summary in @found.talk.conversations {
