@@ -49,7 +49,7 @@ A *release* is an issue or a volume. A *post* is a conversation's opening or a r
 - One report folds a post away for everyone, and takes its title and text out of previews, until an editor decides or the reporter takes it back. Anyone who could see the post can still unfold it.
 - Dismissing ends all of a post's open reports. None of those reporters, even an editor, can report it again until its author changes its title or text, and the page tells them so. Adding chapters doesn't lift that, and isn't a dismissal itself.
 - An editor may add any listed chapter to a post, even one that they haven't read. That ends its reports as a spoiler. A report waits until some editor has read far enough to see the post.
-- On a narrow screen, a short form of your reading is above a list of conversations, and the whole of it is below.
+- On a narrow screen, a short form of your reading is above a list of conversations or sections, and the whole of it is below.
 
 ### Sections
 - A post belongs to the first release by which the edition has listed all that it needs, inherited chapters included. That goes by the catalog and the posts as they are now, and not by what you ticked. A section's posts are those that you can see and that aren't deleted, folded or not.

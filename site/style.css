@@ -55,9 +55,13 @@ h1, h2, h3 { overflow-wrap: anywhere }
 
 .with-aside { display: grid; grid-template-columns: minmax(0, 1fr) 19rem; gap: 2rem; align-items: start }
 .with-aside > aside h2 { margin: 0 }
+.short-reading { display: none; justify-content: space-between; padding-block: 0.6rem }
+.short-reading p { margin: 0 }
+.short-reading a { font-weight: 700 }
 
 @media (width < 56rem) {
   .with-aside { grid-template-columns: minmax(0, 1fr); gap: 1.5rem }
+  .short-reading { display: flex }
 }
 
 textarea.tall { min-height: 9rem }

@@ -355,6 +355,25 @@ fn rows_in(tab: BrowserTab) -> List<Text> {
   tab.texts(css("tbody td, tbody th")).chunks(5).map(cells => cells.join("|"))
 }
 
+test "a long edition's sections are in pages, in order of number, and can be found by name"
+    with scenarios, test_tabs {
+  play(() => {
+    var board = Board.with_no_posts()
+    Sample { id, books, .. } = board.comic
+    board.ed.send(Server.catalog.add_releases(id, books, 3, "9-60", 1))
+    catch_up(board.ann, board.comic, books, 54)
+    for chapter in reverse 9..=60 { board.begin("Talk", "{chapter}") }
+    tab = board.ann.open_tab("/comics/{id}/sections")
+    expect tab.texts(css(".row-link")) == List.filled_by(50, at => "Volume {at + 3}")
+    tab.click("Page 2")
+    tab.click("Volume 54")
+    tab.back()
+    expect tab.texts(css(".row-link")) == ["Volume 53", "Volume 54"]
+    tab.type("Find an issue or volume", "volume 7")
+    expect becomes_true(2s, () => tab.texts(css(".row-link")).first() == "Volume 7")
+  })
+}
+
 test "By volume says when there's no talk, or no edition" with scenarios, test_tabs {
   play(() => {
     board = Board.with_no_posts()

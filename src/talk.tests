@@ -50,6 +50,31 @@ test "the list's order, counts and previews come only from what the reader may s
   })
 }
 
+test "on a phone, a card's counts stay together, and my reading is above the list"
+    with scenarios, test_tabs {
+  play(() => {
+    (comic, bo) = (add_comic(signed_in("admin")), joined("bo"))
+    _ = fill_board(up_to_date("ann", comic), comic)
+    finish(bo, comic, comic.books, 1)
+    tab = bo.open_tab("/comics/{comic.id}")
+    expect not tab.is_visible(css(".short-reading"))
+
+    for width in 320..=440 by 20 {
+      tab.resize(width, 800)
+      replies = tab.bounding_boxes(css(".replies"))
+      expect replies.size == 2
+      for at, unread in tab.bounding_boxes(css(".unread")) {
+        expect (unread.y - replies[at].y).abs() < 5.0
+      }
+    }
+
+    expect tab.bounding_box(css(".short-reading")).y < tab.bounding_box("Search").y
+    expect tab.has_text(css(".short-reading"), "4 of 13 chapters")
+    tab.click(css(".short-reading button"))
+    expect tab.has_text(css(".short-reading"), "9 of 13 chapters")
+  })
+}
+
 test "a double click doesn't tick a second issue" with scenarios, test_tabs {
   play(() => {
     (comic, bo) = (add_comic(signed_in("admin")), joined("bo"))

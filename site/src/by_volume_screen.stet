@@ -1,13 +1,13 @@
 // An edition's sections, with how much there is to read in each.
 import fields
-import extra/data_table { DataTable, Query }
+import extra/data_table { Query }
 import ../../src/catalog { Edition }
 import ../../src/reading
 import ../../src/sections { Row }
 import ./comic_header { ComicHeader }
 import ./edition_tabs { EditionTabs }
 import ./layout { Shell }
-import ./reading_panel { ReadingPanel }
+import ./reading_panel { ReadingPanel, ShortReading }
 import ./section_names
 
 view ByVolumeScreen(
@@ -25,6 +25,7 @@ view ByVolumeScreen(
   <ComicHeader of={@listed} section={:by_volume}/>
   <div class="with-aside color-{@listed.comic.color.name}">
     <div class="stack">
+      <ShortReading of={@listed} progress={@progress}/>
       <hgroup>
         <h2>"The talk, volume by volume"</h2>
         <p>"Each post is under the first issue or volume that takes you far enough to read it."</p>
@@ -80,7 +81,8 @@ view SectionTable(comic: Int, edition: Edition, rows: List<Row>, query: Query, o
   live table =
     data_table.table(@lines, line => line.slug, @columns, query, on.query: on.query(value))
 
-  <DataTable table={@table} label="Sections" empty="There's no talk for you yet.">
+  <data_table.Search table={@table} label="Find an issue or volume"/>
+  <data_table.Table table={@table} label="Sections" empty="There's no talk for you yet.">
     view cell(line, field) {
       match field {
         "name" => <a class="row-link" href="/comics/{comic}/sections/{edition.id}/{line.slug}">
@@ -92,7 +94,8 @@ view SectionTable(comic: Int, edition: Edition, rows: List<Row>, query: Query, o
         else => "{@table.cell_text(line, field)}"
       }
     }
-  </DataTable>
+  </data_table.Table>
+  <data_table.Footer table={@table}/>
 }
 
 fn count_column(field: Str, label: Str) -> data_table.Column {

@@ -19,3 +19,9 @@ nav a {
 
 nav a:hover { background: var(--muted) }
 nav a[aria-current] { background: var(--highlight); color: #1c1917 }
+
+/* An editor's four links only fit on a phone without their icons. */
+@media (width < 32rem) {
+  nav a { padding-inline: 0.65rem }
+  nav a > :global(svg) { display: none }
+}

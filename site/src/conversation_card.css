@@ -3,6 +3,7 @@
 h3 { font-size: 1.2rem; font-weight: 800 }
 p { margin: 0; overflow-wrap: anywhere }
 .facts, .latest { color: var(--muted-foreground); font-size: 0.875rem }
+.counts { display: flex; gap: 0.5rem; align-items: center; white-space: nowrap }
 .replies { display: flex; gap: 0.3rem; align-items: center }
 
 .latest {

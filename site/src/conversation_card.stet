@@ -26,18 +26,18 @@ pub view ConversationCard(comic: Int, summary: Summary, origin: Origin? = none) 
       if summary.opening is some(opening) {
         <span>"{opening.author}, " <RelativeTime at={opening.written_at} is_past={true}/></span>
       }
-      <span class="end">
+      <span class="counts end">
         if summary.unread_count > 0 {
           <span class="badge primary unread">"{summary.unread_count} unread"</span>
         }
-      </span>
-      <span class="replies">
-        <Icon name={icons.message_circle}/>
-        if is_in_section {
-          {summary.post_count.with_noun("post", "posts")}
-        } else {
-          {summary.reply_count.with_noun("reply", "replies")}
-        }
+        <span class="replies">
+          <Icon name={icons.message_circle}/>
+          if is_in_section {
+            {summary.post_count.with_noun("post", "posts")}
+          } else {
+            {summary.reply_count.with_noun("reply", "replies")}
+          }
+        </span>
       </span>
     </div>
     if summary.latest_reply is some(reply) {

@@ -22,13 +22,29 @@ pub view ReadingPanel(of: Catalog, progress: Progress) {
         <strong>{next.release.name}</strong>
         ", {notation.describe(next.release.chapters)}"
       </p>
-      <button on.click={finish(next)}>
-        <Icon name={icons.check}/>
-        "I've finished {next.release.name}"
-      </button>
+      <FinishButton next={next}/>
     }
     <a href="/comics/{of.id}/shelf">"Open my shelf"</a>
   </aside>
+}
+
+// This goes above a list, and only shows where the screen is so narrow that the panel is below it.
+pub view ShortReading(of: Catalog, progress: Progress) {
+  <div class="short-reading panel row">
+    <p>
+      <a href="/comics/{of.id}/shelf">"Your reading"</a>
+      <br/>
+      "{progress.finished.count().with_commas()} of {of.chapters.count().with_noun("chapter", "chapters")}"
+    </p>
+    if progress.next is some(next) { <FinishButton next={next}/> }
+  </div>
+}
+
+view FinishButton(next: NamedRelease) {
+  <button on.click={finish(next)}>
+    <Icon name={icons.check}/>
+    "I've finished {next.release.name}"
+  </button>
 }
 
 action finish(next: NamedRelease) {

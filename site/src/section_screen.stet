@@ -10,7 +10,7 @@ import ./comic_header { ComicHeader }
 import ./conversation_card { ConversationCard }
 import ./conversation_list { ConversationList }
 import ./layout { Shell }
-import ./reading_panel { ReadingPanel }
+import ./reading_panel { ReadingPanel, ShortReading }
 import ./section_names { Origin, Slug }
 
 view SectionScreen(
@@ -49,6 +49,7 @@ view SectionScreen(
   <ComicHeader of={@listed} section={:by_volume}/>
   <div class="with-aside color-{@listed.comic.color.name}">
     <div class="stack">
+      <ShortReading of={@listed} progress={@progress}/>
       <a class="back" href="/comics/{comic}/sections?edition={edition}">
         <Icon name={icons.arrow_left}/>
         "All sections"
@@ -66,7 +67,7 @@ view SectionScreen(
         show={edit @show}
         search={edit @search}
         page={edit @page}
-        search_hint="Search this section"
+        search_hint="Search here"
       >
         view button() {
           <button disabled={@found.unread == 0} on.click={await mark_read()}>

@@ -9,7 +9,7 @@ import ./conversation_card { ConversationCard }
 import ./conversation_list { ConversationList }
 import ./layout { Shell }
 import ./own_hidden_posts { OwnHiddenPosts }
-import ./reading_panel { ReadingPanel }
+import ./reading_panel { ReadingPanel, ShortReading }
 import ./unlocked_caption { NothingTickedCaption, UnlockedCaption }
 
 view TalkScreen(
@@ -27,6 +27,7 @@ view TalkScreen(
   <ComicHeader of={@listed} section={:talk}/>
   <div class="with-aside color-{@listed.comic.color.name}">
     <div class="stack">
+      <ShortReading of={@listed} progress={@progress}/>
       if @progress.last is some(last) {
         <UnlockedCaption last={last} tally={@tally} has_link={@show is not :unlocked}/>
       } else {

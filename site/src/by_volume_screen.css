@@ -1,0 +1,1 @@
+a.row-link { color: var(--primary); font-weight: 700 }
