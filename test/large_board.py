@@ -4,6 +4,7 @@
 To try a larger board by hand, set CONVERSATIONS.
 """
 import concurrent.futures
+import contextlib
 import json
 import os
 import subprocess
@@ -16,8 +17,10 @@ CHAPTERS = 1_100
 CONVERSATIONS = int(os.environ.get("CONVERSATIONS", CHAPTERS))
 DEPTH = 500
 REPLIES = 1_200
+LONG_RUN_POSTS = 15_000
 URL = os.environ["URL"]
 ADMIN = {"email": "admin@example.com", "password": "a-long-password"}
+LATECOMER = {**ADMIN, "email": "latecomer@example.com"}
 cookie = ""
 
 
@@ -42,6 +45,18 @@ def timed(export, **arguments):
     return result
 
 
+# Scripts run side by side, so one slow reply proves nothing. Each of `tries` has a call's arguments.
+def within_a_fifth_of_a_second(export, tries):
+    results, times = [], []
+    for arguments in tries:
+        start = time.monotonic()
+        results.append(call(export, **arguments))
+        times.append(time.monotonic() - start)
+    print(f"{export}: {min(times) * 1000:.0f} to {max(times) * 1000:.0f} ms")
+    assert min(times) < 0.2
+    return results[0]
+
+
 def wait_until_serving():
     for _ in range(300):
         try:
@@ -56,7 +71,6 @@ def chapter_of(conversation):
 
 
 def check_board():
-    call("account/sign_in", **ADMIN)
     comic = call("comics/add", comic={"title": "Iron Orchard"})
     edition = call("catalog/add_edition", comic=comic, details={"name": "Weekly"})
     run = {"number": 1, "contents": f"1-{CHAPTERS}", "per_release": 1}
@@ -111,6 +125,7 @@ def check_scattered_chapters():
     assert timed("library/list")[1]["conversations"] == 1
     assert timed("talk/list", comic=comic)["conversations"][0]["reply_count"] == REPLIES
     assert timed("unlocked/tally", comic=comic)["conversations"] == 1
+    assert timed("sections/list", comic=comic)["rows"][0]["posts"] == REPLIES + 1
     assert len(timed("conversations/get", comic=comic, id=first)) == REPLIES + 1
 
     # One request ticks the volume for those chapters, and then 25,000 more times for none.
@@ -121,12 +136,74 @@ def check_scattered_chapters():
     assert timed("reading/progress", comic=comic)["finished"]["spans"] == spans
 
 
-settings = {"ADMIN_EMAIL": ADMIN["email"], "ADMIN_PASSWORD": ADMIN["password"]}
-server = subprocess.Popen([os.environ["PROGRAM"]], env={**os.environ, **settings}, stderr=subprocess.DEVNULL)
-try:
-    wait_until_serving()
+# Each post declares every chapter up to its own. A third of them are replies in one conversation,
+# which is in every issue's section, and the omnibus has all of the posts in one section.
+def write_long_run():
+    comic = call("comics/add", comic={"title": "Long Run"})
+    for name, per_release in [("Weekly", 1), ("Omnibus", None)]:
+        edition = call("catalog/add_edition", comic=comic, details={"name": name})
+        run = {"number": 1, "contents": f"1-{CHAPTERS}", "per_release": per_release}
+        call("catalog/add_releases", comic=comic, edition_id=edition, **run)
+    omnibus = call("catalog/of_comic", comic=comic)["editions"][1]
+    call("reading/tick_all", comic=comic, edition=omnibus["id"], shown=omnibus["releases"])
+
+    def write(number):
+        post = {"body": "word " * 100, "gives_away": [f"1-{chapter_of(number)}"]}
+        if number % 3 == 2:
+            return call("posts/reply", comic=comic, parent=first, post=post)
+        return call("posts/begin", comic=comic, post={"title": f"Talk {number}", **post})
+
+    first = write(0)
+    with concurrent.futures.ThreadPoolExecutor(16) as pool:
+        list(pool.map(write, range(1, LONG_RUN_POSTS)))
+    return comic
+
+
+def check_sections(comic):
+    editions = call("catalog/of_comic", comic=comic)["editions"]
+    weekly, omnibus = (it["id"] for it in editions)
+    call("reading/tick_all", comic=comic, edition=weekly, shown=editions[0]["releases"])
+
+    def ask(export, **arguments):
+        return within_a_fifth_of_a_second(export, [{"comic": comic, **arguments}] * 10)
+
+    posts = [0] * CHAPTERS
+    for number in range(LONG_RUN_POSTS):
+        posts[chapter_of(number) - 1] += 1
+    rows = ask("sections/list", edition=weekly)["rows"]
+    assert [(it["posts"], it["unread"]) for it in rows] == list(zip(posts, posts))
+    assert ask("sections/get", edition=weekly, section=rows[700]["section"])["unread"] == posts[700]
+
+    [whole] = ask("sections/list", edition=omnibus)["rows"]
+    found = ask("sections/get", edition=omnibus, section=whole["section"], search="word", page=500)
+    assert (found["unread"], found["talk"]["page"]) == (LONG_RUN_POSTS, 500)
+    assert found["talk"]["counts"][0]["count"] == whole["conversations"] == LONG_RUN_POSTS * 2 // 3
+
+    marks = [{"comic": comic, "edition": weekly, "section": it["section"]} for it in rows[:10]]
+    within_a_fifth_of_a_second("sections/mark_read", marks)
+    rows = call("sections/list", comic=comic, edition=weekly)["rows"]
+    assert [it["unread"] for it in rows] == [0] * 10 + posts[10:]
+    timed("sections/mark_read", comic=comic, edition=omnibus, section=whole["section"])
+    assert timed("talk/list", comic=comic, show="unread")["conversations"] == []
+
+
+# Starting with a new address adds another admin, which takes no mail.
+@contextlib.contextmanager
+def serving(admin):
+    settings = {"ADMIN_EMAIL": admin["email"], "ADMIN_PASSWORD": admin["password"]}
+    server = subprocess.Popen([os.environ["PROGRAM"]], env={**os.environ, **settings}, stderr=subprocess.DEVNULL)
+    try:
+        wait_until_serving()
+        call("account/sign_in", **admin)
+        yield
+    finally:
+        server.terminate()
+        server.wait()
+
+
+with serving(ADMIN):
     check_board()
     check_scattered_chapters()
-finally:
-    server.terminate()
-    server.wait()
+    long_run = write_long_run()
+with serving(LATECOMER):
+    check_sections(long_run)
