@@ -1,6 +1,6 @@
 // The sections into which an edition divides a comic's talk, and which one a set of chapters goes
 // in.
-import ./chapters { Chapter, Chapters, Strand }
+import ./chapters { Chapter, Chapters, Span }
 
 pub type Section = no_spoilers | release(number: Int) | not_in_edition
 
@@ -24,34 +24,114 @@ pub fn later_of(a: Section, b: Section) -> Section {
 // The section in which an edition first lists each chapter. With this, placing a post takes no
 // longer for an edition that has more releases.
 pub type Placer { first_listed: List<Section> }
+  claim @first_listed.size == 2 * strand_size
 
 const strand_size = 10_000
 
-fn slot(strand: Strand, number: chapters.Number) -> Int { Int(strand) * strand_size + number }
+fn slot(chapter: Chapter) -> Int { Int(chapter.strand) * strand_size + chapter.number }
+
+fn Placer.section_of(self, chapter: Chapter) -> Section { @first_listed[slot(chapter)] }
+
+// The edition lists the chapter in this section or an earlier one.
+pub spec fn Placer.has_listed(self, section: Section, chapter: Chapter) -> Bool {
+  not section.is_before(@section_of(chapter))
+}
 
 // Takes the number and the chapters of each of an edition's releases.
 pub fn Placer.new(releases: [(Int, Chapters)]) -> Placer {
-  var first_listed = List.filled(2 * strand_size, Section.not_in_edition)
-  for (number, listed) in releases {
-    section = Section.release(number)
-    for span in listed.spans {
-      for at in slot(span.strand, span.first)..=slot(span.strand, span.last) {
-        if section.is_before(first_listed[at]) { first_listed[at] = section }
-      }
-    }
+  claim result.is_for(releases)
+
+  var placer = Placer { first_listed: List.filled(2 * strand_size, Section.not_in_edition) }
+  for done, (number, listed) in releases {
+    invariant placer.is_for(releases[..done])
+
+    placer.add(:release(number), listed)
   }
 
-  Placer { first_listed }
+  placer
+}
+
+pub spec fn Placer.is_for(self, releases: [(Int, Chapters)]) -> Bool {
+  every section: Section, chapter: Chapter {
+    @has_listed(section, chapter) == match section {
+      :no_spoilers => false
+      :release(number) => releases.any(it => it.0 <= number and it.1.has(chapter))
+      :not_in_edition => true
+    }
+  }
+}
+
+fn Placer.add(edit self, section: Section, listed: Chapters) {
+  claim every chapter: Chapter {
+    was = (old self).section_of(chapter)
+    @section_of(chapter) == if listed.has(chapter) { earlier_of(was, section) } else { was }
+  }
+
+  for done, span in listed.spans {
+    invariant @first_listed.size == 2 * strand_size
+    invariant every chapter: Chapter {
+      was = (old self).section_of(chapter)
+      @section_of(chapter)
+        == if listed.spans[..done].any(it => it.has(chapter)) {
+          earlier_of(was, section)
+        } else {
+          was
+        }
+    }
+
+    spec before = @first_listed
+    start = slot(Chapter { strand: span.strand, number: span.first })
+    for at in start..=start + span.last - span.first {
+      invariant @first_listed.size == 2 * strand_size
+      invariant every other in 0..before.size {
+        @first_listed[other]
+          == if start <= other < at { earlier_of(before[other], section) } else { before[other] }
+      }
+
+      @first_listed[at] = earlier_of(@first_listed[at], section)
+    }
+  }
 }
 
 // Returns the first section by which the edition has listed all of `needed`.
 pub fn Placer.section_for(self, needed: Chapters) -> Section {
+  claim every section: Section {
+    (not section.is_before(result)) == (every chapter: Chapter {
+      if needed.has(chapter) { @has_listed(section, chapter) }
+    })
+  }
+
   var latest = Section.no_spoilers
-  for span in needed.spans {
-    for at in slot(span.strand, span.first)..=slot(span.strand, span.last) {
-      latest = later_of(latest, @first_listed[at])
+  for done, span in needed.spans {
+    invariant every section: Section {
+      (not section.is_before(latest)) == (every chapter: Chapter {
+        if needed.spans[..done].any(it => it.has(chapter)) { @has_listed(section, chapter) }
+      })
     }
+
+    latest = later_of(latest, @section_of(@last_listed_in(span)))
   }
 
   latest
+}
+
+// Returns a chapter of the span that the edition lists no earlier than any other.
+fn Placer.last_listed_in(self, span: Span) -> Chapter {
+  claim span.has(result)
+  claim every chapter: Chapter {
+    if span.has(chapter) { @has_listed(@section_of(result), chapter) }
+  }
+
+  var last = Chapter { strand: span.strand, number: span.first }
+  for number in span.first..=span.last {
+    invariant span.has(last)
+    invariant every chapter: Chapter {
+      if span.has(chapter) and chapter.number < number { @has_listed(@section_of(last), chapter) }
+    }
+
+    next = Chapter { strand: span.strand, number }
+    if @section_of(last).is_before(@section_of(next)) { last = next }
+  }
+
+  last
 }

@@ -1,4 +1,4 @@
-import ./chapters { Span }
+import ./chapters { Strand }
 import ./notation { ch }
 
 test "chapters go in the first release by which all of them have been listed" {

@@ -98,6 +98,14 @@ spec fn State.is_safe_for(self, reader: Reader, shown: [VisiblePost]) -> Bool {
   }
 }
 
+pub spec fn State.has_saved_post(self, visible: VisiblePost) -> Bool {
+  @posts.row(visible.id) is some(post) and visible.is_of(post)
+}
+
+pub spec fn State.declares(self, id: Text, chapter: Chapter) -> Bool {
+  @posts.row(id) is some(post) and post.gives_away.has(chapter)
+}
+
 spec fn VisiblePost.is_of(self, post: Post) -> Bool {
   @conversation == post.conversation
     and @parent == post.parent
@@ -123,7 +131,7 @@ spec fn State.has_every_parent(self, ids: [Text]) -> Bool {
   }
 }
 
-spec fn State.is_oldest_first(self, shown: [VisiblePost]) -> Bool {
+pub spec fn State.is_oldest_first(self, shown: [VisiblePost]) -> Bool {
   every later in 0..shown.size {
     every earlier in 0..later { @number_of(shown[earlier].id) < @number_of(shown[later].id) }
   }
