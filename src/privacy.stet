@@ -4,10 +4,13 @@
 // same outcome from both. Nothing calls them. Add one for each new query, or
 // test/queries_are_private.py will fail.
 import server/backend { User }
+import ../share/placing { Section }
 import ./catalog
 import ./conversations
 import ./library
+import ./places
 import ./reading
+import ./sections
 import ./state { Reader, State }
 import ./talk { Filter, Search }
 import ./threads
@@ -35,6 +38,43 @@ pub fn same_talk(
   in_b = outcome(() => talk.list(user, b, comic, show, search, page))
   proof talk.same_list(a, b, user, comic, show, search, page)
   proof_only(identical(in_a, in_b))
+}
+
+pub fn same_sections(a: State, b: State, user: User, comic: Int, edition: Int?) -> ProofOnly<Bool>
+    fails nothing {
+  proved require a.looks_like(b, user.id)
+  claim result
+
+  in_a = outcome(() => sections.list(user, a, comic, edition))
+  in_b = outcome(() => sections.list(user, b, comic, edition))
+  proof sections.same_list(a, b, user, comic, edition)
+  proof_only(identical(in_a, in_b))
+}
+
+pub fn same_section(
+  a: State,
+  b: State,
+  user: User,
+  comic: Int,
+  edition: Int,
+  section: Section,
+  show: Filter,
+  search: Search,
+  page: Int,
+) -> ProofOnly<Bool> fails nothing {
+  proved require a.looks_like(b, user.id)
+  claim result
+
+  in_a = outcome(() => sections.get(user, a, comic, edition, section, show, search, page))
+  in_b = outcome(() => sections.get(user, b, comic, edition, section, show, search, page))
+  spec is_same = identical(in_a, in_b)
+
+  proof state.same_reader(a, b, user, comic)
+  reader = a.reader(user, comic) catch _ { return proof_only(is_same) }
+  proof places.same_places(a, b, reader, edition)
+  placed = places.in_edition(a, reader, edition)
+  proof sections.same_page(a, b, user, reader, placed, section, show, search, page)
+  proof_only(is_same)
 }
 
 pub fn same_conversation(a: State, b: State, user: User, comic: Int, id: Text) -> ProofOnly<Bool>

@@ -1,4 +1,6 @@
 // The talk volume by volume: an edition's sections, and what a reader has to read in each.
+part proofs/sections
+
 import server/backend { Tx, User }
 import ../share/placing { Section }
 import ./places { Place }
@@ -56,7 +58,19 @@ export query get(
 ) -> SectionPage {
   reader = db.reader(user, comic)
   db.check_section(comic, edition, section)
-  placed = places.in_edition(db, reader, edition)
+  page_of(db, user, reader, places.in_edition(db, reader, edition), section, show, search, page)
+}
+
+fn page_of(
+  db: State,
+  user: User,
+  reader: Reader,
+  placed: [Place],
+  section: Section,
+  show: Filter,
+  search: Search,
+  page: Int,
+) -> SectionPage {
   posts = places.posts_in(placed, section)
   conversations = threads.cut_down_to(posts, placed.map(it => it.post))
   (previous, next) = neighbors(placed, section)

@@ -130,19 +130,22 @@ fn summary(db: State, entry: Entry) -> Summary {
   opening = thread.opening()
   posts = thread.posts.filter(post => not db.is_deleted(post))
   replies = posts.filter(post => post.parent is not none)
-  latest = replies.last_where(post => db.reported_for(post).is_empty())
   Summary {
     id: opening.id,
     title: thread.title(db),
     needs: db.given_away_by(opening),
     opening: preview(db, opening),
     reply_count: replies.size,
-    latest_reply: if latest is some(reply) { preview(db, reply) } else { none },
+    latest_reply: latest_preview(db, replies),
     gain: entry.gain,
     unread_count: entry.unread_count,
     post_count: posts.size,
     unlocked_count: posts.count(post => post.is_unlocked),
   }
+}
+
+fn latest_preview(db: State, replies: [VisiblePost]) -> Preview? {
+  preview(db, try replies.last_where(post => db.reported_for(post).is_empty()))
 }
 
 fn preview(db: State, post: VisiblePost) -> Preview? {

@@ -44,6 +44,7 @@ pub fn of_comic(db: State, reader: Reader) -> List<Thread> {
 }
 
 fn grouped(posts: [VisiblePost]) -> List<Thread> {
+  claim every thread in result { thread.opening_elsewhere is none }
   claim every thread in result {
     every post in thread.posts {
       posts.has(post) and post.conversation == thread.posts[0].conversation
@@ -65,9 +66,23 @@ fn grouped(posts: [VisiblePost]) -> List<Thread> {
 // Returns the conversations that `chosen` are in, with only those posts, by the first in each.
 // Their openings are among `visible`.
 pub fn cut_down_to(chosen: [VisiblePost], visible: [VisiblePost]) -> List<Thread> {
+  claim every thread in result {
+    (if thread.opening_elsewhere is some(opening) { visible.has(opening) })
+      and (every post in thread.posts {
+        chosen.has(post) and post.conversation == thread.posts[0].conversation
+      })
+  }
+
   openings = Map.of(visible.filter(it => it.parent is none), it => (copy it.id, copy it))
   var oldest_first = Map<Text, List<VisiblePost>>()
-  for post in chosen { oldest_first.get_or_insert(post.conversation, []).push(post) }
+  for post in chosen {
+    invariant every conversation, group in oldest_first {
+      every it in group { chosen.has(it) and it.conversation == conversation }
+    }
+
+    oldest_first.get_or_insert(post.conversation, []).push(post)
+  }
+
   oldest_first.map((id, posts) => {
     if posts[0].parent is none { return Thread { posts } }
     opening = openings.get(id) else panic("a reply is only visible with its opening")

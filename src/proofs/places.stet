@@ -1,4 +1,5 @@
-// The steps which show that each post is placed as the rule says.
+// The steps which show that each post is placed as the rule says, and that hidden posts make no
+// difference to that.
 part of places
 
 // Each section has just the posts that `posts_in` gives, and is left out if that's none.
@@ -55,4 +56,20 @@ spec fn goes_by_own_chapters(db: State, comic: Int, edition: Int, place: Place) 
         }
       })
     })
+}
+
+pub proof fn same_places(a: State, b: State, reader: Reader, edition: Int) {
+  require reader.cannot_tell(a, b)
+  claim if in_edition(a, reader, edition) returns xs and in_edition(b, reader, edition) returns ys {
+    identical(xs, ys) and a.says_the_same(b, reader, xs.map(it => it.post))
+  }
+
+  state.same_posts(a, b, reader)
+  if placer_for(a, reader.comic, edition) returns placer {
+    prove every post in a.visible_posts(reader) {
+      if by_own_chapters(a, placer, post) returns x and by_own_chapters(b, placer, post) returns y {
+        identical(x, y)
+      }
+    }
+  }
 }

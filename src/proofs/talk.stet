@@ -22,12 +22,31 @@ pub proof fn same_list(
   reader = a.reader(user, comic)
   threads.same_threads(a, b, reader)
   if threads.of_comic(a, reader) returns visible and threads.of_comic(b, reader) returns _ {
-    same_matches(a, b, reader, visible, search)
-    if matching(a, visible, search) returns matches {
-      same_entries(a, b, reader, matches)
-      if entries(a, reader, matches) returns found {
-        same_page(a, b, user, reader, found, show, page)
-      }
+    same_list_of(a, b, user, reader, visible, show, search, page)
+  }
+}
+
+pub proof fn same_list_of(
+  a: State,
+  b: State,
+  user: User,
+  reader: Reader,
+  visible: List<Thread>,
+  show: Filter,
+  search: Search,
+  page: Int,
+) {
+  require every thread in visible { thread.is_alike_in(a, b, reader) }
+  claim if list_of(a, user, reader, visible, show, search, page) returns x
+      and list_of(b, user, reader, visible, show, search, page) returns y {
+    identical(x, y)
+  }
+
+  same_matches(a, b, reader, visible, search)
+  if matching(a, visible, search) returns matches {
+    same_entries(a, b, reader, matches)
+    if entries(a, reader, matches) returns found {
+      same_page(a, b, user, reader, found, show, page)
     }
   }
 }
@@ -64,21 +83,27 @@ proof fn same_summary(a: State, b: State, reader: Reader, entry: Entry) {
   claim if summary(a, entry) returns x and summary(b, entry) returns y { identical(x, y) }
 
   threads.same_answers(a, b, reader, entry.thread)
-  prove every post in entry.thread.posts {
+  same_preview(a, b, reader, entry.thread.opening())
+  filter_same(entry.thread.posts, post => not a.is_deleted(post), post => not b.is_deleted(post))
+  posts = entry.thread.posts.filter(post => not a.is_deleted(post))
+  same_latest(a, b, reader, posts.filter(post => post.parent is not none))
+}
+
+proof fn same_latest(a: State, b: State, reader: Reader, replies: [VisiblePost]) {
+  require a.says_the_same(b, reader, replies)
+  claim if latest_preview(a, replies) returns x and latest_preview(b, replies) returns y {
+    identical(x, y)
+  }
+
+  prove every post in replies {
     if preview(a, post) returns x and preview(b, post) returns y { identical(x, y) }
   } by {
     same_preview(a, b, reader, post)
   }
 
-  prove every post in entry.thread.posts {
+  prove every post in replies {
     if a.reported_for(post) returns x and b.reported_for(post) returns y { identical(x, y) }
   }
-
-  filter_same(
-    entry.thread.posts[1..],
-    post => not a.is_deleted(post),
-    post => not b.is_deleted(post),
-  )
 }
 
 proof fn same_page(

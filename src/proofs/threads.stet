@@ -4,7 +4,9 @@ part of threads
 
 // Both states say the same about the conversation, however a query asks.
 pub spec fn Thread.is_alike_in(self, a: State, b: State, reader: Reader) -> Bool {
-  a.says_the_same(b, reader, @posts) and @posts.all(it => it.conversation == @posts[0].conversation)
+  a.says_the_same(b, reader, @posts)
+    and (if @opening_elsewhere is some(opening) { a.says_the_same(b, reader, [opening]) })
+    and @posts.all(it => it.conversation == @posts[0].conversation)
 }
 
 proof fn same_without_dead_ends(a: State, b: State, posts: [VisiblePost]) {
@@ -41,4 +43,21 @@ pub proof fn same_thread(a: State, b: State, reader: Reader, id: Str) {
 
   state.same_conversation(a, b, reader, id)
   same_without_dead_ends(a, b, a.visible_in(reader, id))
+}
+
+pub proof fn same_unread(a: State, b: State, reader: Reader, posts: [VisiblePost]) {
+  require a.says_the_same(b, reader, posts)
+  claim if unread_among(a, reader, posts) returns x and unread_among(b, reader, posts) returns y {
+    identical(x, y)
+  }
+
+  if grouped(posts) returns all {
+    prove every thread in all {
+      if thread.unread(a, reader) returns x and thread.unread(b, reader) returns y {
+        identical(x, y)
+      }
+    } by {
+      same_answers(a, b, reader, thread)
+    }
+  }
 }
