@@ -95,7 +95,36 @@ fn neighbors(placed: [Place], section: Section) -> (Section?, Section?) {
 }
 
 export mutation mark_read(edit db: State, edit tx: Tx, comic: Int, edition: Int, section: Section) {
+  // Only the catalog decides whether it's refused.
+  claim succeeds
+    == ((old db).comics.has(comic)
+      and (old db).editions.has((comic, edition))
+      and (if section is :release(number) { (old db).releases.has((comic, edition, number)) }))
+
+  claim db.differs_only_in_marks(old db)
+  claim if succeeds and (old db).is_valid() and (old db).writer(old tx, comic) returns caller {
+    every member: Text, id: Text {
+      db.has_marked(member, id)
+        == ((old db).has_marked(member, id)
+          or (member == tx.user_id and places.is_in(old db, caller, edition, section, id)))
+    }
+  }
+
+  // This is the harm that mustn't happen: talk that's unlocked later would arrive already read.
+  claim if (old db).is_valid() {
+    every member: Text, id: Text {
+      if member != tx.user_id or not (old db).is_shown_to(member, id) {
+        db.has_marked(member, id) == (old db).has_marked(member, id)
+      }
+    }
+  }
+
   reader = db.writer(tx, comic)
   db.check_section(comic, edition, section)
-  db.mark_seen(tx, places.posts_in(places.in_edition(db, reader, edition), section))
+  posts = places.posts_in(places.in_edition(db, reader, edition), section)
+  proof if db.is_valid() {
+    places.sections_follow_the_rule(db, reader, edition, section)
+  }
+
+  db.mark_seen(tx, posts)
 }

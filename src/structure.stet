@@ -26,6 +26,33 @@ spec fn State.has_own_number(self, id: Text, post: Post) -> Bool {
   }
 }
 
+spec fn State.is_in_its_conversations_comic(self, id: Text) -> Bool {
+  if @posts.row(id) is some(post) { @posts.row(post.conversation)?.comic == post.comic }
+}
+
+proof fn stays_in_one_comic(db: State, id: Text) {
+  require db.is_valid()
+  claim db.is_in_its_conversations_comic(id)
+  decreases db.number_of(id)
+
+  if db.posts.row(id)?.parent is some(parent) { stays_in_one_comic(db, parent) }
+}
+
+// Read marks go by a conversation and a number, which no two posts share.
+proof fn number_names_one_post(db: State, posts: [VisiblePost], id: Text) {
+  require db.is_valid() and posts.all(it => db.has_saved_post(it))
+  claim if db.posts.row(id) is some(post) {
+    has_post(posts, id) == posts.any(
+      it => it.conversation == post.conversation and db.number_of(it.id) == post.number
+    )
+  }
+
+  stays_in_one_comic(db, id)
+  prove every other in posts { db.is_in_its_conversations_comic(other.id) } by {
+    stays_in_one_comic(db, other.id)
+  }
+}
+
 pub proof fn new_state_is_valid() { claim State {}.is_valid() and State {}.has_timely_ticks() }
 
 fn State.are_all_in_place(self) -> Bool {

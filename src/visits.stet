@@ -40,21 +40,93 @@ pub fn State.mark_read(
 
 // Marks the posts as read by the caller. It saves each conversation's marks once, if any is new.
 pub fn State.mark_seen(edit self, tx: saved_state.Tx, posts: [VisiblePost]) {
-  for conversation, numbers in @numbers_by_conversation(posts) {
-    var visit = @visits.get((tx.user_id, conversation)) else Visit {}
-    if numbers.all(it => visit.seen.has(it)) { continue }
-    for number in numbers { visit.seen.add(number) }
-    @visits.put((tx.user_id, conversation), visit)
+  claim @differs_only_in_marks(old self)
+  claim if (old self).is_valid() and posts.all(it => (old self).has_saved_post(it)) {
+    every member: Text, id: Text {
+      @has_marked(member, id)
+        == ((old self).has_marked(member, id) or (member == tx.user_id and has_post(posts, id)))
+    }
+  }
+
+  grouped = @numbers_by_conversation(posts)
+  for conversation, numbers in grouped {
+    invariant @differs_only_in_marks(old self)
+    invariant every key: (Text, Text), number: Int {
+      @has_number(key, number)
+        == ((old self).has_number(key, number)
+          or (key.0 == tx.user_id
+            and not _rest.has(key.1)
+            and grouped.get(key.1) is some(done)
+            and done.has(number)))
+    }
+
+    @add_to_visit(tx, conversation, numbers)
+  }
+
+  prove every id: Text {
+    if (old self).is_valid()
+        and posts.all(it => (old self).has_saved_post(it))
+        and (old @posts).row(id) is some(post) {
+      has_post(posts, id) == posts.any(
+        it => it.conversation == post.conversation and (old self).number_of(it.id) == post.number
+      )
+    }
+  } by {
+    number_names_one_post(old self, posts, id)
   }
 }
 
+fn State.add_to_visit(edit self, tx: saved_state.Tx, conversation: Text, numbers: [Int]) {
+  claim @differs_only_in_marks(old self)
+  claim every key: (Text, Text), number: Int {
+    @has_number(key, number)
+      == ((old self).has_number(key, number)
+        or (key.0 == tx.user_id and key.1 == conversation and numbers.has(number)))
+  }
+
+  var visit = @visits.get((tx.user_id, conversation)) else Visit {}
+  if numbers.all(it => visit.seen.has(it)) { return }
+  spec was = visit.seen
+  for done, number in numbers {
+    invariant every other: Int {
+      visit.seen.has(other) == (was.has(other) or numbers[..done].has(other))
+    }
+
+    visit.seen.add(number)
+  }
+
+  @visits.put((tx.user_id, conversation), visit)
+}
+
 fn State.numbers_by_conversation(self, posts: [VisiblePost]) -> Map<Text, List<Int>> {
+  claim every conversation: Text, number: Int {
+    (result.get(conversation) is some(own) and own.has(number))
+      == posts.any(it => it.conversation == conversation and @number_of(it.id) == number)
+  }
+
   var numbers = Map<Text, List<Int>>()
-  for post in posts {
+  for done, post in posts {
+    invariant every conversation: Text, number: Int {
+      (numbers.get(conversation) is some(own) and own.has(number))
+        == posts[..done].any(it => it.conversation == conversation and @number_of(it.id) == number)
+    }
+
     numbers.get_or_insert(post.conversation, []).push(@saved_number(post))
   }
 
   numbers
+}
+
+pub spec fn State.has_marked(self, member: Text, id: Text) -> Bool {
+  @posts.row(id) is some(post) and @has_seen(member, post)
+}
+
+spec fn State.has_number(self, key: (Text, Text), number: Int) -> Bool {
+  @visits.row(key) is some(visit) and visit.seen.has(number)
+}
+
+pub spec fn State.differs_only_in_marks(self, was: State) -> Bool {
+  identical(self, State { ..was, visits: @visits })
 }
 
 fn State.saved_number(self, visible: VisiblePost) -> Int {
