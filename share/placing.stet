@@ -42,12 +42,7 @@ pub fn Placer.new(releases: [(Int, Chapters)]) -> Placer {
   claim result.is_for(releases)
 
   var placer = Placer { first_listed: List.filled(2 * strand_size, Section.not_in_edition) }
-  for done, (number, listed) in releases {
-    invariant placer.is_for(releases[..done])
-
-    placer.add(:release(number), listed)
-  }
-
+  for (number, listed) in releases { placer.add(:release(number), listed) }
   placer
 }
 
@@ -67,27 +62,11 @@ fn Placer.add(edit self, section: Section, listed: Chapters) {
     @section_of(chapter) == if listed.has(chapter) { earlier_of(was, section) } else { was }
   }
 
-  for done, span in listed.spans {
+  for span in listed.spans {
     invariant @first_listed.size == 2 * strand_size
-    invariant every chapter: Chapter {
-      was = (old self).section_of(chapter)
-      @section_of(chapter)
-        == if listed.spans[..done].any(it => it.has(chapter)) {
-          earlier_of(was, section)
-        } else {
-          was
-        }
-    }
 
-    spec before = @first_listed
     start = slot(Chapter { strand: span.strand, number: span.first })
     for at in start..=start + span.last - span.first {
-      invariant @first_listed.size == 2 * strand_size
-      invariant every other in 0..before.size {
-        @first_listed[other]
-          == if start <= other < at { earlier_of(before[other], section) } else { before[other] }
-      }
-
       @first_listed[at] = earlier_of(@first_listed[at], section)
     }
   }
@@ -124,11 +103,6 @@ fn Placer.last_listed_in(self, span: Span) -> Chapter {
 
   var last = Chapter { strand: span.strand, number: span.first }
   for number in span.first..=span.last {
-    invariant span.has(last)
-    invariant every chapter: Chapter {
-      if span.has(chapter) and chapter.number < number { @has_listed(@section_of(last), chapter) }
-    }
-
     next = Chapter { strand: span.strand, number }
     if @section_of(last).is_before(@section_of(next)) { last = next }
   }

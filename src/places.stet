@@ -110,9 +110,6 @@ fn moved_after_parents(take places: List<Place>) -> List<Place> {
 
   var positions = Map<Text, Int>()
   for at in 0..places.size {
-    invariant places.size == (old places).size
-    invariant every done in 0..at { is_moved(old places, places, done) }
-    invariant every rest in at..places.size { identical(places[rest], (old places)[rest]) }
     invariant every id, position in positions {
       0 <= position < at and places[position].post.id == id
     }

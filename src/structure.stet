@@ -47,6 +47,7 @@ proof fn number_names_one_post(db: State, posts: [VisiblePost], id: Text) {
     )
   }
 
+  // A number is only unique within its comic.
   stays_in_one_comic(db, id)
   prove every other in posts { db.is_in_its_conversations_comic(other.id) } by {
     stays_in_one_comic(db, other.id)
