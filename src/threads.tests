@@ -7,6 +7,7 @@ import ../share/notation { ch }
 import ./conversations
 import ./library
 import ./posts
+import ./sections
 import ./talk
 import ./unlocked
 
@@ -151,6 +152,7 @@ fn board_with(branches: [Branch], is_scattered: fn(Int) -> Bool) -> State {
   var db = state.empty_state()
   tx = fake_tx("ann", Moment.epoch())
   db.comics.put(1, state.Comic { title: "Comic", blurb: "", color: :red })
+  db.editions.put((1, 1), state.Edition { name: "Books", format: :books })
   db.releases.put((1, 1, 1), state.Release { chapters: ch("0-9999") })
   db.tick(tx, 1, [(1, 1, ch("0-9999"))])
   for at, branch in branches {
@@ -168,6 +170,10 @@ fn ask_for_every_list(db: State) {
   ann = fake_user("ann")
   _ = (library.list(ann, db), talk.list(ann, db, 1, :everything, "body", 1))
   _ = (unlocked.tally(ann, db, 1), posts.own_hidden(ann, db, 1))
+  _ = (
+    sections.list(ann, db, 1, 1),
+    sections.get(ann, db, 1, 1, :release(1), :everything, "body", 1),
+  )
 }
 
 // Otherwise a few bytes from one member would cost every reader thousands.
