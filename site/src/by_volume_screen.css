@@ -1,1 +1,1 @@
-a.row-link { color: var(--primary); font-weight: 700 }
+a.row-link { color: var(--primary-text); font-weight: 700 }
