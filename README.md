@@ -1,6 +1,6 @@
 # Comic Talk Without Spoilers
 
-A discussion board that shows each reader only the talk that their own reading allows. Editors record which chapters each issue or volume contains. Readers tick off what they've finished, in the magazine, the books or a translation, and see which conversations their last volume unlocked. Authors declare the chapters that a post gives away, and are told when each edition's readers will see it. If one declares too little, a reader can report it, and an editor adds the chapters.
+A discussion board that shows each reader only the talk that their own reading allows. Editors record which chapters each issue or volume contains. Readers tick off what they've finished, in the magazine, the books or a translation, and see which conversations their last volume unlocked. Someone who comes late can go through the talk volume by volume, in any edition. Authors declare the chapters that a post gives away, and are told when each edition's readers will see it. If one declares too little, a reader can report it, and an editor adds the chapters.
 
 NOTES.md has the rules, who may do what, and the open questions.
 
@@ -13,6 +13,7 @@ NOTES.md has the rules, who may do what, and the open questions.
 - A comma always separates chapters, so an author who types "1,105" for 1105 declares chapters 1 and 105.
 - An issue counts as a volume when the board says what was unlocked, and a chapter that's added to either has to be confirmed by each reader.
 - Someone who times the server's replies can tell roughly how many posts they aren't shown, since 20,000 hidden ones add about 9 ms. Each list walks all of a comic's posts, which took about 50 ms with 20,000 visible ones, and 330 ms with 100,000.
+- Sections are worked out for each request. With 1,100 issues and 15,000 posts, listing, opening or marking one took 30 to 110 ms, and searching one that had all of those posts, at their longest, took 170 ms. It also grows with the chapters that posts declare: with every post declaring all 20,000 that there can be, it took about 300 ms.
 
 ## Starting it
 It's written in Stet, and its tests and `stet run --watch` need Node 22.15 or later.
@@ -30,7 +31,9 @@ Proved, for every input:
 - **Ticks.** Ticking a release adds exactly the chapters that were both on the reader's screen and listed, takes none back, and changes no other tick. No mutation saves a tick with a chapter that its release doesn't list. A reader's finished chapters are exactly those of their ticks that have been in every saved listing of the release since, in any edition. No change to the catalog finishes a chapter for anyone, except by putting back a removed release with chapters that counted when it was removed. That a correction, or putting a release back, keeps the chapters that it should is only tested. The server takes the page's word for what was on the screen.
 - **Who sees a post.** The three functions that fetch posts for a reader give one if, and only if, the reader has finished its chapters and those of every post above it. The lists are oldest first. A post is marked as unlocked exactly when one of those chapters isn't among the ones that the reader had before their last release. Working out what they had before is only tested. So is that the queries draw and count all of the posts.
 - **Labels.** Given a conversation's posts in the order in which they're drawn, the function that the page calls gives each one its own chapters and those of every post above it, at any depth. It leaves a reply's label off exactly when that adds nothing to its parent's. That the server sends the posts in that order, with their own chapters, is only tested.
-- **Previews and counts.** Take two boards that differ only in the posts that are hidden from a member, with their words and reports, in other people's ticks and read marks, in whose reports were dismissed apart from their own, and, unless they're an editor or admin, in who else made each report. The member gets the same reply or refusal from both, for the list of conversations with any search, filter and page, a conversation, the library, what was unlocked, their progress and the catalog. Writing, editing, deleting, reporting or moderating a post that's hidden from them before and after only makes a difference of that kind. The proof is in src/privacy.stet. test/queries_are_private.py fails for an exported query that's neither covered there nor among its five exceptions, each of which has a reason.
+- **Sections.** In each edition, the function that places posts puts each undeleted one that a reader can see in exactly one section: the first by which the edition has listed its chapters and those of every post above it. That's never before its parent's section, nor a release that isn't listed. The functions that pick out a section's posts give just those, oldest first. Making the rows, cards, counts, "Previous" and "Next" from them is only tested, and so is which posts the page highlights.
+- **Marking a section.** It marks just the section's posts that the caller can see, only for the caller, and changes nothing but read marks. No hidden post's mark changes. It's refused exactly when the comic, edition or release isn't in the catalog. That the question gives the right number is only tested.
+- **Previews and counts.** Take two boards that differ only in the posts that are hidden from a member, with their words and reports, in other people's ticks and read marks, in whose reports were dismissed apart from their own, and, unless they're an editor or admin, in who else made each report. The member gets the same reply or refusal from both, for the list of conversations with any search, filter and page, an edition's sections, any one section's list, a conversation, the library, what was unlocked, their progress and the catalog. Writing, editing, deleting, reporting or moderating a post that's hidden from them before and after only makes a difference of that kind. The proof is in src/privacy.stet. test/queries_are_private.py fails for an exported query that's neither covered there nor among its five exceptions, each of which has a reason.
 - **Writing.** Once its form has been read and it's within the daily limit, a post is accepted exactly when its author has finished the chapters that it declares, and can see its parent, which isn't deleted. It's saved with those chapters and that parent, and a conversation only has no chapters if its author said "Nothing". An editor who adds more adds just those, and deleting a post removes its words. Reading the chapters from what was typed, the limit, and passing on an author's edit are only tested.
 - **Hidden posts can't be touched.** No mutation lets anyone reply to, edit, report or moderate a post that they can't see, though an author can delete their own. The function that looks a post up gives the same refusal for a hidden one as for a missing one.
 - **Who may change what.** No mutation lets a member change the catalog, lets anyone but an admin set another's name, or lets anyone tick, mark as read, post or report from another's account. Only its author changes a post's words, and only they or an editor can delete them or add chapters. Only its reporter or an editor ends a report.
@@ -38,17 +41,19 @@ Proved, for every input:
 - **Names.** No mutation or sign-up gives an account a new name that another has, or "Admin", apart from an admin who is added at startup. Names are compared by the library's `unicode.name_key`, as editions' are. That a free name is accepted is only tested.
 - **What stays.** No mutation takes a chapter off a post, moves a post or puts back deleted words. Every reply is in its parent's conversation and comes after it, and an opening post starts its own.
 
-The proofs about who sees a post rest on that last sentence, so a new release also checks it on all of the saved posts, and won't start if it's false. The rules in src/rules.stet are checked at each save as well, apart from the one that the catalog finishes no chapter, which is only proved. The proofs take the store's word for its tables and indexes, trust sign-in to say who is calling, and say nothing of a call that panics.
+The proofs about who sees a post, and about sections, rest on that last sentence, so a new release also checks it on all of the saved posts, and won't start if it's false. The rules in src/rules.stet are checked at each save as well, apart from the one that the catalog finishes no chapter, which is only proved. The proofs take the store's word for its tables and indexes, trust sign-in to say who is calling, and say nothing of a call that panics.
 
 Only tested:
-- That what a member is sent is right and complete: previews, counts, order, search, filters, unread marks, which release was last and what it unlocked, and the steps of a report. src/routes.tests takes generated steps both in the real exports and in a plain model, and compares the replies and what's refused. That has one comic and three members, and leaves out paging, the daily limits, the editors' count of reports and the names that they're shown with each, which have scenes.
+- That what a member is sent is right and complete: previews, counts, order, search, filters, sections, unread marks, which release was last and what it unlocked, and the steps of a report. src/routes.tests takes generated steps both in the real exports and in a plain model, and compares the replies and what's refused. That has one comic and three members, and leaves out paging, the daily limits, the editors' count of reports and the names that they're shown with each, which have scenes.
 - That the replies to writes, new posts' ids, the list of one's own hidden posts and the account routes give away nothing about a hidden post, another's ticks or who made a report. src/visibility.tests plays four scenes with a secret and without it, and compares all that the server sends. Of that list, it's proved only that it has the member's own posts, with their own dates and chapters.
 - That an open page is sent nothing when a hidden post is saved, and that the lists' memory doesn't grow with the chapters that posts declare or inherit.
+- That the sections answer within a fifth of a second. test/large_board.py times the built server, and goes by the best of ten calls.
 - That an editor can only add a listed chapter to a post, reading typed chapters, accounts, and the rest of the page.
 
 ## Reading the code
 - share/chapters.stet has sets of chapters, which everything else is compared by.
 - src/state.stet has the saved data, src/rules.stet what no change may do, and src/access.stet who may see what. The main rule is in src/visibility.stet, and src/structure.stet says how saved posts fit together. src/ticks.stet and src/listings.stet say which chapters a reader has finished.
+- share/placing.stet says which section a set of chapters goes in, src/places.stet which one a post is in, and src/sections.stet lists and marks them.
 - src/lookalikes.stet says what a member is meant to know, and src/privacy.stet proves that the queries tell them no more. The steps of that proof are in src/proofs/.
 - src/routes.stet lists the files that export queries and mutations, and site/src/app.stet lists the screens.
 
