@@ -1,7 +1,8 @@
 # Notes
 
 ## Open questions
-There are none.
+- The ticket for links doesn't mention hidden posts. Rule 3 decides for now: to someone who can't see a post, its address stays plain text and opens just as one that never existed. So does a conversation's, if all that's left in it is hidden from them. Is that what you want?
+- Is the board reached under more than one name? For now "on this board" means the host and port in the reader's own address bar, so an address that was copied under another name stays plain text.
 
 ## Rules that always hold
 A *release* is an issue or a volume. A *post* is a conversation's opening or a reply. Each edition divides a comic's posts into *sections*: "No spoilers", its releases by number, and "Not in this edition".
@@ -17,6 +18,8 @@ A *release* is an issue or a volume. A *post* is a conversation's opening or a r
 9. Nobody new gets a name that another account has, apart from the admins added at startup.
 10. In each edition, every undeleted post that I can see is in exactly one section, which is never earlier than its parent's.
 11. Marking a section as read marks only its posts, and only for me. A post that's hidden from me stays as unread as it was.
+12. A link leads to the very post whose address was copied, whatever is written, edited or deleted around it.
+13. Drawing links never changes anyone's saved words, and reading a post marks nothing that it links to as read, unless that's in the same conversation.
 
 ### Who may do what
 | Who | May |
@@ -54,8 +57,19 @@ A *release* is an issue or a volume. A *post* is a conversation's opening or a r
 ### Sections
 - A post belongs to the first release by which the edition has listed all that it needs, inherited chapters included. That goes by the catalog and the posts as they are now, and not by what you ticked. A section's posts are those that you can see and that aren't deleted, folded or not.
 - "By volume" starts at the edition of your last release, or else the first, and leaves out sections with no posts. So do "Previous" and "Next", which open a section with no tab or search chosen. Your shelf links each release whose section has posts, ticked or not.
+- On a phone, a row of "By volume" has its name and chapters on one line, and its three numbers, each with its word, on the next. It only takes more where those don't fit.
 - Anyone who is signed in can open a section's address, and is only refused if its edition or release isn't in the catalog.
 - A section lists conversations by their first post in it, oldest first and 20 to a page, whatever the tab or search.
 - Its search, its tabs, and a card's counts and newest reply go by its own posts. So a title is only searched in the section of its opening post, a card counts posts and not replies, and "Yours" doesn't list your hidden posts there.
 - A conversation that's opened from a section is shown and marked as read whole. The section's posts are highlighted, and the page starts at the one that's highest up. Its way back keeps the tab, search and page.
 - "Mark section as read" asks first, with the number of unread posts. It marks all that are in the section when you answer, even one that came while it was asking.
+
+### Links
+- Each undeleted post has "Copy link". If the browser won't copy, the address is shown to copy by hand.
+- An opening's address is its conversation's. A reply's has the same form, with the reply's own id, so it doesn't say which conversation it's in.
+- A reply's address shows its whole conversation and marks that as read. The page starts at the reply, and only that is highlighted. A folded reply stays folded.
+- The address of a deleted reply, of a conversation with nothing left in it, or of a post that's hidden or never existed says that the post doesn't exist or needs chapters that you haven't ticked, and marks nothing. A page that's open at such an address changes to that too.
+- In a post's text, an address on this board that you could open is drawn as a link, in any comic. Any other stays as it was typed, and so does one that's inside another address.
+- An address starts with http:// or https://. Brackets around it and punctuation after it aren't part of it. A query or fragment is, but the link leaves those out, so it doesn't take you to the writer's section or search.
+- A conversation's link reads its title as the Talk list now gives it, even "Deleted post" or "Reported post". A reply's reads "Ann's reply in Harbor".
+- Titles, previews, the search and the edit form go by the text as it was typed. A link changes no count or order.
