@@ -25,10 +25,11 @@ pub data Post {
   is_own_report_dismissed: Bool,
 }
 
-// Returns the opening post, and then its replies. Each reply is followed by the replies to it.
+// Returns the conversation that the post `id` is in: its opening post, and then its replies. Each
+// reply is followed by the replies to it.
 export query get(user: User, db: State, comic: Int, id: Text) -> List<Post> {
   reader = db.reader(user, comic)
-  laid_out(db, user, reader, threads.one(db, reader, id))
+  laid_out(db, user, reader, threads.opened_by(db, reader, id))
 }
 
 fn laid_out(db: State, user: User, reader: Reader, thread: Thread) -> List<Post> {

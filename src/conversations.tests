@@ -1,4 +1,4 @@
-import test_tabs { css, in_row, wait }
+import test_tabs { becomes_true, css, in_row, wait }
 import server/scenarios
 import ./account { joined, signed_in }
 import ./catalog { add_comic }
@@ -143,5 +143,72 @@ test "a post's label has its own chapters and those of every post above it"
     _ = answer(ann, comic, id, "Later", "3")
     expect ann.open_tab("/comics/{comic.id}/talk/{id}").texts(css(".post .needs"))
       == ["ch. 1", "ch. 1, 5", "ch. 1, 5, 7", "ch. 1, 3"]
+  })
+}
+
+// ## A reply's address
+
+test "a reply's address shows and marks its whole conversation, and highlights only that reply"
+    with scenarios, test_tabs {
+  play(() => {
+    comic = add_comic(signed_in("admin"))
+    (ann, cy) = (up_to_date("ann", comic), up_to_date("cy", comic))
+    harbor = begin_talk(ann, comic, "Harbor", "2")
+    _ = answer(ann, comic, harbor, "lovely art", "")
+    burns = answer(ann, comic, harbor, "it burns", "")
+    tab = cy.open_tab("/comics/{comic.id}/talk/{burns}")
+    expect tab.texts(css(".subject")) == ["Harbor"]
+    expect tab.texts(css(".bubble")) == ["Harbor", "lovely art", "it burns"]
+    expect tab.texts(css(".highlighted .bubble")) == ["it burns"]
+    expect tab.texts(css(".post > .sr-only")) == ["The linked reply"]
+    expect cy.send(Server.talk.list(comic.id)).conversations.map(it => it.unread_count) == [0]
+
+    tab.visit("/comics/{comic.id}/talk/{harbor}")
+    expect tab.count(css(".bubble")) == 3 and tab.count(css(".highlighted")) == 0
+  })
+}
+
+test "the page starts at the reply, and a new one doesn't move it" with scenarios, test_tabs {
+  play(() => {
+    comic = add_comic(signed_in("admin"))
+    (ann, cy) = (up_to_date("ann", comic), up_to_date("cy", comic))
+    harbor = begin_talk(ann, comic, "Harbor", "2")
+    replies = List.filled_by(24, number => answer(ann, comic, harbor, "Reply {number}", ""))
+    tab = cy.open_tab("/comics/{comic.id}/talk/{replies[12]}")
+    wait(1s)
+    linked = css(".bubble", text: "Reply 12")
+    start = tab.bounding_box(linked).y
+    expect 0.0 < start < 350.0
+
+    _ = answer(ann, comic, harbor, "Later", "")
+    expect becomes_true(2s, () => tab.is_visible("Later"))
+    expect tab.bounding_box(linked).y == start
+  })
+}
+
+test "a deleted or hidden reply's address is like one that never existed, and marks nothing"
+    with scenarios, test_tabs {
+  play(() => {
+    admin = signed_in("admin")
+    (comic, other, bo) = (add_comic(admin), add_comic(admin, "Saltmarsh"), joined("bo"))
+    ann = up_to_date("ann", comic)
+    finish(bo, comic, comic.books, 1)
+    harbor = begin_talk(ann, comic, "Harbor", "2")
+    (gone, hidden) =
+      (answer(ann, comic, harbor, "Oops", ""), answer(ann, comic, harbor, "No!", "6"))
+    kept = answer(ann, comic, gone, "What?", "")
+    ann.send(Server.posts.delete(gone))
+
+    for (comic_id, id) in [
+      (comic.id, gone),
+      (comic.id, hidden),
+      (comic.id, "0"),
+      (other.id, kept),
+    ] {
+      expect bo.open_tab("/comics/{comic_id}/talk/{id}").texts(css("h1"))
+        == ["That post doesn't exist, or it needs chapters that you haven't ticked."]
+    }
+
+    expect bo.send(Server.talk.list(comic.id)).conversations.map(it => it.unread_count) == [2]
   })
 }

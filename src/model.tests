@@ -346,8 +346,14 @@ pub fn Model.words(self, at: Int) -> conversations.Words? {
   }
 }
 
+// Returns what the post's address shows, which is nothing if it's refused.
+pub fn Model.opened(self, who: Who, at: Int) -> List<conversations.Post> {
+  if @posts[at].parent is not none and not @can_read(who, at) { return [] }
+  @drawn(who, @opening_of(at))
+}
+
 // Returns the post and all that's drawn under it, or nothing if it isn't drawn.
-pub fn Model.drawn(self, who: Who, at: Int, depth: Int = 0) -> List<conversations.Post> {
+fn Model.drawn(self, who: Who, at: Int, depth: Int = 0) -> List<conversations.Post> {
   post = @posts[at]
   replies = @positions().filter(it => @posts[it].parent == at)
   below = replies.flat_map(it => @drawn(who, it, depth: depth + 1))

@@ -185,7 +185,7 @@ fn Boards.compare_the_rest(self, who: Who) {
       List<conversations.Post>()
     }
 
-    expect shown == if post.parent is none { @model.drawn(who, at) } else { [] }
+    expect shown == @model.opened(who, at)
     expect needs.of_each(shown.map(it => (it.depth, it.gives_away)))
       == shown.map(it => @model.needs_of(it.id))
   }

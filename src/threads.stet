@@ -102,6 +102,18 @@ pub fn one(db: State, reader: Reader, id: Str) -> Thread {
   Thread { posts }
 }
 
+// Returns the conversation that the address of the post `id` opens.
+pub fn opened_by(db: State, reader: Reader, id: Str) -> Thread {
+  post = db.visible_post(reader, id)
+  if not has_address(db, post) { fail state.not_visible() }
+  one(db, reader, post.conversation)
+}
+
+// An opening's address is its conversation's, so it outlasts the opening's words.
+pub fn has_address(db: State, post: VisiblePost) -> Bool {
+  post.parent is none or not db.is_deleted(post)
+}
+
 // A deleted post is kept only to hold up replies that this reader can see. If it were kept for
 // hidden ones too, it would show that there were some.
 fn without_dead_ends(db: State, posts: [VisiblePost]) -> List<VisiblePost> {

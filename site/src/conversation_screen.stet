@@ -15,7 +15,8 @@ import ./post_bubble { PostBubble }
 import ./reading_panel { ReadingPanel }
 import ./section_names { Origin, Slug }
 
-// The parameters after `id` make up an Origin, if it was opened from a section.
+// `id` is the opening's, or a reply's. The parameters after it make up an Origin, if the
+// conversation was opened from a section.
 view ConversationScreen(
   comic: Int,
   id: Text,
@@ -29,6 +30,7 @@ view ConversationScreen(
   live progress = await Server.reading.progress(comic)
   live is_editor = await Server.account.is_editor()
   live posts = await Server.conversations.get(comic, id)
+  live conversation = @posts[0].id
   live needs_of_posts = needs.of_each(@posts.map(post => (post.depth, post.gives_away)))
   var unfolded = Set<Text>()
   live subject = subject_of(@posts, @unfolded)
@@ -40,7 +42,10 @@ view ConversationScreen(
   }
 
   live origin_edition = @listed.editions.first_where(it => it.id == @origin?.edition)
-  live highlighted = if @origin is some(origin) and @origin_edition is some(in_edition) {
+  live is_at_reply = id != @conversation
+  live highlighted = if @is_at_reply {
+    Set.of([id])
+  } else if @origin is some(origin) and @origin_edition is some(in_edition) {
     posts_in(in_edition, origin.section, @posts, @needs_of_posts)
   } else {
     Set<Text>()
@@ -54,11 +59,11 @@ view ConversationScreen(
     restart on @unread
 
     for post_id in @unread { @arrived.add(post_id) }
-    await Server.conversations.mark_read(comic, id, @unread)
+    await Server.conversations.mark_read(comic, @conversation, @unread)
   }
 
   // Back and Forward return to where the reader was.
-  task start_at_section {
+  task start_at_highlight {
     first = @posts.first_where(post => @highlighted.has(post.id)) else return
     if router.arrival is not :back_forward { Window.scroll_to("post-{first.id}") }
   }
@@ -78,6 +83,7 @@ view ConversationScreen(
         </a>
       }
       <h2 class="subject">{@subject}</h2>
+      why_highlighted = if @is_at_reply { "The linked reply" } else { "In this section" }
       for at, post in @posts {
         <PostBubble
           post={post}
@@ -86,7 +92,7 @@ view ConversationScreen(
           finished={@progress.finished}
           is_editor={@is_editor}
           is_new={@arrived.has(post.id)}
-          is_highlighted={@highlighted.has(post.id)}
+          highlight={if @highlighted.has(post.id) { why_highlighted } else { none }}
           is_folded={is_folded(post, @unfolded)}
           on.unfold={@unfolded.add(post.id)}
         />

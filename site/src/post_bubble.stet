@@ -19,8 +19,8 @@ const deepest_indent = 4
 
 type Mode = reading | replying | editing
 
-// A reported post `is_folded` until the reader chooses to `unfold` it. A post `is_highlighted` if
-// it's in the section from which its conversation was opened.
+// A reported post `is_folded` until the reader chooses to `unfold` it. A post that's
+// highlighted has a `highlight`, which tells a screen reader why.
 pub view PostBubble(
   post: Post,
   needs: Needs,
@@ -28,7 +28,7 @@ pub view PostBubble(
   finished: Chapters,
   is_editor: Bool,
   is_new: Bool,
-  is_highlighted: Bool,
+  highlight: Str?,
   is_folded: Bool,
   on.unfold,
 ) {
@@ -38,10 +38,10 @@ pub view PostBubble(
     id="post-{post.id}"
     class="post indent-{min(post.depth, deepest_indent)}"
     class.own={post.is_own}
-    class.highlighted={is_highlighted}
+    class.highlighted={highlight is not none}
     tabindex="-1"
   >
-    if is_highlighted { <span class="sr-only">"In this section"</span> }
+    if highlight is some(why) { <span class="sr-only">{why}</span> }
     if post.words is some(words) {
       <Byline post={post} needs={needs} is_new={is_new}/>
       if is_folded {
