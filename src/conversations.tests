@@ -212,3 +212,28 @@ test "a deleted or hidden reply's address is like one that never existed, and ma
     expect bo.send(Server.talk.list(comic.id)).conversations.map(it => it.unread_count) == [2]
   })
 }
+
+test "each undeleted post's address can be copied, however its conversation was opened"
+    with scenarios, test_tabs {
+  play(() => {
+    comic = add_comic(signed_in("admin"))
+    (ann, cy) = (up_to_date("ann", comic), up_to_date("cy", comic))
+    harbor = begin_talk(ann, comic, "Harbor", "2")
+    gone = answer(ann, comic, harbor, "Oops", "")
+    burns = answer(ann, comic, gone, "it burns", "")
+    ann.send(Server.posts.delete(gone))
+
+    talk = "/comics/{comic.id}/talk"
+    for path in ["{talk}/{harbor}?edition={comic.books}&section=1", "{talk}/{burns}"] {
+      tab = cy.open_tab(path)
+      expect tab.count(css(".post")) == 3 and tab.count("Copy link") == 2
+      for id in [copy harbor, copy burns] {
+        tab.click(css("#post-{id} button", text: "Copy link"))
+        expect tab.copied() == "https://page.test{talk}/{id}"
+        wait(1s)
+      }
+
+      expect tab.texts(css(".toast")).any(it => it.contains("Link copied"))
+    }
+  })
+}

@@ -3,11 +3,13 @@ import avatar { Avatar }
 import drafts
 import icons { Icon }
 import widgets/relative_time { RelativeTime }
+import ../../share/addresses { Target }
 import ../../share/chapters { Chapters }
 import ../../share/needs { Needs }
 import ../../src/catalog { Catalog }
 import ../../src/conversations { Post, Words }
 import ./badges { NeedsBadge, UnlockedBadge }
+import ./copy_link_button { CopyLinkButton }
 import ./delete_button { DeleteButton }
 import ./editor_tools { EditorTools }
 import ./reply_form { ReplyForm }
@@ -142,6 +144,7 @@ view Actions(
     <button class="ghost small" on.click={on.choose(:replying)}>
       <Icon name={icons.reply}/>"Reply"
     </button>
+    <CopyLinkButton to={Target { comic: of.id, id: post.id }}/>
     if post.is_own {
       <button class="ghost small" on.click={on.choose(:editing)}>
         <Icon name={icons.pencil}/>"Edit"

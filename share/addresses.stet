@@ -1,0 +1,90 @@
+// The addresses of posts, and finding them in what people write.
+
+// The post that an address names. A reply's address doesn't name its conversation, so it can't tell
+// anyone where a hidden reply is.
+pub data Target { comic: Int, id: Text }
+
+pub fn Target.path(self) -> Href { "/comics/{@comic}/talk/{@id}" }
+
+// `host` includes any port. Only the page knows whether it's this board's.
+pub data Address { host: Text, target: Target }
+
+pub fn Address.is_on(self, host: Str) -> Bool { @host.equals_no_case_ascii(host) }
+
+// Part of a text, as it was typed. It's either one address, or what lies between them.
+pub data Piece { text: Text, address: Address? = none }
+
+const digits = ascii_set("0123456789")
+const in_host = ascii_set_where(c => is_letter_or_digit(c) or ".-_:[]".has(c))
+const in_word = ascii_set_where(c => is_letter_or_digit(c) or "-_%/".has(c))
+const in_any_address = ascii_set_where(c => is_letter_or_digit(c) or "-_%/.~:?#&=+@".has(c))
+
+fn is_letter_or_digit(c: u8) -> Bool { c is 'a'..='z' | 'A'..='Z' | '0'..='9' }
+
+// Cuts the text before and after each address that has the form of a post's.
+pub fn split(text: Str) -> List<Piece> {
+  var pieces = List<Piece>(), done = 0, at = 0
+  while text.bytes[at..].find_bytes("://") is some(offset) {
+    host_start = at + offset + "://".size
+    if scheme_size(text.bytes[at..host_start]) is some(size)
+        and read_from_host(text, host_start) is some((address, end)) {
+      start = host_start - size
+      if done < start { pieces.push(Piece { text: text[done..start] }) }
+      pieces.push(Piece { text: text[start..end], address })
+      (done, at) = (end, end)
+    } else {
+      // Some other address may have a post's inside it, which is then just a part of that one.
+      at = text.bytes.skip(host_start, in_any_address)
+    }
+  }
+
+  if done < text.size { pieces.push(Piece { text: text[done..] }) }
+  pieces
+}
+
+fn scheme_size(before_host: [u8]) -> Size? {
+  if before_host.ends_with_no_case_ascii("https://") { return "https://".size }
+  if before_host.ends_with_no_case_ascii("http://") { "http://".size } else { none }
+}
+
+// Returns the address whose host begins at `start`, and where it ends.
+fn read_from_host(text: Str, start: Int) -> (Address, Int)? {
+  host_end = text.bytes.skip(start, in_host)
+  comic_start = try after(text, host_end, "/comics/")
+  comic_end = text.bytes.skip(comic_start, digits)
+  comic = try text[comic_start..comic_end].parse_digits(10)
+  id_start = try after(text, comic_end, "/talk/")
+  id_end = word_end(text, id_start)
+  id = text[id_start..id_end]
+  if id.is_empty() or id.has('/') { return none }
+
+  address = Address { host: text[start..host_end], target: Target { comic, id } }
+  (address, fragment_end(text, query_end(text, id_end)))
+}
+
+// A question mark is only punctuation, unless a name and "=" follow it.
+fn query_end(text: Str, start: Int) -> Int {
+  name_start = after(text, start, "?") else return start
+  first_value = after(text, word_end(text, name_start), "=") else return start
+  rest = text.bytes[first_value..text.bytes.skip(first_value, in_any_address)]
+  word_end(
+    text,
+    if rest.find_last('=') is some(last) { first_value + last + 1 } else { first_value },
+  )
+}
+
+fn fragment_end(text: Str, start: Int) -> Int {
+  name_start = after(text, start, "#") else return start
+  end = word_end(text, name_start)
+  if end == name_start { start } else { end }
+}
+
+// A word may have punctuation inside it, but doesn't end with any.
+fn word_end(text: Str, start: Int) -> Int {
+  word = text.bytes[start..text.bytes.skip(start, in_word)]
+  start + (word.find_last_where(is_letter_or_digit) else return start) + 1
+}
+
+fn after(text: Str, at: Int, expected: Str) -> Int? {
+  if text.bytes[at..].starts_with(expected) { at + expected.size } else { none }
+}

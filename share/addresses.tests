@@ -1,0 +1,102 @@
+import codec
+
+// In these texts, @ stands for the address of the post "ab12" in comic 7.
+fn typed(text: Str) -> Text {
+  text.replace("@", "https://board.example/comics/7/talk/ab12")
+}
+
+// Returns the text with each address replaced by its host, comic and id.
+fn found_in(text: Str) -> Text {
+  pieces = split(typed(text)).map(piece => {
+    Address { host, target } = piece.address else return piece.text
+    "«{host} {target.comic} {target.id}»"
+  })
+
+  pieces.join("").replace("«board.example 7 ab12»", "LINK")
+}
+
+test "brackets and punctuation aren't part of an address" {
+  for text in [
+    "@",
+    "See @, and (@).",
+    "[@] <@> \{@} [see](@)",
+    "\"@\" '@' “@” 「@」 *@* _@_ `@`",
+    "@. @! @? @: @; @... @?! @- @/ @#",
+    "@'s",
+    "@…and",
+    "@—and",
+    "@.Next",
+    "@?Really",
+    "@,@",
+    "@\n@",
+    "見て@。",
+  ] {
+    expect found_in(text) == text.replace("@", "LINK")
+  }
+}
+
+test "a query or a fragment is part of an address, but not what follows that" {
+  from_section = "@?edition=2&section=no-spoilers&show=own&search=a%20b...~_-&page=12"
+  expect found_in("({from_section}).") == "(LINK)."
+  expect found_in("{from_section}.Next") == "LINK.Next"
+  expect found_in("{from_section}, {from_section}?") == "LINK, LINK?"
+  expect found_in("@?search= @#top. @?page=2#top") == "LINK LINK. LINK"
+}
+
+test "an address has any host, and either scheme in any case" {
+  expect found_in("HTTP://Nas.lan:8080/comics/12/talk/0f") == "«Nas.lan:8080 12 0f»"
+  expect found_in("http://[::1]:8080/comics/1/talk/0f") == "«[::1]:8080 1 0f»"
+  expect found_in("@3 @-b") == "«board.example 7 ab123» «board.example 7 ab12-b»"
+
+  address = Address { host: "Nas.lan:8080", target: Target { comic: 1, id: "0f" } }
+  expect address.is_on("nas.lan:8080")
+  expect ["nas.lan", "nas.lan:80", "my.nas.lan:8080"].all(host => not address.is_on(host))
+}
+
+test "other addresses are left alone, even with a post's inside them" {
+  for text in [
+    "", "://", "https://", "https://board.example/comics/7/shelf", "@/more",
+    "https://board.example/comics/7/talk/", "https://board.example/comics/x/talk/ab12",
+    "https://board.example/comics/99999999999999999999/talk/ab12", "/comics/7/talk/ab12",
+    "ftp://board.example/comics/7/talk/ab12", "https://other.example/?next=@",
+    "https://other.example/2020/@", "https://other.example/board.example/comics/7/talk/ab12",
+  ] {
+    expect found_in(text) == typed(text)
+  }
+
+  expect found_in("https://other.example/a,@ https://other.example (@)")
+    == "https://other.example/a,LINK https://other.example (LINK)"
+}
+
+test "a copied address is read back as the same post, whatever is written around it" (
+  comic: Size,
+  bytes: [u8; 12],
+  before: Text,
+  behind: Text,
+) {
+  target = Target { comic, id: codec.hex(bytes) }
+  piece = Piece {
+    text: "https://board.example{target.path()}",
+    address: Address { host: "board.example", target },
+  }
+
+  expect split("{before} {piece.text} {behind}").has(piece)
+}
+
+// Random text seldom has an address, so these texts are made from parts of one.
+const scraps: List<Text> = [
+  "@", "https://", "://", "http", "/comics/", "7", "/talk/", "a", "?", "=", "#", "/", ".", " ", "é",
+]
+
+type Scrap = Int where 0 <= it < 15
+
+test "the pieces make up the text, and each address among them is one by itself" (
+  picks: List<Scrap>,
+) {
+  text = typed(picks.map(it => scraps[it]).join(""))
+  pieces = split(text)
+  expect pieces.map(it => it.text).join("") == text
+  for piece in pieces {
+    if piece.address is not none { expect split(piece.text) == [piece] }
+  }
+}
