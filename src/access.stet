@@ -148,6 +148,23 @@ pub fn State.visible_post(self, reader: Reader, id: Str) -> VisiblePost {
   @visible_in(reader, conversation).first_where(it => it.id == id) else fail not_visible()
 }
 
+// Returns the conversation of each of those posts that the reader may see. It walks each
+// conversation only once.
+pub fn State.conversations_of(self, reader: Reader, ids: [Text]) -> List<Text> {
+  var walked = Set<Text>(), shown = Set<Text>(), found = List<Text>()
+  for id in ids {
+    conversation = @posts.read(id, post => post.conversation) else continue
+    if not walked.has(conversation) {
+      walked.add(conversation)
+      for post in @visible_in(reader, conversation) { shown.add(post.id) }
+    }
+
+    if shown.has(id) { found.push(conversation) }
+  }
+
+  found
+}
+
 // This is the one answer for a post that's hidden and for one that doesn't exist.
 pub fn not_visible() -> calls.CallError {
   calls.not_found("That post doesn't exist, or it needs chapters that you haven't ticked.")

@@ -26,6 +26,7 @@ test "each route keeps users apart" with scenarios {
 
     // Members share the talk that they've both read far enough for.
     :shared("/_calls/conversations/*"),
+    :shared("/_calls/links/*"),
     :shared("/_calls/talk/*"),
     :shared("/_calls/sections/*"),
     :shared("/_calls/unlocked/*"),

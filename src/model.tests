@@ -1,11 +1,13 @@
 // A slow, plain model of the whole board, written from SPEC.md and NOTES.md. It shares no logic
 // with the server. routes.tests takes generated steps in both, and compares what each member is
 // sent.
+import ../share/addresses { Target }
 import ../share/chapters { Chapters }
 import ../share/needs { Needs }
 import ../share/notation { ch }
 import ../share/placing { Section }
 import ./conversations
+import ./links { Link }
 import ./posts { HiddenPost }
 import ./sections { Row }
 import ./state { Reason }
@@ -35,6 +37,7 @@ pub type Action =
   | correct(Shelf, Mask)  // With no chapters, this removes the release.
   | begin(Word, Mask)
   | reply(Word, Mask)
+  | link(Word, Mask, to: u8)  // A reply that also has the address of any earlier post.
   | revise(Word, Mask)
   | delete
   | open
@@ -53,6 +56,7 @@ pub data Post {
   chapters: Mask,
   title: Word?,
   body: Word?,  // This is none once it's deleted.
+  linked: Int? = none,  // The post whose address follows that word.
   is_edited: Bool = false,
   reports: Map<Who, Reason> = Map(),
   dismissed: Set<Who> = Set(),  // Whose reports were dismissed since its words last changed.
@@ -196,12 +200,20 @@ pub fn Model.apply(edit self, who: Who, action: Action, at: Int, new_id: Text) -
       if not @can_read(who, at) or not includes(@finished(who), chapters) { return false }
       @posts.push(Post { id: new_id, parent: at, author: who, chapters, title: none, body: word })
     }
+    :link(word, chapters, to) => {
+      linked = @pick_post(to)
+      if not @apply(who, :reply(word, chapters), at, new_id) { return false }
+      @posts[@posts.size - 1].linked = linked
+    }
     :revise(word, more) => {
       if @posts[at].author != who or not @can_read(who, at) { return false }
       if not includes(@finished(who), more) { return false }
       edit post = @posts[at]
-      if post.body != word { (post.is_edited, post.dismissed) = (true, Set()) }
-      (post.body, post.chapters) = (word, post.chapters | more)
+      if post.body != word or post.linked is not none {
+        (post.is_edited, post.dismissed) = (true, Set())
+      }
+
+      (post.body, post.linked, post.chapters) = (word, none, post.chapters | more)
     }
     :delete => {
       if @posts[at].author != who { return false }
@@ -296,15 +308,9 @@ pub fn Model.summary(self, who: Who, opening: Int) -> Summary {
 fn Model.card(self, who: Who, opening: Int, own: [Int]) -> Summary {
   post = @posts[opening]
   replies = own.filter(at => at != opening)
-  title: Text = if not @reported_for(opening).is_empty() {
-    "Reported post"
-  } else {
-    @words(opening)?.title else "Deleted post"
-  }
-
   Summary {
     id: post.id,
-    title,
+    title: @title(opening),
     needs: chapters_of(post.chapters),
     opening: @preview(opening),
     reply_count: replies.size,
@@ -314,6 +320,11 @@ fn Model.card(self, who: Who, opening: Int, own: [Int]) -> Summary {
     post_count: own.size,
     unlocked_count: own.count(at => @is_unlocked(who, at)),
   }
+}
+
+fn Model.title(self, opening: Int) -> Text {
+  if not @reported_for(opening).is_empty() { return "Reported post" }
+  @words(opening)?.title else "Deleted post"
 }
 
 pub fn Model.gain(self, who: Who, opening: Int) -> Gain {
@@ -327,9 +338,9 @@ fn Model.gain_among(self, who: Who, own: [Int]) -> Gain {
 }
 
 fn Model.preview(self, at: Int) -> Preview? {
-  body = try @posts[at].body
+  body = try @words(at)?.body
   if not @reported_for(at).is_empty() { return none }
-  Preview { author: @author(at), written_at: written_at(at), excerpt: body.name }
+  Preview { author: @author(at), written_at: written_at(at), excerpt: body }
 }
 
 fn Model.author(self, at: Int) -> Text {
@@ -341,7 +352,7 @@ pub fn Model.words(self, at: Int) -> conversations.Words? {
   body = try post.body
   conversations.Words {
     title: post.title.map(it => Text(it.name)),
-    body: Text(body.name),
+    body: @typed(body, post.linked),
     is_edited: post.is_edited,
   }
 }
@@ -391,4 +402,32 @@ pub fn Model.own_hidden(self, who: Who) -> List<HiddenPost> {
     if post.author != who or post.body is none or @may_see(who, at) { return none }
     HiddenPost { id: post.id, written_at: written_at(at), gives_away: chapters_of(post.chapters) }
   })
+}
+
+// ## Links
+
+pub fn Model.pick_post(self, number: u8) -> Int { Int(number) % @posts.size }
+
+pub fn Model.typed(self, word: Word, linked: Int?) -> Text {
+  at = linked else return word.name
+  "{word.name} (https://board.example/comics/1/talk/{@posts[at].id})."
+}
+
+// Returns none if the post's address stays plain text.
+pub fn Model.link_to(self, who: Who, at: Int) -> Link? {
+  (post, title) = (@posts[at], @title(@opening_of(at)))
+  to = Target { comic: 1, id: post.id }
+  if post.parent is none {
+    return if @readable_in(who, at).is_empty() { none } else { Link { to, label: title } }
+  }
+
+  if @can_read(who, at) { Link { to, label: "{post.author.name}'s reply in {title}" } } else { none }
+}
+
+// Returns the links in the conversation that the post's address shows, by id.
+pub fn Model.links_at(self, who: Who, at: Int) -> List<Link> {
+  if @opened(who, at).is_empty() { return [] }
+  own = @readable_in(who, @opening_of(at))
+  linked = @positions().filter(other => own.any(it => @posts[it].linked == other))
+  linked.filter_map(it => @link_to(who, it)).sorted_by(it => it.to.id)
 }

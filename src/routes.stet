@@ -7,6 +7,7 @@ import ./catalog
 import ./comics
 import ./conversations
 import ./library
+import ./links
 import ./people
 import ./posts
 import ./privacy  // so that it's proved
@@ -32,6 +33,7 @@ pub fn add(edit router: backend.Router) {
   comics.add_routes(edit router)
   conversations.add_routes(edit router)
   library.add_routes(edit router)
+  links.add_routes(edit router)
   people.add_routes(edit router)
   posts.add_routes(edit router)
   reading.add_routes(edit router)

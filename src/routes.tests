@@ -5,6 +5,7 @@ import server/backend { fake_user, Tx }
 import server/saved_state { fake_tx }
 import ../share/needs
 import ../share/notation
+import ./links
 import ./model {
   Action, chapters_of, Edition, every_section, Mask, Model, picked, Shelf, Who, Word,
 }
@@ -79,6 +80,10 @@ fn send(edit db: State, edit tx: Tx, board: Model, action: Action, at: Int) -> T
     }
     :reply(word, mask) => {
       reply = Reply { body: Text(word.name), gives_away: picked(mask) }
+      return posts.reply_directly(edit db, edit tx, comic, id, reply)
+    }
+    :link(word, mask, to) => {
+      reply = Reply { body: board.typed(word, board.pick_post(to)), gives_away: picked(mask) }
       return posts.reply_directly(edit db, edit tx, comic, id, reply)
     }
     :revise(word, mask) => {
@@ -170,6 +175,25 @@ fn Boards.compare_sections(self, who: Who, edition: Edition, show: Filter, searc
   expect sections.list(user, @real, comic, none).edition == (@model.last_release(who) else 0) / 2
 }
 
+fn Boards.compare_links(self, who: Who) {
+  user = fake_user(who.name)
+  for at, post in @model.posts {
+    found = links.in_conversation(user, @real, comic, post.id) catch calls.CallError(refusal) {
+      expect refusal.message == state.not_visible().message and @model.opened(who, at).is_empty()
+      continue
+    }
+
+    expect not @model.opened(who, at).is_empty()
+    expect found.sorted_by(it => it.to.id) == @model.links_at(who, at)
+  }
+
+  // Few of the steps write a link, so this asks for one to every post.
+  ids = @model.posts.map(it => it.id)
+  expected = List.filled_by(ids.size, at => @model.link_to(who, at)).filter_map(it => it)
+  expect links.to_posts(@real, user, comic, ids).sorted_by(it => it.to.id)
+    == expected.sorted_by(it => it.to.id)
+}
+
 fn Boards.compare_progress(self, who: Who) {
   progress = reading.progress(fake_user(who.name), @real, comic)
   expect progress.finished == chapters_of(@model.finished(who))
@@ -224,6 +248,7 @@ test "every reply and refusal agrees with the model, after each step" (steps: [S
     boards.compare_lists(step.viewer, :everything, [])
     boards.compare_lists(step.viewer, step.show, step.search[..step.back % 3])
     boards.compare_the_rest(step.viewer)
+    boards.compare_links(step.viewer)
     for edition in [Edition(0), 1] {
       boards.compare_sections(step.viewer, edition, :everything, [])
       boards.compare_sections(step.viewer, edition, step.show, step.search[..step.back % 3])

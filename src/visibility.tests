@@ -8,6 +8,7 @@ import ../share/placing { Section }
 import ./account { joined, signed_in }
 import ./catalog { add_comic, releases_in, Sample }
 import ./conversations
+import ./links
 import ./main { play }
 import ./people { invited }
 import ./posts { answer, begin_talk, Opening, Revision, up_to_date }
@@ -40,6 +41,7 @@ test "nothing gives away a hidden post, even to an admin" with scenarios {
     })
 
     ann.send(Server.posts.delete(doomed))
+    _ = answer(ann, comic, open, links_to(comic, [copy doomed, copy cat, copy dog]), "")
     for target in [made.body.replace("\"", ""), dog] {
       for outsider in [copy bo, copy admin] { try_every_write(outsider, comic, open, target) }
     }
@@ -62,6 +64,7 @@ test "nothing gives away that a hidden post was edited, reported or moderated" w
     own = answer(bo, comic, cat, "Me too", "")
     finale = begin_talk(ann, comic, "Finale", "12")
     _ = begin_talk(bo, comic, "Newer", "3")
+    _ = answer(ann, comic, open, links_to(comic, [copy cat, copy dog, copy own, copy finale]), "")
     untick(bo, comic, comic.books, 2)
 
     _ = worlds.secretly(owner: ann, outsiders: [copy bo, copy admin, anonymous()], () => {
@@ -136,6 +139,10 @@ fn report_both(member: TestClient, comic: Sample, first: Str, second: Str) -> Re
   member.post_call(Server.reports.set(comic.id, second, :abuse))
 }
 
+fn links_to(comic: Sample, ids: [Text]) -> Text {
+  ids.map(id => "https://page.test/comics/{comic.id}/talk/{id}").join(" ")
+}
+
 // These writes have inputs that must agree with each other, so the test can't make them up.
 fn try_every_write(member: TestClient, comic: Sample, open: Str, target: Str) {
   words = conversations.Words { title: none, body: "Cat", is_edited: false }
@@ -147,6 +154,10 @@ fn try_every_write(member: TestClient, comic: Sample, open: Str, target: Str) {
   _ = member.post_call(Server.posts.revise(comic.id, target, change))
   _ = member.post_call(Server.posts.delete(target))
   _ = member.post_call(Server.conversations.mark_read(comic.id, open, [target]))
+  for id in [open, target] {
+    _ = member.post_call(Server.links.in_conversation(comic.id, id))
+  }
+
   for section in [Section.no_spoilers, :release(2), :not_in_edition] {
     _ = member.post_call(Server.sections.get(comic.id, comic.books, section))
     _ = member.post_call(Server.sections.mark_read(comic.id, comic.books, section))

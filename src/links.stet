@@ -1,0 +1,49 @@
+// What the links in a conversation read. A post is saved as it was typed, and its links are worked
+// out for each reader, so they follow later changes and never name a hidden post.
+import server/backend { User }
+import ../share/addresses { Target }
+import ./state { Reader, State, VisiblePost, Words }
+import ./threads { Thread }
+
+pub data Link { to: Target, label: Text }
+
+// Returns a link for each address in the conversation that the caller could open, taking every
+// host for this board's. `id` is as for conversations.get.
+export query in_conversation(user: User, db: State, comic: Int, id: Text) -> List<Link> {
+  thread = threads.opened_by(db, db.reader(user, comic), id)
+  named = ids_by_comic(thread.posts.map(post => db.words_of(post)))
+  named.map(((linked_comic, ids)) => to_posts(db, user, linked_comic, ids)).flat_map(it => it)
+}
+
+fn ids_by_comic(written: [Words?]) -> List<(Int, List<Text>)> {
+  var ids = Map<Int, List<Text>>()
+  for words in written {
+    for piece in addresses.split(words?.body else continue) {
+      Target { comic, id } = piece.address?.target else continue
+      ids.get_or_insert(comic, []).push(id)
+    }
+  }
+
+  ids.map((comic, own) => (comic, own))
+}
+
+// This goes by conversation, since a thousand links may all lead into the same long one.
+pub fn to_posts(db: State, user: User, comic: Int, ids: [Text]) -> List<Link> {
+  reader = db.reader(user, comic) catch _ { return [] }  // There's no such comic.
+  wanted = Set.of(ids)
+  conversations = Set.of(db.conversations_of(reader, ids)).into_list()
+  conversations.map(it => to_conversation(db, reader, it, wanted)).flat_map(it => it)
+}
+
+fn to_conversation(db: State, reader: Reader, id: Str, wanted: Set<Text>) -> List<Link> {
+  thread = threads.one(db, reader, id) catch _ { return [] }  // There's nothing left in it.
+  title = thread.title(db)
+  linked = thread.posts.filter(post => wanted.has(post.id))
+  linked.map(post => link_to(db, reader, post, title)).filter_map(it => it)
+}
+
+fn link_to(db: State, reader: Reader, post: VisiblePost, title: Str) -> Link? {
+  if not threads.has_address(db, post) { return none }
+  label: Text = if post.parent is none { title } else { "{db.author_of(post)}'s reply in {title}" }
+  Link { to: Target { comic: reader.comic, id: post.id }, label }
+}
