@@ -2,7 +2,6 @@
 
 ## Open questions
 - The ticket for links doesn't mention hidden posts. Rule 3 decides for now: to someone who can't see a post, its address stays plain text and opens just as one that never existed. So does a conversation's, if all that's left in it is hidden from them. Is that what you want?
-- Is the board reached under more than one name? For now "on this board" means the host and port in the reader's own address bar, so an address that was copied under another name stays plain text.
 
 ## Rules that always hold
 A *release* is an issue or a volume. A *post* is a conversation's opening or a reply. Each edition divides a comic's posts into *sections*: "No spoilers", its releases by number, and "Not in this edition".
@@ -70,6 +69,7 @@ A *release* is an issue or a volume. A *post* is a conversation's opening or a r
 - A reply's address shows its whole conversation and marks that as read. The page starts at the reply, and only that is highlighted. A folded reply stays folded.
 - The address of a deleted reply, of a conversation with nothing left in it, or of a post that's hidden or never existed says that the post doesn't exist or needs chapters that you haven't ticked, and marks nothing. A page that's open at such an address changes to that too.
 - In a post's text, an address on this board that you could open is drawn as a link, in any comic. Any other stays as it was typed, and so does one that's inside another address.
-- An address starts with http:// or https://. Brackets around it and punctuation after it aren't part of it. A query or fragment is, but the link leaves those out, so it doesn't take you to the writer's section or search.
+- An address is on this board if it starts with http:// or https://, and then has the host and port in your own address bar, or a name that's in the setting HOSTS.
+- Brackets around an address and punctuation after it aren't part of it. A query or fragment is, but the link leaves those out, so it doesn't take you to the writer's section or search.
 - A conversation's link reads its title as the Talk list now gives it, even "Deleted post" or "Reported post". A reply's reads "Ann's reply in Harbor".
 - Titles, previews, the search and the edit form go by the text as it was typed. A link changes no count or order.

@@ -6,10 +6,17 @@ pub data Target { comic: Int, id: Text }
 
 pub fn Target.path(self) -> Href { "/comics/{@comic}/talk/{@id}" }
 
-// `host` includes any port. Only the page knows whether it's this board's.
+// `host` includes any port.
 pub data Address { host: Text, target: Target }
 
-pub fn Address.is_on(self, host: Str) -> Bool { @host.equals_no_case_ascii(host) }
+// `own_host` is the one in the reader's address bar. A name that has no port stands for every port,
+// as it does in the setting HOSTS.
+pub fn Address.is_on_board(self, own_host: Text?, board_names: [Text]) -> Bool {
+  if own_host is some(own) and @host.equals_no_case_ascii(own) { return true }
+  board_names.any(
+    name => @host.equals_no_case_ascii(name) or @host.starts_with_no_case_ascii("{name}:")
+  )
+}
 
 // Part of a text, as it was typed. It's either one address, or what lies between them.
 pub data Piece { text: Text, address: Address? = none }

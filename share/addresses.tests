@@ -47,10 +47,18 @@ test "an address has any host, and either scheme in any case" {
   expect found_in("HTTP://Nas.lan:8080/comics/12/talk/0f") == "«Nas.lan:8080 12 0f»"
   expect found_in("http://[::1]:8080/comics/1/talk/0f") == "«[::1]:8080 1 0f»"
   expect found_in("@3 @-b") == "«board.example 7 ab123» «board.example 7 ab12-b»"
+}
 
+test "an address is on the board if it has the reader's host and port, or one of the board's names" {
   address = Address { host: "Nas.lan:8080", target: Target { comic: 1, id: "0f" } }
-  expect address.is_on("nas.lan:8080")
-  expect ["nas.lan", "nas.lan:80", "my.nas.lan:8080"].all(host => not address.is_on(host))
+  expect address.is_on_board("nas.lan:8080", []) and not address.is_on_board("nas.lan", [])
+  for name in ["nas.lan", "NAS.lan:8080"] {
+    expect address.is_on_board(none, ["board.example", name])
+  }
+
+  for other in ["nas.lan:80", "my.nas.lan:8080", "nas", "lan", "*"] {
+    expect not address.is_on_board(other, [other])
+  }
 }
 
 test "other addresses are left alone, even with a post's inside them" {

@@ -1,5 +1,7 @@
 // What the links in a conversation read. A post is saved as it was typed, and its links are worked
 // out for each reader, so they follow later changes and never name a hidden post.
+import error
+import settings
 import server/backend { User }
 import ../share/addresses { Target }
 import ./state { Reader, State, VisiblePost, Words }
@@ -7,12 +9,18 @@ import ./threads { Thread }
 
 pub data Link { to: Target, label: Text }
 
-// Returns a link for each address in the conversation that the caller could open, taking every
-// host for this board's. `id` is as for conversations.get.
+// Returns a link for each address in the conversation that the caller could open. The page leaves
+// out those on other sites, since only it knows its own host. `id` is as for conversations.get.
 export query in_conversation(user: User, db: State, comic: Int, id: Text) -> List<Link> {
   thread = threads.opened_by(db, db.reader(user, comic), id)
   named = ids_by_comic(thread.posts.map(post => db.words_of(post)))
   named.map(((linked_comic, ids)) => to_posts(db, user, linked_comic, ids)).flat_map(it => it)
+}
+
+// An address may have been copied by someone who calls the board by another of its names.
+export query board_names(_user: User) -> List<Text> {
+  names = settings.list("HOSTS") catch invalid { fail error.other("links: {invalid}") }
+  names else []
 }
 
 fn ids_by_comic(written: [Words?]) -> List<(Int, List<Text>)> {

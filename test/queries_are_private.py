@@ -13,6 +13,7 @@ EXCEPTIONS = {
     "account.is_admin": "It's given only the caller, and no saved data.",
     "account.is_editor": "It's given only the caller, and no saved data.",
     "account.my_name": "It reads only the caller's name.",
+    "links.board_names": "It reads only the setting HOSTS, and no saved data.",
     "people.list": "It's only for admins, and reads only accounts and names.",
     "posts.own_hidden": "It's meant to tell an author of their own hidden posts. It's proved to list "
     "no others, and src/visibility.tests checks that it says nothing of them.",

@@ -7,10 +7,12 @@ import ../../share/placing { Placer, Section }
 import ../../src/account
 import ../../src/catalog { Edition }
 import ../../src/conversations { Post }
+import ../../src/links
 import ../../src/reading
 import ../../src/talk { Filter, Search }
 import ./comic_header { ComicHeader }
 import ./layout { Shell }
+import ./linked_text
 import ./post_bubble { PostBubble }
 import ./reading_panel { ReadingPanel }
 import ./section_names { Origin, Slug }
@@ -30,6 +32,9 @@ view ConversationScreen(
   live progress = await Server.reading.progress(comic)
   live is_editor = await Server.account.is_editor()
   live posts = await Server.conversations.get(comic, id)
+  live linked = await Server.links.in_conversation(comic, id)
+  live board_names = await Server.links.board_names()
+  live link_labels = linked_text.labels_for(@linked, @board_names)
   live conversation = @posts[0].id
   live needs_of_posts = needs.of_each(@posts.map(post => (post.depth, post.gives_away)))
   var unfolded = Set<Text>()
@@ -87,6 +92,7 @@ view ConversationScreen(
       for at, post in @posts {
         <PostBubble
           post={post}
+          link_labels={@link_labels}
           needs={@needs_of_posts[at]}
           of={@listed}
           finished={@progress.finished}

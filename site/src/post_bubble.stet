@@ -12,6 +12,7 @@ import ./badges { NeedsBadge, UnlockedBadge }
 import ./copy_link_button { CopyLinkButton }
 import ./delete_button { DeleteButton }
 import ./editor_tools { EditorTools }
+import ./linked_text { Labels, LinkedText }
 import ./reply_form { ReplyForm }
 import ./report_menu { ReportMenu }
 import ./revision_form { RevisionForm }
@@ -25,6 +26,7 @@ type Mode = reading | replying | editing
 // highlighted has a `highlight`, which tells a screen reader why.
 pub view PostBubble(
   post: Post,
+  link_labels: Labels,
   needs: Needs,
   of: Catalog,
   finished: Chapters,
@@ -49,7 +51,7 @@ pub view PostBubble(
       if is_folded {
         <Fold post={post} on.unfold={on.unfold()}/>
       } else if @mode is not :editing {
-        <p class="bubble">{words.body.trim()}</p>
+        <p class="bubble"><LinkedText text={words.body.trim()} labels={link_labels}/></p>
       }
       if not post.reporters.is_empty() { <Reporters post={post}/> }
       match @mode {

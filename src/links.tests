@@ -1,0 +1,284 @@
+import calls { Edit }
+import test_tabs { becomes_true, BrowserTab, css, wait }
+import server/scenarios { TestClient, kill, start }
+import ./account { joined, signed_in }
+import ./catalog { EditionDetails, Sample }
+import ./comics { Comic }
+import ./main { play, play_with }
+import ./posts { answer, begin_talk, Opening, Revision }
+import ./reading { catch_up, finish, untick }
+import ./reports { case_of }
+import ./talk
+
+// Volume 1 has 1-4, and Volume 2 has 5-8. Ann, Bo and Cy have ticked both, and nobody has opened
+// anyone else's conversation.
+//
+//     Harbor (2), by Ann
+//       lovely art
+//       it burns
+//     Flood (6), by Bo
+data Board {
+  comic: Sample,
+  ann: TestClient,
+  bo: TestClient,
+  cy: TestClient,
+  harbor: Text,
+  art: Text,
+  burns: Text,
+  flood: Text,
+}
+
+fn Board.new() -> Board {
+  (admin, ann, bo, cy) = (signed_in("admin"), joined("Ann"), joined("Bo"), joined("Cy"))
+  id = admin.send(Server.comics.add(Comic { title: "Tidewalker" }))
+  details = EditionDetails { name: "Books", format: :books }
+  books = admin.send(Server.catalog.add_edition(id, details))
+  admin.send(Server.catalog.add_releases(id, books, 1, "1-8", 4))
+  comic = Sample { id, magazine: 0, books, english: 0 }  // There's only one edition.
+  for member in [copy ann, copy bo, copy cy] { catch_up(member, comic, books, 2) }
+
+  harbor = begin_talk(ann, comic, "Harbor", "2")
+  art = answer(ann, comic, harbor, "lovely art", "")
+  burns = answer(ann, comic, harbor, "it burns", "")
+  storm = Opening { title: "Flood", body: "What a storm", gives_away: ["6"] }
+  flood = bo.send(Server.posts.begin(id, storm))
+  Board { comic, ann, bo, cy, harbor, art, burns, flood }
+}
+
+// In a scene, the first browser is at this site, and each later one has a name of its own for it.
+const site = "https://page.test"
+
+fn play_under_every_name(scene: fn()) {
+  names = "HOSTS=page.test,browser-2.page.test,browser-3.page.test"
+  play_with([names, "STET_BEHIND_PROXY=none"], scene)
+}
+
+fn Board.path(self, id: Str) -> Text { "/comics/{@comic.id}/talk/{id}" }
+
+fn Board.address(self, id: Str) -> Text { "{site}{@path(id)}" }
+
+// Ann copies the link, since the others have yet to open Harbor.
+fn Board.copy_link(self, id: Str) -> Text {
+  tab = @ann.open_tab(@path(@harbor))
+  tab.click(css("#post-{id} button", text: "Copy link"))
+  tab.copied() else panic("it's been copied")
+}
+
+// Bo replies to Flood with both of the links. Returns what he typed.
+fn Board.link_from_flood(self) -> Text {
+  typed = "See {@copy_link(@harbor)}, and ({@copy_link(@burns)})."
+  _ = answer(@bo, @comic, @flood, typed, "")
+  typed
+}
+
+// Returns each conversation's title, with its numbers of replies and of unread posts.
+fn Board.listed(self, member: TestClient, search: talk.Search = "") -> List<(Text, Int, Int)> {
+  found = member.send(Server.talk.list(@comic.id, search: search)).conversations
+  found.map(it => (copy it.title, it.reply_count, it.unread_count))
+}
+
+fn last_post(tab: BrowserTab) -> Text? { tab.texts(css(".bubble")).last() }
+
+fn links_in(tab: BrowserTab) -> List<Text> { tab.texts(css(".bubble a")) }
+
+fn highlighted_in(tab: BrowserTab) -> List<Text> { tab.texts(css(".highlighted .bubble")) }
+
+test "addresses read as titles and lead to their posts, which stay unread until then"
+    with scenarios, test_tabs {
+  play_under_every_name(() => {
+    board = Board()
+    _ = board.link_from_flood()
+    tab = board.cy.open_tab(board.path(board.flood))
+    expect last_post(tab) == "See Harbor, and (Ann's reply in Harbor)."
+    expect links_in(tab) == ["Harbor", "Ann's reply in Harbor"]
+    for label in links_in(tab) { tab.hover(label) }
+    wait(5s)
+    expect board.listed(board.cy) == [("Flood", 1, 0), ("Harbor", 2, 3)]
+
+    tab.click("Ann's reply in Harbor")
+    expect tab.texts(css(".bubble")) == ["Harbor", "lovely art", "it burns"]
+    expect highlighted_in(tab) == ["it burns"]
+    expect board.listed(board.cy) == [("Flood", 1, 0), ("Harbor", 2, 0)]
+
+    tab.back()
+    tab.click("Harbor")
+    expect tab.address() == board.path(board.harbor) and highlighted_in(tab).is_empty()
+  })
+}
+
+test "a link follows a new title and keeps to its reply, while the words stay as typed"
+    with scenarios, test_tabs {
+  play_under_every_name(() => {
+    board = Board()
+    typed = board.link_from_flood()
+    tab = board.bo.open_tab(board.path(board.flood))
+    was = Revision { title: "Harbor", body: "Harbor" }
+    change = Edit.of(was, Revision { ..was, title: "The docks" })
+    _ = board.ann.send(Server.posts.revise(board.comic.id, board.harbor, change))
+    board.ann.send(Server.posts.delete(board.art))
+    _ = answer(board.ann, board.comic, board.harbor, "another", "")
+    expect becomes_true(
+      2s,
+      () => last_post(tab) == "See The docks, and (Ann's reply in The docks).",
+    )
+    expect not tab.is_visible("(edited)")
+    expect board.listed(board.cy, search: "docks").map(it => it.0) == ["The docks"]
+    expect board.listed(board.cy, search: board.burns).map(it => it.0) == ["Flood"]
+
+    tab.click(css(".indent-1 button", text: "Edit"))
+    expect tab.value("Your post") == typed
+    tab.click("Save")
+    expect links_in(tab).size == 2 and not tab.is_visible("(edited)")
+    tab.click("Ann's reply in The docks")
+    expect highlighted_in(tab) == ["it burns"]
+
+    kill()
+    start([])
+    tab.visit(board.path(board.flood))
+    tab.click("Ann's reply in The docks")
+    expect highlighted_in(tab) == ["it burns"]
+  })
+}
+
+test "a deleted reply's address is plain text, and so is an empty conversation's"
+    with scenarios, test_tabs {
+  play_under_every_name(() => {
+    board = Board()
+    typed = board.link_from_flood()
+    tab = board.cy.open_tab(board.path(board.flood))
+    reply = board.address(board.burns)
+    board.ann.send(Server.posts.delete(board.burns))
+    expect becomes_true(2s, () => last_post(tab) == "See Harbor, and ({reply}).")
+    expect links_in(tab) == ["Harbor"]
+    expect board.cy.open_tab(board.path(board.burns)).is_visible(state.not_visible().message)
+
+    board.ann.send(Server.posts.delete(board.harbor))
+    expect becomes_true(2s, () => links_in(tab) == ["Deleted post"])
+
+    board.ann.send(Server.posts.delete(board.art))
+    expect becomes_true(2s, () => last_post(tab) == typed)
+    expect links_in(tab).is_empty()
+    expect board.cy.open_tab(board.path(board.harbor)).is_visible(state.not_visible().message)
+  })
+}
+
+test "an address from a section is a link, and other addresses are plain text"
+    with scenarios, test_tabs {
+  play(() => {
+    board = Board()
+    Sample { id, books, .. } = board.comic
+    tab = board.bo.open_tab("/comics/{id}/sections/{books}/1")
+    tab.click("Harbor")
+    from_section = "{site}{tab.address()}"
+    expect from_section.contains("section=1")
+
+    others = [
+      "{site}/comics/{id}/shelf",
+      board.address("0".repeat(24)),
+      "https://other.test{board.path(board.harbor)}",
+      "{site}.other.test{board.path(board.harbor)}",
+      "{site}/comics/99/talk/{board.harbor}",
+    ].join(" ")
+
+    tab.visit(board.path(board.flood))
+    tab.click("Reply")
+    tab.type("Your reply", "{from_section} {others}")
+    tab.click("Send reply")
+    expect last_post(tab) == "Harbor {others}" and links_in(tab) == ["Harbor"]
+    tab.click("Harbor")
+    expect tab.address() == board.path(board.harbor)
+  })
+}
+
+test "a link may lead to another comic, and goes by my reading there" with scenarios, test_tabs {
+  play_under_every_name(() => {
+    board = Board()
+    other = signed_in("admin").send(Server.comics.add(Comic { title: "Saltmarsh" }))
+    reply = board.copy_link(board.burns)
+    opening = Opening { title: "About {reply}", body: reply, gives_away: ["Nothing"] }
+    id = board.cy.send(Server.posts.begin(other, opening))
+    tab = board.ann.open_tab("/comics/{other}")
+    expect tab.texts(css(".excerpt")) == [reply]
+    tab.click("About {reply}")
+    expect tab.texts(css(".subject")) == ["About {reply}"]
+    expect last_post(tab) == "Ann's reply in Harbor"
+    tab.click("Ann's reply in Harbor")
+    expect tab.title() == "Harbor · Tidewalker" and highlighted_in(tab) == ["it burns"]
+
+    expect last_post(joined("Di").open_tab("/comics/{other}/talk/{id}")) == reply
+  })
+}
+
+test "a hidden post's address is plain text until I've read far enough" with scenarios, test_tabs {
+  play_under_every_name(() => {
+    board = Board()
+    Board { comic, ann, bo, cy, .. } = board
+    untick(cy, comic, comic.books, 2)
+
+    // One is a hidden conversation, and one a hidden reply. In the third, only a hidden reply is
+    // left, which doesn't declare anything itself.
+    emptied = begin_talk(ann, comic, "Emptied", "2")
+    late = answer(ann, comic, emptied, "Late", "7")
+    heir = answer(bo, comic, late, "Heir", "")
+    for id in [copy emptied, late] { ann.send(Server.posts.delete(id)) }
+    sinks = answer(bo, comic, board.burns, "It sinks", "6")
+    typed = [copy board.flood, sinks, emptied, heir].map(id => board.address(id)).join(" ")
+    list = begin_talk(ann, comic, "Reading list", "")
+    _ = answer(ann, comic, list, typed, "")
+
+    tab = cy.open_tab(board.path(list))
+    expect last_post(tab) == typed and links_in(tab).is_empty()
+    expect ["Flood", "Harbor", "reply in"].all(word => not tab.received_text().contains(word))
+
+    finish(cy, comic, comic.books, 2)
+    expect becomes_true(2s, () => {
+      links_in(tab)
+        == ["Flood", "Bo's reply in Harbor", "Deleted post", "Bo's reply in Deleted post"]
+    })
+
+    untick(cy, comic, comic.books, 2)
+    expect becomes_true(2s, () => last_post(tab) == typed)
+  })
+}
+
+test "a link doesn't give away a reported title, or unfold a reported reply"
+    with scenarios, test_tabs {
+  play_under_every_name(() => {
+    board = Board()
+    _ = board.link_from_flood()
+    for id in [copy board.harbor, copy board.burns] {
+      board.bo.send(Server.reports.set(board.comic.id, id, :spoiler))
+    }
+
+    tab = board.cy.open_tab(board.path(board.flood))
+    expect links_in(tab) == ["Reported post", "Ann's reply in Reported post"]
+    expect not tab.received_text().contains("Harbor")
+    tab.click("Ann's reply in Reported post")
+    expect tab.count(css(".highlighted .fold")) == 1 and tab.texts(css(".bubble")) == ["lovely art"]
+  })
+}
+
+test "a link within a conversation scrolls to its reply each time, and Back returns"
+    with scenarios, test_tabs {
+  play(() => {
+    board = Board()
+    Board { comic, ann, harbor, .. } = board
+    replies = List.filled_by(24, number => answer(ann, comic, harbor, "Reply {number}", ""))
+    tab = board.cy.open_tab(board.path(replies[0]))
+    tab.click(css("#post-{replies[12]} button", text: "Copy link"))
+    _ = answer(ann, comic, harbor, tab.copied() else panic("it's been copied"), "")
+    expect becomes_true(2s, () => links_in(tab).size == 1)
+
+    linked = css(".bubble", text: "Reply 12")
+    for round in 0..4 {
+      tab.click("Ann's reply in Harbor")
+      wait(1s)
+      expect highlighted_in(tab) == ["Reply 12"] and 0.0 < tab.bounding_box(linked).y < 350.0
+      if round == 0 {
+        tab.back()
+        wait(1s)
+        expect highlighted_in(tab) == ["Reply 0"] and tab.bounding_box(linked).y < 0.0
+      }
+    }
+  })
+}
