@@ -55,7 +55,7 @@ pub data Post {
   author: Who,
   chapters: Mask,
   title: Word?,
-  body: Word?,  // This is none once it's deleted.
+  body: Word?,          // This is none once it's deleted.
   linked: Int? = none,  // The post whose address follows that word.
   is_edited: Bool = false,
   reports: Map<Who, Reason> = Map(),
@@ -421,7 +421,11 @@ pub fn Model.link_to(self, who: Who, at: Int) -> Link? {
     return if @readable_in(who, at).is_empty() { none } else { Link { to, label: title } }
   }
 
-  if @can_read(who, at) { Link { to, label: "{post.author.name}'s reply in {title}" } } else { none }
+  if @can_read(who, at) {
+    Link { to, label: "{post.author.name}'s reply in {title}" }
+  } else {
+    none
+  }
 }
 
 // Returns the links in the conversation that the post's address shows, by id.

@@ -355,6 +355,43 @@ fn rows_in(tab: BrowserTab) -> List<Text> {
   tab.texts(css("tbody td, tbody th")).chunks(5).map(cells => cells.join("|"))
 }
 
+test "on a phone, a row of By volume takes two lines, and says which number is which"
+    with scenarios, test_tabs {
+  play(() => {
+    board = Board()
+    Sample { id, books, english, .. } = board.comic
+    tab = board.reader_of(books).open_tab("/comics/{id}/sections")
+    tab.resize(390, 800)
+    expect rows_in(tab) == [
+      "No spoilers||1 conversation|1 post|1 unread",
+      "Volume 1|ch. 1–4|2 conversations|3 posts|3 unread",
+      "Volume 2|ch. 5–8 + side story 1|3 conversations|4 posts|4 unread",
+    ]
+
+    for cells in tab.bounding_boxes(css("tbody .row-link, tbody .count")).chunks(4) {
+      expect cells[1..].all(it => (it.y - cells[1].y).abs() < 5.0 and it.y > cells[0].y + 12.0)
+    }
+
+    expect tab.bounding_boxes(css("tbody tr")).map(it => it.height < 70.0) == [true; 3]
+
+    // A row takes more lines where it has to, and nothing is cut off.
+    board.ed.send(
+      Server.catalog.add_releases(
+        id,
+        english,
+        3,
+        "7, 9, 11, 13, 15, 17, 19, 21, 23, 25, S1-S3",
+        none,
+      )
+    )
+    tab.visit("/comics/{id}/sections?edition={english}")
+    tab.resize(320, 1000)
+    expect tab.bounding_boxes(css("tbody tr")).map(it => it.height < 70.0)
+      == [true, true, true, false]
+    expect not tab.overflows_horizontally(css(".sections"))
+  })
+}
+
 test "a long edition's sections are in pages, in order of number, and can be found by name"
     with scenarios, test_tabs {
   play(() => {

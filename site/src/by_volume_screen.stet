@@ -82,16 +82,26 @@ view SectionTable(comic: Int, edition: Edition, rows: List<Row>, query: Query, o
     data_table.table(@lines, line => line.slug, @columns, query, on.query: on.query(value))
 
   <data_table.Search table={@table} label="Find an issue or volume"/>
-  <data_table.Table table={@table} label="Sections" empty="There's no talk for you yet.">
+  <data_table.Table
+    table={@table}
+    label="Sections"
+    empty="There's no talk for you yet."
+    cards={false}
+    class="sections"
+  >
     view cell(line, field) {
       match field {
         "name" => <a class="row-link" href="/comics/{comic}/sections/{edition.id}/{line.slug}">
           {line.name}
         </a>
-        "unread" if line.unread > 0 => <span class="badge primary">
-          {@table.cell_text(line, field)}
-        </span>
-        else => "{@table.cell_text(line, field)}"
+        "contents" => "{line.contents}"
+        else => {
+          is_news = field == "unread" and line.unread > 0
+          <span class.badge={is_news} class.primary={is_news}>
+            {@table.cell_text(line, field)}
+            <span class="unit">" {unit_of(line, field)}"</span>
+          </span>
+        }
       }
     }
   </data_table.Table>
@@ -99,5 +109,21 @@ view SectionTable(comic: Int, edition: Edition, rows: List<Row>, query: Query, o
 }
 
 fn count_column(field: Str, label: Str) -> data_table.Column {
-  data_table.column(field, label, sortable: false, numeric: true, searchable: false)
+  data_table.column(
+    field,
+    label,
+    sortable: false,
+    numeric: true,
+    cell_class: "count",
+    searchable: false,
+  )
+}
+
+// A phone has no room for the columns' headings, so there each number is followed by this.
+fn unit_of(line: Line, field: Str) -> Str {
+  match field {
+    "conversations" => if line.conversations == 1 { "conversation" } else { "conversations" }
+    "posts" => if line.posts == 1 { "post" } else { "posts" }
+    else => field
+  }
 }
