@@ -155,8 +155,33 @@ def write_long_run():
 
     first = write(0)
     with concurrent.futures.ThreadPoolExecutor(16) as pool:
-        list(pool.map(write, range(1, LONG_RUN_POSTS)))
-    return comic
+        return comic, [first, *pool.map(write, range(1, LONG_RUN_POSTS))]
+
+
+# A conversation in another comic links to every one of those posts, in replies that are full.
+def check_links(long_run, ids):
+    comic = call("comics/add", comic={"title": "Index"})
+    addresses = [f"{URL}/comics/{long_run}/talk/{id}" for id in ids]
+    per_post = 5_000 // (len(addresses[0]) + 1)
+    opening = {"title": "All of it", "body": addresses[2], "gives_away": ["Nothing"]}
+    index = call("posts/begin", comic=comic, post=opening)
+    [link] = timed("links/in_conversation", comic=comic, id=index)
+    assert link["label"] == "Admin's reply in Talk 0"
+    assert len(timed("conversations/get", comic=long_run, id=ids[2])) == LONG_RUN_POSTS // 3 + 1
+    assert timed("links/in_conversation", comic=long_run, id=ids[2]) == []
+
+    # The server draws a visit's first screen, unless that needs a browser or the machine is busy.
+    request = urllib.request.Request(f"{URL}/comics/{comic}/talk/{index}", headers={"cookie": cookie})
+    drawn = f'href="/comics/{long_run}/talk/{ids[2]}"'.encode()
+    assert any(drawn in urllib.request.urlopen(request, timeout=60).read() for _ in range(10))
+
+    for start in range(0, len(ids), per_post):
+        call("posts/reply", comic=comic, parent=index, post={"body": " ".join(addresses[start : start + per_post])})
+    links = timed("links/in_conversation", comic=comic, id=index)
+    assert len(links) == len(ids)
+    assert {it["to"]["id"]: it["label"] for it in links} == {
+        id: "Admin's reply in Talk 0" if number % 3 == 2 else f"Talk {number}" for number, id in enumerate(ids)
+    }
 
 
 def check_sections(comic):
@@ -190,7 +215,7 @@ def check_sections(comic):
 # Starting with a new address adds another admin, which takes no mail.
 @contextlib.contextmanager
 def serving(admin):
-    settings = {"ADMIN_EMAIL": admin["email"], "ADMIN_PASSWORD": admin["password"]}
+    settings = {"ADMIN_EMAIL": admin["email"], "ADMIN_PASSWORD": admin["password"], "HOSTS": "127.0.0.1"}
     server = subprocess.Popen([os.environ["PROGRAM"]], env={**os.environ, **settings}, stderr=subprocess.DEVNULL)
     try:
         wait_until_serving()
@@ -204,6 +229,7 @@ def serving(admin):
 with serving(ADMIN):
     check_board()
     check_scattered_chapters()
-    long_run = write_long_run()
+    long_run, long_run_ids = write_long_run()
+    check_links(long_run, long_run_ids)
 with serving(LATECOMER):
     check_sections(long_run)
