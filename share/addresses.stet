@@ -30,8 +30,13 @@ fn is_letter_or_digit(c: u8) -> Bool { c is 'a'..='z' | 'A'..='Z' | '0'..='9' }
 
 // Cuts the text before and after each address that has the form of a post's.
 pub fn split(text: Str) -> List<Piece> {
+  claim result.flat_map(it => it.text.bytes) == text.bytes
+
   var pieces = List<Piece>(), done = 0, at = 0
   while text.bytes[at..].find_bytes("://") is some(offset) {
+    invariant 0 <= done <= at <= text.size
+      and pieces.flat_map(it => it.text.bytes) == text.bytes[..done]
+
     host_start = at + offset + "://".size
     if scheme_size(text.bytes[at..host_start]) is some(size)
         and read_from_host(text, host_start) is some((address, end)) {

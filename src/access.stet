@@ -151,18 +151,34 @@ pub fn State.visible_post(self, reader: Reader, id: Str) -> VisiblePost {
 // Returns the conversation of each of those posts that the reader may see. It walks each
 // conversation only once.
 pub fn State.conversations_of(self, reader: Reader, ids: [Text]) -> List<Text> {
+  claim if @is_valid() {
+    result == ids.filter(id => @may_see(reader, id)).map(id => @conversation_of(id))
+  }
+
   var walked = Set<Text>(), shown = Set<Text>(), found = List<Text>()
-  for id in ids {
+  for done, id in ids {
+    invariant if @is_valid() {
+      (every other: Text {
+        shown.has(other) == (@may_see(reader, other) and walked.has(@conversation_of(other)))
+      }) and found == ids[..done].filter(it => @may_see(reader, it)).map(it => @conversation_of(it))
+    }
+
     conversation = @posts.read(id, post => post.conversation) else continue
     if not walked.has(conversation) {
       walked.add(conversation)
-      for post in @visible_in(reader, conversation) { shown.add(post.id) }
+      shown.extend(@visible_in(reader, conversation).map(it => it.id))
     }
 
     if shown.has(id) { found.push(conversation) }
   }
 
   found
+}
+
+pub spec fn State.conversation_of(self, id: Text) -> Text { @posts.row(id)?.conversation else "" }
+
+pub spec fn State.is_opening(self, id: Text) -> Bool {
+  @posts.row(id) is some(post) and post.parent is none
 }
 
 // This is the one answer for a post that's hidden and for one that doesn't exist.

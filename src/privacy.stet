@@ -8,6 +8,7 @@ import ../share/placing { Section }
 import ./catalog
 import ./conversations
 import ./library
+import ./links
 import ./places
 import ./reading
 import ./sections
@@ -89,8 +90,9 @@ pub fn same_conversation(a: State, b: State, user: User, comic: Int, id: Text) -
 
   proof state.same_reader(a, b, user, comic)
   reader = a.reader(user, comic) catch _ { return proof_only(is_same) }
-  proof threads.same_thread(a, b, reader, id)
-  thread = threads.one(a, reader, id) catch _ { return proof_only(is_same) }
+  proof state.same_post(a, b, reader, id)
+  proof threads.same_thread(a, b, reader, a.conversation_of(id))
+  thread = threads.opened_by(a, reader, id) catch _ { return proof_only(is_same) }
   prove every post in thread.posts {
     if a.reporters_of(user, post) returns x and b.reporters_of(user, post) returns y {
       identical(x, y)
@@ -100,6 +102,24 @@ pub fn same_conversation(a: State, b: State, user: User, comic: Int, id: Text) -
   }
 
   proof conversations.same_layout(a, b, user, reader, thread)
+  proof_only(is_same)
+}
+
+pub fn same_links(a: State, b: State, user: User, comic: Int, id: Text) -> ProofOnly<Bool>
+    fails nothing {
+  proved require a.looks_like(b, user.id)
+  claim result
+
+  in_a = outcome(() => links.in_conversation(user, a, comic, id))
+  in_b = outcome(() => links.in_conversation(user, b, comic, id))
+  spec is_same = identical(in_a, in_b)
+
+  proof state.same_reader(a, b, user, comic)
+  reader = a.reader(user, comic) catch _ { return proof_only(is_same) }
+  proof state.same_post(a, b, reader, id)
+  proof threads.same_thread(a, b, reader, a.conversation_of(id))
+  thread = threads.opened_by(a, reader, id) catch _ { return proof_only(is_same) }
+  proof links.same_in_thread(a, b, user, reader, thread)
   proof_only(is_same)
 }
 

@@ -104,6 +104,14 @@ pub fn one(db: State, reader: Reader, id: Str) -> Thread {
 
 // Returns the conversation that the address of the post `id` opens.
 pub fn opened_by(db: State, reader: Reader, id: Str) -> Thread {
+  claim if db.is_valid() and db.may_see(reader, id) and db.has_words(id) { succeeds }
+  claim if db.is_valid() and succeeds {
+    db.may_see(reader, id)
+      and (db.has_words(id) or db.is_opening(id))
+      and result.posts.all(it => db.conversation_of(it.id) == db.conversation_of(id))
+      and (if db.has_words(id) { result.posts.any(it => it.id == id) })
+  }
+
   post = db.visible_post(reader, id)
   if not has_address(db, post) { fail state.not_visible() }
   one(db, reader, post.conversation)
@@ -118,13 +126,26 @@ pub fn has_address(db: State, post: VisiblePost) -> Bool {
 // hidden ones too, it would show that there were some.
 fn without_dead_ends(db: State, posts: [VisiblePost]) -> List<VisiblePost> {
   claim every post in result { posts.has(post) }
+  claim every post in posts { db.is_deleted(post) or result.has(post) }
+
+  needed = ids_to_keep(posts, posts.map(post => db.is_deleted(post)))
+  posts.filter(post => needed.has(post.id))
+}
+
+fn ids_to_keep(posts: [VisiblePost], are_deleted: [Bool]) -> Set<Text> {
+  require are_deleted.size == posts.size
+  claim every at, post in posts { are_deleted[at] or result.has(post.id) }
 
   var needed = Set<Text>()
-  for post in posts.reversed() {
-    if db.is_deleted(post) and not needed.has(post.id) { continue }
+  for at, post in reverse posts {
+    invariant every later in at + 1..posts.size {
+      are_deleted[later] or needed.has(posts[later].id)
+    }
+
+    if are_deleted[at] and not needed.has(post.id) { continue }
     needed.add(post.id)
     if post.parent is some(parent) { needed.add(parent) }
   }
 
-  posts.filter(post => needed.has(post.id))
+  needed
 }

@@ -34,6 +34,20 @@ pub fn State.mark_read(
   conversation: Str,
   ids: [Text],
 ) {
+  claim @differs_only_in_marks(old self)
+
+  // Whatever ids are sent, a post that's only linked from this conversation stays as it was.
+  claim if (old self).is_valid() {
+    every member: Text, id: Text {
+      @has_marked(member, id)
+        == ((old self).has_marked(member, id)
+          or (member == tx.user_id
+            and ids.has(id)
+            and (old self).may_see(reader, id)
+            and (old self).conversation_of(id) == conversation))
+    }
+  }
+
   named = Set.of(ids)
   @mark_seen(tx, @visible_in(reader, conversation).filter(it => named.has(it.id)))
 }

@@ -80,6 +80,28 @@ pub proof fn same_conversation(a: State, b: State, reader: Reader, id: Str) {
   same_lists(a, b, reader, a.visible_in(reader, id), b.visible_in(reader, id))
 }
 
+pub proof fn same_post(a: State, b: State, reader: Reader, id: Text) {
+  require reader.cannot_tell(a, b)
+  claim a.may_see(reader, id) == b.may_see(reader, id)
+  claim if a.may_see(reader, id) {
+    a.conversation_of(id) == b.conversation_of(id)
+      and a.is_opening(id) == b.is_opening(id)
+      and a.has_words(id) == b.has_words(id)
+  }
+
+  same_ids(a, b, reader)
+}
+
+pub proof fn same_conversations_of(a: State, b: State, reader: Reader, ids: [Text]) {
+  require reader.cannot_tell(a, b)
+  claim if a.conversations_of(reader, ids) returns x and b.conversations_of(reader, ids) returns y {
+    identical(x, y)
+  }
+
+  same_ids(a, b, reader)
+  filter_same(ids, id => a.may_see(reader, id), id => b.may_see(reader, id))
+}
+
 proof fn same_lists(a: State, b: State, reader: Reader, xs: [VisiblePost], ys: [VisiblePost]) {
   require a.looks_like(b, reader.id)
   require a.is_safe_for(reader, xs) and a.have_true_marks(reader, xs) and a.is_oldest_first(xs)
