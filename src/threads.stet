@@ -138,10 +138,6 @@ fn ids_to_keep(posts: [VisiblePost], are_deleted: [Bool]) -> Set<Text> {
 
   var needed = Set<Text>()
   for at, post in reverse posts {
-    invariant every later in at + 1..posts.size {
-      are_deleted[later] or needed.has(posts[later].id)
-    }
-
     if are_deleted[at] and not needed.has(post.id) { continue }
     needed.add(post.id)
     if post.parent is some(parent) { needed.add(parent) }

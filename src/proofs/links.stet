@@ -8,11 +8,6 @@ pub proof fn same_in_thread(a: State, b: State, user: User, reader: Reader, thre
     identical(x, y)
   }
 
-  prove identical(
-    thread.posts.map(post => a.words_of(post)),
-    thread.posts.map(post => b.words_of(post)),
-  )
-
   if ids_by_comic(thread.posts.map(post => a.words_of(post))) returns named {
     prove every (comic, ids) in named {
       if to_posts(a, user, comic, ids) returns x and to_posts(b, user, comic, ids) returns y {

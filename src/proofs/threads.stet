@@ -12,8 +12,6 @@ pub spec fn Thread.is_alike_in(self, a: State, b: State, reader: Reader) -> Bool
 proof fn same_without_dead_ends(a: State, b: State, posts: [VisiblePost]) {
   require every post in posts { a.is_deleted(post) == b.is_deleted(post) }
   claim identical(without_dead_ends(a, posts), without_dead_ends(b, posts))
-
-  prove identical(posts.map(post => a.is_deleted(post)), posts.map(post => b.is_deleted(post)))
 }
 
 pub proof fn same_threads(a: State, b: State, reader: Reader) {
