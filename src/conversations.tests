@@ -173,12 +173,21 @@ test "the page starts at the reply, and a new one doesn't move it" with scenario
     comic = add_comic(signed_in("admin"))
     (ann, cy) = (up_to_date("ann", comic), up_to_date("cy", comic))
     harbor = begin_talk(ann, comic, "Harbor", "2")
+
+    // The page gets shorter once these addresses are drawn as links.
+    _ = answer(
+      ann,
+      comic,
+      harbor,
+      "https://page.test/comics/{comic.id}/talk/{harbor} ".repeat(80),
+      "",
+    )
     replies = List.filled_by(24, number => answer(ann, comic, harbor, "Reply {number}", ""))
     tab = cy.open_tab("/comics/{comic.id}/talk/{replies[12]}")
     wait(1s)
     linked = css(".bubble", text: "Reply 12")
     start = tab.bounding_box(linked).y
-    expect 0.0 < start < 350.0
+    expect 0.0 < start < 350.0 and tab.count(css(".bubble a")) == 80
 
     _ = answer(ann, comic, harbor, "Later", "")
     expect becomes_true(2s, () => tab.is_visible("Later"))
