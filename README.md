@@ -1,6 +1,6 @@
 # Comic Talk Without Spoilers
 
-A discussion board that shows each reader only the talk that their own reading allows. Editors record which chapters each issue or volume contains. Readers tick off what they've finished, in the magazine, the books or a translation, and see which conversations their last volume unlocked. Someone who comes late can go through the talk volume by volume, in any edition. Authors declare the chapters that a post gives away, and are told when each edition's readers will see it. If one declares too little, a reader can report it, and an editor adds the chapters.
+A discussion board that shows each reader only the talk that their own reading allows. Editors record which chapters each issue or volume contains. Readers tick off what they've finished, in the magazine, the books or a translation, and see which conversations their last volume unlocked. Someone who comes late can go through the talk volume by volume, in any edition. Authors declare the chapters that a post gives away, and are told when each edition's readers will see it. If one declares too little, a reader can report it, and an editor adds the chapters. Every post has an address to copy, which becomes a link in another post for those who can see it.
 
 NOTES.md has the rules, who may do what, and the open questions.
 
@@ -14,6 +14,8 @@ NOTES.md has the rules, who may do what, and the open questions.
 - An issue counts as a volume when the board says what was unlocked, and a chapter that's added to either has to be confirmed by each reader.
 - Someone who times the server's replies can tell roughly how many posts they aren't shown, since 20,000 hidden ones add about 9 ms. Each list walks all of a comic's posts, which took about 50 ms with 20,000 visible ones, and 330 ms with 100,000.
 - Sections are worked out for each request. With 1,100 issues and 15,000 posts, listing, opening or marking one took 30 to 110 ms, and searching one that had all of those posts, at their longest, took 170 ms. It also grows with the chapters that posts declare: with every post declaring all 20,000 that there can be, it took about 300 ms.
+- Links are worked out for each request too, from the conversations that they lead to. One link into a conversation of 5,000 posts took about 20 ms, and a conversation with 15,000 different links took about 100 ms.
+- An address that was copied under another of the board's names is only a link if that name is in HOSTS. With no HOSTS, a visit's first screen shows addresses as typed until the page's script has come.
 
 ## Starting it
 It's written in Stet, and its tests and `stet run --watch` need Node 22.15 or later.
@@ -33,7 +35,8 @@ Proved, for every input:
 - **Labels.** Given a conversation's posts in the order in which they're drawn, the function that the page calls gives each one its own chapters and those of every post above it, at any depth. It leaves a reply's label off exactly when that adds nothing to its parent's. That the server sends the posts in that order, with their own chapters, is only tested.
 - **Sections.** In each edition, the function that places posts puts each undeleted one that a reader can see in exactly one section: the first by which the edition has listed its chapters and those of every post above it. That's never before its parent's section, nor a release that isn't listed. The functions that pick out a section's posts give just those, oldest first. Making the rows, cards, counts, "Previous" and "Next" from them is only tested, and so is which posts the page highlights.
 - **Marking a section.** It marks just the section's posts that the caller can see, only for the caller, and changes nothing but read marks. No hidden post's mark changes. It's refused exactly when the comic, edition or release isn't in the catalog. That the question gives the right number is only tested.
-- **Previews and counts.** Take two boards that differ only in the posts that are hidden from a member, with their words and reports, in other people's ticks and read marks, in whose reports were dismissed apart from their own, and, unless they're an editor or admin, in who else made each report. The member gets the same reply or refusal from both, for the list of conversations with any search, filter and page, an edition's sections, any one section's list, a conversation, the library, what was unlocked, their progress and the catalog. Writing, editing, deleting, reporting or moderating a post that's hidden from them before and after only makes a difference of that kind. The proof is in src/privacy.stet. test/queries_are_private.py fails for an exported query that's neither covered there nor among its five exceptions, each of which has a reason.
+- **Addresses and links.** The function that looks up an address gives the conversation with that very post in it, whenever the reader can see the post and it isn't deleted. It refuses a hidden post and a deleted reply. The function that makes links only gives them for posts that were named and that the reader can see. Cutting a text at its addresses loses and changes none of it. Marking a conversation as read changes nothing but the caller's read marks in that conversation, whatever ids are sent. Finding the addresses in a text, that each one which should be a link is, what it reads, and where the page scrolls and highlights are only tested.
+- **Previews and counts.** Take two boards that differ only in the posts that are hidden from a member, with their words and reports, in other people's ticks and read marks, in whose reports were dismissed apart from their own, and, unless they're an editor or admin, in who else made each report. The member gets the same reply or refusal from both, for the list of conversations with any search, filter and page, an edition's sections, any one section's list, a conversation at any post's address, its links, the library, what was unlocked, their progress and the catalog. Writing, editing, deleting, reporting or moderating a post that's hidden from them before and after only makes a difference of that kind. The proof is in src/privacy.stet. test/queries_are_private.py fails for an exported query that's neither covered there nor among its six exceptions, each of which has a reason.
 - **Writing.** Once its form has been read and it's within the daily limit, a post is accepted exactly when its author has finished the chapters that it declares, and can see its parent, which isn't deleted. It's saved with those chapters and that parent, and a conversation only has no chapters if its author said "Nothing". An editor who adds more adds just those, and deleting a post removes its words. Reading the chapters from what was typed, the limit, and passing on an author's edit are only tested.
 - **Hidden posts can't be touched.** No mutation lets anyone reply to, edit, report or moderate a post that they can't see, though an author can delete their own. The function that looks a post up gives the same refusal for a hidden one as for a missing one.
 - **Who may change what.** No mutation lets a member change the catalog, lets anyone but an admin set another's name, or lets anyone tick, mark as read, post or report from another's account. Only its author changes a post's words, and only they or an editor can delete them or add chapters. Only its reporter or an editor ends a report.
@@ -44,26 +47,27 @@ Proved, for every input:
 The proofs about who sees a post, and about sections, rest on that last sentence, so a new release also checks it on all of the saved posts, and won't start if it's false. The rules in src/rules.stet are checked at each save as well, apart from the one that the catalog finishes no chapter, which is only proved. The proofs take the store's word for its tables and indexes, trust sign-in to say who is calling, and say nothing of a call that panics.
 
 Only tested:
-- That what a member is sent is right and complete: previews, counts, order, search, filters, sections, unread marks, which release was last and what it unlocked, and the steps of a report. src/routes.tests takes generated steps both in the real exports and in a plain model, and compares the replies and what's refused. That has one comic and three members, and leaves out paging, the daily limits, the editors' count of reports and the names that they're shown with each, which have scenes.
+- That what a member is sent is right and complete: previews, counts, order, search, filters, sections, links, unread marks, which release was last and what it unlocked, and the steps of a report. src/routes.tests takes generated steps both in the real exports and in a plain model, and compares the replies and what's refused. That has one comic and three members, and leaves out paging, the daily limits, the editors' count of reports and the names that they're shown with each, which have scenes.
 - That the replies to writes, new posts' ids, the list of one's own hidden posts and the account routes give away nothing about a hidden post, another's ticks or who made a report. src/visibility.tests plays four scenes with a secret and without it, and compares all that the server sends. Of that list, it's proved only that it has the member's own posts, with their own dates and chapters.
 - That an open page is sent nothing when a hidden post is saved, and that the lists' memory doesn't grow with the chapters that posts declare or inherit.
 - That the sections answer within a fifth of a second. test/large_board.py times the built server, and goes by the best of ten calls.
-- That an editor can only add a listed chapter to a post, reading typed chapters, accounts, and the rest of the page.
+- That an editor can only add a listed chapter to a post, reading typed chapters, accounts, and the rest of the page. No test can make a browser refuse to copy, so the box that then shows the address was only tried by hand.
 
 ## Reading the code
 - share/chapters.stet has sets of chapters, which everything else is compared by.
 - src/state.stet has the saved data, src/rules.stet what no change may do, and src/access.stet who may see what. The main rule is in src/visibility.stet, and src/structure.stet says how saved posts fit together. src/ticks.stet and src/listings.stet say which chapters a reader has finished.
 - share/placing.stet says which section a set of chapters goes in, src/places.stet which one a post is in, and src/sections.stet lists and marks them.
+- share/addresses.stet finds posts' addresses in a text, src/links.stet says what each one reads, and site/src/linked_text.stet draws them.
 - src/lookalikes.stet says what a member is meant to know, and src/privacy.stet proves that the queries tell them no more. The steps of that proof are in src/proofs/.
 - src/routes.stet lists the files that export queries and mutations, and site/src/app.stet lists the screens.
 
-The page uses Stet's look, data table, pagination, tabs, dialogs, menus, toasts, tooltips and MultiSelect. It leaves out tree_view, since a reply is a whole post with forms in it and not a row to select; sortable, since releases go by their numbers; and range_slider, since a post's chapters can have gaps and side stories.
+The page uses Stet's look, data table, pagination, tabs, dialogs, menus, toasts, tooltips and MultiSelect. It leaves out tree_view, since a reply is a whole post with forms in it and not a row to select; sortable, since releases go by their numbers; and range_slider, since a post's chapters can have gaps and side stories. "By volume" turns off the data table's cards, which take a line for each column, and lays out its own rows on a phone.
 
 ## Putting it online
 Stet's pages are experimental.
 
 For a hosting service, run `stet release --verify --target x86_64-linux-gnu` and then `stet deploy docker`, which adds a Dockerfile and out/backup. Ship everything in out/, and give it these settings. `stet doc DEPLOY BACKUPS` has the rest.
-- HOST=0.0.0.0 serves other machines, and PORT is 8080 by default. HOSTS lists the names that people call it by, separated by commas, such as notes.example.com or a router's nas.lan or nas.fritz.box. The server refuses any other, apart from an address or a local name such as localhost.
+- HOST=0.0.0.0 serves other machines, and PORT is 8080 by default. HOSTS lists the names that people call it by, separated by commas, such as notes.example.com or a router's nas.lan or nas.fritz.box. The server refuses any other, apart from an address or a local name such as localhost. Members' pages are sent these names, so that an address under any of them is drawn as a link.
 - STET_BEHIND_PROXY=https says that a proxy in front of it handles TLS. With no proxy, as on a local network, set it to `none`. Passwords and cookies then travel unencrypted.
 - DATA is the folder that it saves in, which has to be on a disk that lasts. After the first start, set DATA_THERE=1, so that it won't start empty if that disk is missing. Back it up with `out/backup --from FOLDER --to NEW_FOLDER`, and never with cp.
 - ADMIN_EMAIL and ADMIN_PASSWORD add an admin. Use an address that's yours, since its mail can reset the password. If no admin can sign in, a new address adds another.
