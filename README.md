@@ -29,26 +29,28 @@ Open http://127.0.0.1:8081, sign in as that admin, and add a comic, an edition a
     stet accept                       # after a change to the saved types
 
 ## What's proved, and what's tested
-Proved, for every input:
-- **Ticks.** Ticking a release adds exactly the chapters that were both on the reader's screen and listed, takes none back, and changes no other tick. No mutation saves a tick with a chapter that its release doesn't list. A reader's finished chapters are exactly those of their ticks that have been in every saved listing of the release since, in any edition. No change to the catalog finishes a chapter for anyone, except by putting back a removed release with chapters that counted when it was removed. That a correction, or putting a release back, keeps the chapters that it should is only tested. The server takes the page's word for what was on the screen.
-- **Who sees a post.** The three functions that fetch posts for a reader give one if, and only if, the reader has finished its chapters and those of every post above it. The lists are oldest first. A post is marked as unlocked exactly when one of those chapters isn't among the ones that the reader had before their last release. Working out what they had before is only tested. So is that the queries draw and count all of the posts.
-- **Labels.** Given a conversation's posts in the order in which they're drawn, the function that the page calls gives each one its own chapters and those of every post above it, at any depth. It leaves a reply's label off exactly when that adds nothing to its parent's. That the server sends the posts in that order, with their own chapters, is only tested.
-- **Sections.** In each edition, the function that places posts puts each undeleted one that a reader can see in exactly one section: the first by which the edition has listed its chapters and those of every post above it. That's never before its parent's section, nor a release that isn't listed. The functions that pick out a section's posts give just those, oldest first. Making the rows, cards, counts, "Previous" and "Next" from them is only tested, and so is which posts the page highlights.
-- **Marking a section.** It marks just the section's posts that the caller can see, only for the caller, and changes nothing but read marks. No hidden post's mark changes. It's refused exactly when the comic, edition or release isn't in the catalog. That the question gives the right number is only tested.
-- **Addresses and links.** The function that looks up an address gives the conversation with that very post in it, whenever the reader can see the post and it isn't deleted. It refuses a hidden post and a deleted reply. The function that makes links only gives them for posts that were named and that the reader can see. Cutting a text at its addresses loses and changes none of it. Marking a conversation as read changes nothing but the caller's read marks in that conversation, whatever ids are sent. Finding the addresses in a text, that each one which should be a link is, what it reads, and where the page scrolls and highlights are only tested.
-- **Previews and counts.** Take two boards that differ only in the posts that are hidden from a member, with their words and reports, in other people's ticks and read marks, in whose reports were dismissed apart from their own, and, unless they're an editor or admin, in who else made each report. The member gets the same reply or refusal from both, for the list of conversations with any search, filter and page, an edition's sections, any one section's list, a conversation at any post's address, its links, the library, what was unlocked, their progress and the catalog. Writing, editing, deleting, reporting or moderating a post that's hidden from them before and after only makes a difference of that kind. The proof is in src/privacy.stet. test/queries_are_private.py fails for an exported query that's neither covered there nor among its six exceptions, each of which has a reason.
-- **Writing.** Once its form has been read and it's within the daily limit, a post is accepted exactly when its author has finished the chapters that it declares, and can see its parent, which isn't deleted. It's saved with those chapters and that parent, and a conversation only has no chapters if its author said "Nothing". An editor who adds more adds just those, and deleting a post removes its words. Reading the chapters from what was typed, the limit, and passing on an author's edit are only tested.
-- **Hidden posts can't be touched.** No mutation lets anyone reply to, edit, report or moderate a post that they can't see, though an author can delete their own. The function that looks a post up gives the same refusal for a hidden one as for a missing one.
-- **Who may change what.** No mutation lets a member change the catalog, lets anyone but an admin set another's name, or lets anyone tick, mark as read, post or report from another's account. Only its author changes a post's words, and only they or an editor can delete them or add chapters. Only its reporter or an editor ends a report.
-- **Reports.** Dismissing ends just that post's open reports. No mutation saves a report from a member whose report on that post stands dismissed, and none lifts a dismissal unless the post's title or text changes. That a change does lift it, and that a report is saved or taken back, are only tested.
-- **Names.** No mutation or sign-up gives an account a new name that another has, or "Admin", apart from an admin who is added at startup. Names are compared by the library's `unicode.name_key`, as editions' are. That a free name is accepted is only tested.
-- **What stays.** No mutation takes a chapter off a post, moves a post or puts back deleted words. Every reply is in its parent's conversation and comes after it, and an opening post starts its own.
+These rules are proved for every input. What the page sends, and how it draws the answers, are only tested.
+- **Ticks.** Ticking a release adds just the chapters that it lists and that the page says were on your screen. It takes none back, and changes no other tick. You've finished a chapter exactly when you ticked a release with it, in any edition, and that release has listed it ever since. No change to the catalog finishes a chapter for you, except putting back a removed release whose chapters counted then. Unticking is only tested, and so is that a corrected or restored release keeps the chapters that it should.
+- **Who sees a post.** A post is fetched for you if, and only if, you've finished its chapters and those of every post above it. Posts are fetched oldest first. One is marked as unlocked exactly when it needs a chapter that you didn't have before your last release. Working out what you had then is only tested.
+- **Labels.** A post's label has its own chapters and those of every post above it, at any depth. A reply has no label exactly when it adds nothing to its parent's. That the server sends the posts in the right order for this, with their own chapters, is only tested.
+- **Sections.** In each edition, every undeleted post that you can see is in exactly one section: the first by which the edition has listed all that the post needs. That's never before its parent's section, nor a release that isn't listed. Just those posts are picked out for a section, oldest first. Making its row, cards, counts, "Previous" and "Next" from them is only tested.
+- **Marking as read.** Marking a section marks just those of its posts that you can see, and is only refused if its comic, edition or release isn't in the catalog. Marking a conversation marks nothing outside it. Both mark only for you, and change nothing else.
+- **Addresses.** Looking up an undeleted post that you can see gives its conversation, with that very post in it. A hidden post or a deleted reply is refused. That "Copy link" gives the right address, and that the page scrolls to the reply and highlights it, are only tested.
+- **Links.** You're only sent links to posts that you can see. Cutting a text into addresses and the words between them loses nothing. But where an address starts and ends is only tested, so a link could be drawn in place of a word beside it. That each address which should be a link is one, and what it reads, are only tested too.
+- **Previews and counts.** This is about what you're sent, or refused, for the Talk list with any search, tab and page, the sections and their lists, a conversation at any of its addresses, its links, the library, what was unlocked, your progress and the catalog. None of that depends on a post that's hidden from you, on anyone else's ticks or read marks, or on who else had a report dismissed. Unless you're an editor or admin, it doesn't depend on who else made a report either. Writing, editing, deleting, reporting or moderating a post changes none of it for you, if it's hidden from you before and after.
+- **Writing.** The step that saves a post accepts it exactly when you've finished the chapters that it declares and, for a reply, can see its parent, which isn't deleted. It's saved with those chapters and that parent. A conversation only has no chapters if you said "Nothing". An editor who adds chapters adds just those, and deleting a post removes its words. The steps before saving are only tested: reading the typed chapters, the daily limit, and passing on your words and edits.
+- **Hidden posts can't be touched.** Nobody can reply to, edit, report or moderate a post that they can't see, though an author can delete their own. Looking up a hidden post gives the same refusal as a missing one.
+- **Who may change what.** Only editors and admins change the catalog, and only an admin sets another's name. Nobody ticks, marks as read, posts or reports from another's account. Only its author changes a post's words, and only they or an editor can delete them or add chapters. Only its reporter or an editor ends a report. That only admins give roles and disable accounts is only tested.
+- **Reports.** Dismissing ends just that post's open reports. Those reporters can't report it again unless its title or text changes. That they then can, and that a report is saved or taken back, are only tested.
+- **Names.** No account gets a new name that another has, or "Admin", apart from an admin who is added at startup. Case and the spaces around a name don't count. That a free name is accepted is only tested.
+- **What stays.** Nothing takes a chapter off a post, moves a post or puts back deleted words. Every reply is in its parent's conversation and comes after it, and an opening post starts its own.
 
-The proofs about who sees a post, and about sections, rest on that last sentence, so a new release also checks it on all of the saved posts, and won't start if it's false. The rules in src/rules.stet are checked at each save as well, apart from the one that the catalog finishes no chapter, which is only proved. The proofs take the store's word for its tables and indexes, trust sign-in to say who is calling, and say nothing of a call that panics.
+Several proofs rest on that last sentence, so a new version of the server also checks it on all of the saved posts, and won't start if it's false. The rules in src/rules.stet are checked at each save as well, apart from the one that the catalog finishes no chapter, which is only proved. The proofs take the store's word for its tables and indexes, trust sign-in to say who is calling and in what role, and say nothing of a call that panics.
 
 Only tested:
 - That what a member is sent is right and complete: previews, counts, order, search, filters, sections, links, unread marks, which release was last and what it unlocked, and the steps of a report. src/routes.tests takes generated steps both in the real exports and in a plain model, and compares the replies and what's refused. That has one comic and three members, and leaves out paging, the daily limits, the editors' count of reports and the names that they're shown with each, which have scenes.
-- That the replies to writes, new posts' ids, the list of one's own hidden posts and the account routes give away nothing about a hidden post, another's ticks or who made a report. src/visibility.tests plays four scenes with a secret and without it, and compares all that the server sends. Of that list, it's proved only that it has the member's own posts, with their own dates and chapters.
+- That the replies to writes, new posts' ids, the list of one's own hidden posts and the account routes give away nothing about a hidden post, another's ticks or who made a report. src/visibility.tests plays four scenes with a secret and without it, and compares all that the server sends. Of that list, it's proved only that it has nobody else's posts, and gives each one's own date and chapters.
+- That no query is left out of the proof about previews and counts, which is in src/privacy.stet. test/queries_are_private.py fails for one that's neither there nor among its six exceptions, each of which has a reason.
 - That an open page is sent nothing when a hidden post is saved, and that the lists' memory doesn't grow with the chapters that posts declare or inherit.
 - That the sections answer within a fifth of a second. test/large_board.py times the built server, and goes by the best of ten calls.
 - That an editor can only add a listed chapter to a post, reading typed chapters, accounts, and the rest of the page. No test can make a browser refuse to copy, so the box that then shows the address was only tried by hand.
