@@ -52,3 +52,65 @@ README.md or NOTES.md names each of these. I tried them, and they could hurt a u
 - 150 replies from three members at once, and the links to them after the server was killed.
 - Copying without TLS, and the box that's shown when the browser refuses.
 - A double click on "I've finished", a chapter typed but not entered, joining with an invited address, and "By volume" from 320 to 768 pixels wide.
+
+## 2027-01-09, a second review, at cd70c83
+
+I left links and sections' counts to the review above, and looked at the catalog, the chapter picker, drafts, moderation, accounts and the saved data. I ran the built server, with its page in Chromium. I found seven more bugs, of which 6 and 7 can spoil a reader. The five above are still open.
+
+Unless a case says otherwise, Books has Volume 1 (1-4), Volume 2 (5-8, S1) and Volume 3 (9-12, S2, S3). Cy has ticked the first two, and everyone else all three. Ann's Harbor declares 2.
+
+### Bugs, worst first
+
+**6. A side story in the middle of a run puts later chapters into earlier issues.**
+- Input: in an empty magazine, an editor adds Issue number `1`, Chapters `1-3, S1, 4-6`, and Chapters in each `1`. Cy has read up to the side story, and ticks only Issues 1 to 4.
+- Right: Issue 4 is S1, and Issues 5 to 7 are chapters 4 to 6, as typed. Or else the run is refused. Neither the form nor NOTES.md says that the order is ignored.
+- Seen: Issues 4 to 6 are chapters 4 to 6, and Issue 7 is S1, with no warning. Cy is shown "King dies", which declares 4.
+- Likewise, `1-3, S1, 4-7` with 4 in each makes the first release 1–4.
+
+**7. A restored reply has its words, but not the chapter that was typed for it.**
+- Input: Bo replies to Harbor with "the king dies", and types `12` under "What else it gives away", without pressing Enter. He reloads, and presses "Send reply" on the draft that comes back.
+- Right: the reply declares 12, as it does with no reload, where a typed chapter counts without Enter.
+- Seen: the draft's chapter field is empty, and nothing says that part of it was dropped. The reply is saved with no chapters, and Cy is shown "the king dies".
+- Closing and reopening the tab does the same, and so do Back and Forward. Leaving by a link on the page keeps the 12.
+
+**8. Pasting a list of chapters and pressing Enter declares the whole comic.**
+- Input: on Harbor, an editor chooses Moderate and "Add chapters to it", pastes `3, 5`, presses Enter, and presses "Add chapters".
+- Right: Harbor needs ch. 2–3, 5, as it does when the same text is typed and Enter is pressed.
+- Seen: Enter adds a third chip, "ch. 1–12 + side stories 1–3", which is shown before saving. Once it's saved, Harbor and Cy's own reply are hidden from Cy, and nobody can undo that.
+- Typing `3,` and Enter adds that chip too, and so does a paste and Enter in "Start a conversation".
+- Also, `ch. 1–3, 5`, which is how the page writes chapters, gives "ch. 1–3 (not a chapter)" and is refused.
+
+**9. Two editors who add the same issue make one that doesn't exist.**
+- Input: a magazine has Issues 1 to 10. Two editors have its catalog open, and each form offers number 11. Both type `11` under Chapters. One presses Add, and the other does so 0.3 s later.
+- Right: the second is told "Issue 11 is already listed.", as happens to one who typed the number by hand.
+- Seen: the second editor's number changes to 12 in the filled form, with no message. Issues 11 and 12 are both saved, each with chapter 11.
+
+**10. The next page of conversations opens at its end.**
+- Input: with 65 more conversations, Bo scrolls down the Talk list, or a section's, and goes to the next page.
+- Right: he's at that page's first conversation, so that he can go on in order.
+- Seen: he's still at the bottom, with only its 16th to 20th on the screen at 1200 × 900, and its 19th and 20th at 390 × 800.
+
+**11. One member's name can break everyone's Talk list on a phone.**
+- Input: someone joins with a name of 100 W's, and starts a conversation that declares "Nothing". Bo opens the Talk list at 390 × 800, in Chromium's phone mode.
+- Right: the name wraps or is cut short, since the board accepted it.
+- Seen: it runs out of its card and makes the page 1,363 pixels wide. The bar with Comics and Account is no longer on the screen.
+
+**12. Searching long posts in Russian takes over three times the time allowed.**
+- Input: one section has 15,000 conversations, each with 5,000 characters of Russian. Bo searches it for "зебра", which none has.
+- Right: a fifth of a second, as the ticket for sections asked. README.md gives 170 ms for posts "at their longest".
+- Seen: about 650 ms, in each of five tries. English took 60 to 160 ms, and Russian or Japanese posts of 500 characters about 140 ms.
+
+### For the owner to decide
+README.md or NOTES.md names each of these, and the review above doesn't list them. I tried them, and they could hurt a user.
+- **Anyone can still pass as "Admin".** I joined as "Admin" followed by U+200B, a zero-width space. That byline has the same letters and width as the real admin's. It takes no second alphabet, which is README.md's example.
+- **Correcting a mistyped volume can hide its talk from everyone.** Volume 1 was listed as 1-80, and Ann declared all of it. Once it was corrected to 1-8, her conversation and Bo's reply were gone for both of them and for the admin. The correction's dialog doesn't warn of that.
+- **An author who mends a reported post can leave it folded, with no editor told.** Bo reported a spoiler, and Ann added the chapter, which neither Bo nor any editor had read. The post stayed reported for those who could see it, Bo couldn't take his report back, and the editors' count of reports was 0.
+
+### What else I tried, and found right
+- 2,000 replies from 16 callers, retried through five kills of the server. Each was saved once, and so was one sent from the page while the server was down.
+- A log that was cut short, emptied or had a bit changed, and a second server on the same folder. Each was refused at the start. Data saved by af2a7d6 came through the upgrade with the same ticks, posts and reports.
+- The daily limits with 16 calls at once, which let through exactly 500 posts and 30 reports.
+- Two edits of one post, an editor removing a post that had just changed, and typing under a post that was then deleted or hidden. Nothing was overwritten, and the typed words were kept on the screen.
+- Disabling a member whose page was open, another member signing in on that browser, a used reset link, disabled and withdrawn invitations, and joining after four taken names.
+- Ten tabs in one browser, unticking offline, quick ticks on a slow line, Undo, Back after unticking, and double clicks on People and on a correction.
+- Searches with accents, curly apostrophes, Greek and Turkish. Ticking 1,100 issues at once, and 36 open pages on a board of 15,000 posts.
