@@ -3,6 +3,9 @@ import server/scenarios { TestClient }
 import ../share/notation { ch }
 import ./account { joined, signed_in }
 import ./main { play }
+import ./posts { begin_talk }
+import ./reading { catch_up }
+import ./talk
 
 // The ids of the comic that most scenes use, and of its editions.
 pub data Sample { id: Int, magazine: Int, books: Int, english: Int }
@@ -49,6 +52,51 @@ test "chapters are dealt out over a run of releases" with scenarios {
       "Volume 1: 1–5", "Volume 2: 6–10", "Volume 10: 11–12", "Volume 11: 13, 20", "Volume 12: 21",
     ]
     expect ann.send(Server.catalog.of_comic(comic.id)).chapters == ch("1-13, 20-21, S1")
+  })
+}
+
+test "a side story in the middle of a run keeps its place, so later chapters stay hidden"
+    with scenarios {
+  play(() => {
+    (editor, ann, cy) = (signed_in("admin"), joined("ann"), joined("cy"))
+    comic = add_comic(editor)
+    weekly = editor.send(Server.catalog.add_edition(comic.id, named("Weekly", :magazine)))
+    editor.send(Server.catalog.add_releases(comic.id, weekly, 1, "1-3, S1, 4-6", 1))
+    expect contents(ann, comic, weekly) == [
+      "Issue 1: 1", "Issue 2: 2", "Issue 3: 3", "Issue 4: S1", "Issue 5: 4", "Issue 6: 5",
+      "Issue 7: 6",
+    ]
+
+    catch_up(ann, comic, weekly, 7)
+    _ = (begin_talk(ann, comic, "King dies", "4"), begin_talk(ann, comic, "The cat", "S1"))
+    catch_up(cy, comic, weekly, 4)
+    expect cy.send(Server.talk.list(comic.id)).conversations.map(it => it.title) == ["The cat"]
+  })
+}
+
+test "order and repeats only matter with “Chapters in each”" with scenarios, test_tabs {
+  play(() => {
+    editor = signed_in("admin")
+    comic = add_comic(editor)
+    tab = editor.open_tab("/comics/{comic.id}/catalog")
+    for (name, typed, in_each, listed, errors) in [
+      ("A", "1-3, S1, 4-7", "4", "Issue 1: 1–3, S1; Issue 2: 4–7", ""),
+      ("B", "1, 3, 2", "2", "Issue 1: 1, 3; Issue 2: 2", ""),
+      ("C", "1-2, 2-3", "", "Issue 1: 1–3", ""),
+      ("D", "1-2, 2-3", "2", "", "This run has ch. 2 twice."),
+    ] {
+      tab.click("Add an edition")
+      tab.type("Name", name)
+      tab.click("Add edition")
+      tab.type("Chapters", typed)
+      tab.type("Chapters in each", in_each)
+      tab.click("Add")
+      editions = editor.send(Server.catalog.of_comic(comic.id)).editions
+      expect contents(editor, comic, editions[editions.size - 1].id).join("; ") == listed
+      expect tab.texts(css(".field-error")).join("") == errors
+    }
+
+    expect tab.attribute("Chapters", "aria-invalid") == "true"
   })
 }
 
