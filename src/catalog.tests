@@ -1,10 +1,13 @@
 import test_tabs { css }
+import server/saved_state { fake_tx }
 import server/scenarios { TestClient }
+import ../share/chapters { Chapter, Span, Strand }
 import ../share/notation { ch }
 import ./account { joined, signed_in }
 import ./main { play }
 import ./posts { begin_talk }
 import ./reading { catch_up }
+import ./roles { Role }
 import ./talk
 
 // The ids of the comic that most scenes use, and of its editions.
@@ -98,6 +101,45 @@ test "order and repeats only matter with “Chapters in each”" with scenarios,
 
     expect tab.attribute("Chapters", "aria-invalid") == "true"
   })
+}
+
+// Few numbers, so that a run's parts often touch or overlap.
+type Start = Int where 0 <= it <= 12
+type Length = Int where 1 <= it <= 4
+
+test "reading a run's releases in turn gives just what was typed, unless that repeats a chapter" (
+  parts: List<(Strand, Start, Length)>,
+  in_each: Length,
+  may_repeat: Bool,
+) {
+  var spans = List<Span>(), typed = List<Chapter>()
+  for (strand, first, length) in parts {
+    part = List.filled_by(length, at => Chapter { strand, number: first + at })
+    if not may_repeat and part.any(it => typed.has(it)) { continue }
+    spans.push(Span { strand, first, last: first + length - 1 })
+    typed.extend(part)
+  }
+
+  if typed.is_empty() { return }
+  var db = state.empty_state(), tx = fake_tx("ed", Moment.epoch(), Role.editor.rank())
+  db.editions.put((1, 2), state.Edition { name: "Weekly", format: :magazine })
+  text = notation.write(Chapters { spans })
+  repeated = typed.filter(chapter => typed.count(it => it == chapter) > 1)
+  if repeated.is_empty() {
+    add_releases(edit db, edit tx, 1, 2, 1, text, in_each)
+    saved = db.releases.all().values()
+    expect saved.size == typed.size.ceil_div(in_each) and db.listed(1).count() == typed.size
+    for at, chapter in typed {
+      expect saved.count(it => it.chapters.has(chapter)) == 1
+      expect saved[at / in_each].chapters.has(chapter)
+    }
+  } else {
+    names = repeated.map(it => notation.describe(Chapters { spans: [it.span()] }))
+    expect add_releases(edit db, edit tx, 1, 2, 1, text, in_each) fails calls.CallError(e)
+      and e.field == "contents"
+      and names.any(name => e.message == "This run has {name} twice.")
+    expect db.releases.size() == 0
+  }
 }
 
 test "a run that meets a listed number, or the last one, adds nothing" with scenarios {
