@@ -19,6 +19,7 @@ A *release* is an issue or a volume. A *post* is a conversation's opening or a r
 11. Marking a section as read marks only its posts, and only for me. A post that's hidden from me stays as unread as it was.
 12. A link leads to the very post whose address was copied, whatever is written, edited or deleted around it.
 13. Drawing links never changes anyone's saved words, and reading a post marks nothing that it links to as read, unless that's in the same conversation.
+14. A run's releases have exactly the chapters that were typed, in the order typed.
 
 ### Who may do what
 | Who | May |
@@ -31,6 +32,7 @@ A *release* is an issue or a volume. A *post* is a conversation's opening or a r
 ## Other rules
 - A chapter is a number from 0 to 9,999, or a side story such as S1. Chapters and releases have no titles, since those can spoil.
 - A comma always separates chapters, so "1,105" is chapters 1 and 105.
+- A run is what's added with "Chapters in each". One that names a chapter twice is refused at the Chapters field, which says the first that's repeated, and adds nothing. Without "Chapters in each", order and repeats don't matter.
 - An issue counts as a volume, so "unlocked" goes by the last release that you ticked, in any edition.
 - A chapter that an editor adds to a release only counts when the reader confirms it. One that's taken out stops counting straight away, and has to be confirmed if it's listed again.
 - "Tick all up to here" ticks in order, so the furthest release becomes the last one finished. A tick only adds to the chapters that count, even from an out-of-date screen. Ticking a release again doesn't make it the last, unless that confirms a chapter which an editor added.

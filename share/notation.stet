@@ -5,13 +5,16 @@ import ./chapters { Chapter, Chapters, Number, Span, Strand }
 pub const hint = "Write chapters like 1-8, 10, S1, where S marks a side story."
 
 // Returns none if any part of the text isn't a chapter or a range of them.
-pub fn parse(text: Str) -> Chapters? {
+pub fn parse(text: Str) -> Chapters? { chapters.joined(try parse_in_order(text)) }
+
+// The same, but keeps the parts as they were typed, with any repeats.
+pub fn parse_in_order(text: Str) -> List<Span>? {
   var spans = List<Span>()
   for part in text.replace("–", "-").split(',') {
     if not part.is_blank() { spans.push(try parse_span(part)) }
   }
 
-  chapters.joined(spans)
+  spans
 }
 
 // The word by which an author says that a post is safe for everyone.

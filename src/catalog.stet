@@ -2,7 +2,7 @@
 import calls { Edit, Seen }
 import unicode
 import server/backend { Tx, User }
-import ../share/chapters { Chapters }
+import ../share/chapters { Chapter, Chapters, Span }
 import ../share/notation
 import ./comics { Comic }
 import ./state { check_editor, State }
@@ -104,9 +104,10 @@ export mutation add_releases(
 ) {
   check_editor(tx.role)
   edition = db.edition(comic, edition_id)
-  listed = read_chapters(contents, field: "contents").list()
+  typed = read_spans(contents, field: "contents")
+  sets = if per_release is some(count) { deal(typed, count) } else { [chapters.joined(typed)] }
   var next = Int(number)
-  for batch in listed.chunks(per_release else listed.size) {
+  for set in sets {
     if ReleaseNumber.of(next) is none {
       fail calls.invalid("The numbers would go past 999,999.", field: "number")
     }
@@ -115,10 +116,25 @@ export mutation add_releases(
       fail calls.invalid("{edition.name_of(next)} is already listed.", field: "number")
     }
 
-    set = chapters.joined(batch.map(chapter => chapter.span()))
     db.set_release((comic, edition_id, next), state.Release { chapters: set })
     next += 1
   }
+}
+
+// Deals the chapters out in the order that they were typed.
+fn deal(typed: [Span], per_release: ChapterCount) -> List<Chapters> {
+  var run = Set<Chapter>()
+  for span in typed {
+    for number in span.first..=span.last {
+      chapter = Chapter { strand: span.strand, number }
+      if not run.add(chapter) {
+        name = notation.describe(Chapters { spans: [chapter.span()] })
+        fail calls.invalid("This run has {name} twice.", field: "contents")
+      }
+    }
+  }
+
+  run.into_list().chunks(per_release).map(batch => chapters.joined(batch.map(it => it.span())))
 }
 
 export mutation correct_release(
@@ -132,7 +148,7 @@ export mutation correct_release(
   check_editor(tx.role)
   key = (comic, edition_id, number)
   typed = change.over(notation.write(db.release(key).chapters))
-  corrected = read_chapters(typed)
+  corrected = chapters.joined(read_spans(typed))
   db.set_release(key, state.Release { chapters: copy corrected })
   notation.write(corrected)
 }
@@ -152,7 +168,7 @@ export mutation remove_releases(
   for key in keys { db.set_release(key, none) }
 }
 
-fn read_chapters(text: Str, field: Str? = none) -> Chapters {
-  if notation.parse(text) is some(set) and not set.is_empty() { return set }
+fn read_spans(text: Str, field: Str? = none) -> List<Span> {
+  if notation.parse_in_order(text) is some(spans) and not spans.is_empty() { return spans }
   fail calls.invalid(notation.hint, field)
 }

@@ -40,7 +40,7 @@ pub view NewReleaseForm(comic: Int, edition: Edition) {
     </div>
     <div class="row">
       <small class="muted">
-        "S1 is the first side story. To add a whole run at once, say how many chapters are in each."
+        "S1 is the first side story. To add a whole run at once, type its chapters in order, and say how many are in each."
       </small>
       <button class="primary end">"Add"</button>
     </div>
