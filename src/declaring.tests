@@ -1,0 +1,128 @@
+// What the forms declare, given what was done in their chapter fields.
+import test_tabs { BrowserTab, css }
+import server/scenarios { TestClient }
+import ./account { joined, signed_in }
+import ./catalog { EditionDetails, Sample }
+import ./comics { Comic }
+import ./main { play }
+import ./posts { answer, begin_talk, outline }
+import ./reading { catch_up }
+import ./talk
+
+// Volume 1 has 1-4, Volume 2 has 5-8 and S1, and Volume 3 has 9-12. Cy has ticked the first two,
+// and the others all three.
+//
+//     Harbor (2), by Ann
+//       lovely art
+data Board { comic: Sample, editor: TestClient, bo: TestClient, cy: TestClient, harbor: Text }
+
+fn Board.new() -> Board {
+  (editor, ann, bo, cy) = (signed_in("admin"), joined("Ann"), joined("Bo"), joined("Cy"))
+  id = editor.send(Server.comics.add(Comic { title: "Tidewalker" }))
+  details = EditionDetails { name: "Books", format: :books }
+  books = editor.send(Server.catalog.add_edition(id, details))
+  editor.send(Server.catalog.add_releases(id, books, 1, "1-4", none))
+  editor.send(Server.catalog.add_releases(id, books, 2, "5-8, S1", none))
+  editor.send(Server.catalog.add_releases(id, books, 3, "9-12", none))
+  comic = Sample { id, magazine: 0, books, english: 0 }  // There's only one edition.
+  for member in [copy editor, copy ann, copy bo] { catch_up(member, comic, books, 3) }
+  catch_up(cy, comic, books, 2)
+
+  harbor = begin_talk(ann, comic, "Harbor", "2")
+  _ = answer(ann, comic, harbor, "lovely art", "")
+  Board { comic, editor, bo, cy, harbor }
+}
+
+const field = css(".picker [role=combobox]")
+
+fn Board.harbor_path(self) -> Text { "/comics/{@comic.id}/talk/{@harbor}" }
+
+// Bo comes to Harbor from the Talk list, and writes a reply's words.
+fn Board.start_reply(self) -> BrowserTab {
+  tab = @bo.open_tab("/comics/{@comic.id}")
+  tab.click("Harbor")
+  tab.click(css("#post-{@harbor} button", text: "Reply"))
+  tab.type("Your reply", "the king dies")
+  tab
+}
+
+fn Board.start_conversation(self) -> BrowserTab {
+  tab = @bo.open_tab("/comics/{@comic.id}/new")
+  tab.type("Title", "The king")
+  tab.type("Your post", "He dies")
+  tab
+}
+
+fn Board.listed_for_cy(self) -> List<Text> {
+  @cy.send(Server.talk.list(@comic.id)).conversations.map(it => copy it.title)
+}
+
+fn chips_in(tab: BrowserTab) -> List<Text> {
+  tab.texts(css(".chip")).map(it => it.replace(" ×", ""))
+}
+
+fn labels_in(tab: BrowserTab) -> List<Text> { tab.texts(css(".post .needs")) }
+
+// ## Drafts
+
+type Absence = reload | close_and_reopen | back_and_forward
+
+// Returns the tab that Bo is in afterward.
+fn Board.come_back(self, tab: BrowserTab, after: Absence) -> BrowserTab {
+  match after {
+    :reload => tab.reload()
+    :close_and_reopen => {
+      address = tab.address()
+      tab.close()
+      return @bo.open_tab(address)
+    }
+    :back_and_forward => {
+      tab.back()
+      tab.forward()
+    }
+  }
+
+  tab
+}
+
+test "a reply's draft comes back with a chapter that was typed but not entered"
+    with scenarios, test_tabs {
+  play(() => {
+    board = Board()
+    first = board.start_reply()
+    first.type(field, "12")
+    tab = board.come_back(first, each(Absence.all))
+    tab.click("Send reply")
+    expect labels_in(tab) == ["ch. 2", "ch. 2, 12"]
+    expect outline(board.cy, board.comic, board.harbor) == ["Harbor", ">lovely art"]
+  })
+}
+
+test "text that isn't a chapter comes back too, and stops the reply until it's mended"
+    with scenarios, test_tabs {
+  play(() => {
+    board = Board()
+    tab = board.start_reply()
+    tab.type(field, "12x")
+    tab.reload()
+    expect chips_in(tab) == ["12x (not a chapter)"]
+    tab.click("Send reply")
+    expect outline(board.bo, board.comic, board.harbor) == ["Harbor", ">lovely art"]
+
+    tab.press_in(field, "backspace")
+    tab.type(field, "12")
+    tab.click("Send reply")
+    expect labels_in(tab) == ["ch. 2", "ch. 2, 12"]
+  })
+}
+
+test "a new conversation's draft comes back with all of its chapters" with scenarios, test_tabs {
+  play(() => {
+    board = Board()
+    tab = board.start_conversation()
+    tab.type(field, "3, 12")
+    tab.reload()
+    tab.click("Post")
+    expect labels_in(tab) == ["ch. 3, 12"] and board.listed_for_cy() == ["Harbor"]
+  })
+}
