@@ -37,7 +37,7 @@ const field = css(".picker [role=combobox]")
 
 fn Board.harbor_path(self) -> Text { "/comics/{@comic.id}/talk/{@harbor}" }
 
-// Bo comes to Harbor from the Talk list, and writes a reply's words.
+// In these two, Bo comes from the Talk list, and fills in all but the chapters.
 fn Board.start_reply(self) -> BrowserTab {
   tab = @bo.open_tab("/comics/{@comic.id}")
   tab.click("Harbor")
@@ -47,7 +47,8 @@ fn Board.start_reply(self) -> BrowserTab {
 }
 
 fn Board.start_conversation(self) -> BrowserTab {
-  tab = @bo.open_tab("/comics/{@comic.id}/new")
+  tab = @bo.open_tab("/comics/{@comic.id}")
+  tab.click("Start a conversation")
   tab.type("Title", "The king")
   tab.type("Your post", "He dies")
   tab
@@ -125,4 +126,86 @@ test "a new conversation's draft comes back with all of its chapters" with scena
     tab.click("Post")
     expect labels_in(tab) == ["ch. 3, 12"] and board.listed_for_cy() == ["Harbor"]
   })
+}
+
+table Scrap | text: Str {
+  one       | "1"
+  three     | "3"
+  side      | "S1"
+  as_shown  | "ch. 5"
+  volume    | "volume 2"
+  nothing   | "nothing"
+  mistake   | "12x"
+  list      | "3, 5"
+  with_more | "7, 12"
+  ended     | "3,"
+  space     | " "
+  empty     | ""
+}
+
+type Key = enter | backspace | escape | down | up | tab
+type Step = type_in(Scrap) | paste(Scrap) | press(Key) | click_field | correct_chip | remove_chip
+type Steps = List<Step> where it.size <= 8
+
+fn take_step(tab: BrowserTab, step: Step) {
+  match step {
+    :type_in(scrap) => tab.type(field, scrap.text)
+    :paste(scrap) => tab.paste(field, scrap.text)
+    :press(key) => tab.press_in(field, key.name)
+    :click_field => tab.click(field)
+    :correct_chip => click_if_there(tab, css(".chip:first-child > :first-child"))
+    :remove_chip => click_if_there(tab, css(".chip:first-child .chip-remove"))
+  }
+}
+
+fn click_if_there(tab: BrowserTab, target: Str) {
+  if tab.count(target) > 0 { tab.click(target) }
+}
+
+// Bo takes the steps twice: once before he leaves the field, and once before he leaves the page.
+fn expect_draft_to_keep(steps: [Step], absence: Absence, is_reply: Bool = false) {
+  board = Board()
+  var outcomes = List<List<Text>>()
+  for does_leave in [false, true] {
+    var tab = if is_reply { board.start_reply() } else { board.start_conversation() }
+    tab.click(field)
+    for step in steps {
+      // Enter in an empty field is another matter, since it may send the form.
+      if step != :press(:enter) or not tab.value(field).is_blank() { take_step(tab, step) }
+    }
+
+    if does_leave { tab = board.come_back(tab, absence) }
+    tab.click(css("textarea"))
+    outcomes.push(chips_in(tab).sorted())
+    tab.click("Cancel")
+    tab.close()
+  }
+
+  expect outcomes[1] == outcomes[0]
+}
+
+test "whatever was done in the chapter field, a draft comes back with what it would have declared" (
+  steps: Steps,
+  last: Scrap,
+  absence: Absence,
+  is_reply: Bool,
+) with scenarios, test_tabs {
+  set_time_limit(120s)
+  play(() => expect_draft_to_keep(steps + [:type_in(last)], absence, is_reply))
+}
+
+test "a draft has a chip's correction in its place, and keeps a chip that's only typed again"
+    with scenarios, test_tabs {
+  steps = each<List<Step>>(
+    [:paste(:with_more), :press(:backspace), :type_in(:empty), :type_in(:three)],
+    [:paste(:with_more), :correct_chip, :type_in(:empty)],
+    [:paste(:with_more), :correct_chip, :type_in(:one), :press(:escape), :press(:escape)],
+    [:type_in(:one), :press(:enter), :type_in(:one)],
+    [:type_in(:one), :press(:enter), :type_in(:mistake)],
+    [:type_in(:volume), :press(:enter), :press(:backspace)],
+    [:type_in(:volume), :press(:enter), :press(:backspace), :type_in(:three)],
+    [:type_in(:nothing), :press(:enter), :type_in(:as_shown)],
+  )
+
+  play(() => expect_draft_to_keep(steps, :reload))
 }
