@@ -45,6 +45,7 @@ A *release* is an issue or a volume. A *post* is a conversation's opening or a r
 - Anyone with an email address may join. Nothing limits how often a member reads, and a conversation is sent whole.
 - Your own hidden post stays hidden. "Yours" still lists its date and the chapters declared on it, so that you can delete it.
 - The Talk list goes by the newest post that you can see in each conversation.
+- Whenever the draft of a reply or a new conversation is put back in its form, so is all that was in its chapter field, with any text that hadn't been entered as a chip. A chip that was being corrected is replaced by its correction. One that isn't a chapter stops the post until it's mended.
 - A new conversation has to declare its chapters, or say "Nothing". A reply may leave that blank.
 - A deleted post loses its words and its author's name, and can't be replied to. It's only drawn if you can see a reply under it.
 - A post is "unlocked" if you can see it, and couldn't without your last release, whenever it was written. A conversation is unlocked if it wouldn't have been in your list, and the Unlocked tab also has those that gained replies.

@@ -10,6 +10,7 @@ NOTES.md has the rules, who may do what, and the open questions.
 - Nothing limits how often a member reads. A conversation is sent whole, so a very long one is slow to load.
 - Nobody can take a chapter off a post. A wrong one hides the post and its replies from everyone who hasn't finished it, and if it leaves the catalog, no editor can reach them.
 - An author can't read their own post while it's hidden from them, but can delete it.
+- Words that can't be put back in a form, such as an unsaved edit after a reload, are only quoted for copying. The quote has the last text that was typed in the chapter field, and not its chips.
 - A comma always separates chapters, so an author who types "1,105" for 1105 declares chapters 1 and 105.
 - An issue counts as a volume when the board says what was unlocked, and a chapter that's added to either has to be confirmed by each reader.
 - Someone who times the server's replies can tell roughly how many posts they aren't shown, since 20,000 hidden ones add about 9 ms. Each list walks all of a comic's posts, which took about 50 ms with 20,000 visible ones, and 330 ms with 100,000.

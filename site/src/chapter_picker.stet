@@ -1,6 +1,7 @@
 // The field in which an author says what a post gives away, and what that means for its readers.
 import editing { Draft }
 import text_search
+import unicode
 import widgets/combobox { MultiSelect, Option }
 import ../../share/chapters { Chapters }
 import ../../share/notation
@@ -18,11 +19,33 @@ pub view ChapterPicker(
   inherited: Chapters? = none,
 ) {
   var search = ""
-  live values = @picked.value() else []
+
+  // `picked` is always what the field would declare if it were left now, so that a draft has all of
+  // it. That differs from the chips while there's text to enter, so then those are held here.
+  var held_chips: List<Text>? = none
+
+  // A chip that's put back in the field to be corrected is replaced by the text. That's the only
+  // search that no input event follows, so each is taken for one until its event comes.
+  var correcting = ""
+  var was_correcting = ""
+
+  live values = @held_chips else (@picked.value() else [])
   live offers = offers_for(of.editions, allowed, inherited)
   live matches = matching(@offers, @search, @values)
 
-  <div class="picker">
+  fn keep(chips: List<Text>) {
+    kept = chips.filter(it => it != @correcting)
+    @picked.set(without_contradiction(with_entry(kept, @search, @matches)))
+    @held_chips = if @search.is_empty() and @correcting.is_empty() { none } else { chips }
+  }
+
+  <div
+    class="picker"
+    on.input={
+      @correcting = @was_correcting
+      keep(@values)
+    }
+  >
     <span class="name" aria-hidden="true">{label}</span>
     <MultiSelect
       aria-label={label}
@@ -31,8 +54,14 @@ pub view ChapterPicker(
       allows_custom={true}
       chosen={@values.map(value => Option { value, label: value })}
       options={@matches}
-      on.search={@search = value}
-      on.change={@picked.set(without_contradiction(value.map(option => option.value)))}
+      on.search={
+        (@search, @correcting, @was_correcting) = (copy value, value, @correcting)
+        keep(@values)
+      }
+      on.change={
+        (@correcting, @was_correcting) = ("", "")
+        keep(without_contradiction(value.map(option => option.value)))
+      }
     >
       view chip(option) { {chip_text(option.value)} }
     </MultiSelect>
@@ -40,6 +69,13 @@ pub view ChapterPicker(
       <Audience editions={of.editions} needs={declared.plus(inherited else Chapters {})}/>
     }
   </div>
+}
+
+// Enters the text as MultiSelect does when its field is left, where an option's label stands for it.
+fn with_entry(chips: List<Text>, typed: Str, options: [Option]) -> List<Text> {
+  text = unicode.trim(typed)
+  entry: Text = options.first_where(it => unicode.equals_no_case(it.label, text))?.value else text
+  if entry.is_empty() or chips.has(entry) { chips } else { chips + [entry] }
 }
 
 // "Nothing" is only kept while it's the one chip.
