@@ -5,7 +5,7 @@ import ./account { joined, signed_in }
 import ./catalog { EditionDetails, Sample }
 import ./comics { Comic }
 import ./main { play }
-import ./posts { answer, begin_talk, outline }
+import ./posts { answer, begin_talk, outline, pick_chapters }
 import ./reading { catch_up }
 import ./talk
 
@@ -208,4 +208,55 @@ test "a draft has a chip's correction in its place, and keeps a chip that's only
   )
 
   play(() => expect_draft_to_keep(steps, :reload))
+}
+
+// ## Enter
+
+fn Board.start_adding_chapters(self) -> BrowserTab {
+  tab = @editor.open_tab(@harbor_path())
+  tab.click(css("#post-{@harbor} button", text: "Moderate"))
+  tab.click("Add chapters to it")
+  tab
+}
+
+// Returns the offer that's highlighted, if the list is open.
+fn active_offer(tab: BrowserTab) -> Text? {
+  tab.texts(css("[id='{try tab.attribute(field, "aria-activedescendant")}']")).first()
+}
+
+test "Enter after a pasted list adds nothing more, and doesn't save" with scenarios, test_tabs {
+  play(() => {
+    board = Board()
+    tab = board.start_adding_chapters()
+    tab.click(field)
+    tab.paste(field, "3, 5")
+    for _ in 0..2 { tab.press("enter") }
+    expect tab.is_visible("Add chapters") and chips_in(tab) == ["ch. 3", "ch. 5"]
+
+    tab.click("Add chapters")
+    expect labels_in(tab) == ["ch. 2–3, 5"] and board.listed_for_cy() == ["Harbor"]
+  })
+}
+
+test "Enter after a comma adds nothing more, and the arrows still lead to “All of it so far”"
+    with scenarios, test_tabs {
+  play(() => {
+    tab = Board().start_conversation()
+    pick_chapters(tab, field, "3,")
+    expect chips_in(tab) == ["ch. 3"]
+
+    for _ in 0..2 { tab.press("down") }
+    expect active_offer(tab) == "All of it so far (ch. 1–12 + side story 1)"
+    tab.press("enter")
+    expect chips_in(tab) == ["ch. 3", "ch. 1–12 + side story 1"]
+  })
+}
+
+test "a side story that has no number yet isn't taken for “All of it so far”"
+    with scenarios, test_tabs {
+  play(() => {
+    tab = Board().start_conversation()
+    for typed in ["S", "all"] { pick_chapters(tab, field, typed) }
+    expect chips_in(tab) == ["S (not a chapter)", "ch. 1–12 + side story 1"]
+  })
 }
