@@ -128,19 +128,20 @@ test "a new conversation's draft comes back with all of its chapters" with scena
   })
 }
 
-table Scrap | text: Str {
-  one       | "1"
-  three     | "3"
-  side      | "S1"
-  as_shown  | "ch. 5"
-  volume    | "volume 2"
-  nothing   | "nothing"
-  mistake   | "12x"
-  list      | "3, 5"
-  with_more | "7, 12"
-  ended     | "3,"
-  space     | " "
-  empty     | ""
+// `chip` is what Enter may add once `text` has been typed.
+table Scrap | text: Str  | chip: Str {
+  one       | "1"        | "ch. 1"
+  three     | "3"        | "ch. 3"
+  side      | "S1"       | "side story 1"
+  as_shown  | "ch. 5"    | "ch. 5"
+  volume    | "volume 2" | "ch. 5–8 + side story 1"
+  nothing   | "nothing"  | "No spoilers"
+  mistake   | "12x"      | "12x (not a chapter)"
+  list      | "3, 5"     | "ch. 5"
+  with_more | "7, 12"    | "ch. 12"
+  ended     | "3,"       | ""
+  space     | " "        | ""
+  empty     | ""         | ""
 }
 
 type Key = enter | backspace | escape | down | up | tab
@@ -258,5 +259,66 @@ test "a side story that has no number yet isn't taken for “All of it so far”
     tab = Board().start_conversation()
     for typed in ["S", "all"] { pick_chapters(tab, field, typed) }
     expect chips_in(tab) == ["S (not a chapter)", "ch. 1–12 + side story 1"]
+  })
+}
+
+type Form = conversation | reply | revision | adding
+
+fn Board.start(self, form: Form) -> BrowserTab {
+  match form {
+    :conversation => @start_conversation()
+    :reply => @start_reply()
+    :adding => @start_adding_chapters()
+    :revision => {
+      _ = answer(@bo, @comic, @harbor, "the king dies", "")
+      tab = @bo.open_tab(@harbor_path())
+      tab.click("Edit")
+      tab
+    }
+  }
+}
+
+// Presses Enter, and returns the chips that it added.
+fn added_by_enter(tab: BrowserTab) -> List<Text> {
+  had = chips_in(tab)
+  tab.press_in(field, "enter")
+  expect tab.count(field) == 1 and tab.count(css(".field-error, .form-error")) == 0
+  chips_in(tab).filter(it => not had.has(it))
+}
+
+test "Enter only adds what was typed or moved to, and never sends the form" (
+  form: Form,
+  steps: Steps,
+  last: Scrap?,
+) with scenarios, test_tabs {
+  set_time_limit(120s)
+  play(() => {
+    tab = Board().start(form)
+    tab.click(field)
+    var has_moved = false
+    for step in steps {
+      // This would close the editor's dialog.
+      if form is :adding and step == :press(:escape) { continue }
+      take_step(tab, step)
+      has_moved = has_moved or step is :press(:down | :up)
+    }
+
+    if last is some(scrap) {
+      tab.type(field, scrap.text)
+      if not scrap.chip.is_empty() {
+        // An offer whose chip is already there isn't made, which leaves just the text.
+        as_text = "{scrap.text} (not a chapter)"
+        expect added_by_enter(tab).all(it => it == scrap.chip or it == as_text)
+      }
+    }
+
+    if not tab.value(field).is_blank() { _ = added_by_enter(tab) }
+    offer = if has_moved { active_offer(tab) else "" } else { "" }
+    for added in added_by_enter(tab) {
+      expect offer.ends_with("({added})")
+        or (offer.starts_with("Nothing") and added == "No spoilers")
+    }
+
+    expect added_by_enter(tab).is_empty()
   })
 }
