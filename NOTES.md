@@ -20,6 +20,7 @@ A *release* is an issue or a volume. A *post* is a conversation's opening or a r
 12. A link leads to the very post whose address was copied, whatever is written, edited or deleted around it.
 13. Drawing links never changes anyone's saved words, and reading a post marks nothing that it links to as read, unless that's in the same conversation.
 14. A run's releases have exactly the chapters that were typed, in the order typed.
+15. A form declares just the chapters that were typed or picked in it.
 
 ### Who may do what
 | Who | May |
@@ -45,6 +46,7 @@ A *release* is an issue or a volume. A *post* is a conversation's opening or a r
 - Anyone with an email address may join. Nothing limits how often a member reads, and a conversation is sent whole.
 - Your own hidden post stays hidden. "Yours" still lists its date and the chapters declared on it, so that you can delete it.
 - The Talk list goes by the newest post that you can see in each conversation.
+- Enter in a chapter field never sends its form. It adds what was typed, the first offer whose name has that text in it, or an offer that the arrow keys led to. A lone "S" matches no offer. In an empty field the list starts with a prompt, which adds nothing.
 - Whenever the draft of a reply or a new conversation is put back in its form, so is all that was in its chapter field, with any text that hadn't been entered as a chip. A chip that was being corrected is replaced by its correction. One that isn't a chapter stops the post until it's mended.
 - A new conversation has to declare its chapters, or say "Nothing". A reply may leave that blank.
 - A deleted post loses its words and its author's name, and can't be replied to. It's only drawn if you can see a reply under it.

@@ -170,11 +170,7 @@ fn expect_draft_to_keep(steps: [Step], absence: Absence, is_reply: Bool = false)
   for does_leave in [false, true] {
     var tab = if is_reply { board.start_reply() } else { board.start_conversation() }
     tab.click(field)
-    for step in steps {
-      // Enter in an empty field is another matter, since it may send the form.
-      if step != :press(:enter) or not tab.value(field).is_blank() { take_step(tab, step) }
-    }
-
+    for step in steps { take_step(tab, step) }
     if does_leave { tab = board.come_back(tab, absence) }
     tab.click(css("textarea"))
     outcomes.push(chips_in(tab).sorted())

@@ -310,8 +310,7 @@ test "a stray Enter never says “No spoilers”, and picking a chapter takes th
     tab.type("What it gives away", "x")
     pick_chapters(tab, "What it gives away", "")
     expect not tab.screen().contains("Everyone will see it")
-    expect tab.has_text(css(".chip"), "ch. 1–12 + side story 1")
-    tab.click(css(".chip-remove"))
+    expect tab.count(css(".chip")) == 0
     pick_chapters(tab, "What it gives away", "nothing")
     expect tab.screen().contains("Everyone will see it")
     pick_chapters(tab, "What it gives away", "7")

@@ -9,6 +9,10 @@ import ../../src/catalog { Catalog, Edition }
 
 const most_options = 8
 
+// MultiSelect always highlights its first option, which Enter then picks. So until something has
+// been typed, the first is this one, which adds nothing.
+const prompt = Option { value: "", label: "Type chapters, or pick one of these" }
+
 // It offers the releases whose chapters are all `allowed`. `inherited` is what the post already
 // depends on, which is none for a new conversation.
 pub view ChapterPicker(
@@ -60,9 +64,13 @@ pub view ChapterPicker(
       }
       on.change={
         (@correcting, @was_correcting) = ("", "")
-        keep(without_contradiction(value.map(option => option.value)))
+        keep(without_contradiction(value.filter(it => it != prompt).map(option => option.value)))
       }
+      on.keydown={if event.key == "Enter" { event.prevent_default() }}
     >
+      view row(option) {
+        <span class.muted={option == prompt}>{option.label}</span>
+      }
       view chip(option) { {chip_text(option.value)} }
     </MultiSelect>
     if not @values.is_empty() and notation.parse_picked(@values) is some(declared) {
@@ -71,7 +79,8 @@ pub view ChapterPicker(
   </div>
 }
 
-// Enters the text as MultiSelect does when its field is left, where an option's label stands for it.
+// Enters the text as MultiSelect does when its field is left, where an option's label stands for
+// it.
 fn with_entry(chips: List<Text>, typed: Str, options: [Option]) -> List<Text> {
   text = unicode.trim(typed)
   entry: Text = options.first_where(it => unicode.equals_no_case(it.label, text))?.value else text
@@ -99,6 +108,9 @@ fn matching(offers: [Offer], typed: Str, picked: [Text]) -> List<Option> {
     return [Option { value: notation.write(set), label: notation.describe(set) }]
   }
 
+  // This begins a side story, though "All of it so far" has an S in it too.
+  if unicode.trim(typed).equals_no_case_ascii("s") { return [] }
+
   var found = List<Option>()
   for offered in offers {
     if found.size == most_options { break }
@@ -107,6 +119,7 @@ fn matching(offers: [Offer], typed: Str, picked: [Text]) -> List<Option> {
     if not is_repeat and is_named(offered, typed) { found.push(option) }
   }
 
+  if unicode.trim(typed).is_empty() and not found.is_empty() { found.insert(0, prompt) }
   found
 }
 
@@ -142,7 +155,6 @@ fn offers_for(editions: [Edition], allowed: Chapters, inherited: Chapters?) -> L
     offers.insert(0, Offer { name: "Nothing", option })
   }
 
-  // A stray Enter picks the first option, so that's the most that they can declare.
   if not allowed.is_empty() { offers.insert(0, offer(allowed, "All of it so far")) }
   offers
 }
