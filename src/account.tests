@@ -104,6 +104,39 @@ test "nobody joins under another's name, or as Admin" with scenarios {
   })
 }
 
+test "invisible characters and extra spaces don't make a name new, though they're kept"
+    with scenarios {
+  play(() => {
+    _ = joined("Ann")
+    join_as("Ann Lee", "lee")
+    taken = each<UserName>("Admin\u{200b}", "An\u{200b}n", "A\u{ad}nn", "Ann  Lee", "Ann\u{a0}Lee")
+
+    expect join_as(taken, "bo") fails e and is_taken_name(e)
+    expect signed_in("admin").send(Server.people.invite(taken, "bo@example.com", :member)) fails e
+      and is_taken_name(e)
+
+    join_as("AnnLee", "bo")
+    join_as("Jo\u{200c}Kim", "jo")
+    expect signed_in("jo").send(Server.account.my_name()) == "Jo\u{200c}Kim"
+    expect join_as("JoKim", "kim") fails e and is_taken_name(e)
+  })
+}
+
+test "a name that can't be seen, or that turns its letters round, is refused at that field"
+    with scenarios, test_tabs {
+  play(() => {
+    (name, refusal) = each(
+      ("\u{3164}", "Enter a name that can be seen."),
+      ("\u{202e}nnA", "A name can't have characters that set the direction of text."),
+    )
+
+    tab = open_tab("/")
+    join_by_form(tab, "bo", shown_as: name)
+    expect tab.texts(css(".field-error")) == [refusal]
+    expect tab.attribute("Name", "aria-invalid") == "true"
+  })
+}
+
 test "someone whose name is taken is told at that field, and goes on with the same code"
     with scenarios, test_tabs {
   play(() => {
