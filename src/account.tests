@@ -180,6 +180,75 @@ test "an account keeps a name that it shares, and Admin is refused even if nobod
     and error.field_of(e) == "name"
 }
 
+// Returns every character that has one of Unicode's properties.
+fn having(property: Str) -> List<Char> {
+  var found = List<Char>()
+  for ends in (unicode.property_ranges(property) else panic("Unicode has it")).chunks(2) {
+    for code in ends[0]..=ends[1] { found.push(Char.of(code) else panic("it's a character")) }
+  }
+
+  found
+}
+
+// Returns whether a newcomer is refused the name, at its field.
+fn is_refused(held: UserName, wanted: Str) -> Bool {
+  var db = state.empty_state()
+  db.names.put("holder", held)
+  name = UserName.of(wanted) else return true
+  give_name(edit db, "newcomer", name) catch e { return error.field_of(e) == "name" }
+  false
+}
+
+const ignorables = having("Default_Ignorable_Code_Point")
+const spaces = having("White_Space")
+
+// A run of white space, with invisible characters inside it or not.
+type Gap = List<(u8, u16?)> where 1 <= it.size <= 3
+
+test "no mix of invisible characters and white space makes a held name free, or a name of nothing" (
+  unseen: [u16?; 6],
+  gap: Gap,
+) {
+  marks = unseen.map(pick => pick.map(it => "{ignorables[it % ignorables.size]}") else "")
+  between = gap
+    .map(((space, pick)) => {
+      "{spaces[space % spaces.size]}{pick.map(it => "{ignorables[it % ignorables.size]}") else ""}"
+    })
+    .join("")
+
+  disguised = "{marks[0]}Z{marks[1]}oe{marks[2]}\u{308}{marks[3]}{between}Lee{marks[4]}"
+  expect is_refused("Zoë Lee", disguised) and is_refused(disguised, "Zoë Lee")
+  expect is_refused("Zoë Lee", "{marks[0]}Ad{marks[5]}min{between}")
+  expect is_refused("Zoë Lee", "\u{200b}{marks.join(between)}")
+}
+
+test "a free name may have any invisible character or white space, but no direction control" {
+  controls = having("Bidi_Control")
+  for c in ignorables + spaces { expect is_refused("Ann", "Jo{c}Kim") == controls.has(c) }
+}
+
+test "an account from before keeps its disguised name, but can't trade it for the real one" {
+  var db = state.empty_state()
+  (kept, real) = each<(UserName, UserName)>(
+    ("An\u{200b}n", "Ann"),
+    ("Admin\u{200b}", "Admin"),
+    ("\u{202e}Ann", "Ann"),
+  )
+
+  db.names.put("ann", "Ann")
+  db.names.put("old", kept)
+  give_name(edit db, "old", kept)
+  expect give_name(edit db, "old", real) fails e and error.field_of(e) == "name"
+  expect name_of(db, "old") == kept
+}
+
+test "an account may respell a name that only it has" {
+  var db = state.empty_state()
+  db.names.put("lee", "Ann  Lee")
+  give_name(edit db, "lee", "Ann Lee")
+  expect name_of(db, "lee") == "Ann Lee"
+}
+
 // Comparing splits each of these characters into three.
 test "the longest name can be taken once" with scenarios {
   play(() => {

@@ -34,18 +34,23 @@ pub State is saved_state.Stored {
     proved require kept_names
 
     only_free_names = names.all_changes(before.names, (member_id, was, now) => {
-      key = unicode.name_key(now else return true)
-      if was is some(earlier) and unicode.name_key(earlier) == key { return true }
+      name = now else return true
+      if was is some(earlier) and unicode.name_key(earlier) == unicode.name_key(name) {
+        return true
+      }
 
       // Only at startup is an account added by an admin who is that account.
-      if key == unicode.name_key(admin_name) {
+      key = naming.key_of(name)
+      if key == naming.key_of(admin_name) {
         return was is none and member_id == tx.user_id and tx.role >= Role.admin.rank()
       }
 
-      names.count_by(it => it.name, key) == 1
+      is_readable = not key.is_empty() and not naming.has_direction_control(name)
+      is_readable and names.count_by(it => it.name, key) == 1
     })
 
-    kept_free_names = tx.keeps_rule("nobody new gets another's name", only_free_names)
+    kept_free_names =
+      tx.keeps_rule("nobody new gets another's name, or an unreadable one", only_free_names)
     proved require kept_free_names
 
     is_same_catalog = comics.all_changes(before.comics, (_, _, _) => false)

@@ -23,6 +23,7 @@ import ../share/chapters { Chapter, Chapters }
 import ../share/notation
 import ../share/placing { Section }
 import ../share/reporting
+import ./naming
 import ./roles { Role }
 
 // A form shows the message that follows each `where`.
@@ -36,7 +37,7 @@ pub const admin_name: UserName = "Admin"
 pub data NameIndexes { name: store.Index<Text> }
 
 pub NameIndexes is store.Indexes<Text, UserName> {
-  fn add_keys(edit self, _id: Text, name: UserName) { @name.add(unicode.name_key(name)) }
+  fn add_keys(edit self, _id: Text, name: UserName) { @name.add(naming.key_of(name)) }
 }
 
 pub type Name = Text

@@ -54,10 +54,14 @@ test "only an admin can set someone else's name" {
   expect is_allowed("bo", :admin, db => db.names.put("ann", "Ann"))
 }
 
+test "nobody new gets a name that can't be read" {
+  expect not is_allowed("bo", db => db.names.put("bo", each<UserName>("\u{3164}", "\u{202e}oB")))
+}
+
 test "nobody new gets another's name, apart from the admins who are added at startup" {
   var before = State {}
   for id in ["ann", "twin"] { before.names.insert(id, "Ann") }
-  taken = each<UserName>("Ann", " ann ", "ADMIN")
+  taken = each<UserName>("Ann", " ann ", "ADMIN", "An\u{200b}n", "Admin\u{ad}")
   expect not is_allowed_in(before, "bo", :member, db => db.names.put("bo", taken))
   expect not is_allowed_in(before, "ann", :admin, db => db.names.put("bo", taken))
   expect not is_allowed_in(before, "ann", :admin, db => db.names.put("ann", "Admin"))
@@ -67,6 +71,8 @@ test "nobody new gets another's name, apart from the admins who are added at sta
 
   expect is_allowed_in(before, "bo", :member, db => db.names.put("bo", "Anna"))
   expect is_allowed_in(before, "ann", :admin, db => db.names.put("twin", "ann"))
+  before.names.insert("disguised", "An\u{200b}n")
+  expect not is_allowed_in(before, "ann", :admin, db => db.names.put("disguised", "Ann"))
   before.names.insert("first", "Admin")
   expect is_allowed_in(before, "second", :admin, db => db.names.put("second", "Admin"))
 }
