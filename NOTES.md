@@ -41,8 +41,8 @@ A *release* is an issue or a volume. A *post* is a conversation's opening or a r
 - You can only declare chapters that you've finished, and only reply to a post that you can see.
 - A member can send 500 new posts in 24 hours, counting any that are refused for what they haven't read. Editors have no limit, and a restart clears the counts.
 - A member can send 30 reports in 24 hours, which are counted in the same way, so a refused one or a change of reason counts too. Taking one back is never limited, and doesn't give it back.
-- Names are compared as editions' are, ignoring case and the spaces around them. One that's taken is refused at the name field, which for someone joining is once they've entered their code. "Admin" is always taken.
-- A disabled account keeps its name, and an invitation holds one until it's withdrawn. Inviting the same address again may keep its name. Accounts that already share a name go on working.
+- Names are compared without case, the spaces around them or the characters that Unicode calls default ignorable, and with any run of white space as one space. They're kept as typed. A new one that has nothing else in it, has a direction control or is taken is refused at the name field, which for someone joining is once they've entered their code. "Admin" is always taken.
+- A disabled account keeps its name, and an invitation holds one until it's withdrawn. Inviting the same address again may keep its name. Accounts whose names would now be refused go on working.
 - Anyone with an email address may join. Nothing limits how often a member reads, and a conversation is sent whole.
 - Your own hidden post stays hidden. "Yours" still lists its date and the chapters declared on it, so that you can delete it.
 - The Talk list goes by the newest post that you can see in each conversation.

@@ -6,7 +6,7 @@ NOTES.md has the rules, who may do what, and the open questions.
 
 ## Limits
 - A member can write 500 posts and send 30 reports in 24 hours. Editors have neither limit, and a restart clears the counts. Anyone may join, so someone with many email addresses can still fill the server, or fold many posts.
-- Names that only look alike, as with letters from two alphabets, still count as different.
+- Case, invisible characters and extra spaces don't make a name different. Other names that look alike, as with letters from two alphabets, still count as different, and an older account keeps a name that would now be refused.
 - Nothing limits how often a member reads. A conversation is sent whole, so a very long one is slow to load.
 - Nobody can take a chapter off a post. A wrong one hides the post and its replies from everyone who hasn't finished it, and if it leaves the catalog, no editor can reach them.
 - An author can't read their own post while it's hidden from them, but can delete it.
@@ -43,7 +43,7 @@ These rules are proved for every input. What the page sends, and how it draws th
 - **Hidden posts can't be touched.** Nobody can reply to, edit, report or moderate a post that they can't see, though an author can delete their own. Looking up a hidden post gives the same refusal as a missing one.
 - **Who may change what.** Only editors and admins change the catalog, and only an admin sets another's name. Nobody ticks, marks as read, posts or reports from another's account. Only its author changes a post's words, and only they or an editor can delete them or add chapters. Only its reporter or an editor ends a report. That only admins give roles and disable accounts is only tested.
 - **Reports.** Dismissing ends just that post's open reports. Those reporters can't report it again unless its title or text changes. That they then can, and that a report is saved or taken back, are only tested.
-- **Names.** No account gets a new name that another has, or "Admin", apart from an admin who is added at startup. Case and the spaces around a name don't count. That a free name is accepted is only tested.
+- **Names.** No account gets a new name that another has, or "Admin", apart from an admin who is added at startup. No new name compares as empty, or has a direction control. The proof shares the code that compares names and finds those controls, so it's only tested that case, invisible characters and extra spaces don't count, and that every control is found. So is that a free name is accepted.
 - **What stays.** Nothing takes a chapter off a post, moves a post or puts back deleted words. Every reply is in its parent's conversation and comes after it, and an opening post starts its own.
 
 Several proofs rest on that last sentence, so a new version of the server also checks it on all of the saved posts, and won't start if it's false. The rules in src/rules.stet are checked at each save as well, apart from the one that the catalog finishes no chapter, which is only proved. The proofs take the store's word for its tables and indexes, trust sign-in to say who is calling and in what role, and say nothing of a call that panics.
@@ -59,6 +59,7 @@ Only tested:
 ## Reading the code
 - share/chapters.stet has sets of chapters, which everything else is compared by.
 - src/state.stet has the saved data, src/rules.stet what no change may do, and src/access.stet who may see what. The main rule is in src/visibility.stet, and src/structure.stet says how saved posts fit together. src/ticks.stet and src/listings.stet say which chapters a reader has finished.
+- src/naming.stet says which names count as the same.
 - share/placing.stet says which section a set of chapters goes in, src/places.stet which one a post is in, and src/sections.stet lists and marks them.
 - share/addresses.stet finds posts' addresses in a text, src/links.stet says what each one reads, and site/src/linked_text.stet draws them.
 - src/lookalikes.stet says what a member is meant to know, and src/privacy.stet proves that the queries tell them no more. The steps of that proof are in src/proofs/.

@@ -5,6 +5,7 @@ import unicode
 import server/backend { Password, Session, User }
 import ../share/joining { anyone_may_join }
 import ./account_mail
+import ./naming
 import ./roles { Role }
 import ./state { database, State }
 
@@ -12,16 +13,32 @@ pub type UserName = state.UserName
 
 pub fn name_of(db: State, user_id: Str) -> Text { db.names.get(user_id) else "" }
 
-// An account may keep the name that it has, even if it shares that from before names were compared.
 pub fn give_name(edit db: State, user_id: Text, name: UserName) {
-  key = unicode.name_key(name)
-  is_own = db.names.get(user_id) is some(own) and unicode.name_key(own) == key
-  is_taken = key == unicode.name_key(state.admin_name) or db.names.count_by(it => it.name, key) > 0
-  if is_taken and not is_own {
-    fail error.with_field(error.bad_request("That name is taken. Choose another."), "name")
+  if why_refused(db, user_id, name) is some(why) {
+    fail error.with_field(error.bad_request(why), "name")
   }
 
   db.names.put(user_id, name)
+}
+
+// An account may keep the name that it has, even one from before these checks that would fail them.
+// That's also why they aren't in the type UserName, which saved names have to fit.
+fn why_refused(db: State, user_id: Text, name: UserName) -> error.Sentence? {
+  own = db.names.get(user_id)
+  if own is some(it) and unicode.name_key(it) == unicode.name_key(name) { return none }
+
+  key = naming.key_of(name)
+  if key.is_empty() { return "Enter a name that can be seen." }
+  if naming.has_direction_control(name) {
+    return "A name can't have characters that set the direction of text."
+  }
+
+  own_count = if own is some(it) and naming.key_of(it) == key { 1 } else { 0 }
+  if key == naming.key_of(state.admin_name) or db.names.count_by(it => it.name, key) > own_count {
+    return "That name is taken. Choose another."
+  }
+
+  none
 }
 
 export query my_name(user: User, db: State) -> Text { name_of(db, user.id) }

@@ -4,17 +4,14 @@ import unicode
 // Names that have the same key count as one. It leaves out case, the characters that aren't drawn,
 // and the kind and amount of white space.
 pub fn key_of(name: Str) -> Text {
-  var drawn = ""
-  for c in name.chars {
-    if not unicode.is_default_ignorable(c) { drawn.push_char(c) }
-  }
-
+  drawn = unicode.split_where(name, unicode.is_default_ignorable).join("")
   unicode.name_key(unicode.words(drawn).join(" "))
 }
 
 // These are Unicode's Bidi_Control characters, with which "nnA" can be drawn as "Ann".
 pub fn has_direction_control(name: Str) -> Bool {
   name.chars.any(
-    c => c is '\u{61c}' | '\u{200e}'..='\u{200f}' | '\u{202a}'..='\u{202e}' | '\u{2066}'..='\u{2069}'
+    c => c is '\u{61c}' | '\u{200e}'..='\u{200f}' | '\u{202a}'..='\u{202e}'
+      | '\u{2066}'..='\u{2069}'
   )
 }

@@ -207,8 +207,12 @@ pub State is saved_state.Stored {
 
     checks.guard_rule("a post has its own number, and comes after its parent", are_in_place)
 
-    // The proof for a start needs the first of these as a step toward the second.
-    proved require if checks.have_passed() { are_in_place }
+    // The proof for a start, which adds all of the saved posts, needs the first of these as a step
+    // toward the second.
+    proved require if checks.have_passed() and after.posts.size() > before.posts.size() {
+      are_in_place
+    }
+
     proved require if before.is_valid() and checks.have_passed() { after.is_valid() }
   }
 }
