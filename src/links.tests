@@ -294,3 +294,52 @@ test "on a phone, each of this board's two volumes takes two lines" with scenari
     expect tab.bounding_boxes(css("tbody tr")).map(it => it.height < 70.0) == [true, true]
   })
 }
+
+// ## Where a link ends
+
+test "whatever follows an address is the writer's text" with scenarios, test_tabs {
+  play_under_every_name(() => {
+    board = Board()
+    Board { comic, ann, harbor, .. } = board
+    (copied, reply) = (board.copy_link(harbor), board.copy_link(board.art))
+    tab = ann.open_tab("/comics/{comic.id}/sections/{comic.books}/1")
+    tab.click("Harbor")
+    opened = "{site}{tab.address()}"
+    expect opened.ends_with("page=1")
+
+    for (typed, shown, link_count) in [
+      ("See {opened}--not the ending", "See Harbor--not the ending", 1),
+      ("See {copied}--not the ending", "See Harbor--not the ending", 1),
+      ("See {opened}-not it", "See Harbor-not it", 1),
+      ("{copied}/{reply}", "Harbor/Ann's reply in Harbor", 2),
+      ("{opened}/{reply}", "Harbor/Ann's reply in Harbor", 2),
+      ("{opened}/{opened}", "Harbor/Harbor", 2),
+      ("{copied}?search=it+burns", "Harbor?search=it+burns", 1),
+      ("{copied}#top", "Harbor#top", 1),
+    ] {
+      id = answer(ann, comic, harbor, typed, "")
+      expect becomes_true(2s, () => tab.count(css("#post-{id}")) == 1)
+      expect last_post(tab) == shown and tab.count(css("#post-{id} .bubble a")) == link_count
+    }
+  })
+}
+
+test "an address from a section's search is one link, with nothing after it"
+    with scenarios, test_tabs {
+  play(() => {
+    board = Board()
+    Board { comic, ann, bo, .. } = board
+    _ = begin_talk(ann, comic, "It burns-down.", "")
+    tab = bo.open_tab("/comics/{comic.id}/sections/{comic.books}/no-spoilers")
+    tab.type("Search", "it burns-down.")
+    tab.click("It burns-down.")
+    opened = "{site}{tab.address()}"
+    expect opened.contains("burns-down.&page=1")
+
+    tab.visit(board.path(board.harbor))
+    tab.click(css("#post-{board.harbor} button", text: "Reply"))
+    tab.type("Your reply", opened)
+    tab.click("Send reply")
+    expect last_post(tab) == "It burns-down." and links_in(tab) == ["It burns-down."]
+  })
+}
