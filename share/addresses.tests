@@ -91,6 +91,26 @@ test "a copied address is read back as the same post, whatever is written around
   expect split("{before} {piece.text} {behind}").has(piece)
 }
 
+const section_query = "?edition=2&section=1&show=everything&search=&page=1"
+
+// What a writer might put straight after an address.
+const sequels: List<Text> = [
+  "-", "--", "_", "/", "%", ".", "~", ":", "?", "#", "&", "=", "+", "not", "2", "é", " ", "?page=2",
+  "&page=3", "#top", "?edition=2", "&section=1", "?search=it+burns",
+]
+
+test "a link replaces just its address, and all that follows is left as text" (
+  has_query: Bool,
+  picks: List<u8>,
+) {
+  address = typed(if has_query { "@{section_query}" } else { "@" })
+  behind = picks.map(it => sequels[it % sequels.size]).join("")
+
+  // These would make another id, or another page number.
+  if behind.starts_with("2") or (behind.starts_with("not") and not has_query) { return }
+  expect found_in("See {address}{behind}") == "See LINK{behind}"
+}
+
 // Random text seldom has an address, so these texts are made from parts of one.
 const scraps: List<Text> = [
   "@", "https://", "://", "http", "/comics/", "7", "/talk/", "a", "?", "=", "#", "/", ".", " ", "é",
