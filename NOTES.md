@@ -1,7 +1,7 @@
 # Notes
 
 ## Open questions
-- The ticket for links doesn't mention hidden posts. Rule 3 decides for now: to someone who can't see a post, its address stays plain text and opens just as one that never existed. So does a conversation's, if all that's left in it is hidden from them. Is that what you want?
+None.
 
 ## Rules that always hold
 A *release* is an issue or a volume. A *post* is a conversation's opening or a reply. Each edition divides a comic's posts into *sections*: "No spoilers", its releases by number, and "Not in this edition".
@@ -21,6 +21,7 @@ A *release* is an issue or a volume. A *post* is a conversation's opening or a r
 13. Drawing links never changes anyone's saved words, and reading a post marks nothing that it links to as read, unless that's in the same conversation.
 14. A run's releases have exactly the chapters that were typed, in the order typed.
 15. A form declares just the chapters that were typed or picked in it.
+16. A link replaces only its address. All of the writer's other characters are shown.
 
 ### Who may do what
 | Who | May |
@@ -73,8 +74,8 @@ A *release* is an issue or a volume. A *post* is a conversation's opening or a r
 - An opening's address is its conversation's. A reply's has the same form, with the reply's own id, so it doesn't say which conversation it's in.
 - A reply's address shows its whole conversation and marks that as read. The page starts at the reply, and only that is highlighted. A folded reply stays folded.
 - The address of a deleted reply, of a conversation with nothing left in it, or of a post that's hidden or never existed says that the post doesn't exist or needs chapters that you haven't ticked, and marks nothing. A page that's open at such an address changes to that too.
-- In a post's text, an address on this board that you could open is drawn as a link, in any comic. Any other stays as it was typed, and so does one that's inside another address.
+- In a post's text, an address on this board that you could open is drawn as a link, in any comic. Any other stays as it was typed, such as a hidden post's, or a conversation's when all that's left in it is hidden from you. So does one that's inside another address, unless that other has the form of a post's, which ends at its id.
 - An address is on this board if it starts with http:// or https://, and then has the host and port in your own address bar, or a name that's in the setting HOSTS.
-- Brackets around an address and punctuation after it aren't part of it. A query or fragment is, but the link leaves those out, so it doesn't take you to the writer's section or search.
+- README.md says where an address ends. A link leaves out the query that it takes in, so it doesn't take you to the writer's section or search.
 - A conversation's link reads its title as the Talk list now gives it, even "Deleted post" or "Reported post". A reply's reads "Ann's reply in Harbor".
 - Titles, previews, the search and the edit form go by the text as it was typed. A link changes no count or order.

@@ -2,7 +2,9 @@
 
 A discussion board that shows each reader only the talk that their own reading allows. Editors record which chapters each issue or volume contains. Readers tick off what they've finished, in the magazine, the books or a translation, and see which conversations their last volume unlocked. Someone who comes late can go through the talk volume by volume, in any edition. Authors declare the chapters that a post gives away, and are told when each edition's readers will see it. If one declares too little, a reader can report it, and an editor adds the chapters. Every post has an address to copy, which becomes a link in another post for those who can see it.
 
-NOTES.md has the rules, who may do what, and the open questions.
+A link stands for the address up to the last letter or digit of its id. It takes in a query only in the form that the board itself writes, such as `?edition=2&section=1&show=everything&search=&page=1`, up to the last digit of the page number. Whatever follows is the writer's text, even another query or a fragment.
+
+NOTES.md has the other rules, who may do what, and the open questions.
 
 ## Limits
 - A member can write 500 posts and send 30 reports in 24 hours. Editors have neither limit, and a restart clears the counts. Anyone may join, so someone with many email addresses can still fill the server, or fold many posts.
@@ -37,7 +39,7 @@ These rules are proved for every input. What the page sends, and how it draws th
 - **Sections.** In each edition, every undeleted post that you can see is in exactly one section: the first by which the edition has listed all that the post needs. That's never before its parent's section, nor a release that isn't listed. Just those posts are picked out for a section, oldest first. Making its row, cards, counts, "Previous" and "Next" from them is only tested.
 - **Marking as read.** Marking a section marks just those of its posts that you can see, and is only refused if its comic, edition or release isn't in the catalog. Marking a conversation marks nothing outside it. Both mark only for you, and change nothing else.
 - **Addresses.** Looking up an undeleted post that you can see gives its conversation, with that very post in it. A hidden post or a deleted reply is refused. That "Copy link" gives the right address, and that the page scrolls to the reply and highlights it, are only tested.
-- **Links.** You're only sent links to posts that you can see. Cutting a text into addresses and the words between them loses nothing. But where an address starts and ends is only tested, so a link could be drawn in place of a word beside it. That each address which should be a link is one, and what it reads, are only tested too.
+- **Links.** You're only sent links to posts that you can see. Cutting a text into addresses and the words between them loses nothing. But where an address starts and ends, and so that a link takes the place of nothing else, is only tested. That each address which should be a link is one, and what it reads, are only tested too.
 - **Previews and counts.** This is about what you're sent, or refused, for the Talk list with any search, tab and page, the sections and their lists, a conversation at any of its addresses, its links, the library, what was unlocked, your progress and the catalog. None of that depends on a post that's hidden from you, on anyone else's ticks or read marks, or on who else had a report dismissed. Unless you're an editor or admin, it doesn't depend on who else made a report either. Writing, editing, deleting, reporting or moderating a post changes none of it for you, if it's hidden from you before and after.
 - **Writing.** The step that saves a post accepts it exactly when you've finished the chapters that it declares and, for a reply, can see its parent, which isn't deleted. It's saved with those chapters and that parent. A conversation only has no chapters if you said "Nothing". An editor who adds chapters adds just those, and deleting a post removes its words. The steps before saving are only tested: reading the typed chapters, the daily limit, and passing on your words and edits.
 - **Hidden posts can't be touched.** Nobody can reply to, edit, report or moderate a post that they can't see, though an author can delete their own. Looking up a hidden post gives the same refusal as a missing one.

@@ -23,8 +23,12 @@ pub data Piece { text: Text, address: Address? = none }
 
 const digits = ascii_set("0123456789")
 const in_host = ascii_set_where(c => is_letter_or_digit(c) or ".-_:[]".has(c))
-const in_word = ascii_set_where(c => is_letter_or_digit(c) or "-_%/".has(c))
+const in_id = ascii_set_where(is_letter_or_digit)
+const in_search = ascii_set_where(c => is_letter_or_digit(c) or "-_%.~".has(c))
 const in_any_address = ascii_set_where(c => is_letter_or_digit(c) or "-_%/.~:?#&=+@".has(c))
+
+const section_names: List<Text> = ["no-spoilers", "not-in-edition"]
+const tab_names: List<Text> = ["everything", "unlocked", "unread", "own", "reported"]
 
 fn is_letter_or_digit(c: u8) -> Bool { c is 'a'..='z' | 'A'..='Z' | '0'..='9' }
 
@@ -66,35 +70,32 @@ fn read_from_host(text: Str, start: Int) -> (Address, Int)? {
   comic_end = text.bytes.skip(comic_start, digits)
   comic = try text[comic_start..comic_end].parse_digits(10)
   id_start = try after(text, comic_end, "/talk/")
-  id_end = word_end(text, id_start)
+  id_end = text.bytes.skip(id_start, in_id)
   id = text[id_start..id_end]
-  if id.is_empty() or id.has('/') { return none }
+  if id.is_empty() { return none }
 
   address = Address { host: text[start..host_end], target: Target { comic, id } }
-  (address, fragment_end(text, query_end(text, id_end)))
+  (address, query_end(text, id_end) else id_end)
 }
 
-// A question mark is only punctuation, unless a name and "=" follow it.
-fn query_end(text: Str, start: Int) -> Int {
-  name_start = after(text, start, "?") else return start
-  first_value = after(text, word_end(text, name_start), "=") else return start
-  rest = text.bytes[first_value..text.bytes.skip(first_value, in_any_address)]
-  word_end(
-    text,
-    if rest.find_last('=') is some(last) { first_value + last + 1 } else { first_value },
-  )
+// Returns where the query at `start` ends, if it's one that the page writes for a conversation that
+// was opened from a section. That's in Origin.way_to, whose test reads it back with this.
+fn query_end(text: Str, start: Int) -> Int? {
+  edition_end = try after_number(text, try after(text, start, "?edition="))
+  section = try after(text, edition_end, "&section=")
+  section_end = try (after_number(text, section) else after_any(text, section, section_names))
+  tab_end = try after_any(text, try after(text, section_end, "&show="), tab_names)
+  search_end = text.bytes.skip(try after(text, tab_end, "&search="), in_search)
+  after_number(text, try after(text, search_end, "&page="))
 }
 
-fn fragment_end(text: Str, start: Int) -> Int {
-  name_start = after(text, start, "#") else return start
-  end = word_end(text, name_start)
-  if end == name_start { start } else { end }
+fn after_number(text: Str, at: Int) -> Int? {
+  end = text.bytes.skip(at, digits)
+  if end > at { end } else { none }
 }
 
-// A word may have punctuation inside it, but doesn't end with any.
-fn word_end(text: Str, start: Int) -> Int {
-  word = text.bytes[start..text.bytes.skip(start, in_word)]
-  start + (word.find_last_where(is_letter_or_digit) else return start) + 1
+fn after_any(text: Str, at: Int, words: [Text]) -> Int? {
+  words.filter_map(word => after(text, at, word)).first()
 }
 
 fn after(text: Str, at: Int, expected: Str) -> Int? {

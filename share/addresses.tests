@@ -35,18 +35,18 @@ test "brackets and punctuation aren't part of an address" {
   }
 }
 
-test "a query or a fragment is part of an address, but not what follows that" {
+test "only the board's own query is part of an address, and not what follows that" {
   from_section = "@?edition=2&section=no-spoilers&show=own&search=a%20b...~_-&page=12"
   expect found_in("({from_section}).") == "(LINK)."
   expect found_in("{from_section}.Next") == "LINK.Next"
   expect found_in("{from_section}, {from_section}?") == "LINK, LINK?"
-  expect found_in("@?search= @#top. @?page=2#top") == "LINK LINK. LINK"
+  expect found_in("@?search= @#top. @?page=2#top") == "LINK?search= LINK#top. LINK?page=2#top"
 }
 
 test "an address has any host, and either scheme in any case" {
   expect found_in("HTTP://Nas.lan:8080/comics/12/talk/0f") == "«Nas.lan:8080 12 0f»"
   expect found_in("http://[::1]:8080/comics/1/talk/0f") == "«[::1]:8080 1 0f»"
-  expect found_in("@3 @-b") == "«board.example 7 ab123» «board.example 7 ab12-b»"
+  expect found_in("@3 @-b @/more") == "«board.example 7 ab123» LINK-b LINK/more"
 }
 
 test "an address is on the board if it has the reader's host and port, or one of the board's names" {
@@ -63,7 +63,7 @@ test "an address is on the board if it has the reader's host and port, or one of
 
 test "other addresses are left alone, even with a post's inside them" {
   for text in [
-    "", "://", "https://", "https://board.example/comics/7/shelf", "@/more",
+    "", "://", "https://", "https://board.example/comics/7/shelf",
     "https://board.example/comics/7/talk/", "https://board.example/comics/x/talk/ab12",
     "https://board.example/comics/99999999999999999999/talk/ab12", "/comics/7/talk/ab12",
     "ftp://board.example/comics/7/talk/ab12", "https://other.example/?next=@",
