@@ -1,5 +1,7 @@
 # Reviews
 
+Bugs 1, 6, 7 and 8 have since been fixed, and so has passing as "Admin" with an invisible character. The note under bug 8, on pasting `ch. 1–3, 5`, still holds.
+
 ## 2027-01-09, at d1d5965
 
 I ran the built server, with its page in Chromium. I found five bugs, all to do with links. None shows a hidden post or loses anything that's saved.
