@@ -197,6 +197,7 @@ test "a draft has a chip's correction in its place, and keeps a chip that's only
     [:paste(:with_more), :press(:backspace), :type_in(:empty), :type_in(:three)],
     [:paste(:with_more), :correct_chip, :type_in(:empty)],
     [:paste(:with_more), :correct_chip, :type_in(:one), :press(:escape), :press(:escape)],
+    [:type_in(:ended), :correct_chip, :type_in(:list)],
     [:type_in(:one), :press(:enter), :type_in(:one)],
     [:type_in(:one), :press(:enter), :type_in(:mistake)],
     [:type_in(:volume), :press(:enter), :press(:backspace)],

@@ -46,7 +46,8 @@ pub view ChapterPicker(
   <div
     class="picker"
     on.input={
-      @correcting = @was_correcting
+      // A separator ends the correction, and no change is reported if that left the chip as it was.
+      @correcting = if event.text.bytes.any(it => ",;\t\n".has(it)) { "" } else { @was_correcting }
       keep(@values)
     }
   >
