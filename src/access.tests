@@ -95,19 +95,19 @@ fn set_up_users(name: Str) -> Customer {
 // Sends the calls whose arguments the test couldn't make up.
 fn use_the_board(name: Str, user: TestClient, editor: TestClient) {
   comic = add_comic(editor, "Tales of {name}")
-  for member in [copy user, copy editor] { finish(member, comic, comic.books, 1) }
-  id = begin_talk(user, comic, "By {name}", "1")
-  reply = answer(user, comic, id, "From {name}", "")
+  for member in [copy user, copy editor] { finish(member, comic.id, comic.books, 1) }
+  id = begin_talk(user, comic.id, "By {name}", "1")
+  reply = answer(user, comic.id, id, "From {name}", "")
   first = Revision { title: "By {name}", body: "By {name}" }
   change = Edit.of(first, Revision { ..first, body: "Edited by {name}" })
   _ = user.send(Server.posts.revise(comic.id, id, change))
 
   editor.send(Server.reports.set(comic.id, id, :spoiler))
-  editor.send(Server.reports.dismiss(comic.id, case_of(editor, comic, id, id)))
-  editor.send(Server.reports.add_chapters(comic.id, case_of(editor, comic, id, id), ["2"]))
-  editor.send(Server.reports.remove_post(comic.id, case_of(editor, comic, id, reply)))
+  editor.send(Server.reports.dismiss(comic.id, case_of(editor, comic.id, id, id)))
+  editor.send(Server.reports.add_chapters(comic.id, case_of(editor, comic.id, id, id), ["2"]))
+  editor.send(Server.reports.remove_post(comic.id, case_of(editor, comic.id, id, reply)))
 
-  finish(user, comic, comic.english, 2)
-  _ = begin_talk(user, comic, "Hidden from {name}", "9")
-  untick(user, comic, comic.english, 2)
+  finish(user, comic.id, comic.english, 2)
+  _ = begin_talk(user, comic.id, "Hidden from {name}", "9")
+  untick(user, comic.id, comic.english, 2)
 }

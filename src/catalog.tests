@@ -31,8 +31,8 @@ pub fn add_comic(editor: TestClient, title: state.Name = "Tidewalker") -> Sample
 
 fn named(name: state.Name, format: Format) -> EditionDetails { EditionDetails { name, format } }
 
-pub fn releases_in(member: TestClient, comic: Sample, edition: Int) -> List<Release> {
-  editions = member.send(Server.catalog.of_comic(comic.id)).editions
+pub fn releases_in(member: TestClient, comic: Int, edition: Int) -> List<Release> {
+  editions = member.send(Server.catalog.of_comic(comic)).editions
   copy (editions.first_where(it => it.id == edition) else panic("it's listed")).releases
 }
 
@@ -43,7 +43,7 @@ pub fn correct_volume(comic: Sample, number: Int, was: Str, now: Str) {
 }
 
 fn contents(member: TestClient, comic: Sample, edition: Int) -> List<Text> {
-  releases_in(member, comic, edition).map(it => "{it.name}: {notation.write(it.chapters)}")
+  releases_in(member, comic.id, edition).map(it => "{it.name}: {notation.write(it.chapters)}")
 }
 
 test "chapters are dealt out over a run of releases" with scenarios {
@@ -70,9 +70,9 @@ test "a side story in the middle of a run keeps its place, so later chapters sta
       "Issue 7: 6",
     ]
 
-    catch_up(ann, comic, weekly, 7)
-    _ = (begin_talk(ann, comic, "King dies", "4"), begin_talk(ann, comic, "The cat", "S1"))
-    catch_up(cy, comic, weekly, 4)
+    catch_up(ann, comic.id, weekly, 7)
+    _ = (begin_talk(ann, comic.id, "King dies", "4"), begin_talk(ann, comic.id, "The cat", "S1"))
+    catch_up(cy, comic.id, weekly, 4)
     expect cy.send(Server.talk.list(comic.id)).conversations.map(it => it.title) == ["The cat"]
   })
 }
@@ -159,7 +159,7 @@ test "an editor whose screen is out of date can't undo another's correction" wit
   play(() => {
     editor = signed_in("admin")
     comic = add_comic(editor)
-    seen = releases_in(editor, comic, comic.books)
+    seen = releases_in(editor, comic.id, comic.books)
     correct_volume(comic, 1, "1–4", "1-4, S2")
     expect correct_volume(comic, 1, "1–4", "1-3") fails _
     expect editor.send(Server.catalog.remove_releases(comic.id, comic.books, Seen.of(seen))) fails e
@@ -174,7 +174,7 @@ test "an edition can only be removed once it's empty" with scenarios {
     comic = add_comic(editor)
     expect editor.send(Server.catalog.remove_edition(comic.id, comic.books)) fails e
       and e.message.contains("still has issues or volumes")
-    seen = Seen.of(releases_in(editor, comic, comic.books))
+    seen = Seen.of(releases_in(editor, comic.id, comic.books))
     editor.send(Server.catalog.remove_releases(comic.id, comic.books, seen))
     editor.send(Server.catalog.remove_edition(comic.id, comic.books))
     left = editor.send(Server.catalog.of_comic(comic.id)).editions

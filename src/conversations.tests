@@ -13,8 +13,8 @@ test "a reply shows at once for those who may see it, and never for the rest"
     (comic, bo, cy) = (add_comic(signed_in("admin")), joined("bo"), joined("cy"))
     ann = up_to_date("ann", comic)
     address = "/comics/{comic.id}/talk/{fill_board(ann, comic)}"
-    finish(bo, comic, comic.books, 1)
-    catch_up(cy, comic, comic.books, 2)
+    finish(bo, comic.id, comic.books, 1)
+    catch_up(cy, comic.id, comic.books, 2)
     (anns, bos, cys) = (ann.open_tab(address), bo.open_tab(address), cy.open_tab(address))
 
     cys.click(in_row("Lovely art", "Reply"))
@@ -34,7 +34,7 @@ test "a reply shows at once for those who may see it, and never for the rest"
 test "a reply whose answer is lost is saved once" with scenarios, test_tabs {
   play(() => {
     (comic, ann) = (add_comic(signed_in("admin")), joined("ann"))
-    id = begin_talk(ann, comic, "Hello", "")
+    id = begin_talk(ann, comic.id, "Hello", "")
     tab = ann.open_tab("/comics/{comic.id}/talk/{id}")
     tab.click("Reply")
     tab.type("Your reply", "Hi")
@@ -49,15 +49,15 @@ test "an unsent reply comes back after a reload, with its chapters" with scenari
   play(() => {
     comic = add_comic(signed_in("admin"))
     (ann, bo) = (up_to_date("ann", comic), joined("bo"))
-    id = begin_talk(ann, comic, "Hello", "")
+    id = begin_talk(ann, comic.id, "Hello", "")
     tab = ann.open_tab("/comics/{comic.id}/talk/{id}")
     tab.click("Reply")
     tab.type("Your reply", "The king dies")
     pick_chapters(tab, "What else it gives away", "12")
     tab.reload()
     tab.click("Send reply")
-    expect outline(ann, comic, id) == ["Hello", ">The king dies"]
-    expect outline(bo, comic, id) == ["Hello"]
+    expect outline(ann, comic.id, id) == ["Hello", ">The king dies"]
+    expect outline(bo, comic.id, id) == ["Hello"]
   })
 }
 
@@ -67,7 +67,7 @@ test "an open conversation closes when its chapter is unticked elsewhere"
     comic = add_comic(signed_in("admin"))
     ann = up_to_date("ann", comic)
     tab = ann.open_tab("/comics/{comic.id}/talk/{fill_board(ann, comic)}")
-    untick(ann, comic, comic.magazine, 2)
+    untick(ann, comic.id, comic.magazine, 2)
     wait(5s)
     expect tab.is_visible("That post doesn't exist, or it needs chapters that you haven't ticked.")
     expect not tab.screen().contains("Harbor") and not tab.title().contains("Harbor")
@@ -79,8 +79,8 @@ test "an author edits a post to give more away, which hides its replies too, and
   play(() => {
     (comic, bo) = (add_comic(signed_in("admin")), joined("bo"))
     ann = up_to_date("ann", comic)
-    id = begin_talk(bo, comic, "Hello", "")
-    _ = answer(bo, comic, answer(ann, comic, id, "Hi", ""), "Hi yourself", "")
+    id = begin_talk(bo, comic.id, "Hello", "")
+    _ = answer(bo, comic.id, answer(ann, comic.id, id, "Hi", ""), "Hi yourself", "")
     tab = ann.open_tab("/comics/{comic.id}/talk/{id}")
     expect tab.count("Edit") == 1 and tab.count("Delete") == 1
     tab.click("Edit")
@@ -88,12 +88,12 @@ test "an author edits a post to give more away, which hides its replies too, and
     pick_chapters(tab, "What else it gives away", "12")
     tab.click("Save")
     expect tab.texts(css(".bubble")) == ["Hello", "The king dies", "Hi yourself"]
-    expect tab.is_visible("(edited)") and outline(bo, comic, id) == ["Hello"]
+    expect tab.is_visible("(edited)") and outline(bo, comic.id, id) == ["Hello"]
 
     tab.click("Delete")
     tab.click("Delete it")
     expect tab.texts(css(".bubble")) == ["Hello", "Hi yourself"]
-    expect tab.is_visible("This post was deleted.") and outline(bo, comic, id) == ["Hello"]
+    expect tab.is_visible("This post was deleted.") and outline(bo, comic.id, id) == ["Hello"]
   })
 }
 
@@ -102,7 +102,7 @@ test "a reply that's unlocked after a visit is unread, though it's older than th
   play(() => {
     (comic, bo) = (add_comic(signed_in("admin")), joined("bo"))
     _ = fill_board(up_to_date("ann", comic), comic)
-    finish(bo, comic, comic.books, 1)
+    finish(bo, comic.id, comic.books, 1)
     tab = bo.open_tab("/comics/{comic.id}")
     expect tab.texts(css(".unread")) == ["1 unread", "2 unread"]
     tab.click("Harbor")
@@ -124,7 +124,7 @@ test "the readers of a reply are worked out with what it inherits" with scenario
   play(() => {
     comic = add_comic(signed_in("admin"))
     ann = up_to_date("ann", comic)
-    tab = ann.open_tab("/comics/{comic.id}/talk/{begin_talk(ann, comic, "Cat", "S1")}")
+    tab = ann.open_tab("/comics/{comic.id}/talk/{begin_talk(ann, comic.id, "Cat", "S1")}")
     tab.click("Reply")
     expect tab.is_visible("It's already hidden from anyone who hasn't finished side story 1.")
     pick_chapters(tab, "What else it gives away", "2")
@@ -138,9 +138,9 @@ test "a post's label has its own chapters and those of every post above it"
   play(() => {
     comic = add_comic(signed_in("admin"))
     ann = up_to_date("ann", comic)
-    id = begin_talk(ann, comic, "Opening", "1")
-    _ = answer(ann, comic, answer(ann, comic, id, "A", "5"), "Under A", "7")
-    _ = answer(ann, comic, id, "Later", "3")
+    id = begin_talk(ann, comic.id, "Opening", "1")
+    _ = answer(ann, comic.id, answer(ann, comic.id, id, "A", "5"), "Under A", "7")
+    _ = answer(ann, comic.id, id, "Later", "3")
     expect ann.open_tab("/comics/{comic.id}/talk/{id}").texts(css(".post .needs"))
       == ["ch. 1", "ch. 1, 5", "ch. 1, 5, 7", "ch. 1, 3"]
   })
@@ -153,9 +153,9 @@ test "a reply's address shows and marks its whole conversation, and highlights o
   play(() => {
     comic = add_comic(signed_in("admin"))
     (ann, cy) = (up_to_date("ann", comic), up_to_date("cy", comic))
-    harbor = begin_talk(ann, comic, "Harbor", "2")
-    _ = answer(ann, comic, harbor, "lovely art", "")
-    burns = answer(ann, comic, harbor, "it burns", "")
+    harbor = begin_talk(ann, comic.id, "Harbor", "2")
+    _ = answer(ann, comic.id, harbor, "lovely art", "")
+    burns = answer(ann, comic.id, harbor, "it burns", "")
     tab = cy.open_tab("/comics/{comic.id}/talk/{burns}")
     expect tab.texts(css(".subject")) == ["Harbor"]
     expect tab.texts(css(".bubble")) == ["Harbor", "lovely art", "it burns"]
@@ -172,24 +172,24 @@ test "the page starts at the reply, and a new one doesn't move it" with scenario
   play(() => {
     comic = add_comic(signed_in("admin"))
     (ann, cy) = (up_to_date("ann", comic), up_to_date("cy", comic))
-    harbor = begin_talk(ann, comic, "Harbor", "2")
+    harbor = begin_talk(ann, comic.id, "Harbor", "2")
 
     // The page gets shorter once these addresses are drawn as links.
     _ = answer(
       ann,
-      comic,
+      comic.id,
       harbor,
       "https://page.test/comics/{comic.id}/talk/{harbor} ".repeat(80),
       "",
     )
-    replies = List.filled_by(24, number => answer(ann, comic, harbor, "Reply {number}", ""))
+    replies = List.filled_by(24, number => answer(ann, comic.id, harbor, "Reply {number}", ""))
     tab = cy.open_tab("/comics/{comic.id}/talk/{replies[12]}")
     wait(1s)
     linked = css(".bubble", text: "Reply 12")
     start = tab.bounding_box(linked).y
     expect 0.0 < start < 350.0 and tab.count(css(".bubble a")) == 80
 
-    _ = answer(ann, comic, harbor, "Later", "")
+    _ = answer(ann, comic.id, harbor, "Later", "")
     expect becomes_true(2s, () => tab.is_visible("Later"))
     expect tab.bounding_box(linked).y == start
   })
@@ -201,11 +201,11 @@ test "a deleted or hidden reply's address is like one that never existed, and ma
     admin = signed_in("admin")
     (comic, other, bo) = (add_comic(admin), add_comic(admin, "Saltmarsh"), joined("bo"))
     ann = up_to_date("ann", comic)
-    finish(bo, comic, comic.books, 1)
-    harbor = begin_talk(ann, comic, "Harbor", "2")
+    finish(bo, comic.id, comic.books, 1)
+    harbor = begin_talk(ann, comic.id, "Harbor", "2")
     (gone, hidden) =
-      (answer(ann, comic, harbor, "Oops", ""), answer(ann, comic, harbor, "No!", "6"))
-    kept = answer(ann, comic, gone, "What?", "")
+      (answer(ann, comic.id, harbor, "Oops", ""), answer(ann, comic.id, harbor, "No!", "6"))
+    kept = answer(ann, comic.id, gone, "What?", "")
     ann.send(Server.posts.delete(gone))
 
     for (comic_id, id) in [
@@ -227,9 +227,9 @@ test "each undeleted post's address can be copied, however its conversation was 
   play(() => {
     comic = add_comic(signed_in("admin"))
     (ann, cy) = (up_to_date("ann", comic), up_to_date("cy", comic))
-    harbor = begin_talk(ann, comic, "Harbor", "2")
-    gone = answer(ann, comic, harbor, "Oops", "")
-    burns = answer(ann, comic, gone, "it burns", "")
+    harbor = begin_talk(ann, comic.id, "Harbor", "2")
+    gone = answer(ann, comic.id, harbor, "Oops", "")
+    burns = answer(ann, comic.id, gone, "it burns", "")
     ann.send(Server.posts.delete(gone))
 
     talk = "/comics/{comic.id}/talk"

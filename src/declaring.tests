@@ -25,11 +25,11 @@ fn Board.new() -> Board {
   editor.send(Server.catalog.add_releases(id, books, 2, "5-8, S1", none))
   editor.send(Server.catalog.add_releases(id, books, 3, "9-12", none))
   comic = Sample { id, magazine: 0, books, english: 0 }  // There's only one edition.
-  for member in [copy editor, copy ann, copy bo] { catch_up(member, comic, books, 3) }
-  catch_up(cy, comic, books, 2)
+  for member in [copy editor, copy ann, copy bo] { catch_up(member, comic.id, books, 3) }
+  catch_up(cy, comic.id, books, 2)
 
-  harbor = begin_talk(ann, comic, "Harbor", "2")
-  _ = answer(ann, comic, harbor, "lovely art", "")
+  harbor = begin_talk(ann, comic.id, "Harbor", "2")
+  _ = answer(ann, comic.id, harbor, "lovely art", "")
   Board { comic, editor, bo, cy, harbor }
 }
 
@@ -95,7 +95,7 @@ test "a reply's draft comes back with a chapter that was typed but not entered"
     tab = board.come_back(first, each(Absence.all))
     tab.click("Send reply")
     expect labels_in(tab) == ["ch. 2", "ch. 2, 12"]
-    expect outline(board.cy, board.comic, board.harbor) == ["Harbor", ">lovely art"]
+    expect outline(board.cy, board.comic.id, board.harbor) == ["Harbor", ">lovely art"]
   })
 }
 
@@ -108,7 +108,7 @@ test "text that isn't a chapter comes back too, and stops the reply until it's m
     tab.reload()
     expect chips_in(tab) == ["12x (not a chapter)"]
     tab.click("Send reply")
-    expect outline(board.bo, board.comic, board.harbor) == ["Harbor", ">lovely art"]
+    expect outline(board.bo, board.comic.id, board.harbor) == ["Harbor", ">lovely art"]
 
     tab.press_in(field, "backspace")
     tab.type(field, "12")
@@ -267,7 +267,7 @@ fn Board.start(self, form: Form) -> BrowserTab {
     :reply => @start_reply()
     :adding => @start_adding_chapters()
     :revision => {
-      _ = answer(@bo, @comic, @harbor, "the king dies", "")
+      _ = answer(@bo, @comic.id, @harbor, "the king dies", "")
       tab = @bo.open_tab(@harbor_path())
       tab.click("Edit")
       tab

@@ -12,8 +12,8 @@ test "each comic's card counts only the talk that the member may see" with scena
     (editor, bo) = (signed_in("admin"), joined("bo"))
     (comic, _) = (add_comic(editor), add_comic(editor, "Untouched"))
     _ = fill_board(up_to_date("ann", comic), comic)
-    finish(bo, comic, comic.books, 1)
-    _ = begin_talk(bo, comic, "My own", "1")
+    finish(bo, comic.id, comic.books, 1)
+    _ = begin_talk(bo, comic.id, "My own", "1")
     tab = bo.open_tab("/")
     expect tab.texts(css(".standing small"))
       == ["You've finished 4 of 13 chapters", "You've finished 0 of 13 chapters"]

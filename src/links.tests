@@ -35,11 +35,11 @@ fn Board.new() -> Board {
   books = admin.send(Server.catalog.add_edition(id, details))
   admin.send(Server.catalog.add_releases(id, books, 1, "1-8", 4))
   comic = Sample { id, magazine: 0, books, english: 0 }  // There's only one edition.
-  for member in [copy ann, copy bo, copy cy] { catch_up(member, comic, books, 2) }
+  for member in [copy ann, copy bo, copy cy] { catch_up(member, comic.id, books, 2) }
 
-  harbor = begin_talk(ann, comic, "Harbor", "2")
-  art = answer(ann, comic, harbor, "lovely art", "")
-  burns = answer(ann, comic, harbor, "it burns", "")
+  harbor = begin_talk(ann, comic.id, "Harbor", "2")
+  art = answer(ann, comic.id, harbor, "lovely art", "")
+  burns = answer(ann, comic.id, harbor, "it burns", "")
   storm = Opening { title: "Flood", body: "What a storm", gives_away: ["6"] }
   flood = bo.send(Server.posts.begin(id, storm))
   Board { comic, ann, bo, cy, harbor, art, burns, flood }
@@ -67,7 +67,7 @@ fn Board.copy_link(self, id: Str) -> Text {
 // Bo replies to Flood with both of the links. Returns what he typed.
 fn Board.link_from_flood(self) -> Text {
   typed = "See {@copy_link(@harbor)}, and ({@copy_link(@burns)})."
-  _ = answer(@bo, @comic, @flood, typed, "")
+  _ = answer(@bo, @comic.id, @flood, typed, "")
   typed
 }
 
@@ -116,7 +116,7 @@ test "a link follows a new title and keeps to its reply, while the words stay as
     change = Edit.of(was, Revision { ..was, title: "The docks" })
     _ = board.ann.send(Server.posts.revise(board.comic.id, board.harbor, change))
     board.ann.send(Server.posts.delete(board.art))
-    _ = answer(board.ann, board.comic, board.harbor, "another", "")
+    _ = answer(board.ann, board.comic.id, board.harbor, "another", "")
     expect becomes_true(
       2s,
       () => last_post(tab) == "See The docks, and (Ann's reply in The docks).",
@@ -213,30 +213,30 @@ test "a hidden post's address is plain text until I've read far enough" with sce
   play_under_every_name(() => {
     board = Board()
     Board { comic, ann, bo, cy, .. } = board
-    untick(cy, comic, comic.books, 2)
+    untick(cy, comic.id, comic.books, 2)
 
     // One is a hidden conversation, and one a hidden reply. In the third, only a hidden reply is
     // left, which doesn't declare anything itself.
-    emptied = begin_talk(ann, comic, "Emptied", "2")
-    late = answer(ann, comic, emptied, "Late", "7")
-    heir = answer(bo, comic, late, "Heir", "")
+    emptied = begin_talk(ann, comic.id, "Emptied", "2")
+    late = answer(ann, comic.id, emptied, "Late", "7")
+    heir = answer(bo, comic.id, late, "Heir", "")
     for id in [copy emptied, late] { ann.send(Server.posts.delete(id)) }
-    sinks = answer(bo, comic, board.burns, "It sinks", "6")
+    sinks = answer(bo, comic.id, board.burns, "It sinks", "6")
     typed = [copy board.flood, sinks, emptied, heir].map(id => board.address(id)).join(" ")
-    list = begin_talk(ann, comic, "Reading list", "")
-    _ = answer(ann, comic, list, typed, "")
+    list = begin_talk(ann, comic.id, "Reading list", "")
+    _ = answer(ann, comic.id, list, typed, "")
 
     tab = cy.open_tab(board.path(list))
     expect last_post(tab) == typed and links_in(tab).is_empty()
     expect ["Flood", "Harbor", "reply in"].all(word => not tab.received_text().contains(word))
 
-    finish(cy, comic, comic.books, 2)
+    finish(cy, comic.id, comic.books, 2)
     expect becomes_true(2s, () => {
       links_in(tab)
         == ["Flood", "Bo's reply in Harbor", "Deleted post", "Bo's reply in Deleted post"]
     })
 
-    untick(cy, comic, comic.books, 2)
+    untick(cy, comic.id, comic.books, 2)
     expect becomes_true(2s, () => last_post(tab) == typed)
   })
 }
@@ -263,10 +263,10 @@ test "a link within a conversation scrolls to its reply each time, and Back retu
   play(() => {
     board = Board()
     Board { comic, ann, harbor, .. } = board
-    replies = List.filled_by(24, number => answer(ann, comic, harbor, "Reply {number}", ""))
+    replies = List.filled_by(24, number => answer(ann, comic.id, harbor, "Reply {number}", ""))
     tab = board.cy.open_tab(board.path(replies[0]))
     tab.click(css("#post-{replies[12]} button", text: "Copy link"))
-    _ = answer(ann, comic, harbor, tab.copied() else panic("it's been copied"), "")
+    _ = answer(ann, comic.id, harbor, tab.copied() else panic("it's been copied"), "")
     expect becomes_true(2s, () => links_in(tab).size == 1)
 
     linked = css(".bubble", text: "Reply 12")
@@ -317,7 +317,7 @@ test "whatever follows an address is the writer's text" with scenarios, test_tab
       ("{copied}?search=it+burns", "Harbor?search=it+burns", 1),
       ("{copied}#top", "Harbor#top", 1),
     ] {
-      id = answer(ann, comic, harbor, typed, "")
+      id = answer(ann, comic.id, harbor, typed, "")
       expect becomes_true(2s, () => tab.count(css("#post-{id}")) == 1)
       expect last_post(tab) == shown and tab.count(css("#post-{id} .bubble a")) == link_count
     }
@@ -329,7 +329,7 @@ test "an address from a section's search is one link, with nothing after it"
   play(() => {
     board = Board()
     Board { comic, ann, bo, .. } = board
-    _ = begin_talk(ann, comic, "It burns-down.", "")
+    _ = begin_talk(ann, comic.id, "It burns-down.", "")
     tab = bo.open_tab("/comics/{comic.id}/sections/{comic.books}/no-spoilers")
     tab.type("Search", "it burns-down.")
     tab.click("It burns-down.")

@@ -10,13 +10,13 @@ import ./reading { catch_up, finish, untick }
 import ./talk
 
 // Starts a conversation whose title and text are both `title`, and returns its id.
-pub fn begin_talk(member: TestClient, comic: Sample, title: Title, gives_away: Str) -> Text {
+pub fn begin_talk(member: TestClient, comic: Int, title: Title, gives_away: Str) -> Text {
   picked: Text = if gives_away.is_empty() { notation.nothing } else { gives_away }
-  member.send(Server.posts.begin(comic.id, Opening { title, body: title, gives_away: [picked] }))
+  member.send(Server.posts.begin(comic, Opening { title, body: title, gives_away: [picked] }))
 }
 
-pub fn answer(member: TestClient, comic: Sample, parent: Str, body: Body, gives_away: Str) -> Text {
-  member.send(Server.posts.reply(comic.id, parent, Reply { body, gives_away: [gives_away] }))
+pub fn answer(member: TestClient, comic: Int, parent: Str, body: Body, gives_away: Str) -> Text {
+  member.send(Server.posts.reply(comic, parent, Reply { body, gives_away: [gives_away] }))
 }
 
 // These two call an export with no server, and then make its change as the server would.
@@ -33,13 +33,13 @@ pub fn reply_directly(edit db: State, edit tx: Tx, comic: Int, parent: Text, pos
 // Returns a member who has finished all of the comic.
 pub fn up_to_date(name: Str, comic: Sample) -> TestClient {
   member = joined(name)
-  catch_up(member, comic, comic.magazine, 13)
+  catch_up(member, comic.id, comic.magazine, 13)
   member
 }
 
 // Returns what the member is shown of a conversation, with a ">" for each level of reply.
-pub fn outline(member: TestClient, comic: Sample, id: Str) -> List<Text> {
-  shown = member.send(Server.conversations.get(comic.id, id))
+pub fn outline(member: TestClient, comic: Int, id: Str) -> List<Text> {
+  shown = member.send(Server.conversations.get(comic, id))
   shown.map(post => "{">".repeat(post.depth)}{post.words?.body else "(deleted)"}")
 }
 
@@ -47,16 +47,16 @@ test "a reply is hidden with its parent, whatever it declares itself" with scena
   play(() => {
     comic = add_comic(signed_in("admin"))
     (ann, bo) = (up_to_date("ann", comic), joined("bo"))
-    id = begin_talk(ann, comic, "start", "2")
-    side = answer(ann, comic, id, "side story", "S1")
-    _ = answer(ann, comic, id, "early", "3")
-    _ = answer(ann, comic, answer(ann, comic, side, "yes", ""), "quite", "1")
+    id = begin_talk(ann, comic.id, "start", "2")
+    side = answer(ann, comic.id, id, "side story", "S1")
+    _ = answer(ann, comic.id, id, "early", "3")
+    _ = answer(ann, comic.id, answer(ann, comic.id, side, "yes", ""), "quite", "1")
 
     // The translation gets further than the books do, but skips the side story.
-    catch_up(bo, comic, comic.english, 2)
-    expect outline(bo, comic, id) == ["start", ">early"]
-    finish(bo, comic, comic.books, 2)
-    expect outline(bo, comic, id) == ["start", ">side story", ">>yes", ">>>quite", ">early"]
+    catch_up(bo, comic.id, comic.english, 2)
+    expect outline(bo, comic.id, id) == ["start", ">early"]
+    finish(bo, comic.id, comic.books, 2)
+    expect outline(bo, comic.id, id) == ["start", ">side story", ">>yes", ">>>quite", ">early"]
     expect bo.open_tab("/comics/{comic.id}/talk/{id}").texts(css(".post .needs"))
       == ["ch. 2", "ch. 2 + side story 1", "ch. 1–2 + side story 1", "ch. 2–3"]
   })
@@ -67,16 +67,16 @@ test "a post needs all of its chapters, even for an admin or its author" with sc
     admin = signed_in("admin")
     comic = add_comic(admin)
     ann = up_to_date("ann", comic)
-    id = begin_talk(ann, comic, "the twist", "4-5")
-    finish(admin, comic, comic.books, 1)
-    untick(ann, comic, comic.magazine, 4)
+    id = begin_talk(ann, comic.id, "the twist", "4-5")
+    finish(admin, comic.id, comic.books, 1)
+    untick(ann, comic.id, comic.magazine, 4)
     for member in [copy admin, ann] {
-      expect outline(member, comic, id) fails e and e.kind is :not_found
-      expect answer(member, comic, id, "what?", "") fails e and e.kind is :not_found
+      expect outline(member, comic.id, id) fails e and e.kind is :not_found
+      expect answer(member, comic.id, id, "what?", "") fails e and e.kind is :not_found
     }
 
-    finish(admin, comic, comic.magazine, 5)
-    expect outline(admin, comic, id) == ["the twist"]
+    finish(admin, comic.id, comic.magazine, 5)
+    expect outline(admin, comic.id, id) == ["the twist"]
   })
 }
 
@@ -84,18 +84,18 @@ test "reading one comic doesn't open another's posts" with scenarios {
   play(() => {
     editor = signed_in("admin")
     (comic, other) = (add_comic(editor), add_comic(editor, "Other"))
-    id = begin_talk(up_to_date("ann", comic), comic, "the twist", "5")
+    id = begin_talk(up_to_date("ann", comic), comic.id, "the twist", "5")
     bo = up_to_date("bo", other)
-    expect outline(bo, other, id) fails e and e.kind is :not_found
-    expect answer(bo, other, id, "what?", "") fails e and e.kind is :not_found
+    expect outline(bo, other.id, id) fails e and e.kind is :not_found
+    expect answer(bo, other.id, id, "what?", "") fails e and e.kind is :not_found
   })
 }
 
 test "nobody writes about chapters that they haven't finished" with scenarios {
   play(() => {
     (comic, ann) = (add_comic(signed_in("admin")), joined("ann"))
-    finish(ann, comic, comic.books, 1)
-    expect begin_talk(ann, comic, "rumors", "3-6") fails e
+    finish(ann, comic.id, comic.books, 1)
+    expect begin_talk(ann, comic.id, "rumors", "3-6") fails e
       and e.message == "You haven't finished ch. 5–6. Tick that on your shelf before you post."
   })
 }
@@ -103,7 +103,7 @@ test "nobody writes about chapters that they haven't finished" with scenarios {
 test "a conversation that declares only a comma isn't taken to be free of spoilers" with scenarios {
   play(() => {
     (comic, ann) = (add_comic(signed_in("admin")), joined("ann"))
-    expect begin_talk(ann, comic, "The king dies", ",") fails e
+    expect begin_talk(ann, comic.id, "The king dies", ",") fails e
       and e.message == "Say which chapters this gives away, or pick “Nothing”."
   })
 }
@@ -111,13 +111,13 @@ test "a conversation that declares only a comma isn't taken to be free of spoile
 test "a reply is saved once, even if it's sent again after the server is killed" with scenarios {
   play(() => {
     (comic, ann) = (add_comic(signed_in("admin")), joined("ann"))
-    id = begin_talk(ann, comic, "hello", "")
+    id = begin_talk(ann, comic.id, "hello", "")
     same_call = ann.with_header("idempotency-key", "k1")
-    first = answer(same_call, comic, id, "again", "")
+    first = answer(same_call, comic.id, id, "again", "")
     kill()
     start([])
-    expect answer(same_call, comic, id, "again", "") == first
-    expect outline(ann, comic, id) == ["hello", ">again"]
+    expect answer(same_call, comic.id, id, "again", "") == first
+    expect outline(ann, comic.id, id) == ["hello", ">again"]
   })
 }
 
@@ -125,7 +125,7 @@ test "only its author can edit or delete a post" with scenarios {
   play(() => {
     admin = signed_in("admin")
     (comic, ann) = (add_comic(admin), joined("ann"))
-    id = begin_talk(ann, comic, "mine", "")
+    id = begin_talk(ann, comic.id, "mine", "")
     change = Edit.of(Revision { title: "mine", body: "mine" }, Revision { title: "x", body: "x" })
     for other in [joined("bo"), admin] {
       expect other.send(Server.posts.revise(comic.id, id, change)) fails e
@@ -139,7 +139,7 @@ test "only its author can edit or delete a post" with scenarios {
 test "an edit can't drop the title, add unread chapters or undo a later edit" with scenarios {
   play(() => {
     (comic, ann) = (add_comic(signed_in("admin")), joined("ann"))
-    id = begin_talk(ann, comic, "one", "")
+    id = begin_talk(ann, comic.id, "one", "")
     first = Revision { title: "one", body: "one" }
     second = Revision { ..first, body: "two" }
     for refused in [Revision { ..second, title: none }, Revision { ..second, gives_away: ["9"] }] {
@@ -150,7 +150,7 @@ test "an edit can't drop the title, add unread chapters or undo a later edit" wi
     _ = ann.send(Server.posts.revise(comic.id, id, Edit.of(first, second)))
     late = Edit.of(first, Revision { ..first, body: "three" })
     expect ann.send(Server.posts.revise(comic.id, id, late)) fails _
-    expect outline(ann, comic, id) == ["two"]
+    expect outline(ann, comic.id, id) == ["two"]
   })
 }
 
@@ -158,21 +158,24 @@ test "a deleted post still hides its replies, and leaves no trace of hidden ones
   play(() => {
     (comic, bo) = (add_comic(signed_in("admin")), joined("bo"))
     ann = up_to_date("ann", comic)
-    id = begin_talk(ann, comic, "start", "")
-    (safe, late) = (answer(ann, comic, id, "safe", ""), answer(ann, comic, id, "late", "9"))
-    _ = (answer(ann, comic, safe, "under safe", "9"), answer(ann, comic, late, "under late", ""))
+    id = begin_talk(ann, comic.id, "start", "")
+    (safe, late) = (answer(ann, comic.id, id, "safe", ""), answer(ann, comic.id, id, "late", "9"))
+    _ = (
+      answer(ann, comic.id, safe, "under safe", "9"),
+      answer(ann, comic.id, late, "under late", ""),
+    )
     for doomed in [copy safe, late] { ann.send(Server.posts.delete(doomed)) }
-    expect outline(ann, comic, id)
+    expect outline(ann, comic.id, id)
       == ["start", ">(deleted)", ">>under safe", ">(deleted)", ">>under late"]
-    expect outline(bo, comic, id) == ["start"]
-    expect answer(bo, comic, safe, "hello?", "") fails e
+    expect outline(bo, comic.id, id) == ["start"]
+    expect answer(bo, comic.id, safe, "hello?", "") fails e
       and e.message == "That post has been deleted."
 
     ann.send(Server.posts.delete(id))
     listed = ann.send(Server.talk.list(comic.id)).conversations
     expect listed.map(it => (it.title, it.reply_count)) == [("Deleted post", 2)]
     expect bo.send(Server.talk.list(comic.id)).conversations.is_empty()
-    expect outline(bo, comic, id) fails e and e.kind is :not_found
+    expect outline(bo, comic.id, id) fails e and e.kind is :not_found
   })
 }
 
@@ -180,8 +183,8 @@ test "replies that race with an edit are all hidden by the chapters that it adds
   play(() => {
     comic = add_comic(signed_in("admin"))
     (ann, others) = (up_to_date("ann", comic), [joined("bo"), joined("cy")])
-    id = begin_talk(ann, comic, "start", "")
-    parent = answer(ann, comic, id, "mild", "")
+    id = begin_talk(ann, comic.id, "start", "")
+    parent = answer(ann, comic.id, id, "mild", "")
     mild = Revision { title: none, body: "mild" }
     change = Edit.of(mild, Revision { ..mild, body: "wild", gives_away: ["12"] })
     simulate(only: [], () => {
@@ -194,8 +197,9 @@ test "replies that race with an edit are all hidden by the chapters that it adds
       )
 
       expect saved.all(status => status == 200 or status == 404)
-      expect outline(ann, comic, id).count(it => it == ">>me too") == saved.count(it => it == 200)
-      for other in others { expect outline(other, comic, id) == ["start"] }
+      expect outline(ann, comic.id, id).count(it => it == ">>me too")
+        == saved.count(it => it == 200)
+      for other in others { expect outline(other, comic.id, id) == ["start"] }
     })
   })
 }
@@ -205,13 +209,13 @@ test "a member can write 500 posts in a day, and then only has to wait to post"
   set_time_limit(120s)
   play(() => {
     (comic, ann) = (add_comic(signed_in("admin")), joined("ann"))
-    id = begin_talk(ann, comic, "first", "")
-    for _ in 1..500 { _ = begin_talk(ann, comic, "more", "") }
-    expect answer(ann, comic, id, "too many", "") fails e
+    id = begin_talk(ann, comic.id, "first", "")
+    for _ in 1..500 { _ = begin_talk(ann, comic.id, "more", "") }
+    expect answer(ann, comic.id, id, "too many", "") fails e
       and e.message == "You can write up to 500 posts in 24 hours. Try again later."
 
-    _ = answer(joined("bo"), comic, id, "slow down", "")
-    finish(ann, comic, comic.books, 1)
+    _ = answer(joined("bo"), comic.id, id, "slow down", "")
+    finish(ann, comic.id, comic.books, 1)
     first = Revision { title: "first", body: "first" }
     _ = ann.send(Server.posts.revise(comic.id, id, Edit.of(first, Revision {
       ..first,
@@ -219,8 +223,8 @@ test "a member can write 500 posts in a day, and then only has to wait to post"
     })))
 
     wait(25h)
-    _ = answer(ann, comic, id, "sorry", "")
-    expect outline(ann, comic, id) == ["1st", ">slow down", ">sorry"]
+    _ = answer(ann, comic.id, id, "sorry", "")
+    expect outline(ann, comic.id, id) == ["1st", ">slow down", ">sorry"]
   })
 }
 
@@ -268,7 +272,7 @@ pub fn pick_chapters(tab: BrowserTab, field: Str, typed: Str) {
 test "a conversation can't be started until it says what it gives away" with scenarios, test_tabs {
   play(() => {
     (comic, ann) = (add_comic(signed_in("admin")), joined("ann"))
-    catch_up(ann, comic, comic.books, 2)
+    catch_up(ann, comic.id, comic.books, 2)
     tab = ann.open_tab("/comics/{comic.id}")
     tab.click("Start a conversation")
     tab.type("Title", "The cat")

@@ -10,21 +10,21 @@ import ./main { play }
 import ./posts { begin_talk, outline, up_to_date }
 
 // Ticks a release, as it's listed now.
-pub fn finish(member: TestClient, comic: Sample, edition: Int, number: Int) {
+pub fn finish(member: TestClient, comic: Int, edition: Int, number: Int) {
   listed = releases_in(member, comic, edition)
   release = listed.first_where(it => it.number == number) else panic("it's listed")
-  id = ReleaseId { comic: comic.id, edition, number }
+  id = ReleaseId { comic, edition, number }
   member.send(Server.reading.set_ticked(id, release.chapters))
 }
 
 // Ticks the first `count` releases of an edition.
-pub fn catch_up(member: TestClient, comic: Sample, edition: Int, count: Int) {
+pub fn catch_up(member: TestClient, comic: Int, edition: Int, count: Int) {
   listed = releases_in(member, comic, edition)
-  member.send(Server.reading.tick_all(comic.id, edition, listed[..count]))
+  member.send(Server.reading.tick_all(comic, edition, listed[..count]))
 }
 
-pub fn untick(member: TestClient, comic: Sample, edition: Int, number: Int) {
-  member.send(Server.reading.set_ticked(ReleaseId { comic: comic.id, edition, number }, none))
+pub fn untick(member: TestClient, comic: Int, edition: Int, number: Int) {
+  member.send(Server.reading.set_ticked(ReleaseId { comic, edition, number }, none))
 }
 
 fn progress_of(member: TestClient, comic: Sample) -> Progress {
@@ -36,9 +36,9 @@ test "chapters add up across editions, for one reader and one comic, through a r
   play(() => {
     (editor, ann, bo) = (signed_in("admin"), joined("ann"), joined("bo"))
     (comic, other) = (add_comic(editor), add_comic(editor, "Other"))
-    finish(ann, comic, comic.books, 1)
-    finish(ann, comic, comic.english, 2)
-    finish(ann, comic, comic.magazine, 4)
+    finish(ann, comic.id, comic.books, 1)
+    finish(ann, comic.id, comic.english, 2)
+    finish(ann, comic.id, comic.magazine, 4)
     kill()
     start([])
     expect progress_of(ann, comic).finished == ch("1-4, 6-10")
@@ -46,7 +46,7 @@ test "chapters add up across editions, for one reader and one comic, through a r
       and progress_of(bo, comic).finished.is_empty()
 
     // Chapter 4 stays, since she read it in the magazine too.
-    untick(ann, comic, comic.books, 1)
+    untick(ann, comic.id, comic.books, 1)
     expect progress_of(ann, comic).finished == ch("4, 6-10")
   })
 }
@@ -54,11 +54,11 @@ test "chapters add up across editions, for one reader and one comic, through a r
 test "a correction takes a chapter away at once, but only the reader can add one" with scenarios {
   play(() => {
     (comic, ann) = (add_comic(signed_in("admin")), joined("ann"))
-    finish(ann, comic, comic.books, 1)
+    finish(ann, comic.id, comic.books, 1)
     correct_volume(comic, 1, "1–4", "2-40")
     expect progress_of(ann, comic).finished == ch("2-4")
     expect progress_of(ann, comic).ticked.map(it => it.unconfirmed) == [ch("5-40")]
-    finish(ann, comic, comic.books, 1)
+    finish(ann, comic.id, comic.books, 1)
     expect progress_of(ann, comic).finished == ch("2-40")
   })
 }
@@ -77,8 +77,8 @@ test "a removed release stops counting, and counts again when it's put back" wit
   play(() => {
     (editor, ann) = (signed_in("admin"), joined("ann"))
     comic = add_comic(editor)
-    catch_up(ann, comic, comic.books, 2)
-    listed = releases_in(editor, comic, comic.books)
+    catch_up(ann, comic.id, comic.books, 2)
+    listed = releases_in(editor, comic.id, comic.books)
     editor.send(Server.catalog.remove_releases(comic.id, comic.books, Seen.of([copy listed[1]])))
     expect progress_of(ann, comic).finished == ch("1-4")
     expect progress_of(ann, comic).last?.release.name == "Volume 1"
@@ -99,27 +99,27 @@ test "a tick that was made during a typo doesn't count for a chapter that's list
     with scenarios {
   play(() => {
     (comic, bo) = (add_comic(signed_in("admin")), joined("bo"))
-    id = begin_talk(up_to_date("ann", comic), comic, "the twist", "9")
+    id = begin_talk(up_to_date("ann", comic), comic.id, "the twist", "9")
     correct_volume(comic, 1, "1–4", "1-80")
-    finish(bo, comic, comic.books, 1)
+    finish(bo, comic.id, comic.books, 1)
     correct_volume(comic, 1, "1–80", "1-8")
     correct_volume(comic, 1, "1–8", "1-9")
     for _ in 0..2 {
       expect standing(bo, comic) == (ch("1-8"), ch("9"))
-      expect outline(bo, comic, id) fails e and e.kind is :not_found
+      expect outline(bo, comic.id, id) fails e and e.kind is :not_found
       kill()
       start([])
     }
 
-    finish(bo, comic, comic.books, 1)
-    expect standing(bo, comic) == (ch("1-9"), ch("")) and outline(bo, comic, id) == ["the twist"]
+    finish(bo, comic.id, comic.books, 1)
+    expect standing(bo, comic) == (ch("1-9"), ch("")) and outline(bo, comic.id, id) == ["the twist"]
   })
 }
 
 // Has the admin remove Volume 1 of the collected books, and add it again with these chapters.
 fn replace_first_volume(comic: Sample, contents: Text) {
   editor = signed_in("admin")
-  seen = Seen.of(releases_in(editor, comic, comic.books).filter(it => it.number == 1))
+  seen = Seen.of(releases_in(editor, comic.id, comic.books).filter(it => it.number == 1))
   editor.send(Server.catalog.remove_releases(comic.id, comic.books, seen))
   editor.send(Server.catalog.add_releases(comic.id, comic.books, 1, contents, none))
 }
@@ -129,7 +129,7 @@ test "a release that's put back only restores the chapters that counted when it 
   play(() => {
     (comic, bo) = (add_comic(signed_in("admin")), joined("bo"))
     correct_volume(comic, 1, "1–4", "1-9")
-    finish(bo, comic, comic.books, 1)
+    finish(bo, comic.id, comic.books, 1)
     replace_first_volume(comic, "1-9")
     expect standing(bo, comic) == (ch("1-9"), ch(""))
     replace_first_volume(comic, "1-8")
@@ -143,10 +143,10 @@ test "a tick from an out-of-date screen takes no chapter back" with scenarios {
     (comic, bo) = (add_comic(signed_in("admin")), joined("bo"))
     correct_volume(comic, 1, "1–4", "1-8")
     correct_volume(comic, 2, "5–8, S1", "10-16")
-    finish(bo, comic, comic.books, 1)
+    finish(bo, comic.id, comic.books, 1)
     correct_volume(comic, 1, "1–8", "1-9")
-    finish(bo, comic, comic.books, 1)
-    finish(bo, comic, comic.books, 2)
+    finish(bo, comic.id, comic.books, 1)
+    finish(bo, comic.id, comic.books, 2)
     id = ReleaseId { comic: comic.id, edition: comic.books, number: 1 }
     bo.send(Server.reading.set_ticked(id, ch("1-8")))
     expect standing(bo, comic) == (ch("1-16"), ch(""))
@@ -158,11 +158,11 @@ test "the last release is the one that was ticked last, and the next skips ticke
     with scenarios {
   play(() => {
     (comic, ann) = (add_comic(signed_in("admin")), joined("ann"))
-    finish(ann, comic, comic.english, 2)
+    finish(ann, comic.id, comic.english, 2)
     expect progress_of(ann, comic).next is none
-    finish(ann, comic, comic.magazine, 4)
-    catch_up(ann, comic, comic.magazine, 3)
-    finish(ann, comic, comic.english, 2)
+    finish(ann, comic.id, comic.magazine, 4)
+    catch_up(ann, comic.id, comic.magazine, 3)
+    finish(ann, comic.id, comic.english, 2)
     now = progress_of(ann, comic)
     expect now.last?.release.name == "Issue 3" and now.next?.release.name == "Issue 5"
   })
@@ -172,13 +172,13 @@ test "ticking a release again only makes it the last if that confirms an added c
     with scenarios {
   play(() => {
     (comic, ann) = (add_comic(signed_in("admin")), joined("ann"))
-    catch_up(ann, comic, comic.books, 2)
+    catch_up(ann, comic.id, comic.books, 2)
     correct_volume(comic, 1, "1–4", "1-3")
-    finish(ann, comic, comic.books, 1)
+    finish(ann, comic.id, comic.books, 1)
     expect progress_of(ann, comic).last?.release.name == "Volume 2"
 
     correct_volume(comic, 1, "1–3", "1-3, 9")
-    finish(ann, comic, comic.books, 1)
+    finish(ann, comic.id, comic.books, 1)
     expect progress_of(ann, comic).last?.release.name == "Volume 1"
   })
 }
@@ -186,12 +186,12 @@ test "ticking a release again only makes it the last if that confirms an added c
 test "a tick that races with a correction never finishes the added chapters" with scenarios {
   play(() => {
     (comic, ann) = (add_comic(signed_in("admin")), joined("ann"))
-    shown = releases_in(ann, comic, comic.books)[..1]
+    shown = releases_in(ann, comic.id, comic.books)[..1]
     simulate(only: [], () => {
       _ = tasks.all(
         () => ann.send(Server.reading.tick_all(comic.id, comic.books, shown)),
         () => correct_volume(comic, 1, "1–4", "1-40"),
-        () => finish(ann, comic, comic.magazine, 9),
+        () => finish(ann, comic.id, comic.magazine, 9),
       )
 
       expect progress_of(ann, comic).finished == ch("1-4, 9")
@@ -243,8 +243,8 @@ test "a long run opens where the reader left off, though they began it in anothe
     (editor, ann) = (signed_in("admin"), joined("ann"))
     comic = add_comic(editor)
     editor.send(Server.catalog.add_releases(comic.id, comic.magazine, 14, "13-99", 1))
-    catch_up(ann, comic, comic.books, 2)
-    run = releases_in(ann, comic, comic.magazine)[8..48]
+    catch_up(ann, comic.id, comic.books, 2)
+    run = releases_in(ann, comic.id, comic.magazine)[8..48]
     ann.send(Server.reading.tick_all(comic.id, comic.magazine, run))
     names = ann.open_tab("/comics/{comic.id}/shelf").texts(css(".shelf strong"))
     expect names.first() == "Issue 49" and names.last() == "Issue 96"
@@ -254,7 +254,7 @@ test "a long run opens where the reader left off, though they began it in anothe
 test "the shelf asks about a chapter that an editor has added" with scenarios, test_tabs {
   play(() => {
     (comic, ann) = (add_comic(signed_in("admin")), joined("ann"))
-    finish(ann, comic, comic.books, 1)
+    finish(ann, comic.id, comic.books, 1)
     tab = ann.open_tab("/comics/{comic.id}/shelf")
     correct_volume(comic, 1, "1–4", "1-4, S2")
     wait(5s)
@@ -269,7 +269,7 @@ test "a late answer to the shelf's question confirms only what it asked about"
   play(() => {
     (comic, ann) = (add_comic(signed_in("admin")), joined("ann"))
     correct_volume(comic, 1, "1–4", "1-80")
-    finish(ann, comic, comic.books, 1)
+    finish(ann, comic.id, comic.books, 1)
     correct_volume(comic, 1, "1–80", "1-80, S2")
     tab = ann.open_tab("/comics/{comic.id}/shelf")
     tab.set_network(:late_request(5s))

@@ -12,8 +12,8 @@ import ./reading { finish }
 import ./talk
 
 // Returns a post as this member's screen has it now.
-pub fn case_of(member: TestClient, comic: Sample, conversation: Str, id: Str) -> Seen<Case> {
-  shown = member.send(Server.conversations.get(comic.id, conversation))
+pub fn case_of(member: TestClient, comic: Int, conversation: Str, id: Str) -> Seen<Case> {
+  shown = member.send(Server.conversations.get(comic, conversation))
   post = shown.first_where(it => it.id == id) else panic("it's shown")
   Seen.of(Case {
     id,
@@ -31,9 +31,9 @@ pub fn set_directly(edit db: State, edit tx: Tx, comic: Int, id: Text, reason: R
 test "a reported post is kept out of previews until the report is taken back" with scenarios {
   play(() => {
     (comic, ann, bo) = (add_comic(signed_in("admin")), joined("ann"), joined("bo"))
-    id = begin_talk(ann, comic, "The king dies", "")
-    _ = answer(ann, comic, id, "Oh no", "")
-    last = answer(ann, comic, id, "So does the queen", "")
+    id = begin_talk(ann, comic.id, "The king dies", "")
+    _ = answer(ann, comic.id, id, "Oh no", "")
+    last = answer(ann, comic.id, id, "So does the queen", "")
     for post in [copy id, last] { bo.send(Server.reports.set(comic.id, post, :spoiler)) }
     listed = joined("cy").post_call(Server.talk.list(comic.id))
     expect not listed.contains("king") and not listed.contains("queen") and listed.contains("Oh no")
@@ -50,20 +50,20 @@ test "chapters that an editor adds hide a post and its replies, and end only spo
   play(() => {
     (comic, (ed, _), bo) = (add_comic(signed_in("admin")), invited("ed", :editor), joined("bo"))
     ann = up_to_date("ann", comic)
-    id = begin_talk(ann, comic, "start", "")
-    careless = answer(ann, comic, id, "careless", "")
-    _ = answer(bo, comic, careless, "hey!", "")
+    id = begin_talk(ann, comic.id, "start", "")
+    careless = answer(ann, comic.id, id, "careless", "")
+    _ = answer(bo, comic.id, careless, "hey!", "")
     bo.send(Server.reports.set(comic.id, careless, :spoiler))
     ed.send(Server.reports.set(comic.id, careless, :abuse))
 
-    seen = case_of(ed, comic, id, careless)
+    seen = case_of(ed, comic.id, id, careless)
     expect ed.send(Server.reports.add_chapters(comic.id, seen, ["120"])) fails e
       and e.message == "No issue or volume contains ch. 120."
     expect ed.send(Server.reports.add_chapters(comic.id, seen, [])) fails e and e.kind is :invalid
     ed.send(Server.reports.add_chapters(comic.id, seen, ["12"]))
-    expect outline(bo, comic, id) == ["start"] and outline(ed, comic, id) == ["start"]
-    expect outline(ann, comic, id) == ["start", ">careless", ">>hey!"]
-    expect case_of(ann, comic, id, careless).value.reported_for == [:abuse]
+    expect outline(bo, comic.id, id) == ["start"] and outline(ed, comic.id, id) == ["start"]
+    expect outline(ann, comic.id, id) == ["start", ">careless", ">>hey!"]
+    expect case_of(ann, comic.id, id, careless).value.reported_for == [:abuse]
   })
 }
 
@@ -72,8 +72,8 @@ test "a member can't decide a report, and nor can an editor who hasn't read far 
   play(() => {
     (comic, (ed, _)) = (add_comic(signed_in("admin")), invited("ed", :editor))
     ann = up_to_date("ann", comic)
-    id = begin_talk(ann, comic, "late", "9")
-    seen = case_of(ann, comic, id, id)
+    id = begin_talk(ann, comic.id, "late", "9")
+    seen = case_of(ann, comic.id, id, id)
     for (member, kind) in [
       (ann, calls.CallErrorKind.forbidden),
       (copy ed, calls.CallErrorKind.not_found),
@@ -93,9 +93,9 @@ test "a report isn't dismissed if the post has been edited since the editor read
   play(() => {
     (editor, ann) = (signed_in("admin"), joined("ann"))
     comic = add_comic(editor)
-    id = begin_talk(ann, comic, "mild", "")
+    id = begin_talk(ann, comic.id, "mild", "")
     editor.send(Server.reports.set(comic.id, id, :spoiler))
-    seen = case_of(editor, comic, id, id)
+    seen = case_of(editor, comic.id, id, id)
     mild = Revision { title: "mild", body: "mild" }
     _ = ann.send(Server.posts.revise(comic.id, id, Edit.of(mild, Revision {
       ..mild,
@@ -104,8 +104,8 @@ test "a report isn't dismissed if the post has been edited since the editor read
 
     expect editor.send(Server.reports.dismiss(comic.id, seen)) fails e
       and e.message.contains("changed since you saw it")
-    editor.send(Server.reports.dismiss(comic.id, case_of(editor, comic, id, id)))
-    expect case_of(ann, comic, id, id).value.reported_for.is_empty()
+    editor.send(Server.reports.dismiss(comic.id, case_of(editor, comic.id, id, id)))
+    expect case_of(ann, comic.id, id, id).value.reported_for.is_empty()
   })
 }
 
@@ -121,10 +121,10 @@ test "a dismissed report can't be made again until the post's words change" with
   play(() => {
     (comic, (ed, _)) = (add_comic(signed_in("admin")), invited("ed", :editor))
     (ann, bo, cy) = (up_to_date("ann", comic), joined("bo"), joined("cy"))
-    for member in [copy ed, copy bo, copy cy] { finish(member, comic, comic.books, 1) }
-    id = begin_talk(ann, comic, "Harbor", "")
+    for member in [copy ed, copy bo, copy cy] { finish(member, comic.id, comic.books, 1) }
+    id = begin_talk(ann, comic.id, "Harbor", "")
     bo.send(Server.reports.set(comic.id, id, :spoiler))
-    ed.send(Server.reports.dismiss(comic.id, case_of(ed, comic, id, id)))
+    ed.send(Server.reports.dismiss(comic.id, case_of(ed, comic.id, id, id)))
     expect_barred(bo, comic, id)
     bo.send(Server.reports.set(comic.id, id, none))
     kill()
@@ -135,13 +135,13 @@ test "a dismissed report can't be made again until the post's words change" with
     widened = Revision { ..was, gives_away: ["1"] }
     _ = ann.send(Server.posts.revise(comic.id, id, Edit.of(was, widened)))
     expect_barred(bo, comic, id)
-    expect case_of(ann, comic, id, id).value.reported_for.is_empty()
+    expect case_of(ann, comic.id, id, id).value.reported_for.is_empty()
     cy.send(Server.reports.set(comic.id, id, :spoiler))
 
     reworded = each(Revision { ..was, body: "the king dies" }, Revision { ..was, title: "King" })
     _ = ann.send(Server.posts.revise(comic.id, id, Edit.of(was, reworded)))
     bo.send(Server.reports.set(comic.id, id, :abuse))
-    expect case_of(ann, comic, id, id).value.reported_for == [:spoiler, :abuse]
+    expect case_of(ann, comic.id, id, id).value.reported_for == [:spoiler, :abuse]
   })
 }
 
@@ -155,7 +155,7 @@ test "a search doesn't match a folded post's title or text" with scenarios {
     comic = add_comic(editor)
     opening = posts.Opening { title: "Harbor", body: "the king dies", gives_away: ["nothing"] }
     id = ann.send(Server.posts.begin(comic.id, opening))
-    _ = answer(cy, comic, id, "Oh no", "")
+    _ = answer(cy, comic.id, id, "Oh no", "")
     bo.send(Server.reports.set(comic.id, id, :spoiler))
     for member in [copy cy, ann, copy editor] {
       expect found_by(member, comic, "king dies").is_empty()
@@ -163,7 +163,7 @@ test "a search doesn't match a folded post's title or text" with scenarios {
       expect found_by(member, comic, "oh no") == [copy id]
     }
 
-    editor.send(Server.reports.dismiss(comic.id, case_of(editor, comic, id, id)))
+    editor.send(Server.reports.dismiss(comic.id, case_of(editor, comic.id, id, id)))
     expect found_by(cy, comic, "king dies") == [id]
   })
 }
@@ -173,19 +173,19 @@ test "a member can send 30 reports in a day and take any back, and an editor has
   play(() => {
     (comic, (ed, _)) = (add_comic(signed_in("admin")), invited("ed", :editor))
     (ann, bo) = (joined("ann"), joined("bo"))
-    ids = List.filled_by(31, at => begin_talk(ann, comic, "Post {at}", ""))
+    ids = List.filled_by(31, at => begin_talk(ann, comic.id, "Post {at}", ""))
     for id in ids[..30] { bo.send(Server.reports.set(comic.id, id, :abuse)) }
     tab = bo.open_tab("/comics/{comic.id}/talk/{ids[30]}")
     tab.click("Report")
     tab.click("It's abusive or spam")
     expect tab.screen().contains("You can send up to 30 reports in 24 hours. Try again later.")
-    expect case_of(ann, comic, ids[30], ids[30]).value.reported_for.is_empty()
+    expect case_of(ann, comic.id, ids[30], ids[30]).value.reported_for.is_empty()
     tab.close()
 
     for id in ids[..30] { bo.send(Server.reports.set(comic.id, id, none)) }
     expect ed.send(Server.talk.list(comic.id, show: :reported)).conversations.is_empty()
     for id in ids { ed.send(Server.reports.set(comic.id, id, :spoiler)) }
-    _ = answer(bo, comic, ids[0], "I can still post", "")
+    _ = answer(bo, comic.id, ids[0], "I can still post", "")
 
     wait(23h)
     expect bo.send(Server.reports.set(comic.id, ids[30], :abuse)) fails e and e.kind is :invalid
@@ -203,7 +203,7 @@ test "no mix of reasons, comics, taking back and sending at once gets past 30 re
   play(() => {
     (editor, bo) = (signed_in("admin"), joined("bo"))
     comics = [add_comic(editor), add_comic(editor, "Other")]
-    ids = comics.map(it => begin_talk(editor, it, "Hello", ""))
+    ids = comics.map(it => begin_talk(editor, it.id, "Hello", ""))
     accepted = tasks.map_index(pattern.size, at => {
       attempt = pattern[at]
       which = if attempt.is_in_first_comic { 0 } else { 1 }
@@ -232,7 +232,7 @@ test "a reader reports a spoiler, which is folded for the others until an editor
     (comic, bo, cy) = (add_comic(signed_in("admin")), joined("bo"), joined("cy"))
     (ed, _) = invited("ed", :editor)
     ann = up_to_date("ann", comic)
-    id = begin_talk(ann, comic, "The ship sinks", "")
+    id = begin_talk(ann, comic.id, "The ship sinks", "")
     address = "/comics/{comic.id}/talk/{id}"
     reporter = bo.open_tab(address)
     reporter.click("Report")
@@ -247,7 +247,7 @@ test "a reader reports a spoiler, which is folded for the others until an editor
     other.click("Show it anyway")
     expect other.texts(css(".subject, .bubble")) == ["The ship sinks", "The ship sinks"]
 
-    finish(ed, comic, comic.books, 1)
+    finish(ed, comic.id, comic.books, 1)
     editor = ed.open_tab("/")
     expect editor.is_visible("1 reported")
     editor.click("Tidewalker")
@@ -267,8 +267,8 @@ test "an editor dismisses one report, and removes another's post" with scenarios
   play(() => {
     (editor, ann, bo) = (signed_in("admin"), joined("ann"), joined("bo"))
     comic = add_comic(editor)
-    id = begin_talk(ann, comic, "Hello", "")
-    spam = answer(bo, comic, id, "Buy gold", "")
+    id = begin_talk(ann, comic.id, "Hello", "")
+    spam = answer(bo, comic.id, id, "Buy gold", "")
     ann.send(Server.reports.set(comic.id, spam, :abuse))
     bo.send(Server.reports.set(comic.id, id, :abuse))
     tab = editor.open_tab("/comics/{comic.id}/talk/{id}")
@@ -278,7 +278,7 @@ test "an editor dismisses one report, and removes another's post" with scenarios
     tab.click(in_row("bo", "Moderate"))
     tab.click("Remove the post")
     tab.click("Remove it")
-    expect outline(bo, comic, id) == ["Hello"]
+    expect outline(bo, comic.id, id) == ["Hello"]
   })
 }
 
@@ -287,9 +287,9 @@ test "a member is told that their report was dismissed, until the author changes
   play(() => {
     (editor, ann, bo) = (signed_in("admin"), joined("ann"), joined("bo"))
     comic = add_comic(editor)
-    id = begin_talk(ann, comic, "Hello", "")
+    id = begin_talk(ann, comic.id, "Hello", "")
     bo.send(Server.reports.set(comic.id, id, :abuse))
-    editor.send(Server.reports.dismiss(comic.id, case_of(editor, comic, id, id)))
+    editor.send(Server.reports.dismiss(comic.id, case_of(editor, comic.id, id, id)))
     address = "/comics/{comic.id}/talk/{id}"
     (tab, other) = (bo.open_tab(address), joined("cy").open_tab(address))
     expect tab.is_visible(reporting.dismissed) and not tab.is_visible("Report")
@@ -308,7 +308,7 @@ test "editors and admins see who reported a post, as the menu says, and members 
     (admin, (ed, _)) = (signed_in("admin"), invited("ed", :editor))
     (comic, ann, (bo, bo_id), di) =
       (add_comic(admin), joined("ann"), invited("bosun"), joined("di"))
-    id = begin_talk(ann, comic, "Harbor", "")
+    id = begin_talk(ann, comic.id, "Harbor", "")
     address = "/comics/{comic.id}/talk/{id}"
     reporter = bo.open_tab(address)
     reporter.click("Report")

@@ -48,7 +48,7 @@ fn Board.with_no_posts() -> Board {
   books = add_edition(ed, id, "Books", [(1, "1-4"), (2, "5-8, S1")])
   english = add_edition(ed, id, "English", [(1, "1-3"), (2, "4-6")])
   comic = Sample { id, magazine: 0, books, english }  // There's no magazine.
-  for member in [copy ed, copy ann] { catch_up(member, comic, books, 2) }
+  for member in [copy ed, copy ann] { catch_up(member, comic.id, books, 2) }
   Board { comic, ed, ann, ids: Map() }
 }
 
@@ -67,11 +67,11 @@ fn add_edition(
 }
 
 fn Board.begin(edit self, title: posts.Title, gives_away: Str) {
-  @ids[title] = begin_talk(@ann, @comic, title, gives_away)
+  @ids[title] = begin_talk(@ann, @comic.id, title, gives_away)
 }
 
 fn Board.reply(edit self, parent: Str, body: posts.Body, gives_away: Str) {
-  @ids[body] = answer(@ann, @comic, @id_of(parent), body, gives_away)
+  @ids[body] = answer(@ann, @comic.id, @id_of(parent), body, gives_away)
 }
 
 fn Board.id_of(self, post: Str) -> Text { @ids.get(post) else panic("it's been written") }
@@ -79,7 +79,7 @@ fn Board.id_of(self, post: Str) -> Text { @ids.get(post) else panic("it's been w
 // Returns a new member, who has ticked both volumes of the edition.
 fn Board.reader_of(self, edition: Int, name: Str = "bo") -> TestClient {
   member = joined(name)
-  catch_up(member, @comic, edition, 2)
+  catch_up(member, @comic.id, edition, 2)
   member
 }
 
@@ -167,7 +167,7 @@ test "sections follow the catalog" with scenarios {
     expect board.titles(bo, english, :release(3)) == ["Harbor"]
     expect board.titles(bo, english, :not_in_edition) == ["Cat"]
 
-    first = releases_in(bo, board.comic, english).filter(it => it.number == 1)
+    first = releases_in(bo, board.comic.id, english).filter(it => it.number == 1)
     board.ed.send(Server.catalog.remove_releases(id, english, Seen.of(first)))
     expect board.titles(bo, english, :release(1)) fails e
       and e.message == "That issue or volume isn't in the catalog."
@@ -191,7 +191,7 @@ test "sections follow the posts, and a deleted one still holds its replies back"
     expect board.counts(bo, books)[1..] == [(:release(1), 2, 3, 3), (:release(2), 3, 3, 3)]
     expect board.titles(bo, books, :release(2)) == ["Flood", "Cat", "Harbor"]
 
-    seen = case_of(board.ed, board.comic, harbor, harbor)
+    seen = case_of(board.ed, board.comic.id, harbor, harbor)
     board.ed.send(Server.reports.add_chapters(id, seen, ["5"]))
     expect board.counts(bo, books)[1..] == [(:release(1), 1, 1, 1), (:release(2), 3, 5, 5)]
     expect board.titles(bo, books, :release(1)) == ["Welcome"]
@@ -314,7 +314,7 @@ test "a section's address says when its edition or release isn't in the catalog"
     board = Board()
     Sample { id, english, .. } = board.comic
     tab = board.open(board.ann, english, "1")
-    first = releases_in(board.ed, board.comic, english).filter(it => it.number == 1)
+    first = releases_in(board.ed, board.comic.id, english).filter(it => it.number == 1)
     board.ed.send(Server.catalog.remove_releases(id, english, Seen.of(first)))
     expect becomes_true(2s, () => tab.is_visible("That issue or volume isn't in the catalog."))
     expect board.open(board.ann, 99, "no-spoilers").is_visible("That edition isn't in the catalog.")
@@ -398,7 +398,7 @@ test "a long edition's sections are in pages, in order of number, and can be fou
     var board = Board.with_no_posts()
     Sample { id, books, .. } = board.comic
     board.ed.send(Server.catalog.add_releases(id, books, 3, "9-60", 1))
-    catch_up(board.ann, board.comic, books, 54)
+    catch_up(board.ann, board.comic.id, books, 54)
     for chapter in reverse 9..=60 { board.begin("Talk", "{chapter}") }
     tab = board.ann.open_tab("/comics/{id}/sections")
     expect tab.texts(css(".row-link")) == List.filled_by(50, at => "Volume {at + 3}")
@@ -552,7 +552,7 @@ test "marking a section asks first, and marks only its visible posts, for me and
     expect board.counts(bo, english)[2] == (:release(2), 2, 2, 1)
     expect board.counts(bo, books)[1] == (:release(1), 2, 3, 3)
 
-    finish(bo, board.comic, books, 2)
+    finish(bo, board.comic.id, books, 2)
     expect board.counts(bo, books)[2] == (:release(2), 3, 4, 3)
     kill()
     start([])

@@ -18,13 +18,13 @@ import ./reading { catch_up, finish, untick }
 //     Cat story (S1)
 //     Finale (12)
 pub fn fill_board(ann: TestClient, comic: Sample) -> Text {
-  harbor = begin_talk(ann, comic, "Harbor", "2")
-  _ = answer(ann, comic, harbor, "Lovely art", "3")
-  _ = begin_talk(ann, comic, "Welcome", "")
-  _ = begin_talk(ann, comic, "The flood", "7")
-  _ = begin_talk(ann, comic, "Cat story", "S1")
-  _ = begin_talk(ann, comic, "Finale", "12")
-  _ = answer(ann, comic, answer(ann, comic, harbor, "It burns down", "6"), "I cried", "")
+  harbor = begin_talk(ann, comic.id, "Harbor", "2")
+  _ = answer(ann, comic.id, harbor, "Lovely art", "3")
+  _ = begin_talk(ann, comic.id, "Welcome", "")
+  _ = begin_talk(ann, comic.id, "The flood", "7")
+  _ = begin_talk(ann, comic.id, "Cat story", "S1")
+  _ = begin_talk(ann, comic.id, "Finale", "12")
+  _ = answer(ann, comic.id, answer(ann, comic.id, harbor, "It burns down", "6"), "I cried", "")
   harbor
 }
 
@@ -33,7 +33,7 @@ test "the list's order, counts and previews come only from what the reader may s
   play(() => {
     (comic, bo) = (add_comic(signed_in("admin")), joined("bo"))
     _ = fill_board(up_to_date("ann", comic), comic)
-    finish(bo, comic, comic.books, 1)
+    finish(bo, comic.id, comic.books, 1)
     tab = bo.open_tab("/comics/{comic.id}")
     expect tab.texts(css("h3")) == ["Welcome", "Harbor"]
     expect tab.texts(css(".needs")) == ["No spoilers", "ch. 2"]
@@ -55,7 +55,7 @@ test "on a phone, a card's counts stay together, and my reading is above the lis
   play(() => {
     (comic, bo) = (add_comic(signed_in("admin")), joined("bo"))
     _ = fill_board(up_to_date("ann", comic), comic)
-    finish(bo, comic, comic.books, 1)
+    finish(bo, comic.id, comic.books, 1)
     tab = bo.open_tab("/comics/{comic.id}")
     expect not tab.is_visible(css(".short-reading"))
 
@@ -78,7 +78,7 @@ test "on a phone, a card's counts stay together, and my reading is above the lis
 test "a double click doesn't tick a second issue" with scenarios, test_tabs {
   play(() => {
     (comic, bo) = (add_comic(signed_in("admin")), joined("bo"))
-    catch_up(bo, comic, comic.magazine, 3)
+    catch_up(bo, comic.id, comic.magazine, 3)
     tab = bo.open_tab("/comics/{comic.id}")
     expect tab.is_visible("No conversations for you yet")
     tab.double_click("I've finished Issue 4")
@@ -91,7 +91,7 @@ test "pages are counted without the hidden conversations" with scenarios {
     (comic, bo) = (add_comic(signed_in("admin")), joined("bo"))
     ann = up_to_date("ann", comic)
     for number in 1..=42 {
-      _ = begin_talk(ann, comic, "{number}", if number % 2 == 0 { "9" } else { "" })
+      _ = begin_talk(ann, comic.id, "{number}", if number % 2 == 0 { "9" } else { "" })
     }
 
     expect bo.send(Server.talk.list(comic.id, page: 0)).conversations.last()?.title == "3"
@@ -105,7 +105,7 @@ test "a search finds titles and replies, but none that are hidden" with scenario
   play(() => {
     (comic, bo) = (add_comic(signed_in("admin")), joined("bo"))
     _ = fill_board(up_to_date("ann", comic), comic)
-    finish(bo, comic, comic.books, 1)
+    finish(bo, comic.id, comic.books, 1)
     tab = bo.open_tab("/comics/{comic.id}")
     tab.type("Search", "ART lövely")
     expect becomes_true(2s, () => tab.texts(css("h3")) == ["Harbor"])
@@ -120,7 +120,7 @@ test "a search finds titles and replies, but none that are hidden" with scenario
 test "a search can have 200 characters, and a longer one is refused" with scenarios, test_tabs {
   play(() => {
     (comic, ann) = (add_comic(signed_in("admin")), joined("ann"))
-    _ = begin_talk(ann, comic, "Café", "")
+    _ = begin_talk(ann, comic.id, "Café", "")
     longest = "é ".repeat(100)
     expect ann.post("/_calls/talk/list", search_call(comic, longest)).contains("Café")
     expect ann.post("/_calls/talk/list", search_call(comic, "{longest}é")).status() == 400
@@ -140,9 +140,9 @@ test "an author can find and delete their hidden post, without being shown its w
   play(() => {
     (comic, bo) = (add_comic(signed_in("admin")), joined("bo"))
     harbor = fill_board(up_to_date("ann", comic), comic)
-    catch_up(bo, comic, comic.books, 2)
-    _ = (answer(bo, comic, harbor, "Boats!", ""), begin_talk(bo, comic, "My theory", "8"))
-    untick(bo, comic, comic.books, 2)
+    catch_up(bo, comic.id, comic.books, 2)
+    _ = (answer(bo, comic.id, harbor, "Boats!", ""), begin_talk(bo, comic.id, "My theory", "8"))
+    untick(bo, comic.id, comic.books, 2)
     tab = bo.open_tab("/comics/{comic.id}")
     tab.click("Yours 1")
     expect tab.texts(css("h3")) == ["Harbor"]
@@ -158,11 +158,11 @@ test "a deleted post that holds up a reply has no author, and is in no count" wi
   play(() => {
     (comic, bo) = (add_comic(signed_in("admin")), joined("bo"))
     (ann, cy) = (up_to_date("ann", comic), up_to_date("cy", comic))
-    id = begin_talk(ann, comic, "Hello", "")
-    gone = answer(cy, comic, id, "Gone", "4")
-    _ = answer(ann, comic, gone, "Still here", "")
+    id = begin_talk(ann, comic.id, "Hello", "")
+    gone = answer(cy, comic.id, id, "Gone", "4")
+    _ = answer(ann, comic.id, gone, "Still here", "")
     cy.send(Server.posts.delete(gone))
-    finish(bo, comic, comic.books, 1)
+    finish(bo, comic.id, comic.books, 1)
 
     summary = copy bo.send(Server.talk.list(comic.id)).conversations[0]
     expect summary.reply_count == 1 and summary.unread_count == 2 and summary.gain == :replies(1)
@@ -175,8 +175,8 @@ test "a reply that arrives while a conversation is being marked as read stays un
     with scenarios {
   play(() => {
     (comic, ann, bo) = (add_comic(signed_in("admin")), joined("ann"), joined("bo"))
-    id = begin_talk(ann, comic, "Hello", "")
-    _ = answer(ann, comic, id, "One more thing", "")
+    id = begin_talk(ann, comic.id, "Hello", "")
+    _ = answer(ann, comic.id, id, "One more thing", "")
     bo.send(Server.conversations.mark_read(comic.id, id, [copy id]))
     expect bo.send(Server.talk.list(comic.id)).conversations[0].unread_count == 1
   })
@@ -190,15 +190,18 @@ test "an open page is sent nothing when a hidden post is saved" with scenarios, 
   play(() => {
     comic = add_comic(signed_in("admin"))
     ann = up_to_date("ann", comic)
-    id = begin_talk(ann, comic, "Hello", "")
+    id = begin_talk(ann, comic.id, "Hello", "")
     tab = joined("bo").open_tab("/comics/{comic.id}")
     wait(5s)
     received = tab.received_text()
-    _ = (answer(ann, comic, id, "The king dies", "12"), begin_talk(ann, comic, "Finale", "12"))
+    _ = (
+      answer(ann, comic.id, id, "The king dies", "12"),
+      begin_talk(ann, comic.id, "Finale", "12"),
+    )
     wait(5s)
     expect tab.received_text() == received
 
-    _ = answer(ann, comic, id, "Welcome", "")
+    _ = answer(ann, comic.id, id, "Welcome", "")
     expect becomes_true(1s, () => tab.is_visible("1 reply"))
   })
 }

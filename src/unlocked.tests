@@ -17,15 +17,15 @@ test "a volume unlocks only what the reader's other releases hadn't" with scenar
     (comic, bo) = (add_comic(signed_in("admin")), joined("bo"))
     _ = fill_board(up_to_date("ann", comic), comic)
     expect unlocked_for(bo, comic).is_empty()
-    catch_up(bo, comic, comic.english, 2)
+    catch_up(bo, comic.id, comic.english, 2)
     expect unlocked_for(bo, comic) == [("Harbor", :replies(2)), ("The flood", :conversation)]
-    finish(bo, comic, comic.books, 2)
+    finish(bo, comic.id, comic.books, 2)
     expect unlocked_for(bo, comic) == [("Cat story", :conversation)]
-    finish(bo, comic, comic.books, 1)
+    finish(bo, comic.id, comic.books, 1)
     expect unlocked_for(bo, comic).is_empty()
 
     // Unticking the last release goes back to the one before it.
-    untick(bo, comic, comic.books, 1)
+    untick(bo, comic.id, comic.books, 1)
     expect unlocked_for(bo, comic) == [("Cat story", :conversation)]
   })
 }
@@ -34,9 +34,9 @@ test "a volume that fills a gap unlocks the replies that were waiting on it" wit
   play(() => {
     (comic, bo) = (add_comic(signed_in("admin")), joined("bo"))
     _ = fill_board(up_to_date("ann", comic), comic)
-    finish(bo, comic, comic.books, 2)
+    finish(bo, comic.id, comic.books, 2)
     expect unlocked_for(bo, comic) == [("Cat story", :conversation), ("The flood", :conversation)]
-    finish(bo, comic, comic.books, 1)
+    finish(bo, comic.id, comic.books, 1)
     expect unlocked_for(bo, comic) == [("Harbor", :conversation)]
   })
 }
@@ -46,11 +46,11 @@ test "a conversation that only now appears is unlocked, though its opening was d
   play(() => {
     (comic, bo) = (add_comic(signed_in("admin")), joined("bo"))
     ann = up_to_date("ann", comic)
-    id = begin_talk(ann, comic, "Hello", "")
-    _ = answer(ann, comic, id, "Lovely art", "3")
+    id = begin_talk(ann, comic.id, "Hello", "")
+    _ = answer(ann, comic.id, id, "Lovely art", "3")
     ann.send(Server.posts.delete(id))
     expect bo.send(Server.talk.list(comic.id)).conversations.is_empty()
-    finish(bo, comic, comic.books, 1)
+    finish(bo, comic.id, comic.books, 1)
     expect bo.send(Server.unlocked.tally(comic.id)) == Tally { conversations: 1 }
   })
 }
@@ -59,7 +59,7 @@ test "ticking a volume says what it unlocked, and leads to those posts" with sce
   play(() => {
     (comic, bo) = (add_comic(signed_in("admin")), joined("bo"))
     _ = fill_board(up_to_date("ann", comic), comic)
-    finish(bo, comic, comic.books, 1)
+    finish(bo, comic.id, comic.books, 1)
     tab = bo.open_tab("/comics/{comic.id}/shelf")
     expect tab.texts(css(".caption p")) == ["Volume 1 of Comet Books unlocked 1 conversation."]
     tab.click("Volume 2")

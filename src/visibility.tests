@@ -25,15 +25,16 @@ test "nothing gives away a hidden post, even to an admin" with scenarios {
     (admin, bo) = (signed_in("admin"), joined("bo"))
     comic = add_comic(admin)
     ann = up_to_date("ann", comic)
-    for member in [copy admin, copy bo] { catch_up(member, comic, comic.english, 2) }
-    open = begin_talk(bo, comic, "Harbor", "2")
-    doomed = answer(ann, comic, open, "Oops", "")
-    (cat, dog) = (answer(ann, comic, open, "Cat", "S1"), answer(ann, comic, open, "Dog", "S1"))
-    _ = begin_talk(bo, comic, "Newer", "7")
+    for member in [copy admin, copy bo] { catch_up(member, comic.id, comic.english, 2) }
+    open = begin_talk(bo, comic.id, "Harbor", "2")
+    doomed = answer(ann, comic.id, open, "Oops", "")
+    (cat, dog) =
+      (answer(ann, comic.id, open, "Cat", "S1"), answer(ann, comic.id, open, "Dog", "S1"))
+    _ = begin_talk(bo, comic.id, "Newer", "7")
 
     made = worlds.secretly(owner: ann, outsiders: [copy bo, copy admin, anonymous()], () => {
-      _ = answer(ann, comic, cat, "This one only inherits", "")
-      _ = answer(ann, comic, doomed, "This one's parent will be deleted", "12")
+      _ = answer(ann, comic.id, cat, "This one only inherits", "")
+      _ = answer(ann, comic.id, doomed, "This one's parent will be deleted", "12")
       ann.send(Server.posts.delete(dog))
       ann.send(Server.reports.set(comic.id, cat, :spoiler))
       opening = Opening { title: "King", body: "The king dies", gives_away: ["12"] }
@@ -41,7 +42,7 @@ test "nothing gives away a hidden post, even to an admin" with scenarios {
     })
 
     ann.send(Server.posts.delete(doomed))
-    _ = answer(ann, comic, open, links_to(comic, [copy doomed, copy cat, copy dog]), "")
+    _ = answer(ann, comic.id, open, links_to(comic, [copy doomed, copy cat, copy dog]), "")
     for target in [made.body.replace("\"", ""), dog] {
       for outsider in [copy bo, copy admin] { try_every_write(outsider, comic, open, target) }
     }
@@ -56,29 +57,35 @@ test "nothing gives away that a hidden post was edited, reported or moderated" w
     (admin, (ed, _)) = (signed_in("admin"), invited("ed", :editor))
     comic = add_comic(admin)
     (ann, bo) = (up_to_date("ann", comic), joined("bo"))
-    catch_up(ed, comic, comic.magazine, 13)
-    catch_up(admin, comic, comic.books, 1)
-    catch_up(bo, comic, comic.books, 2)
-    open = begin_talk(bo, comic, "Harbor", "2")
-    (cat, dog) = (answer(ann, comic, open, "Cat", "6"), answer(ann, comic, open, "Dog", "7"))
-    own = answer(bo, comic, cat, "Me too", "")
-    finale = begin_talk(ann, comic, "Finale", "12")
-    _ = begin_talk(bo, comic, "Newer", "3")
-    _ = answer(ann, comic, open, links_to(comic, [copy cat, copy dog, copy own, copy finale]), "")
-    untick(bo, comic, comic.books, 2)
+    catch_up(ed, comic.id, comic.magazine, 13)
+    catch_up(admin, comic.id, comic.books, 1)
+    catch_up(bo, comic.id, comic.books, 2)
+    open = begin_talk(bo, comic.id, "Harbor", "2")
+    (cat, dog) = (answer(ann, comic.id, open, "Cat", "6"), answer(ann, comic.id, open, "Dog", "7"))
+    own = answer(bo, comic.id, cat, "Me too", "")
+    finale = begin_talk(ann, comic.id, "Finale", "12")
+    _ = begin_talk(bo, comic.id, "Newer", "3")
+    _ = answer(
+      ann,
+      comic.id,
+      open,
+      links_to(comic, [copy cat, copy dog, copy own, copy finale]),
+      "",
+    )
+    untick(bo, comic.id, comic.books, 2)
 
     _ = worlds.secretly(owner: ann, outsiders: [copy bo, copy admin, anonymous()], () => {
       was = Revision { title: none, body: "Cat" }
       change = Edit.of(was, Revision { ..was, body: "The cat is the king", gives_away: ["9"] })
       _ = ann.send(Server.posts.revise(comic.id, cat, change))
-      _ = answer(ann, comic, own, "This answers Bo", "")
+      _ = answer(ann, comic.id, own, "This answers Bo", "")
       for id in [copy cat, copy dog, copy own] {
         ann.send(Server.reports.set(comic.id, id, :spoiler))
       }
 
-      ed.send(Server.reports.add_chapters(comic.id, case_of(ed, comic, open, cat), ["11"]))
-      ed.send(Server.reports.dismiss(comic.id, case_of(ed, comic, open, own)))
-      ed.send(Server.reports.remove_post(comic.id, case_of(ed, comic, open, dog)))
+      ed.send(Server.reports.add_chapters(comic.id, case_of(ed, comic.id, open, cat), ["11"]))
+      ed.send(Server.reports.dismiss(comic.id, case_of(ed, comic.id, open, own)))
+      ed.send(Server.reports.remove_post(comic.id, case_of(ed, comic.id, open, dog)))
       ann.send(Server.conversations.mark_read(comic.id, open, [copy open, copy own]))
       ann.send(Server.sections.mark_read(comic.id, comic.books, :release(1)))
 
@@ -100,18 +107,18 @@ test "nobody can tell what I've ticked" with scenarios {
   two_worlds.run(play, worlds => {
     (admin, ann, bo) = (signed_in("admin"), joined("ann"), joined("bo"))
     comic = add_comic(admin)
-    open = begin_talk(ann, comic, "Hello", "")
+    open = begin_talk(ann, comic.id, "Hello", "")
     volume = ReleaseId { comic: comic.id, edition: comic.books, number: 1 }
     _ = worlds.secretly(
       owner: ann,
       outsiders: [copy bo, copy admin],
       () => ann.post_call(Server.reading.set_ticked(volume, ch("1-4"))),
     )
-    admin.send(Server.reports.dismiss(comic.id, case_of(admin, comic, open, open)))
-    other = begin_talk(ann, comic, "Other", "")
-    admin.send(Server.reports.remove_post(comic.id, case_of(admin, comic, other, other)))
-    third = begin_talk(ann, comic, "Third", "")
-    admin.send(Server.reports.add_chapters(comic.id, case_of(admin, comic, third, third), ["2"]))
+    admin.send(Server.reports.dismiss(comic.id, case_of(admin, comic.id, open, open)))
+    other = begin_talk(ann, comic.id, "Other", "")
+    admin.send(Server.reports.remove_post(comic.id, case_of(admin, comic.id, other, other)))
+    third = begin_talk(ann, comic.id, "Third", "")
+    admin.send(Server.reports.add_chapters(comic.id, case_of(admin, comic.id, third, third), ["2"]))
     for outsider in [bo, admin] { try_every_write(outsider, comic, open, open) }
   })
 }
@@ -122,14 +129,15 @@ test "only editors can tell who reported a post, or whose report was dismissed" 
     (admin, ann, bo, cy, di) =
       (signed_in("admin"), joined("ann"), joined("bo"), joined("cy"), joined("di"))
     comic = add_comic(admin)
-    (open, settled) = (begin_talk(ann, comic, "Harbor", ""), begin_talk(ann, comic, "Flood", ""))
+    (open, settled) =
+      (begin_talk(ann, comic.id, "Harbor", ""), begin_talk(ann, comic.id, "Flood", ""))
     _ = worlds.secretly_either(
       owner: admin,
       outsiders: [copy ann, copy cy],
       () => report_both(bo, comic, open, settled),
       () => report_both(di, comic, open, settled),
     )
-    admin.send(Server.reports.dismiss(comic.id, case_of(admin, comic, settled, settled)))
+    admin.send(Server.reports.dismiss(comic.id, case_of(admin, comic.id, settled, settled)))
     for outsider in [cy, ann] { try_every_write(outsider, comic, settled, settled) }
   })
 }
@@ -171,7 +179,7 @@ fn try_every_write(member: TestClient, comic: Sample, open: Str, target: Str) {
   _ = member.post_call(Server.catalog.correct_release(comic.id, comic.books, 1, correction))
 
   // This has chapter 12, which a hidden post may be the only one to give away.
-  issue = Seen.of(releases_in(member, comic, comic.magazine).filter(it => it.number == 12))
+  issue = Seen.of(releases_in(member, comic.id, comic.magazine).filter(it => it.number == 12))
   _ = member.post_call(Server.catalog.remove_releases(comic.id, comic.magazine, issue))
   _ = member.post_call(Server.catalog.add_releases(comic.id, comic.magazine, 12, "12", none))
 }
