@@ -8,7 +8,7 @@ import ./main { play }
 import ./posts { begin_talk }
 import ./reading { catch_up }
 import ./roles { Role }
-import ./talk
+import ./talk { talk_list }
 
 // The ids of the comic that most scenes use, and of its editions.
 pub data Sample { id: Int, magazine: Int, books: Int, english: Int }
@@ -73,7 +73,7 @@ test "a side story in the middle of a run keeps its place, so later chapters sta
     catch_up(ann, comic.id, weekly, 7)
     _ = (begin_talk(ann, comic.id, "King dies", "4"), begin_talk(ann, comic.id, "The cat", "S1"))
     catch_up(cy, comic.id, weekly, 4)
-    expect cy.send(Server.talk.list(comic.id)).conversations.map(it => it.title) == ["The cat"]
+    expect talk_list(cy, comic.id).map(it => it.title) == ["The cat"]
   })
 }
 

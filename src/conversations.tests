@@ -3,16 +3,16 @@ import server/scenarios
 import ./account { joined, signed_in }
 import ./catalog { add_comic }
 import ./main { play }
-import ./posts { answer, begin_talk, outline, pick_chapters, up_to_date }
+import ./posts { answer, begin_talk, outline, pick_chapters, post_path, up_to_date }
 import ./reading { catch_up, finish, untick }
-import ./talk { fill_board }
+import ./talk { fill_board, talk_list }
 
 test "a reply shows at once for those who may see it, and never for the rest"
     with scenarios, test_tabs {
   play(() => {
     (comic, bo, cy) = (add_comic(signed_in("admin")), joined("bo"), joined("cy"))
     ann = up_to_date("ann", comic)
-    address = "/comics/{comic.id}/talk/{fill_board(ann, comic)}"
+    address = post_path(comic.id, fill_board(ann, comic))
     finish(bo, comic.id, comic.books, 1)
     catch_up(cy, comic.id, comic.books, 2)
     (anns, bos, cys) = (ann.open_tab(address), bo.open_tab(address), cy.open_tab(address))
@@ -35,7 +35,7 @@ test "a reply whose answer is lost is saved once" with scenarios, test_tabs {
   play(() => {
     (comic, ann) = (add_comic(signed_in("admin")), joined("ann"))
     id = begin_talk(ann, comic.id, "Hello", "")
-    tab = ann.open_tab("/comics/{comic.id}/talk/{id}")
+    tab = ann.open_tab(post_path(comic.id, id))
     tab.click("Reply")
     tab.type("Your reply", "Hi")
     tab.set_network(:lost_reply(1))
@@ -50,7 +50,7 @@ test "an unsent reply comes back after a reload, with its chapters" with scenari
     comic = add_comic(signed_in("admin"))
     (ann, bo) = (up_to_date("ann", comic), joined("bo"))
     id = begin_talk(ann, comic.id, "Hello", "")
-    tab = ann.open_tab("/comics/{comic.id}/talk/{id}")
+    tab = ann.open_tab(post_path(comic.id, id))
     tab.click("Reply")
     tab.type("Your reply", "The king dies")
     pick_chapters(tab, "What else it gives away", "12")
@@ -66,7 +66,7 @@ test "an open conversation closes when its chapter is unticked elsewhere"
   play(() => {
     comic = add_comic(signed_in("admin"))
     ann = up_to_date("ann", comic)
-    tab = ann.open_tab("/comics/{comic.id}/talk/{fill_board(ann, comic)}")
+    tab = ann.open_tab(post_path(comic.id, fill_board(ann, comic)))
     untick(ann, comic.id, comic.magazine, 2)
     wait(5s)
     expect tab.is_visible("That post doesn't exist, or it needs chapters that you haven't ticked.")
@@ -81,7 +81,7 @@ test "an author edits a post to give more away, which hides its replies too, and
     ann = up_to_date("ann", comic)
     id = begin_talk(bo, comic.id, "Hello", "")
     _ = answer(bo, comic.id, answer(ann, comic.id, id, "Hi", ""), "Hi yourself", "")
-    tab = ann.open_tab("/comics/{comic.id}/talk/{id}")
+    tab = ann.open_tab(post_path(comic.id, id))
     expect tab.count("Edit") == 1 and tab.count("Delete") == 1
     tab.click("Edit")
     tab.type("Your post", "The king dies")
@@ -124,7 +124,7 @@ test "the readers of a reply are worked out with what it inherits" with scenario
   play(() => {
     comic = add_comic(signed_in("admin"))
     ann = up_to_date("ann", comic)
-    tab = ann.open_tab("/comics/{comic.id}/talk/{begin_talk(ann, comic.id, "Cat", "S1")}")
+    tab = ann.open_tab(post_path(comic.id, begin_talk(ann, comic.id, "Cat", "S1")))
     tab.click("Reply")
     expect tab.is_visible("It's already hidden from anyone who hasn't finished side story 1.")
     pick_chapters(tab, "What else it gives away", "2")
@@ -141,7 +141,7 @@ test "a post's label has its own chapters and those of every post above it"
     id = begin_talk(ann, comic.id, "Opening", "1")
     _ = answer(ann, comic.id, answer(ann, comic.id, id, "A", "5"), "Under A", "7")
     _ = answer(ann, comic.id, id, "Later", "3")
-    expect ann.open_tab("/comics/{comic.id}/talk/{id}").texts(css(".post .needs"))
+    expect ann.open_tab(post_path(comic.id, id)).texts(css(".post .needs"))
       == ["ch. 1", "ch. 1, 5", "ch. 1, 5, 7", "ch. 1, 3"]
   })
 }
@@ -156,14 +156,14 @@ test "a reply's address shows and marks its whole conversation, and highlights o
     harbor = begin_talk(ann, comic.id, "Harbor", "2")
     _ = answer(ann, comic.id, harbor, "lovely art", "")
     burns = answer(ann, comic.id, harbor, "it burns", "")
-    tab = cy.open_tab("/comics/{comic.id}/talk/{burns}")
+    tab = cy.open_tab(post_path(comic.id, burns))
     expect tab.texts(css(".subject")) == ["Harbor"]
     expect tab.texts(css(".bubble")) == ["Harbor", "lovely art", "it burns"]
     expect tab.texts(css(".highlighted .bubble")) == ["it burns"]
     expect tab.texts(css(".post > .sr-only")) == ["The linked reply"]
-    expect cy.send(Server.talk.list(comic.id)).conversations.map(it => it.unread_count) == [0]
+    expect talk_list(cy, comic.id).map(it => it.unread_count) == [0]
 
-    tab.visit("/comics/{comic.id}/talk/{harbor}")
+    tab.visit(post_path(comic.id, harbor))
     expect tab.count(css(".bubble")) == 3 and tab.count(css(".highlighted")) == 0
   })
 }
@@ -179,11 +179,11 @@ test "the page starts at the reply, and a new one doesn't move it" with scenario
       ann,
       comic.id,
       harbor,
-      "https://page.test/comics/{comic.id}/talk/{harbor} ".repeat(80),
+      "https://page.test{post_path(comic.id, harbor)} ".repeat(80),
       "",
     )
     replies = List.filled_by(24, number => answer(ann, comic.id, harbor, "Reply {number}", ""))
-    tab = cy.open_tab("/comics/{comic.id}/talk/{replies[12]}")
+    tab = cy.open_tab(post_path(comic.id, replies[12]))
     wait(1s)
     linked = css(".bubble", text: "Reply 12")
     start = tab.bounding_box(linked).y
@@ -214,11 +214,11 @@ test "a deleted or hidden reply's address is like one that never existed, and ma
       (comic.id, "0"),
       (other.id, kept),
     ] {
-      expect bo.open_tab("/comics/{comic_id}/talk/{id}").texts(css("h1"))
+      expect bo.open_tab(post_path(comic_id, id)).texts(css("h1"))
         == ["That post doesn't exist, or it needs chapters that you haven't ticked."]
     }
 
-    expect bo.send(Server.talk.list(comic.id)).conversations.map(it => it.unread_count) == [2]
+    expect talk_list(bo, comic.id).map(it => it.unread_count) == [2]
   })
 }
 
@@ -232,13 +232,13 @@ test "each undeleted post's address can be copied, however its conversation was 
     burns = answer(ann, comic.id, gone, "it burns", "")
     ann.send(Server.posts.delete(gone))
 
-    talk = "/comics/{comic.id}/talk"
-    for path in ["{talk}/{harbor}?edition={comic.books}&section=1", "{talk}/{burns}"] {
+    from_section = "{post_path(comic.id, harbor)}?edition={comic.books}&section=1"
+    for path in [from_section, post_path(comic.id, burns)] {
       tab = cy.open_tab(path)
       expect tab.count(css(".post")) == 3 and tab.count("Copy link") == 2
       for id in [copy harbor, copy burns] {
         tab.click(css("#post-{id} button", text: "Copy link"))
-        expect tab.copied() == "https://page.test{talk}/{id}"
+        expect tab.copied() == "https://page.test{post_path(comic.id, id)}"
         wait(1s)
       }
 

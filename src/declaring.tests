@@ -5,9 +5,9 @@ import ./account { joined, signed_in }
 import ./catalog { EditionDetails, Sample }
 import ./comics { Comic }
 import ./main { play }
-import ./posts { answer, begin_talk, outline, pick_chapters }
+import ./posts { answer, begin_talk, outline, pick_chapters, post_path }
 import ./reading { catch_up }
-import ./talk
+import ./talk { talk_list }
 
 // Volume 1 has 1-4, Volume 2 has 5-8 and S1, and Volume 3 has 9-12. Cy has ticked the first two,
 // and the others all three.
@@ -35,7 +35,7 @@ fn Board.new() -> Board {
 
 const field = css(".picker [role=combobox]")
 
-fn Board.harbor_path(self) -> Text { "/comics/{@comic.id}/talk/{@harbor}" }
+fn Board.harbor_path(self) -> Text { post_path(@comic.id, @harbor) }
 
 // In these two, Bo comes from the Talk list, and fills in all but the chapters.
 fn Board.start_reply(self) -> BrowserTab {
@@ -52,10 +52,6 @@ fn Board.start_conversation(self) -> BrowserTab {
   tab.type("Title", "The king")
   tab.type("Your post", "He dies")
   tab
-}
-
-fn Board.listed_for_cy(self) -> List<Text> {
-  @cy.send(Server.talk.list(@comic.id)).conversations.map(it => copy it.title)
 }
 
 fn chips_in(tab: BrowserTab) -> List<Text> {
@@ -124,7 +120,8 @@ test "a new conversation's draft comes back with all of its chapters" with scena
     tab.type(field, "3, 12")
     tab.reload()
     tab.click("Post")
-    expect labels_in(tab) == ["ch. 3, 12"] and board.listed_for_cy() == ["Harbor"]
+    expect labels_in(tab) == ["ch. 3, 12"]
+    expect talk_list(board.cy, board.comic.id).map(it => it.title) == ["Harbor"]
   })
 }
 
@@ -232,7 +229,8 @@ test "Enter after a pasted list adds nothing more, and doesn't save" with scenar
     expect tab.is_visible("Add chapters") and chips_in(tab) == ["ch. 3", "ch. 5"]
 
     tab.click("Add chapters")
-    expect labels_in(tab) == ["ch. 2–3, 5"] and board.listed_for_cy() == ["Harbor"]
+    expect labels_in(tab) == ["ch. 2–3, 5"]
+    expect talk_list(board.cy, board.comic.id).map(it => it.title) == ["Harbor"]
   })
 }
 

@@ -5,10 +5,10 @@ import ./account { joined, signed_in }
 import ./catalog { EditionDetails, Sample }
 import ./comics { Comic }
 import ./main { play, play_with }
-import ./posts { answer, begin_talk, Opening, Revision }
+import ./posts { answer, begin_talk, Opening, post_path, Revision }
 import ./reading { catch_up, finish, untick }
 import ./reports { case_of }
-import ./talk
+import ./talk { talk_list }
 
 // Volume 1 has 1-4, and Volume 2 has 5-8. Ann, Bo and Cy have ticked both, and nobody has opened
 // anyone else's conversation.
@@ -53,7 +53,7 @@ fn play_under_every_name(scene: fn()) {
   play_with([names, "STET_BEHIND_PROXY=none"], scene)
 }
 
-fn Board.path(self, id: Str) -> Text { "/comics/{@comic.id}/talk/{id}" }
+fn Board.path(self, id: Str) -> Text { post_path(@comic.id, id) }
 
 fn Board.address(self, id: Str) -> Text { "{site}{@path(id)}" }
 
@@ -72,9 +72,8 @@ fn Board.link_from_flood(self) -> Text {
 }
 
 // Returns each conversation's title, with its numbers of replies and of unread posts.
-fn Board.listed(self, member: TestClient, search: talk.Search = "") -> List<(Text, Int, Int)> {
-  found = member.send(Server.talk.list(@comic.id, search: search)).conversations
-  found.map(it => (copy it.title, it.reply_count, it.unread_count))
+fn counts_in(listed: [talk.Summary]) -> List<(Text, Int, Int)> {
+  listed.map(it => (copy it.title, it.reply_count, it.unread_count))
 }
 
 fn last_post(tab: BrowserTab) -> Text? { tab.texts(css(".bubble")).last() }
@@ -93,12 +92,12 @@ test "addresses read as titles and lead to their posts, which stay unread until 
     expect links_in(tab) == ["Harbor", "Ann's reply in Harbor"]
     for label in links_in(tab) { tab.hover(label) }
     wait(5s)
-    expect board.listed(board.cy) == [("Flood", 1, 0), ("Harbor", 2, 3)]
+    expect counts_in(talk_list(board.cy, board.comic.id)) == [("Flood", 1, 0), ("Harbor", 2, 3)]
 
     tab.click("Ann's reply in Harbor")
     expect tab.texts(css(".bubble")) == ["Harbor", "lovely art", "it burns"]
     expect highlighted_in(tab) == ["it burns"]
-    expect board.listed(board.cy) == [("Flood", 1, 0), ("Harbor", 2, 0)]
+    expect counts_in(talk_list(board.cy, board.comic.id)) == [("Flood", 1, 0), ("Harbor", 2, 0)]
 
     tab.back()
     tab.click("Harbor")
@@ -122,8 +121,8 @@ test "a link follows a new title and keeps to its reply, while the words stay as
       () => last_post(tab) == "See The docks, and (Ann's reply in The docks).",
     )
     expect not tab.is_visible("(edited)")
-    expect board.listed(board.cy, search: "docks").map(it => it.0) == ["The docks"]
-    expect board.listed(board.cy, search: board.burns).map(it => it.0) == ["Flood"]
+    expect talk_list(board.cy, board.comic.id, search: "docks").map(it => it.title) == ["The docks"]
+    expect talk_list(board.cy, board.comic.id, search: board.burns).map(it => it.title) == ["Flood"]
 
     tab.click(css(".indent-1 button", text: "Edit"))
     expect tab.value("Your post") == typed
@@ -177,7 +176,7 @@ test "an address from a section is a link, and other addresses are plain text"
       board.address("0".repeat(24)),
       "https://other.test{board.path(board.harbor)}",
       "{site}.other.test{board.path(board.harbor)}",
-      "{site}/comics/99/talk/{board.harbor}",
+      "{site}{post_path(99, board.harbor)}",
     ].join(" ")
 
     tab.visit(board.path(board.flood))
@@ -205,7 +204,7 @@ test "a link may lead to another comic, and goes by my reading there" with scena
     tab.click("Ann's reply in Harbor")
     expect tab.title() == "Harbor · Tidewalker" and highlighted_in(tab) == ["it burns"]
 
-    expect last_post(joined("Di").open_tab("/comics/{other}/talk/{id}")) == reply
+    expect last_post(joined("Di").open_tab(post_path(other, id))) == reply
   })
 }
 

@@ -7,7 +7,7 @@ import ./catalog { add_comic, Sample }
 import ./conversations
 import ./main { play }
 import ./reading { catch_up, finish, untick }
-import ./talk
+import ./talk { talk_list }
 
 // Starts a conversation whose title and text are both `title`, and returns its id.
 pub fn begin_talk(member: TestClient, comic: Int, title: Title, gives_away: Str) -> Text {
@@ -29,6 +29,9 @@ pub fn reply_directly(edit db: State, edit tx: Tx, comic: Int, parent: Text, pos
   user = backend.fake_user(tx.user_id)
   reply(user, comic, parent, post).value.save(user, edit db, edit tx)
 }
+
+// This doesn't call `Target.path`, so that the scenes notice if that changes.
+pub fn post_path(comic: Int, id: Str) -> Text { "/comics/{comic}/talk/{id}" }
 
 // Returns a member who has finished all of the comic.
 pub fn up_to_date(name: Str, comic: Sample) -> TestClient {
@@ -57,7 +60,7 @@ test "a reply is hidden with its parent, whatever it declares itself" with scena
     expect outline(bo, comic.id, id) == ["start", ">early"]
     finish(bo, comic.id, comic.books, 2)
     expect outline(bo, comic.id, id) == ["start", ">side story", ">>yes", ">>>quite", ">early"]
-    expect bo.open_tab("/comics/{comic.id}/talk/{id}").texts(css(".post .needs"))
+    expect bo.open_tab(post_path(comic.id, id)).texts(css(".post .needs"))
       == ["ch. 2", "ch. 2 + side story 1", "ch. 1–2 + side story 1", "ch. 2–3"]
   })
 }
@@ -172,9 +175,9 @@ test "a deleted post still hides its replies, and leaves no trace of hidden ones
       and e.message == "That post has been deleted."
 
     ann.send(Server.posts.delete(id))
-    listed = ann.send(Server.talk.list(comic.id)).conversations
+    listed = talk_list(ann, comic.id)
     expect listed.map(it => (it.title, it.reply_count)) == [("Deleted post", 2)]
-    expect bo.send(Server.talk.list(comic.id)).conversations.is_empty()
+    expect talk_list(bo, comic.id).is_empty()
     expect outline(bo, comic.id, id) fails e and e.kind is :not_found
   })
 }

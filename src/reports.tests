@@ -7,9 +7,9 @@ import ./account { joined, signed_in }
 import ./catalog { add_comic, Sample }
 import ./main { play }
 import ./people { invited }
-import ./posts { answer, begin_talk, outline, pick_chapters, Revision, up_to_date }
+import ./posts { answer, begin_talk, outline, pick_chapters, post_path, Revision, up_to_date }
 import ./reading { finish }
-import ./talk
+import ./talk { talk_list }
 
 // Returns a post as this member's screen has it now.
 pub fn case_of(member: TestClient, comic: Int, conversation: Str, id: Str) -> Seen<Case> {
@@ -39,9 +39,9 @@ test "a reported post is kept out of previews until the report is taken back" wi
     expect not listed.contains("king") and not listed.contains("queen") and listed.contains("Oh no")
 
     ann.send(Server.reports.set(comic.id, id, none))
-    expect bo.send(Server.talk.list(comic.id)).conversations[0].title == "Reported post"
+    expect talk_list(bo, comic.id)[0].title == "Reported post"
     bo.send(Server.reports.set(comic.id, id, none))
-    expect bo.send(Server.talk.list(comic.id)).conversations[0].title == "The king dies"
+    expect talk_list(bo, comic.id)[0].title == "The king dies"
   })
 }
 
@@ -145,10 +145,6 @@ test "a dismissed report can't be made again until the post's words change" with
   })
 }
 
-fn found_by(member: TestClient, comic: Sample, search: talk.Search) -> List<Text> {
-  member.send(Server.talk.list(comic.id, search: search)).conversations.map(it => it.id)
-}
-
 test "a search doesn't match a folded post's title or text" with scenarios {
   play(() => {
     (editor, ann, bo, cy) = (signed_in("admin"), joined("ann"), joined("bo"), joined("cy"))
@@ -158,13 +154,13 @@ test "a search doesn't match a folded post's title or text" with scenarios {
     _ = answer(cy, comic.id, id, "Oh no", "")
     bo.send(Server.reports.set(comic.id, id, :spoiler))
     for member in [copy cy, ann, copy editor] {
-      expect found_by(member, comic, "king dies").is_empty()
-      expect found_by(member, comic, "harbor").is_empty()
-      expect found_by(member, comic, "oh no") == [copy id]
+      expect talk_list(member, comic.id, search: "king dies").is_empty()
+      expect talk_list(member, comic.id, search: "harbor").is_empty()
+      expect talk_list(member, comic.id, search: "oh no").map(it => it.id) == [copy id]
     }
 
     editor.send(Server.reports.dismiss(comic.id, case_of(editor, comic.id, id, id)))
-    expect found_by(cy, comic, "king dies") == [id]
+    expect talk_list(cy, comic.id, search: "king dies").map(it => it.id) == [id]
   })
 }
 
@@ -175,7 +171,7 @@ test "a member can send 30 reports in a day and take any back, and an editor has
     (ann, bo) = (joined("ann"), joined("bo"))
     ids = List.filled_by(31, at => begin_talk(ann, comic.id, "Post {at}", ""))
     for id in ids[..30] { bo.send(Server.reports.set(comic.id, id, :abuse)) }
-    tab = bo.open_tab("/comics/{comic.id}/talk/{ids[30]}")
+    tab = bo.open_tab(post_path(comic.id, ids[30]))
     tab.click("Report")
     tab.click("It's abusive or spam")
     expect tab.screen().contains("You can send up to 30 reports in 24 hours. Try again later.")
@@ -183,7 +179,7 @@ test "a member can send 30 reports in a day and take any back, and an editor has
     tab.close()
 
     for id in ids[..30] { bo.send(Server.reports.set(comic.id, id, none)) }
-    expect ed.send(Server.talk.list(comic.id, show: :reported)).conversations.is_empty()
+    expect talk_list(ed, comic.id, show: :reported).is_empty()
     for id in ids { ed.send(Server.reports.set(comic.id, id, :spoiler)) }
     _ = answer(bo, comic.id, ids[0], "I can still post", "")
 
@@ -233,7 +229,7 @@ test "a reader reports a spoiler, which is folded for the others until an editor
     (ed, _) = invited("ed", :editor)
     ann = up_to_date("ann", comic)
     id = begin_talk(ann, comic.id, "The ship sinks", "")
-    address = "/comics/{comic.id}/talk/{id}"
+    address = post_path(comic.id, id)
     reporter = bo.open_tab(address)
     reporter.click("Report")
     reporter.click("It gives away more than it says")
@@ -271,7 +267,7 @@ test "an editor dismisses one report, and removes another's post" with scenarios
     spam = answer(bo, comic.id, id, "Buy gold", "")
     ann.send(Server.reports.set(comic.id, spam, :abuse))
     bo.send(Server.reports.set(comic.id, id, :abuse))
-    tab = editor.open_tab("/comics/{comic.id}/talk/{id}")
+    tab = editor.open_tab(post_path(comic.id, id))
     tab.click(in_row("Reported by bo as abuse or spam", "Moderate"))
     tab.click("Dismiss the report")
     expect tab.texts(css(".bubble")) == ["Hello"] and tab.count(css(".fold")) == 1
@@ -290,7 +286,7 @@ test "a member is told that their report was dismissed, until the author changes
     id = begin_talk(ann, comic.id, "Hello", "")
     bo.send(Server.reports.set(comic.id, id, :abuse))
     editor.send(Server.reports.dismiss(comic.id, case_of(editor, comic.id, id, id)))
-    address = "/comics/{comic.id}/talk/{id}"
+    address = post_path(comic.id, id)
     (tab, other) = (bo.open_tab(address), joined("cy").open_tab(address))
     expect tab.is_visible(reporting.dismissed) and not tab.is_visible("Report")
     expect other.is_visible("Report") and not other.screen().contains("dismissed")
@@ -309,7 +305,7 @@ test "editors and admins see who reported a post, as the menu says, and members 
     (comic, ann, (bo, bo_id), di) =
       (add_comic(admin), joined("ann"), invited("bosun"), joined("di"))
     id = begin_talk(ann, comic.id, "Harbor", "")
-    address = "/comics/{comic.id}/talk/{id}"
+    address = post_path(comic.id, id)
     reporter = bo.open_tab(address)
     reporter.click("Report")
     expect reporter.is_visible("Editors and admins will see your name. Other members won't.")

@@ -11,6 +11,7 @@ import ./posts { answer, begin_talk }
 import ./reading { catch_up, finish }
 import ./reports { case_of }
 import ./conversations
+import ./talk { talk_list }
 
 // | Edition | Releases                                      |
 // | books   | Volume 1 has 1-4, and Volume 2 has 5-8 and S1 |
@@ -547,7 +548,7 @@ test "marking a section asks first, and marks only its visible posts, for me and
     tab.click("Mark section as read")
     tab.click("Mark as read")
     expect tab.count(css(".unread")) == 0 and tab.is_disabled("Mark section as read")
-    unread = bo.send(Server.talk.list(id, show: :unread)).conversations
+    unread = talk_list(bo, id, show: :unread)
     expect unread.map(it => it.title) == ["Welcome", "Harbor"]
     expect board.counts(bo, english)[2] == (:release(2), 2, 2, 1)
     expect board.counts(bo, books)[1] == (:release(1), 2, 3, 3)

@@ -28,6 +28,16 @@ pub fn fill_board(ann: TestClient, comic: Sample) -> Text {
   harbor
 }
 
+// Returns the first page of the member's Talk list.
+pub fn talk_list(
+  member: TestClient,
+  comic: Int,
+  show: Filter = :everything,
+  search: Search = "",
+) -> List<Summary> {
+  member.send(Server.talk.list(comic, show, search)).conversations
+}
+
 test "the list's order, counts and previews come only from what the reader may see"
     with scenarios, test_tabs {
   play(() => {
@@ -164,9 +174,9 @@ test "a deleted post that holds up a reply has no author, and is in no count" wi
     cy.send(Server.posts.delete(gone))
     finish(bo, comic.id, comic.books, 1)
 
-    summary = copy bo.send(Server.talk.list(comic.id)).conversations[0]
+    summary = copy talk_list(bo, comic.id)[0]
     expect summary.reply_count == 1 and summary.unread_count == 2 and summary.gain == :replies(1)
-    expect cy.send(Server.talk.list(comic.id, show: :own)).conversations.is_empty()
+    expect talk_list(cy, comic.id, show: :own).is_empty()
     expect not bo.post_call(Server.conversations.get(comic.id, id)).contains("\"cy\"")
   })
 }
@@ -178,7 +188,7 @@ test "a reply that arrives while a conversation is being marked as read stays un
     id = begin_talk(ann, comic.id, "Hello", "")
     _ = answer(ann, comic.id, id, "One more thing", "")
     bo.send(Server.conversations.mark_read(comic.id, id, [copy id]))
-    expect bo.send(Server.talk.list(comic.id)).conversations[0].unread_count == 1
+    expect talk_list(bo, comic.id)[0].unread_count == 1
   })
 }
 

@@ -5,11 +5,10 @@ import ./catalog { add_comic, Sample }
 import ./main { play }
 import ./posts { answer, begin_talk, up_to_date }
 import ./reading { catch_up, finish, untick }
-import ./talk { fill_board }
+import ./talk { fill_board, talk_list }
 
 fn unlocked_for(member: TestClient, comic: Sample) -> List<(Text, Gain)> {
-  listed = member.send(Server.talk.list(comic.id, show: :unlocked))
-  listed.conversations.map(it => (it.title, it.gain))
+  talk_list(member, comic.id, show: :unlocked).map(it => (it.title, it.gain))
 }
 
 test "a volume unlocks only what the reader's other releases hadn't" with scenarios {
@@ -49,7 +48,7 @@ test "a conversation that only now appears is unlocked, though its opening was d
     id = begin_talk(ann, comic.id, "Hello", "")
     _ = answer(ann, comic.id, id, "Lovely art", "3")
     ann.send(Server.posts.delete(id))
-    expect bo.send(Server.talk.list(comic.id)).conversations.is_empty()
+    expect talk_list(bo, comic.id).is_empty()
     finish(bo, comic.id, comic.books, 1)
     expect bo.send(Server.unlocked.tally(comic.id)) == Tally { conversations: 1 }
   })

@@ -11,7 +11,7 @@ import ./conversations
 import ./links
 import ./main { play }
 import ./people { invited }
-import ./posts { answer, begin_talk, Opening, Revision, up_to_date }
+import ./posts { answer, begin_talk, Opening, post_path, Revision, up_to_date }
 import ./reading { catch_up, ReleaseId, untick }
 import ./reports { Case, case_of }
 import ./sections
@@ -148,7 +148,7 @@ fn report_both(member: TestClient, comic: Sample, first: Str, second: Str) -> Re
 }
 
 fn links_to(comic: Sample, ids: [Text]) -> Text {
-  ids.map(id => "https://page.test/comics/{comic.id}/talk/{id}").join(" ")
+  ids.map(id => "https://page.test{post_path(comic.id, id)}").join(" ")
 }
 
 // These writes have inputs that must agree with each other, so the test can't make them up.
