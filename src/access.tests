@@ -3,7 +3,7 @@ import server/access_test { Customer }
 import server/scenarios { TestClient, anonymous }
 import server/two_worlds
 import ./account { joined, signed_in }
-import ./catalog { add_comic }
+import ./boards { add_comic }
 import ./main { play }
 import ./people { invited }
 import ./posts { answer, begin_talk, Revision }

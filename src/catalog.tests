@@ -4,32 +4,12 @@ import server/scenarios { TestClient }
 import ../share/chapters { Chapter, Span, Strand }
 import ../share/notation { ch }
 import ./account { joined, signed_in }
+import ./boards { add_comic, named, Sample }
 import ./main { play }
 import ./posts { begin_talk }
 import ./reading { catch_up }
 import ./roles { Role }
 import ./talk { talk_list }
-
-// The ids of the comic that most scenes use, and of its editions.
-pub data Sample { id: Int, magazine: Int, books: Int, english: Int }
-
-// | Edition   | Releases                                                     |
-// | magazine  | Issues 1 to 12 have chapters 1 to 12, and Issue 13 has S1    |
-// | books     | Volume 1 has 1-4, and Volume 2 has 5-8 and S1                |
-// | english   | Volume 1 has 1-5, and Volume 2 has 6-10, with no side story  |
-pub fn add_comic(editor: TestClient, title: state.Name = "Tidewalker") -> Sample {
-  id = editor.send(Server.comics.add(Comic { title }))
-  magazine = editor.send(Server.catalog.add_edition(id, named("Weekly Comet", :magazine)))
-  books = editor.send(Server.catalog.add_edition(id, named("Comet Books", :books)))
-  english = editor.send(Server.catalog.add_edition(id, named("English", :translation)))
-  editor.send(Server.catalog.add_releases(id, magazine, 1, "1-12, S1", 1))
-  editor.send(Server.catalog.add_releases(id, books, 1, "1-4", none))
-  editor.send(Server.catalog.add_releases(id, books, 2, "5-8, S1", none))
-  editor.send(Server.catalog.add_releases(id, english, 1, "1-10", 5))
-  Sample { id, magazine, books, english }
-}
-
-fn named(name: state.Name, format: Format) -> EditionDetails { EditionDetails { name, format } }
 
 pub fn releases_in(member: TestClient, comic: Int, edition: Int) -> List<Release> {
   editions = member.send(Server.catalog.of_comic(comic)).editions

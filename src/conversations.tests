@@ -1,11 +1,11 @@
 import test_tabs { becomes_true, css, in_row, wait }
 import server/scenarios
 import ./account { joined, signed_in }
-import ./catalog { add_comic }
+import ./boards { add_comic, fill_board }
 import ./main { play }
 import ./posts { answer, begin_talk, outline, pick_chapters, post_path, up_to_date }
 import ./reading { catch_up, finish, untick }
-import ./talk { fill_board, talk_list }
+import ./talk { talk_list }
 
 test "a reply shows at once for those who may see it, and never for the rest"
     with scenarios, test_tabs {

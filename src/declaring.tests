@@ -1,53 +1,24 @@
 // What the forms declare, given what was done in their chapter fields.
 import test_tabs { BrowserTab, css }
-import server/scenarios { TestClient }
-import ./account { joined, signed_in }
-import ./catalog { EditionDetails, Sample }
-import ./comics { Comic }
+import server/scenarios
+import ./boards { Board }
 import ./main { play }
-import ./posts { answer, begin_talk, outline, pick_chapters, post_path }
-import ./reading { catch_up }
+import ./posts { answer, outline, pick_chapters }
 import ./talk { talk_list }
-
-// Volume 1 has 1-4, Volume 2 has 5-8 and S1, and Volume 3 has 9-12. Cy has ticked the first two,
-// and the others all three.
-//
-//     Harbor (2), by Ann
-//       lovely art
-data Board { comic: Sample, editor: TestClient, bo: TestClient, cy: TestClient, harbor: Text }
-
-fn Board.new() -> Board {
-  (editor, ann, bo, cy) = (signed_in("admin"), joined("Ann"), joined("Bo"), joined("Cy"))
-  id = editor.send(Server.comics.add(Comic { title: "Tidewalker" }))
-  details = EditionDetails { name: "Books", format: :books }
-  books = editor.send(Server.catalog.add_edition(id, details))
-  editor.send(Server.catalog.add_releases(id, books, 1, "1-4", none))
-  editor.send(Server.catalog.add_releases(id, books, 2, "5-8, S1", none))
-  editor.send(Server.catalog.add_releases(id, books, 3, "9-12", none))
-  comic = Sample { id, magazine: 0, books, english: 0 }  // There's only one edition.
-  for member in [copy editor, copy ann, copy bo] { catch_up(member, comic.id, books, 3) }
-  catch_up(cy, comic.id, books, 2)
-
-  harbor = begin_talk(ann, comic.id, "Harbor", "2")
-  _ = answer(ann, comic.id, harbor, "lovely art", "")
-  Board { comic, editor, bo, cy, harbor }
-}
 
 const field = css(".picker [role=combobox]")
 
-fn Board.harbor_path(self) -> Text { post_path(@comic.id, @harbor) }
-
 // In these two, Bo comes from the Talk list, and fills in all but the chapters.
 fn Board.start_reply(self) -> BrowserTab {
-  tab = @bo.open_tab("/comics/{@comic.id}")
+  tab = @bo.open_tab("/comics/{@comic}")
   tab.click("Harbor")
-  tab.click(css("#post-{@harbor} button", text: "Reply"))
+  tab.click(css("#post-{@id_of("Harbor")} button", text: "Reply"))
   tab.type("Your reply", "the king dies")
   tab
 }
 
 fn Board.start_conversation(self) -> BrowserTab {
-  tab = @bo.open_tab("/comics/{@comic.id}")
+  tab = @bo.open_tab("/comics/{@comic}")
   tab.click("Start a conversation")
   tab.type("Title", "The king")
   tab.type("Your post", "He dies")
@@ -85,26 +56,26 @@ fn Board.come_back(self, tab: BrowserTab, after: Absence) -> BrowserTab {
 test "a reply's draft comes back with a chapter that was typed but not entered"
     with scenarios, test_tabs {
   play(() => {
-    board = Board()
+    board = Board.with_harbor()
     first = board.start_reply()
     first.type(field, "12")
     tab = board.come_back(first, each(Absence.all))
     tab.click("Send reply")
     expect labels_in(tab) == ["ch. 2", "ch. 2, 12"]
-    expect outline(board.cy, board.comic.id, board.harbor) == ["Harbor", ">lovely art"]
+    expect outline(board.cy, board.comic, board.id_of("Harbor")) == ["Harbor", ">lovely art"]
   })
 }
 
 test "text that isn't a chapter comes back too, and stops the reply until it's mended"
     with scenarios, test_tabs {
   play(() => {
-    board = Board()
+    board = Board.with_harbor()
     tab = board.start_reply()
     tab.type(field, "12x")
     tab.reload()
     expect chips_in(tab) == ["12x (not a chapter)"]
     tab.click("Send reply")
-    expect outline(board.bo, board.comic.id, board.harbor) == ["Harbor", ">lovely art"]
+    expect outline(board.bo, board.comic, board.id_of("Harbor")) == ["Harbor", ">lovely art"]
 
     tab.press_in(field, "backspace")
     tab.type(field, "12")
@@ -115,13 +86,13 @@ test "text that isn't a chapter comes back too, and stops the reply until it's m
 
 test "a new conversation's draft comes back with all of its chapters" with scenarios, test_tabs {
   play(() => {
-    board = Board()
+    board = Board.with_harbor()
     tab = board.start_conversation()
     tab.type(field, "3, 12")
     tab.reload()
     tab.click("Post")
     expect labels_in(tab) == ["ch. 3, 12"]
-    expect talk_list(board.cy, board.comic.id).map(it => it.title) == ["Harbor"]
+    expect talk_list(board.cy, board.comic).map(it => it.title) == ["Harbor"]
   })
 }
 
@@ -162,7 +133,7 @@ fn click_if_there(tab: BrowserTab, target: Str) {
 
 // Bo takes the steps twice: once before he leaves the field, and once before he leaves the page.
 fn expect_draft_to_keep(steps: [Step], absence: Absence, is_reply: Bool = false) {
-  board = Board()
+  board = Board.with_harbor()
   var outcomes = List<List<Text>>()
   for does_leave in [false, true] {
     var tab = if is_reply { board.start_reply() } else { board.start_conversation() }
@@ -208,8 +179,8 @@ test "a draft has a chip's correction in its place, and keeps a chip that's only
 // ## Enter
 
 fn Board.start_adding_chapters(self) -> BrowserTab {
-  tab = @editor.open_tab(@harbor_path())
-  tab.click(css("#post-{@harbor} button", text: "Moderate"))
+  tab = @ed.open_tab(@path_of("Harbor"))
+  tab.click(css("#post-{@id_of("Harbor")} button", text: "Moderate"))
   tab.click("Add chapters to it")
   tab
 }
@@ -221,7 +192,7 @@ fn active_offer(tab: BrowserTab) -> Text? {
 
 test "Enter after a pasted list adds nothing more, and doesn't save" with scenarios, test_tabs {
   play(() => {
-    board = Board()
+    board = Board.with_harbor()
     tab = board.start_adding_chapters()
     tab.click(field)
     tab.paste(field, "3, 5")
@@ -230,14 +201,14 @@ test "Enter after a pasted list adds nothing more, and doesn't save" with scenar
 
     tab.click("Add chapters")
     expect labels_in(tab) == ["ch. 2–3, 5"]
-    expect talk_list(board.cy, board.comic.id).map(it => it.title) == ["Harbor"]
+    expect talk_list(board.cy, board.comic).map(it => it.title) == ["Harbor"]
   })
 }
 
 test "Enter after a comma adds nothing more, and the arrows still lead to “All of it so far”"
     with scenarios, test_tabs {
   play(() => {
-    tab = Board().start_conversation()
+    tab = Board.with_harbor().start_conversation()
     pick_chapters(tab, field, "3,")
     expect chips_in(tab) == ["ch. 3"]
 
@@ -251,7 +222,7 @@ test "Enter after a comma adds nothing more, and the arrows still lead to “All
 test "a side story that has no number yet isn't taken for “All of it so far”"
     with scenarios, test_tabs {
   play(() => {
-    tab = Board().start_conversation()
+    tab = Board.with_harbor().start_conversation()
     for typed in ["S", "all"] { pick_chapters(tab, field, typed) }
     expect chips_in(tab) == ["S (not a chapter)", "ch. 1–12 + side story 1"]
   })
@@ -265,8 +236,8 @@ fn Board.start(self, form: Form) -> BrowserTab {
     :reply => @start_reply()
     :adding => @start_adding_chapters()
     :revision => {
-      _ = answer(@bo, @comic.id, @harbor, "the king dies", "")
-      tab = @bo.open_tab(@harbor_path())
+      _ = answer(@bo, @comic, @id_of("Harbor"), "the king dies", "")
+      tab = @bo.open_tab(@path_of("Harbor"))
       tab.click("Edit")
       tab
     }
@@ -288,7 +259,7 @@ test "Enter only adds what was typed or moved to, and never sends the form" (
 ) with scenarios, test_tabs {
   set_time_limit(120s)
   play(() => {
-    tab = Board().start(form)
+    tab = Board.with_harbor().start(form)
     tab.click(field)
     var has_moved = false
     for step in steps {

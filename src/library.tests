@@ -1,11 +1,10 @@
 import test_tabs { css }
 import server/scenarios
 import ./account { joined, signed_in }
-import ./catalog { add_comic }
+import ./boards { add_comic, fill_board }
 import ./main { play }
 import ./posts { begin_talk, up_to_date }
 import ./reading { finish }
-import ./talk { fill_board }
 
 test "each comic's card counts only the talk that the member may see" with scenarios, test_tabs {
   play(() => {

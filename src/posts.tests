@@ -3,7 +3,7 @@ import test_tabs { BrowserTab, css, wait }
 import server/saved_state { fake_tx }
 import server/scenarios { TestClient, kill, start }
 import ./account { joined, signed_in }
-import ./catalog { add_comic, Sample }
+import ./boards { add_comic, Sample }
 import ./conversations
 import ./main { play }
 import ./reading { catch_up, finish, untick }

@@ -5,7 +5,8 @@ import server/scenarios { TestClient, kill, start }
 import ../share/chapters
 import ../share/notation { ch }
 import ./account { joined, signed_in }
-import ./catalog { add_comic, correct_volume, releases_in, Sample }
+import ./boards { add_comic, Sample }
+import ./catalog { correct_volume, releases_in }
 import ./main { play }
 import ./posts { begin_talk, outline, up_to_date }
 

@@ -4,7 +4,7 @@ import test_tabs { css, in_row, wait }
 import server/scenarios { TestClient, kill, start }
 import ../share/reporting
 import ./account { joined, signed_in }
-import ./catalog { add_comic, Sample }
+import ./boards { add_comic, Sample }
 import ./main { play }
 import ./people { invited }
 import ./posts { answer, begin_talk, outline, pick_chapters, post_path, Revision, up_to_date }

@@ -1,32 +1,11 @@
 import test_tabs { becomes_true, css, wait }
 import server/scenarios { TestClient }
 import ./account { joined, signed_in }
-import ./catalog { add_comic, Sample }
+import ./boards { add_comic, fill_board, Sample }
 import ./conversations
 import ./main { play }
 import ./posts { answer, begin_talk, up_to_date }
 import ./reading { catch_up, finish, untick }
-
-// Ann has read everything, and has written these. Returns the id of "Harbor".
-//
-//     Welcome (no spoilers)
-//     Harbor (2)
-//       Lovely art (3)
-//       It burns down (6)
-//         I cried
-//     The flood (7)
-//     Cat story (S1)
-//     Finale (12)
-pub fn fill_board(ann: TestClient, comic: Sample) -> Text {
-  harbor = begin_talk(ann, comic.id, "Harbor", "2")
-  _ = answer(ann, comic.id, harbor, "Lovely art", "3")
-  _ = begin_talk(ann, comic.id, "Welcome", "")
-  _ = begin_talk(ann, comic.id, "The flood", "7")
-  _ = begin_talk(ann, comic.id, "Cat story", "S1")
-  _ = begin_talk(ann, comic.id, "Finale", "12")
-  _ = answer(ann, comic.id, answer(ann, comic.id, harbor, "It burns down", "6"), "I cried", "")
-  harbor
-}
 
 // Returns the first page of the member's Talk list.
 pub fn talk_list(

@@ -1,11 +1,11 @@
 import test_tabs { css }
 import server/scenarios { TestClient }
 import ./account { joined, signed_in }
-import ./catalog { add_comic, Sample }
+import ./boards { add_comic, fill_board, Sample }
 import ./main { play }
 import ./posts { answer, begin_talk, up_to_date }
 import ./reading { catch_up, finish, untick }
-import ./talk { fill_board, talk_list }
+import ./talk { talk_list }
 
 fn unlocked_for(member: TestClient, comic: Sample) -> List<(Text, Gain)> {
   talk_list(member, comic.id, show: :unlocked).map(it => (it.title, it.gain))

@@ -6,7 +6,8 @@ import server/two_worlds
 import ../share/notation { ch }
 import ../share/placing { Section }
 import ./account { joined, signed_in }
-import ./catalog { add_comic, releases_in, Sample }
+import ./boards { add_comic, Sample }
+import ./catalog { releases_in }
 import ./conversations
 import ./links
 import ./main { play }
