@@ -57,7 +57,7 @@ Only tested:
 - That an open page is sent nothing when a hidden post is saved, and that the lists' memory doesn't grow with the chapters that posts declare or inherit.
 - That the sections answer within a fifth of a second. test/large_board.py times the built server, and goes by the best of ten calls.
 - That a run's releases have the chapters typed, in that order. src/catalog.tests generates runs, with and without repeats.
-- That a form declares just what was typed or picked, and that a draft keeps it. src/declaring.tests takes generated steps in the chapter field, and then presses Enter or leaves the page.
+- That a form declares just what was typed or picked, and that a draft keeps it. site/src/chapter_picker.tests takes generated steps in the chapter field, and then presses Enter or leaves the page.
 - That an editor can only add a listed chapter to a post, reading typed chapters, accounts, and the rest of the page. No test can make a browser refuse to copy, so the box that then shows the address was only tried by hand.
 
 ## Reading the code

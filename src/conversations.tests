@@ -45,22 +45,6 @@ test "a reply whose answer is lost is saved once" with scenarios, test_tabs {
   })
 }
 
-test "an unsent reply comes back after a reload, with its chapters" with scenarios, test_tabs {
-  play(() => {
-    comic = add_comic(signed_in("admin"))
-    (ann, bo) = (up_to_date("ann", comic), joined("bo"))
-    id = begin_talk(ann, comic.id, "Hello", "")
-    tab = ann.open_tab(post_path(comic.id, id))
-    tab.click("Reply")
-    tab.type("Your reply", "The king dies")
-    pick_chapters(tab, "What else it gives away", "12")
-    tab.reload()
-    tab.click("Send reply")
-    expect outline(ann, comic.id, id) == ["Hello", ">The king dies"]
-    expect outline(bo, comic.id, id) == ["Hello"]
-  })
-}
-
 test "an open conversation closes when its chapter is unticked elsewhere"
     with scenarios, test_tabs {
   play(() => {
@@ -117,19 +101,6 @@ test "a reply that's unlocked after a visit is unread, though it's older than th
     expect tab.texts(css(".post:has(.unread) .bubble")) == ["It burns down", "I cried"]
     tab.reload()
     expect tab.count(css(".unread")) == 0
-  })
-}
-
-test "the readers of a reply are worked out with what it inherits" with scenarios, test_tabs {
-  play(() => {
-    comic = add_comic(signed_in("admin"))
-    ann = up_to_date("ann", comic)
-    tab = ann.open_tab(post_path(comic.id, begin_talk(ann, comic.id, "Cat", "S1")))
-    tab.click("Reply")
-    expect tab.is_visible("It's already hidden from anyone who hasn't finished side story 1.")
-    pick_chapters(tab, "What else it gives away", "2")
-    expect tab.texts(css(".audience dd"))
-      == ["After Issue 13", "After Volume 2", "Lacks side story 1"]
   })
 }
 

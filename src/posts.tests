@@ -19,6 +19,12 @@ pub fn answer(member: TestClient, comic: Int, parent: Str, body: Body, gives_awa
   member.send(Server.posts.reply(comic, parent, Reply { body, gives_away: [gives_away] }))
 }
 
+// Types in a chapter field, and presses Enter.
+pub fn pick_chapters(tab: BrowserTab, field: Str, typed: Str) {
+  tab.type(field, typed)
+  tab.press_in(field, "enter")
+}
+
 // These two call an export with no server, and then make its change as the server would.
 pub fn begin_directly(edit db: State, edit tx: Tx, comic: Int, post: Opening) -> Text {
   user = backend.fake_user(tx.user_id)
@@ -263,77 +269,4 @@ test "no mix of conversations, replies, comics and deletions saves more than 500
   }
 
   expect saved == 500
-}
-
-// ## Through the page
-
-pub fn pick_chapters(tab: BrowserTab, field: Str, typed: Str) {
-  tab.type(field, typed)
-  tab.press_in(field, "enter")
-}
-
-test "a conversation can't be started until it says what it gives away" with scenarios, test_tabs {
-  play(() => {
-    (comic, ann) = (add_comic(signed_in("admin")), joined("ann"))
-    catch_up(ann, comic.id, comic.books, 2)
-    tab = ann.open_tab("/comics/{comic.id}")
-    tab.click("Start a conversation")
-    tab.type("Title", "The cat")
-    tab.type("Your post", "What a cat.")
-    tab.click("Post")
-    expect tab.screen().contains("Say which chapters this gives away")
-    pick_chapters(tab, "What it gives away", "the end")
-    tab.click("Post")
-    expect tab.screen().contains(notation.hint)
-
-    tab.click(css(".chip-remove"))
-    tab.type("What it gives away", "volume 2")
-    tab.click(css("[role=option]"))
-    tab.reload()
-    tab.click("Post")
-    expect tab.texts(css("h2.subject")) == ["The cat"]
-    expect tab.texts(css(".post .needs")) == ["ch. 5–8 + side story 1"]
-  })
-}
-
-test "the author is told when each edition's readers will see their post"
-    with scenarios, test_tabs {
-  play(() => {
-    comic = add_comic(signed_in("admin"))
-    tab = up_to_date("ann", comic).open_tab("/comics/{comic.id}/new")
-    pick_chapters(tab, "What it gives away", "5")
-    expect tab.texts(css(".audience dt")) == ["Weekly Comet", "Comet Books", "English"]
-    expect tab.texts(css(".audience dd")) == ["After Issue 5", "After Volume 2", "After Volume 1"]
-    tab.type("What it gives away", "9, S1,")
-    expect tab.texts(css(".audience dd")) == ["After Issue 13", "Lacks ch. 9", "Lacks side story 1"]
-  })
-}
-
-test "a stray Enter never says “No spoilers”, and picking a chapter takes that back"
-    with scenarios, test_tabs {
-  play(() => {
-    comic = add_comic(signed_in("admin"))
-    tab = up_to_date("ann", comic).open_tab("/comics/{comic.id}/new")
-    tab.type("What it gives away", "x")
-    pick_chapters(tab, "What it gives away", "")
-    expect not tab.screen().contains("Everyone will see it")
-    expect tab.count(css(".chip")) == 0
-    pick_chapters(tab, "What it gives away", "nothing")
-    expect tab.screen().contains("Everyone will see it")
-    pick_chapters(tab, "What it gives away", "7")
-    expect tab.count(css(".chip")) == 1 and tab.has_text(css(".chip"), "ch. 7")
-  })
-}
-
-test "Enter picks the issue or the chapter that was typed, and not a longer number"
-    with scenarios, test_tabs {
-  play(() => {
-    comic = add_comic(signed_in("admin"))
-    tab = up_to_date("ann", comic).open_tab("/comics/{comic.id}/new")
-    for typed in ["issue 1", "ch. 5", "side story 1"] {
-      pick_chapters(tab, "What it gives away", typed)
-    }
-
-    expect tab.texts(css(".chip")) == ["ch. 1 ×", "ch. 5 ×", "side story 1 ×"]
-  })
 }
