@@ -260,18 +260,6 @@ test "a link within a conversation scrolls to its reply each time, and Back retu
   })
 }
 
-test "on a phone, each of this board's two volumes takes two lines" with scenarios, test_tabs {
-  play(() => {
-    board = board_with_flood()
-    tab = board.cy.open_tab("/comics/{board.comic}/sections")
-    tab.resize(390, 800)
-    expect tab.texts(css(".row-link")) == ["Volume 1", "Volume 2"]
-    expect tab.texts(css("tbody tr:first-child > *"))
-      == ["Volume 1", "ch. 1–4", "1 conversation", "3 posts", "3 unread"]
-    expect tab.bounding_boxes(css("tbody tr")).map(it => it.height < 70.0) == [true, true]
-  })
-}
-
 // ## Where a link ends
 
 test "whatever follows an address is the writer's text" with scenarios, test_tabs {

@@ -361,6 +361,20 @@ test "on a phone, a row of By volume takes two lines, and says which number is w
   })
 }
 
+test "on a phone, each of a small board's two volumes takes two lines" with scenarios, test_tabs {
+  play(() => {
+    var board = Board.with_harbor()
+    board.reply("Harbor", "it burns", "")
+    board.begin("Flood", "6")
+    tab = board.cy.open_tab("/comics/{board.comic}/sections")
+    tab.resize(390, 800)
+    expect tab.texts(css(".row-link")) == ["Volume 1", "Volume 2"]
+    expect tab.texts(css("tbody tr:first-child > *"))
+      == ["Volume 1", "ch. 1–4", "1 conversation", "3 posts", "3 unread"]
+    expect tab.bounding_boxes(css("tbody tr")).map(it => it.height < 70.0) == [true, true]
+  })
+}
+
 test "a long edition's sections are in pages, in order of number, and can be found by name"
     with scenarios, test_tabs {
   play(() => {

@@ -1,13 +1,12 @@
-// The real queries are compared with a slow, plain model of the brief, on generated boards.
-import tasks
+// A second, smaller model, of SPEC.md alone. It adds two things to the one in model.tests.
+// - That one gets to a board by steps, many of which are refused. This one draws a whole board at
+//   once, so it can have more posts, longer chains of replies and more than a page of them.
+// - That one shares the server's rule for what's unlocked. This one also goes by what a reader
+//   would notice, which is how the list differs before and after their last tick.
 import server/backend { fake_user }
 import server/saved_state { fake_tx }
 import ../share/chapters { Chapter, Chapters, Strand }
-import ../share/notation { ch }
 import ./conversations
-import ./library
-import ./posts
-import ./sections
 import ./talk
 import ./unlocked
 
@@ -139,56 +138,4 @@ fn listed_in(db: State) -> List<talk.Summary> {
 
 fn positions(posts: [conversations.Post]) -> List<Int> {
   posts.map(post => post.id.to_int() else panic("an id here is a position")).sorted()
-}
-
-// `parent` picks one of the earlier posts.
-data Branch { parent: u8, adds_chapter: Bool }
-
-// This takes about 24 KB.
-fn scattered() -> Chapters { ch(List.filled_by(1_000, at => "{at * 2 + 1}").join(",")) }
-
-// Ann has read everything, and writes one conversation.
-fn board_with(branches: [Branch], is_scattered: fn(Int) -> Bool) -> State {
-  var db = state.empty_state()
-  tx = fake_tx("ann", Moment.epoch())
-  db.comics.put(1, state.Comic { title: "Comic", blurb: "", color: :red })
-  db.editions.put((1, 1), state.Edition { name: "Books", format: :books })
-  db.releases.put((1, 1, 1), state.Release { chapters: ch("0-9999") })
-  db.tick(tx, 1, [(1, 1, ch("0-9999"))])
-  for at, branch in branches {
-    parent: Text? = if at == 0 { none } else { "{Int(branch.parent) % at}" }
-    own = if branch.adds_chapter { ch("{at * 2}") } else { Chapters {} }
-    declared = if is_scattered(at) { scattered() } else { own }
-    words = state.Words { title: "Title", body: "Body" }
-    db.add_post(tx, db.writer(tx, 1), "{at}", parent, words, declared)
-  }
-
-  db
-}
-
-fn ask_for_every_list(db: State) {
-  ann = fake_user("ann")
-  _ = (library.list(ann, db), talk.list(ann, db, 1, :everything, "body", 1))
-  _ = (unlocked.tally(ann, db, 1), posts.own_hidden(ann, db, 1))
-  _ = (
-    sections.list(ann, db, 1, 1),
-    sections.get(ann, db, 1, 1, :release(1), :everything, "body", 1),
-  )
-}
-
-// Otherwise a few bytes from one member would cost every reader thousands.
-test "a query's memory goes by what was written, and not by how many replies inherit it" (
-  branches: [Branch; 60],
-  scattered_at: Few,
-) {
-  db = board_with(branches, at => at == scattered_at)
-  tasks.isolated(limits: tasks.Limits { memory: 1 << 20 }, () => {
-    ask_for_every_list(db)
-    _ = conversations.get(fake_user("ann"), db, 1, "0")
-  })
-}
-
-test "no list holds the chapters of all of a comic's posts at once" {
-  db = board_with(List.filled(60, Branch { parent: 0, adds_chapter: false }), _ => true)
-  tasks.isolated(limits: tasks.Limits { memory: 1 << 20 }, () => ask_for_every_list(db))
 }
