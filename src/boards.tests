@@ -91,6 +91,19 @@ pub fn Board.with_harbor() -> Board {
   board
 }
 
+// Books has Volume 1 (1-4) and Volume 2 (5-8, S1), and English has Volume 1 (5-8) and Volume 2 (1-6).
+// Ann has ticked both volumes of Books, Bo only its first, and Cy nothing.
+//
+//     Harbor (2), by Ann
+pub fn Board.with_translation() -> Board {
+  var board = Board([(1, "1-4"), (2, "5-8, S1")])
+  _ = board.add_edition("English", [(1, "5-8"), (2, "1-6")])
+  catch_up(board.ann, board.comic, board.books, 2)
+  catch_up(board.bo, board.comic, board.books, 1)
+  board.begin("Harbor", "2")
+  board
+}
+
 pub fn Board.add_edition(self, name: Name, volumes: [(ReleaseNumber, Text)]) -> Int {
   add_volumes(@ed, @comic, name, volumes)
 }

@@ -4,7 +4,7 @@ import server/scenarios { TestClient }
 import ../share/chapters { Chapter, Span, Strand }
 import ../share/notation { ch }
 import ./account { joined, signed_in }
-import ./boards { add_comic, named, Sample }
+import ./boards { add_comic, Board, named, Sample }
 import ./main { play }
 import ./posts { begin_talk }
 import ./reading { catch_up }
@@ -203,6 +203,30 @@ test "an editor adds an edition and its volumes, corrects one and removes anothe
     tab.click("Remove")
     cells = tab.texts(css("tbody td")).filter(it => not it.is_blank())
     expect cells == ["Volume 3", "9", "1", "Correct", "Volume 2", "5–8, S1", "5", "Correct"]
+  })
+}
+
+test "an edition can't take another's name, and keeps its ticks under a new name and format"
+    with scenarios, test_tabs {
+  play(() => {
+    board = Board.with_translation()
+    editors = board.ed.open_tab("/comics/{board.comic}/catalog")
+    editors.click("Edit edition")
+    editors.type("Name", "english")
+    editors.click("Save")
+    expect editors.texts(css(".field-error"))
+      == ["This comic already has an edition with that name."]
+    expect editors.attribute("Name", "aria-invalid") == "true"
+
+    editors.type("Name", "Weekly")
+    editors.type("Format", "magazine")
+    editors.click("Save")
+    bos = board.bo.open_tab("/comics/{board.comic}/shelf")
+    expect bos.texts(css(".shelf strong")) == ["Issue 1", "Issue 2"]
+    expect bos.is_checked("Issue 1") and not bos.is_checked("Issue 2")
+    expect bos.texts(css(".caption p")) == ["Issue 1 of Weekly unlocked 1 conversation."]
+    bos.click("By volume")
+    expect bos.texts(css(".row-link")) == ["Issue 1"]
   })
 }
 

@@ -1,6 +1,7 @@
 import test_tabs { css }
 import server/scenarios { anonymous, becomes_true }
 import ./account { joined, signed_in }
+import ./boards { Board }
 import ./library
 import ./main { play }
 
@@ -19,6 +20,23 @@ test "an editor adds comics, and members see them by title" with scenarios, test
     }
 
     expect becomes_true(5s, () => reader.texts(css("h2")) == ["a Quiet Kitchen", "Tidewalker"])
+  })
+}
+
+test "an editor changes a comic's title and blurb, and its readers see both"
+    with scenarios, test_tabs {
+  play(() => {
+    board = Board.with_translation()
+    editors = board.ed.open_tab("/comics/{board.comic}/catalog")
+    editors.click("Edit comic")
+    editors.type("Title", "Tidewalker II")
+    editors.type("Blurb", "A sea story.")
+    editors.click("Save")
+
+    bos = board.bo.open_tab("/")
+    expect bos.texts(css(".library h2, .library p")) == ["Tidewalker II", "A sea story."]
+    bos.visit(board.path_of("Harbor"))
+    expect bos.title() == "Harbor · Tidewalker II"
   })
 }
 

@@ -1,7 +1,7 @@
-import test_tabs { becomes_true, css, in_row, wait }
+import test_tabs { becomes_true, BrowserTab, css, in_row, wait }
 import server/scenarios
 import ./account { joined, signed_in }
-import ./boards { add_comic, fill_board }
+import ./boards { add_comic, Board, fill_board }
 import ./main { play }
 import ./posts { answer, begin_talk, outline, pick_chapters, post_path, up_to_date }
 import ./reading { catch_up, finish, untick }
@@ -115,6 +115,31 @@ test "a post's label has its own chapters and those of every post above it"
     expect ann.open_tab(post_path(comic.id, id)).texts(css(".post .needs"))
       == ["ch. 1", "ch. 1, 5", "ch. 1, 5, 7", "ch. 1, 3"]
   })
+}
+
+test "a reply to a reply says whom it answers, and is indented up to four deep"
+    with scenarios, test_tabs {
+  play(() => {
+    board = Board.with_translation()
+    Board { comic, ann, bo, .. } = board
+    var chain: List<Text> = [board.id_of("Harbor")]
+    for at, author in [copy bo, copy ann, copy bo, copy ann, copy bo] {
+      chain.push(answer(author, comic, chain[at], "Reply {at + 1}", ""))
+    }
+
+    tab = ann.open_tab(board.path_of("Harbor"))
+    expect chain[1..].map(id => addressee_of(tab, id)) == ["", "to Bo", "to Ann", "to Bo", "to Ann"]
+    edges = chain.map(id => tab.bounding_box(css("#post-{id} .byline")).x)
+    expect edges[0] < edges[1] < edges[2] < edges[3] < edges[4] and edges[4] == edges[5]
+
+    tab.click(css("#post-{chain[2]} button", text: "Delete"))
+    tab.click("Delete it")
+    expect addressee_of(tab, chain[3]) == "to a deleted post"
+  })
+}
+
+fn addressee_of(tab: BrowserTab, id: Str) -> Text {
+  tab.texts(css("#post-{id} .byline > span.muted")).join("")
 }
 
 // ## A reply's address

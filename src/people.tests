@@ -1,6 +1,7 @@
 import test_tabs { css, open_tab }
 import server/scenarios { TestClient, anonymous, checkpoint }
-import ./account { is_taken_name, join_as, mailed_code, signed_in }
+import ./account { is_taken_name, join_as, mailed_code, sign_in_by_form, signed_in }
+import ./boards { Board }
 import ./main { play }
 import ./people
 import ./reset
@@ -36,6 +37,27 @@ test "an admin invites someone as an admin, demotes them, and disables them"
     expect ann.send(Server.people.list()) fails e and e.kind is :forbidden
     office.click("Disable ann@example.com")
     expect ann.send(Server.people.list()) fails e and e.kind is :signed_out
+  })
+}
+
+test "a disabled member's posts stay, and she has her reading back once she's enabled"
+    with scenarios, test_tabs {
+  play(() => {
+    board = Board.with_translation()
+    (office, anns) = (signed_in("admin").open_tab("/people"), board.ann.open_tab("/"))
+    office.click("Disable Ann@example.com")
+    expect board.ann.send(Server.account.my_name()) fails e and e.kind is :signed_out
+    anns.reload()
+    expect anns.is_visible("Sign in")
+    bos = board.bo.open_tab(board.path_of("Harbor"))
+    expect bos.texts(css(".byline strong, .bubble")) == ["Ann", "Harbor"]
+
+    office.click("Enable Ann@example.com")
+    sign_in_by_form(anns, "Ann", "a-password")
+    anns.click("Tidewalker")
+    expect anns.texts(css(".tally small")) == ["ch. 1–8 + side story 1"]
+    anns.click("Harbor")
+    expect anns.texts(css(".bubble")) == ["Harbor"]
   })
 }
 

@@ -1,11 +1,11 @@
-import calls { Seen }
+import calls { Edit, Seen }
 import tasks
 import test_tabs { css, wait }
 import server/scenarios { TestClient, kill, start }
 import ../share/chapters
 import ../share/notation { ch }
 import ./account { joined, signed_in }
-import ./boards { add_comic, Sample }
+import ./boards { add_comic, Board, Sample }
 import ./catalog { correct_volume, releases_in }
 import ./main { play }
 import ./posts { begin_talk, outline, up_to_date }
@@ -262,6 +262,24 @@ test "the shelf asks about a chapter that an editor has added" with scenarios, t
     expect tab.is_checked("Volume 1") and tab.is_visible("4 of 14 chapters")
     tab.click("I've read side story 2")
     expect tab.is_visible("5 of 14 chapters") and tab.count(css(".correction")) == 0
+  })
+}
+
+test "“Your reading” says what's next, and follows a correction with no reload"
+    with scenarios, test_tabs {
+  play(() => {
+    Board { comic, books, ed, bo, .. } = Board.with_translation()
+    tab = bo.open_tab("/comics/{comic}")
+    expect tab.texts(css("aside .tally strong")) == ["4 of 9 chapters"]
+    expect tab.texts(css("aside .next-up")) == ["Next in Books Volume 2, ch. 5–8 + side story 1"]
+    expect tab.bounding_box(css(".next-up small")).y < tab.bounding_box(css(".next-up strong")).y
+    expect tab.count(css("aside .alert")) == 0
+
+    _ = ed.send(Server.catalog.correct_release(comic, books, 1, Edit<Text>.of("1–4", "1-4, S2")))
+    wait(5s)
+    expect tab.texts(css("aside .tally strong")) == ["4 of 10 chapters"]
+    expect tab.texts(css("aside .alert"))
+      == ["An editor has added to something that you ticked. Your shelf says what."]
   })
 }
 

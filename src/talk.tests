@@ -1,7 +1,7 @@
 import test_tabs { becomes_true, css, wait }
 import server/scenarios { TestClient }
 import ./account { joined, signed_in }
-import ./boards { add_comic, fill_board, Sample }
+import ./boards { add_comic, Board, fill_board, Sample }
 import ./conversations
 import ./main { play }
 import ./posts { answer, begin_talk, up_to_date }
@@ -61,6 +61,30 @@ test "on a phone, a card's counts stay together, and my reading is above the lis
     expect tab.has_text(css(".short-reading"), "4 of 13 chapters")
     tab.click(css(".short-reading button"))
     expect tab.has_text(css(".short-reading"), "9 of 13 chapters")
+  })
+}
+
+test "each empty tab says why, and so does the caption of a reader who has unlocked nothing"
+    with scenarios, test_tabs {
+  play(() => {
+    board = Board.with_translation()
+    tab = board.cy.open_tab("/comics/{board.comic}")
+    expect tab.texts(css(".caption p"))
+      == ["You haven't ticked anything yet, so you only see talk that has no spoilers."]
+    expect tab.texts(css(".empty strong")) == ["No conversations for you yet"]
+    for (label, says) in [
+      ("Unlocked 0", "Nothing unlocked"),
+      ("Unread 0", "You're all caught up"),
+      ("Yours 0", "Nothing of yours to show"),
+    ] {
+      tab.click(label)
+      expect tab.texts(css(".empty strong")) == [says]
+    }
+
+    finish(board.cy, board.comic, board.edition("English"), 1)
+    wait(5s)
+    expect tab.texts(css(".caption p")) == ["Volume 1 of English hasn't unlocked any talk yet."]
+    expect tab.count(css(".caption a")) == 0
   })
 }
 

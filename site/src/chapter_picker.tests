@@ -64,6 +64,41 @@ test "a conversation can't be started until it says what it gives away" with sce
 
 // ## Offers
 
+fn offers_in(tab: BrowserTab) -> List<Text> {
+  tab.click(field)
+  tab.texts(css("[role=option]"))
+}
+
+test "an empty field offers the later releases first, and none that a reply already needs"
+    with scenarios, test_tabs {
+  play(() => {
+    var board = Board.with_translation()
+    board.begin("Flood", "5-8")
+    offers: List<Text> = [
+      "Type chapters, or pick one of these",
+      "All of it so far (ch. 1–8 + side story 1)",
+      "Nothing (it's safe for everyone)",
+      "Volume 2, Books (ch. 5–8 + side story 1)",
+      "Volume 1, English (ch. 5–8)",
+      "Volume 2, English (ch. 1–6)",
+      "Volume 1, Books (ch. 1–4)",
+    ]
+
+    tab = board.ann.open_tab("/comics/{board.comic}")
+    tab.click("Start a conversation")
+    expect offers_in(tab) == offers
+
+    in_a_reply = offers.filter(it => not it.starts_with("Nothing"))
+    tab.visit(board.path_of("Harbor"))
+    tab.click("Reply")
+    expect offers_in(tab) == in_a_reply
+
+    tab.visit(board.path_of("Flood"))
+    tab.click("Reply")
+    expect offers_in(tab) == in_a_reply.filter(it => not it.starts_with("Volume 1, English"))
+  })
+}
+
 // The comic has an issue for each of `numbers`, with the chapter of that number.
 fn picked_by_enter(numbers: [u8], typed: Str, picked: [Text]) -> Text? {
   releases =
@@ -118,6 +153,24 @@ test "the author is told when each edition's readers will see their post"
     expect tab.texts(css(".audience dd")) == ["After Issue 5", "After Volume 2", "After Volume 1"]
     tab.type("What it gives away", "9, S1,")
     expect tab.texts(css(".audience dd")) == ["After Issue 13", "Lacks ch. 9", "Lacks side story 1"]
+  })
+}
+
+test "each edition opens at the release that completes the chapters, or says which it lacks"
+    with scenarios, test_tabs {
+  (typed, expected) = each<(Text, List<Text>)>(
+    ("6", ["After Volume 2", "After Volume 1", "Lacks ch. 6"]),
+    ("2, 7", ["After Volume 2", "After Volume 2", "Lacks ch. 2, 7"]),
+    ("2, S1", ["After Volume 2", "Lacks side story 1", "Lacks ch. 2 + side story 1"]),
+  )
+
+  play(() => {
+    board = Board.with_translation()
+    _ = board.add_edition("Omnibus", [])
+    tab = board.ann.open_tab("/comics/{board.comic}/new")
+    pick_chapters(tab, field, typed)
+    expect tab.texts(css(".audience dt")) == ["Books", "English", "Omnibus"]
+    expect tab.texts(css(".audience dd")) == expected
   })
 }
 
