@@ -1,17 +1,12 @@
-// The field in which an author says what a post gives away, and what that means for its readers.
+// The field in which an author says what a post gives away.
 import editing { Draft }
-import text_search
 import unicode
 import widgets/combobox { MultiSelect, Option }
 import ../../share/chapters { Chapters }
 import ../../share/notation
-import ../../src/catalog { Catalog, Edition }
-
-const most_options = 8
-
-// MultiSelect always highlights its first option, which Enter then picks. So until something has
-// been typed, the first is this one, which adds nothing.
-const prompt = Option { value: "", label: "Type chapters, or pick one of these" }
+import ../../src/catalog { Catalog }
+import ./audience { Audience }
+import ./chapter_offers { prompt }
 
 // It offers the releases whose chapters are all `allowed`. `inherited` is what the post already
 // depends on, which is none for a new conversation.
@@ -34,8 +29,8 @@ pub view ChapterPicker(
   var was_correcting = ""
 
   live values = @held_chips else (@picked.value() else [])
-  live offers = offers_for(of.editions, allowed, inherited)
-  live matches = matching(@offers, @search, @values)
+  live offers = chapter_offers.offers_for(of.editions, allowed, inherited)
+  live matches = chapter_offers.rows_for(@offers, @search, @values)
 
   fn keep(chips: List<Text>) {
     kept = chips.filter(it => it != @correcting)
@@ -96,95 +91,4 @@ fn without_contradiction(picked: [Text]) -> List<Text> {
 fn chip_text(picked: Text) -> Text {
   set = notation.parse_picked([copy picked]) else return "{picked} (not a chapter)"
   if set.is_empty() { "No spoilers" } else { notation.describe(set) }
-}
-
-// An offer is found by its name. Its label also has its chapters, which would match other numbers.
-data Offer { name: Text, option: Option }
-
-// Enter picks the first option, so "5" has to mean chapter 5, and not some volume that has a 5 in
-// it.
-fn matching(offers: [Offer], typed: Str, picked: [Text]) -> List<Option> {
-  if chapters_typed(typed) is some(set) and not set.is_empty() {
-    if picked.has(notation.write(set)) { return [] }
-    return [Option { value: notation.write(set), label: notation.describe(set) }]
-  }
-
-  // This begins a side story, though "All of it so far" has an S in it too.
-  if unicode.trim(typed).equals_no_case_ascii("s") { return [] }
-
-  var found = List<Option>()
-  for offered in offers {
-    if found.size == most_options { break }
-    option = offered.option
-    is_repeat = picked.has(option.value) or found.any(it => it.value == option.value)
-    if not is_repeat and is_named(offered, typed) { found.push(option) }
-  }
-
-  if unicode.trim(typed).is_empty() and not found.is_empty() { found.insert(0, prompt) }
-  found
-}
-
-// This also reads "ch. 5" and "side story 1", since the page shows chapters that way.
-fn chapters_typed(typed: Str) -> Chapters? {
-  short = typed.lower_ascii().replace("side stories ", "S").replace("side story ", "S")
-  notation.parse(short.replace("ch.", ""))
-}
-
-// A number has to match to its end, so that "issue 1" doesn't find Issue 12.
-fn is_named(offered: Offer, typed: Str) -> Bool {
-  end = if typed.bytes.last()?.is_digit() == true { " " } else { "" }
-  text_search.contains("{offered.name.replace(",", "")} ", "{typed}{end}")
-}
-
-// The later a release is, the likelier it is to be what they're writing about, so it comes sooner.
-fn offers_for(editions: [Edition], allowed: Chapters, inherited: Chapters?) -> List<Offer> {
-  var releases = List<(Chapters, Text)>()
-  for edition in editions {
-    for release in edition.releases {
-      if not allowed.covers(release.chapters) or inherited?.covers(release.chapters) == true {
-        continue
-      }
-
-      releases.push((release.chapters, "{release.name}, {edition.details.name}"))
-    }
-  }
-
-  releases.sort_by(((set, _)) => -(set.spans.first()?.last else 0))
-  var offers = releases.map(((set, name)) => offer(set, name))
-  if inherited is none {
-    option = Option { value: notation.nothing, label: "Nothing (it's safe for everyone)" }
-    offers.insert(0, Offer { name: "Nothing", option })
-  }
-
-  if not allowed.is_empty() { offers.insert(0, offer(allowed, "All of it so far")) }
-  offers
-}
-
-fn offer(set: Chapters, name: Str) -> Offer {
-  option = Option { value: notation.write(set), label: "{name} ({notation.describe(set)})" }
-  Offer { name, option }
-}
-
-view Audience(editions: List<Edition>, needs: Chapters) {
-  if needs.is_empty() {
-    <small class="muted">"Everyone will see it, even if they haven't started reading."</small>
-    return
-  }
-  <small class="muted">"When each edition's readers will see it:"</small>
-  <dl class="audience">
-    for edition in editions {
-      <div><dt>{edition.details.name}</dt><dd>{opens_when(edition, needs)}</dd></div>
-    }
-  </dl>
-}
-
-// Says how far someone who reads only this edition, in order, has to get.
-fn opens_when(edition: Edition, needs: Chapters) -> Text {
-  var so_far = Chapters {}
-  for release in edition.releases {
-    so_far = chapters.joined(so_far.spans + release.chapters.spans)
-    if so_far.covers(needs) { return "After {release.name}" }
-  }
-
-  "Lacks {notation.describe(needs.minus(so_far))}"
 }

@@ -103,8 +103,9 @@ test "an empty field offers the later releases first, and none that a reply alre
 fn picked_by_enter(numbers: [u8], typed: Str, picked: [Text]) -> Text? {
   releases =
     numbers.map(it => catalog.Release { number: it, name: "Issue {it}", chapters: ch("{it}") })
-  edition = Edition { id: 1, details: catalog.EditionDetails { name: "Weekly" }, releases }
-  matching(offers_for([edition], ch("0-999"), none), typed, picked).first()?.value
+  edition = catalog.Edition { id: 1, details: catalog.EditionDetails { name: "Weekly" }, releases }
+  offers = chapter_offers.offers_for([edition], ch("0-999"), none)
+  chapter_offers.rows_for(offers, typed, picked).first()?.value
 }
 
 test "a release's name picks that release, or else nothing" (
