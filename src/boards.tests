@@ -91,8 +91,8 @@ pub fn Board.with_harbor() -> Board {
   board
 }
 
-// Books has Volume 1 (1-4) and Volume 2 (5-8, S1), and English has Volume 1 (5-8) and Volume 2 (1-6).
-// Ann has ticked both volumes of Books, Bo only its first, and Cy nothing.
+// Books has Volume 1 (1-4) and Volume 2 (5-8, S1), and English has Volume 1 (5-8) and Volume 2
+// (1-6). Ann has ticked both volumes of Books, Bo only its first, and Cy nothing.
 //
 //     Harbor (2), by Ann
 pub fn Board.with_translation() -> Board {

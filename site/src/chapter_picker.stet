@@ -1,11 +1,12 @@
-// The field in which an author says what a post gives away.
+// The field in which an author says what a post gives away. chapter_field.stet follows what they do
+// in it, and chapter_offers.stet fills its list.
 import editing { Draft }
-import unicode
 import widgets/combobox { MultiSelect, Option }
 import ../../share/chapters { Chapters }
 import ../../share/notation
 import ../../src/catalog { Catalog }
 import ./audience { Audience }
+import ./chapter_field { ChapterField, Event }
 import ./chapter_offers { prompt }
 
 // It offers the releases whose chapters are all `allowed`. `inherited` is what the post already
@@ -17,51 +18,28 @@ pub view ChapterPicker(
   allowed: Chapters,
   inherited: Chapters? = none,
 ) {
-  var search = ""
-
-  // `picked` is always what the field would declare if it were left now, so that a draft has all of
-  // it. That differs from the chips while there's text to enter, so then those are held here.
-  var held_chips: List<Text>? = none
-
-  // A chip that's put back in the field to be corrected is replaced by the text. That's the only
-  // search that no input event follows, so each is taken for one until its event comes.
-  var correcting = ""
-  var was_correcting = ""
-
-  live values = @held_chips else (@picked.value() else [])
+  var field = ChapterField.empty()
+  live drafted = @picked.value() else []
+  live chips = @field.chips_shown(@drafted)
   live offers = chapter_offers.offers_for(of.editions, allowed, inherited)
-  live matches = chapter_offers.rows_for(@offers, @search, @values)
+  live rows = chapter_offers.rows_for(@offers, @field.text, @chips)
 
-  fn keep(chips: List<Text>) {
-    kept = chips.filter(it => it != @correcting)
-    @picked.set(without_contradiction(with_entry(kept, @search, @matches)))
-    @held_chips = if @search.is_empty() and @correcting.is_empty() { none } else { chips }
+  fn step(happened: Event) {
+    @field = @field.after(happened, @drafted)
+    @picked.set(@field.declared(@rows))
   }
 
-  <div
-    class="picker"
-    on.input={
-      // A separator ends the correction, and no change is reported if that left the chip as it was.
-      @correcting = if event.text.bytes.any(it => ",;\t\n".has(it)) { "" } else { @was_correcting }
-      keep(@values)
-    }
-  >
+  <div class="picker" on.input={step(:input(event.text))}>
     <span class="name" aria-hidden="true">{label}</span>
     <MultiSelect
       aria-label={label}
       form-part={edit @picked}
-      placeholder={if @values.is_empty() { "Pick a volume, or type 5-8, S1" }}
+      placeholder={if @chips.is_empty() { "Pick a volume, or type 5-8, S1" }}
       allows_custom={true}
-      chosen={@values.map(value => Option { value, label: value })}
-      options={@matches}
-      on.search={
-        (@search, @correcting, @was_correcting) = (copy value, value, @correcting)
-        keep(@values)
-      }
-      on.change={
-        (@correcting, @was_correcting) = ("", "")
-        keep(without_contradiction(value.filter(it => it != prompt).map(option => option.value)))
-      }
+      chosen={@chips.map(value => Option { value, label: value })}
+      options={@rows}
+      on.search={step(:search(value))}
+      on.change={step(:change(value.filter(it => it != prompt).map(option => option.value)))}
       on.keydown={if event.key == "Enter" { event.prevent_default() }}
     >
       view row(option) {
@@ -69,23 +47,10 @@ pub view ChapterPicker(
       }
       view chip(option) { {chip_text(option.value)} }
     </MultiSelect>
-    if not @values.is_empty() and notation.parse_picked(@values) is some(declared) {
+    if not @chips.is_empty() and notation.parse_picked(@chips) is some(declared) {
       <Audience editions={of.editions} needs={declared.plus(inherited else Chapters {})}/>
     }
   </div>
-}
-
-// Enters the text as MultiSelect does when its field is left, where an option's label stands for
-// it.
-fn with_entry(chips: List<Text>, typed: Str, options: [Option]) -> List<Text> {
-  text = unicode.trim(typed)
-  entry: Text = options.first_where(it => unicode.equals_no_case(it.label, text))?.value else text
-  if entry.is_empty() or chips.has(entry) { chips } else { chips + [entry] }
-}
-
-// "Nothing" is only kept while it's the one chip.
-fn without_contradiction(picked: [Text]) -> List<Text> {
-  picked.filter(it => picked.size == 1 or it != notation.nothing)
 }
 
 fn chip_text(picked: Text) -> Text {

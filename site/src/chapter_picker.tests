@@ -62,6 +62,37 @@ test "a conversation can't be started until it says what it gives away" with sce
   })
 }
 
+// ## Steps
+
+// Returns what the draft holds after each event. It starts with the chips 7 and 12.
+fn drafts_after(events: [Event]) -> List<Text> {
+  var state = ChapterField.empty(), drafted: List<Text> = ["7", "12"], drafts = List<Text>()
+  for event in events {
+    state = state.after(event, drafted)
+    drafted = state.declared([])
+    drafts.push(drafted.join(" "))
+  }
+
+  drafts
+}
+
+test "typed text adds to the chips, even if it repeats one on the way" {
+  expect drafts_after([:search("7"), :input("7"), :search("71"), :input("1")])
+    == ["12 7", "7 12", "7 12 71", "7 12 71"]
+}
+
+test "a correction replaces its chip, until it's entered or given up" {
+  correcting: List<Event> = [:search("7"), :search(""), :input(""), :search("3"), :input("3")]
+  expect drafts_after(correcting) == ["12 7", "7 12", "12", "7 12 3", "12 3"]
+  expect drafts_after(correcting + [:search(""), :change(["3", "12"])]).last() == "3 12"
+  expect drafts_after(correcting + [:search("")]).last() == "7 12"
+}
+
+test "a separator ends a correction that left its chip as it was" {
+  expect drafts_after([:search("7"), :search(""), :input(","), :search("5"), :input("5")]).last()
+    == "7 12 5"
+}
+
 // ## Offers
 
 fn offers_in(tab: BrowserTab) -> List<Text> {
