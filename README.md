@@ -65,7 +65,7 @@ Only tested:
 - src/state.stet has the saved data, src/rules.stet what no change may do, and src/access.stet who may see what. The main rule is in src/visibility.stet, and src/structure.stet says how saved posts fit together. src/ticks.stet and src/listings.stet say which chapters a reader has finished.
 - src/naming.stet says which names count as the same.
 - share/placing.stet says which section a set of chapters goes in, src/places.stet which one a post is in, and src/sections.stet lists and marks them.
-- share/addresses.stet finds posts' addresses in a text, src/links.stet says what each one reads, and site/src/linked_text.stet draws them.
+- share/addresses.stet writes the addresses of posts and sections, and finds posts' in a text, src/links.stet says what each one reads, and site/src/linked_text.stet draws them.
 - src/lookalikes.stet says what a member is meant to know, and src/privacy.stet proves that the queries tell them no more. The steps of that proof are in src/proofs/.
 - src/routes.stet lists the files that export queries and mutations, and site/src/app.stet lists the screens.
 

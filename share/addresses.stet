@@ -1,10 +1,55 @@
-// The addresses of posts, and finding them in what people write.
+// The addresses of posts and of sections, and finding posts' in what people write.
+import ./filtering { Filter, Search }
+import ./placing { Section }
+
+// ## Writing an address
 
 // The post that an address names. A reply's address doesn't name its conversation, so it can't tell
 // anyone where a hidden reply is.
 pub data Target { comic: Int, id: Text }
 
 pub fn Target.path(self) -> Href { "/comics/{@comic}/talk/{@id}" }
+
+pub fn section_path(comic: Int, edition: Int, section: Section) -> Href {
+  "/comics/{comic}/sections/{edition}/{slug_of(section)}"
+}
+
+// The part of an address that names a section.
+pub type Slug = Text where parse_slug(it) is not none
+
+pub fn slug_of(section: Section) -> Text {
+  match section {
+    :no_spoilers => "no-spoilers"
+    :release(number) => "{number}"
+    :not_in_edition => "not-in-edition"
+  }
+}
+
+const unnumbered: List<Section> = [:no_spoilers, :not_in_edition]
+
+pub fn section_named(slug: Slug) -> Section {
+  parse_slug(slug) else panic("a Slug names a section")
+}
+
+fn parse_slug(slug: Str) -> Section? {
+  if slug.to_int() is some(number) { return :release(number) }
+  unnumbered.first_where(it => slug_of(it) == slug)
+}
+
+// The list from which a conversation is opened. The conversation's address keeps this, for its way
+// back.
+pub data Origin { edition: Int, section: Section, show: Filter, search: Search, page: Int }
+
+pub fn Origin.way_back(self, comic: Int) -> Href {
+  "{section_path(comic, @edition, @section)}?show={@show.name}&search={@search}&page={@page}"
+}
+
+// `query_end` reads this query, so that a link can take it in.
+pub fn Origin.way_to(self, conversation: Target) -> Href {
+  "{conversation.path()}?edition={@edition}&section={slug_of(@section)}&show={@show.name}&search={@search}&page={@page}"
+}
+
+// ## Finding posts' addresses in a text
 
 // `host` includes any port.
 pub data Address { host: Text, target: Target }
@@ -27,8 +72,8 @@ const in_id = ascii_set_where(is_letter_or_digit)
 const in_search = ascii_set_where(c => is_letter_or_digit(c) or "-_%.~".has(c))
 const in_any_address = ascii_set_where(c => is_letter_or_digit(c) or "-_%/.~:?#&=+@".has(c))
 
-const section_names: List<Text> = ["no-spoilers", "not-in-edition"]
-const tab_names: List<Text> = ["everything", "unlocked", "unread", "own", "reported"]
+const unnumbered_slugs = unnumbered.map(slug_of)
+const filter_names = Filter.all.map(it => Text(it.name))
 
 fn is_letter_or_digit(c: u8) -> Bool { c is 'a'..='z' | 'A'..='Z' | '0'..='9' }
 
@@ -78,13 +123,12 @@ fn read_from_host(text: Str, start: Int) -> (Address, Int)? {
   (address, query_end(text, id_end) else id_end)
 }
 
-// Returns where the query at `start` ends, if it's one that the page writes for a conversation that
-// was opened from a section. That's in Origin.way_to, whose test reads it back with this.
+// Returns where the query at `start` ends, if it's one that `Origin.way_to` writes.
 fn query_end(text: Str, start: Int) -> Int? {
   edition_end = try after_number(text, try after(text, start, "?edition="))
   section = try after(text, edition_end, "&section=")
-  section_end = try (after_number(text, section) else after_any(text, section, section_names))
-  tab_end = try after_any(text, try after(text, section_end, "&show="), tab_names)
+  section_end = try (after_number(text, section) else after_any(text, section, unnumbered_slugs))
+  tab_end = try after_any(text, try after(text, section_end, "&show="), filter_names)
   search_end = text.bytes.skip(try after(text, tab_end, "&search="), in_search)
   after_number(text, try after(text, search_end, "&page="))
 }

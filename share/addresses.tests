@@ -128,3 +128,43 @@ test "the pieces make up the text, and each address among them is one by itself"
     if piece.address is not none { expect split(piece.text) == [piece] }
   }
 }
+
+fn pieces_of(text: Str) -> List<Text> { split(text).map(it => it.text) }
+
+// `query_end` reads what `way_to` writes, so this fails if only one of them is changed.
+test "a link takes in a conversation's query as the page writes it, and no other" (
+  edition: Size,
+  section: Section,
+  show: Filter,
+  search: Search,
+  page: Size,
+  at: u8,
+) {
+  if section is :release(number) and number < 0 { return }  // No release has such a number.
+  post = typed("@")
+  origin = Origin { edition, section, show, search, page }
+  address = "https://board.example{origin.way_to(Target { comic: 7, id: "ab12" })}"
+  expect pieces_of("{address}--not") == [address, "--not"]
+
+  query = address[post.size..]
+  cut_short = query[..1 + at % (query.size - "{page}".size)]
+  reworded = ["edition", "section", "show", "page"].map(it => query.replace("{it}=", "{it}=not-"))
+  for other in reworded + [cut_short, query.replace("search=", "search=,")] {
+    expect pieces_of("{post}{other}") == [post, other]
+  }
+}
+
+test "people keep these addresses, so their form stays the same" {
+  post = Target { comic: 7, id: "ab12" }
+  origin = Origin { edition: 2, section: :not_in_edition, show: :own, search: "q&a ?", page: 3 }
+  expect "{post.path()}" == "/comics/7/talk/ab12"
+  expect "{section_path(7, 2, :no_spoilers)}" == "/comics/7/sections/2/no-spoilers"
+  expect "{origin.way_back(7)}"
+    == "/comics/7/sections/2/not-in-edition?show=own&search=q%26a%20%3F&page=3"
+  expect "{origin.way_to(post)}"
+    == "/comics/7/talk/ab12?edition=2&section=not-in-edition&show=own&search=q%26a%20%3F&page=3"
+}
+
+test "a slug names the section that it was made from" (section: Section) {
+  expect parse_slug(slug_of(section)) == section
+}

@@ -3,6 +3,7 @@
 // sent.
 import ../share/addresses { Target }
 import ../share/chapters { Chapters }
+import ../share/filtering { Filter }
 import ../share/needs { Needs }
 import ../share/notation { ch }
 import ../share/placing { Section }
@@ -11,7 +12,7 @@ import ./links { Link }
 import ./posts { HiddenPost }
 import ./sections { Row }
 import ./state { Reason }
-import ./talk { Filter, Preview, Summary }
+import ./talk { Preview, Summary }
 import ./unlocked { Gain }
 
 // Everything is drawn from a few values, so that steps often meet. Only Ed is an editor.

@@ -4,6 +4,7 @@
 // same outcome from both. Nothing calls them. Add one for each new query, or
 // test/queries_are_private.py will fail.
 import server/backend { User }
+import ../share/filtering { Filter, Search }
 import ../share/placing { Section }
 import ./catalog
 import ./conversations
@@ -13,7 +14,7 @@ import ./places
 import ./reading
 import ./sections
 import ./state { Reader, State }
-import ./talk { Filter, Search }
+import ./talk
 import ./threads
 import ./unlocked
 

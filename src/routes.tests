@@ -3,6 +3,7 @@ import calls { Edit, Seen }
 import tasks
 import server/backend { fake_user, Tx }
 import server/saved_state { fake_tx }
+import ../share/filtering { Filter }
 import ../share/needs
 import ../share/notation
 import ./links
@@ -14,7 +15,7 @@ import ./reading { ReleaseId }
 import ./reports { Case }
 import ./roles { Role }
 import ./state { State }
-import ./talk { Filter }
+import ./talk
 
 const comic = 1
 

@@ -2,10 +2,11 @@
 part proofs/sections
 
 import server/backend { Tx, User }
+import ../share/filtering { Filter, Search }
 import ../share/placing { Section }
 import ./places { Place }
 import ./state { Reader, State }
-import ./talk { Filter, Search, TalkPage }
+import ./talk { TalkPage }
 import ./threads
 
 // `unread` counts posts.

@@ -4,6 +4,7 @@ part proofs/talk
 import text_search
 import server/backend { User }
 import ../share/chapters { Chapters }
+import ../share/filtering { Filter, Search }
 import ./state { Reader, State, VisiblePost }
 import ./threads { Thread }
 import ./unlocked { Gain }
@@ -24,17 +25,6 @@ pub data Summary {
   post_count: Int,
   unlocked_count: Int,
 }
-
-pub table Filter | label: Str {
-  everything     | "All"
-  unlocked       | "Unlocked"
-  unread         | "Unread"
-  own            | "Yours"
-  reported       | "Reported"
-}
-
-// Each of its words is looked for in every post, so it has to be short.
-pub type Search = Text where it.char_count() <= 200, "Keep the search to 200 characters."
 
 // How many conversations a filter lets through.
 pub data Count { key filter: Filter, count: Int }

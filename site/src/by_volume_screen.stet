@@ -1,6 +1,8 @@
 // An edition's sections, with how much there is to read in each.
 import fields
 import extra/data_table { Query }
+import ../../share/addresses
+import ../../share/placing { Section }
 import ../../src/catalog { Edition }
 import ../../src/reading
 import ../../src/sections { Row }
@@ -53,13 +55,20 @@ view ByVolumeScreen(
   </div>
 }
 
-data Line { slug: Text, name: Text, contents: Text, conversations: Int, posts: Int, unread: Int }
+data Line {
+  section: Section,
+  name: Text,
+  contents: Text,
+  conversations: Int,
+  posts: Int,
+  unread: Int,
+}
 
 Line is fields.Fields
 
 fn line_for(edition: Edition, row: Row) -> Line {
   Line {
-    slug: section_names.slug(row.section),
+    section: row.section,
     name: section_names.name(edition, row.section),
     contents: section_names.contents(edition, row.section) else "",
     conversations: row.conversations,
@@ -78,8 +87,13 @@ view SectionTable(comic: Int, edition: Edition, rows: List<Row>, query: Query, o
     count_column("unread", "Unread"),
   ]
   live lines = rows.map(row => line_for(edition, row))
-  live table =
-    data_table.table(@lines, line => line.slug, @columns, query, on.query: on.query(value))
+  live table = data_table.table(
+    @lines,
+    line => addresses.slug_of(line.section),
+    @columns,
+    query,
+    on.query: on.query(value),
+  )
 
   <data_table.Search table={@table} label="Find an issue or volume"/>
   <data_table.Table
@@ -91,9 +105,10 @@ view SectionTable(comic: Int, edition: Edition, rows: List<Row>, query: Query, o
   >
     view cell(line, field) {
       match field {
-        "name" => <a class="row-link" href="/comics/{comic}/sections/{edition.id}/{line.slug}">
-          {line.name}
-        </a>
+        "name" => {
+          to = addresses.section_path(comic, edition.id, line.section)
+          <a class="row-link" href={to}>{line.name}</a>
+        }
         "contents" => "{line.contents}"
         else => {
           is_news = field == "unread" and line.unread > 0

@@ -2,14 +2,15 @@
 import avatar { Avatar }
 import icons { Icon }
 import widgets/relative_time { RelativeTime }
+import ../../share/addresses { Origin, Target }
 import ../../src/talk { Summary }
 import ./badges { NeedsBadge, UnlockedBadge }
-import ./section_names { Origin }
 
 // A section may not have the opening, so its cards count posts and not replies.
 pub view ConversationCard(comic: Int, summary: Summary, origin: Origin? = none) {
   is_in_section = origin is not none
-  to: Href = origin?.way_to(comic, summary.id) else "/comics/{comic}/talk/{summary.id}"
+  opening_post = Target { comic, id: summary.id }
+  to = origin?.way_to(opening_post) else opening_post.path()
 
   <article class="panel conversation">
     <h3><a class="whole-panel" href={to}>{summary.title}</a></h3>

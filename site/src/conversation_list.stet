@@ -1,7 +1,8 @@
 // The search, the tabs and the pages around a list of conversations.
 import extra/data_table/pagination { Pagination }
 import widgets/tabs
-import ../../src/talk { Count, Filter, Search, TalkPage }
+import ../../share/filtering { Filter, Search }
+import ../../src/talk { Count, TalkPage }
 
 // `button` is drawn beside the search.
 pub view ConversationList(

@@ -2,6 +2,8 @@
 import icons { Icon }
 import page { Window }
 import router
+import ../../share/addresses { Origin, Slug }
+import ../../share/filtering { Filter, Search }
 import ../../share/needs { Needs }
 import ../../share/placing { Placer, Section }
 import ../../src/account
@@ -9,13 +11,12 @@ import ../../src/catalog { Edition }
 import ../../src/conversations { Post }
 import ../../src/links
 import ../../src/reading
-import ../../src/talk { Filter, Search }
 import ./comic_header { ComicHeader }
 import ./layout { Shell }
 import ./linked_text
 import ./post_bubble { PostBubble }
 import ./reading_panel { ReadingPanel }
-import ./section_names { Origin, Slug }
+import ./section_names
 
 // `id` is the opening's, or a reply's. The parameters after it make up an Origin, if the
 // conversation was opened from a section.
@@ -41,7 +42,7 @@ view ConversationScreen(
   live subject = subject_of(@posts, @unfolded)
   live unread = @posts.filter(post => post.is_unread).map(post => post.id)
   live origin: Origin? = if edition is some(edition_id) and section is some(slug) {
-    Origin { edition: edition_id, section: section_names.named_by(slug), show, search, page }
+    Origin { edition: edition_id, section: addresses.section_named(slug), show, search, page }
   } else {
     none
   }

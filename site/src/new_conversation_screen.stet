@@ -2,6 +2,7 @@
 import drafts
 import editing { Draft }
 import router
+import ../../share/addresses { Target }
 import ../../src/catalog
 import ../../src/posts { Opening }
 import ../../src/reading
@@ -23,7 +24,7 @@ view NewConversationScreen(comic: Int) at "/comics/{comic}/new" in Shell {
       key={comic}
       on.submit={
         id = await Server.posts.begin(comic, form)
-        router.replace("/comics/{comic}/talk/{id}")
+        router.replace(Target { comic, id }.path())
       }
     >
       <h2>"Start a conversation"</h2>

@@ -1,17 +1,18 @@
 // The conversations that have a post in one section of an edition.
 import icons { Icon }
 import widgets/dialog
+import ../../share/addresses { Origin, Slug }
+import ../../share/filtering { Filter, Search }
 import ../../share/placing { Section }
 import ../../src/catalog { Edition }
 import ../../src/reading
 import ../../src/sections
-import ../../src/talk { Filter, Search }
 import ./comic_header { ComicHeader }
 import ./conversation_card { ConversationCard }
 import ./conversation_list { ConversationList }
 import ./layout { Shell }
 import ./reading_panel { ReadingPanel, ShortReading }
-import ./section_names { Origin, Slug }
+import ./section_names
 
 view SectionScreen(
   comic: Int,
@@ -24,8 +25,8 @@ view SectionScreen(
   live listed = await Server.catalog.of_comic(comic)
   live progress = await Server.reading.progress(comic)
   live found =
-    await Server.sections.get(comic, edition, section_names.named_by(slug), @show, @search, @page)
-  live section = section_names.named_by(slug)
+    await Server.sections.get(comic, edition, addresses.section_named(slug), @show, @search, @page)
+  live section = addresses.section_named(slug)
   live origin = Origin {
     edition,
     section: @section,
@@ -92,13 +93,13 @@ view Neighbors(comic: Int, edition: Edition, previous: Section?, next: Section?)
 
   <nav class="row neighbors" aria-label="Sections">
     if previous is some(section) {
-      <a rel="prev" href={section_names.address(comic, edition.id, section)}>
+      <a rel="prev" href={addresses.section_path(comic, edition.id, section)}>
         <Icon name={icons.chevron_left}/>
         "Previous: {section_names.name(edition, section)}"
       </a>
     }
     if next is some(section) {
-      <a class="end" rel="next" href={section_names.address(comic, edition.id, section)}>
+      <a class="end" rel="next" href={addresses.section_path(comic, edition.id, section)}>
         "Next: {section_names.name(edition, section)}"
         <Icon name={icons.chevron_right}/>
       </a>

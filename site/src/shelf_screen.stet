@@ -1,6 +1,7 @@
 // Where a reader ticks off the issues and volumes that they've finished.
 import extra/data_table/pagination { Pagination }
 import widgets/dialog
+import ../../share/addresses
 import ../../share/chapters { Chapters }
 import ../../share/notation
 import ../../src/catalog { Edition, Release }
@@ -11,7 +12,6 @@ import ./chapter_map { ChapterMap }
 import ./comic_header { ComicHeader }
 import ./edition_tabs { EditionTabs }
 import ./layout { Shell }
-import ./section_names
 import ./unlocked_caption { UnlockedCaption }
 
 const page_size = 48
@@ -160,7 +160,7 @@ view ReleaseTile(
     <div class="talk">
       if unread_posts is some(count) {
         <a
-          href={section_names.address(id.comic, id.edition, :release(id.number))}
+          href={addresses.section_path(id.comic, id.edition, :release(id.number))}
           aria-label="{release.name} talk, {count} unread"
         >
           "Talk"

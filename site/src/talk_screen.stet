@@ -1,8 +1,9 @@
 // A comic's conversations, beside the reading that decides which of them are shown.
 import icons { Icon }
+import ../../share/filtering { Filter, Search }
 import ../../src/catalog
 import ../../src/reading
-import ../../src/talk { Filter, Search }
+import ../../src/talk
 import ../../src/unlocked
 import ./comic_header { ComicHeader }
 import ./conversation_card { ConversationCard }
