@@ -22,8 +22,10 @@ pub fn give_name(edit db: State, user_id: Text, name: UserName) {
 }
 
 // An account may keep the name that it has, even one from before these checks that would fail them.
-// That's also why they aren't in the type UserName, which saved names have to fit.
+// That's also why they aren't in the type UserName, which saved names have to fit. The rule in
+// rules.stet checks this function, so the two are written apart.
 fn why_refused(db: State, user_id: Text, name: UserName) -> error.Sentence? {
+  // Keeping a name goes by `name_key`, and having another's by `key_of`. naming.stet says why.
   own = db.names.get(user_id)
   if own is some(it) and unicode.name_key(it) == unicode.name_key(name) { return none }
 

@@ -1,4 +1,9 @@
 // How people's names look to a reader.
+//
+// Names are compared in two ways. Whether one is taken goes by `key_of`, which is what a reader
+// sees. Whether an account is only keeping its own name goes by `unicode.name_key`, which is
+// stricter, since it counts invisible characters. So an older account that's called "Ann" with one
+// of those in it may keep that name, but can't trade it for the real Ann's.
 import unicode
 
 // Names that have the same key count as one. It leaves out case, the characters that aren't drawn,
