@@ -83,7 +83,7 @@ spec fn State.is_reader(self, reader: Reader, id: Text, comic: Int) -> Bool {
 }
 
 // Returns the releases that the reader has ticked, in the order in which they did so.
-pub fn State.history(self, reader: Reader) -> List<FinishedRelease> {
+pub fn State.finished_in_order(self, reader: Reader) -> List<FinishedRelease> {
   @finished_releases(reader.id, reader.comic).sorted_by(it => it.turn)
 }
 
@@ -108,7 +108,7 @@ pub fn VisiblePost.is_by(self, reader: Reader) -> Bool { @author_id == reader.id
 pub fn State.visible_posts(self, reader: Reader) -> List<VisiblePost> {
   claim @is_safe_for(reader, result)
   claim if @is_valid() {
-    @have_true_marks(reader, result) and @is_oldest_first(result)
+    @have_true_unlocked_flags(reader, result) and @is_oldest_first(result)
   }
 
   claim if @is_valid() {
@@ -122,7 +122,7 @@ pub fn State.visible_posts(self, reader: Reader) -> List<VisiblePost> {
 pub fn State.visible_in(self, reader: Reader, conversation: Str) -> List<VisiblePost> {
   claim @is_safe_for(reader, result)
   claim if @is_valid() {
-    @have_true_marks(reader, result) and @is_oldest_first(result)
+    @have_true_unlocked_flags(reader, result) and @is_oldest_first(result)
   }
 
   claim if @is_valid() {
@@ -142,7 +142,7 @@ pub fn State.visible_post(self, reader: Reader, id: Str) -> VisiblePost {
     result.id == id and @posts.row(id) is some(post) and result.is_of(post)
   }
 
-  claim if succeeds and @is_valid() { @has_true_mark(reader, result) }
+  claim if succeeds and @is_valid() { @has_true_unlocked_flag(reader, result) }
 
   conversation = @posts.get(id)?.conversation else fail not_visible()
   @visible_in(reader, conversation).first_where(it => it.id == id) else fail not_visible()

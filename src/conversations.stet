@@ -66,16 +66,16 @@ fn authors_of(db: State, visible: [VisiblePost]) -> Map<Text, Text> {
 
 // The page names the posts that it drew, so that one which arrives meanwhile stays unread.
 export mutation mark_read(edit db: State, edit tx: Tx, comic: Int, id: Text, posts: List<Text>) {
-  claim db.differs_only_in_marks(old db)
+  claim db.differs_only_in_read_marks(old db)
   claim if (old db).is_valid() {
     every member: Text, other: Text {
       if member != tx.user_id or (old db).conversation_of(other) != id {
-        db.has_marked(member, other) == (old db).has_marked(member, other)
+        db.has_read_mark(member, other) == (old db).has_read_mark(member, other)
       }
     }
   }
 
-  db.mark_read(tx, db.writer(tx, comic), id, posts)
+  db.add_read_marks_by_id(tx, db.writer(tx, comic), id, posts)
 }
 
 pub fn shown(saved: state.Words) -> Words {

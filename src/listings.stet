@@ -3,7 +3,7 @@
 part of state
 
 fn State.listings_before(self, key: ReleaseKey) -> List<Chapters> {
-  @histories.get(key)?.listings else []
+  @earlier_listings.get(key)?.listings else []
 }
 
 // Adds or corrects a release, or with none, removes it. Nobody's tick is touched.
@@ -17,7 +17,7 @@ pub fn State.set_release(edit self, key: ReleaseKey, release: Release?) {
     earlier.push(Chapters {})
   }
 
-  @histories.put(key, History { listings: earlier })
+  @earlier_listings.put(key, EarlierListings { listings: earlier })
   match release {
     some(now) => @releases.put(key, now)
     none => @releases.remove(key)

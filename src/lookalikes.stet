@@ -13,7 +13,7 @@ pub spec fn State.looks_like(self, other: State, member: Text) -> Bool {
     and identical(@comics, other.comics)
     and identical(@editions, other.editions)
     and identical(@releases, other.releases)
-    and identical(@histories, other.histories)
+    and identical(@earlier_listings, other.earlier_listings)
     and (every key: TickKey {
       if key.0 == member { identical(@ticks.row(key), other.ticks.row(key)) }
     })
@@ -45,7 +45,7 @@ spec fn State.has_same_post(self, other: State, member: Text, id: Text) -> Bool 
     })
     and @reports.row((id, member)) == other.reports.row((id, member))
     and @dismissed.row((id, member)) == other.dismissed.row((id, member))
-    and @has_seen(member, post) == other.has_seen(member, twin)
+    and @has_read_mark(member, id) == other.has_read_mark(member, id)
 }
 
 // An editor is also meant to know who has reported the posts that they can see.
@@ -53,10 +53,6 @@ pub spec fn State.has_same_reporters(self, other: State, member: Text) -> Bool {
   every key: (Text, Text) {
     if @is_shown_to(member, key.0) { @reports.row(key) == other.reports.row(key) }
   }
-}
-
-spec fn State.has_seen(self, member: Text, post: Post) -> Bool {
-  @visits.row((member, post.conversation)) is some(visit) and visit.seen.has(post.number)
 }
 
 // ## Writes

@@ -61,7 +61,7 @@ pub data Post {
   is_edited: Bool = false,
   reports: Map<Who, Reason> = Map(),
   dismissed: Set<Who> = Set(),  // Whose reports were dismissed since its words last changed.
-  seen_by: Set<Who> = Set(),
+  read_by: Set<Who> = Set(),
 }
 
 // Posts and ticks are oldest first, and a post is known by its position.
@@ -111,7 +111,7 @@ fn Model.is_unlocked(self, who: Who, at: Int) -> Bool {
 }
 
 fn Model.is_unread(self, who: Who, at: Int) -> Bool {
-  @can_read(who, at) and @posts[at].author != who and not @posts[at].seen_by.has(who)
+  @can_read(who, at) and @posts[at].author != who and not @posts[at].read_by.has(who)
 }
 
 pub fn Model.reported_for(self, at: Int) -> List<Reason> {
@@ -222,13 +222,13 @@ pub fn Model.apply(edit self, who: Who, action: Action, at: Int, new_id: Text) -
     }
     :open => for other in @positions() {
       if @opening_of(other) == @opening_of(at) and @may_see(who, other) {
-        @posts[other].seen_by.add(who)
+        @posts[other].read_by.add(who)
       }
     }
     :mark_section(edition, section_at) => {
       section = every_section[section_at]
       if not @has_section(edition, section) { return false }
-      for other in @posts_in(who, edition, section) { @posts[other].seen_by.add(who) }
+      for other in @posts_in(who, edition, section) { @posts[other].read_by.add(who) }
     }
     :report(reason) => {
       if not @can_read(who, at) { return false }

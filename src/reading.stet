@@ -22,22 +22,22 @@ pub data Progress {
 
 export query progress(user: User, db: State, comic: Int) -> Progress {
   reader = db.reader(user, comic)
-  history = db.history(reader)
-  last = history.last()?.key
+  in_order = db.finished_in_order(reader)
+  last = in_order.last()?.key
   Progress {
     finished: reader.finished,
-    ticked: history.map(it => Ticked {
+    ticked: in_order.map(it => Ticked {
       id: id_of(it.key),
       unconfirmed: db.release(it.key).chapters.minus(it.chapters),
     }),
     last: last.map(key => named(db, key)),
-    next: next_up(db, history).map(key => named(db, key)),
+    next: next_up(db, in_order).map(key => named(db, key)),
   }
 }
 
-fn next_up(db: State, history: [state.FinishedRelease]) -> ReleaseKey? {
-  last = try history.last()?.key
-  ticked = Set.of(history.map(it => it.key))
+fn next_up(db: State, in_order: [state.FinishedRelease]) -> ReleaseKey? {
+  last = try in_order.last()?.key
+  ticked = Set.of(in_order.map(it => it.key))
   later = db.releases.all().under((last.0, last.1)).after(last).keys()
   later.first_where(key => not ticked.has(key))
 }
@@ -53,12 +53,12 @@ fn named(db: State, key: ReleaseKey) -> NamedRelease {
 // `shown` has the chapters that the reader's screen asked about, or is none to untick the release.
 // If an editor has added a chapter since, that one isn't finished.
 export mutation set_ticked(edit db: State, edit tx: Tx, id: ReleaseId, shown: Chapters?) {
-  claim if succeeds and shown is some(seen) {
-    db.has_ticked_just(old db, tx.user_id, id.comic, [(id.edition, id.number, seen)])
+  claim if succeeds and shown is some(on_screen) {
+    db.has_ticked_just(old db, tx.user_id, id.comic, [(id.edition, id.number, on_screen)])
   }
 
   match shown {
-    some(seen) => db.tick(tx, id.comic, [(id.edition, id.number, seen)])
+    some(on_screen) => db.tick(tx, id.comic, [(id.edition, id.number, on_screen)])
     none => db.untick(tx, id.comic, id.edition, id.number)
   }
 }

@@ -17,12 +17,12 @@ pub State is saved_state.Stored {
       comics: _,
       editions: _,
       releases: _,
-      histories: _,
+      earlier_listings: _,
       last_catalog_id: _,
       ticks: _,
       posts: _,
       words: _,
-      visits: _,
+      read_marks: _,
       reports: _,
       dismissed: _,
     } = after
@@ -104,7 +104,7 @@ fn keep_catalog_rules(before: State, after: State, edit tx: saved_state.Tx) {
   is_same_catalog = after.comics.all_changes(before.comics, (_, _, _) => false)
     and after.editions.all_changes(before.editions, (_, _, _) => false)
     and after.releases.all_changes(before.releases, (_, _, _) => false)
-    and after.histories.all_changes(before.histories, (_, _, _) => false)
+    and after.earlier_listings.all_changes(before.earlier_listings, (_, _, _) => false)
   kept_catalog = tx.keeps_rule("only editors change the catalog", is_editor or is_same_catalog)
   proved require kept_catalog
 }
@@ -123,9 +123,10 @@ fn keep_reading_rules(before: State, after: State, edit tx: saved_state.Tx) {
   kept_listed = tx.keeps_rule("a tick holds only chapters that its release lists", only_listed)
   proved require kept_listed
 
-  only_own_visits = after.visits.all_changes(before.visits, (key, _, _) => key.0 == tx.user_id)
-  kept_visits = tx.keeps_rule("only I can mark a post as read by me", only_own_visits)
-  proved require kept_visits
+  only_own_marks =
+    after.read_marks.all_changes(before.read_marks, (key, _, _) => key.0 == tx.user_id)
+  kept_marks = tx.keeps_rule("only I can mark a post as read by me", only_own_marks)
+  proved require kept_marks
 }
 
 fn keep_authorship_rules(before: State, after: State, edit tx: saved_state.Tx) {
@@ -228,28 +229,28 @@ fn keep_hidden_post_rules(before: State, after: State, edit tx: saved_state.Tx) 
   is_editor = tx.role >= Role.editor.rank()
 
   // An editor may add a chapter that they haven't read, so they only have to see the old post.
-  posts_are_seen = after.posts.all_changes(before.posts, (_, was, now) => {
+  posts_are_visible = after.posts.all_changes(before.posts, (_, was, now) => {
     post = (if is_editor and was is not none { was } else { now }) else return false
     before.has_read_enough(tx.user_id, post)
   })
 
-  tx.guard_rule("I only write a post or a reply that I can see", posts_are_seen)
-  proved require if before.is_valid() and not tx.skips_proof { posts_are_seen }
+  tx.guard_rule("I only write a post or a reply that I can see", posts_are_visible)
+  proved require if before.is_valid() and not tx.skips_proof { posts_are_visible }
 
-  words_are_seen = after.words.all_changes(before.words, (id, _, new_words) => {
+  words_are_visible = after.words.all_changes(before.words, (id, _, new_words) => {
     post = before.posts.get(id) else return true
     (new_words is none and post.author_id == tx.user_id) or before.has_read_enough(tx.user_id, post)
   })
 
-  tx.guard_rule("I can't touch a hidden post's words, except to delete my own", words_are_seen)
-  proved require if before.is_valid() and not tx.skips_proof { words_are_seen }
+  tx.guard_rule("I can't touch a hidden post's words, except to delete my own", words_are_visible)
+  proved require if before.is_valid() and not tx.skips_proof { words_are_visible }
 
-  reports_are_seen = after.reports.all_changes(before.reports, (key, _, _) => {
+  reports_are_visible = after.reports.all_changes(before.reports, (key, _, _) => {
     before.posts.get(key.0) is some(post) and before.has_read_enough(tx.user_id, post)
   })
 
-  tx.guard_rule("I only make or end a report on a post that I can see", reports_are_seen)
-  proved require if before.is_valid() and not tx.skips_proof { reports_are_seen }
+  tx.guard_rule("I only make or end a report on a post that I can see", reports_are_visible)
+  proved require if before.is_valid() and not tx.skips_proof { reports_are_visible }
 }
 
 // ## Their helpers

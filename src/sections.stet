@@ -27,7 +27,7 @@ export query list(user: User, db: State, comic: Int, edition: Int? = none) -> Co
 
 fn chosen_edition(db: State, reader: Reader, asked: Int?) -> Int? {
   if asked is some(id) and db.editions.has((reader.comic, id)) { return id }
-  if db.history(reader).last() is some(last) { return last.key.1 }
+  if db.finished_in_order(reader).last() is some(last) { return last.key.1 }
   db.editions.all().under(reader.comic).keys().first()?.1
 }
 
@@ -102,11 +102,11 @@ export mutation mark_read(edit db: State, edit tx: Tx, comic: Int, edition: Int,
       and (old db).editions.has((comic, edition))
       and (if section is :release(number) { (old db).releases.has((comic, edition, number)) }))
 
-  claim db.differs_only_in_marks(old db)
+  claim db.differs_only_in_read_marks(old db)
   claim if succeeds and (old db).is_valid() and (old db).writer(old tx, comic) returns caller {
     every member: Text, id: Text {
-      db.has_marked(member, id)
-        == ((old db).has_marked(member, id)
+      db.has_read_mark(member, id)
+        == ((old db).has_read_mark(member, id)
           or (member == tx.user_id and places.is_in(old db, caller, edition, section, id)))
     }
   }
@@ -115,7 +115,7 @@ export mutation mark_read(edit db: State, edit tx: Tx, comic: Int, edition: Int,
   claim if (old db).is_valid() {
     every member: Text, id: Text {
       if member != tx.user_id or not (old db).is_shown_to(member, id) {
-        db.has_marked(member, id) == (old db).has_marked(member, id)
+        db.has_read_mark(member, id) == (old db).has_read_mark(member, id)
       }
     }
   }
@@ -127,5 +127,5 @@ export mutation mark_read(edit db: State, edit tx: Tx, comic: Int, edition: Int,
     places.sections_follow_the_rule(db, reader, edition, section)
   }
 
-  db.mark_seen(tx, posts)
+  db.add_read_marks(tx, posts)
 }

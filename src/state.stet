@@ -6,11 +6,11 @@ part listings
 part lookalikes
 part moderating
 part proofs/state
+part read_marks
 part rules
 part structure
 part ticks
 part visibility
-part visits
 part writing
 
 import calls
@@ -62,7 +62,7 @@ pub type ReleaseNumber = Int where 0 <= it <= 999_999, "Enter a number from 0 to
 pub data Release { chapters: Chapters }
 
 // What a release listed before each correction or removal, oldest first.
-data History { listings: List<Chapters> }
+data EarlierListings { listings: List<Chapters> }
 
 // A release's comic, its edition, and its number there.
 pub type ReleaseKey = (Int, Int, Int)
@@ -103,9 +103,11 @@ pub type Body = Text
 // What a post says. Only an opening post has a title.
 pub data Words { title: Title?, body: Body, is_edited: Bool = false }
 
-// The numbers of the posts that a reader has had on their screen, or marked as read. A time
-// wouldn't do, since a reply that has just been unlocked may be years old.
-data Visit { seen: Set<Int> = Set() }
+// The numbers of the posts in one conversation that a reader has read. A time wouldn't do, since a
+// reply that has just been unlocked may be years old.
+data ReadMarks { numbers: Set<Int> = Set() }
+
+ReadMarks is store.Row { numbers as "seen" }
 
 pub type Reason = spoiler | abuse
 
@@ -120,21 +122,25 @@ pub type State {
   pub comics: store.Table<Int, Comic> = store.Table(),
   pub editions: store.Table<(Int, Int), Edition> = store.Table(),  // by comic and id
   pub releases: store.Table<ReleaseKey, Release> = store.Table(),
-  histories: store.Table<ReleaseKey, History> = store.Table(),
+  earlier_listings: store.Table<ReleaseKey, EarlierListings> = store.Table(),
   last_catalog_id: Int = 0,
 
   // The other tables are private to this module, so a query can't read or even count their rows.
   ticks: store.Table<(Text, Int, Int, Int), Tick> = store.Table(),  // by reader and ReleaseKey
   posts: store.Table<Text, Post, store.InMemory, PostIndexes> = store.Table(),  // by id
   words: store.Table<Text, Words> = store.Table(),  // by post id, until it's deleted
-  visits: store.Table<(Text, Text), Visit> = store.Table(),  // by reader and conversation
+  read_marks: store.Table<(Text, Text), ReadMarks> = store.Table(),  // by reader and conversation
   reports: store.Table<(Text, Text), Report> = store.Table(),  // by post id and reporter
 
   // The reports that editors have dismissed since each post's title or text last changed.
   dismissed: store.Table<(Text, Text), Report> = store.Table(),
 }
 
-pub State is store.Tables
+// These are saved under the names that they first had.
+pub State is store.Tables {
+  earlier_listings as "histories"
+  read_marks as "visits"
+}
 
 pub const database = saved_state.Database<State>.new()
 

@@ -86,8 +86,9 @@ test "only editors change the catalog" {
   expect is_allowed("ann", role, db => db.editions.put((1, 2), books)) == is_editor
   volume = Release { chapters: ch("1-80") }
   expect is_allowed("ann", role, db => db.releases.put((1, 2, 1), volume)) == is_editor
-  expect is_allowed("ann", role, db => db.histories.put((1, 2, 1), History { listings: [] }))
-    == is_editor
+  expect is_allowed("ann", role, db => db.earlier_listings.put((1, 2, 1), EarlierListings {
+    listings: [],
+  })) == is_editor
 }
 
 test "only I can tick or untick my reading" {
@@ -143,7 +144,8 @@ test "another member can't delete my post, or add to its chapters" {
 
 test "only I can mark a post as read by me" {
   who = each("ann", "bo")
-  expect is_allowed(who, :admin, db => db.visits.put(("ann", "p"), Visit {})) == (who == "ann")
+  expect is_allowed(who, :admin, db => db.read_marks.put(("ann", "p"), ReadMarks {}))
+    == (who == "ann")
 }
 
 test "an editor can delete my post or add to its chapters, but not take it over" {

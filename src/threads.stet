@@ -24,7 +24,7 @@ pub fn Thread.has_reports(self, db: State) -> Bool {
 }
 
 pub fn Thread.unread(self, db: State, reader: Reader) -> List<Text> {
-  db.unread_among(reader, @posts[0].conversation, @posts)
+  db.unread_in_conversation(reader, @posts[0].conversation, @posts)
 }
 
 // Returns whether one of its posts has all of the `wanted` words, which `text_search.fold` has been

@@ -121,13 +121,13 @@ pub fn State.tick(edit self, tx: saved_state.Tx, comic: Int, shown: [(Int, Int, 
 
   var turn = @ticks.all().under((tx.user_id, comic)).values().map(it => it.turn).max() else 0
   releases = merged(shown)
-  for done, (edition, number, seen) in releases {
+  for done, (edition, number, on_screen) in releases {
     invariant @has_ticked_just(old self, tx.user_id, comic, releases[..done])
 
     key = (copy tx.user_id, comic, edition, number)
     release = @release((comic, edition, number))
     earlier = @listings_before((comic, edition, number))
-    confirmed = release.chapters.within(seen)
+    confirmed = release.chapters.within(on_screen)
     counted = @ticks.get(key).map(it => it.counted_in(release, earlier))
 
     // Repeating a tick, as from a second device, doesn't make it the last one.
@@ -150,7 +150,7 @@ fn merged(shown: [(Int, Int, Chapters)]) -> List<(Int, Int, Chapters)> {
   }
 
   var by_release = Map<(Int, Int), Chapters>()
-  for done, (edition, number, seen) in shown {
+  for done, (edition, number, on_screen) in shown {
     invariant every key: (Int, Int) {
       by_release.has(key) == shown[..done].any(it => it.0 == key.0 and it.1 == key.1)
     }
@@ -160,7 +160,7 @@ fn merged(shown: [(Int, Int, Chapters)]) -> List<(Int, Int, Chapters)> {
         == shown[..done].any(it => it.0 == key.0 and it.1 == key.1 and it.2.has(chapter))
     }
 
-    by_release.get_or_insert((edition, number), Chapters {}).spans.extend(seen.spans)
+    by_release.get_or_insert((edition, number), Chapters {}).spans.extend(on_screen.spans)
   }
 
   by_release.map((key, set) => (key.0, key.1, set))

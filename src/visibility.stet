@@ -37,7 +37,7 @@ fn State.visible_among(self, reader: Reader, ids: [Text]) -> List<VisiblePost> {
     }
   }
 
-  claim if @is_valid() { @have_true_marks(reader, result) }
+  claim if @is_valid() { @have_true_unlocked_flags(reader, result) }
   claim every visible in result { ids.has(visible.id) }
   claim if @is_valid() and @are_in_order(ids) { @is_oldest_first(result) }
   claim if @is_valid() and @are_in_order(ids) and @has_every_parent(ids) {
@@ -56,7 +56,7 @@ fn State.visible_among(self, reader: Reader, ids: [Text]) -> List<VisiblePost> {
     }
 
     invariant if @is_valid() {
-      every _, visible in shown { @has_true_mark(reader, visible) }
+      every _, visible in shown { @has_true_unlocked_flag(reader, visible) }
     }
 
     invariant if @is_valid() and @are_in_order(ids) and @has_every_parent(ids) {
@@ -113,13 +113,13 @@ spec fn VisiblePost.is_of(self, post: Post) -> Bool {
     and @written_at == post.written_at
 }
 
-spec fn State.have_true_marks(self, reader: Reader, shown: [VisiblePost]) -> Bool {
-  every visible in shown { @has_true_mark(reader, visible) }
+spec fn State.have_true_unlocked_flags(self, reader: Reader, shown: [VisiblePost]) -> Bool {
+  every visible in shown { @has_true_unlocked_flag(reader, visible) }
 }
 
-// The post is marked as unlocked if, and only if, it depends on a chapter that the reader only has
+// The post `is_unlocked` if, and only if, it depends on a chapter that the reader only has
 // from their last release.
-spec fn State.has_true_mark(self, reader: Reader, visible: VisiblePost) -> Bool {
+spec fn State.has_true_unlocked_flag(self, reader: Reader, visible: VisiblePost) -> Bool {
   visible.is_unlocked == (any chapter: Chapter {
     @depends_on(visible.id, chapter) and not reader.finished_before.has(chapter)
   })

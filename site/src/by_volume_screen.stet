@@ -24,7 +24,7 @@ view ByVolumeScreen(
   live found = await Server.sections.list(comic, @edition)
 
   <title>"By volume · {@listed.comic.title}"</title>
-  <ComicHeader of={@listed} section={:by_volume}/>
+  <ComicHeader of={@listed} tab={:by_volume}/>
   <div class="with-aside color-{@listed.comic.color.name}">
     <div class="stack">
       <ShortReading of={@listed} progress={@progress}/>

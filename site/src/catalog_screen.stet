@@ -15,7 +15,7 @@ view CatalogScreen(comic: Int, edit edition: Int? = none) at "/comics/{comic}/ca
   var is_adding = false
 
   <title>"Catalog · {@listed.comic.title}"</title>
-  <ComicHeader of={@listed} section={:catalog}/>
+  <ComicHeader of={@listed} tab={:catalog}/>
   if not @is_editor {
     <p class="alert">"Only editors can change the catalog."</p>
     return

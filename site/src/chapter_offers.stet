@@ -50,14 +50,14 @@ fn offer(set: Chapters, name: Str) -> Offer {
 type Typed =
   | blank
   | chapters(Chapters)  // "5" means chapter 5, and not some volume that has a 5 in it.
-  | side_story_mark     // A lone "S" begins a side story, though "All of it so far" has an S too.
+  | side_story_start    // A lone "S" begins a side story, though "All of it so far" has an S too.
   | name
 
 fn kind_of(typed: Str) -> Typed {
   if chapters_typed(typed) is some(set) and not set.is_empty() { return :chapters(set) }
   word = unicode.trim(typed)
   if word.is_empty() { return :blank }
-  if word.equals_no_case_ascii("s") { :side_story_mark } else { :name }
+  if word.equals_no_case_ascii("s") { :side_story_start } else { :name }
 }
 
 // This also reads "ch. 5" and "side story 1", since the page shows chapters that way.
@@ -77,7 +77,7 @@ pub fn rows_for(offers: [Offer], typed: Str, chips: [Text]) -> List<Option> {
       value = notation.write(set)
       if chips.has(value) { [] } else { [Option { value, label: notation.describe(set) }] }
     }
-    :side_story_mark => []
+    :side_story_start => []
     :name => named_by(typed, offers, chips)
   }
 }

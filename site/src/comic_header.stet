@@ -3,9 +3,9 @@ import icons { Icon }
 import ../../src/account
 import ../../src/catalog { Catalog }
 
-pub type Section = talk | by_volume | shelf | catalog
+pub type ComicTab = talk | by_volume | shelf | catalog
 
-pub view ComicHeader(of: Catalog, section: Section) {
+pub view ComicHeader(of: Catalog, tab: ComicTab) {
   live is_editor = Server.account.is_editor()
 
   <div class="banner panel">
@@ -14,20 +14,20 @@ pub view ComicHeader(of: Catalog, section: Section) {
       if not of.comic.blurb.is_blank() { <p>{of.comic.blurb}</p> }
     </div>
     <nav aria-label="This comic">
-      <a href="/comics/{of.id}" aria-current={if section is :talk { "page" }}>
+      <a href="/comics/{of.id}" aria-current={if tab is :talk { "page" }}>
         <Icon name={icons.messages_square}/>
         "Talk"
       </a>
-      <a href="/comics/{of.id}/sections" aria-current={if section is :by_volume { "page" }}>
+      <a href="/comics/{of.id}/sections" aria-current={if tab is :by_volume { "page" }}>
         <Icon name={icons.library}/>
         "By volume"
       </a>
-      <a href="/comics/{of.id}/shelf" aria-current={if section is :shelf { "page" }}>
+      <a href="/comics/{of.id}/shelf" aria-current={if tab is :shelf { "page" }}>
         <Icon name={icons.book_check}/>
         "My shelf"
       </a>
       if @is_editor == true {
-        <a href="/comics/{of.id}/catalog" aria-current={if section is :catalog { "page" }}>
+        <a href="/comics/{of.id}/catalog" aria-current={if tab is :catalog { "page" }}>
           <Icon name={icons.list_ordered}/>
           "Catalog"
         </a>

@@ -75,7 +75,7 @@ view ConversationScreen(
   }
 
   <title>"{@subject} · {@listed.comic.title}"</title>
-  <ComicHeader of={@listed} section={if @origin is none { :talk } else { :by_volume }}/>
+  <ComicHeader of={@listed} tab={if @origin is none { :talk } else { :by_volume }}/>
   <div class="with-aside color-{@listed.comic.color.name}">
     <div class="stack">
       if @origin is some(origin) {

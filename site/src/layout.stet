@@ -28,7 +28,7 @@ pub view Layout(children: view()) {
 pub view Shell(children: view()) in Layout {
   live name = await Server.account.my_name()
   live is_admin = await Server.account.is_admin()
-  live section = router.segments().first() else "comics"
+  live area = router.segments().first() else "comics"
 
   task live { await Server.follow_changes() }
 
@@ -36,17 +36,17 @@ pub view Shell(children: view()) in Layout {
     <header>
       <a class="brand" href="/"><Icon name={icons.message_circle_more}/>"Comic Talk"</a>
       <nav>
-        <a href="/" aria-current={if @section == "comics" { "page" }}>
+        <a href="/" aria-current={if @area == "comics" { "page" }}>
           <Icon name={icons.library_big}/>
           "Comics"
         </a>
         if @is_admin {
-          <a href="/people" aria-current={if @section == "people" { "page" }}>
+          <a href="/people" aria-current={if @area == "people" { "page" }}>
             <Icon name={icons.users}/>
             "People"
           </a>
         }
-        <a href="/account" aria-current={if @section == "account" { "page" }}>
+        <a href="/account" aria-current={if @area == "account" { "page" }}>
           <Icon name={icons.key_round}/>
           "Account"
         </a>

@@ -16,7 +16,7 @@ view NewConversationScreen(comic: Int) at "/comics/{comic}/new" in Shell {
   var draft = Draft<Opening>.blank()
 
   <title>"New conversation · {@listed.comic.title}"</title>
-  <ComicHeader of={@listed} section={:talk}/>
+  <ComicHeader of={@listed} tab={:talk}/>
   <div class="with-aside">
     <form
       class="panel"

@@ -47,7 +47,7 @@ view SectionScreen(
   name = section_names.name(shown, @section)
 
   <title>"{name} · {shown.details.name} · {@listed.comic.title}"</title>
-  <ComicHeader of={@listed} section={:by_volume}/>
+  <ComicHeader of={@listed} tab={:by_volume}/>
   <div class="with-aside color-{@listed.comic.color.name}">
     <div class="stack">
       <ShortReading of={@listed} progress={@progress}/>

@@ -25,7 +25,7 @@ view ShelfScreen(comic: Int, edit edition: Int? = none) at "/comics/{comic}/shel
   var usual_edition = @progress.last?.id.edition
 
   <title>"My shelf · {@listed.comic.title}"</title>
-  <ComicHeader of={@listed} section={:shelf}/>
+  <ComicHeader of={@listed} tab={:shelf}/>
   <div class="with-aside color-{@listed.comic.color.name}">
     <div class="stack">
       <hgroup>

@@ -25,7 +25,7 @@ view TalkScreen(
   live found = await Server.talk.list(comic, @show, @search, @page)
 
   <title>{@listed.comic.title}</title>
-  <ComicHeader of={@listed} section={:talk}/>
+  <ComicHeader of={@listed} tab={:talk}/>
   <div class="with-aside color-{@listed.comic.color.name}">
     <div class="stack">
       <ShortReading of={@listed} progress={@progress}/>

@@ -104,8 +104,12 @@ pub proof fn same_conversations_of(a: State, b: State, reader: Reader, ids: [Tex
 
 proof fn same_lists(a: State, b: State, reader: Reader, xs: [VisiblePost], ys: [VisiblePost]) {
   require a.looks_like(b, reader.id)
-  require a.is_safe_for(reader, xs) and a.have_true_marks(reader, xs) and a.is_oldest_first(xs)
-  require b.is_safe_for(reader, ys) and b.have_true_marks(reader, ys) and b.is_oldest_first(ys)
+  require a.is_safe_for(reader, xs)
+    and a.have_true_unlocked_flags(reader, xs)
+    and a.is_oldest_first(xs)
+  require b.is_safe_for(reader, ys)
+    and b.have_true_unlocked_flags(reader, ys)
+    and b.is_oldest_first(ys)
   require every id: Text { has_post(xs, id) == has_post(ys, id) }
   require every x in xs { a.is_shown_to(reader.id, x.id) }
   claim identical(xs, ys) and a.says_the_same(b, reader, xs)
@@ -146,7 +150,7 @@ pub proof fn same_reporters(a: State, b: State, user: User, post: VisiblePost) {
 // No post that's shown can be under the hidden one.
 proof fn stays_shown(a: State, b: State, member: Text, hidden: Text, id: Text) {
   require a.is_valid() and identical(a.ticks, b.ticks) and identical(a.releases, b.releases)
-  require identical(a.histories, b.histories)
+  require identical(a.earlier_listings, b.earlier_listings)
   require every other: Text {
     if other != hidden { identical(a.posts.row(other), b.posts.row(other)) }
   }

@@ -1,8 +1,9 @@
-// Which posts each reader has already had on their screen, or marked as read with their section.
+// Read marks. A post gets a reader's mark once it has been on their screen, or they've marked its
+// section as read. Marks are saved by conversation and by the posts' numbers.
 part of state
 
 // Returns the ids of those of a conversation's posts that are new to the reader.
-pub fn State.unread_among(
+pub fn State.unread_in_conversation(
   self,
   reader: Reader,
   conversation: Str,
@@ -12,9 +13,9 @@ pub fn State.unread_among(
     identical(result, posts.filter(it => @is_unread(reader, it)).map(it => it.id))
   }
 
-  visit = @visits.get((reader.id, conversation)) else Visit {}
+  marks = @read_marks.get((reader.id, conversation)) else ReadMarks {}
   posts.filter_map(it => {
-    if it.is_by(reader) or visit.seen.has(@saved_number(it)) or @is_deleted(it) { return none }
+    if it.is_by(reader) or marks.numbers.has(@saved_number(it)) or @is_deleted(it) { return none }
     it.id
   })
 }
@@ -22,25 +23,24 @@ pub fn State.unread_among(
 pub spec fn State.is_unread(self, reader: Reader, post: VisiblePost) -> Bool {
   not post.is_by(reader)
     and @words.row(post.id) is not none
-    and not (@visits.row((reader.id, post.conversation)) is some(visit)
-      and visit.seen.has(@number_of(post.id)))
+    and not @has_read_mark_by_number((reader.id, post.conversation), @number_of(post.id))
 }
 
 // An id that's hidden is ignored, just as one that doesn't exist is.
-pub fn State.mark_read(
+pub fn State.add_read_marks_by_id(
   edit self,
   tx: saved_state.Tx,
   reader: Reader,
   conversation: Str,
   ids: [Text],
 ) {
-  claim @differs_only_in_marks(old self)
+  claim @differs_only_in_read_marks(old self)
 
   // Whatever ids are sent, a post that's only linked from this conversation stays as it was.
   claim if (old self).is_valid() {
     every member: Text, id: Text {
-      @has_marked(member, id)
-        == ((old self).has_marked(member, id)
+      @has_read_mark(member, id)
+        == ((old self).has_read_mark(member, id)
           or (member == tx.user_id
             and ids.has(id)
             and (old self).may_see(reader, id)
@@ -49,32 +49,32 @@ pub fn State.mark_read(
   }
 
   named = Set.of(ids)
-  @mark_seen(tx, @visible_in(reader, conversation).filter(it => named.has(it.id)))
+  @add_read_marks(tx, @visible_in(reader, conversation).filter(it => named.has(it.id)))
 }
 
 // Marks the posts as read by the caller. It saves each conversation's marks once, if any is new.
-pub fn State.mark_seen(edit self, tx: saved_state.Tx, posts: [VisiblePost]) {
-  claim @differs_only_in_marks(old self)
+pub fn State.add_read_marks(edit self, tx: saved_state.Tx, posts: [VisiblePost]) {
+  claim @differs_only_in_read_marks(old self)
   claim if (old self).is_valid() and posts.all(it => (old self).has_saved_post(it)) {
     every member: Text, id: Text {
-      @has_marked(member, id)
-        == ((old self).has_marked(member, id) or (member == tx.user_id and has_post(posts, id)))
+      @has_read_mark(member, id)
+        == ((old self).has_read_mark(member, id) or (member == tx.user_id and has_post(posts, id)))
     }
   }
 
   grouped = @numbers_by_conversation(posts)
   for conversation, numbers in grouped {
-    invariant @differs_only_in_marks(old self)
+    invariant @differs_only_in_read_marks(old self)
     invariant every key: (Text, Text), number: Int {
-      @has_number(key, number)
-        == ((old self).has_number(key, number)
+      @has_read_mark_by_number(key, number)
+        == ((old self).has_read_mark_by_number(key, number)
           or (key.0 == tx.user_id
             and not _rest.has(key.1)
             and grouped.get(key.1) is some(done)
             and done.has(number)))
     }
 
-    @add_to_visit(tx, conversation, numbers)
+    @add_read_marks_by_number(tx, conversation, numbers)
   }
 
   prove every id: Text {
@@ -90,26 +90,31 @@ pub fn State.mark_seen(edit self, tx: saved_state.Tx, posts: [VisiblePost]) {
   }
 }
 
-fn State.add_to_visit(edit self, tx: saved_state.Tx, conversation: Text, numbers: [Int]) {
-  claim @differs_only_in_marks(old self)
+fn State.add_read_marks_by_number(
+  edit self,
+  tx: saved_state.Tx,
+  conversation: Text,
+  numbers: [Int],
+) {
+  claim @differs_only_in_read_marks(old self)
   claim every key: (Text, Text), number: Int {
-    @has_number(key, number)
-      == ((old self).has_number(key, number)
+    @has_read_mark_by_number(key, number)
+      == ((old self).has_read_mark_by_number(key, number)
         or (key.0 == tx.user_id and key.1 == conversation and numbers.has(number)))
   }
 
-  var visit = @visits.get((tx.user_id, conversation)) else Visit {}
-  if numbers.all(it => visit.seen.has(it)) { return }
-  spec was = visit.seen
+  var marks = @read_marks.get((tx.user_id, conversation)) else ReadMarks {}
+  if numbers.all(it => marks.numbers.has(it)) { return }
+  spec was = marks.numbers
   for done, number in numbers {
     invariant every other: Int {
-      visit.seen.has(other) == (was.has(other) or numbers[..done].has(other))
+      marks.numbers.has(other) == (was.has(other) or numbers[..done].has(other))
     }
 
-    visit.seen.add(number)
+    marks.numbers.add(number)
   }
 
-  @visits.put((tx.user_id, conversation), visit)
+  @read_marks.put((tx.user_id, conversation), marks)
 }
 
 fn State.numbers_by_conversation(self, posts: [VisiblePost]) -> Map<Text, List<Int>> {
@@ -131,16 +136,18 @@ fn State.numbers_by_conversation(self, posts: [VisiblePost]) -> Map<Text, List<I
   numbers
 }
 
-pub spec fn State.has_marked(self, member: Text, id: Text) -> Bool {
-  @posts.row(id) is some(post) and @has_seen(member, post)
+pub spec fn State.has_read_mark(self, member: Text, id: Text) -> Bool {
+  @posts.row(id) is some(post)
+    and @has_read_mark_by_number((member, post.conversation), post.number)
 }
 
-spec fn State.has_number(self, key: (Text, Text), number: Int) -> Bool {
-  @visits.row(key) is some(visit) and visit.seen.has(number)
+// `key` is the reader and the conversation.
+spec fn State.has_read_mark_by_number(self, key: (Text, Text), number: Int) -> Bool {
+  @read_marks.row(key) is some(marks) and marks.numbers.has(number)
 }
 
-pub spec fn State.differs_only_in_marks(self, was: State) -> Bool {
-  identical(self, State { ..was, visits: @visits })
+pub spec fn State.differs_only_in_read_marks(self, was: State) -> Bool {
+  identical(self, State { ..was, read_marks: @read_marks })
 }
 
 fn State.saved_number(self, visible: VisiblePost) -> Int {
