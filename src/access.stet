@@ -290,7 +290,7 @@ pub fn State.post_to_revise(self, reader: Reader, id: Str) -> VisiblePost {
 
 // What an author may know of a post that's hidden from them: enough to pick it out and delete it.
 // It leaves out what the post inherits, since that comes from other people's.
-pub data OwnHiddenPost { id: Text, written_at: Moment, gives_away: Chapters }
+pub data OwnHiddenPost { key id: Text, written_at: Moment, gives_away: Chapters }
 
 pub fn State.own_hidden_posts(self, reader: Reader) -> List<OwnHiddenPost> {
   claim every own in result {

@@ -9,9 +9,8 @@ import ../share/notation { ch }
 import ../share/placing { Section }
 import ./conversations
 import ./links { Link }
-import ./posts { HiddenPost }
 import ./sections { Row }
-import ./state { Reason }
+import ./state { OwnHiddenPost, Reason }
 import ./talk { Preview, Summary }
 import ./unlocked { Gain }
 
@@ -397,11 +396,15 @@ pub fn Model.needs_of(self, id: Str) -> Needs {
   Needs { chapters: chapters_of(@needs(at)), is_inherited }
 }
 
-pub fn Model.own_hidden(self, who: Who) -> List<HiddenPost> {
+pub fn Model.own_hidden(self, who: Who) -> List<OwnHiddenPost> {
   @positions().filter_map(at => {
     post = @posts[at]
     if post.author != who or post.body is none or @may_see(who, at) { return none }
-    HiddenPost { id: post.id, written_at: written_at(at), gives_away: chapters_of(post.chapters) }
+    OwnHiddenPost {
+      id: post.id,
+      written_at: written_at(at),
+      gives_away: chapters_of(post.chapters),
+    }
   })
 }
 

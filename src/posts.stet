@@ -5,7 +5,7 @@ import server/backend { After, Tx, User }
 import server/rate
 import ../share/chapters { Chapters }
 import ../share/notation
-import ./state { State, Words }
+import ./state { OwnHiddenPost, State, Words }
 
 pub type Title = state.Title
 pub type Body = state.Body
@@ -76,13 +76,10 @@ export mutation delete(edit db: State, edit tx: Tx, id: Text) {
   db.delete_own_post(tx, id)
 }
 
-pub data HiddenPost { key id: Text, written_at: Moment, gives_away: Chapters }
-
 // A member's own post is hidden if they untick a release, or if chapters are added to it or above
 // it.
-export query own_hidden(user: User, db: State, comic: Int) -> List<HiddenPost> {
-  hidden = db.own_hidden_posts(db.reader(user, comic))
-  hidden.map(it => HiddenPost { id: it.id, written_at: it.written_at, gives_away: it.gives_away })
+export query own_hidden(user: User, db: State, comic: Int) -> List<OwnHiddenPost> {
+  db.own_hidden_posts(db.reader(user, comic))
 }
 
 pub fn declared(picked: [Text]) -> Chapters {

@@ -40,10 +40,10 @@ pub fn Thread.mentions(self, db: State, wanted: [Str]) -> Bool {
 
 // Returns the comic's conversations, starting with the one that has the newest post.
 pub fn of_comic(db: State, reader: Reader) -> List<Thread> {
-  grouped(without_dead_ends(db, db.visible_posts(reader)))
+  newest_first(without_dead_ends(db, db.visible_posts(reader)))
 }
 
-fn grouped(posts: [VisiblePost]) -> List<Thread> {
+fn newest_first(posts: [VisiblePost]) -> List<Thread> {
   claim every thread in result { thread.opening_elsewhere is none }
   claim every thread in result {
     every post in thread.posts {
@@ -51,16 +51,7 @@ fn grouped(posts: [VisiblePost]) -> List<Thread> {
     }
   }
 
-  var newest_first = Map<Text, List<VisiblePost>>()
-  for post in posts.reversed() {
-    invariant every conversation, group in newest_first {
-      every it in group { posts.has(it) and it.conversation == conversation }
-    }
-
-    newest_first.get_or_insert(post.conversation, []).push(post)
-  }
-
-  newest_first.map((_, group) => Thread { posts: group.reversed() })
+  by_conversation(posts.reversed()).map((_, group) => Thread { posts: group.reversed() })
 }
 
 // Returns the conversations that `chosen` are in, with only those posts, by the first in each.
@@ -74,26 +65,28 @@ pub fn cut_down_to(chosen: [VisiblePost], visible: [VisiblePost]) -> List<Thread
   }
 
   openings = Map.of(visible.filter(it => it.parent is none), it => (copy it.id, copy it))
-  var oldest_first = Map<Text, List<VisiblePost>>()
-  for post in chosen {
-    invariant every conversation, group in oldest_first {
-      every it in group { chosen.has(it) and it.conversation == conversation }
-    }
-
-    oldest_first.get_or_insert(post.conversation, []).push(post)
-  }
-
-  oldest_first.map((id, posts) => {
+  by_conversation(chosen).map((id, posts) => {
     if posts[0].parent is none { return Thread { posts } }
     opening = openings.get(id) else panic("a reply is only visible with its opening")
     Thread { posts, opening_elsewhere: opening }
   })
 }
 
+// Keeps the posts in their order, and has the conversations in the order of their first.
+fn by_conversation(posts: [VisiblePost]) -> Map<Text, List<VisiblePost>> {
+  claim every conversation, group in result {
+    every it in group { posts.has(it) and it.conversation == conversation }
+  }
+
+  var groups = Map<Text, List<VisiblePost>>()
+  for post in posts { groups.get_or_insert(post.conversation, []).push(post) }
+  groups
+}
+
 // Returns the ids of those of the posts that are new to the reader. It goes by conversation, since
 // each one's read marks are fetched whole.
 pub fn unread_among(db: State, reader: Reader, posts: [VisiblePost]) -> List<Text> {
-  grouped(posts).map(thread => thread.unread(db, reader)).flat_map(ids => ids)
+  newest_first(posts).map(thread => thread.unread(db, reader)).flat_map(ids => ids)
 }
 
 pub fn one(db: State, reader: Reader, id: Str) -> Thread {

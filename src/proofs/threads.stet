@@ -51,7 +51,7 @@ pub proof fn same_unread(a: State, b: State, reader: Reader, posts: [VisiblePost
     identical(x, y)
   }
 
-  if grouped(posts) returns all {
+  if newest_first(posts) returns all {
     prove every thread in all {
       if thread.unread(a, reader) returns x and thread.unread(b, reader) returns y {
         identical(x, y)
