@@ -1,5 +1,6 @@
-// Who may see and do what. Queries and mutations get their rows from these functions, and don't
-// test the caller themselves.
+// Who may see and do what. Queries and mutations only get posts and ticks through this module. The
+// catalog's tables are public, so each mutation that changes them has to call `check_editor`
+// itself.
 part of state
 
 // ## The catalog
