@@ -1,6 +1,8 @@
 @import "stet/look";
 
-/* The build works out the page's colors from this one. A screen's own styles are beside its code. */
+/* This sheet has what several screens share. A screen's own styles are beside its code. */
+
+/* The build works out the page's colors from this one. */
 @palette { color: #c9302c; gray: warm }
 
 :root {
@@ -15,7 +17,6 @@
 
 h1, .brand, .cover h2 { font-weight: 900; font-style: italic; letter-spacing: -0.02em }
 h1, h2, h3 { overflow-wrap: anywhere }
-.shell > header { border-bottom: var(--outline) }
 
 /* A comic's panel, and the printed dots of its cover. */
 .panel {
@@ -49,28 +50,13 @@ h1, h2, h3 { overflow-wrap: anywhere }
 
 .back { display: flex; gap: 0.35rem; align-items: center; width: fit-content; font-size: 0.9rem; text-decoration: none }
 .subject { margin: 0; font-size: 1.7rem; font-weight: 900; line-height: 1.15 }
-.needs { max-width: 100%; height: auto; white-space: normal }
-.unlocked { background: var(--highlight); color: #1c1917 }
 [role=tablist] { flex-wrap: wrap; row-gap: 0 }
 
 .with-aside { display: grid; grid-template-columns: minmax(0, 1fr) 19rem; gap: 2rem; align-items: start }
 .with-aside > aside h2 { margin: 0 }
-.short-reading { display: none; justify-content: space-between; padding-block: 0.6rem }
-.short-reading p { margin: 0 }
-.short-reading a { font-weight: 700 }
 
 @media (width < 56rem) {
   .with-aside { grid-template-columns: minmax(0, 1fr); gap: 1.5rem }
-  .short-reading { display: flex }
 }
 
-textarea.tall { min-height: 9rem }
 .short-form { max-width: 28rem }
-
-.sign-in { width: 100%; max-width: 24rem; margin-inline: auto; border: var(--outline) }
-.signed-out { visibility: hidden }
-.sign-in-again { width: 26rem; border: 0; background: none; box-shadow: none }
-.sign-in-again[open] { display: grid; gap: 1rem }
-.sign-in-again > .row { order: -1 }
-.sign-in-again::backdrop { background: var(--background) }
-fieldset[name=code] { display: contents }

@@ -1,0 +1,2 @@
+.shell > header { border-bottom: var(--outline) }
+.signed-out { visibility: hidden }

@@ -1,0 +1,1 @@
+textarea.tall { min-height: 9rem }
