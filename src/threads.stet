@@ -73,13 +73,13 @@ pub fn cut_down_to(chosen: [VisiblePost], visible: [VisiblePost]) -> List<Thread
 }
 
 // Keeps the posts in their order, and has the conversations in the order of their first.
-fn by_conversation(posts: [VisiblePost]) -> Map<Text, List<VisiblePost>> {
+fn by_conversation(take posts: List<VisiblePost>) -> Map<Text, List<VisiblePost>> {
   claim every conversation, group in result {
-    every it in group { posts.has(it) and it.conversation == conversation }
+    every it in group { (old posts).has(it) and it.conversation == conversation }
   }
 
   var groups = Map<Text, List<VisiblePost>>()
-  for post in posts { groups.get_or_insert(post.conversation, []).push(post) }
+  for post in take posts { groups.get_or_insert(post.conversation, []).push(post) }
   groups
 }
 
