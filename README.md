@@ -7,18 +7,38 @@ A link stands for the address up to the last letter or digit of its id. It takes
 NOTES.md has the other rules, who may do what, and the open questions.
 
 ## Limits
-- A member can write 500 posts and send 30 reports in 24 hours. Editors have neither limit, and a restart clears the counts. Anyone may join, so someone with many email addresses can still fill the server, or fold many posts.
-- Case, invisible characters and extra spaces don't make a name different. Other names that look alike, as with letters from two alphabets, still count as different, and an older account keeps a name that would now be refused.
-- Nothing limits how often a member reads. A conversation is sent whole, so a very long one is slow to load.
-- Nobody can take a chapter off a post. A wrong one hides the post and its replies from everyone who hasn't finished it, and if it leaves the catalog, no editor can reach them.
+### Writing and moderating
+- A member can send 500 posts and 30 reports in 24 hours. Those that are refused for a hidden post or an unread chapter count too, and so does changing a report's reason. Taking a report back is never limited, and doesn't give it back. Editors have neither limit, and a restart clears the counts.
+- Anyone may join, so someone with many email addresses can still fill the server, or fold many posts.
+- Names that only look alike, as with letters from two alphabets, count as different.
+- A comma always separates chapters, so an author who types "1,105" for 1105 declares chapters 1 and 105, and can spoil a reader.
+- Nobody can take a chapter off a post. A wrong one, even an editor's, hides the post and its replies from everyone who hasn't finished it.
+- Correcting a mistyped volume can hide its talk from everyone, since no editor can reach a post whose chapter has left the catalog. The dialog doesn't warn of that.
 - An author can't read their own post while it's hidden from them, but can delete it.
+- An author who mends a reported post by adding a chapter can leave it folded. If neither the reporter nor any editor has read that far, nobody can end the report, and no editor is told of it.
 - Words that can't be put back in a form, such as an unsaved edit after a reload, are only quoted for copying. The quote has the last text that was typed in the chapter field, and not its chips.
-- A comma always separates chapters, so an author who types "1,105" for 1105 declares chapters 1 and 105.
 - An issue counts as a volume when the board says what was unlocked, and a chapter that's added to either has to be confirmed by each reader.
+
+### Links
+- Deleting a reply closes its conversation for whoever is at that reply's address, even its author. A reply that they were typing there can't be sent.
+- An address that was copied under another of the board's names is only a link if that name is in HOSTS, and its writer isn't told. With no HOSTS, a visit's first screen shows addresses as typed until the page's script has come.
+
+### Known bugs
+- A reply's address may not scroll to the reply for someone who has to sign in first, or who comes Back to it after ticking its chapters. The conversation is still marked as read.
+- A title that has a direction control, or is in a right-to-left script, can reorder the words around a link to it.
+- An unsent reply only comes back at the address where it was typed, and not at another of the same conversation. Moving between those addresses also loses the "New" labels.
+- A post's address inside another site's is drawn as a link if a character such as `*` or `,` comes before it, as in `https://web.archive.org/web/*/…`.
+- Pasting "ch. 1–3, 5", which is how the page writes chapters, gives "ch. 1–3 (not a chapter)" and is refused.
+- If two editors add the same issue at once, the second form's number can move on with no message, so the issue is saved under two numbers.
+- The next page of a list of conversations opens at its end.
+- A long name with no spaces makes the Talk list too wide for a phone.
+
+### Speed
+- Nothing limits how often a member reads. A conversation is sent whole, so a link into a long one is slow: it took about 2 s to reach the reply with 500 posts, and 8 s with 5,000.
 - Someone who times the server's replies can tell roughly how many posts they aren't shown, since 20,000 hidden ones add about 9 ms. Each list walks all of a comic's posts, which took about 50 ms with 20,000 visible ones, and 330 ms with 100,000.
-- Sections are worked out for each request. With 1,100 issues and 15,000 posts, listing, opening or marking one took 30 to 110 ms, and searching one that had all of those posts, at their longest, took 170 ms. It also grows with the chapters that posts declare: with every post declaring all 20,000 that there can be, it took about 300 ms.
+- Sections are worked out for each request. With 1,100 issues and 15,000 posts, listing, opening or marking one took 30 to 110 ms. With every post declaring all 20,000 chapters that there can be, it took about 300 ms.
+- Searching a section of 15,000 full-length posts took 170 ms in English, but about 550 ms in Russian, which misses the aim of a fifth of a second.
 - Links are worked out for each request too, from the conversations that they lead to. One link into a conversation of 5,000 posts took about 20 ms, and a conversation with 15,000 different links took about 100 ms.
-- An address that was copied under another of the board's names is only a link if that name is in HOSTS. With no HOSTS, a visit's first screen shows addresses as typed until the page's script has come.
 
 ## Starting it
 It's written in Stet, and its tests and `stet run --watch` need Node 22.15 or later.
