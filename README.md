@@ -1,14 +1,73 @@
 # Comic Talk Without Spoilers
 
-A discussion board that shows each reader only the talk that their own reading allows. Editors record which chapters each issue or volume contains. Readers tick off what they've finished, in the magazine, the books or a translation, and see which conversations their last volume unlocked. Someone who comes late can go through the talk volume by volume, in any edition. Authors declare the chapters that a post gives away, and are told when each edition's readers will see it. If one declares too little, a reader can report it, and an editor adds the chapters. Every post has an address to copy, which becomes a link in another post for those who can see it.
+This is a discussion board for comics, which shows each reader only the talk that their own reading allows. It's for people who follow one comic in different ways, such as the weekly magazine, the collected books or a translation.
 
-A link stands for the address up to the last letter or digit of its id. It takes in a query only in the form that the board itself writes, such as `?edition=2&section=1&show=everything&search=&page=1`, up to the last digit of the page number. Whatever follows is the writer's text, even another query or a fragment.
+Editors record which chapters each issue or volume contains, and readers tick off the ones that they've finished. Whoever writes a post says which chapters it gives away. The board hides that post and its replies until you've finished those chapters, in any edition, and then tells you what your last volume unlocked.
 
-NOTES.md has the other rules, who may do what, and the open questions.
+Someone who comes late can go through the talk volume by volume. Every post has an address to copy, which becomes a link in another post. If a post declares too little, a reader can report it, and an editor adds the chapters.
+
+The main rule is proved: the server only fetches a post for you once you've finished all that it needs, and a hidden post changes no preview or count. The page is only tested, and so is most of what the previews and counts say. [The details](#whats-proved-and-whats-only-tested) and [the limits](#limits) are below, and NOTES.md has the rest of the rules.
+
+## Try it
+You need Stet. Start the server from this folder, which makes an admin and saves everything in data/.
+
+    ADMIN_EMAIL=you@example.com ADMIN_PASSWORD=a-long-password stet run
+
+First, list a comic and write about it.
+
+1. Open http://127.0.0.1:8080, and sign in as `you@example.com` with `a-long-password`.
+2. Press "Add a comic", type `Tidewalker` as its title, and press "Add comic".
+3. Press "Add an edition", name it `Books`, choose the format "Collected books", and press "Add edition".
+4. Type `1-8` under "Chapters" and `4` under "Chapters in each", and press "Add". That lists two volumes.
+5. Open "My shelf" and tick Volume 1, since you can only write about what you've finished.
+6. Open "Talk", and press "Start a conversation". Give it the title `Harbor` and the text `It burns down!`. Type `2` under "What it gives away", press Enter, and press "Post".
+
+Then come back as a second member.
+
+7. Press "Sign out", and then "Create an account". Fill in `bo@example.com`, `Bo` and `another-password`, and press "Join".
+8. No mail is sent, so look in the server's terminal for "Your code to join". Type the code from the next line under "Code", and press "Join" again.
+9. Open Tidewalker. It says "No conversations for you yet", since Bo hasn't read chapter 2.
+10. Open "My shelf", and tick Volume 1. It says "Volume 1 of Books unlocked 1 conversation."
+11. Press "See what's new", and open Harbor.
+
+An admin can make Bo an editor on the People screen, where any admin can also demote or disable any other.
+
+## What's proved, and what's only tested
+A proof covers every input, and a test only those that it tries. A *release* is an issue or a volume. A *section* has the talk that goes with one release, or is "No spoilers" or "Not in this edition".
+
+### Proved
+- **Who sees a post.** A post is fetched for you if, and only if, you've finished its chapters and those of every post above it. Posts are fetched oldest first. One is shown as unlocked exactly when it needs a chapter that you didn't have before your last release.
+- **Previews and counts.** What you're sent, or refused, doesn't depend on a post that's hidden from you, on anyone else's ticks or read marks, or on who else had a report dismissed. Unless you're an editor or admin, it doesn't depend on who else made a report either. Writing, editing, deleting, reporting or moderating a post changes none of it for you, if it's hidden from you before and after. That covers the Talk list with any search, tab and page, the sections and their lists, a conversation at any of its addresses, its links, the library, what was unlocked, your progress and the catalog.
+- **Hidden posts can't be touched.** Nobody can reply to, edit, report or moderate a post that they can't see, though an author can delete their own. Looking up a hidden post gives the same refusal as a missing one. The list of your own hidden posts has nobody else's, and gives each one's own date and chapters.
+- **Ticks.** Ticking a release adds just the chapters that it lists and that the page says were on your screen. It takes none back, and changes no other tick. You've finished a chapter exactly when you ticked a release with it, in any edition, and that release has listed it ever since. No change to the catalog finishes a chapter for you, except putting back a removed release whose chapters counted then.
+- **Writing.** The step that saves a post accepts it exactly when you've finished the chapters that it declares and, for a reply, can see its parent, which isn't deleted. It's saved with those chapters and that parent. A conversation only has no chapters if you said "Nothing". An editor who adds chapters adds just those, and deleting a post removes its words.
+- **Labels.** Given a conversation's posts in order, a post's label has its own chapters and those of every post above it, at any depth. A reply has no label exactly when it adds nothing to its parent's.
+- **Sections.** In each edition, every undeleted post that you can see is in exactly one section: the first by which the edition has listed all that the post needs. That's never before its parent's section, nor a release that isn't listed. Just those posts are picked out for a section, oldest first.
+- **Read marks.** Marking a section as read marks just those of its posts that you can see, and is only refused if its comic, edition or release isn't in the catalog. Marking a conversation marks nothing outside it. Both mark only for you, and change nothing else.
+- **Addresses and links.** Looking up an undeleted post that you can see gives its conversation, with that very post in it. A hidden post or a deleted reply is refused. You're only sent links to posts that you can see. Cutting a text into addresses and the words between them loses nothing.
+- **Who may change what.** Only editors and admins change the catalog, and only an admin sets another's name. Nobody ticks, marks as read, posts or reports from another's account. Only its author changes a post's words, and only they or an editor can delete them or add chapters. Only its reporter or an editor ends a report.
+- **Reports.** Dismissing ends just that post's open reports. Those reporters can't report it again unless its title or text changes.
+- **Names.** No account gets a new name that another has, or "Admin", apart from an admin who is added at startup. No new name compares as empty, or has a direction control. This proof shares the code that compares names and finds those controls.
+- **What stays.** Nothing takes a chapter off a post, moves a post or puts back deleted words. Every reply is in its parent's conversation and comes after it, and an opening post starts its own.
+
+Several proofs rest on that last sentence, so a new version of the server also checks it on all of the saved posts, and won't start if it's false. The rules in src/rules.stet are checked at each save as well, apart from the one that the catalog finishes no chapter, which is only proved. The proofs take the store's word for its tables and indexes, trust sign-in to say who is calling and in what role, and say nothing of a call that panics.
+
+### Only tested
+- **The page.** Scenes test what it sends and how it draws the answers, including the example above. They cover "Copy link", and scrolling to a reply and highlighting it. No test can make a browser refuse to copy, so the box that then shows the address was only tried by hand.
+- **The chapter field.** site/src/chapter_picker.tests takes generated steps in it, and then presses Enter or leaves the page. A form has to declare just what was typed or picked, and a draft has to keep that.
+- **Whether the answers are right and complete.** That means previews, counts, order, search, filters, unread marks, which release was last and what you had before it, the order and chapters that labels are made from, and a section's row, cards, "Previous" and "Next". src/routes.tests takes generated steps both in the real exports and in a plain model, and compares the replies and what's refused. It has one comic and three members. It leaves out paging, the daily limits, and the count and names of reports that editors are shown, which have scenes.
+- **Other ways to learn a secret.** The replies to writes, new posts' ids, the list of one's own hidden posts and the account routes mustn't give away a hidden post, another's ticks or who made a report. src/visibility.tests plays four scenes with a secret and without it, and compares all that the server sends. Another test checks that an open page is sent nothing when a hidden post is saved.
+- **Whether the proof about previews leaves a query out.** test/queries_are_private.py fails for one that's neither in src/privacy.stet nor among its six exceptions, each of which has a reason.
+- **Ticks and the catalog.** Tests cover unticking, and which chapters a corrected or restored release keeps. src/catalog.tests generates runs of releases, with and without repeats, which have to get the chapters typed, in that order.
+- **Writing.** Tests cover the steps before a post is saved: reading the typed chapters, the daily limit, and passing on your words and edits. They also check that an editor can only add a listed chapter.
+- **Links.** Tests cover where an address starts and ends, and so that a link takes the place of nothing else. They check that each address which should be a link is one, and what it reads.
+- **Reports.** Tests check that a report is saved or taken back, and that a dismissed one can be made again once the post has changed.
+- **Accounts and names.** Tests cover joining and signing in, and that only admins give roles and disable accounts. They check how names are compared, that every direction control is found, and that a free name is accepted.
+- **Speed and memory.** test/large_board.py checks that the built server's sections answer within a fifth of a second, at the best of ten calls, with posts of 500 English characters. src/memory.tests checks that the lists' memory doesn't grow with the chapters that posts declare or inherit.
 
 ## Limits
 ### Writing and moderating
-- A member can send 500 posts and 30 reports in 24 hours. Those that are refused for a hidden post or an unread chapter count too, and so does changing a report's reason. Taking a report back is never limited, and doesn't give it back. Editors have neither limit, and a restart clears the counts.
+- A member can send 500 posts and 30 reports in 24 hours. A post that's refused for what they haven't read counts too, and so does a refused report or a change of reason. Taking a report back is never limited, and doesn't give it back. Editors have neither limit, and a restart clears the counts.
 - Anyone may join, so someone with many email addresses can still fill the server, or fold many posts.
 - Names that only look alike, as with letters from two alphabets, count as different.
 - A comma always separates chapters, so an author who types "1,105" for 1105 declares chapters 1 and 105, and can spoil a reader.
@@ -20,6 +79,7 @@ NOTES.md has the other rules, who may do what, and the open questions.
 - An issue counts as a volume when the board says what was unlocked, and a chapter that's added to either has to be confirmed by each reader.
 
 ### Links
+- A link stands for the address up to the last letter or digit of its id. It takes in a query only in the form that the board itself writes, such as `?edition=2&section=1&show=everything&search=&page=1`, up to the last digit of the page number. Whatever follows is the writer's text, even another query or a fragment.
 - Deleting a reply closes its conversation for whoever is at that reply's address, even its author. A reply that they were typing there can't be sent.
 - An address that was copied under another of the board's names is only a link if that name is in HOSTS, and its writer isn't told. With no HOSTS, a visit's first screen shows addresses as typed until the page's script has come.
 
@@ -40,54 +100,22 @@ NOTES.md has the other rules, who may do what, and the open questions.
 - Searching a section of 15,000 full-length posts took 170 ms in English, but about 550 ms in Russian, which misses the aim of a fifth of a second.
 - Links are worked out for each request too, from the conversations that they lead to. One link into a conversation of 5,000 posts took about 20 ms, and a conversation with 15,000 different links took about 100 ms.
 
-## Starting it
-It's written in Stet, and its tests and `stet run --watch` need Node 22.15 or later.
+## Working on it
+The server is in src/, the page is in site/, and what both use is in share/. The tests and `stet run --watch` need Node 22.15 or later.
 
-    ADMIN_EMAIL=you@example.com ADMIN_PASSWORD=a-long-password stet run --watch
-
-Open http://127.0.0.1:8081, sign in as that admin, and add a comic, an edition and its volumes. Anyone else joins with a code that's mailed to them, which `stet run` prints. Make them editors on the People screen, where any admin can also demote or disable any other.
-
+    stet run --watch                  # with the settings above, serves each edit at http://127.0.0.1:8081
     stet prove --thorough
     stet test --thorough --scripts    # this also needs Chromium and Python 3
     stet accept                       # after a change to the saved types
 
-## What's proved, and what's tested
-These rules are proved for every input. What the page sends, and how it draws the answers, are only tested.
-- **Ticks.** Ticking a release adds just the chapters that it lists and that the page says were on your screen. It takes none back, and changes no other tick. You've finished a chapter exactly when you ticked a release with it, in any edition, and that release has listed it ever since. No change to the catalog finishes a chapter for you, except putting back a removed release whose chapters counted then. Unticking is only tested, and so is that a corrected or restored release keeps the chapters that it should.
-- **Who sees a post.** A post is fetched for you if, and only if, you've finished its chapters and those of every post above it. Posts are fetched oldest first. One is marked as unlocked exactly when it needs a chapter that you didn't have before your last release. Working out what you had then is only tested.
-- **Labels.** A post's label has its own chapters and those of every post above it, at any depth. A reply has no label exactly when it adds nothing to its parent's. That the server sends the posts in the right order for this, with their own chapters, is only tested.
-- **Sections.** In each edition, every undeleted post that you can see is in exactly one section: the first by which the edition has listed all that the post needs. That's never before its parent's section, nor a release that isn't listed. Just those posts are picked out for a section, oldest first. Making its row, cards, counts, "Previous" and "Next" from them is only tested.
-- **Marking as read.** Marking a section marks just those of its posts that you can see, and is only refused if its comic, edition or release isn't in the catalog. Marking a conversation marks nothing outside it. Both mark only for you, and change nothing else.
-- **Addresses.** Looking up an undeleted post that you can see gives its conversation, with that very post in it. A hidden post or a deleted reply is refused. That "Copy link" gives the right address, and that the page scrolls to the reply and highlights it, are only tested.
-- **Links.** You're only sent links to posts that you can see. Cutting a text into addresses and the words between them loses nothing. But where an address starts and ends, and so that a link takes the place of nothing else, is only tested. That each address which should be a link is one, and what it reads, are only tested too.
-- **Previews and counts.** This is about what you're sent, or refused, for the Talk list with any search, tab and page, the sections and their lists, a conversation at any of its addresses, its links, the library, what was unlocked, your progress and the catalog. None of that depends on a post that's hidden from you, on anyone else's ticks or read marks, or on who else had a report dismissed. Unless you're an editor or admin, it doesn't depend on who else made a report either. Writing, editing, deleting, reporting or moderating a post changes none of it for you, if it's hidden from you before and after.
-- **Writing.** The step that saves a post accepts it exactly when you've finished the chapters that it declares and, for a reply, can see its parent, which isn't deleted. It's saved with those chapters and that parent. A conversation only has no chapters if you said "Nothing". An editor who adds chapters adds just those, and deleting a post removes its words. The steps before saving are only tested: reading the typed chapters, the daily limit, and passing on your words and edits.
-- **Hidden posts can't be touched.** Nobody can reply to, edit, report or moderate a post that they can't see, though an author can delete their own. Looking up a hidden post gives the same refusal as a missing one.
-- **Who may change what.** Only editors and admins change the catalog, and only an admin sets another's name. Nobody ticks, marks as read, posts or reports from another's account. Only its author changes a post's words, and only they or an editor can delete them or add chapters. Only its reporter or an editor ends a report. That only admins give roles and disable accounts is only tested.
-- **Reports.** Dismissing ends just that post's open reports. Those reporters can't report it again unless its title or text changes. That they then can, and that a report is saved or taken back, are only tested.
-- **Names.** No account gets a new name that another has, or "Admin", apart from an admin who is added at startup. No new name compares as empty, or has a direction control. The proof shares the code that compares names and finds those controls, so it's only tested that case, invisible characters and extra spaces don't count, and that every control is found. So is that a free name is accepted.
-- **What stays.** Nothing takes a chapter off a post, moves a post or puts back deleted words. Every reply is in its parent's conversation and comes after it, and an opening post starts its own.
-
-Several proofs rest on that last sentence, so a new version of the server also checks it on all of the saved posts, and won't start if it's false. The rules in src/rules.stet are checked at each save as well, apart from the one that the catalog finishes no chapter, which is only proved. The proofs take the store's word for its tables and indexes, trust sign-in to say who is calling and in what role, and say nothing of a call that panics.
-
-Only tested:
-- That what a member is sent is right and complete: previews, counts, order, search, filters, sections, links, unread marks, which release was last and what it unlocked, and the steps of a report. src/routes.tests takes generated steps both in the real exports and in a plain model, and compares the replies and what's refused. That has one comic and three members, and leaves out paging, the daily limits, the editors' count of reports and the names that they're shown with each, which have scenes.
-- That the replies to writes, new posts' ids, the list of one's own hidden posts and the account routes give away nothing about a hidden post, another's ticks or who made a report. src/visibility.tests plays four scenes with a secret and without it, and compares all that the server sends. Of that list, it's proved only that it has nobody else's posts, and gives each one's own date and chapters.
-- That no query is left out of the proof about previews and counts, which is in src/privacy.stet. test/queries_are_private.py fails for one that's neither there nor among its six exceptions, each of which has a reason.
-- That an open page is sent nothing when a hidden post is saved, and that the lists' memory doesn't grow with the chapters that posts declare or inherit.
-- That the sections answer within a fifth of a second. test/large_board.py times the built server, and goes by the best of ten calls.
-- That a run's releases have the chapters typed, in that order. src/catalog.tests generates runs, with and without repeats.
-- That a form declares just what was typed or picked, and that a draft keeps it. site/src/chapter_picker.tests takes generated steps in the chapter field, and then presses Enter or leaves the page.
-- That an editor can only add a listed chapter to a post, reading typed chapters, accounts, and the rest of the page. No test can make a browser refuse to copy, so the box that then shows the address was only tried by hand.
-
-## Reading the code
 - share/chapters.stet has sets of chapters, which everything else is compared by.
-- src/state.stet has the saved data, src/rules.stet what no change may do, and src/access.stet who may see what. The main rule is in src/visibility.stet, and src/structure.stet says how saved posts fit together. src/ticks.stet and src/listings.stet say which chapters a reader has finished.
-- src/naming.stet says which names count as the same.
+- src/state.stet has the saved data, src/rules.stet what no change may do, and src/access.stet who may see what. The main rule is in src/visibility.stet, and src/structure.stet says how saved posts fit together.
+- src/ticks.stet and src/listings.stet say which chapters a reader has finished, and src/read_marks.stet which posts they've read. src/naming.stet says which names count as the same.
 - share/placing.stet says which section a set of chapters goes in, src/places.stet which one a post is in, and src/sections.stet lists and marks them.
-- share/addresses.stet writes the addresses of posts and sections, and finds posts' in a text, src/links.stet says what each one reads, and site/src/linked_text.stet draws them.
+- share/addresses.stet writes the addresses of posts and sections, and finds posts' in a text. src/links.stet says what each link reads, and site/src/linked_text.stet draws them.
+- site/src/chapter_picker.stet draws the chapter field, whose states and steps are in site/src/chapter_field.stet.
 - src/lookalikes.stet says what a member is meant to know, and src/privacy.stet proves that the queries tell them no more. The steps of that proof are in src/proofs/.
-- src/routes.stet lists the files that export queries and mutations, and site/src/app.stet lists the screens.
+- src/routes.stet lists the files that export queries and mutations, and site/src/app.stet lists the screens. src/boards.tests has what the scenes start from.
 
 The page uses Stet's look, data table, pagination, tabs, dialogs, menus, toasts, tooltips and MultiSelect. It leaves out tree_view, since a reply is a whole post with forms in it and not a row to select; sortable, since releases go by their numbers; and range_slider, since a post's chapters can have gaps and side stories. "By volume" turns off the data table's cards, which take a line for each column, and lays out its own rows on a phone.
 

@@ -1,9 +1,9 @@
-import test_tabs { css }
+import test_tabs { css, open_tab }
 import server/scenarios { TestClient }
-import ./account { joined, signed_in }
+import ./account { join_by_form, joined, sign_in_by_form, signed_in }
 import ./boards { add_comic, fill_board, Sample }
 import ./main { play }
-import ./posts { answer, begin_talk, up_to_date }
+import ./posts { answer, begin_talk, pick_chapters, up_to_date }
 import ./reading { catch_up, finish, untick }
 import ./talk { talk_list }
 
@@ -71,5 +71,41 @@ test "ticking a volume says what it unlocked, and leads to those posts" with sce
     expect tab.texts(css("[role=tab]")) == ["All 4", "Unlocked 3", "Unread 4", "Yours 0"]
     tab.click("Harbor")
     expect tab.texts(css(".post:has(.unlocked) .bubble")) == ["It burns down", "I cried"]
+  })
+}
+
+test "the example in README.md runs as it's written" with scenarios, test_tabs {
+  play(() => {
+    tab = open_tab("/")
+    sign_in_by_form(tab, "admin", "a-password")
+    tab.click("Add a comic")
+    tab.type("Title", "Tidewalker")
+    tab.click("Add comic")
+    tab.click("Add an edition")
+    tab.type("Name", "Books")
+    tab.type("Format", "Collected books")
+    tab.click("Add edition")
+    tab.type("Chapters", "1-8")
+    tab.type("Chapters in each", "4")
+    tab.click("Add")
+    tab.click("My shelf")
+    tab.click("Volume 1")
+    tab.click("Talk")
+    tab.click("Start a conversation")
+    tab.type("Title", "Harbor")
+    tab.type("Your post", "It burns down!")
+    pick_chapters(tab, "What it gives away", "2")
+    tab.click("Post")
+
+    tab.click("Sign out")
+    join_by_form(tab, "bo", shown_as: "Bo")
+    tab.click("Tidewalker")
+    expect tab.is_visible("No conversations for you yet")
+    tab.click("My shelf")
+    tab.click("Volume 1")
+    expect tab.texts(css(".caption p")) == ["Volume 1 of Books unlocked 1 conversation."]
+    tab.click("See what's new")
+    tab.click("Harbor")
+    expect tab.texts(css(".bubble")) == ["It burns down!"]
   })
 }
